@@ -1,0 +1,44 @@
+# Notes
+
+## Open questions
+The brief leaves these open. Each has the answer that the app gives today.
+
+- **May a table with no test households be approved?** Yes, since it has no failing test. The reviewer is warned first.
+- **Is a change to a test household an edit?** Yes. It cancels an approval, as a change to a rule or to the title does.
+- **May two rules overlap?** Yes, if they give the same outcome. No rule outranks another, so their order means nothing.
+- **When are two outcomes the same?** When they're of the same kind and figure. A tax of 10% and a fixed tax of $1,000.00 differ, even for a household that earns $10,000.00.
+
+## Rules that always hold
+1. A table is complete only when every household within its declared ranges has exactly one outcome, to the cent.
+2. A household that's shown as a gap really has no rule, and one that's shown as a conflict really has two rules that disagree.
+3. No table is approved while it has a gap, a conflict or a failing test.
+4. Only a reviewer approves a table, in her own name, and never a table that she wrote.
+5. Any edit cancels an approval.
+6. A reviewer approves just the revision that she saw. If an edit gets in first, her approval is refused.
+7. Only its author changes a table's title, ranges and rules, and a table never changes its author.
+8. Only a reviewer changes a table's test households, and never those of her own table.
+9. Only its author and the reviewers can see a table, or tell that it exists.
+10. Every change to a table is in its history, and nobody can rewrite that.
+11. A table that has ever been approved is never deleted.
+
+## Who may do what
+| | Author | Reviewer | Admin |
+|-|-|-|-|
+| Start a table, and edit or delete her own | yes | yes | yes |
+| See other people's tables | no | yes | yes |
+| Set tests for someone else's table, approve it, or withdraw its approval | no | yes | yes |
+| Invite people, give roles and disable accounts | no | no | yes |
+
+Anyone can join, and starts as an author. A visitor sees only the sign-in form.
+
+## Other rules
+- An outcome is an exemption, a rate on the whole income, a fixed tax or a credit. A rate or an amount is above zero, so "nothing to pay" has one spelling.
+- Both ends of a range are included. An end that's left blank has no limit.
+- Incomes are from $0.00 to $999,999,999,999.99, ages are whole years from 0 to 150, and a household has up to 99 dependents. The top of each counts as "no limit".
+- A fraction of a cent is refused, and never rounded.
+- What a rule says outside the table's declared ranges is ignored.
+- A test household outside the declared ranges fails, so narrowing a table can't silence a test.
+- Any reviewer but the author may change or remove a test, whoever set it.
+- A table has up to 100 rules and 200 test households. Their numbers are never used twice.
+- Saving a form as it was isn't an edit, and leaves an approval in place.
+- An approval stands if its reviewer later loses the role or leaves.
