@@ -166,3 +166,6 @@ fn Region.line_up_key(self, axis: Axis) -> (Int, Int, Int) {
     :dependents => (@income.low, @age.low, @dependents.low)
   }
 }
+
+// A key for listing regions, from the lowest income up.
+pub fn Region.order(self) -> (Int, Int, Int) { (@income.low, @age.low, @dependents.low) }

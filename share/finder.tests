@@ -1,0 +1,58 @@
+import ./region { TinyRegion, box, max_cents, tiny_households }
+import ./rule { Outcome }
+
+pub fn numbered(rows: [(Region, Outcome)]) -> List<Rule> {
+  List.filled_by(rows.size, i => Rule { number: i + 1, region: rows[i].0, outcome: rows[i].1 })
+}
+
+pub data TinyRule { covers: TinyRegion, is_taxed: Bool }
+
+pub fn tiny_rules(drawn: [TinyRule]) -> List<Rule> {
+  numbered(
+    drawn.map(it => (it.covers.region(), if it.is_taxed { Outcome.rate(10) } else { :exempt }))
+  )
+}
+
+test "a gap of one cent is found" {
+  rules = numbered([(box((0, 2_999_999)), :exempt), (box((3_000_001, max_cents)), :rate(10))])
+  expect gaps(box((0, 9_000_000)), rules) == [box((3_000_000, 3_000_000))]
+}
+
+test "an overlap of one cent is a conflict, unless the outcomes agree" {
+  (scope, low, high) = (box((0, 900)), box((0, 300)), box((300, 900)))
+  found = conflicts(scope, numbered([(low, :exempt), (high, :rate(10))]))
+  expect found.map(it => (it.first.number, it.second.number, it.region))
+    == [(1, 2, box((300, 300)))]
+  expect is_complete(scope, numbered([(low, :rate(10)), (high, :rate(10.000))]))
+}
+
+test "what rules say outside the declared ranges is ignored" {
+  rules = numbered([(box((0, 500)), :exempt), (box((401, 500)), :rate(10))])
+  expect is_complete(box((0, 400)), rules)
+  expect not is_complete(box((0, 401)), rules)
+}
+
+test "a table with no rules is one gap" {
+  expect gaps(box((5, 9), age: (18, 99)), []) == [box((5, 9), age: (18, 99))]
+}
+
+test "a gap that runs beside several rules is reported once" {
+  rules = numbered([
+    (box((0, 10), age: (0, 64)), :exempt),
+    (box((11, max_cents), age: (0, 64)), :rate(10)),
+  ])
+  expect gaps(box((0, 99)), rules) == [box((0, 99), age: (65, 150))]
+}
+
+test "the finder agrees with asking each household" (within: TinyRegion, drawn: List<TinyRule>) {
+  (scope, rules) = (within.region(), tiny_rules(drawn))
+  (found_gaps, found_conflicts) = (gaps(scope, rules), conflicts(scope, rules))
+  for household in tiny_households() {
+    applying = rules.filter(rule => rule.region.has(household))
+    taxing = applying.count(rule => rule.outcome != :exempt)
+    counts = Int(scope.has(household))
+    expect found_gaps.count(gap => gap.has(household)) == counts * Int(applying.is_empty())
+    expect found_conflicts.count(conflict => conflict.region.has(household))
+      == counts * taxing * (applying.size - taxing)
+  }
+}

@@ -1,0 +1,45 @@
+// A rule gives one outcome to every household in its region.
+import ./money { Money }
+import ./region { Household, Region }
+
+// Neither can be zero, so that "nothing to pay" has one spelling, and can't conflict with itself.
+pub type Percent = Decimal(3) where 0 < it <= 100, "Enter a rate above 0 and up to 100."
+pub type Amount = Money where it.cents > 0, "Enter an amount above zero, or choose Exempt."
+
+pub type Outcome = exempt | rate(Percent) | tax(Amount) | credit(Amount)
+
+pub type Label = Text where it.char_count() <= 80, "Keep the name to 80 characters."
+
+pub data Rule { key number: Int, label: Label = "", region: Region, outcome: Outcome }
+
+pub spec fn is_covered(rules: [Rule], household: Household) -> Bool {
+  any rule in rules { rule.region.has(household) }
+}
+
+pub spec fn is_disputed(rules: [Rule], household: Household) -> Bool {
+  any a in rules {
+    any b in rules { a.region.has(household) and b.region.has(household) and a.outcome != b.outcome }
+  }
+}
+
+// What a table's rules make of one household.
+pub type Verdict = out_of_range | gap | conflict | settled(Outcome)
+
+pub fn verdict(scope: Region, rules: [Rule], household: Household) -> Verdict {
+  claim (result is :out_of_range) == not scope.has(household)
+  claim if scope.has(household) {
+    (result is :gap) == not is_covered(rules, household)
+      and (result is :conflict) == is_disputed(rules, household)
+  }
+  claim if result is :settled(outcome) {
+    every rule in rules { if rule.region.has(household) { rule.outcome == outcome } }
+  }
+
+  if not scope.has(household) { return :out_of_range }
+  first = rules.first_where(rule => rule.region.has(household)) else return :gap
+  if rules.any(rule => rule.region.has(household) and rule.outcome != first.outcome) {
+    return :conflict
+  }
+
+  :settled(first.outcome)
+}
