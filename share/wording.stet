@@ -1,0 +1,37 @@
+// Ranges, outcomes and households in words, so that every screen says them the same way.
+import ./money { dollars }
+import ./region { Axis, Cents, Household, Region, Span }
+import ./rule { Outcome, Rule }
+
+pub fn value(axis: Axis, amount: Cents) -> Text {
+  if axis is :income { dollars(amount) } else { "{amount}" }
+}
+
+pub fn span(axis: Axis, range: Span) -> Text {
+  (low, high) = (value(axis, range.low), value(axis, range.high))
+  if range.low == 0 and range.high == axis.top() { return "any" }
+  if range.high == axis.top() { return "{low} and up" }
+  if range.low == range.high { return low }
+  "{low} to {high}"
+}
+
+pub fn ranges(covered: Region) -> Text {
+  Axis.all.map(axis => "{axis.name} {span(axis, covered.along(axis))}").join(", ")
+}
+
+pub fn outcome(given: Outcome) -> Text {
+  match given {
+    :exempt => "Exempt"
+    :rate(percent) => "Tax at {percent.text().without_trailing_zeros()}%"
+    :tax(amount) => "Tax of {dollars(amount.cents)}"
+    :credit(amount) => "Credit of {dollars(amount.cents)}"
+  }
+}
+
+pub fn household(who: Household) -> Text {
+  "{dollars(who.income)}, age {who.age}, {who.dependents.with_noun("dependent", "dependents")}"
+}
+
+pub fn rule_name(named: Rule) -> Text {
+  if named.label.is_blank() { "R{named.number}" } else { "R{named.number} “{named.label}”" }
+}

@@ -1,0 +1,16 @@
+import ./money { Money }
+import ./region { box, max_cents }
+
+test "a range says both of its ends, unless it's open" {
+  expect ranges(box((0, 1_200_000), age: (65, 150), dependents: (2, 2)))
+    == "income $0.00 to $12,000.00, age 65 and up, dependents 2"
+  expect ranges(box((1, max_cents), age: (18, 149)))
+    == "income $0.01 and up, age 18 to 149, dependents any"
+}
+
+test "an outcome keeps every digit that matters" {
+  expect outcome(:rate(10)) == "Tax at 10%" and outcome(:rate(100)) == "Tax at 100%"
+  expect outcome(:rate(3.876)) == "Tax at 3.876%"
+  expect outcome(:tax(Money { cents: 50 })) == "Tax of $0.50"
+  expect outcome(:credit(Money { cents: 120_000 })) == "Credit of $1,200.00"
+}
