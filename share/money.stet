@@ -4,6 +4,8 @@ import ./region { Cents }
 pub data Money { cents: Cents }
 
 pub Money is Shown, FromText {
+  misfit = "must be dollars and whole cents, such as 30,000.50"
+
   fn text(self) -> Text {
     "{(@cents / 100).with_commas()}.{(@cents % 100).zero_pad(2)}"
   }

@@ -18,7 +18,9 @@ pub spec fn is_covered(rules: [Rule], household: Household) -> Bool {
 
 pub spec fn is_disputed(rules: [Rule], household: Household) -> Bool {
   any a in rules {
-    any b in rules { a.region.has(household) and b.region.has(household) and a.outcome != b.outcome }
+    any b in rules {
+      a.region.has(household) and b.region.has(household) and a.outcome != b.outcome
+    }
   }
 }
 
@@ -31,8 +33,11 @@ pub fn verdict(scope: Region, rules: [Rule], household: Household) -> Verdict {
     (result is :gap) == not is_covered(rules, household)
       and (result is :conflict) == is_disputed(rules, household)
   }
+
   claim if result is :settled(outcome) {
-    every rule in rules { if rule.region.has(household) { rule.outcome == outcome } }
+    every rule in rules {
+      if rule.region.has(household) { rule.outcome == outcome }
+    }
   }
 
   if not scope.has(household) { return :out_of_range }

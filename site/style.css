@@ -13,3 +13,6 @@
 .sign-in-again > .row { order: -1 }
 .sign-in-again::backdrop { background: var(--background) }
 fieldset[name=code] { display: contents }
+
+/* Forms */
+.limits { display: grid; grid-template-columns: 1fr 1fr; gap: .6rem 1rem }

@@ -1,9 +1,10 @@
 // Who may see and do what. Queries and mutations get their tables from these functions, and don't
 // test the user themselves.
+import calls
 import server/backend { User }
 import server/private_rows { Private }
 import ./roles { Role }
-import ./state { State }
+import ./state { State, TaxTable }
 
 // Returns what's in a row, or none if the user may not see it.
 pub fn open<T>(user: User, row: Private<T>) -> read T? {
@@ -15,8 +16,44 @@ pub fn open<T>(user: User, row: Private<T>) -> read T? {
   row.read(private_rows.read_as(reads_as))
 }
 
-// The ids of the tables that the user may see.
-pub fn table_ids(db: State, user: User) -> List<Text> {
-  if roles.can_review(user.role) { return db.tables.all().keys() }
-  db.tables.all_with_key(it => it.author, user.id).keys()
+pub type Action = read | draft
+
+// Returns why someone who can see a table may not do `action` to it, or none if they may. The page
+// is told these answers too, so it offers only what the server would allow.
+pub table refusal(action: Action, is_author: Bool) -> Str? {
+  :read  | _     => none
+  :draft | true  => none
+  :draft | false => "Only its author can change this table."
+}
+
+pub data Opened { id: Text, author_id: Text, saved: TaxTable }
+
+pub fn Opened.allows(self, user: User, action: Action) -> Bool {
+  refusal(action, is_author: @author_id == user.id) is none
+}
+
+// Returns the table if `user` may do `action` to it. One that they can't see seems not to exist.
+pub fn tax_table(db: State, user: User, id: Str, action: Action) -> Opened {
+  opened =
+    find(db, user, id) else fail calls.not_found("There's no such table. It may have been deleted.")
+  if refusal(action, is_author: opened.author_id == user.id) is some(reason) {
+    fail calls.forbidden(reason)
+  }
+
+  opened
+}
+
+pub fn visible_tables(db: State, user: User) -> List<Opened> {
+  ids = if roles.can_review(user.role) {
+    db.tables.all().keys()
+  } else {
+    db.tables.all_with_key(it => it.author, user.id).keys()
+  }
+
+  ids.filter_map(id => find(db, user, id))
+}
+
+fn find(db: State, user: User, id: Str) -> Opened? {
+  row = try db.tables.get(id)
+  Opened { id, author_id: row.owner, saved: try open(user, row) }
 }

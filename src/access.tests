@@ -1,9 +1,10 @@
 import server/access_test { Customer }
-import server/scenarios { anonymous }
+import server/scenarios { TestClient, anonymous }
 import server/two_worlds
 import ./account { joined, signed_in }
 import ./main { play }
 import ./people { invited }
+import ./tables { retitle, start_table }
 
 // This fails if a user can see or change what's another's, or use what's above their role. It finds
 // each export by itself.
@@ -37,6 +38,7 @@ fn set_up_users(name: Str) -> Customer {
   expect signed_out.post("/_calls/sign_out", "").status() == 204
   ((reviewer, _), (leaver, leaver_id)) =
     (invited("reviewer-{name}", :reviewer), invited("left-{name}", :reviewer))
+  draft_a_table(user, name)
   Customer {
     people: [user],
     staff: [copy admin, copy reviewer],  // They may see every user's data.
@@ -44,4 +46,10 @@ fn set_up_users(name: Str) -> Customer {
     refused: [(signed_out, "/_calls/account/me"), (reviewer, "/_calls/people/*")],
     leavers: [(leaver, admin.new_call(Server.people.set_disabled(leaver_id, true)))],
   }
+}
+
+// The test copies these calls, since it couldn't make up ones that work.
+fn draft_a_table(author: TestClient, name: Str) {
+  id = start_table(author, "{name}'s levy")
+  retitle(author, id, "{name}'s duty")
 }

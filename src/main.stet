@@ -17,8 +17,8 @@ import ./people
 import ./routes
 import ./state { database }
 
-// Nothing can look inside a table without asking who wants to see it.
-claim never uses private_rows.read_as except [access.open]
+// Apart from the rules, nothing can look inside a table without asking who wants to see it.
+claim never uses private_rows.read_as except [access.open, state.State.rules]
 
 fn main() {
   system.private_file_modes()  // so that this machine's other users can't read what it saves

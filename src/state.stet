@@ -11,7 +11,8 @@ import ./roles { Role }
 pub type UserName = Text
   where not it.is_blank() and it.char_count() <= 100, "Enter a name of up to 100 characters."
 
-pub data TaxTable { content: Content, changed_at: Moment }
+// `revision` goes up with each edit.
+pub data TaxTable { content: Content, revision: Int = 1, changed_at: Moment }
 
 pub data TableIndexes { author: store.Index<Text> }
 
@@ -61,6 +62,23 @@ pub State is saved_state.Stored {
       new_row is none or new_row?.owner == (old_row?.owner else tx.user_id)
     })
 
-    tx.guard_rule("a table's author is whoever started it", keeps_author)
+    kept_author = tx.keeps_rule("a table's author is whoever started it", keeps_author)
+    proved require kept_author
+
+    only_author_drafts = tables.all_changes(before.tables, (_, old_row, new_row) => {
+      previous = old_row else return true
+      previous.owner == tx.user_id
+        or (new_row is some(next) and inside(next).content == inside(previous).content)
+    })
+
+    kept_drafting = tx.keeps_rule("only its author drafts or deletes a table", only_author_drafts)
+    proved require kept_drafting
   }
+}
+
+// The rules have to see every row, whoever makes the change.
+fn inside<T>(row: Private<T>) -> read T {
+  from row
+
+  row.read(private_rows.read_as(row.owner)) else never
 }

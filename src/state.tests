@@ -1,5 +1,6 @@
 // These tests break each rule in `State.rules` on purpose. The mutations never do, so nothing else
 // would notice if a rule were weakened or removed.
+import ../share/region { box }
 
 // Returns whether the rules let `user_id` make this edit, starting from a State in which Ann has
 // one table.
@@ -19,11 +20,35 @@ test "only an admin can set someone else's name" {
 }
 
 fn table_by(author_id: Str) -> Private<TaxTable> {
-  Private(author_id, TaxTable { content: Content { title: "Levy" }, changed_at: Moment.epoch() })
+  Private(author_id, TaxTable {
+    content: Content { title: "Levy", scope: box((0, 99)) },
+    changed_at: Moment.epoch(),
+  })
 }
 
 test "a table's author is whoever started it" {
   expect is_allowed("bo", current => current.tables.put("2", table_by("bo")))
   expect not is_allowed("bo", current => current.tables.put("2", table_by("ann")))
   expect not is_allowed(each("ann", "bo"), current => current.tables.put("1", table_by("bo")))
+}
+
+fn edit_table(edit current: State, change: fn(edit TaxTable)) {
+  row = current.tables.get("1") else panic("Ann has that table")
+  var changed = copy inside(row)
+  change(edit changed)
+  current.tables.put("1", Private(row.owner, changed))
+}
+
+fn retitle(edit current: State) {
+  edit_table(edit current, it => {
+    it.content.title = "Duty"
+    it.revision += 1
+  })
+}
+
+test "only its author drafts or deletes a table" {
+  expect is_allowed("ann", current => retitle(edit current))
+  expect is_allowed("ann", current => current.tables.remove("1"))
+  expect not is_allowed("bo", Role.admin.rank(), current => retitle(edit current))
+  expect not is_allowed("bo", Role.admin.rank(), current => current.tables.remove("1"))
 }

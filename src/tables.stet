@@ -1,28 +1,34 @@
-// Listing tables, and starting one.
-import server/backend { Tx, User }
-import server/private_rows { Private }
-import ../share/content { Content, Title }
+// Reading tables.
+import fields
+import server/backend { User }
+import ../share/content { Content }
 import ./access
 import ./account
-import ./state { State, TaxTable }
+import ./state { State }
 
-pub data Listed { key id: Text, title: Text, author: Text }
+pub data Listed { key id: Text, title: Text, author: Text, changed_at: Moment }
+
+pub Listed is fields.Fields
 
 export query list(user: User, db: State) -> List<Listed> {
-  access.table_ids(db, user).filter_map(id => {
-    row = try db.tables.get(id)
-    saved = try access.open(user, row)
-    Listed { id, title: saved.content.title, author: account.name_of(db, row.owner) }
+  access.visible_tables(db, user).map(opened => Listed {
+    id: opened.id,
+    title: opened.saved.content.title,
+    author: account.name_of(db, opened.author_id),
+    changed_at: opened.saved.changed_at,
   })
 }
 
-// Returns the new table's id.
-export mutation start(edit db: State, edit tx: Tx, title: Title) -> Text {
-  id = tx.new_id()
-  db.tables.insert(id, Private(tx.user_id, TaxTable {
-    content: Content { title },
-    changed_at: tx.now,
-  }))
+// A table as its screen shows it to one person.
+pub data Sheet { id: Text, revision: Int, author: Text, content: Content, may_draft: Bool }
 
-  id
+export query one(user: User, db: State, id: Text) -> Sheet {
+  opened = access.tax_table(db, user, id, :read)
+  Sheet {
+    id,
+    revision: opened.saved.revision,
+    author: account.name_of(db, opened.author_id),
+    content: opened.saved.content,
+    may_draft: opened.allows(user, :draft),
+  }
 }

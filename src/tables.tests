@@ -1,18 +1,41 @@
+import calls { Edit }
 import test_tabs { css }
-import server/scenarios { anonymous }
+import server/scenarios { TestClient, anonymous, wait }
+import ../share/content { Details }
+import ../share/limits { Limits }
+import ../share/region { box }
 import ./account { joined }
 import ./main { play }
 import ./people { invited }
+import ./drafting
 
 with scenarios
 
-test "an author sees her own tables, and a reviewer sees everyone's" with test_tabs {
+pub fn reviewer(name: Str) -> TestClient { invited(name, :reviewer).0 }
+
+// Starts a table for adults who earn up to $100,000.00, and returns its id.
+pub fn start_table(author: TestClient, title: Str = "Levy") -> Text {
+  ranges = Limits(box((0, 10_000_000), age: (18, 150)))
+  author.send(Server.drafting.start(Details { title, ranges }))
+}
+
+pub fn sheet_of(reader: TestClient, id: Str) -> Sheet { reader.send(Server.tables.one(id)) }
+
+pub fn retitle(author: TestClient, id: Str, title: Str) {
+  seen = sheet_of(author, id).content.details()
+  _ = author.send(Server.drafting.change_details(id, Edit.of(seen, Details { ..seen, title })))
+}
+
+test "an author sees her own tables, and a reviewer sees everyone's, newest first" with test_tabs {
   play(() => {
-    (ann, bo, (rita, _)) = (joined("ann"), joined("bo"), invited("rita", :reviewer))
-    _ = ann.send(Server.tables.start("Levy"))
-    _ = bo.send(Server.tables.start("Credit"))
-    expect ann.open_tab("/").texts(css("main li")) == ["Levy, by ann"]
-    expect rita.open_tab("/").texts(css("main li")) == ["Levy, by ann", "Credit, by bo"]
+    (ann, bo, rita) = (joined("ann"), joined("bo"), reviewer("rita"))
+    levy = start_table(ann)
+    wait(1m)
+    _ = start_table(bo, "Credit")
+    expect ann.open_tab("/").texts(css("tbody a")) == ["Levy"]
+    expect rita.open_tab("/").texts(css("tbody a")) == ["Credit", "Levy"]
+    expect bo.open_tab("/tables/{levy}")
+      .is_visible("There's no such table. It may have been deleted.")
     expect anonymous().send(Server.tables.list()) fails e and e.kind is :signed_out
   })
 }

@@ -1,12 +1,44 @@
 // The first screen, which lists the tables that this person may see.
-import ../../src/tables
+import icons { Icon }
+import extra/data_table
+import widgets/relative_time { RelativeTime }
+import ../../src/tables { Listed }
+import ./details_dialogs { NewTableDialog }
 import ./layout { Shell }
 
 view TablesScreen() at "/" in Shell {
   live listed = await Server.tables.list()
+  var is_starting = false
 
-  <h1>"Tax tables"</h1>
-  <ul class="list">
-    for entry in @listed { <li>"{entry.title}, by {entry.author}"</li> }
-  </ul>
+  <title>"Tax tables"</title>
+  <header>
+    <hgroup>
+      <h1>"Tax tables"</h1>
+      <p>"A table is complete when every household has exactly one outcome."</p>
+    </hgroup>
+    <button class="primary" on.click={@is_starting = true}>
+      <Icon name={icons.plus}/>"New table"
+    </button>
+  </header>
+  <TableList listed={@listed}/>
+  if @is_starting { <NewTableDialog on.close={@is_starting = false}/> }
+}
+
+view TableList(listed: List<Listed>) {
+  live columns = [
+    data_table.column("title", "Table", cell_class: "wrap"),
+    data_table.column("author", "Author", filter: true),
+    data_table.column("changed_at", "Last change"),
+  ]
+  live rows = data_table.table(listed, entry => entry.id, @columns, default_sort: "-changed_at")
+
+  <data_table.DataTable table={@rows} label="Tax tables" empty="There are no tables yet.">
+    view cell(entry, field) {
+      match field {
+        "title" => <a class="row-link" href="/tables/{entry.id}">{entry.title}</a>
+        "changed_at" => <RelativeTime at={entry.changed_at} is_past={true}/>
+        else => "{@rows.cell_text(entry, field)}"
+      }
+    }
+  </data_table.DataTable>
 }

@@ -1,0 +1,58 @@
+// The dialogs that start a table, and that change its title and its declared ranges.
+import editing { Draft }
+import router
+import widgets/dialog
+import ../../share/content { Details }
+import ../../src/drafting
+import ../../src/tables { Sheet }
+import ./form_parts { FormButtons, LimitsFields }
+import ./layout { Field }
+
+pub view NewTableDialog(on.close) {
+  var draft = Draft<Details>.blank().preset((edit new) => new.ranges.age.from.set(18))
+
+  <dialog.AlertDialog aria-label="New table" on.close={on.close()}>
+    <h2>"New table"</h2>
+    <form
+      edits={edit @draft}
+      key={1}
+      on.submit={
+        id = await Server.drafting.start(form)
+        router.push("/tables/{id}")
+      }
+    >
+      <DetailsFields details={edit @draft}/>
+      <FormButtons label="Start the table" on.cancel={on.close()}/>
+    </form>
+  </dialog.AlertDialog>
+}
+
+pub view DetailsDialog(sheet: Sheet, on.close) {
+  var draft = Draft.of(sheet.content.details())
+
+  <dialog.AlertDialog aria-label="Title and ranges" on.close={on.close()}>
+    <h2>"Title and ranges"</h2>
+    <form
+      edits={edit @draft}
+      key={sheet.id}
+      on.submit={
+        await Server.drafting.change_details(sheet.id, form)
+        on.close()
+      }
+    >
+      <DetailsFields details={edit @draft}/>
+      <FormButtons label="Save" on.cancel={on.close()}/>
+    </form>
+  </dialog.AlertDialog>
+}
+
+view DetailsFields(edit details: Draft<Details>) {
+  <Field label="Title" value={edit @details.title} required autofocus/>
+  <label>
+    "Purpose" <textarea value={edit @details.purpose} placeholder="Optional"></textarea>
+  </label>
+  <fieldset>
+    <legend>"Which households must the table cover?"</legend>
+    <LimitsFields limits={edit @details.ranges}/>
+  </fieldset>
+}
