@@ -1,14 +1,45 @@
 // Everything that a table says, which is what a reviewer approves.
 import ./limits { Limits }
 import ./region { Region }
+import ./rule { Rule, Terms }
 
 pub type Title = Text
   where not it.is_blank() and it.char_count() <= 100, "Enter a title of up to 100 characters."
 
 pub type Note = Text where it.char_count() <= 500, "Keep this to 500 characters."
 
-// `scope` is the table's declared ranges.
-pub data Content { title: Title, purpose: Note = "", scope: Region }
+// The finder's work grows with the cube of this, and a person's patience runs out sooner.
+pub const max_rules = 100
+
+// `scope` is the table's declared ranges. `rules_made` counts the removed rules too, so that a
+// number is never used twice.
+pub data Content {
+  title: Title,
+  purpose: Note = "",
+  scope: Region,
+  rules: List<Rule> = [],
+  rules_made: Int = 0,
+}
+
+pub fn Content.rule(self, number: Int) -> Rule? {
+  @rules.first_where(rule => rule.number == number)
+}
+
+pub fn Content.adding_rule(self, terms: Terms) -> Content {
+  number = @rules_made + 1
+  Content { ..self, rules: @rules + [terms.numbered(number)], rules_made: number }
+}
+
+pub fn Content.changing_rule(self, changed: Rule) -> Content {
+  Content {
+    ..self,
+    rules: @rules.map(rule => if rule.number == changed.number { changed } else { rule }),
+  }
+}
+
+pub fn Content.removing_rule(self, number: Int) -> Content {
+  Content { ..self, rules: @rules.filter(rule => rule.number != number) }
+}
 
 // What the form that starts or describes a table has.
 pub data Details { title: Title, purpose: Note = "", ranges: Limits }

@@ -1,3 +1,4 @@
+import ./percent { Percent }
 import ./region { TinyRegion, box, max_cents, tiny_households }
 import ./rule { Outcome }
 
@@ -9,25 +10,28 @@ pub data TinyRule { covers: TinyRegion, is_taxed: Bool }
 
 pub fn tiny_rules(drawn: [TinyRule]) -> List<Rule> {
   numbered(
-    drawn.map(it => (it.covers.region(), if it.is_taxed { Outcome.rate(10) } else { :exempt }))
+    drawn.map(
+      it => (it.covers.region(), if it.is_taxed { Outcome.rate(Percent(10)) } else { :exempt })
+    )
   )
 }
 
 test "a gap of one cent is found" {
-  rules = numbered([(box((0, 2_999_999)), :exempt), (box((3_000_001, max_cents)), :rate(10))])
+  rules =
+    numbered([(box((0, 2_999_999)), :exempt), (box((3_000_001, max_cents)), :rate(Percent(10)))])
   expect gaps(box((0, 9_000_000)), rules) == [box((3_000_000, 3_000_000))]
 }
 
 test "an overlap of one cent is a conflict, unless the outcomes agree" {
   (scope, low, high) = (box((0, 900)), box((0, 300)), box((300, 900)))
-  found = conflicts(scope, numbered([(low, :exempt), (high, :rate(10))]))
+  found = conflicts(scope, numbered([(low, :exempt), (high, :rate(Percent(10)))]))
   expect found.map(it => (it.first.number, it.second.number, it.region))
     == [(1, 2, box((300, 300)))]
-  expect is_complete(scope, numbered([(low, :rate(10)), (high, :rate(10.000))]))
+  expect is_complete(scope, numbered([(low, :rate(Percent(10))), (high, :rate(Percent(10.000)))]))
 }
 
 test "what rules say outside the declared ranges is ignored" {
-  rules = numbered([(box((0, 500)), :exempt), (box((401, 500)), :rate(10))])
+  rules = numbered([(box((0, 500)), :exempt), (box((401, 500)), :rate(Percent(10)))])
   expect is_complete(box((0, 400)), rules)
   expect not is_complete(box((0, 401)), rules)
 }
@@ -39,7 +43,7 @@ test "a table with no rules is one gap" {
 test "a gap that runs beside several rules is reported once" {
   rules = numbered([
     (box((0, 10), age: (0, 64)), :exempt),
-    (box((11, max_cents), age: (0, 64)), :rate(10)),
+    (box((11, max_cents), age: (0, 64)), :rate(Percent(10))),
   ])
   expect gaps(box((0, 99)), rules) == [box((0, 99), age: (65, 150))]
 }

@@ -1,9 +1,10 @@
 // A rule gives one outcome to every household in its region.
+import ./limits { Limits }
 import ./money { Money }
+import ./percent { Percent }
 import ./region { Household, Region }
 
-// Neither can be zero, so that "nothing to pay" has one spelling, and can't conflict with itself.
-pub type Percent = Decimal(3) where 0 < it <= 100, "Enter a rate above 0 and up to 100."
+// No amount or rate is zero, so "nothing to pay" has one spelling, and can't conflict with itself.
 pub type Amount = Money where it.cents > 0, "Enter an amount above zero, or choose Exempt."
 
 pub type Outcome = exempt | rate(Percent) | tax(Amount) | credit(Amount)
@@ -11,6 +12,17 @@ pub type Outcome = exempt | rate(Percent) | tax(Amount) | credit(Amount)
 pub type Label = Text where it.char_count() <= 80, "Keep the name to 80 characters."
 
 pub data Rule { key number: Int, label: Label = "", region: Region, outcome: Outcome }
+
+// A rule as its form has it.
+pub data Terms { label: Label = "", ranges: Limits, outcome: Outcome }
+
+pub fn Terms.numbered(self, number: Int) -> Rule {
+  Rule { number, label: @label, region: @ranges.region(), outcome: @outcome }
+}
+
+pub fn Rule.terms(self) -> Terms {
+  Terms { label: @label, ranges: Limits(@region), outcome: @outcome }
+}
 
 pub spec fn is_covered(rules: [Rule], household: Household) -> Bool {
   any rule in rules { rule.region.has(household) }

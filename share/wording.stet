@@ -22,7 +22,7 @@ pub fn ranges(covered: Region) -> Text {
 pub fn outcome(given: Outcome) -> Text {
   match given {
     :exempt => "Exempt"
-    :rate(percent) => "Tax at {percent.text().without_trailing_zeros()}%"
+    :rate(percent) => "Tax at {percent}%"
     :tax(amount) => "Tax of {dollars(amount.cents)}"
     :credit(amount) => "Credit of {dollars(amount.cents)}"
   }

@@ -1,4 +1,5 @@
 import ./money { Money }
+import ./percent { Percent }
 import ./region { box, max_cents }
 
 test "a range says both of its ends, unless it's open" {
@@ -9,8 +10,9 @@ test "a range says both of its ends, unless it's open" {
 }
 
 test "an outcome keeps every digit that matters" {
-  expect outcome(:rate(10)) == "Tax at 10%" and outcome(:rate(100)) == "Tax at 100%"
-  expect outcome(:rate(3.876)) == "Tax at 3.876%"
+  expect outcome(:rate(Percent(10))) == "Tax at 10%"
+    and outcome(:rate(Percent(100))) == "Tax at 100%"
+  expect outcome(:rate(Percent(3.876))) == "Tax at 3.876%"
   expect outcome(:tax(Money { cents: 50 })) == "Tax of $0.50"
   expect outcome(:credit(Money { cents: 120_000 })) == "Credit of $1,200.00"
 }

@@ -15,4 +15,13 @@
 fieldset[name=code] { display: contents }
 
 /* Forms */
-.limits { display: grid; grid-template-columns: 1fr 1fr; gap: .6rem 1rem }
+.pair { display: grid; grid-template-columns: 1fr 1fr; gap: .6rem 1rem }
+
+/* Outcomes and the lists of rules and tests */
+.number-tag { margin-inline-end: .5em; font-weight: 650; font-variant-numeric: tabular-nums }
+.row-buttons { display: flex; justify-content: end }
+.outcome-exempt { --tone: light-dark(#55606e, #aab4c2) }
+.outcome-rate { --tone: light-dark(#27569c, #8fb6f2) }
+.outcome-tax { --tone: light-dark(#6a429c, #c3a6ee) }
+.outcome-credit { --tone: light-dark(#17694f, #74d1ae) }
+.badge.outcome { color: var(--tone); background: color-mix(in srgb, var(--tone) 13%, var(--card)) }

@@ -1,7 +1,10 @@
 import server/access_test { Customer }
 import server/scenarios { TestClient, anonymous }
 import server/two_worlds
+import ../share/percent { Percent }
+import ../share/region { box }
 import ./account { joined, signed_in }
+import ./drafting { add_rule_to, change_outcome, remove_rule_from }
 import ./main { play }
 import ./people { invited }
 import ./tables { retitle, start_table }
@@ -52,4 +55,7 @@ fn set_up_users(name: Str) -> Customer {
 fn draft_a_table(author: TestClient, name: Str) {
   id = start_table(author, "{name}'s levy")
   retitle(author, id, "{name}'s duty")
+  for _ in 0..3 { add_rule_to(author, id, box((0, 500)), :exempt) }
+  change_outcome(author, id, 1, :rate(Percent(10)))
+  remove_rule_from(author, id, 2)
 }

@@ -1,7 +1,8 @@
 // What an author does to her own tables.
-import calls { Edit }
+import calls { Edit, Seen }
 import server/backend { Tx, User }
 import ../share/content { Content, Details }
+import ../share/rule { Rule, Terms }
 import ./access
 import ./revisions
 import ./state { State }
@@ -25,4 +26,34 @@ export mutation change_details(
   content = Content { ..saved, title, purpose, scope: ranges.region() }
   revisions.revise(edit db, tx, opened, content)
   content.details()
+}
+
+export mutation add_rule(user: User, edit db: State, edit tx: Tx, id: Text, terms: Terms) {
+  opened = access.tax_table(db, user, id, :draft)
+  revisions.revise(edit db, tx, opened, opened.saved.content.adding_rule(terms))
+}
+
+export mutation change_rule(
+  user: User,
+  edit db: State,
+  edit tx: Tx,
+  id: Text,
+  number: Int,
+  terms: Edit<Terms>,
+) -> Terms {
+  opened = access.tax_table(db, user, id, :draft)
+  changed = terms.over(saved_rule(opened, number).terms()).numbered(number)
+  revisions.revise(edit db, tx, opened, opened.saved.content.changing_rule(changed))
+  changed.terms()
+}
+
+export mutation remove_rule(user: User, edit db: State, edit tx: Tx, id: Text, seen: Seen<Rule>) {
+  opened = access.tax_table(db, user, id, :draft)
+  number = seen.value.number
+  seen.check_unchanged(saved_rule(opened, number))
+  revisions.revise(edit db, tx, opened, opened.saved.content.removing_rule(number))
+}
+
+fn saved_rule(opened: access.Opened, number: Int) -> Rule {
+  opened.saved.content.rule(number) else fail calls.invalid("Rule R{number} has been removed.")
 }

@@ -1,10 +1,31 @@
-import test_tabs { css }
-import server/scenarios
+import test_tabs { BrowserTab, css }
+import server/scenarios { TestClient, wait }
+import ../share/limits { Limits }
+import ../share/percent { Percent }
+import ../share/region { Region, box }
+import ../share/rule { Outcome }
 import ./account { joined }
 import ./main { play }
 import ./tables { reviewer, sheet_of, start_table }
 
 with scenarios
+
+pub fn add_rule_to(author: TestClient, id: Str, covered: Region, outcome: Outcome) {
+  author.send(Server.drafting.add_rule(id, Terms { ranges: Limits(covered), outcome }))
+}
+
+fn rule_of(reader: TestClient, id: Str, number: Int) -> Rule {
+  sheet_of(reader, id).content.rule(number) else panic("there's no such rule")
+}
+
+pub fn change_outcome(author: TestClient, id: Str, number: Int, outcome: Outcome) {
+  seen = rule_of(author, id, number).terms()
+  _ = author.send(Server.drafting.change_rule(id, number, Edit.of(seen, Terms { ..seen, outcome })))
+}
+
+pub fn remove_rule_from(author: TestClient, id: Str, number: Int) {
+  author.send(Server.drafting.remove_rule(id, Seen.of(rule_of(author, id, number))))
+}
 
 test "an author starts a table, and then changes its ranges" with test_tabs {
   play(() => {
@@ -48,5 +69,99 @@ test "a reviewer can't change someone else's ranges" with test_tabs {
     change = Edit.of(seen, Details { ..seen, title: "Mine" })
     expect rita.send(Server.drafting.change_details(id, change)) fails e
       and e.message == "Only its author can change this table."
+  })
+}
+
+fn rule_cells(tab: BrowserTab) -> List<Text> {
+  tab.texts(css(".rules tbody td")).filter(it => not it.is_blank())
+}
+
+test "an author adds, changes and removes a rule, and its number isn't used again" with test_tabs {
+  play(() => {
+    ann = joined("ann")
+    id = start_table(ann)
+    tab = ann.open_tab("/tables/{id}")
+    tab.click("Add a rule")
+    tab.type("Name", "Seniors")
+    tab.type("Income to ($)", "29,999.99")
+    tab.type("Age from", "65")
+    tab.type("Outcome", "rate")
+    tab.type("Rate (%)", "7.5")
+    tab.click("Save rule")
+    expect rule_cells(tab)
+      == ["R1Seniors", "$0.00 to $29,999.99", "65 and up", "any", "Tax at 7.5%"]
+
+    tab.click("Edit R1")
+    expect tab.value("Rate (%)") == "7.5"
+    tab.type("Outcome", "credit")
+    tab.type("Credit ($)", "0")
+    tab.click("Save rule")
+    expect tab.is_visible("Enter an amount above zero, or choose Exempt.")
+    tab.type("Credit ($)", "1200")
+    tab.click("Save rule")
+    expect rule_cells(tab).last() == "Credit of $1,200.00"
+
+    tab.click("Remove R1")
+    tab.click("Remove")
+    add_rule_to(ann, id, box((5, 5), dependents: (1, 2)), :exempt)
+    wait(5s)
+    expect rule_cells(tab) == ["R2", "$0.05", "any", "1 to 2", "Exempt"]
+  })
+}
+
+test "a rule is added once, whatever the network does" with test_tabs {
+  play(() => {
+    ann = joined("ann")
+    id = start_table(ann)
+    tab = ann.open_tab("/tables/{id}")
+    tab.click("Add a rule")
+    tab.type("Outcome", "exempt")
+    tab.set_network(each(:lost_request(1), :lost_reply(1), :repeat(5s)))
+    tab.click("Save rule")
+    wait(45s)
+    expect sheet_of(ann, id).content.rules.size == 1
+  })
+}
+
+test "a screen that's behind can't overwrite or remove a rule that has changed" {
+  play(() => {
+    ann = joined("ann")
+    id = start_table(ann)
+    add_rule_to(ann, id, box((0, 500)), :exempt)
+    seen = rule_of(ann, id, 1)
+    renaming = Server.drafting.change_rule(id, 1, Edit.of(seen.terms(), Terms {
+      ..seen.terms(),
+      label: "Low",
+    }))
+
+    change_outcome(ann, id, 1, :rate(Percent(10)))
+    expect ann.send(renaming) fails e and e.code == "changed_elsewhere"
+    expect ann.send(Server.drafting.remove_rule(id, Seen.of(seen))) fails e
+      and e.code == "changed_elsewhere"
+    remove_rule_from(ann, id, 1)
+    expect ann.send(renaming) fails e and e.message == "Rule R1 has been removed."
+  })
+}
+
+test "a reviewer can't add, change or remove someone else's rule" with test_tabs {
+  play(() => {
+    (ann, rita) = (joined("ann"), reviewer("rita"))
+    id = start_table(ann)
+    add_rule_to(ann, id, box((0, 500)), :exempt)
+    tab = rita.open_tab("/tables/{id}")
+    expect not tab.is_visible(each("Add a rule", "Edit R1", "Remove R1"))
+    expect add_rule_to(rita, id, box((0, 9)), :exempt) fails e and e.kind is :forbidden
+    expect change_outcome(rita, id, 1, :rate(Percent(5))) fails e and e.kind is :forbidden
+    expect remove_rule_from(rita, id, 1) fails e and e.kind is :forbidden
+  })
+}
+
+test "a table holds a hundred rules, and no more" {
+  play(() => {
+    ann = joined("ann")
+    id = start_table(ann)
+    for cents in 0..100 { add_rule_to(ann, id, box((cents, cents)), :exempt) }
+    expect add_rule_to(ann, id, box((0, 9)), :exempt) fails e
+      and e.message == "A table can't have more than 100 rules."
   })
 }

@@ -1,7 +1,8 @@
 // Every change to a table is saved through here.
+import calls
 import server/backend { Tx }
 import server/private_rows { Private }
-import ../share/content { Content }
+import ../share/content { Content, max_rules }
 import ./access { Opened }
 import ./state { State, TaxTable }
 
@@ -15,6 +16,9 @@ pub fn start(edit db: State, edit tx: Tx, content: Content) -> Text {
 // Saves `content` as the table's next revision, unless it's just what the table already says.
 pub fn revise(edit db: State, tx: Tx, opened: Opened, content: Content) {
   if content == opened.saved.content { return }
+  if content.rules.size > max_rules {
+    fail calls.invalid("A table can't have more than {max_rules} rules.")
+  }
 
   revised = TaxTable { content, revision: opened.saved.revision + 1, changed_at: tx.now }
   db.tables.put(opened.id, Private(opened.author_id, revised))

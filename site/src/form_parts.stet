@@ -1,10 +1,11 @@
 // Groups of fields that several forms share.
 import editing { Draft }
 import ../../share/limits { Limits }
+import ../../share/rule { Outcome }
 import ./layout { Field }
 
 pub view LimitsFields(edit limits: Draft<Limits>) {
-  <div class="limits">
+  <div class="pair">
     <Field
       label="Income from ($)"
       inputmode="decimal"
@@ -33,6 +34,30 @@ pub view LimitsFields(edit limits: Draft<Limits>) {
     />
   </div>
   <small class="muted">"Both ends are included. Leave an end blank for no limit."</small>
+}
+
+pub view OutcomeFields(label: Str, edit outcome: Draft<Outcome>) {
+  <div class="pair">
+    <div>
+      <label>
+        {label}
+        <select value={edit @outcome} required>
+          <option value="">"Choose…"</option>
+          <option value="exempt">"Exempt"</option>
+          <option value="rate">"Tax at a rate"</option>
+          <option value="tax">"Fixed tax"</option>
+          <option value="credit">"Credit"</option>
+        </select>
+      </label>
+    </div>
+    if @outcome.rate.is_on() {
+      <Field label="Rate (%)" inputmode="decimal" value={edit @outcome.rate} required/>
+    } else if @outcome.tax.is_on() {
+      <Field label="Tax ($)" inputmode="decimal" value={edit @outcome.tax} required/>
+    } else if @outcome.credit.is_on() {
+      <Field label="Credit ($)" inputmode="decimal" value={edit @outcome.credit} required/>
+    }
+  </div>
 }
 
 pub view FormButtons(label: Str, on.cancel) {

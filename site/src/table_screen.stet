@@ -5,12 +5,14 @@ import ../../share/wording
 import ../../src/tables { Sheet }
 import ./details_dialogs { DetailsDialog }
 import ./layout { Shell }
+import ./rule_list { RuleList }
 
 view TableScreen(id: Text) at "/tables/{id}" in Shell {
   live sheet = await Server.tables.one(id)
 
   <title>{@sheet.content.title}</title>
   <Heading sheet={@sheet}/>
+  <RuleList sheet={@sheet}/>
 }
 
 view Heading(sheet: Sheet) {

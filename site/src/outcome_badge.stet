@@ -1,0 +1,14 @@
+import ../../share/rule { Outcome }
+import ../../share/wording
+
+// Each kind of outcome has its own color, wherever it's shown.
+pub table kind_class(outcome: Outcome) -> Literal {
+  :exempt    => "outcome-exempt"
+  :rate(_)   => "outcome-rate"
+  :tax(_)    => "outcome-tax"
+  :credit(_) => "outcome-credit"
+}
+
+pub view OutcomeBadge(outcome: Outcome) {
+  <span class="badge outcome {kind_class(outcome)}">{wording.outcome(outcome)}</span>
+}
