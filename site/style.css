@@ -25,3 +25,22 @@ fieldset[name=code] { display: contents }
 .outcome-tax { --tone: light-dark(#6a429c, #c3a6ee) }
 .outcome-credit { --tone: light-dark(#17694f, #74d1ae) }
 .badge.outcome { color: var(--tone); background: color-mix(in srgb, var(--tone) 13%, var(--card)) }
+
+/* A table's heading */
+.preamble { display: grid; gap: .6rem; max-width: 50rem }
+.scope { display: flex; flex-wrap: wrap; gap: .4rem; margin: 0; padding: 0; list-style: none }
+
+/* The household that's being looked at */
+.case { align-content: start }
+.stepper { --gap: .25rem; font-variant-numeric: tabular-nums }
+.person h2 { margin: 0; font-size: 1.5rem }
+.facts { display: flex; flex-wrap: wrap; gap: .5rem 2rem; margin: 0 }
+.facts dt { color: var(--muted-foreground); font-size: .8rem }
+.facts dd { margin: 0; font-size: 1.35rem; font-weight: 600; font-variant-numeric: tabular-nums }
+.verdict { font-weight: 600 }
+.applying { display: grid; gap: .4rem; margin: 0; padding: 0; list-style: none }
+.applying li { display: flex; align-items: center; justify-content: space-between; gap: 1rem }
+.extent { font-size: .875rem }
+.all-clear { display: grid; justify-items: center; gap: .5rem; padding: 2rem 1rem; text-align: center }
+.all-clear svg { width: 3rem; height: 3rem; color: var(--success) }
+.try { display: grid; grid-template-columns: 3fr 2fr 3fr auto; align-items: end; gap: .6rem }

@@ -3,13 +3,19 @@ import calls
 import server/backend { Tx }
 import server/private_rows { Private }
 import ../share/content { Content, max_rules }
+import ../share/problems { Tally }
 import ./access { Opened }
 import ./state { State, TaxTable }
 
 // Starts a table for the caller, and returns its id.
 pub fn start(edit db: State, edit tx: Tx, content: Content) -> Text {
   id = tx.new_id()
-  db.tables.insert(id, Private(tx.user_id, TaxTable { content, changed_at: tx.now }))
+  db.tables.insert(id, Private(tx.user_id, TaxTable {
+    content,
+    tally: tally_of(content),
+    changed_at: tx.now,
+  }))
+
   id
 }
 
@@ -20,6 +26,14 @@ pub fn revise(edit db: State, tx: Tx, opened: Opened, content: Content) {
     fail calls.invalid("A table can't have more than {max_rules} rules.")
   }
 
-  revised = TaxTable { content, revision: opened.saved.revision + 1, changed_at: tx.now }
+  revised = TaxTable {
+    content,
+    revision: opened.saved.revision + 1,
+    tally: tally_of(content),
+    changed_at: tx.now,
+  }
+
   db.tables.put(opened.id, Private(opened.author_id, revised))
 }
+
+fn tally_of(content: Content) -> Tally { Tally(problems.find(content)) }

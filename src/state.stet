@@ -5,14 +5,21 @@ import server/private_rows { Private }
 import server/saved_state
 import server/store
 import ../share/content { Content }
+import ../share/problems { Tally }
 import ./roles { Role }
 
 // A form shows the message that follows each `where`.
 pub type UserName = Text
   where not it.is_blank() and it.char_count() <= 100, "Enter a name of up to 100 characters."
 
-// `revision` goes up with each edit.
-pub data TaxTable { content: Content, revision: Int = 1, changed_at: Moment }
+// `revision` goes up with each edit. `tally` saves the list of tables from searching every one of
+// them each time that it's shown. Nothing is decided by it.
+pub data TaxTable {
+  content: Content,
+  revision: Int = 1,
+  tally: Tally = Tally {},
+  changed_at: Moment,
+}
 
 pub data TableIndexes { author: store.Index<Text> }
 

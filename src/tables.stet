@@ -6,7 +6,14 @@ import ./access
 import ./account
 import ./state { State }
 
-pub data Listed { key id: Text, title: Text, author: Text, changed_at: Moment }
+pub data Listed {
+  key id: Text,
+  title: Text,
+  author: Text,
+  rules: Int,
+  problems: Text,
+  changed_at: Moment,
+}
 
 pub Listed is fields.Fields
 
@@ -15,6 +22,8 @@ export query list(user: User, db: State) -> List<Listed> {
     id: opened.id,
     title: opened.saved.content.title,
     author: account.name_of(db, opened.author_id),
+    rules: opened.saved.content.rules.size,
+    problems: opened.saved.tally.summary(),
     changed_at: opened.saved.changed_at,
   })
 }

@@ -1,17 +1,23 @@
 // One table, where its author and its reviewers do all of their work.
 import icons { Icon }
-import ../../share/region { Axis }
+import ../../share/problems { Tally }
+import ../../share/region { Axis, Household }
 import ../../share/wording
 import ../../src/tables { Sheet }
 import ./details_dialogs { DetailsDialog }
 import ./layout { Shell }
 import ./rule_list { RuleList }
+import ./workbench { Workbench }
 
 view TableScreen(id: Text) at "/tables/{id}" in Shell {
   live sheet = await Server.tables.one(id)
+  live found = problems.find(@sheet.content)
+  var picked: Household? = none
 
   <title>{@sheet.content.title}</title>
   <Heading sheet={@sheet}/>
+  <Checks tally={Tally(@found)}/>
+  <Workbench sheet={@sheet} problems={@found} picked={edit @picked}/>
   <RuleList sheet={@sheet}/>
 }
 
@@ -40,4 +46,20 @@ view Heading(sheet: Sheet) {
   if @is_editing {
     <DetailsDialog sheet={sheet} on.close={@is_editing = false}/>
   }
+}
+
+view Checks(tally: Tally) {
+  <dl class="stats checks">
+    <Check label="Gaps" count={tally.gaps} tone="warning"/>
+    <Check label="Conflicts" count={tally.conflicts} tone="danger"/>
+  </dl>
+}
+
+view Check(label: Str, count: Int, tone: Literal) {
+  <div>
+    <dt>{label}</dt>
+    <dd class={if count == 0 { "success" } else { tone }}>
+      {count.with_commas()}
+    </dd>
+  </div>
 }

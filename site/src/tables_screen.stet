@@ -28,6 +28,8 @@ view TableList(listed: List<Listed>) {
   live columns = [
     data_table.column("title", "Table", cell_class: "wrap"),
     data_table.column("author", "Author", filter: true),
+    data_table.column("rules", "Rules"),
+    data_table.column("problems", "Findings", sortable: false),
     data_table.column("changed_at", "Last change"),
   ]
   live rows = data_table.table(listed, entry => entry.id, @columns, default_sort: "-changed_at")

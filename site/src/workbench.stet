@@ -1,0 +1,114 @@
+// Confronts the reader with one household at a time. That's the one that she has picked, or else
+// the next that the table has a problem with.
+import icons { Icon }
+import ../../share/limits { Limits }
+import ../../share/money { Money }
+import ../../share/problems { Problem }
+import ../../share/region { Age, Dependents, Household }
+import ../../share/wording
+import ../../src/tables { Sheet }
+import ./household_card { HouseholdCard }
+import ./layout { Field }
+import ./rule_dialogs { NewRuleDialog }
+
+pub view Workbench(sheet: Sheet, problems: List<Problem>, edit picked: Household?) {
+  var wanted_position = 0
+
+  // Once a problem is settled, the next one takes its place.
+  live position = min(@wanted_position, problems.size - 1)
+  live problem = match @picked {
+    some(household) => problems.first_where(it => it.region().has(household))
+    none => problems.get(@position)
+  }
+
+  live household = if @picked is none { @problem?.household() } else { @picked }
+
+  <div class="workbench">
+    <article class="card stack case" aria-label="Household">
+      <div class="row">
+        <Kind problem={@problem} is_picked={@picked is not none}/>
+        if @picked is not none {
+          <button class="ghost small end" on.click={@picked = none}>"Back to the findings"</button>
+        } else if not problems.is_empty() {
+          <Stepper position={@position} count={problems.size} on.move={@wanted_position = value}/>
+        }
+      </div>
+      if @household is some(household) {
+        <HouseholdCard content={sheet.content} household={household}/>
+      } else {
+        <AllClear/>
+      }
+      if @problem is some(problem) { <Remedies sheet={sheet} problem={problem}/> }
+    </article>
+    <TryForm on.pick={@picked = value}/>
+  </div>
+}
+
+view Kind(problem: Problem?, is_picked: Bool) {
+  match problem {
+    some(:gap(_)) => <span class="badge warning">"Gap"</span>
+    some(:conflict(_)) => <span class="badge danger">"Conflict"</span>
+    none if is_picked => <span class="badge">"Your pick"</span>
+    none => <span class="badge success">"Complete"</span>
+  }
+}
+
+view Stepper(position: Int, count: Int, on.move: Int) {
+  <div class="row end stepper">
+    <span class="muted">"{position + 1} of {count.with_commas()}"</span>
+    <button
+      class="ghost icon small"
+      aria-label="Previous household"
+      disabled={position == 0}
+      on.click={on.move(position - 1)}
+    >
+      <Icon name={icons.chevron_left}/>
+    </button>
+    <button
+      class="ghost icon small"
+      aria-label="Next household"
+      disabled={position + 1 == count}
+      on.click={on.move(position + 1)}
+    >
+      <Icon name={icons.chevron_right}/>
+    </button>
+  </div>
+}
+
+view AllClear() {
+  <div class="all-clear">
+    <Icon name={icons.circle_check_big}/>
+    <h2>"Nobody is left out"</h2>
+    <p class="muted">
+      "Every household within the declared ranges has exactly one outcome, to the cent."
+    </p>
+  </div>
+}
+
+view Remedies(sheet: Sheet, problem: Problem) {
+  // This is kept from the click, so that someone else's change can't swap it under the form.
+  var new_ranges: Limits? = none
+
+  <p class="muted extent">"So it is for everyone with {wording.ranges(problem.region())}."</p>
+  if sheet.may_draft and problem is :gap(uncovered) {
+    <button on.click={@new_ranges = Limits(uncovered)}>
+      <Icon name={icons.plus}/>"Write a rule for this gap"
+    </button>
+  }
+  if @new_ranges is some(ranges) {
+    <NewRuleDialog sheet={sheet} ranges={ranges} on.close={@new_ranges = none}/>
+  }
+}
+
+view TryForm(on.pick: Household) {
+  fn pick(income: Money, age: Age, dependents: Dependents) {
+    on.pick(Household { income: income.cents, age, dependents })
+  }
+
+  <form class="try" aria-label="Try a household" on.submit={pick(form)}>
+    <Field label="Try an income ($)" name="income" inputmode="decimal" required/>
+    <Field label="At age" name="age" inputmode="numeric" required/>
+    <Field label="With dependents" name="dependents" inputmode="numeric" value="0" required/>
+    <button>"Try it"</button>
+  </form>
+}

@@ -1,0 +1,88 @@
+// Scenes about the households that a table's screen confronts its reader with.
+import test_tabs { BrowserTab, css }
+import server/scenarios { TestClient, wait }
+import ../share/percent { Percent }
+import ../share/region { box, max_cents }
+import ./account { joined }
+import ./drafting { add_rule_to }
+import ./main { play }
+import ./tables { start_table }
+
+with scenarios
+
+// It has a gap at $30,000.00 exactly, and R2 and R3 disagree about seniors from $30,000.01 to
+// $40,000.00 who have dependents.
+pub fn flawed_table(author: TestClient) -> Text {
+  id = start_table(author)
+  add_rule_to(author, id, box((0, 2_999_999)), :exempt)
+  add_rule_to(author, id, box((3_000_001, max_cents)), :rate(Percent(10)))
+  add_rule_to(author, id, box((3_000_001, 4_000_000), age: (65, 150), dependents: (1, 99)), :exempt)
+  id
+}
+
+pub fn facts(tab: BrowserTab) -> List<Text> { tab.texts(css(".facts dd")) }
+pub fn checks(tab: BrowserTab) -> List<Text> { tab.texts(css(".checks dd")) }
+
+pub fn try_household(tab: BrowserTab, income: Str, age: Str, dependents: Str) {
+  tab.type("Try an income ($)", income)
+  tab.type("At age", age)
+  tab.type("With dependents", dependents)
+  tab.click("Try it")
+}
+
+test "the author meets a household for each gap and each conflict" with test_tabs {
+  play(() => {
+    ann = joined("ann")
+    tab = ann.open_tab("/tables/{flawed_table(ann)}")
+    expect checks(tab) == ["1", "1"]
+    expect facts(tab) == ["$30,000.00", "18", "0"]
+      and tab.is_visible("No rule covers this household.")
+    expect tab.is_visible(
+      "So it is for everyone with income $30,000.00, age 18 and up, dependents any."
+    )
+
+    tab.click("Next household")
+    expect facts(tab) == ["$30,000.01", "65", "1"] and tab.is_visible("2 of 2")
+    expect tab.texts(css(".applying span")) == ["R2", "Tax at 10%", "R3", "Exempt"]
+    expect tab.is_disabled("Next household")
+
+    tab.click("Tables")
+    expect tab.texts(css("tbody td"))[..4] == ["Levy", "ann", "3", "1 gap, 1 conflict"]
+  })
+}
+
+test "writing a rule for a gap brings up the next problem, until none is left" with test_tabs {
+  play(() => {
+    ann = joined("ann")
+    tab = ann.open_tab("/tables/{flawed_table(ann)}")
+    tab.click("Write a rule for this gap")
+    expect tab.value("Income from ($)") == "30,000.00" and tab.value("Income to ($)") == "30,000.00"
+    tab.type("Outcome", "exempt")
+    tab.click("Save rule")
+    expect checks(tab) == ["0", "1"] and facts(tab) == ["$30,000.01", "65", "1"]
+
+    tab.click("Remove R3")
+    tab.click("Remove")
+    expect checks(tab) == ["0", "0"] and tab.is_visible("Nobody is left out")
+  })
+}
+
+test "anyone can try a household, to the cent" with test_tabs {
+  play(() => {
+    ann = joined("ann")
+    tab = ann.open_tab("/tables/{flawed_table(ann)}")
+    try_household(tab, "29,999.99", "40", "2")
+    expect facts(tab) == ["$29,999.99", "40", "2"]
+      and tab.texts(css(".applying span")) == ["R1", "Exempt"]
+    try_household(tab, "30000", "40", "2")
+    expect tab.is_visible("No rule covers this household.") and tab.is_visible("Gap")
+    try_household(tab, "40000.01", "70", "2")
+    expect tab.texts(css(".applying span")) == ["R2", "Tax at 10%"]
+    try_household(tab, "100", "17", "0")
+    expect tab.is_visible("This household is outside the table's declared ranges.")
+    expect tab.count(css(".applying")) == 0
+
+    tab.click("Back to the findings")
+    expect tab.is_visible("1 of 2")
+  })
+}
