@@ -2,6 +2,7 @@
 import ./limits { Limits }
 import ./region { Region }
 import ./rule { Rule, Terms }
+import ./test_case { Expectation, TestCase }
 
 pub type Title = Text
   where not it.is_blank() and it.char_count() <= 100, "Enter a title of up to 100 characters."
@@ -10,15 +11,18 @@ pub type Note = Text where it.char_count() <= 500, "Keep this to 500 characters.
 
 // The finder's work grows with the cube of this, and a person's patience runs out sooner.
 pub const max_rules = 100
+pub const max_tests = 200
 
-// `scope` is the table's declared ranges. `rules_made` counts the removed rules too, so that a
-// number is never used twice.
+// `scope` is the table's declared ranges. `rules_made` and `tests_made` count the removed ones too,
+// so that a number is never used twice.
 pub data Content {
   title: Title,
   purpose: Note = "",
   scope: Region,
   rules: List<Rule> = [],
   rules_made: Int = 0,
+  tests: List<TestCase> = [],
+  tests_made: Int = 0,
 }
 
 pub fn Content.rule(self, number: Int) -> Rule? {
@@ -40,6 +44,29 @@ pub fn Content.changing_rule(self, changed: Rule) -> Content {
 pub fn Content.removing_rule(self, number: Int) -> Content {
   Content { ..self, rules: @rules.filter(rule => rule.number != number) }
 }
+
+pub fn Content.test_case(self, number: Int) -> TestCase? {
+  @tests.first_where(it => it.number == number)
+}
+
+pub fn Content.adding_test(self, expectation: Expectation, set_by: Str) -> Content {
+  number = @tests_made + 1
+  Content { ..self, tests: @tests + [expectation.numbered(number, set_by)], tests_made: number }
+}
+
+pub fn Content.changing_test(self, changed: TestCase) -> Content {
+  Content {
+    ..self,
+    tests: @tests.map(it => if it.number == changed.number { changed } else { it }),
+  }
+}
+
+pub fn Content.removing_test(self, number: Int) -> Content {
+  Content { ..self, tests: @tests.filter(it => it.number != number) }
+}
+
+// The part that's the author's to write.
+pub fn Content.without_tests(self) -> Content { Content { ..self, tests: [], tests_made: 0 } }
 
 // What the form that starts or describes a table has.
 pub data Details { title: Title, purpose: Note = "", ranges: Limits }

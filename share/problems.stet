@@ -2,14 +2,16 @@
 import ./content { Content }
 import ./finder { Conflict }
 import ./region { Household, Region }
+import ./test_case { TestCase }
 
-pub type Problem = gap(Region) | conflict(Conflict)
+pub type Problem = gap(Region) | conflict(Conflict) | failing_test(TestCase)
 
 // The households that have this problem.
 pub fn Problem.region(self) -> Region {
   match self {
     :gap(uncovered) => uncovered
     :conflict(conflict) => conflict.region
+    :failing_test(failing) => Region.only(failing.household)
   }
 }
 
@@ -19,15 +21,17 @@ pub fn Problem.household(self) -> Household { @region().first() }
 pub fn find(content: Content) -> List<Problem> {
   gaps = finder.gaps(content.scope, content.rules).map(gap => Problem.gap(gap))
   conflicts = finder.conflicts(content.scope, content.rules).map(it => Problem.conflict(it))
-  gaps + conflicts
+  failing = content.tests.filter(it => not it.passes(content.scope, content.rules))
+  gaps + conflicts + failing.map(it => Problem.failing_test(it))
 }
 
-pub data Tally { gaps: Int = 0, conflicts: Int = 0 }
+pub data Tally { gaps: Int = 0, conflicts: Int = 0, failing_tests: Int = 0 }
 
 pub fn Tally.new(problems: [Problem]) -> Tally {
   Tally {
     gaps: problems.count(problem => problem is :gap(_)),
     conflicts: problems.count(problem => problem is :conflict(_)),
+    failing_tests: problems.count(problem => problem is :failing_test(_)),
   }
 }
 
@@ -38,5 +42,9 @@ pub fn Tally.summary(self) -> Text {
   var parts = List<Text>()
   if @gaps > 0 { parts.push(@gaps.with_noun("gap", "gaps")) }
   if @conflicts > 0 { parts.push(@conflicts.with_noun("conflict", "conflicts")) }
+  if @failing_tests > 0 {
+    parts.push(@failing_tests.with_noun("failing test", "failing tests"))
+  }
+
   if parts.is_empty() { "no problems" } else { parts.join(", ") }
 }

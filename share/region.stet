@@ -42,6 +42,16 @@ fn Span.around(self, hole: Span) -> (Span?, Span?) {
 pub data Region { income: Span, age: Span, dependents: Span }
   where age.high <= max_age and dependents.high <= max_dependents
 
+// The region that has just this household.
+pub fn Region.only(household: Household) -> Region {
+  Household { income, age, dependents } = household
+  Region {
+    income: Span { low: income, high: income },
+    age: Span { low: age, high: age },
+    dependents: Span { low: dependents, high: dependents },
+  }
+}
+
 pub fn Region.has(self, household: Household) -> Bool {
   // Every other claim rests on this one, which spells out what a range means.
   claim result

@@ -44,3 +44,4 @@ fieldset[name=code] { display: contents }
 .all-clear { display: grid; justify-items: center; gap: .5rem; padding: 2rem 1rem; text-align: center }
 .all-clear svg { width: 3rem; height: 3rem; color: var(--success) }
 .try { display: grid; grid-template-columns: 3fr 2fr 3fr auto; align-items: end; gap: .6rem }
+.objection { display: grid; gap: .25rem }

@@ -8,6 +8,7 @@ import ./drafting { add_rule_to, change_outcome, remove_rule_from }
 import ./main { play }
 import ./people { invited }
 import ./tables { retitle, start_table }
+import ./testing { add_test, change_expected, remove_test }
 
 // This fails if a user can see or change what's another's, or use what's above their role. It finds
 // each export by itself.
@@ -41,21 +42,28 @@ fn set_up_users(name: Str) -> Customer {
   expect signed_out.post("/_calls/sign_out", "").status() == 204
   ((reviewer, _), (leaver, leaver_id)) =
     (invited("reviewer-{name}", :reviewer), invited("left-{name}", :reviewer))
-  draft_a_table(user, name)
+  review_a_table(reviewer, draft_a_table(user, name))
   Customer {
     people: [user],
     staff: [copy admin, copy reviewer],  // They may see every user's data.
-    staff_only: ["/_calls/people/*"],
+    staff_only: ["/_calls/people/*", "/_calls/testing/*"],
     refused: [(signed_out, "/_calls/account/me"), (reviewer, "/_calls/people/*")],
     leavers: [(leaver, admin.new_call(Server.people.set_disabled(leaver_id, true)))],
   }
 }
 
 // The test copies these calls, since it couldn't make up ones that work.
-fn draft_a_table(author: TestClient, name: Str) {
+fn draft_a_table(author: TestClient, name: Str) -> Text {
   id = start_table(author, "{name}'s levy")
   retitle(author, id, "{name}'s duty")
   for _ in 0..3 { add_rule_to(author, id, box((0, 500)), :exempt) }
   change_outcome(author, id, 1, :rate(Percent(10)))
   remove_rule_from(author, id, 2)
+  id
+}
+
+fn review_a_table(reviewer: TestClient, id: Str) {
+  for _ in 0..3 { add_test(reviewer, id, 100, :exempt) }
+  change_expected(reviewer, id, 1, :rate(Percent(10)))
+  remove_test(reviewer, id, 2)
 }

@@ -34,7 +34,7 @@ test "the author meets a household for each gap and each conflict" with test_tab
   play(() => {
     ann = joined("ann")
     tab = ann.open_tab("/tables/{flawed_table(ann)}")
-    expect checks(tab) == ["1", "1"]
+    expect checks(tab) == ["1", "1", "0"]
     expect facts(tab) == ["$30,000.00", "18", "0"]
       and tab.is_visible("No rule covers this household.")
     expect tab.is_visible(
@@ -59,11 +59,11 @@ test "writing a rule for a gap brings up the next problem, until none is left" w
     expect tab.value("Income from ($)") == "30,000.00" and tab.value("Income to ($)") == "30,000.00"
     tab.type("Outcome", "exempt")
     tab.click("Save rule")
-    expect checks(tab) == ["0", "1"] and facts(tab) == ["$30,000.01", "65", "1"]
+    expect checks(tab) == ["0", "1", "0"] and facts(tab) == ["$30,000.01", "65", "1"]
 
     tab.click("Remove R3")
     tab.click("Remove")
-    expect checks(tab) == ["0", "0"] and tab.is_visible("Nobody is left out")
+    expect checks(tab) == ["0", "0", "0"] and tab.is_visible("Nobody is left out")
   })
 }
 

@@ -2,7 +2,7 @@
 import calls
 import server/backend { Tx }
 import server/private_rows { Private }
-import ../share/content { Content, max_rules }
+import ../share/content { Content, max_rules, max_tests }
 import ../share/problems { Tally }
 import ./access { Opened }
 import ./state { State, TaxTable }
@@ -24,6 +24,10 @@ pub fn revise(edit db: State, tx: Tx, opened: Opened, content: Content) {
   if content == opened.saved.content { return }
   if content.rules.size > max_rules {
     fail calls.invalid("A table can't have more than {max_rules} rules.")
+  }
+
+  if content.tests.size > max_tests {
+    fail calls.invalid("A table can't have more than {max_tests} tests.")
   }
 
   revised = TaxTable {

@@ -75,12 +75,27 @@ pub State is saved_state.Stored {
     only_author_drafts = tables.all_changes(before.tables, (_, old_row, new_row) => {
       previous = old_row else return true
       previous.owner == tx.user_id
-        or (new_row is some(next) and inside(next).content == inside(previous).content)
+        or (new_row is some(next)
+          and inside(next).content.without_tests() == inside(previous).content.without_tests())
     })
 
     kept_drafting = tx.keeps_rule("only its author drafts or deletes a table", only_author_drafts)
     proved require kept_drafting
+
+    only_reviewers_test = tables.all_changes(before.tables, (_, old_row, new_row) => {
+      next = new_row else return true
+      old_tests = if old_row is some(previous) { inside(previous).content.tests } else { [] }
+      inside(next).content.tests == old_tests or is_reviewer_of(next, tx)
+    })
+
+    kept_testing =
+      tx.keeps_rule("only a reviewer sets tests, and never for her own table", only_reviewers_test)
+    proved require kept_testing
   }
+}
+
+fn is_reviewer_of(row: Private<TaxTable>, tx: saved_state.Tx) -> Bool {
+  tx.role >= Role.reviewer.rank() and tx.user_id != row.owner
 }
 
 // The rules have to see every row, whoever makes the change.

@@ -1,6 +1,8 @@
 // These tests break each rule in `State.rules` on purpose. The mutations never do, so nothing else
 // would notice if a rule were weakened or removed.
+import ../share/money { Money }
 import ../share/region { box }
+import ../share/test_case { Expectation }
 
 // Returns whether the rules let `user_id` make this edit, starting from a State in which Ann has
 // one table.
@@ -51,4 +53,18 @@ test "only its author drafts or deletes a table" {
   expect is_allowed("ann", current => current.tables.remove("1"))
   expect not is_allowed("bo", Role.admin.rank(), current => retitle(edit current))
   expect not is_allowed("bo", Role.admin.rank(), current => current.tables.remove("1"))
+}
+
+fn add_test(edit current: State) {
+  expectation = Expectation { income: Money { cents: 5 }, age: 40, dependents: 0, outcome: :exempt }
+  edit_table(edit current, it => {
+    it.content = it.content.adding_test(expectation, "Someone")
+    it.revision += 1
+  })
+}
+
+test "only a reviewer sets tests, and never for her own table" {
+  expect is_allowed("rita", Role.reviewer.rank(), current => add_test(edit current))
+  expect not is_allowed("bo", current => add_test(edit current))
+  expect not is_allowed("ann", Role.admin.rank(), current => add_test(edit current))
 }

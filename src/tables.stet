@@ -29,7 +29,14 @@ export query list(user: User, db: State) -> List<Listed> {
 }
 
 // A table as its screen shows it to one person.
-pub data Sheet { id: Text, revision: Int, author: Text, content: Content, may_draft: Bool }
+pub data Sheet {
+  id: Text,
+  revision: Int,
+  author: Text,
+  content: Content,
+  may_draft: Bool,
+  may_test: Bool,
+}
 
 export query one(user: User, db: State, id: Text) -> Sheet {
   opened = access.tax_table(db, user, id, :read)
@@ -39,5 +46,6 @@ export query one(user: User, db: State, id: Text) -> Sheet {
     author: account.name_of(db, opened.author_id),
     content: opened.saved.content,
     may_draft: opened.allows(user, :draft),
+    may_test: opened.allows(user, :test),
   }
 }

@@ -1,5 +1,6 @@
-// Groups of fields that several forms share.
+// Groups of fields and buttons that several forms and lists share.
 import editing { Draft }
+import icons { Icon }
 import ../../share/limits { Limits }
 import ../../share/rule { Outcome }
 import ./layout { Field }
@@ -65,4 +66,15 @@ pub view FormButtons(label: Str, on.cancel) {
     <button class="primary">{label}</button>
     <button type="button" on.click={on.cancel()}>"Cancel"</button>
   </footer>
+}
+
+pub view RowButtons(name: Str, on.edit, on.remove) {
+  <div class="row-buttons">
+    <button class="ghost icon small" aria-label="Edit {name}" on.click={on.edit()}>
+      <Icon name={icons.pencil}/>
+    </button>
+    <button class="ghost icon small" aria-label="Remove {name}" on.click={await on.remove()}>
+      <Icon name={icons.trash_2}/>
+    </button>
+  </div>
 }

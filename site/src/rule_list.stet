@@ -9,6 +9,7 @@ import ../../share/rule { Rule }
 import ../../share/wording
 import ../../src/drafting
 import ../../src/tables { Sheet }
+import ./form_parts { RowButtons }
 import ./outcome_badge { OutcomeBadge }
 import ./rule_dialogs { NewRuleDialog, RuleDialog }
 
@@ -81,21 +82,14 @@ view RuleCell(rule: Rule, field: Str) {
 view RuleButtons(table_id: Text, rule: Rule, on.edit) {
   live decision = calls.deciding_on(rule)
 
-  <div class="row-buttons">
-    <button class="ghost icon small" aria-label="Edit R{rule.number}" on.click={on.edit()}>
-      <Icon name={icons.pencil}/>
-    </button>
-    <button
-      class="ghost icon small"
-      aria-label="Remove R{rule.number}"
-      on.click={
-        question = "Remove {wording.rule_name(rule)}?"
-        if await dialog.confirm(question, accept: "Remove", is_destructive: true) {
-          await Server.drafting.remove_rule(table_id, @decision.seen)
-        }
+  <RowButtons
+    name="R{rule.number}"
+    on.edit={on.edit()}
+    on.remove={
+      question = "Remove {wording.rule_name(rule)}?"
+      if await dialog.confirm(question, accept: "Remove", is_destructive: true) {
+        await Server.drafting.remove_rule(table_id, @decision.seen)
       }
-    >
-      <Icon name={icons.trash_2}/>
-    </button>
-  </div>
+    }
+  />
 }

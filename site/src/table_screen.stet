@@ -1,5 +1,6 @@
 // One table, where its author and its reviewers do all of their work.
 import icons { Icon }
+import widgets/tabs
 import ../../share/problems { Tally }
 import ../../share/region { Axis, Household }
 import ../../share/wording
@@ -7,9 +8,12 @@ import ../../src/tables { Sheet }
 import ./details_dialogs { DetailsDialog }
 import ./layout { Shell }
 import ./rule_list { RuleList }
+import ./test_list { TestList }
 import ./workbench { Workbench }
 
-view TableScreen(id: Text) at "/tables/{id}" in Shell {
+type Part = rules | tests
+
+view TableScreen(id: Text, edit part: Part = :rules) at "/tables/{id}" in Shell {
   live sheet = await Server.tables.one(id)
   live found = problems.find(@sheet.content)
   var picked: Household? = none
@@ -18,7 +22,26 @@ view TableScreen(id: Text) at "/tables/{id}" in Shell {
   <Heading sheet={@sheet}/>
   <Checks tally={Tally(@found)}/>
   <Workbench sheet={@sheet} problems={@found} picked={edit @picked}/>
-  <RuleList sheet={@sheet}/>
+  <tabs.Tabs
+    id="parts"
+    aria-label="Parts of the table"
+    items={Part.all}
+    selected={@part}
+    on.select={@part = value}
+  >
+    view label(tab) {
+      match tab {
+        :rules => "Rules ({@sheet.content.rules.size})"
+        :tests => "Tests ({@sheet.content.tests.size})"
+      }
+    }
+  </tabs.Tabs>
+  <tabs.Panel id="parts" class="stack">
+    match @part {
+      :rules => <RuleList sheet={@sheet}/>
+      :tests => <TestList sheet={@sheet}/>
+    }
+  </tabs.Panel>
 }
 
 view Heading(sheet: Sheet) {
@@ -52,6 +75,7 @@ view Checks(tally: Tally) {
   <dl class="stats checks">
     <Check label="Gaps" count={tally.gaps} tone="warning"/>
     <Check label="Conflicts" count={tally.conflicts} tone="danger"/>
+    <Check label="Failing tests" count={tally.failing_tests} tone="danger"/>
   </dl>
 }
 

@@ -9,10 +9,13 @@ import ../../share/wording
 import ../../src/tables { Sheet }
 import ./household_card { HouseholdCard }
 import ./layout { Field }
+import ./outcome_badge { OutcomeBadge }
 import ./rule_dialogs { NewRuleDialog }
+import ./test_dialogs { NewTestDialog }
 
 pub view Workbench(sheet: Sheet, problems: List<Problem>, edit picked: Household?) {
   var wanted_position = 0
+  var to_test: Household? = none
 
   // Once a problem is settled, the next one takes its place.
   live position = min(@wanted_position, problems.size - 1)
@@ -39,15 +42,24 @@ pub view Workbench(sheet: Sheet, problems: List<Problem>, edit picked: Household
         <AllClear/>
       }
       if @problem is some(problem) { <Remedies sheet={sheet} problem={problem}/> }
+      if sheet.may_test and @household is some(household) {
+        <button on.click={@to_test = household}>
+          <Icon name={icons.flask_conical}/>"Make this household a test"
+        </button>
+      }
     </article>
     <TryForm on.pick={@picked = value}/>
   </div>
+  if @to_test is some(household) {
+    <NewTestDialog table_id={sheet.id} household={household} on.close={@to_test = none}/>
+  }
 }
 
 view Kind(problem: Problem?, is_picked: Bool) {
   match problem {
     some(:gap(_)) => <span class="badge warning">"Gap"</span>
     some(:conflict(_)) => <span class="badge danger">"Conflict"</span>
+    some(:failing_test(_)) => <span class="badge danger">"Failing test"</span>
     none if is_picked => <span class="badge">"Your pick"</span>
     none => <span class="badge success">"Complete"</span>
   }
@@ -89,7 +101,17 @@ view Remedies(sheet: Sheet, problem: Problem) {
   // This is kept from the click, so that someone else's change can't swap it under the form.
   var new_ranges: Limits? = none
 
-  <p class="muted extent">"So it is for everyone with {wording.ranges(problem.region())}."</p>
+  if problem is :failing_test(failing) {
+    <div class="alert danger objection">
+      <p>
+        "But in test T{failing.number}, {failing.set_by} expects "
+        <OutcomeBadge outcome={failing.expected}/>
+      </p>
+      if not failing.reason.is_blank() { <q>{failing.reason}</q> }
+    </div>
+  } else {
+    <p class="muted extent">"So it is for everyone with {wording.ranges(problem.region())}."</p>
+  }
   if sheet.may_draft and problem is :gap(uncovered) {
     <button on.click={@new_ranges = Limits(uncovered)}>
       <Icon name={icons.plus}/>"Write a rule for this gap"

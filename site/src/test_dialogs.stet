@@ -1,0 +1,77 @@
+// The dialogs that add a test household and change one.
+import editing { Draft }
+import widgets/dialog
+import ../../share/money { Money }
+import ../../share/region { Household }
+import ../../share/test_case { Expectation, TestCase }
+import ../../src/testing
+import ./form_parts { FormButtons, OutcomeFields }
+import ./layout { Field }
+
+// The outcome always starts blank, so that it comes from the law and not from the table.
+pub view NewTestDialog(table_id: Text, household: Household? = none, on.close) {
+  var draft = Draft<Expectation>.blank().preset((edit new) => if household is some(chosen) {
+    new.income.set(Money { cents: chosen.income })
+    new.age.set(chosen.age)
+    new.dependents.set(chosen.dependents)
+  })
+
+  <dialog.AlertDialog aria-label="New test household" on.close={on.close()}>
+    <h2>"New test household"</h2>
+    <form
+      edits={edit @draft}
+      key={table_id}
+      on.submit={
+        await Server.testing.add(table_id, form)
+        on.close()
+      }
+    >
+      <ExpectationFields expectation={edit @draft}/>
+      <FormButtons label="Save test" on.cancel={on.close()}/>
+    </form>
+  </dialog.AlertDialog>
+}
+
+pub view TestDialog(table_id: Text, test_case: TestCase, on.close) {
+  var draft = Draft.of(test_case.expectation())
+
+  <dialog.AlertDialog aria-label="Test T{test_case.number}" on.close={on.close()}>
+    <h2>"Test T{test_case.number}"</h2>
+    <form
+      edits={edit @draft}
+      key={test_case.number}
+      on.submit={
+        await Server.testing.change(table_id, test_case.number, form)
+        on.close()
+      }
+    >
+      <ExpectationFields expectation={edit @draft}/>
+      <FormButtons label="Save test" on.cancel={on.close()}/>
+    </form>
+  </dialog.AlertDialog>
+}
+
+view ExpectationFields(edit expectation: Draft<Expectation>) {
+  <Field
+    label="Income ($)"
+    inputmode="decimal"
+    value={edit @expectation.income}
+    required
+    autofocus
+  />
+  <div class="pair">
+    <Field label="Age in years" inputmode="numeric" value={edit @expectation.age} required/>
+    <Field
+      label="Number of dependents"
+      inputmode="numeric"
+      value={edit @expectation.dependents}
+      required
+    />
+  </div>
+  <OutcomeFields label="Expected outcome" outcome={edit @expectation.outcome}/>
+  <Field
+    label="Reason"
+    value={edit @expectation.reason}
+    placeholder="Optional, such as the section that requires it"
+  />
+}

@@ -1,0 +1,46 @@
+// The test households that reviewers set for other people's tables.
+import calls { Edit, Seen }
+import server/backend { Tx, User }
+import ../share/test_case { Expectation, TestCase }
+import ./access
+import ./account
+import ./revisions
+import ./state { State }
+
+export mutation add(user: User, edit db: State, edit tx: Tx, id: Text, expectation: Expectation) {
+  opened = access.tax_table(db, user, id, :test)
+  content = opened.saved.content.adding_test(expectation, account.name_of(db, user.id))
+  revisions.revise(edit db, tx, opened, content)
+}
+
+export mutation change(
+  user: User,
+  edit db: State,
+  edit tx: Tx,
+  id: Text,
+  number: Int,
+  expectation: Edit<Expectation>,
+) -> Expectation {
+  opened = access.tax_table(db, user, id, :test)
+  saved = saved_test(opened, number).expectation()
+  wanted = expectation.over(saved)
+
+  // Saving the form as it was mustn't put someone else's test in this reviewer's name.
+  if wanted != saved {
+    changed = wanted.numbered(number, account.name_of(db, user.id))
+    revisions.revise(edit db, tx, opened, opened.saved.content.changing_test(changed))
+  }
+
+  wanted
+}
+
+export mutation remove(user: User, edit db: State, edit tx: Tx, id: Text, seen: Seen<TestCase>) {
+  opened = access.tax_table(db, user, id, :test)
+  number = seen.value.number
+  seen.check_unchanged(saved_test(opened, number))
+  revisions.revise(edit db, tx, opened, opened.saved.content.removing_test(number))
+}
+
+fn saved_test(opened: access.Opened, number: Int) -> TestCase {
+  opened.saved.content.test_case(number) else fail calls.invalid("Test T{number} has been removed.")
+}

@@ -1,0 +1,126 @@
+import test_tabs { BrowserTab, css }
+import server/scenarios { TestClient, wait }
+import ../share/money { Money }
+import ../share/percent { Percent }
+import ../share/region { Cents, box }
+import ../share/rule { Outcome }
+import ./account { joined }
+import ./drafting { add_rule_to }
+import ./findings { checks, facts, flawed_table, try_household }
+import ./main { play }
+import ./tables { reviewer, sheet_of, start_table }
+
+with scenarios
+
+// The household is 70 years old, with one dependent.
+pub fn add_test(by: TestClient, id: Str, cents: Cents, outcome: Outcome) {
+  by.send(Server.testing.add(id, Expectation {
+    income: Money { cents },
+    age: 70,
+    dependents: 1,
+    outcome,
+  }))
+}
+
+fn test_of(reader: TestClient, id: Str, number: Int) -> TestCase {
+  sheet_of(reader, id).content.test_case(number) else panic("there's no such test")
+}
+
+pub fn change_expected(by: TestClient, id: Str, number: Int, outcome: Outcome) {
+  seen = test_of(by, id, number).expectation()
+  _ = by.send(Server.testing.change(id, number, Edit.of(seen, Expectation { ..seen, outcome })))
+}
+
+pub fn remove_test(by: TestClient, id: Str, number: Int) {
+  by.send(Server.testing.remove(id, Seen.of(test_of(by, id, number))))
+}
+
+fn column(tab: BrowserTab, position: Int) -> List<Text> {
+  tab.texts(css(".tests tbody td:nth-child({position})"))
+}
+
+test "each test shows what the table gives, and passes only if that's what was expected"
+    with test_tabs {
+  play(() => {
+    (ann, rita) = (joined("ann"), reviewer("rita"))
+    id = flawed_table(ann)
+    for cents in [2_999_999, 3_000_000, 4_000_000, 4_000_001, 10_000_001] {
+      add_test(rita, id, cents, :exempt)
+    }
+
+    tab = ann.open_tab("/tables/{id}?part=tests")
+    expect column(tab, 2)[0] == "$29,999.99, age 70, 1 dependent"
+    expect column(tab, 4)
+      == ["Exempt", "No outcome", "Conflicting outcomes", "Tax at 10%", "Outside its ranges"]
+    expect column(tab, 5) == ["Passes", "Fails", "Fails", "Fails", "Fails"]
+    expect checks(tab) == ["1", "1", "4"]
+  })
+}
+
+test "a reviewer's failing test confronts the author, until it's changed" with test_tabs {
+  play(() => {
+    (ann, rita) = (joined("ann"), reviewer("rita"))
+    id = start_table(ann)
+    add_rule_to(ann, id, box((0, 10_000_000)), :rate(Percent(10)))
+    (anns, ritas) = (ann.open_tab("/tables/{id}"), rita.open_tab("/tables/{id}?part=tests"))
+    try_household(ritas, "12,000", "67", "2")
+    ritas.click("Make this household a test")
+    ritas.type("Expected outcome", "exempt")
+    ritas.type("Reason", "Section 4")
+    ritas.click("Save test")
+    wait(5s)
+    expect facts(anns) == ["$12,000.00", "67", "2"]
+    expect anns.has_text(css(".objection"), "in test T1, rita expects Exempt")
+      and anns.is_visible("Section 4")
+
+    ritas.click("Edit T1")
+    ritas.type("Expected outcome", "rate")
+    ritas.type("Rate (%)", "10%")
+    ritas.click("Save test")
+    wait(5s)
+    expect checks(anns) == ["0", "0", "0"] and column(ritas, 5) == ["Passes"]
+
+    ritas.click("Remove T1")
+    ritas.click("Remove")
+    expect ritas.is_visible("No reviewer has set a test yet.")
+  })
+}
+
+test "an author can't touch her own table's tests, even if she's a reviewer" with test_tabs {
+  play(() => {
+    (ann, rita) = (reviewer("ann"), reviewer("rita"))
+    id = start_table(ann)
+    add_test(rita, id, 100, :exempt)
+    tab = ann.open_tab("/tables/{id}?part=tests")
+    expect not tab.is_visible(
+      each("Add a test", "Edit T1", "Remove T1", "Make this household a test")
+    )
+    expect add_test(ann, id, 100, :exempt) fails e and e.kind is :forbidden
+    expect change_expected(ann, id, 1, :rate(Percent(5))) fails e and e.kind is :forbidden
+    expect remove_test(ann, id, 1) fails e and e.kind is :forbidden
+    expect add_test(joined("bo"), id, 100, :exempt) fails e and e.kind is :not_found
+  })
+}
+
+test "a second reviewer takes over a test only by changing it, and not from a stale screen" {
+  play(() => {
+    (id, rita, sam) = (start_table(joined("ann")), reviewer("rita"), reviewer("sam"))
+    add_test(rita, id, 100, :exempt)
+    seen = test_of(rita, id, 1)
+    change_expected(sam, id, 1, :exempt)
+    expect test_of(rita, id, 1).set_by == "rita"
+    change_expected(sam, id, 1, :rate(Percent(5)))
+    expect test_of(rita, id, 1).set_by == "sam"
+    expect rita.send(Server.testing.remove(id, Seen.of(seen))) fails e
+      and e.code == "changed_elsewhere"
+  })
+}
+
+test "a table holds two hundred tests, and no more" {
+  play(() => {
+    (id, rita) = (start_table(joined("ann")), reviewer("rita"))
+    for cents in 0..200 { add_test(rita, id, cents, :exempt) }
+    expect add_test(rita, id, 0, :exempt) fails e
+      and e.message == "A table can't have more than 200 tests."
+  })
+}
