@@ -7,6 +7,7 @@ import server/store
 import ../share/content { Content }
 import ../share/problems { Tally }
 import ./roles { Role }
+import ./table_rules
 
 // A form shows the message that follows each `where`.
 pub type UserName = Text
@@ -65,42 +66,28 @@ pub State is saved_state.Stored {
       only_own_name or tx.role >= Role.admin.rank(),
     )
 
-    keeps_author = tables.all_changes(before.tables, (_, old_row, new_row) => {
-      new_row is none or new_row?.owner == (old_row?.owner else tx.user_id)
-    })
-
-    kept_author = tx.keeps_rule("a table's author is whoever started it", keeps_author)
+    kept_author = tx.keeps_rule(
+      "a table's author is whoever started it",
+      tables.all_changes(before.tables, (_, was, now) => table_rules.keeps_author(was, now, tx)),
+    )
     proved require kept_author
 
-    only_author_drafts = tables.all_changes(before.tables, (_, old_row, new_row) => {
-      previous = old_row else return true
-      previous.owner == tx.user_id
-        or (new_row is some(next)
-          and inside(next).content.without_tests() == inside(previous).content.without_tests())
-    })
-
-    kept_drafting = tx.keeps_rule("only its author drafts or deletes a table", only_author_drafts)
+    kept_drafting = tx.keeps_rule(
+      "only its author drafts or deletes a table",
+      tables.all_changes(
+        before.tables,
+        (_, was, now) => table_rules.only_author_drafts(was, now, tx),
+      ),
+    )
     proved require kept_drafting
 
-    only_reviewers_test = tables.all_changes(before.tables, (_, old_row, new_row) => {
-      next = new_row else return true
-      old_tests = if old_row is some(previous) { inside(previous).content.tests } else { [] }
-      inside(next).content.tests == old_tests or is_reviewer_of(next, tx)
-    })
-
-    kept_testing =
-      tx.keeps_rule("only a reviewer sets tests, and never for her own table", only_reviewers_test)
+    kept_testing = tx.keeps_rule(
+      "only a reviewer sets tests, and never for her own table",
+      tables.all_changes(
+        before.tables,
+        (_, was, now) => table_rules.only_reviewer_tests(was, now, tx),
+      ),
+    )
     proved require kept_testing
   }
-}
-
-fn is_reviewer_of(row: Private<TaxTable>, tx: saved_state.Tx) -> Bool {
-  tx.role >= Role.reviewer.rank() and tx.user_id != row.owner
-}
-
-// The rules have to see every row, whoever makes the change.
-fn inside<T>(row: Private<T>) -> read T {
-  from row
-
-  row.read(private_rows.read_as(row.owner)) else never
 }

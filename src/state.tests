@@ -36,7 +36,7 @@ test "a table's author is whoever started it" {
 
 fn edit_table(edit current: State, change: fn(edit TaxTable)) {
   row = current.tables.get("1") else panic("Ann has that table")
-  var changed = copy inside(row)
+  var changed = copy (row.read(private_rows.read_as(row.owner)) else never)
   change(edit changed)
   current.tables.put("1", Private(row.owner, changed))
 }

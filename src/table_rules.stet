@@ -1,0 +1,37 @@
+// What any change to one table has to respect. `State.rules` tests each of these on every row that
+// changes. `was` is none for a table that's being started, and `now` for one that's being deleted.
+import server/private_rows { Private }
+import server/saved_state { Tx }
+import ./roles { Role }
+import ./state { TaxTable }
+
+pub type Row = Private<TaxTable>
+
+pub fn keeps_author(was: Row?, now: Row?, tx: Tx) -> Bool {
+  next = now else return true
+  next.owner == (was?.owner else tx.user_id)
+}
+
+pub fn only_author_drafts(was: Row?, now: Row?, tx: Tx) -> Bool {
+  previous = was else return true
+  if previous.owner == tx.user_id { return true }
+  next = now else return false
+  inside(next).content.without_tests() == inside(previous).content.without_tests()
+}
+
+pub fn only_reviewer_tests(was: Row?, now: Row?, tx: Tx) -> Bool {
+  next = now else return true
+  old_tests = if was is some(previous) { inside(previous).content.tests } else { [] }
+  inside(next).content.tests == old_tests or is_reviewer_of(next, tx)
+}
+
+fn is_reviewer_of(row: Row, tx: Tx) -> Bool {
+  tx.role >= Role.reviewer.rank() and tx.user_id != row.owner
+}
+
+// The rules have to see every row, whoever makes the change.
+fn inside(row: Row) -> read TaxTable {
+  from row
+
+  row.read(private_rows.read_as(row.owner)) else never
+}
