@@ -1,4 +1,5 @@
 // Everything that a table says, which is what a reviewer approves.
+import ./finder
 import ./limits { Limits }
 import ./region { Region }
 import ./rule { Rule, Terms }
@@ -23,6 +24,18 @@ pub data Content {
   rules_made: Int = 0,
   tests: List<TestCase> = [],
   tests_made: Int = 0,
+}
+
+// What a table has to be before it can be approved.
+pub spec fn Content.is_sound(self) -> Bool {
+  finder.gives_everyone_one_outcome(@scope, @rules)
+    and every test_case in @tests { test_case.is_met_by(@scope, @rules) }
+}
+
+pub fn Content.is_ready(self) -> Bool {
+  claim result == @is_sound()
+
+  finder.is_complete(@scope, @rules) and @tests.all(it => it.passes(@scope, @rules))
 }
 
 pub fn Content.rule(self, number: Int) -> Rule? {

@@ -16,17 +16,19 @@ pub fn open<T>(user: User, row: Private<T>) -> read T? {
   row.read(private_rows.read_as(reads_as))
 }
 
-pub type Action = read | draft | test
+pub type Action = read | draft | test | approve
 
 // Returns why someone who can see a table may not do `action` to it, or none if they may. Anyone
 // but the author who can see it is a reviewer. The page is told these answers too, so it offers
 // only what the server would allow.
 pub table refusal(action: Action, is_author: Bool) -> Str? {
-  :read  | _     => none
-  :draft | true  => none
-  :draft | false => "Only its author can change this table."
-  :test  | true  => "Only a reviewer who didn't write this table can set its tests."
-  :test  | false => none
+  :read    | _     => none
+  :draft   | true  => none
+  :draft   | false => "Only its author can change this table."
+  :test    | true  => "Only a reviewer who didn't write this table can set its tests."
+  :test    | false => none
+  :approve | true  => "You can't approve your own table, or withdraw its approval."
+  :approve | false => none
 }
 
 pub data Opened { id: Text, author_id: Text, saved: TaxTable }

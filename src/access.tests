@@ -4,6 +4,7 @@ import server/two_worlds
 import ../share/percent { Percent }
 import ../share/region { box }
 import ./account { joined, signed_in }
+import ./approvals { approve_now, complete_table, withdraw_now }
 import ./drafting { add_rule_to, change_outcome, remove_rule_from }
 import ./main { play }
 import ./people { invited }
@@ -43,10 +44,14 @@ fn set_up_users(name: Str) -> Customer {
   ((reviewer, _), (leaver, leaver_id)) =
     (invited("reviewer-{name}", :reviewer), invited("left-{name}", :reviewer))
   review_a_table(reviewer, draft_a_table(user, name))
+  complete = complete_table(user, "{name}'s tithe")
+  approve_now(reviewer, complete)
+  withdraw_now(reviewer, complete)
+  approve_now(reviewer, complete)
   Customer {
     people: [user],
     staff: [copy admin, copy reviewer],  // They may see every user's data.
-    staff_only: ["/_calls/people/*", "/_calls/testing/*"],
+    staff_only: ["/_calls/people/*", "/_calls/testing/*", "/_calls/approvals/*"],
     refused: [(signed_out, "/_calls/account/me"), (reviewer, "/_calls/people/*")],
     leavers: [(leaver, admin.new_call(Server.people.set_disabled(leaver_id, true)))],
   }

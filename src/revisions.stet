@@ -5,7 +5,7 @@ import server/private_rows { Private }
 import ../share/content { Content, max_rules, max_tests }
 import ../share/problems { Tally }
 import ./access { Opened }
-import ./state { State, TaxTable }
+import ./state { Approval, State, TaxTable }
 
 // Starts a table for the caller, and returns its id.
 pub fn start(edit db: State, edit tx: Tx, content: Content) -> Text {
@@ -31,13 +31,27 @@ pub fn revise(edit db: State, tx: Tx, opened: Opened, content: Content) {
   }
 
   revised = TaxTable {
+    ..opened.saved,
     content,
     revision: opened.saved.revision + 1,
+    approval: none,
     tally: tally_of(content),
-    changed_at: tx.now,
   }
 
-  db.tables.put(opened.id, Private(opened.author_id, revised))
+  save(edit db, tx, opened, revised)
+}
+
+pub fn approve(edit db: State, tx: Tx, opened: Opened, approval: Approval) {
+  approved = TaxTable { ..opened.saved, approval, last_approved: opened.saved.content }
+  save(edit db, tx, opened, approved)
+}
+
+pub fn withdraw_approval(edit db: State, tx: Tx, opened: Opened) {
+  save(edit db, tx, opened, TaxTable { ..opened.saved, approval: none })
+}
+
+fn save(edit db: State, tx: Tx, opened: Opened, changed: TaxTable) {
+  db.tables.put(opened.id, Private(opened.author_id, TaxTable { ..changed, changed_at: tx.now }))
 }
 
 fn tally_of(content: Content) -> Tally { Tally(problems.find(content)) }

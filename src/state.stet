@@ -13,13 +13,19 @@ import ./table_rules
 pub type UserName = Text
   where not it.is_blank() and it.char_count() <= 100, "Enter a name of up to 100 characters."
 
-// `revision` goes up with each edit. `tally` saves the list of tables from searching every one of
-// them each time that it's shown. Nothing is decided by it.
+pub data Approval { reviewer_id: Text, revision: Int, at: Moment }
+
 pub data TaxTable {
   content: Content,
-  revision: Int = 1,
-  tally: Tally = Tally {},
+  revision: Int = 1,  // This goes up with each edit.
   changed_at: Moment,
+  approval: Approval? = none,
+
+  // This outlasts its approval, so that a reviewer can see what has changed since.
+  last_approved: Content? = none,
+
+  // This saves the list of tables from searching each one whenever it's shown. It decides nothing.
+  tally: Tally = Tally {},
 }
 
 pub data TableIndexes { author: store.Index<Text> }
@@ -89,5 +95,32 @@ pub State is saved_state.Stored {
       ),
     )
     proved require kept_testing
+
+    kept_approving = tx.keeps_rule(
+      "only a reviewer gives or withdraws an approval, and never for her own table",
+      tables.all_changes(
+        before.tables,
+        (_, was, now) => table_rules.only_reviewer_approves(was, now, tx),
+      ),
+    )
+    proved require kept_approving
+
+    kept_cancelling = tx.keeps_rule(
+      "any edit makes a new revision, and cancels an approval",
+      tables.all_changes(
+        before.tables,
+        (_, was, now) => table_rules.edit_cancels_approval(was, now),
+      ),
+    )
+    proved require kept_cancelling
+  }
+
+  // A release also tests these on the rows that it starts with.
+  fn invariants(before: State, after: State, edit checks: saved_state.Checks) {
+    kept_soundness = checks.keeps_rule(
+      "an approval is of the current revision, which has no gap, conflict or failing test",
+      after.tables.all_changes(before.tables, (_, _, now) => table_rules.approval_is_sound(now)),
+    )
+    proved require kept_soundness
   }
 }

@@ -1,14 +1,21 @@
 // These tests break each rule in `State.rules` on purpose. The mutations never do, so nothing else
 // would notice if a rule were weakened or removed.
 import ../share/money { Money }
-import ../share/region { box }
-import ../share/test_case { Expectation }
+import ../share/region { Household, box }
+import ../share/rule { Outcome, Rule }
+import ../share/test_case { Expectation, TestCase }
 
 // Returns whether the rules let `user_id` make this edit, starting from a State in which Ann has
-// one table.
-fn is_allowed(user_id: Str, role: Int = 0, make_edit: fn(edit State)) -> Bool {
+// one table, which is complete.
+fn is_allowed(
+  user_id: Str,
+  role: Int = 0,
+  starts_approved: Bool = false,
+  make_edit: fn(edit State),
+) -> Bool {
   var before = State {}
   before.tables.insert("1", table_by("ann"))
+  if starts_approved { approve_as(edit before, "rita") }
   var after = copy before, tx = saved_state.fake_tx(user_id, Moment.epoch(), role)
   make_edit(edit after)
   saved_state.run_rules(before, after, edit tx)
@@ -22,10 +29,9 @@ test "only an admin can set someone else's name" {
 }
 
 fn table_by(author_id: Str) -> Private<TaxTable> {
-  Private(author_id, TaxTable {
-    content: Content { title: "Levy", scope: box((0, 99)) },
-    changed_at: Moment.epoch(),
-  })
+  rules = [Rule { number: 1, region: box((0, 99)), outcome: :exempt }]
+  content = Content { title: "Levy", scope: box((0, 99)), rules }
+  Private(author_id, TaxTable { content, changed_at: Moment.epoch() })
 }
 
 test "a table's author is whoever started it" {
@@ -67,4 +73,77 @@ test "only a reviewer sets tests, and never for her own table" {
   expect is_allowed("rita", Role.reviewer.rank(), current => add_test(edit current))
   expect not is_allowed("bo", current => add_test(edit current))
   expect not is_allowed("ann", Role.admin.rank(), current => add_test(edit current))
+}
+
+fn approve_as(edit current: State, reviewer_id: Str, revision: Int = 1) {
+  edit_table(edit current, it => {
+    it.approval = Approval { reviewer_id, revision, at: Moment.epoch() }
+    it.last_approved = it.content
+  })
+}
+
+fn cancel_approval(edit current: State) {
+  edit_table(edit current, it => { it.approval = none })
+}
+
+test "only a reviewer approves, in her own name, and never her own table" {
+  rank = Role.reviewer.rank()
+  expect is_allowed("rita", rank, current => approve_as(edit current, "rita"))
+  expect not is_allowed("rita", rank, current => approve_as(edit current, "sam"))
+  expect not is_allowed("bo", current => approve_as(edit current, "bo"))
+  expect not is_allowed("ann", rank, current => approve_as(edit current, each("ann", "rita")))
+}
+
+test "only a reviewer withdraws an approval" {
+  expect is_allowed(
+    "sam",
+    Role.reviewer.rank(),
+    starts_approved: true,
+    current => cancel_approval(edit current),
+  )
+  expect not is_allowed(
+    each("ann", "bo"),
+    starts_approved: true,
+    current => cancel_approval(edit current),
+  )
+}
+
+test "any edit makes a new revision, and cancels an approval" {
+  expect is_allowed("ann", starts_approved: true, current => {
+    retitle(edit current)
+    cancel_approval(edit current)
+  })
+
+  expect not is_allowed("ann", starts_approved: true, current => retitle(edit current))
+  expect not is_allowed("ann", current => edit_table(edit current, it => {
+    it.content.title = "Duty"
+  }))
+
+  expect not is_allowed("ann", current => edit_table(edit current, it => { it.revision = 0 }))
+}
+
+test "an approval is of the current revision" {
+  expect not is_allowed(
+    "rita",
+    Role.reviewer.rank(),
+    current => approve_as(edit current, "rita", revision: each(0, 2)),
+  )
+}
+
+test "an approved table has no gap, conflict or failing test" {
+  var approved = State {}
+  approved.tables.insert("1", table_by("ann"))
+  approve_as(edit approved, "rita")
+  expect table_rules.approval_is_sound(approved.tables.get("1"))
+
+  tax = Outcome.tax(Money { cents: 1 })
+  household = Household { income: 5, age: 40, dependents: 0 }
+  flaw = each(0..3)
+  edit_table(edit approved, it => match flaw {
+    0 => it.content.scope = box((0, 100))
+    1 => it.content.rules.push(Rule { number: 2, region: box((99, 99)), outcome: tax })
+    else => it.content.tests.push(TestCase { number: 1, household, expected: tax, set_by: "Rita" })
+  })
+
+  expect not table_rules.approval_is_sound(approved.tables.get("1"))
 }

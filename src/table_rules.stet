@@ -25,6 +25,35 @@ pub fn only_reviewer_tests(was: Row?, now: Row?, tx: Tx) -> Bool {
   inside(next).content.tests == old_tests or is_reviewer_of(next, tx)
 }
 
+pub fn only_reviewer_approves(was: Row?, now: Row?, tx: Tx) -> Bool {
+  next = now else return true
+  previous = was else return inside(next).approval is none
+  if inside(next).approval == inside(previous).approval { return true }
+
+  match inside(next).approval {
+    some(given) => is_reviewer_of(next, tx) and given.reviewer_id == tx.user_id
+    none => is_reviewer_of(next, tx) or inside(next).content != inside(previous).content
+  }
+}
+
+pub fn edit_cancels_approval(was: Row?, now: Row?) -> Bool {
+  (some(previous), some(next)) = (was, now) else return true
+  if inside(next).content == inside(previous).content {
+    return inside(next).revision == inside(previous).revision
+  }
+
+  inside(next).approval is none and inside(next).revision > inside(previous).revision
+}
+
+pub fn approval_is_sound(now: Row?) -> Bool {
+  row = now else return true
+  saved = inside(row)
+  approval = saved.approval else return true
+  approval.revision == saved.revision
+    and approval.reviewer_id != row.owner
+    and saved.content.is_ready()
+}
+
 fn is_reviewer_of(row: Row, tx: Tx) -> Bool {
   tx.role >= Role.reviewer.rank() and tx.user_id != row.owner
 }

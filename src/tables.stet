@@ -28,14 +28,18 @@ export query list(user: User, db: State) -> List<Listed> {
   })
 }
 
+pub data Signature { reviewer: Text, at: Moment }
+
 // A table as its screen shows it to one person.
 pub data Sheet {
   id: Text,
   revision: Int,
   author: Text,
   content: Content,
+  approval: Signature?,
   may_draft: Bool,
   may_test: Bool,
+  may_approve: Bool,
 }
 
 export query one(user: User, db: State, id: Text) -> Sheet {
@@ -45,7 +49,12 @@ export query one(user: User, db: State, id: Text) -> Sheet {
     revision: opened.saved.revision,
     author: account.name_of(db, opened.author_id),
     content: opened.saved.content,
+    approval: opened.saved.approval.map(it => Signature {
+      reviewer: account.name_of(db, it.reviewer_id),
+      at: it.at,
+    }),
     may_draft: opened.allows(user, :draft),
     may_test: opened.allows(user, :test),
+    may_approve: opened.allows(user, :approve),
   }
 }

@@ -1,0 +1,44 @@
+// Giving an approval, and taking one back.
+import calls { Seen }
+import server/backend { Tx, User }
+import ./access
+import ./revisions
+import ./state { Approval, State, TaxTable }
+
+// Each edit makes a new revision, so this stands for all that a table said when it was shown.
+pub data Stamp { id: Text, revision: Int }
+
+const edited_meanwhile =
+  "The table was edited since you saw it, so it hasn't been approved. Read the change first."
+
+export mutation approve(user: User, edit db: State, edit tx: Tx, seen: Seen<Stamp>) {
+  Stamp { id, revision } = seen.value
+  opened = access.tax_table(db, user, id, :approve)
+  seen.check_unchanged(Stamp { id, revision: opened.saved.revision }, message: edited_meanwhile)
+  check_approvable(opened.saved)
+
+  // This takes the revision from the reviewer's screen, and not from the row, so that the rule
+  // which compares the two proves that she approved what she saw.
+  revisions.approve(edit db, tx, opened, Approval { reviewer_id: user.id, revision, at: tx.now })
+}
+
+fn check_approvable(saved: TaxTable) {
+  // The rules would all hold if every approval were refused, so this says exactly when one isn't.
+  claim succeeds == (saved.approval is none and saved.content.is_sound())
+
+  if saved.approval is not none {
+    fail calls.invalid("This revision has already been approved.")
+  }
+
+  if not saved.content.is_ready() {
+    fail calls.invalid("This table can't be approved while it has {saved.tally.summary()}.")
+  }
+}
+
+// `seen` is when the approval was given, so that a late call can't withdraw a newer one.
+export mutation withdraw(user: User, edit db: State, edit tx: Tx, id: Text, seen: Seen<Moment>) {
+  opened = access.tax_table(db, user, id, :approve)
+  approval = opened.saved.approval else fail calls.invalid("This table is no longer approved.")
+  seen.check_unchanged(approval.at)
+  revisions.withdraw_approval(edit db, tx, opened)
+}

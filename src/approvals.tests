@@ -1,0 +1,169 @@
+import calls { ExportCall }
+import sim { Sim }
+import tasks
+import server/scenarios { TestClient, kill, start, wait }
+import ../share/percent { Percent }
+import ../share/region { box }
+import ./account { joined, signed_in }
+import ./drafting { add_rule_to, change_outcome, remove_rule_from }
+import ./findings { flawed_table }
+import ./main { play }
+import ./people { invited }
+import ./roles { Role }
+import ./tables { retitle, reviewer, sheet_of, start_table }
+import ./testing { add_test, change_expected, remove_test }
+
+with scenarios
+
+// Everyone is exempt, by two rules that say the same.
+pub fn complete_table(author: TestClient, title: Str = "Levy") -> Text {
+  id = start_table(author, title)
+  for _ in 0..2 { add_rule_to(author, id, box((0, 10_000_000)), :exempt) }
+  id
+}
+
+// The call that a screen which is opened now would send.
+fn approving(reader: TestClient, id: Str) -> ExportCall<()> {
+  Server.approvals.approve(Seen.of(Stamp { id, revision: sheet_of(reader, id).revision }))
+}
+
+fn withdrawing(reader: TestClient, id: Str) -> ExportCall<()> {
+  approval = sheet_of(reader, id).approval else panic("it isn't approved")
+  Server.approvals.withdraw(id, Seen.of(approval.at))
+}
+
+pub fn approve_now(by: TestClient, id: Str) { by.send(approving(by, id)) }
+pub fn withdraw_now(by: TestClient, id: Str) { by.send(withdrawing(by, id)) }
+
+pub fn approver(reader: TestClient, id: Str) -> Text? { sheet_of(reader, id).approval?.reviewer }
+
+test "an approval is given once, and outlasts a crash" {
+  play(() => {
+    (ann, rita) = (joined("ann"), reviewer("rita"))
+    id = complete_table(ann)
+    (same_call, call) = (rita.with_header("idempotency-key", "k1"), approving(rita, id))
+    _ = simulate(() => same_call.post_call(call))
+    same_call.send(call)
+    kill()
+    start([])
+    expect approver(ann, id) == "rita"
+    expect approve_now(reviewer("sam"), id) fails e
+      and e.message == "This revision has already been approved."
+  })
+}
+
+test "a table with a gap, a conflict or a failing test is refused, with the reason" {
+  play(() => {
+    (ann, rita) = (joined("ann"), reviewer("rita"))
+    expect approve_now(rita, flawed_table(ann)) fails e
+      and e.message == "This table can't be approved while it has 1 gap, 1 conflict."
+    id = complete_table(ann)
+    add_test(rita, id, 100, :rate(Percent(1)))
+    expect approve_now(rita, id) fails e and e.message.ends_with("while it has 1 failing test.")
+  })
+}
+
+test "an author can't approve her own table, whatever her role, and nor can another author" {
+  play(() => {
+    ann = invited("ann", each(Role.author, :reviewer, :admin)).0
+    id = complete_table(ann)
+    expect approve_now(ann, id) fails e
+      and e.message.starts_with("You can't approve your own table")
+    expect joined("bo").send(approving(ann, id)) fails e and e.kind is :not_found
+    approve_now(reviewer("rita"), id)
+    expect withdraw_now(ann, id) fails e and e.kind is :forbidden
+  })
+}
+
+type Amendment =
+  | retitle
+  | add_rule
+  | change_rule
+  | remove_rule
+  | add_test
+  | change_test
+  | remove_test
+
+test "each kind of edit cancels an approval, and refuses one that's on its way" {
+  play(() => {
+    (ann, rita) = (joined("ann"), reviewer("rita"))
+    for amendment in Amendment.all {
+      id = complete_table(ann)
+      add_test(rita, id, 100, :exempt)
+      late = approving(rita, id)
+      approve_now(rita, id)
+      match amendment {
+        :retitle => retitle(ann, id, "Duty")
+        :add_rule => add_rule_to(ann, id, box((5, 5)), :exempt)
+        :change_rule => change_outcome(ann, id, 1, :rate(Percent(1)))
+        :remove_rule => remove_rule_from(ann, id, 1)
+        :add_test => add_test(rita, id, 200, :exempt)
+        :change_test => change_expected(rita, id, 1, :rate(Percent(1)))
+        :remove_test => remove_test(rita, id, 1)
+      }
+
+      expect approver(ann, id) is none
+      expect rita.send(late) fails e and e.message == edited_meanwhile
+    }
+  })
+}
+
+test "an edit that's undone still refuses an approval, and a save that changes nothing doesn't" {
+  play(() => {
+    (ann, rita) = (joined("ann"), reviewer("rita"))
+    id = complete_table(ann)
+    late = approving(rita, id)
+    retitle(ann, id, "Duty")
+    retitle(ann, id, "Levy")
+    expect rita.send(late) fails e and e.message == edited_meanwhile
+
+    approve_now(rita, id)
+    retitle(ann, id, "Levy")
+    change_outcome(ann, id, 1, :exempt)
+    expect approver(ann, id) == "rita"
+  })
+}
+
+test "when an edit races two approvals, the table ends up edited and not approved" {
+  play(() => {
+    (ann, reviewers) = (joined("ann"), [reviewer("rita"), reviewer("sam")])
+    simulate(only: [], () => {
+      id = complete_table(ann)
+      (call, author_turn) = (approving(ann, id), Sim.below(3))
+      worked = tasks.map_index(3, turn => {
+        if turn == author_turn {
+          add_rule_to(ann, id, box((5, 5)), :exempt)
+          return false
+        }
+
+        reviewers[if turn > author_turn { turn - 1 } else { turn }].post_call(call).status() == 200
+      })
+
+      expect worked.count(it => it) <= 1
+      expect approver(ann, id) is none and sheet_of(ann, id).content.rules.size == 3
+    })
+  })
+}
+
+test "a late withdrawal doesn't take back a newer approval" {
+  play(() => {
+    (ann, rita, sam) = (joined("ann"), reviewer("rita"), reviewer("sam"))
+    id = complete_table(ann)
+    approve_now(rita, id)
+    late = withdrawing(sam, id)
+    withdraw_now(rita, id)
+    expect sam.send(late) fails e and e.message == "This table is no longer approved."
+    wait(1s)
+    approve_now(rita, id)
+    expect sam.send(late) fails e and e.code == "changed_elsewhere"
+  })
+}
+
+test "a reviewer who has been demoted can't approve from the screen that she left open" {
+  play(() => {
+    (id, (rita, rita_id)) = (complete_table(joined("ann")), invited("rita", :reviewer))
+    late = approving(rita, id)
+    signed_in("admin").send(Server.people.set_role(rita_id, :author))
+    expect rita.send(late) fails e and e.kind is :not_found
+  })
+}
