@@ -30,6 +30,19 @@ fieldset[name=code] { display: contents }
 .preamble { display: grid; gap: .6rem; max-width: 50rem }
 .scope { display: flex; flex-wrap: wrap; gap: .4rem; margin: 0; padding: 0; list-style: none }
 
+/* How far it is from approval */
+.progress { display: flex; flex-wrap: wrap; overflow: hidden; border: 1px solid var(--border); border-radius: var(--radius); background: var(--card) }
+.checks { display: flex; flex: 1 1 20rem; margin: 0 }
+.checks > div { flex: 1; padding: .7rem 1rem }
+.checks dt { color: var(--muted-foreground); font-size: .8rem; white-space: nowrap }
+.checks dd { margin: 0; font-size: 1.5rem; font-weight: 650; line-height: 1.2 }
+.standing { display: flex; flex: 3 1 28rem; flex-wrap: wrap; align-items: center; gap: .5rem .9rem; padding: .7rem 1rem; background: var(--muted) }
+.standing > svg { width: 1.6rem; height: 1.6rem; color: var(--tone, var(--muted-foreground)) }
+.standing > p { display: grid; flex: 1 1 12rem; margin: 0 }
+.standing.ready { --tone: var(--primary-text) }
+.standing.approved { --tone: var(--success) }
+.standing:is(.ready, .approved) { background: color-mix(in srgb, var(--tone) 11%, var(--card)) }
+
 /* The household that's being looked at */
 .case { align-content: start }
 .stepper { --gap: .25rem; font-variant-numeric: tabular-nums }

@@ -1,6 +1,7 @@
 import calls { ExportCall }
 import sim { Sim }
 import tasks
+import test_tabs { css }
 import server/scenarios { TestClient, kill, start, wait }
 import ../share/percent { Percent }
 import ../share/region { box }
@@ -165,5 +166,82 @@ test "a reviewer who has been demoted can't approve from the screen that she lef
     late = approving(rita, id)
     signed_in("admin").send(Server.people.set_role(rita_id, :author))
     expect rita.send(late) fails e and e.kind is :not_found
+  })
+}
+
+// ## Through the page
+
+test "a reviewer approves, the author sees it, and her next edit cancels it" with test_tabs {
+  play(() => {
+    (ann, rita) = (joined("ann"), reviewer("rita"))
+    id = complete_table(ann)
+    (anns, ritas, list) =
+      (ann.open_tab("/tables/{id}"), rita.open_tab("/tables/{id}"), rita.open_tab("/"))
+    expect anns.is_visible("It's waiting for a reviewer other than you.")
+      and not anns.is_visible("Approve revision 3")
+    expect list.texts(css("tbody .badge")) == ["Ready for approval"]
+
+    ritas.click("Approve revision 3")
+    expect ritas.has_text(css("dialog"), "It has no test households")
+    ritas.click("Approve")
+    wait(5s)
+    expect anns.is_visible("Approved by rita") and not anns.is_visible("Withdraw approval")
+    expect list.texts(css("tbody .badge")) == ["Approved"]
+
+    anns.click("Remove R2")
+    anns.click("Remove")
+    wait(5s)
+    expect ritas.is_visible("Approve revision 4") and not ritas.is_visible("Approved by rita")
+  })
+}
+
+test "a table with a problem says why it can't be approved, and has no button" with test_tabs {
+  play(() => {
+    tab = reviewer("rita").open_tab("/tables/{flawed_table(joined("ann"))}")
+    expect tab.is_visible("It can't be approved while it has 1 gap, 1 conflict.")
+    expect tab.count(css(".standing button")) == 0
+  })
+}
+
+test "an edit that lands while the reviewer is being asked stops her approval" with test_tabs {
+  play(() => {
+    (ann, rita) = (joined("ann"), reviewer("rita"))
+    id = complete_table(ann)
+    tab = rita.open_tab("/tables/{id}")
+    tab.click("Approve revision 3")
+    retitle(ann, id, "Duty")
+    wait(each(0s, 5s, 11m))
+    tab.click("Approve")
+    wait(5s)
+    expect approver(ann, id) is none and tab.has_text(css("body"), " since you")
+
+    tab.click("Approve revision 4")
+    tab.click("Approve")
+    expect approver(ann, id) == "rita"
+  })
+}
+
+test "an edit that overtakes an approval on a slow line refuses it" with test_tabs {
+  play(() => {
+    (ann, rita) = (joined("ann"), reviewer("rita"))
+    id = complete_table(ann)
+    tab = rita.open_tab("/tables/{id}")
+    tab.click("Approve revision 3")
+    tab.set_network(:late_request(3s))
+    tab.click("Approve")
+    retitle(ann, id, "Duty")
+    wait(10s)
+    expect approver(ann, id) is none and tab.has_text(css("body"), edited_meanwhile)
+  })
+}
+
+test "a reviewer withdraws an approval" with test_tabs {
+  play(() => {
+    (id, rita) = (complete_table(joined("ann")), reviewer("rita"))
+    approve_now(rita, id)
+    tab = reviewer("sam").open_tab("/tables/{id}")
+    tab.click("Withdraw approval")
+    tab.click("Withdraw")
+    expect tab.is_visible("Ready for approval") and approver(rita, id) is none
   })
 }

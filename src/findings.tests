@@ -47,7 +47,7 @@ test "the author meets a household for each gap and each conflict" with test_tab
     expect tab.is_disabled("Next household")
 
     tab.click("Tables")
-    expect tab.texts(css("tbody td"))[..4] == ["Levy", "ann", "3", "1 gap, 1 conflict"]
+    expect tab.texts(css("tbody td"))[..5] == ["Levy", "ann", "In draft", "3", "1 gap, 1 conflict"]
   })
 }
 

@@ -4,12 +4,20 @@ import server/backend { User }
 import ../share/content { Content }
 import ./access
 import ./account
-import ./state { State }
+import ./state { State, TaxTable }
+
+pub type Status = draft | ready | approved
+
+fn status_of(saved: TaxTable) -> Status {
+  if saved.approval is not none { return :approved }
+  if saved.tally.is_clear() { :ready } else { :draft }
+}
 
 pub data Listed {
   key id: Text,
   title: Text,
   author: Text,
+  status: Status,
   rules: Int,
   problems: Text,
   changed_at: Moment,
@@ -22,6 +30,7 @@ export query list(user: User, db: State) -> List<Listed> {
     id: opened.id,
     title: opened.saved.content.title,
     author: account.name_of(db, opened.author_id),
+    status: status_of(opened.saved),
     rules: opened.saved.content.rules.size,
     problems: opened.saved.tally.summary(),
     changed_at: opened.saved.changed_at,

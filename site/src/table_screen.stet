@@ -5,6 +5,7 @@ import ../../share/problems { Tally }
 import ../../share/region { Axis, Household }
 import ../../share/wording
 import ../../src/tables { Sheet }
+import ./approval_banner { ApprovalBanner }
 import ./details_dialogs { DetailsDialog }
 import ./layout { Shell }
 import ./rule_list { RuleList }
@@ -16,11 +17,15 @@ type Part = rules | tests
 view TableScreen(id: Text, edit part: Part = :rules) at "/tables/{id}" in Shell {
   live sheet = await Server.tables.one(id)
   live found = problems.find(@sheet.content)
+  live tally = Tally(@found)
   var picked: Household? = none
 
   <title>{@sheet.content.title}</title>
   <Heading sheet={@sheet}/>
-  <Checks tally={Tally(@found)}/>
+  <div class="progress">
+    <Checks tally={@tally}/>
+    <ApprovalBanner sheet={@sheet} tally={@tally}/>
+  </div>
   <Workbench sheet={@sheet} problems={@found} picked={edit @picked}/>
   <tabs.Tabs
     id="parts"
@@ -72,7 +77,7 @@ view Heading(sheet: Sheet) {
 }
 
 view Checks(tally: Tally) {
-  <dl class="stats checks">
+  <dl class="checks">
     <Check label="Gaps" count={tally.gaps} tone="warning"/>
     <Check label="Conflicts" count={tally.conflicts} tone="danger"/>
     <Check label="Failing tests" count={tally.failing_tests} tone="danger"/>

@@ -1,8 +1,8 @@
 // The first screen, which lists the tables that this person may see.
 import icons { Icon }
-import extra/data_table
+import extra/data_table { FilterOption }
 import widgets/relative_time { RelativeTime }
-import ../../src/tables { Listed }
+import ../../src/tables { Listed, Status }
 import ./details_dialogs { NewTableDialog }
 import ./layout { Shell }
 
@@ -28,6 +28,10 @@ view TableList(listed: List<Listed>) {
   live columns = [
     data_table.column("title", "Table", cell_class: "wrap"),
     data_table.column("author", "Author", filter: true),
+    data_table.column("status", "Status", options: Status.all.map(it => FilterOption {
+      value: it.name,
+      label: status_label(it),
+    })),
     data_table.column("rules", "Rules"),
     data_table.column("problems", "Findings", sortable: false),
     data_table.column("changed_at", "Last change"),
@@ -38,9 +42,24 @@ view TableList(listed: List<Listed>) {
     view cell(entry, field) {
       match field {
         "title" => <a class="row-link" href="/tables/{entry.id}">{entry.title}</a>
+        "status" => <span class="badge {status_tone(entry.status)}">
+          {status_label(entry.status)}
+        </span>
         "changed_at" => <RelativeTime at={entry.changed_at} is_past={true}/>
         else => "{@rows.cell_text(entry, field)}"
       }
     }
   </data_table.DataTable>
+}
+
+table status_label(status: Status) -> Str {
+  :draft    => "In draft"
+  :ready    => "Ready for approval"
+  :approved => "Approved"
+}
+
+table status_tone(status: Status) -> Literal {
+  :draft    => "warning"
+  :ready    => "primary"
+  :approved => "success"
 }
