@@ -42,7 +42,7 @@ pub fn Content.rule(self, number: Int) -> Rule? {
   @rules.first_where(rule => rule.number == number)
 }
 
-pub fn Content.adding_rule(self, terms: Terms) -> Content {
+pub fn Content.adding_rule(take self, terms: Terms) -> Content {
   number = @rules_made + 1
   Content { ..self, rules: @rules + [terms.numbered(number)], rules_made: number }
 }

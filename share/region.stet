@@ -107,6 +107,7 @@ pub spec fn any_has(regions: [Region], household: Household) -> Bool {
 
 // Returns what's left once `other` is cut out, in up to six pieces that don't overlap.
 pub fn Region.without(self, other: Region) -> List<Region> {
+  claim result.size <= 6
   claim every household: Household {
     any_has(result, household) == (@has(household) and not other.has(household))
   }

@@ -58,3 +58,8 @@ fieldset[name=code] { display: contents }
 .all-clear svg { width: 3rem; height: 3rem; color: var(--success) }
 .try { display: grid; grid-template-columns: 3fr 2fr 3fr auto; align-items: end; gap: .6rem }
 .objection { display: grid; gap: .25rem }
+.remedies { display: grid; gap: .5rem }
+.remedies:empty { display: none }
+.offer { display: flex; align-items: center; justify-content: space-between; gap: 1rem; padding: .55rem .8rem; border: 1px solid var(--input); border-radius: var(--radius); text-align: start }
+.offer:hover { border-color: var(--primary); background: var(--accent) }
+.offer > :first-child { display: grid }

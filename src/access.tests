@@ -5,7 +5,7 @@ import ../share/percent { Percent }
 import ../share/region { box }
 import ./account { joined, signed_in }
 import ./approvals { approve_now, complete_table, withdraw_now }
-import ./drafting { add_rule_to, change_outcome, remove_rule_from }
+import ./drafting { add_rule_to, change_outcome, remove_rule_from, shrink_rule }
 import ./main { play }
 import ./people { invited }
 import ./tables { retitle, start_table }
@@ -64,6 +64,7 @@ fn draft_a_table(author: TestClient, name: Str) -> Text {
   for _ in 0..3 { add_rule_to(author, id, box((0, 500)), :exempt) }
   change_outcome(author, id, 1, :rate(Percent(10)))
   remove_rule_from(author, id, 2)
+  shrink_rule(author, id, 3)
   id
 }
 

@@ -4,9 +4,7 @@ import server/backend { Tx, User }
 import ./access
 import ./revisions
 import ./state { Approval, State, TaxTable }
-
-// Each edit makes a new revision, so this stands for all that a table said when it was shown.
-pub data Stamp { id: Text, revision: Int }
+import ./tables { Stamp }
 
 const edited_meanwhile =
   "The table was edited since you saw it, so it hasn't been approved. Read the change first."

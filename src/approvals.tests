@@ -6,7 +6,7 @@ import server/scenarios { TestClient, kill, start, wait }
 import ../share/percent { Percent }
 import ../share/region { box }
 import ./account { joined, signed_in }
-import ./drafting { add_rule_to, change_outcome, remove_rule_from }
+import ./drafting { add_rule_to, change_outcome, remove_rule_from, shrink_rule }
 import ./findings { flawed_table }
 import ./main { play }
 import ./people { invited }
@@ -81,6 +81,7 @@ type Amendment =
   | add_rule
   | change_rule
   | remove_rule
+  | reshape_rule
   | add_test
   | change_test
   | remove_test
@@ -98,6 +99,7 @@ test "each kind of edit cancels an approval, and refuses one that's on its way" 
         :add_rule => add_rule_to(ann, id, box((5, 5)), :exempt)
         :change_rule => change_outcome(ann, id, 1, :rate(Percent(1)))
         :remove_rule => remove_rule_from(ann, id, 1)
+        :reshape_rule => shrink_rule(ann, id, 1)
         :add_test => add_test(rita, id, 200, :exempt)
         :change_test => change_expected(rita, id, 1, :rate(Percent(1)))
         :remove_test => remove_test(rita, id, 1)

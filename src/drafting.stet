@@ -1,11 +1,13 @@
 // What an author does to her own tables.
 import calls { Edit, Seen }
 import server/backend { Tx, User }
+import ../share/amendments { Reshape }
 import ../share/content { Content, Details }
 import ../share/rule { Rule, Terms }
 import ./access
 import ./revisions
 import ./state { State }
+import ./tables { Stamp }
 
 // Returns the new table's id.
 export mutation start(edit db: State, edit tx: Tx, details: Details) -> Text {
@@ -52,6 +54,19 @@ export mutation remove_rule(user: User, edit db: State, edit tx: Tx, id: Text, s
   number = seen.value.number
   seen.check_unchanged(saved_rule(opened, number))
   revisions.revise(edit db, tx, opened, opened.saved.content.removing_rule(number))
+}
+
+// The page works out a reshape from the whole table, so it's refused if any of that has changed.
+export mutation reshape_rule(
+  user: User,
+  edit db: State,
+  edit tx: Tx,
+  seen: Seen<Stamp>,
+  reshape: Reshape,
+) {
+  opened = access.tax_table(db, user, seen.value.id, :draft)
+  seen.check_unchanged(Stamp { id: opened.id, revision: opened.saved.revision })
+  revisions.revise(edit db, tx, opened, reshape.applied_to(opened.saved.content))
 }
 
 fn saved_rule(opened: access.Opened, number: Int) -> Rule {

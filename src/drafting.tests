@@ -27,6 +27,11 @@ pub fn remove_rule_from(author: TestClient, id: Str, number: Int) {
   author.send(Server.drafting.remove_rule(id, Seen.of(rule_of(author, id, number))))
 }
 
+pub fn shrink_rule(author: TestClient, id: Str, number: Int) {
+  seen = Seen.of(Stamp { id, revision: sheet_of(author, id).revision })
+  author.send(Server.drafting.reshape_rule(seen, Reshape { number, regions: [box((0, 0))] }))
+}
+
 test "an author starts a table, and then changes its ranges" with test_tabs {
   play(() => {
     tab = joined("ann").open_tab("/")

@@ -1,12 +1,14 @@
 // Scenes about the households that a table's screen confronts its reader with.
+import calls { Seen }
 import test_tabs { BrowserTab, css }
 import server/scenarios { TestClient, wait }
+import ../share/amendments { Reshape }
 import ../share/percent { Percent }
 import ../share/region { box, max_cents }
 import ./account { joined }
 import ./drafting { add_rule_to }
 import ./main { play }
-import ./tables { start_table }
+import ./tables { Stamp, reviewer, start_table }
 
 with scenarios
 
@@ -84,5 +86,42 @@ test "anyone can try a household, to the cent" with test_tabs {
 
     tab.click("Back to the findings")
     expect tab.is_visible("1 of 2")
+  })
+}
+
+test "an author settles a gap and a conflict with one press each" with test_tabs {
+  play(() => {
+    ann = joined("ann")
+    tab = ann.open_tab("/tables/{flawed_table(ann)}")
+    expect tab.texts(css(".offer small"))
+      == ["It would cover income $0.00 to $30,000.00.", "It would cover income $30,000.00 and up."]
+    tab.click("Stretch R2")
+    expect tab.texts(css(".offer small"))
+      == ["R3 would be removed.", "R2 would be split into 4 rules."]
+    expect tab.texts(css(".offer .badge")) == ["Tax at 10%", "Exempt"]
+    tab.click("Let R3 prevail")
+    expect checks(tab) == ["0", "0", "0"] and tab.is_visible("Rules (6)")
+
+    try_household(tab, "30,000.00", "70", "1")
+    expect tab.texts(css(".applying .badge")) == ["Tax at 10%"]
+    try_household(tab, "30,000.01", "70", "1")
+    expect tab.texts(css(".applying .badge")) == ["Exempt"]
+  })
+}
+
+test "an amendment is only the author's to make, and only to the revision that she saw"
+    with test_tabs {
+  play(() => {
+    (ann, rita) = (joined("ann"), reviewer("rita"))
+    id = flawed_table(ann)
+    expect rita.open_tab("/tables/{id}").count(css(".remedies")) == 0
+    call = Server.drafting.reshape_rule(Seen.of(Stamp { id, revision: 4 }), Reshape {
+      number: 3,
+      regions: [],
+    })
+
+    expect rita.send(call) fails e and e.kind is :forbidden
+    add_rule_to(ann, id, box((5, 5)), :exempt)
+    expect ann.send(call) fails e and e.code == "changed_elsewhere"
   })
 }

@@ -37,6 +37,9 @@ export query list(user: User, db: State) -> List<Listed> {
   })
 }
 
+// Each edit makes a new revision, so this stands for all that a table said when it was shown.
+pub data Stamp { id: Text, revision: Int }
+
 pub data Signature { reviewer: Text, at: Moment }
 
 // A table as its screen shows it to one person.

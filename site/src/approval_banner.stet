@@ -4,8 +4,8 @@ import icons { Icon }
 import locale
 import widgets/dialog
 import ../../share/problems { Tally }
-import ../../src/approvals { Stamp }
-import ../../src/tables { Sheet, Signature }
+import ../../src/approvals
+import ../../src/tables { Sheet, Signature, Stamp }
 
 pub view ApprovalBanner(sheet: Sheet, tally: Tally) {
   // This view is always drawn, so it notices an edit that comes in while the question is open.

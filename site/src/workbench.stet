@@ -1,7 +1,6 @@
 // Confronts the reader with one household at a time. That's the one that she has picked, or else
 // the next that the table has a problem with.
 import icons { Icon }
-import ../../share/limits { Limits }
 import ../../share/money { Money }
 import ../../share/problems { Problem }
 import ../../share/region { Age, Dependents, Household }
@@ -10,7 +9,7 @@ import ../../src/tables { Sheet }
 import ./household_card { HouseholdCard }
 import ./layout { Field }
 import ./outcome_badge { OutcomeBadge }
-import ./rule_dialogs { NewRuleDialog }
+import ./remedies { Remedies }
 import ./test_dialogs { NewTestDialog }
 
 pub view Workbench(sheet: Sheet, problems: List<Problem>, edit picked: Household?) {
@@ -41,7 +40,10 @@ pub view Workbench(sheet: Sheet, problems: List<Problem>, edit picked: Household
       } else {
         <AllClear/>
       }
-      if @problem is some(problem) { <Remedies sheet={sheet} problem={problem}/> }
+      if @problem is some(problem) {
+        <Extent problem={problem}/>
+        if sheet.may_draft { <Remedies sheet={sheet} problem={problem}/> }
+      }
       if sheet.may_test and @household is some(household) {
         <button on.click={@to_test = household}>
           <Icon name={icons.flask_conical}/>"Make this household a test"
@@ -97,10 +99,7 @@ view AllClear() {
   </div>
 }
 
-view Remedies(sheet: Sheet, problem: Problem) {
-  // This is kept from the click, so that someone else's change can't swap it under the form.
-  var new_ranges: Limits? = none
-
+view Extent(problem: Problem) {
   if problem is :failing_test(failing) {
     <div class="alert danger objection">
       <p>
@@ -111,14 +110,6 @@ view Remedies(sheet: Sheet, problem: Problem) {
     </div>
   } else {
     <p class="muted extent">"So it is for everyone with {wording.ranges(problem.region())}."</p>
-  }
-  if sheet.may_draft and problem is :gap(uncovered) {
-    <button on.click={@new_ranges = Limits(uncovered)}>
-      <Icon name={icons.plus}/>"Write a rule for this gap"
-    </button>
-  }
-  if @new_ranges is some(ranges) {
-    <NewRuleDialog sheet={sheet} ranges={ranges} on.close={@new_ranges = none}/>
   }
 }
 

@@ -1,0 +1,76 @@
+// The ways in which an author can settle the problem that's in front of her.
+import calls
+import icons { Icon }
+import widgets/toasts
+import ../../share/amendments { Reshape }
+import ../../share/limits { Limits }
+import ../../share/problems { Problem }
+import ../../share/rule { Outcome, Rule }
+import ../../share/wording
+import ../../src/drafting
+import ../../src/tables { Sheet, Stamp }
+import ./outcome_badge { OutcomeBadge }
+import ./rule_dialogs { NewRuleDialog }
+
+// `outcome` is the one that the household would be given.
+data Offer { key title: Text, effect: Text, outcome: Outcome, reshape: Reshape }
+
+fn offers(sheet: Sheet, problem: Problem) -> List<Offer> {
+  match problem {
+    :gap(gap) => amendments.stretches(sheet.content, gap).map(it => Offer {
+      title: "Stretch R{it.rule.number}",
+      effect: "It would cover {it.axis.name} {wording.span(it.axis, it.region.along(it.axis))}.",
+      outcome: it.rule.outcome,
+      reshape: it.reshape(),
+    })
+    :conflict(it) => [prevail(sheet, it.first, it.second), prevail(sheet, it.second, it.first)]
+    :failing_test(_) => []
+  }
+}
+
+fn prevail(sheet: Sheet, winner: Rule, loser: Rule) -> Offer {
+  reshape = amendments.give_way(sheet.content.scope, loser, winner)
+  effect = match reshape.regions.size {
+    0 => "R{loser.number} would be removed."
+    1 => "R{loser.number} would be narrowed."
+    else => "R{loser.number} would be split into {reshape.regions.size} rules."
+  }
+
+  Offer { title: "Let R{winner.number} prevail", effect, outcome: winner.outcome, reshape }
+}
+
+pub view Remedies(sheet: Sheet, problem: Problem) {
+  live stamp = Stamp { id: sheet.id, revision: sheet.revision }
+
+  // This is kept from the click, so that a change from elsewhere can't swap it under the form.
+  var new_ranges: Limits? = none
+
+  <div class="remedies">
+    for offer in offers(sheet, problem) { <OfferButton stamp={@stamp} offer={offer}/> }
+    if problem is :gap(uncovered) {
+      <button on.click={@new_ranges = Limits(uncovered)}>
+        <Icon name={icons.plus}/>"Write a rule for this gap"
+      </button>
+    }
+  </div>
+  if @new_ranges is some(ranges) {
+    <NewRuleDialog sheet={sheet} ranges={ranges} on.close={@new_ranges = none}/>
+  }
+}
+
+view OfferButton(stamp: Stamp, offer: Offer) {
+  live decision = calls.deciding_on(stamp)
+
+  <button
+    class="plain offer"
+    aria-label={offer.title}
+    aria-description="{wording.outcome(offer.outcome)}. {offer.effect}"
+    on.click={
+      await Server.drafting.reshape_rule(@decision.seen, offer.reshape)
+      toasts.show("The table has been amended.", kind: :success)
+    }
+  >
+    <span><strong>{offer.title}</strong><small class="muted">{offer.effect}</small></span>
+    <OutcomeBadge outcome={offer.outcome}/>
+  </button>
+}
