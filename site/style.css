@@ -44,6 +44,9 @@ fieldset[name=code] { display: contents }
 .standing:is(.ready, .approved) { background: color-mix(in srgb, var(--tone) 11%, var(--card)) }
 
 /* The household that's being looked at */
+.workbench { display: grid; gap: 1rem; align-items: start }
+.workbench > * { min-width: 0 }
+@media (width >= 62rem) { .workbench { grid-template-columns: 25rem 1fr } }
 .case { align-content: start }
 .stepper { --gap: .25rem; font-variant-numeric: tabular-nums }
 .person h2 { margin: 0; font-size: 1.5rem }
@@ -63,3 +66,22 @@ fieldset[name=code] { display: contents }
 .offer { display: flex; align-items: center; justify-content: space-between; gap: 1rem; padding: .55rem .8rem; border: 1px solid var(--input); border-radius: var(--radius); text-align: start }
 .offer:hover { border-color: var(--primary); background: var(--accent) }
 .offer > :first-child { display: grid }
+
+/* The map */
+.map { margin: 0 }
+.map h2 { margin: 0; font-size: 1.15rem }
+.slices, .slices .segmented { min-width: 0; max-width: 100% }
+.slices .segmented { overflow-x: auto }
+.flagged::after { content: ""; width: .45rem; height: .45rem; border-radius: 50%; background: var(--destructive) }
+.tiles { max-height: 30rem; overflow: auto; font-size: .8rem }
+.band { display: flex; min-width: min-content }
+.band .income { display: flex; flex: 0 0 12.5rem; align-items: center; justify-content: end; padding-inline-end: .6rem; text-align: end; font-variant-numeric: tabular-nums }
+.band .age { flex: 1 0 0; width: 6rem; min-width: 6rem; padding-block: .25rem; text-align: center }
+.band:first-child { color: var(--muted-foreground) }
+.tile { display: flex; flex-basis: 0; width: 6rem; padding: 0; border: 0; background: none; color: var(--tone); font-size: inherit }
+.tile > span { display: grid; flex: 1; align-content: center; align-self: stretch; min-height: 2.9rem; margin: 2px; padding: .2rem; border-radius: calc(var(--radius) / 2); background: color-mix(in srgb, var(--tone) 13%, var(--card)); line-height: 1.25; text-align: center; white-space: normal }
+.tile:hover > span { box-shadow: inset 0 0 0 1px var(--tone) }
+.tile[aria-current=true] > span { box-shadow: inset 0 0 0 2px var(--tone) }
+.tile.in-gap { --tone: light-dark(#8a5200, #f2c05c) }
+.tile.in-conflict { --tone: light-dark(#a9201b, #ff9c94) }
+.tile:is(.in-gap, .in-conflict) > span { background: repeating-linear-gradient(135deg, color-mix(in srgb, var(--tone) 22%, var(--card)) 0 6px, color-mix(in srgb, var(--tone) 8%, var(--card)) 6px 12px) }

@@ -125,3 +125,26 @@ test "an amendment is only the author's to make, and only to the revision that s
     expect ann.send(call) fails e and e.code == "changed_elsewhere"
   })
 }
+
+test "the map shows each band's outcome, for the dependents that are chosen" with test_tabs {
+  play(() => {
+    ann = joined("ann")
+    tab = ann.open_tab("/tables/{flawed_table(ann)}")
+    expect tab.texts(css(".band .income"))[1..]
+      == ["$0.00 to $29,999.99", "$30,000.00", "$30,000.01 to $100,000.00"]
+    expect tab.texts(css(".tile strong")) == ["Exempt", "Gap", "Tax at 10%"]
+    expect tab.texts(css(".tile[aria-current=true] strong")) == ["Gap"]
+
+    tab.click("Dependents 1 and up, with a problem")
+    expect tab.texts(css(".band .age")) == ["Age 18 to 64", "Age 65 and up"]
+    expect tab.texts(css(".tile strong"))
+      == ["Exempt", "Gap", "Tax at 10%", "Conflict", "Tax at 10%"]
+    tab.click("Conflict for $30,000.01 to $40,000.00, age 65 and up")
+    expect facts(tab) == ["$30,000.01", "65", "1"] and tab.is_visible("Let R3 prevail")
+    expect tab.texts(css(".tile[aria-current=true] small")) == ["R2, R3"]
+
+    try_household(tab, "30,000", "18", "0")
+    tab.click("Stretch R1")
+    expect tab.texts(css(".flagged")) == ["1 and up"]
+  })
+}

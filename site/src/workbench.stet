@@ -6,6 +6,7 @@ import ../../share/problems { Problem }
 import ../../share/region { Age, Dependents, Household }
 import ../../share/wording
 import ../../src/tables { Sheet }
+import ./coverage_map { CoverageMap }
 import ./household_card { HouseholdCard }
 import ./layout { Field }
 import ./outcome_badge { OutcomeBadge }
@@ -50,7 +51,15 @@ pub view Workbench(sheet: Sheet, problems: List<Problem>, edit picked: Household
         </button>
       }
     </article>
-    <TryForm on.pick={@picked = value}/>
+    <div class="stack">
+      <CoverageMap
+        content={sheet.content}
+        problems={problems}
+        household={@household}
+        on.pick={@picked = value}
+      />
+      <TryForm on.pick={@picked = value}/>
+    </div>
   </div>
   if @to_test is some(household) {
     <NewTestDialog table_id={sheet.id} household={household} on.close={@to_test = none}/>

@@ -1,0 +1,115 @@
+// A map of who gets what. It shows the number of dependents that the current household has.
+import ../../share/content { Content }
+import ../../share/grid { Grid, Tile }
+import ../../share/problems { Problem }
+import ../../share/region { Household, Span }
+import ../../share/wording
+import ./outcome_badge { kind_class }
+
+pub view CoverageMap(
+  content: Content,
+  problems: List<Problem>,
+  household: Household?,
+  on.pick: Household,
+) {
+  // A household that's outside the declared ranges isn't on the map.
+  live anchor = if household is some(shown) and content.scope.has(shown) {
+    shown
+  } else {
+    content.scope.first()
+  }
+
+  live slices = grid.bands(content.scope, content.rules, :dependents)
+
+  <figure class="card stack map">
+    <figcaption class="row">
+      <h2>"Who gets what"</h2>
+      <div class="row end slices" role="group" aria-label="Dependents">
+        <span class="muted">"Dependents"</span>
+        <div class="segmented">
+          for slice in @slices key slice.low {
+            <SliceButton
+              slice={slice}
+              is_shown={slice.has(@anchor.dependents)}
+              has_problem={problems.any(it => it.region().dependents.overlap(slice) is not none)}
+              on.pick={on.pick(Household { ..@anchor, dependents: slice.low })}
+            />
+          }
+        </div>
+      </div>
+    </figcaption>
+    if grid.lay_out(content.scope, content.rules, @anchor.dependents) is some(laid_out) {
+      <Tiles laid_out={laid_out} household={household} on.pick={on.pick(value)}/>
+      <small class="muted">
+        "Each band is drawn the same size, so a single cent shows. Press one to meet its first household."
+      </small>
+    } else {
+      <p class="empty">"These rules have too many boundaries to draw. They've all been checked."</p>
+    }
+  </figure>
+}
+
+view SliceButton(slice: Span, is_shown: Bool, has_problem: Bool, on.pick) {
+  live words = wording.span(:dependents, slice)
+
+  <button
+    class="small"
+    class.flagged={has_problem}
+    aria-label="Dependents {@words}{if has_problem { ", with a problem" } else { "" }}"
+    aria-pressed={is_shown}
+    on.click={on.pick()}
+  >
+    {@words}
+  </button>
+}
+
+view Tiles(laid_out: Grid, household: Household?, on.pick: Household) {
+  <div class="tiles">
+    <div class="band">
+      <span class="income">"Income"</span>
+      for age in laid_out.ages key age.low {
+        <span class="age">"Age {wording.span(:age, age)}"</span>
+      }
+    </div>
+    for row in laid_out.rows key row.income.low {
+      <div class="band">
+        <span class="income">{wording.span(:income, row.income)}</span>
+        for tile in row.tiles key tile.region.age.low {
+          <TileButton
+            tile={tile}
+            is_current={household is some(shown) and tile.region.has(shown)}
+            on.pick={on.pick(tile.region.first())}
+          />
+        }
+      </div>
+    }
+  </div>
+}
+
+view TileButton(tile: Tile, is_current: Bool, on.pick) {
+  live (words, tone) = look_of(tile)
+  live (income, age) =
+    (wording.span(:income, tile.region.income), wording.span(:age, tile.region.age))
+
+  <button
+    class="plain tile {@tone}"
+    style.flex-grow={tile.width}
+    style.min-width="{tile.width * 6}rem"
+    aria-label="{@words} for {@income}, age {@age}"
+    aria-current={is_current}
+    on.click={on.pick()}
+  >
+    <span>
+      <strong>{@words}</strong>
+      <small>{tile.rule_numbers.map(number => "R{number}").join(", ")}</small>
+    </span>
+  </button>
+}
+
+fn look_of(tile: Tile) -> (Text, Literal) {
+  match tile.verdict {
+    :settled(outcome) => (wording.outcome(outcome), kind_class(outcome))
+    :conflict => ("Conflict", "in-conflict")
+    :gap | :out_of_range => ("Gap", "in-gap")
+  }
+}
