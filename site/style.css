@@ -85,3 +85,8 @@ fieldset[name=code] { display: contents }
 .tile.in-gap { --tone: light-dark(#8a5200, #f2c05c) }
 .tile.in-conflict { --tone: light-dark(#a9201b, #ff9c94) }
 .tile:is(.in-gap, .in-conflict) > span { background: repeating-linear-gradient(135deg, color-mix(in srgb, var(--tone) 22%, var(--card)) 0 6px, color-mix(in srgb, var(--tone) 8%, var(--card)) 6px 12px) }
+
+/* The first visit */
+.steps { padding: 0; list-style: none; counter-reset: step }
+.steps h2 { margin-block: 0 .4rem }
+.steps h2::before { counter-increment: step; content: counter(step) ". "; color: var(--primary-text) }

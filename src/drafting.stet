@@ -5,6 +5,7 @@ import ../share/amendments { Reshape }
 import ../share/content { Content, Details }
 import ../share/rule { Rule, Terms }
 import ./access
+import ./example
 import ./revisions
 import ./state { State }
 import ./tables { Stamp }
@@ -13,6 +14,10 @@ import ./tables { Stamp }
 export mutation start(edit db: State, edit tx: Tx, details: Details) -> Text {
   Details { title, purpose, ranges } = details
   revisions.start(edit db, edit tx, Content { title, purpose, scope: ranges.region() })
+}
+
+export mutation start_example(edit db: State, edit tx: Tx) -> Text {
+  revisions.start(edit db, edit tx, example.content())
 }
 
 export mutation change_details(

@@ -1,7 +1,9 @@
 // The first screen, which lists the tables that this person may see.
 import icons { Icon }
+import router
 import extra/data_table { FilterOption }
 import widgets/relative_time { RelativeTime }
+import ../../src/drafting
 import ../../src/tables { Listed, Status }
 import ./details_dialogs { NewTableDialog }
 import ./layout { Shell }
@@ -16,12 +18,45 @@ view TablesScreen() at "/" in Shell {
       <h1>"Tax tables"</h1>
       <p>"A table is complete when every household has exactly one outcome."</p>
     </hgroup>
+    <button
+      class="ghost"
+      on.click={
+        id = await Server.drafting.start_example()
+        router.push("/tables/{id}")
+      }
+    >
+      "Practice on an example"
+    </button>
     <button class="primary" on.click={@is_starting = true}>
       <Icon name={icons.plus}/>"New table"
     </button>
   </header>
-  <TableList listed={@listed}/>
+  if @listed.is_empty() { <HowItWorks/> } else { <TableList listed={@listed}/> }
   if @is_starting { <NewTableDialog on.close={@is_starting = false}/> }
+}
+
+view HowItWorks() {
+  <p class="empty">
+    "There are no tables yet. Start one, or practice on the example, which has three slips to find."
+  </p>
+  <ol class="columns steps">
+    <li class="card">
+      <h2>"Draft"</h2>
+      <p>"Say which households the table must cover, and give each range of them an outcome."</p>
+    </li>
+    <li class="card">
+      <h2>"Settle"</h2>
+      <p>
+        "Meet each household that no rule covers, or that two rules treat differently, and amend the table."
+      </p>
+    </li>
+    <li class="card">
+      <h2>"Get it approved"</h2>
+      <p>
+        "A legal reviewer sets test households, and approves the table once nothing is left to settle."
+      </p>
+    </li>
+  </ol>
 }
 
 view TableList(listed: List<Listed>) {
@@ -38,7 +73,7 @@ view TableList(listed: List<Listed>) {
   ]
   live rows = data_table.table(listed, entry => entry.id, @columns, default_sort: "-changed_at")
 
-  <data_table.DataTable table={@rows} label="Tax tables" empty="There are no tables yet.">
+  <data_table.DataTable table={@rows} label="Tax tables">
     view cell(entry, field) {
       match field {
         "title" => <a class="row-link" href="/tables/{entry.id}">{entry.title}</a>
