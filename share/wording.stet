@@ -3,7 +3,7 @@ import ./money { dollars }
 import ./region { Axis, Cents, Household, Region, Span }
 import ./rule { Outcome, Rule }
 
-pub fn value(axis: Axis, amount: Cents) -> Text {
+fn value(axis: Axis, amount: Cents) -> Text {
   if axis is :income { dollars(amount) } else { "{amount}" }
 }
 
@@ -15,8 +15,25 @@ pub fn span(axis: Axis, range: Span) -> Text {
   "{low} to {high}"
 }
 
+// A range with the name of its axis, as it reads in a sentence.
+pub fn phrase(axis: Axis, range: Span) -> Text {
+  is_open = range.high == axis.top()
+  match axis {
+    :income | :age if is_open and range.low == 0 => "any {axis.name}"
+    :income | :age => "{axis.name} {span(axis, range)}"
+    :dependents if is_open and range.low == 0 => "any number of dependents"
+    :dependents if is_open => "{range.low} or more dependents"
+    :dependents if range.low == range.high => dependents(range.low)
+    :dependents => "{span(axis, range)} dependents"
+  }
+}
+
+fn dependents(count: Int) -> Text {
+  if count == 0 { "no dependents" } else { count.with_noun("dependent", "dependents") }
+}
+
 pub fn ranges(covered: Region) -> Text {
-  Axis.all.map(axis => "{axis.name} {span(axis, covered.along(axis))}").join(", ")
+  Axis.all.map(axis => phrase(axis, covered.along(axis))).join(", ")
 }
 
 pub fn outcome(given: Outcome) -> Text {
@@ -29,7 +46,7 @@ pub fn outcome(given: Outcome) -> Text {
 }
 
 pub fn household(who: Household) -> Text {
-  "{dollars(who.income)}, age {who.age}, {who.dependents.with_noun("dependent", "dependents")}"
+  "{dollars(who.income)}, age {who.age}, {dependents(who.dependents)}"
 }
 
 pub fn rule_name(named: Rule) -> Text {

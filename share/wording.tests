@@ -4,9 +4,11 @@ import ./region { box, max_cents }
 
 test "a range says both of its ends, unless it's open" {
   expect ranges(box((0, 1_200_000), age: (65, 150), dependents: (2, 2)))
-    == "income $0.00 to $12,000.00, age 65 and up, dependents 2"
+    == "income $0.00 to $12,000.00, age 65 and up, 2 dependents"
   expect ranges(box((1, max_cents), age: (18, 149)))
-    == "income $0.01 and up, age 18 to 149, dependents any"
+    == "income $0.01 and up, age 18 to 149, any number of dependents"
+  expect ranges(box((0, max_cents), dependents: (0, 0))) == "any income, any age, no dependents"
+  expect phrase(:dependents, Span { low: 3, high: 99 }) == "3 or more dependents"
 }
 
 test "an outcome keeps every digit that matters" {

@@ -27,7 +27,8 @@ fieldset[name=code] { display: contents }
 .badge.outcome { color: var(--tone); background: color-mix(in srgb, var(--tone) 13%, var(--card)) }
 
 /* A table's heading */
-.preamble { display: grid; gap: .6rem; max-width: 50rem }
+.preamble { display: grid; gap: .5rem; max-width: 50rem; margin-block-start: -.75rem; overflow-wrap: anywhere }
+.preamble p { margin: 0 }
 .scope { display: flex; flex-wrap: wrap; gap: .4rem; margin: 0; padding: 0; list-style: none }
 
 /* How far it is from approval */
@@ -47,9 +48,10 @@ fieldset[name=code] { display: contents }
 .workbench { display: grid; gap: 1rem; align-items: start }
 .workbench > * { min-width: 0 }
 @media (width >= 62rem) { .workbench { grid-template-columns: 25rem 1fr } }
-.case { align-content: start }
+.case { align-content: start; overflow-wrap: anywhere }
+.case p { margin: 0 }
 .stepper { --gap: .25rem; font-variant-numeric: tabular-nums }
-.person h2 { margin: 0; font-size: 1.5rem }
+.person h2 { margin: 0; font-family: var(--font-heading); font-size: 1.5rem }
 .facts { display: flex; flex-wrap: wrap; gap: .5rem 2rem; margin: 0 }
 .facts dt { color: var(--muted-foreground); font-size: .8rem }
 .facts dd { margin: 0; font-size: 1.35rem; font-weight: 600; font-variant-numeric: tabular-nums }
@@ -59,7 +61,10 @@ fieldset[name=code] { display: contents }
 .extent { font-size: .875rem }
 .all-clear { display: grid; justify-items: center; gap: .5rem; padding: 2rem 1rem; text-align: center }
 .all-clear svg { width: 3rem; height: 3rem; color: var(--success) }
-.try { display: grid; grid-template-columns: 3fr 2fr 3fr auto; align-items: end; gap: .6rem }
+.try { display: grid; grid-template-columns: 1fr 1fr; align-items: end; gap: .6rem }
+.try > button { align-self: end }
+.try > .form-error { grid-column: 1 / -1 }
+@media (width >= 40rem) { .try { grid-template-columns: 3fr 2fr 2fr auto } }
 .objection { display: grid; gap: .25rem }
 .remedies { display: grid; gap: .5rem }
 .remedies:empty { display: none }
@@ -75,18 +80,23 @@ fieldset[name=code] { display: contents }
 .flagged::after { content: ""; width: .45rem; height: .45rem; border-radius: 50%; background: var(--destructive) }
 .tiles { max-height: 30rem; overflow: auto; font-size: .8rem }
 .band { display: flex; min-width: min-content }
-.band .income { display: flex; flex: 0 0 12.5rem; align-items: center; justify-content: end; padding-inline-end: .6rem; text-align: end; font-variant-numeric: tabular-nums }
-.band .age { flex: 1 0 0; width: 6rem; min-width: 6rem; padding-block: .25rem; text-align: center }
+.band .income { display: flex; flex: none; width: 12.5rem; align-items: center; justify-content: end; padding-inline-end: .6rem; text-align: end; font-variant-numeric: tabular-nums }
+@media (width < 40rem) { .band .income { width: 6.2rem } }
+.band .age { flex: 1 0 0; width: 4rem; min-width: 4rem; padding-block: .25rem; text-align: center }
 .band:first-child { color: var(--muted-foreground) }
-.tile { display: flex; flex-basis: 0; width: 6rem; padding: 0; border: 0; background: none; color: var(--tone); font-size: inherit }
+.tile { display: flex; flex-basis: 0; width: 4rem; padding: 0; border: 0; background: none; color: var(--tone); font-size: inherit }
 .tile > span { display: grid; flex: 1; align-content: center; align-self: stretch; min-height: 2.9rem; margin: 2px; padding: .2rem; border-radius: calc(var(--radius) / 2); background: color-mix(in srgb, var(--tone) 13%, var(--card)); line-height: 1.25; text-align: center; white-space: normal }
 .tile:hover > span { box-shadow: inset 0 0 0 1px var(--tone) }
 .tile[aria-current=true] > span { box-shadow: inset 0 0 0 2px var(--tone) }
-.tile.in-gap { --tone: light-dark(#8a5200, #f2c05c) }
-.tile.in-conflict { --tone: light-dark(#a9201b, #ff9c94) }
-.tile:is(.in-gap, .in-conflict) > span { background: repeating-linear-gradient(135deg, color-mix(in srgb, var(--tone) 22%, var(--card)) 0 6px, color-mix(in srgb, var(--tone) 8%, var(--card)) 6px 12px) }
+.tile.in-gap { --tone: light-dark(#7a4700, #f2c05c); --stripe: #f5b000 }
+.tile.in-conflict { --tone: light-dark(#a9201b, #ff9c94); --stripe: #f04438 }
+.tile:is(.in-gap, .in-conflict) > span { background: repeating-linear-gradient(135deg, color-mix(in srgb, var(--stripe) 26%, var(--card)) 0 6px, color-mix(in srgb, var(--stripe) 12%, var(--card)) 6px 12px) }
 
 /* The first visit */
+.welcome { display: grid; grid-template-columns: repeat(auto-fit, minmax(min(20rem, 100%), 1fr)); place-content: center; align-items: center; gap: 3rem; max-width: 58rem; min-height: 100dvh; margin-inline: auto; padding: 1.5rem }
+.welcome h1 { font-size: 2.4rem; line-height: 1.1 }
+.welcome > .stack > svg { width: 3rem; height: 3rem; color: var(--primary-text) }
+.welcome h1 + p { font-family: var(--font-heading); font-size: 1.3rem }
 .steps { padding: 0; list-style: none; counter-reset: step }
 .steps h2 { margin-block: 0 .4rem }
 .steps h2::before { counter-increment: step; content: counter(step) ". "; color: var(--primary-text) }

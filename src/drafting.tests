@@ -40,13 +40,13 @@ test "an author starts a table, and then changes its ranges" with test_tabs {
     tab.type("Income to ($)", "$250,000")
     tab.click("Start the table")
     expect tab.texts(css(".scope li"))
-      == ["income $0.00 to $250,000.00", "age 18 and up", "dependents any"]
+      == ["income $0.00 to $250,000.00", "age 18 and up", "any number of dependents"]
 
     tab.click("Title and ranges")
     expect tab.value("Income to ($)") == "250,000.00"
     tab.type("Dependents to", "6")
     tab.click("Save")
-    expect tab.is_visible("dependents 0 to 6") and tab.is_visible("By ann · revision 2")
+    expect tab.is_visible("0 to 6 dependents") and tab.is_visible("By ann · revision 2")
   })
 }
 

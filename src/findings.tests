@@ -40,7 +40,7 @@ test "the author meets a household for each gap and each conflict" with test_tab
     expect facts(tab) == ["$30,000.00", "18", "0"]
       and tab.is_visible("No rule covers this household.")
     expect tab.is_visible(
-      "So it is for everyone with income $30,000.00, age 18 and up, dependents any."
+      "The same goes for everyone with income $30,000.00, age 18 and up, any number of dependents."
     )
 
     tab.click("Next household")

@@ -19,7 +19,7 @@ fn offers(sheet: Sheet, problem: Problem) -> List<Offer> {
   match problem {
     :gap(gap) => amendments.stretches(sheet.content, gap).map(it => Offer {
       title: "Stretch R{it.rule.number}",
-      effect: "It would cover {it.axis.name} {wording.span(it.axis, it.region.along(it.axis))}.",
+      effect: "It would cover {wording.phrase(it.axis, it.region.along(it.axis))}.",
       outcome: it.rule.outcome,
       reshape: it.reshape(),
     })

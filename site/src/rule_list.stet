@@ -13,19 +13,27 @@ import ./form_parts { RowButtons }
 import ./outcome_badge { OutcomeBadge }
 import ./rule_dialogs { NewRuleDialog, RuleDialog }
 
-// What the columns sort by. A range sorts by its low end.
-data RuleRow { number: Int, income: Int, age: Int, dependents: Int, outcome: Text }
+// What the columns sort by. A range sorts by its low end. `place` is the number as text, since a
+// column of numbers would be aligned to the right.
+data RuleRow { number: Int, place: Text, income: Int, age: Int, dependents: Int, outcome: Text }
 
 RuleRow is fields.Fields
 
 fn RuleRow.new(rule: Rule) -> RuleRow {
   (income, age, dependents) = rule.region.order()
-  RuleRow { number: rule.number, income, age, dependents, outcome: wording.outcome(rule.outcome) }
+  RuleRow {
+    number: rule.number,
+    place: rule.number.zero_pad(9),
+    income,
+    age,
+    dependents,
+    outcome: wording.outcome(rule.outcome),
+  }
 }
 
 pub view RuleList(sheet: Sheet) {
   live columns = [
-    data_table.column("number", "Rule", cell_class: "wrap"),
+    data_table.column("place", "Rule", cell_class: "wrap"),
     data_table.column("income", "Income"),
     data_table.column("age", "Age"),
     data_table.column("dependents", "Dependents"),
@@ -36,7 +44,7 @@ pub view RuleList(sheet: Sheet) {
     sheet.content.rules.map(rule => RuleRow(rule)),
     row => "{row.number}",
     @columns,
-    default_sort: "number",
+    default_sort: "place",
   )
   var is_adding = false
   var editing: Int? = none

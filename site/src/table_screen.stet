@@ -65,11 +65,14 @@ view Heading(sheet: Sheet) {
   </header>
   <div class="preamble">
     if not sheet.content.purpose.is_blank() { <p>{sheet.content.purpose}</p> }
-    <ul class="scope" aria-label="Declared ranges">
-      for axis in Axis.all {
-        <li class="badge">"{axis.name} {wording.span(axis, sheet.content.scope.along(axis))}"</li>
-      }
-    </ul>
+    <div class="row">
+      <span class="muted">"Must cover"</span>
+      <ul class="scope" aria-label="Declared ranges">
+        for axis in Axis.all {
+          <li class="badge">{wording.phrase(axis, sheet.content.scope.along(axis))}</li>
+        }
+      </ul>
+    </div>
   </div>
   if @is_editing {
     <DetailsDialog sheet={sheet} on.close={@is_editing = false}/>

@@ -14,14 +14,16 @@ import ./form_parts { RowButtons }
 import ./outcome_badge { OutcomeBadge }
 import ./test_dialogs { NewTestDialog, TestDialog }
 
-// What the columns sort by.
-data TestRow { number: Int, income: Int, passes: Bool }
+// What the columns sort by. `place` is the number as text, as in the list of rules.
+data TestRow { number: Int, place: Text, set_by: Text, income: Int, passes: Bool }
 
 TestRow is fields.Fields
 
 fn rows_of(content: Content) -> List<TestRow> {
   content.tests.map(it => TestRow {
     number: it.number,
+    place: it.number.zero_pad(9),
+    set_by: it.set_by,
     income: it.household.income,
     passes: it.passes(content.scope, content.rules),
   })
@@ -29,19 +31,16 @@ fn rows_of(content: Content) -> List<TestRow> {
 
 pub view TestList(sheet: Sheet) {
   live columns = [
-    data_table.column("number", "Test", cell_class: "wrap"),
+    data_table.column("place", "Test", cell_class: "wrap"),
     data_table.column("income", "Household"),
     data_table.column("expected", "Expected", has_data: false),
     data_table.column("given", "The table gives", has_data: false),
     data_table.column("passes", "Result"),
+    data_table.column("set_by", "Set by"),
     data_table.actions_column("Actions", width: 96),
   ]
-  live rows = data_table.table(
-    rows_of(sheet.content),
-    row => "{row.number}",
-    @columns,
-    default_sort: "number",
-  )
+  live rows =
+    data_table.table(rows_of(sheet.content), row => "{row.number}", @columns, default_sort: "place")
   var is_adding = false
   var editing: Int? = none
 
@@ -92,11 +91,8 @@ view TestCell(content: Content, test_case: TestCase, field: Str) {
       "Passes"
     </span>
     "passes" => <span class="status danger">"Fails"</span>
-    else => <span>
-      <span class="number-tag">"T{test_case.number}"</span>
-      {test_case.reason}
-      <span class="muted">" — {test_case.set_by}"</span>
-    </span>
+    "set_by" => "{test_case.set_by}"
+    else => <span><span class="number-tag">"T{test_case.number}"</span>{test_case.reason}</span>
   }
 }
 

@@ -118,7 +118,9 @@ view Extent(problem: Problem) {
       if not failing.reason.is_blank() { <q>{failing.reason}</q> }
     </div>
   } else {
-    <p class="muted extent">"So it is for everyone with {wording.ranges(problem.region())}."</p>
+    <p class="muted extent">
+      "The same goes for everyone with {wording.ranges(problem.region())}."
+    </p>
   }
 }
 
