@@ -1,7 +1,9 @@
 // Ranges, outcomes and households in words, so that every screen says them the same way.
+import ./content { Content }
 import ./money { dollars }
 import ./region { Axis, Cents, Household, Region, Span }
 import ./rule { Outcome, Rule }
+import ./test_case { TestCase }
 
 fn value(axis: Axis, amount: Cents) -> Text {
   if axis is :income { dollars(amount) } else { "{amount}" }
@@ -51,4 +53,21 @@ pub fn household(who: Household) -> Text {
 
 pub fn rule_name(named: Rule) -> Text {
   if named.label.is_blank() { "R{named.number}" } else { "R{named.number} “{named.label}”" }
+}
+
+// A whole table, with a line for each part, for showing what has changed.
+pub fn lines(content: Content) -> List<Text> {
+  var heading: List<Text> = ["Title: {content.title}"]
+  if not content.purpose.is_empty() { heading.push("Purpose: {content.purpose}") }
+  heading.push("Must cover: {ranges(content.scope)}")
+  heading + content.rules.map(rule_line) + content.tests.map(test_line)
+}
+
+fn rule_line(rule: Rule) -> Text {
+  "{rule_name(rule)}: {outcome(rule.outcome)} for {ranges(rule.region)}"
+}
+
+fn test_line(test_case: TestCase) -> Text {
+  reason = if test_case.reason.is_empty() { "" } else { " ({test_case.reason})" }
+  "T{test_case.number}: {outcome(test_case.expected)} expected for {household(test_case.household)}{reason}"
 }

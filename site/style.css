@@ -100,3 +100,14 @@ fieldset[name=code] { display: contents }
 .steps { padding: 0; list-style: none; counter-reset: step }
 .steps h2 { margin-block: 0 .4rem }
 .steps h2::before { counter-increment: step; content: counter(step) ". "; color: var(--primary-text) }
+
+/* The history */
+.history { display: grid; margin: 0; padding: 0; list-style: none; overflow-wrap: anywhere }
+.history li { display: grid; gap: .25rem; padding-block: .75rem; border-bottom: 1px solid var(--border) }
+.history p { margin: 0 }
+.history :is(del, ins) { padding: .2rem .6rem; border-radius: calc(var(--radius) / 2); background: color-mix(in srgb, var(--tone) 9%, var(--card)); color: inherit; font-size: .875rem; text-decoration: none }
+.history :is(del, ins)::before { display: inline-block; width: 1.2em; color: var(--tone); font-weight: 700 }
+.history del { --tone: var(--destructive) }
+.history del::before { content: "−" }
+.history ins { --tone: var(--success) }
+.history ins::before { content: "+" }

@@ -6,6 +6,7 @@ import ../share/region { box }
 import ./account { joined, signed_in }
 import ./approvals { approve_now, complete_table, withdraw_now }
 import ./drafting { add_rule_to, change_outcome, remove_rule_from, shrink_rule }
+import ./history { go_back }
 import ./main { play }
 import ./people { invited }
 import ./tables { retitle, start_table }
@@ -65,6 +66,7 @@ fn draft_a_table(author: TestClient, name: Str) -> Text {
   change_outcome(author, id, 1, :rate(Percent(10)))
   remove_rule_from(author, id, 2)
   shrink_rule(author, id, 3)
+  go_back(author, id, 5)
   id
 }
 

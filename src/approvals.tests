@@ -8,6 +8,7 @@ import ../share/region { box }
 import ./account { joined, signed_in }
 import ./drafting { add_rule_to, change_outcome, remove_rule_from, shrink_rule }
 import ./findings { flawed_table }
+import ./history { go_back }
 import ./main { play }
 import ./people { invited }
 import ./roles { Role }
@@ -82,6 +83,7 @@ type Amendment =
   | change_rule
   | remove_rule
   | reshape_rule
+  | restore
   | add_test
   | change_test
   | remove_test
@@ -100,6 +102,7 @@ test "each kind of edit cancels an approval, and refuses one that's on its way" 
         :change_rule => change_outcome(ann, id, 1, :rate(Percent(1)))
         :remove_rule => remove_rule_from(ann, id, 1)
         :reshape_rule => shrink_rule(ann, id, 1)
+        :restore => go_back(ann, id, 2)
         :add_test => add_test(rita, id, 200, :exempt)
         :change_test => change_expected(rita, id, 1, :rate(Percent(1)))
         :remove_test => remove_test(rita, id, 1)

@@ -31,13 +31,14 @@ export mutation change_details(
   saved = opened.saved.content
   Details { title, purpose, ranges } = details.over(saved.details())
   content = Content { ..saved, title, purpose, scope: ranges.region() }
-  revisions.revise(edit db, tx, opened, content)
+  revisions.revise(edit db, tx, opened, content, "changed the title, purpose or ranges")
   content.details()
 }
 
 export mutation add_rule(user: User, edit db: State, edit tx: Tx, id: Text, terms: Terms) {
   opened = access.tax_table(db, user, id, :draft)
-  revisions.revise(edit db, tx, opened, opened.saved.content.adding_rule(terms))
+  content = opened.saved.content.adding_rule(terms)
+  revisions.revise(edit db, tx, opened, content, "added R{content.rules_made}")
 }
 
 export mutation change_rule(
@@ -50,7 +51,8 @@ export mutation change_rule(
 ) -> Terms {
   opened = access.tax_table(db, user, id, :draft)
   changed = terms.over(saved_rule(opened, number).terms()).numbered(number)
-  revisions.revise(edit db, tx, opened, opened.saved.content.changing_rule(changed))
+  content = opened.saved.content.changing_rule(changed)
+  revisions.revise(edit db, tx, opened, content, "changed R{number}")
   changed.terms()
 }
 
@@ -58,7 +60,8 @@ export mutation remove_rule(user: User, edit db: State, edit tx: Tx, id: Text, s
   opened = access.tax_table(db, user, id, :draft)
   number = seen.value.number
   seen.check_unchanged(saved_rule(opened, number))
-  revisions.revise(edit db, tx, opened, opened.saved.content.removing_rule(number))
+  content = opened.saved.content.removing_rule(number)
+  revisions.revise(edit db, tx, opened, content, "removed R{number}")
 }
 
 // The page works out a reshape from the whole table, so it's refused if any of that has changed.
@@ -71,7 +74,8 @@ export mutation reshape_rule(
 ) {
   opened = access.tax_table(db, user, seen.value.id, :draft)
   seen.check_unchanged(Stamp { id: opened.id, revision: opened.saved.revision })
-  revisions.revise(edit db, tx, opened, reshape.applied_to(opened.saved.content))
+  content = reshape.applied_to(opened.saved.content)
+  revisions.revise(edit db, tx, opened, content, "amended R{reshape.number}")
 }
 
 fn saved_rule(opened: access.Opened, number: Int) -> Rule {

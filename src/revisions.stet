@@ -1,34 +1,27 @@
-// Every change to a table is saved through here.
+// Every change to a table is saved through here, along with its entry in the history. A `summary`
+// follows the name of whoever made the change, as in "Ann added R3".
 import calls
 import server/backend { Tx }
 import server/private_rows { Private }
 import ../share/content { Content, max_rules, max_tests }
 import ../share/problems { Tally }
+import ../share/wording
 import ./access { Opened }
-import ./state { Approval, State, TaxTable }
+import ./state { Approval, Entry, State, TaxTable }
 
 // Starts a table for the caller, and returns its id.
 pub fn start(edit db: State, edit tx: Tx, content: Content) -> Text {
   id = tx.new_id()
-  db.tables.insert(id, Private(tx.user_id, TaxTable {
-    content,
-    tally: tally_of(content),
-    changed_at: tx.now,
-  }))
-
+  started = TaxTable { content, changed_at: tx.now, tally: tally_of(content) }
+  db.tables.insert(id, Private(tx.user_id, started))
+  record(edit db, id, tx.user_id, entry_for(tx, none, started, "started the table"))
   id
 }
 
 // Saves `content` as the table's next revision, unless it's just what the table already says.
-pub fn revise(edit db: State, tx: Tx, opened: Opened, content: Content) {
+pub fn revise(edit db: State, tx: Tx, opened: Opened, content: Content, summary: Str) {
   if content == opened.saved.content { return }
-  if content.rules.size > max_rules {
-    fail calls.invalid("A table can't have more than {max_rules} rules.")
-  }
-
-  if content.tests.size > max_tests {
-    fail calls.invalid("A table can't have more than {max_tests} tests.")
-  }
+  check_size(content)
 
   revised = TaxTable {
     ..opened.saved,
@@ -38,20 +31,51 @@ pub fn revise(edit db: State, tx: Tx, opened: Opened, content: Content) {
     tally: tally_of(content),
   }
 
-  save(edit db, tx, opened, revised)
+  save(edit db, tx, opened, revised, summary)
 }
 
 pub fn approve(edit db: State, tx: Tx, opened: Opened, approval: Approval) {
   approved = TaxTable { ..opened.saved, approval, last_approved: opened.saved.content }
-  save(edit db, tx, opened, approved)
+  save(edit db, tx, opened, approved, "approved the table")
 }
 
 pub fn withdraw_approval(edit db: State, tx: Tx, opened: Opened) {
-  save(edit db, tx, opened, TaxTable { ..opened.saved, approval: none })
+  save(edit db, tx, opened, TaxTable { ..opened.saved, approval: none }, "withdrew the approval")
 }
 
-fn save(edit db: State, tx: Tx, opened: Opened, changed: TaxTable) {
-  db.tables.put(opened.id, Private(opened.author_id, TaxTable { ..changed, changed_at: tx.now }))
+fn check_size(content: Content) {
+  if content.rules.size > max_rules {
+    fail calls.invalid("A table can't have more than {max_rules} rules.")
+  }
+
+  if content.tests.size > max_tests {
+    fail calls.invalid("A table can't have more than {max_tests} tests.")
+  }
 }
 
 fn tally_of(content: Content) -> Tally { Tally(problems.find(content)) }
+
+fn save(edit db: State, tx: Tx, opened: Opened, changed: TaxTable, summary: Str) {
+  db.tables.put(opened.id, Private(opened.author_id, TaxTable { ..changed, changed_at: tx.now }))
+  record(edit db, opened.id, opened.author_id, entry_for(tx, opened.saved, changed, summary))
+}
+
+fn record(edit db: State, id: Str, author_id: Str, entry: Entry) {
+  db.history.insert((id, db.history.count_under(id) + 1), Private(author_id, entry))
+}
+
+fn entry_for(tx: Tx, was: TaxTable?, now: TaxTable, summary: Str) -> Entry {
+  old_lines = if was is some(previous) { wording.lines(previous.content) } else { [] }
+  new_lines = wording.lines(now.content)
+  Entry {
+    actor_id: tx.user_id,
+    at: tx.now,
+    summary,
+    revision: now.revision,
+    removed: old_lines.filter(line => not new_lines.has(line)),
+    added: new_lines.filter(line => not old_lines.has(line)),
+    cancelled_approval: was?.approval is not none and was?.revision != now.revision,
+    scope: now.content.scope,
+    rules: now.content.rules,
+  }
+}

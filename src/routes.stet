@@ -5,6 +5,7 @@ import ./account
 import ./account_mail
 import ./approvals
 import ./drafting
+import ./history
 import ./people
 import ./reset
 import ./state { database }
@@ -23,6 +24,7 @@ pub fn add(edit router: backend.Router) {
   account.add_routes(edit router)
   approvals.add_routes(edit router)
   drafting.add_routes(edit router)
+  history.add_routes(edit router)
   people.add_routes(edit router)
   reset.add_routes(edit router)
   tables.add_routes(edit router)

@@ -6,6 +6,8 @@ import server/saved_state
 import server/store
 import ../share/content { Content }
 import ../share/problems { Tally }
+import ../share/region { Region }
+import ../share/rule { Rule }
 import ./roles { Role }
 import ./table_rules
 
@@ -28,6 +30,20 @@ pub data TaxTable {
   tally: Tally = Tally {},
 }
 
+// One change to a table. `removed` and `added` are lines of the table, as they were worded then.
+// `scope` and `rules` are how the change left them, so that the author can go back.
+pub data Entry {
+  actor_id: Text,
+  at: Moment,
+  summary: Text,
+  revision: Int,
+  removed: List<Text> = [],
+  added: List<Text> = [],
+  cancelled_approval: Bool = false,
+  scope: Region,
+  rules: List<Rule> = [],
+}
+
 pub data TableIndexes { author: store.Index<Text> }
 
 pub TableIndexes is store.Indexes<Text, Private<TaxTable>> {
@@ -40,6 +56,9 @@ pub type State {
 
   // By id. A row's owner is the table's author.
   pub tables: store.Table<Text, Private<TaxTable>, store.InMemory, TableIndexes> = store.Table(),
+
+  // By the table's id and the entry's number, from 1. These rows' owner is the author too.
+  pub history: store.Table<(Text, Int), Private<Entry>> = store.Table(),
 }
 
 pub State is store.Tables
@@ -64,7 +83,7 @@ pub State is saved_state.Stored {
   // This runs after every change, whichever mutation, job or sign-up made it. If a rule is broken,
   // nothing is saved.
   fn rules(before: State, after: State, edit tx: saved_state.Tx) {
-    State { names, tables } = after
+    State { names, tables, history } = after
 
     only_own_name = names.all_changes(before.names, (member_id, _, _) => member_id == tx.user_id)
     tx.guard_rule(
@@ -113,6 +132,21 @@ pub State is saved_state.Stored {
       ),
     )
     proved require kept_cancelling
+
+    is_recorded = tables.all_changes(before.tables, (id, _, now) => {
+      now is none or history.count_under(id) > before.history.count_under(id)
+    })
+
+    kept_record = tx.keeps_rule("every change to a table adds to its history", is_recorded)
+    proved require kept_record
+
+    is_fixed = history.all_changes(before.history, (key, was, now) => {
+      was is none or (now is none and not tables.has(key.0))
+    })
+
+    kept_history =
+      tx.keeps_rule("a history is never rewritten, and only goes with its table", is_fixed)
+    proved require kept_history
   }
 
   // A release also tests these on the rows that it starts with.

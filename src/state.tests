@@ -11,13 +11,21 @@ fn is_allowed(
   user_id: Str,
   role: Int = 0,
   starts_approved: Bool = false,
+  is_recorded: Bool = true,
   make_edit: fn(edit State),
 ) -> Bool {
   var before = State {}
   before.tables.insert("1", table_by("ann"))
+  before.history.insert(("1", 1), entry_by("ann"))
   if starts_approved { approve_as(edit before, "rita") }
   var after = copy before, tx = saved_state.fake_tx(user_id, Moment.epoch(), role)
   make_edit(edit after)
+
+  // Otherwise the rule about the history would refuse each edit, and hide a fault in the others.
+  for id in after.tables.all().keys() {
+    if is_recorded { after.history.put((id, 2), entry_by(user_id)) }
+  }
+
   saved_state.run_rules(before, after, edit tx)
   tx.broken_rule is none  // It's an Error, whose text() is the rule's message, or else its name.
 }
@@ -146,4 +154,27 @@ test "an approved table has no gap, conflict or failing test" {
   })
 
   expect not table_rules.approval_is_sound(approved.tables.get("1"))
+}
+
+fn entry_by(actor_id: Str) -> Private<Entry> {
+  Private("ann", Entry {
+    actor_id,
+    at: Moment.epoch(),
+    summary: "did it",
+    revision: 1,
+    scope: box((0, 99)),
+  })
+}
+
+test "every change to a table adds to its history" {
+  expect not is_allowed("ann", is_recorded: false, current => retitle(edit current))
+}
+
+test "a history is never rewritten, and only goes with its table" {
+  expect not is_allowed("ann", current => current.history.put(("1", 1), entry_by("bo")))
+  expect not is_allowed("ann", current => current.history.remove(("1", 1)))
+  expect is_allowed("ann", current => {
+    current.tables.remove("1")
+    current.history.remove(("1", 1))
+  })
 }

@@ -10,7 +10,7 @@ import ./state { State }
 export mutation add(user: User, edit db: State, edit tx: Tx, id: Text, expectation: Expectation) {
   opened = access.tax_table(db, user, id, :test)
   content = opened.saved.content.adding_test(expectation, account.name_of(db, user.id))
-  revisions.revise(edit db, tx, opened, content)
+  revisions.revise(edit db, tx, opened, content, "added T{content.tests_made}")
 }
 
 export mutation change(
@@ -28,7 +28,8 @@ export mutation change(
   // Saving the form as it was mustn't put someone else's test in this reviewer's name.
   if wanted != saved {
     changed = wanted.numbered(number, account.name_of(db, user.id))
-    revisions.revise(edit db, tx, opened, opened.saved.content.changing_test(changed))
+    content = opened.saved.content.changing_test(changed)
+    revisions.revise(edit db, tx, opened, content, "changed T{number}")
   }
 
   wanted
@@ -38,7 +39,8 @@ export mutation remove(user: User, edit db: State, edit tx: Tx, id: Text, seen: 
   opened = access.tax_table(db, user, id, :test)
   number = seen.value.number
   seen.check_unchanged(saved_test(opened, number))
-  revisions.revise(edit db, tx, opened, opened.saved.content.removing_test(number))
+  content = opened.saved.content.removing_test(number)
+  revisions.revise(edit db, tx, opened, content, "removed T{number}")
 }
 
 fn saved_test(opened: access.Opened, number: Int) -> TestCase {

@@ -4,15 +4,16 @@ import widgets/tabs
 import ../../share/problems { Tally }
 import ../../share/region { Axis, Household }
 import ../../share/wording
-import ../../src/tables { Sheet }
+import ../../src/tables { Sheet, Stamp }
 import ./approval_banner { ApprovalBanner }
 import ./details_dialogs { DetailsDialog }
+import ./history_list { HistoryList }
 import ./layout { Shell }
 import ./rule_list { RuleList }
 import ./test_list { TestList }
 import ./workbench { Workbench }
 
-type Part = rules | tests
+type Part = rules | tests | history
 
 view TableScreen(id: Text, edit part: Part = :rules) at "/tables/{id}" in Shell {
   live sheet = await Server.tables.one(id)
@@ -38,6 +39,7 @@ view TableScreen(id: Text, edit part: Part = :rules) at "/tables/{id}" in Shell 
       match tab {
         :rules => "Rules ({@sheet.content.rules.size})"
         :tests => "Tests ({@sheet.content.tests.size})"
+        :history => "History"
       }
     }
   </tabs.Tabs>
@@ -45,6 +47,7 @@ view TableScreen(id: Text, edit part: Part = :rules) at "/tables/{id}" in Shell 
     match @part {
       :rules => <RuleList sheet={@sheet}/>
       :tests => <TestList sheet={@sheet}/>
+      :history => <HistoryList stamp={Stamp { id, revision: @sheet.revision }}/>
     }
   </tabs.Panel>
 }

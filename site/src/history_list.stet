@@ -1,0 +1,56 @@
+// Who has done what to a table, newest first.
+import calls
+import widgets/dialog
+import widgets/relative_time { RelativeTime }
+import ../../src/history { Event }
+import ../../src/tables { Stamp }
+
+pub view HistoryList(stamp: Stamp) {
+  var cursor = ""
+  live page = Server.history.page(stamp.id, @cursor)
+
+  if @page is some(page) {
+    <ol class="history">
+      for event in page.events { <EventRow stamp={stamp} shown={event}/> }
+    </ol>
+    <div class="row">
+      if @cursor != "" { <button on.click={@cursor = ""}>"Newest changes"</button> }
+      if page.older is some(older) {
+        <button class="end" on.click={@cursor = older}>"Older changes"</button>
+      }
+    </div>
+  } else {
+    <p class="skeleton">"Loading the history"</p>
+  }
+}
+
+view EventRow(stamp: Stamp, shown: Event) {
+  live decision = calls.deciding_on(stamp)
+
+  <li>
+    <div class="row">
+      <p class="summary"><strong>{shown.actor}</strong>" {shown.summary}"</p>
+      if shown.cancelled_approval { <span class="badge warning">"Cancelled the approval"</span> }
+      <small class="muted">
+        "Revision {shown.revision} · " <RelativeTime at={shown.at} is_past={true}/>
+      </small>
+      if shown.may_restore {
+        <button
+          class="ghost small end"
+          aria-label="Go back to revision {shown.revision}"
+          on.click={
+            question = "Go back to the ranges and rules of revision {shown.revision}?"
+            detail = "That makes a new revision. The tests and the history stay as they are."
+            if await dialog.confirm(question, detail: detail, accept: "Go back") {
+              await Server.history.restore(@decision.seen, shown.number)
+            }
+          }
+        >
+          "Go back to this"
+        </button>
+      }
+    </div>
+    for line in shown.removed { <del>{line}</del> }
+    for line in shown.added { <ins>{line}</ins> }
+  </li>
+}

@@ -1,0 +1,79 @@
+import test_tabs { css }
+import server/scenarios { TestClient, wait }
+import ../share/percent { Percent }
+import ../share/region { box }
+import ./account { joined }
+import ./approvals { approve_now, complete_table }
+import ./drafting { add_rule_to, change_outcome, remove_rule_from }
+import ./main { play }
+import ./tables { reviewer, sheet_of, start_table }
+import ./testing { add_test }
+
+with scenarios
+
+pub fn go_back(author: TestClient, id: Str, number: Int) {
+  seen = Seen.of(Stamp { id, revision: sheet_of(author, id).revision })
+  author.send(Server.history.restore(seen, number))
+}
+
+test "the history says who changed what, and which edit cancelled the approval" with test_tabs {
+  play(() => {
+    (ann, rita) = (joined("ann"), reviewer("rita"))
+    id = complete_table(ann)
+    add_test(rita, id, 100, :exempt)
+    approve_now(rita, id)
+    tab = rita.open_tab("/tables/{id}?part=history")
+    change_outcome(ann, id, 2, :rate(Percent(10)))
+    wait(5s)
+    expect tab.texts(css(".summary")) == [
+      "ann changed R2",
+      "rita approved the table",
+      "rita added T1",
+      "ann added R2",
+      "ann added R1",
+      "ann started the table",
+    ]
+
+    everyone = "income $0.00 to $100,000.00, any age, any number of dependents"
+    expect tab.texts(css("del")) == ["R2: Exempt for {everyone}"]
+    expect tab.texts(css("ins"))[..2]
+      == ["R2: Tax at 10% for {everyone}", "T1: Exempt expected for $1.00, age 70, 1 dependent"]
+    expect tab.count(css(".history .badge")) == 1
+      and tab.count(css(".history li:first-child .badge")) == 1
+    expect tab.count(css(".history button")) == 0
+    expect go_back(rita, id, 1) fails e and e.kind is :forbidden
+  })
+}
+
+test "going back restores the rules, and keeps the tests and the numbering" with test_tabs {
+  play(() => {
+    ann = joined("ann")
+    id = complete_table(ann)
+    add_test(reviewer("rita"), id, 100, :exempt)
+    remove_rule_from(ann, id, 1)
+    tab = ann.open_tab("/tables/{id}?part=history")
+    tab.click("Go back to revision 2")
+    tab.click("Go back")
+    expect tab.texts(css(".summary"))[0] == "ann restored the rules of revision 2"
+
+    add_rule_to(ann, id, box((5, 5)), :exempt)
+    content = sheet_of(ann, id).content
+    expect content.rules.map(it => it.number) == [1, 3] and content.tests.size == 1
+
+    late = Server.history.restore(Seen.of(Stamp { id, revision: 6 }), 1)
+    expect ann.send(late) fails e and e.code == "changed_elsewhere"
+  })
+}
+
+test "a long history comes in pages, with none of another table's" with test_tabs {
+  play(() => {
+    ann = joined("ann")
+    (_, id, _) = (start_table(ann), start_table(ann), start_table(ann))
+    for cents in 0..26 { add_rule_to(ann, id, box((cents, cents)), :exempt) }
+    tab = ann.open_tab("/tables/{id}?part=history")
+    expect tab.texts(css(".summary")).last() == "ann added R2"
+    tab.click("Older changes")
+    expect tab.texts(css(".summary")) == ["ann added R1", "ann started the table"]
+    expect not tab.is_visible("Older changes")
+  })
+}
