@@ -5,7 +5,7 @@ import ../share/percent { Percent }
 import ../share/region { box }
 import ./account { joined, signed_in }
 import ./approvals { approve_now, complete_table, withdraw_now }
-import ./drafting { add_rule_to, change_outcome, remove_rule_from, shrink_rule }
+import ./drafting { add_rule_to, change_outcome, delete_table, remove_rule_from, shrink_rule }
 import ./history { go_back }
 import ./main { play }
 import ./people { invited }
@@ -45,6 +45,7 @@ fn set_up_users(name: Str) -> Customer {
   ((reviewer, _), (leaver, leaver_id)) =
     (invited("reviewer-{name}", :reviewer), invited("left-{name}", :reviewer))
   review_a_table(reviewer, draft_a_table(user, name))
+  delete_table(user, start_table(user, "{name}'s scrap"))
   complete = complete_table(user, "{name}'s tithe")
   approve_now(reviewer, complete)
   withdraw_now(reviewer, complete)

@@ -4,7 +4,7 @@ import server/backend { Tx, User }
 import ./access
 import ./revisions
 import ./state { Approval, State, TaxTable }
-import ./tables { Stamp }
+import ./tables { Stamp, stamp_of }
 
 const edited_meanwhile =
   "The table was edited since you saw it, so it hasn't been approved. Read the change first."
@@ -12,7 +12,7 @@ const edited_meanwhile =
 export mutation approve(user: User, edit db: State, edit tx: Tx, seen: Seen<Stamp>) {
   Stamp { id, revision } = seen.value
   opened = access.tax_table(db, user, id, :approve)
-  seen.check_unchanged(Stamp { id, revision: opened.saved.revision }, message: edited_meanwhile)
+  seen.check_unchanged(stamp_of(opened), message: edited_meanwhile)
   check_approvable(opened.saved)
 
   // This takes the revision from the reviewer's screen, and not from the row, so that the rule

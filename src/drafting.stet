@@ -8,7 +8,7 @@ import ./access
 import ./example
 import ./revisions
 import ./state { State }
-import ./tables { Stamp }
+import ./tables { Stamp, stamp_of }
 
 // Returns the new table's id.
 export mutation start(edit db: State, edit tx: Tx, details: Details) -> Text {
@@ -33,6 +33,16 @@ export mutation change_details(
   content = Content { ..saved, title, purpose, scope: ranges.region() }
   revisions.revise(edit db, tx, opened, content, "changed the title, purpose or ranges")
   content.details()
+}
+
+export mutation delete(user: User, edit db: State, seen: Seen<Stamp>) {
+  opened = access.tax_table(db, user, seen.value.id, :draft)
+  if opened.saved.last_approved is not none {
+    fail calls.invalid("This table has been approved before, so it's kept on record.")
+  }
+
+  seen.check_unchanged(stamp_of(opened))
+  revisions.delete(edit db, opened)
 }
 
 export mutation add_rule(user: User, edit db: State, edit tx: Tx, id: Text, terms: Terms) {
@@ -73,7 +83,7 @@ export mutation reshape_rule(
   reshape: Reshape,
 ) {
   opened = access.tax_table(db, user, seen.value.id, :draft)
-  seen.check_unchanged(Stamp { id: opened.id, revision: opened.saved.revision })
+  seen.check_unchanged(stamp_of(opened))
   content = reshape.applied_to(opened.saved.content)
   revisions.revise(edit db, tx, opened, content, "amended R{reshape.number}")
 }

@@ -5,8 +5,10 @@ import ../share/percent { Percent }
 import ../share/region { Region, box }
 import ../share/rule { Outcome }
 import ./account { joined }
+import ./approvals { approve_now, complete_table }
 import ./main { play }
-import ./tables { reviewer, sheet_of, start_table }
+import ./tables { retitle, reviewer, sheet_of, start_table }
+import ./history
 
 with scenarios
 
@@ -30,6 +32,13 @@ pub fn remove_rule_from(author: TestClient, id: Str, number: Int) {
 pub fn shrink_rule(author: TestClient, id: Str, number: Int) {
   seen = Seen.of(Stamp { id, revision: sheet_of(author, id).revision })
   author.send(Server.drafting.reshape_rule(seen, Reshape { number, regions: [box((0, 0))] }))
+}
+
+pub fn delete_table(author: TestClient, id: Str) {
+  author.send(Server.drafting.delete(Seen.of(Stamp {
+    id,
+    revision: sheet_of(author, id).revision,
+  })))
 }
 
 test "an author starts a table, and then changes its ranges" with test_tabs {
@@ -168,5 +177,35 @@ test "a table holds a hundred rules, and no more" {
     for cents in 0..100 { add_rule_to(ann, id, box((cents, cents)), :exempt) }
     expect add_rule_to(ann, id, box((0, 9)), :exempt) fails e
       and e.message == "A table can't have more than 100 rules."
+  })
+}
+
+test "an author deletes a draft, and the reviewer who has it open is told" with test_tabs {
+  play(() => {
+    (ann, rita) = (joined("ann"), reviewer("rita"))
+    (kept, id) = (start_table(ann, "Duty"), complete_table(ann))
+    (anns, ritas) = (ann.open_tab("/tables/{id}"), rita.open_tab("/tables/{id}"))
+    expect not ritas.is_visible("Delete")
+    expect delete_table(rita, id) fails e and e.kind is :forbidden
+    expect ann.send(Server.drafting.delete(Seen.of(Stamp { id, revision: 1 }))) fails e
+      and e.code == "changed_elsewhere"
+
+    anns.click("Delete")
+    anns.click("Delete it")
+    wait(5s)
+    expect anns.texts(css("tbody a")) == ["Duty"]
+    expect ritas.is_visible("There's no such table. It may have been deleted.")
+    expect ann.send(Server.history.page(kept, "")).events.size == 1
+  })
+}
+
+test "a table that was once approved can't be deleted, even after an edit" with test_tabs {
+  play(() => {
+    ann = joined("ann")
+    id = complete_table(ann)
+    approve_now(reviewer("rita"), id)
+    retitle(ann, id, "Duty")
+    expect not ann.open_tab("/tables/{id}").is_visible("Delete")
+    expect delete_table(ann, id) fails e and e.message.ends_with("so it's kept on record.")
   })
 }

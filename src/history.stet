@@ -6,7 +6,7 @@ import ./access
 import ./account
 import ./revisions
 import ./state { State }
-import ./tables { Stamp }
+import ./tables { Stamp, stamp_of }
 
 pub data Event {
   key number: Int,
@@ -52,7 +52,7 @@ export query page(user: User, db: State, id: Text, cursor: Text = "") -> Events 
 // since they aren't the author's to change.
 export mutation restore(user: User, edit db: State, edit tx: Tx, seen: Seen<Stamp>, number: Int) {
   opened = access.tax_table(db, user, seen.value.id, :draft)
-  seen.check_unchanged(Stamp { id: opened.id, revision: opened.saved.revision })
+  seen.check_unchanged(stamp_of(opened))
   row = db.history.get((opened.id, number)) else fail calls.not_found()
   entry = access.open(user, row) else fail calls.not_found()
   content = Content { ..opened.saved.content, scope: entry.scope, rules: entry.rules }

@@ -43,6 +43,11 @@ pub fn withdraw_approval(edit db: State, tx: Tx, opened: Opened) {
   save(edit db, tx, opened, TaxTable { ..opened.saved, approval: none }, "withdrew the approval")
 }
 
+pub fn delete(edit db: State, opened: Opened) {
+  db.tables.remove(opened.id)
+  for key in db.history.all().under(opened.id).keys() { db.history.remove(key) }
+}
+
 fn check_size(content: Content) {
   if content.rules.size > max_rules {
     fail calls.invalid("A table can't have more than {max_rules} rules.")

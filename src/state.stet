@@ -133,6 +133,15 @@ pub State is saved_state.Stored {
     )
     proved require kept_cancelling
 
+    kept_approved = tx.keeps_rule(
+      "a table that has ever been approved is kept",
+      tables.all_changes(
+        before.tables,
+        (_, was, now) => table_rules.approved_table_is_kept(was, now),
+      ),
+    )
+    proved require kept_approved
+
     is_recorded = tables.all_changes(before.tables, (id, _, now) => {
       now is none or history.count_under(id) > before.history.count_under(id)
     })

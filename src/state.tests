@@ -153,6 +153,7 @@ test "an approved table has no gap, conflict or failing test" {
     else => it.content.tests.push(TestCase { number: 1, household, expected: tax, set_by: "Rita" })
   })
 
+  approve_as(edit approved, "rita")
   expect not table_rules.approval_is_sound(approved.tables.get("1"))
 }
 
@@ -176,5 +177,14 @@ test "a history is never rewritten, and only goes with its table" {
   expect is_allowed("ann", current => {
     current.tables.remove("1")
     current.history.remove(("1", 1))
+  })
+}
+
+test "a table that has ever been approved is kept" {
+  expect not is_allowed("ann", starts_approved: true, current => current.tables.remove("1"))
+  expect not is_allowed("ann", starts_approved: true, current => {
+    retitle(edit current)
+    cancel_approval(edit current)
+    edit_table(edit current, it => { it.last_approved = none })
   })
 }

@@ -45,12 +45,19 @@ pub fn edit_cancels_approval(was: Row?, now: Row?) -> Bool {
   inside(next).approval is none and inside(next).revision > inside(previous).revision
 }
 
+pub fn approved_table_is_kept(was: Row?, now: Row?) -> Bool {
+  previous = was else return true
+  inside(previous).last_approved is none
+    or (now is some(next) and inside(next).last_approved is not none)
+}
+
 pub fn approval_is_sound(now: Row?) -> Bool {
   row = now else return true
   saved = inside(row)
   approval = saved.approval else return true
   approval.revision == saved.revision
     and approval.reviewer_id != row.owner
+    and saved.last_approved == saved.content
     and saved.content.is_ready()
 }
 

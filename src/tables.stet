@@ -2,7 +2,7 @@
 import fields
 import server/backend { User }
 import ../share/content { Content }
-import ./access
+import ./access { Opened }
 import ./account
 import ./state { State, TaxTable }
 
@@ -40,6 +40,10 @@ export query list(user: User, db: State) -> List<Listed> {
 // Each edit makes a new revision, so this stands for all that a table said when it was shown.
 pub data Stamp { id: Text, revision: Int }
 
+pub fn stamp_of(opened: Opened) -> Stamp {
+  Stamp { id: opened.id, revision: opened.saved.revision }
+}
+
 pub data Signature { reviewer: Text, at: Moment }
 
 // A table as its screen shows it to one person.
@@ -49,6 +53,7 @@ pub data Sheet {
   author: Text,
   content: Content,
   approval: Signature?,
+  last_approved: Content?,
   may_draft: Bool,
   may_test: Bool,
   may_approve: Bool,
@@ -65,6 +70,7 @@ export query one(user: User, db: State, id: Text) -> Sheet {
       reviewer: account.name_of(db, it.reviewer_id),
       at: it.at,
     }),
+    last_approved: opened.saved.last_approved,
     may_draft: opened.allows(user, :draft),
     may_test: opened.allows(user, :test),
     may_approve: opened.allows(user, :approve),

@@ -1,15 +1,13 @@
 // One table, where its author and its reviewers do all of their work.
-import icons { Icon }
 import widgets/tabs
 import ../../share/problems { Tally }
-import ../../share/region { Axis, Household }
-import ../../share/wording
-import ../../src/tables { Sheet, Stamp }
+import ../../share/region { Household }
+import ../../src/tables { Stamp }
 import ./approval_banner { ApprovalBanner }
-import ./details_dialogs { DetailsDialog }
 import ./history_list { HistoryList }
 import ./layout { Shell }
 import ./rule_list { RuleList }
+import ./table_heading { Heading }
 import ./test_list { TestList }
 import ./workbench { Workbench }
 
@@ -50,36 +48,6 @@ view TableScreen(id: Text, edit part: Part = :rules) at "/tables/{id}" in Shell 
       :history => <HistoryList stamp={Stamp { id, revision: @sheet.revision }}/>
     }
   </tabs.Panel>
-}
-
-view Heading(sheet: Sheet) {
-  var is_editing = false
-
-  <header>
-    <hgroup>
-      <h1>{sheet.content.title}</h1>
-      <p class="byline">"By {sheet.author} · revision {sheet.revision}"</p>
-    </hgroup>
-    if sheet.may_draft {
-      <button class="ghost" on.click={@is_editing = true}>
-        <Icon name={icons.pencil}/>"Title and ranges"
-      </button>
-    }
-  </header>
-  <div class="preamble">
-    if not sheet.content.purpose.is_blank() { <p>{sheet.content.purpose}</p> }
-    <div class="row">
-      <span class="muted">"Must cover"</span>
-      <ul class="scope" aria-label="Declared ranges">
-        for axis in Axis.all {
-          <li class="badge">{wording.phrase(axis, sheet.content.scope.along(axis))}</li>
-        }
-      </ul>
-    </div>
-  </div>
-  if @is_editing {
-    <DetailsDialog sheet={sheet} on.close={@is_editing = false}/>
-  }
 }
 
 view Checks(tally: Tally) {

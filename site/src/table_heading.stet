@@ -1,0 +1,59 @@
+// A table's title and declared ranges, with the buttons that are about the whole of it.
+import calls
+import icons { Icon }
+import router
+import widgets/dialog
+import ../../share/region { Axis }
+import ../../share/wording
+import ../../src/drafting
+import ../../src/tables { Sheet, Stamp }
+import ./details_dialogs { DetailsDialog }
+
+pub view Heading(sheet: Sheet) {
+  var is_editing = false
+
+  <header>
+    <hgroup>
+      <h1>{sheet.content.title}</h1>
+      <p class="byline">"By {sheet.author} · revision {sheet.revision}"</p>
+    </hgroup>
+    if sheet.may_draft {
+      <button class="ghost" on.click={@is_editing = true}>
+        <Icon name={icons.pencil}/>"Title and ranges"
+      </button>
+    }
+    if sheet.may_draft and sheet.last_approved is none { <DeleteButton sheet={sheet}/> }
+  </header>
+  <div class="preamble">
+    if not sheet.content.purpose.is_blank() { <p>{sheet.content.purpose}</p> }
+    <div class="row">
+      <span class="muted">"Must cover"</span>
+      <ul class="scope" aria-label="Declared ranges">
+        for axis in Axis.all {
+          <li class="badge">{wording.phrase(axis, sheet.content.scope.along(axis))}</li>
+        }
+      </ul>
+    </div>
+  </div>
+  if @is_editing {
+    <DetailsDialog sheet={sheet} on.close={@is_editing = false}/>
+  }
+}
+
+view DeleteButton(sheet: Sheet) {
+  live decision = calls.deciding_on(Stamp { id: sheet.id, revision: sheet.revision })
+
+  <button
+    class="ghost"
+    on.click={
+      question = "Delete “{sheet.content.title}”?"
+      detail = "Its rules, tests and history go with it. This can't be undone."
+      if await dialog.confirm(question, detail: detail, accept: "Delete it", is_destructive: true) {
+        await Server.drafting.delete(@decision.seen)
+        router.replace("/")
+      }
+    }
+  >
+    <Icon name={icons.trash_2}/>"Delete"
+  </button>
+}
