@@ -77,3 +77,25 @@ test "a long history comes in pages, with none of another table's" with test_tab
     expect not tab.is_visible("Older changes")
   })
 }
+
+test "a reviewer sees just what has changed since the last approval" with test_tabs {
+  play(() => {
+    (ann, rita) = (joined("ann"), reviewer("rita"))
+    id = complete_table(ann)
+    approve_now(rita, id)
+    tab = rita.open_tab("/tables/{id}")
+    expect not tab.is_visible("Since last approval")
+
+    change_outcome(ann, id, 2, :rate(Percent(10)))
+    change_outcome(ann, id, 2, :rate(Percent(15)))
+    wait(5s)
+    tab.click("Since last approval")
+    expect tab.has_text(css("[role=tabpanel]"), "R2: Exempt for")
+      and tab.has_text(css("[role=tabpanel]"), "R2: Tax at 15% for")
+    expect not tab.has_text(css("[role=tabpanel]"), "10%")
+
+    change_outcome(ann, id, 2, :exempt)
+    wait(5s)
+    expect tab.is_visible("The table says just what it did when it was last approved.")
+  })
+}

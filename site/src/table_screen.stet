@@ -1,17 +1,12 @@
 // One table, where its author and its reviewers do all of their work.
-import widgets/tabs
 import ../../share/problems { Tally }
 import ../../share/region { Household }
-import ../../src/tables { Stamp }
+import ../../src/tables
 import ./approval_banner { ApprovalBanner }
-import ./history_list { HistoryList }
 import ./layout { Shell }
-import ./rule_list { RuleList }
+import ./parts { Part, Parts }
 import ./table_heading { Heading }
-import ./test_list { TestList }
 import ./workbench { Workbench }
-
-type Part = rules | tests | history
 
 view TableScreen(id: Text, edit part: Part = :rules) at "/tables/{id}" in Shell {
   live sheet = await Server.tables.one(id)
@@ -26,28 +21,7 @@ view TableScreen(id: Text, edit part: Part = :rules) at "/tables/{id}" in Shell 
     <ApprovalBanner sheet={@sheet} tally={@tally}/>
   </div>
   <Workbench sheet={@sheet} problems={@found} picked={edit @picked}/>
-  <tabs.Tabs
-    id="parts"
-    aria-label="Parts of the table"
-    items={Part.all}
-    selected={@part}
-    on.select={@part = value}
-  >
-    view label(tab) {
-      match tab {
-        :rules => "Rules ({@sheet.content.rules.size})"
-        :tests => "Tests ({@sheet.content.tests.size})"
-        :history => "History"
-      }
-    }
-  </tabs.Tabs>
-  <tabs.Panel id="parts" class="stack">
-    match @part {
-      :rules => <RuleList sheet={@sheet}/>
-      :tests => <TestList sheet={@sheet}/>
-      :history => <HistoryList stamp={Stamp { id, revision: @sheet.revision }}/>
-    }
-  </tabs.Panel>
+  <Parts sheet={@sheet} part={edit @part}/>
 }
 
 view Checks(tally: Tally) {
