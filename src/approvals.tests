@@ -193,7 +193,11 @@ test "a reviewer approves, the author sees it, and her next edit cancels it" wit
     expect anns.is_visible("Approved by rita") and not anns.is_visible("Withdraw approval")
     expect list.texts(css("tbody .badge")) == ["Approved"]
 
+    anns.click("Edit R2")
+    expect anns.is_visible("This change will cancel rita's approval.")
+    anns.click("Cancel")
     anns.click("Remove R2")
+    expect anns.is_visible("This change will cancel rita's approval.")
     anns.click("Remove")
     wait(5s)
     expect ritas.is_visible("Approve revision 4") and not ritas.is_visible("Approved by rita")

@@ -148,3 +148,21 @@ test "the map shows each band's outcome, for the dependents that are chosen" wit
     expect tab.texts(css(".flagged")) == ["1 and up"]
   })
 }
+
+test "a rule's form says what saving it would leave, before it's saved" with test_tabs {
+  play(() => {
+    ann = joined("ann")
+    tab = ann.open_tab("/tables/{flawed_table(ann)}")
+    tab.click("Edit R1")
+    tab.type("Income to ($)", "30,000.00")
+    expect tab.is_visible("With this, the table would have 1 conflict.")
+    tab.type("Income to ($)", "30,000.01")
+    expect tab.is_visible("With this, the table would have 2 conflicts.")
+    tab.click("Cancel")
+    expect checks(tab) == ["1", "1", "0"]
+
+    tab.click("Write a rule for this gap")
+    tab.type("Outcome", "exempt")
+    expect tab.is_visible("With this, the table would have 1 conflict.")
+  })
+}

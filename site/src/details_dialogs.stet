@@ -5,7 +5,7 @@ import widgets/dialog
 import ../../share/content { Details }
 import ../../src/drafting
 import ../../src/tables { Sheet }
-import ./form_parts { FormButtons, LimitsFields }
+import ./form_parts { ApprovalWarning, FormButtons, LimitsFields }
 import ./layout { Field }
 
 pub view NewTableDialog(on.close) {
@@ -41,6 +41,7 @@ pub view DetailsDialog(sheet: Sheet, on.close) {
       }
     >
       <DetailsFields details={edit @draft}/>
+      <ApprovalWarning sheet={sheet}/>
       <FormButtons label="Save" on.cancel={on.close()}/>
     </form>
   </dialog.AlertDialog>

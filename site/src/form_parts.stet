@@ -3,6 +3,7 @@ import editing { Draft }
 import icons { Icon }
 import ../../share/limits { Limits }
 import ../../share/rule { Outcome }
+import ../../src/tables { Sheet }
 import ./layout { Field }
 
 pub view LimitsFields(edit limits: Draft<Limits>) {
@@ -61,6 +62,10 @@ pub view OutcomeFields(label: Str, edit outcome: Draft<Outcome>) {
   </div>
 }
 
+pub view ApprovalWarning(sheet: Sheet) {
+  if sheet.approval is not none { <p class="alert warning">{approval_warning(sheet)}</p> }
+}
+
 pub view FormButtons(label: Str, on.cancel) {
   <footer>
     <button class="primary">{label}</button>
@@ -77,4 +82,10 @@ pub view RowButtons(name: Str, on.edit, on.remove) {
       <Icon name={icons.trash_2}/>
     </button>
   </div>
+}
+
+// This is empty if there's no approval to lose.
+pub fn approval_warning(sheet: Sheet) -> Text {
+  signature = sheet.approval else return ""
+  "This change will cancel {signature.reviewer}'s approval."
 }

@@ -1,11 +1,13 @@
 // The dialogs that add a rule and change one.
 import editing { Draft }
 import widgets/dialog
+import ../../share/content { Content }
 import ../../share/limits { Limits }
+import ../../share/problems { Tally }
 import ../../share/rule { Rule, Terms }
 import ../../src/drafting
 import ../../src/tables { Sheet }
-import ./form_parts { FormButtons, LimitsFields, OutcomeFields }
+import ./form_parts { ApprovalWarning, FormButtons, LimitsFields, OutcomeFields }
 import ./layout { Field }
 
 // The form starts with `ranges` filled in.
@@ -23,6 +25,8 @@ pub view NewRuleDialog(sheet: Sheet, ranges: Limits, on.close) {
       }
     >
       <TermsFields terms={edit @draft}/>
+      if @draft.value() is some(terms) { <Preview amended={sheet.content.adding_rule(terms)}/> }
+      <ApprovalWarning sheet={sheet}/>
       <FormButtons label="Save rule" on.cancel={on.close()}/>
     </form>
   </dialog.AlertDialog>
@@ -42,6 +46,10 @@ pub view RuleDialog(sheet: Sheet, rule: Rule, on.close) {
       }
     >
       <TermsFields terms={edit @draft}/>
+      if @draft.value() is some(terms) {
+        <Preview amended={sheet.content.changing_rule(terms.numbered(rule.number))}/>
+      }
+      <ApprovalWarning sheet={sheet}/>
       <FormButtons label="Save rule" on.cancel={on.close()}/>
     </form>
   </dialog.AlertDialog>
@@ -56,4 +64,13 @@ view TermsFields(edit terms: Draft<Terms>) {
   />
   <LimitsFields limits={edit @terms.ranges}/>
   <OutcomeFields label="Outcome" outcome={edit @terms.outcome}/>
+}
+
+// Says how the table would stand if the form were saved as it is.
+view Preview(amended: Content) {
+  live tally = Tally(problems.find(amended))
+
+  <p role="status" class="alert" class.success={@tally.is_clear()}>
+    "With this, the table would have {@tally.summary()}."
+  </p>
 }

@@ -9,7 +9,7 @@ import ../../share/rule { Rule }
 import ../../share/wording
 import ../../src/drafting
 import ../../src/tables { Sheet }
-import ./form_parts { RowButtons }
+import ./form_parts { RowButtons, approval_warning }
 import ./outcome_badge { OutcomeBadge }
 import ./rule_dialogs { NewRuleDialog, RuleDialog }
 
@@ -63,7 +63,7 @@ pub view RuleList(sheet: Sheet) {
       if field != "actions" {
         <RuleCell rule={rule} field={field}/>
       } else if sheet.may_draft {
-        <RuleButtons table_id={sheet.id} rule={rule} on.edit={@editing = rule.number}/>
+        <RuleButtons sheet={sheet} rule={rule} on.edit={@editing = rule.number}/>
       }
     }
   </data_table.Table>
@@ -87,7 +87,7 @@ view RuleCell(rule: Rule, field: Str) {
   }
 }
 
-view RuleButtons(table_id: Text, rule: Rule, on.edit) {
+view RuleButtons(sheet: Sheet, rule: Rule, on.edit) {
   live decision = calls.deciding_on(rule)
 
   <RowButtons
@@ -95,8 +95,13 @@ view RuleButtons(table_id: Text, rule: Rule, on.edit) {
     on.edit={on.edit()}
     on.remove={
       question = "Remove {wording.rule_name(rule)}?"
-      if await dialog.confirm(question, accept: "Remove", is_destructive: true) {
-        await Server.drafting.remove_rule(table_id, @decision.seen)
+      if await dialog.confirm(
+        question,
+        detail: approval_warning(sheet),
+        accept: "Remove",
+        is_destructive: true,
+      ) {
+        await Server.drafting.remove_rule(sheet.id, @decision.seen)
       }
     }
   />

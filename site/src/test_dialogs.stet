@@ -4,12 +4,13 @@ import widgets/dialog
 import ../../share/money { Money }
 import ../../share/region { Household }
 import ../../share/test_case { Expectation, TestCase }
+import ../../src/tables { Sheet }
 import ../../src/testing
-import ./form_parts { FormButtons, OutcomeFields }
+import ./form_parts { ApprovalWarning, FormButtons, OutcomeFields }
 import ./layout { Field }
 
 // The outcome always starts blank, so that it comes from the law and not from the table.
-pub view NewTestDialog(table_id: Text, household: Household? = none, on.close) {
+pub view NewTestDialog(sheet: Sheet, household: Household? = none, on.close) {
   var draft = Draft<Expectation>.blank().preset((edit new) => if household is some(chosen) {
     new.income.set(Money { cents: chosen.income })
     new.age.set(chosen.age)
@@ -20,19 +21,20 @@ pub view NewTestDialog(table_id: Text, household: Household? = none, on.close) {
     <h2>"New test household"</h2>
     <form
       edits={edit @draft}
-      key={table_id}
+      key={sheet.id}
       on.submit={
-        await Server.testing.add(table_id, form)
+        await Server.testing.add(sheet.id, form)
         on.close()
       }
     >
       <ExpectationFields expectation={edit @draft}/>
+      <ApprovalWarning sheet={sheet}/>
       <FormButtons label="Save test" on.cancel={on.close()}/>
     </form>
   </dialog.AlertDialog>
 }
 
-pub view TestDialog(table_id: Text, test_case: TestCase, on.close) {
+pub view TestDialog(sheet: Sheet, test_case: TestCase, on.close) {
   var draft = Draft.of(test_case.expectation())
 
   <dialog.AlertDialog aria-label="Test T{test_case.number}" on.close={on.close()}>
@@ -41,11 +43,12 @@ pub view TestDialog(table_id: Text, test_case: TestCase, on.close) {
       edits={edit @draft}
       key={test_case.number}
       on.submit={
-        await Server.testing.change(table_id, test_case.number, form)
+        await Server.testing.change(sheet.id, test_case.number, form)
         on.close()
       }
     >
       <ExpectationFields expectation={edit @draft}/>
+      <ApprovalWarning sheet={sheet}/>
       <FormButtons label="Save test" on.cancel={on.close()}/>
     </form>
   </dialog.AlertDialog>

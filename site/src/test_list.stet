@@ -10,7 +10,7 @@ import ../../share/test_case { TestCase }
 import ../../share/wording
 import ../../src/tables { Sheet }
 import ../../src/testing
-import ./form_parts { RowButtons }
+import ./form_parts { RowButtons, approval_warning }
 import ./outcome_badge { OutcomeBadge }
 import ./test_dialogs { NewTestDialog, TestDialog }
 
@@ -63,17 +63,17 @@ pub view TestList(sheet: Sheet) {
       if field != "actions" {
         <TestCell content={sheet.content} test_case={test_case} field={field}/>
       } else if sheet.may_test {
-        <TestButtons table_id={sheet.id} test_case={test_case} on.edit={@editing = row.number}/>
+        <TestButtons sheet={sheet} test_case={test_case} on.edit={@editing = row.number}/>
       }
     }
   </data_table.Table>
   if @rows.page_count > 1 { <data_table.Footer table={@rows}/> }
 
   if @is_adding {
-    <NewTestDialog table_id={sheet.id} on.close={@is_adding = false}/>
+    <NewTestDialog sheet={sheet} on.close={@is_adding = false}/>
   }
   if @editing is some(number) and sheet.content.test_case(number) is some(test_case) {
-    <TestDialog table_id={sheet.id} test_case={test_case} on.close={@editing = none}/>
+    <TestDialog sheet={sheet} test_case={test_case} on.close={@editing = none}/>
   }
 }
 
@@ -96,7 +96,7 @@ view TestCell(content: Content, test_case: TestCase, field: Str) {
   }
 }
 
-view TestButtons(table_id: Text, test_case: TestCase, on.edit) {
+view TestButtons(sheet: Sheet, test_case: TestCase, on.edit) {
   live decision = calls.deciding_on(test_case)
 
   <RowButtons
@@ -104,8 +104,13 @@ view TestButtons(table_id: Text, test_case: TestCase, on.edit) {
     on.edit={on.edit()}
     on.remove={
       question = "Remove {test_case.set_by}'s test T{test_case.number}?"
-      if await dialog.confirm(question, accept: "Remove", is_destructive: true) {
-        await Server.testing.remove(table_id, @decision.seen)
+      if await dialog.confirm(
+        question,
+        detail: approval_warning(sheet),
+        accept: "Remove",
+        is_destructive: true,
+      ) {
+        await Server.testing.remove(sheet.id, @decision.seen)
       }
     }
   />

@@ -62,7 +62,7 @@ pub view Workbench(sheet: Sheet, problems: List<Problem>, edit picked: Household
     </div>
   </div>
   if @to_test is some(household) {
-    <NewTestDialog table_id={sheet.id} household={household} on.close={@to_test = none}/>
+    <NewTestDialog sheet={sheet} household={household} on.close={@to_test = none}/>
   }
 }
 
