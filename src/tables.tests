@@ -5,6 +5,7 @@ import ../share/content { Details }
 import ../share/limits { Limits }
 import ../share/region { box }
 import ./account { joined }
+import ./findings { flawed_table }
 import ./main { play }
 import ./people { invited }
 import ./drafting
@@ -37,5 +38,21 @@ test "an author sees her own tables, and a reviewer sees everyone's, newest firs
     expect bo.open_tab("/tables/{levy}")
       .is_visible("There's no such table. It may have been deleted.")
     expect anonymous().send(Server.tables.list()) fails e and e.kind is :signed_out
+  })
+}
+
+test "the rules download as a spreadsheet, to the cent" with test_tabs {
+  play(() => {
+    ann = joined("ann")
+    tab = ann.open_tab("/tables/{flawed_table(ann)}")
+    tab.click("Download")
+    file = copy tab.downloads()[0]
+    expect file.name == "Levy (revision 4, draft).csv"
+    expect file.text().lines()[1..] == [
+      "Must cover,Levy,,100000.00,18,,,,",
+      "R1,,,29999.99,,,,,Exempt",
+      "R2,,30000.01,,,,,,Tax at 10%",
+      "R3,,30000.01,40000.00,65,,1,,Exempt",
+    ]
   })
 }

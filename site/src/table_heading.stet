@@ -1,4 +1,5 @@
 // A table's title and declared ranges, with the buttons that are about the whole of it.
+import browser
 import calls
 import icons { Icon }
 import router
@@ -8,6 +9,7 @@ import ../../share/wording
 import ../../src/drafting
 import ../../src/tables { Sheet, Stamp }
 import ./details_dialogs { DetailsDialog }
+import ./rules_file
 
 pub view Heading(sheet: Sheet) {
   var is_editing = false
@@ -17,12 +19,17 @@ pub view Heading(sheet: Sheet) {
       <h1>{sheet.content.title}</h1>
       <p class="byline">"By {sheet.author} · revision {sheet.revision}"</p>
     </hgroup>
-    if sheet.may_draft {
-      <button class="ghost" on.click={@is_editing = true}>
-        <Icon name={icons.pencil}/>"Title and ranges"
+    <div class="row">
+      if sheet.may_draft {
+        <button class="ghost" on.click={@is_editing = true}>
+          <Icon name={icons.pencil}/>"Title and ranges"
+        </button>
+      }
+      if sheet.may_draft and sheet.last_approved is none { <DeleteButton sheet={sheet}/> }
+      <button class="ghost" on.click={download(sheet)}>
+        <Icon name={icons.download}/>"Download"
       </button>
-    }
-    if sheet.may_draft and sheet.last_approved is none { <DeleteButton sheet={sheet}/> }
+    </div>
   </header>
   <div class="preamble">
     if not sheet.content.purpose.is_blank() { <p>{sheet.content.purpose}</p> }
@@ -38,6 +45,13 @@ pub view Heading(sheet: Sheet) {
   if @is_editing {
     <DetailsDialog sheet={sheet} on.close={@is_editing = false}/>
   }
+}
+
+// The file's name says whether this revision is approved, since the file may be passed around.
+fn download(sheet: Sheet) {
+  status = if sheet.approval is none { "draft" } else { "approved" }
+  name = "{sheet.content.title} (revision {sheet.revision}, {status}).csv"
+  Files.download(File([rules_file.as_csv(sheet.content)], name))
 }
 
 view DeleteButton(sheet: Sheet) {
