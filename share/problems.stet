@@ -2,6 +2,7 @@
 import ./content { Content }
 import ./finder { Conflict }
 import ./region { Household, Region }
+import ./rule { is_covered, is_disputed }
 import ./test_case { TestCase }
 
 pub type Problem = gap(Region) | conflict(Conflict) | failing_test(TestCase)
@@ -18,7 +19,19 @@ pub fn Problem.region(self) -> Region {
 // The one that the author is confronted with.
 pub fn Problem.household(self) -> Household { @region().first() }
 
+pub spec fn Problem.is_real_in(self, content: Content) -> Bool {
+  match self {
+    :gap(_) => content.scope.has(@household()) and not is_covered(content.rules, @household())
+    :conflict(_) => content.scope.has(@household()) and is_disputed(content.rules, @household())
+    :failing_test(failing) => not failing.is_met_by(content.scope, content.rules)
+  }
+}
+
 pub fn find(content: Content) -> List<Problem> {
+  // The author is never sent after a household that's fine, or told too soon that she has finished.
+  claim every problem in result { problem.is_real_in(content) }
+  claim if result.is_empty() { content.is_sound() }
+
   gaps = finder.gaps(content.scope, content.rules).map(gap => Problem.gap(gap))
   conflicts = finder.conflicts(content.scope, content.rules).map(it => Problem.conflict(it))
   failing = content.tests.filter(it => not it.passes(content.scope, content.rules))

@@ -10,13 +10,15 @@ const edited_meanwhile =
   "The table was edited since you saw it, so it hasn't been approved. Read the change first."
 
 export mutation approve(user: User, edit db: State, edit tx: Tx, seen: Seen<Stamp>) {
+  // What's approved is the very revision that the reviewer's screen named.
+  claim before revisions.approve(_, _, approved, _) {
+    approved.id == seen.value.id and approved.saved.revision == seen.value.revision
+  }
+
   Stamp { id, revision } = seen.value
   opened = access.tax_table(db, user, id, :approve)
   seen.check_unchanged(stamp_of(opened), message: edited_meanwhile)
   check_approvable(opened.saved)
-
-  // This takes the revision from the reviewer's screen, and not from the row, so that the rule
-  // which compares the two proves that she approved what she saw.
   revisions.approve(edit db, tx, opened, Approval { reviewer_id: user.id, revision, at: tx.now })
 }
 

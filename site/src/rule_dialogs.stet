@@ -25,7 +25,9 @@ pub view NewRuleDialog(sheet: Sheet, ranges: Limits, on.close) {
       }
     >
       <TermsFields terms={edit @draft}/>
-      if @draft.value() is some(terms) { <Preview amended={sheet.content.adding_rule(terms)}/> }
+      if @draft.value() is some(terms) {
+        <Preview amended={(copy sheet.content).adding_rule(terms)}/>
+      }
       <ApprovalWarning sheet={sheet}/>
       <FormButtons label="Save rule" on.cancel={on.close()}/>
     </form>
