@@ -90,9 +90,8 @@ test "a reviewer sees just what has changed since the last approval" with test_t
     change_outcome(ann, id, 2, :rate(Percent(15)))
     wait(5s)
     tab.click("Since last approval")
-    expect tab.has_text(css("[role=tabpanel]"), "R2: Exempt for")
-      and tab.has_text(css("[role=tabpanel]"), "R2: Tax at 15% for")
-    expect not tab.has_text(css("[role=tabpanel]"), "10%")
+    expect tab.texts(css(".redline del")) == ["Exempt"]
+      and tab.texts(css(".redline ins")) == ["Tax at 15%"]
 
     change_outcome(ann, id, 2, :exempt)
     wait(5s)

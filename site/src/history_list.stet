@@ -3,15 +3,16 @@ import calls
 import widgets/dialog
 import widgets/relative_time { RelativeTime }
 import ../../src/history { Event }
-import ../../src/tables { Stamp }
+import ../../src/tables { Sheet, Stamp }
+import ./form_parts { approval_warning }
 
-pub view HistoryList(stamp: Stamp) {
+pub view HistoryList(sheet: Sheet) {
   var cursor = ""
-  live page = Server.history.page(stamp.id, @cursor)
+  live page = Server.history.page(sheet.id, @cursor)
 
   if @page is some(page) {
     <ol class="history">
-      for event in page.events { <EventRow stamp={stamp} shown={event}/> }
+      for event in page.events { <EventRow sheet={sheet} shown={event}/> }
     </ol>
     <div class="row">
       if @cursor != "" { <button on.click={@cursor = ""}>"Newest changes"</button> }
@@ -24,8 +25,8 @@ pub view HistoryList(stamp: Stamp) {
   }
 }
 
-view EventRow(stamp: Stamp, shown: Event) {
-  live decision = calls.deciding_on(stamp)
+view EventRow(sheet: Sheet, shown: Event) {
+  live decision = calls.deciding_on(Stamp { id: sheet.id, revision: sheet.revision })
 
   <li>
     <div class="row">
@@ -40,7 +41,7 @@ view EventRow(stamp: Stamp, shown: Event) {
           aria-label="Go back to revision {shown.revision}"
           on.click={
             question = "Go back to the ranges and rules of revision {shown.revision}?"
-            detail = "That makes a new revision. The tests and the history stay as they are."
+            detail = "The tests and the history stay as they are. {approval_warning(sheet)}"
             if await dialog.confirm(question, detail: detail, accept: "Go back") {
               await Server.history.restore(@decision.seen, shown.number)
             }

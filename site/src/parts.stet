@@ -1,9 +1,10 @@
 // The tabs under the workbench.
 import extra/diff_view
+import extra/prose_diff { Paragraph }
 import widgets/tabs
 import ../../share/content { Content }
 import ../../share/wording
-import ../../src/tables { Sheet, Stamp }
+import ../../src/tables { Sheet }
 import ./history_list { HistoryList }
 import ./rule_list { RuleList }
 import ./test_list { TestList }
@@ -38,19 +39,21 @@ pub view Parts(sheet: Sheet, edit part: Part) {
       :changes => if sheet.last_approved is some(approved) {
         <Changes approved={approved} now={sheet.content}/>
       }
-      :history => <HistoryList stamp={Stamp { id: sheet.id, revision: sheet.revision }}/>
+      :history => <HistoryList sheet={sheet}/>
     }
   </tabs.Panel>
 }
 
 view Changes(approved: Content, now: Content) {
-  live (before, after) = (as_text(approved), as_text(now))
+  live (before, after) = (paragraphs(approved), paragraphs(now))
 
   if @before == @after {
     <p class="empty">"The table says just what it did when it was last approved."</p>
   } else {
-    <diff_view.Diff path="Since last approval" before={@before} after={@after} layout={:inline}/>
+    <diff_view.Prose class="redline" before={@before} after={@after}/>
   }
 }
 
-fn as_text(content: Content) -> Text { wording.lines(content).map(line => "{line}\n").join("") }
+fn paragraphs(content: Content) -> List<Paragraph> {
+  prose_diff.from_text(wording.lines(content).join("\n"))
+}
