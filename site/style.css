@@ -15,6 +15,7 @@
 fieldset[name=code] { display: contents }
 
 /* Forms */
+form .alert { margin: 0 }
 .pair { display: grid; grid-template-columns: 1fr 1fr; gap: .6rem 1rem }
 
 /* Outcomes and the lists of rules and tests */
@@ -45,10 +46,10 @@ fieldset[name=code] { display: contents }
 .standing:is(.ready, .approved) { background: color-mix(in srgb, var(--tone) 11%, var(--card)) }
 
 /* The household that's being looked at */
-.workbench { display: grid; gap: 1rem; align-items: start }
+.workbench { display: grid; gap: 1rem }
 .workbench > * { min-width: 0 }
 @media (width >= 62rem) { .workbench { grid-template-columns: 25rem 1fr } }
-.case { align-content: start; overflow-wrap: anywhere }
+.case { display: flex; flex-direction: column; overflow-wrap: anywhere }
 .case p { margin: 0 }
 .stepper { --gap: .25rem; font-variant-numeric: tabular-nums }
 .person h2 { margin: 0; font-family: var(--font-heading); font-size: 1.5rem }
@@ -59,16 +60,17 @@ fieldset[name=code] { display: contents }
 .applying { display: grid; gap: .4rem; margin: 0; padding: 0; list-style: none }
 .applying li { display: flex; align-items: center; justify-content: space-between; gap: 1rem }
 .extent { font-size: .875rem }
-.all-clear { display: grid; justify-items: center; gap: .5rem; padding: 2rem 1rem; text-align: center }
+.all-clear { display: grid; justify-items: center; gap: .5rem; margin-block: auto; padding: 2rem 1rem 4rem; text-align: center }
 .all-clear svg { width: 3rem; height: 3rem; color: var(--success) }
 .try { display: grid; grid-template-columns: 1fr 1fr; align-items: end; gap: .6rem }
 .try > button { align-self: end }
 .try > .form-error { grid-column: 1 / -1 }
 @media (width >= 40rem) { .try { grid-template-columns: 3fr 2fr 2fr auto } }
 .objection { display: grid; gap: .25rem }
-.remedies { display: grid; gap: .5rem }
+.remedies { display: flex; flex-wrap: wrap; gap: .5rem }
+.remedies > * { flex-grow: 1 }
 .remedies:empty { display: none }
-.offer { display: flex; align-items: center; justify-content: space-between; gap: 1rem; padding: .55rem .8rem; border: 1px solid var(--input); border-radius: var(--radius); text-align: start }
+.offer { display: flex; width: 100%; align-items: center; justify-content: space-between; gap: 1rem; padding: .55rem .8rem; border: 1px solid var(--input); border-radius: var(--radius); text-align: start }
 .offer:hover { border-color: var(--primary); background: var(--accent) }
 .offer > :first-child { display: grid }
 

@@ -73,6 +73,8 @@ test "a reviewer's failing test confronts the author, until it's changed" with t
     expect anns.has_text(css(".objection"), "in test T1, rita expects Exempt")
       and anns.is_visible("Section 4")
 
+    expect not ritas.is_visible("Make this household a test")
+
     ritas.click("Edit T1")
     ritas.type("Expected outcome", "rate")
     ritas.type("Rate (%)", "10%")
@@ -122,5 +124,22 @@ test "a table holds two hundred tests, and no more" {
     for cents in 0..200 { add_test(rita, id, cents, :exempt) }
     expect add_test(rita, id, 0, :exempt) fails e
       and e.message == "A table can't have more than 200 tests."
+  })
+}
+
+test "the author rewrites the rule that fails a test, from the household's card" with test_tabs {
+  play(() => {
+    ann = joined("ann")
+    id = start_table(ann)
+    add_rule_to(ann, id, box((0, 99)), :exempt)
+    add_rule_to(ann, id, box((100, 10_000_000)), :exempt)
+    add_test(reviewer("rita"), id, 100, :tax(Money { cents: 5_000 }))
+    tab = ann.open_tab("/tables/{id}")
+    expect tab.texts(css(".remedies button")) == ["Rewrite R2"]
+    tab.click("Rewrite R2")
+    tab.type("Outcome", "tax")
+    tab.type("Tax ($)", "50")
+    tab.click("Save rule")
+    expect tab.is_visible("Ready for approval")
   })
 }

@@ -10,7 +10,7 @@ import ../../share/wording
 import ../../src/drafting
 import ../../src/tables { Sheet, Stamp }
 import ./outcome_badge { OutcomeBadge }
-import ./rule_dialogs { NewRuleDialog }
+import ./rule_dialogs { NewRuleDialog, RuleDialog }
 
 // `outcome` is the one that the household would be given.
 data Offer { key title: Text, effect: Text, outcome: Outcome, reshape: Reshape }
@@ -44,6 +44,7 @@ pub view Remedies(sheet: Sheet, problem: Problem) {
 
   // This is kept from the click, so that a change from elsewhere can't swap it under the form.
   var new_ranges: Limits? = none
+  var editing: Int? = none
 
   <div class="remedies">
     for offer in offers(sheet, problem) { <OfferButton stamp={@stamp} offer={offer}/> }
@@ -52,7 +53,15 @@ pub view Remedies(sheet: Sheet, problem: Problem) {
         <Icon name={icons.plus}/>"Write a rule for this gap"
       </button>
     }
+    for rule in sheet.content.rules if rule.region.has(problem.household()) {
+      <button on.click={@editing = rule.number}>
+        <Icon name={icons.pencil}/>"Rewrite R{rule.number}"
+      </button>
+    }
   </div>
+  if @editing is some(number) and sheet.content.rule(number) is some(rule) {
+    <RuleDialog sheet={sheet} rule={rule} on.close={@editing = none}/>
+  }
   if @new_ranges is some(ranges) {
     <NewRuleDialog sheet={sheet} ranges={ranges} on.close={@new_ranges = none}/>
   }

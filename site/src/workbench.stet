@@ -27,7 +27,7 @@ pub view Workbench(sheet: Sheet, problems: List<Problem>, edit picked: Household
   live household = if @picked is none { @problem?.household() } else { @picked }
 
   <div class="workbench">
-    <article class="card stack case" aria-label="Household">
+    <div class="card stack case" role="group" aria-label="Household">
       <div class="row">
         <Kind problem={@problem} is_picked={@picked is not none}/>
         if @picked is not none {
@@ -45,12 +45,14 @@ pub view Workbench(sheet: Sheet, problems: List<Problem>, edit picked: Household
         <Extent problem={problem}/>
         if sheet.may_draft { <Remedies sheet={sheet} problem={problem}/> }
       }
-      if sheet.may_test and @household is some(household) {
+      if sheet.may_test
+          and @household is some(household)
+          and not sheet.content.tests.any(it => it.household == household) {
         <button on.click={@to_test = household}>
           <Icon name={icons.flask_conical}/>"Make this household a test"
         </button>
       }
-    </article>
+    </div>
     <div class="stack">
       <CoverageMap
         content={sheet.content}
