@@ -37,6 +37,19 @@ test "only an admin can tell what a member's email address is" with scenarios {
   })
 }
 
+test "another author can't tell that a table exists" with scenarios {
+  set_time_limit(5m)
+  two_worlds.run(play, worlds => {
+    (ann, bo) = (joined("ann"), joined("bo"))
+    _ = worlds.secretly(
+      owner: ann,
+      outsiders: [copy bo, anonymous()],
+      () => ann.post_call(Server.drafting.start_example()),
+    )
+    _ = draft_a_table(bo, "bo")
+  })
+}
+
 // This is called for each of two users, on one server. If the test can't make an export work, it
 // prints a line to add here, and a release waits for that.
 fn set_up_users(name: Str) -> Customer {
