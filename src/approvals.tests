@@ -254,3 +254,32 @@ test "a reviewer withdraws an approval" with test_tabs {
     expect tab.is_visible("Ready for approval") and approver(rita, id) is none
   })
 }
+
+test "an edit that's drawn just before the reviewer presses stops her once" with test_tabs {
+  play(() => {
+    (ann, rita) = (joined("ann"), reviewer("rita"))
+    id = complete_table(ann)
+    tab = rita.open_tab("/tables/{id}")
+    retitle(ann, id, "Duty")
+    wait(3s)
+    tab.click(css(".standing button"))
+    tab.click("Approve")
+    expect approver(ann, id) is none and tab.has_text(css("body"), " since you")
+  })
+}
+
+test "a gap that opens and closes while the reviewer is being asked takes the question away"
+    with test_tabs {
+  play(() => {
+    (ann, rita) = (joined("ann"), reviewer("rita"))
+    id = complete_table(ann)
+    tab = rita.open_tab("/tables/{id}")
+    tab.click(css(".standing button"))
+    for number in [1, 2] { remove_rule_from(ann, id, number) }
+    wait(5s)
+    add_rule_to(ann, id, box((0, 10_000_000)), :rate(Percent(99)))
+    wait(5s)
+    expect tab.count(css("dialog")) == 0 and tab.is_visible("Approve revision 6")
+    expect approver(ann, id) is none
+  })
+}
