@@ -28,17 +28,38 @@ form .alert { margin: 0 }
 .badge.outcome { color: var(--tone); background: color-mix(in srgb, var(--tone) 13%, var(--card)) }
 
 /* A table's heading */
-.preamble { display: grid; gap: .5rem; max-width: 50rem; margin-block-start: -.75rem; overflow-wrap: anywhere }
+.preamble {
+  display: grid;
+  gap: .5rem;
+  max-width: 50rem;
+  margin-block-start: -.75rem;
+  overflow-wrap: anywhere;
+}
 .preamble p { margin: 0 }
 .scope { display: flex; flex-wrap: wrap; gap: .4rem; margin: 0; padding: 0; list-style: none }
 
 /* How far it is from approval */
-.progress { display: flex; flex-wrap: wrap; overflow: hidden; border: 1px solid var(--border); border-radius: var(--radius); background: var(--card) }
+.progress {
+  display: flex;
+  flex-wrap: wrap;
+  overflow: hidden;
+  border: 1px solid var(--border);
+  border-radius: var(--radius);
+  background: var(--card);
+}
 .checks { display: flex; flex: 1 1 20rem; margin: 0 }
 .checks > div { flex: 1; padding: .7rem 1rem }
 .checks dt { color: var(--muted-foreground); font-size: .8rem; white-space: nowrap }
 .checks dd { margin: 0; font-size: 1.5rem; font-weight: 650; line-height: 1.2 }
-.standing { display: flex; flex: 3 1 28rem; flex-wrap: wrap; align-items: center; gap: .5rem .9rem; padding: .7rem 1rem; background: var(--muted) }
+.standing {
+  display: flex;
+  flex: 3 1 28rem;
+  flex-wrap: wrap;
+  align-items: center;
+  gap: .5rem .9rem;
+  padding: .7rem 1rem;
+  background: var(--muted);
+}
 .standing > svg { width: 1.6rem; height: 1.6rem; color: var(--tone, var(--muted-foreground)) }
 .standing > p { display: grid; flex: 1 1 12rem; margin: 0 }
 .standing.ready { --tone: var(--primary-text) }
@@ -60,7 +81,14 @@ form .alert { margin: 0 }
 .applying { display: grid; gap: .4rem; margin: 0; padding: 0; list-style: none }
 .applying li { display: flex; align-items: center; justify-content: space-between; gap: 1rem }
 .extent { font-size: .875rem }
-.all-clear { display: grid; justify-items: center; gap: .5rem; margin-block: auto; padding: 2rem 1rem 4rem; text-align: center }
+.all-clear {
+  display: grid;
+  justify-items: center;
+  gap: .5rem;
+  margin-block: auto;
+  padding: 2rem 1rem 4rem;
+  text-align: center;
+}
 .all-clear svg { width: 3rem; height: 3rem; color: var(--success) }
 .try { display: grid; grid-template-columns: 1fr 1fr; align-items: end; gap: .6rem }
 .try > button { align-self: end }
@@ -70,7 +98,17 @@ form .alert { margin: 0 }
 .remedies { display: flex; flex-wrap: wrap; gap: .5rem }
 .remedies > * { flex-grow: 1 }
 .remedies:empty { display: none }
-.offer { display: flex; width: 100%; align-items: center; justify-content: space-between; gap: 1rem; padding: .55rem .8rem; border: 1px solid var(--input); border-radius: var(--radius); text-align: start }
+.offer {
+  display: flex;
+  width: 100%;
+  align-items: center;
+  justify-content: space-between;
+  gap: 1rem;
+  padding: .55rem .8rem;
+  border: 1px solid var(--input);
+  border-radius: var(--radius);
+  text-align: start;
+}
 .offer:hover { border-color: var(--primary); background: var(--accent) }
 .offer > :first-child { display: grid }
 
@@ -79,36 +117,116 @@ form .alert { margin: 0 }
 .map h2 { margin: 0; font-size: 1.15rem }
 .slices, .slices .segmented { min-width: 0; max-width: 100% }
 .slices .segmented { overflow-x: auto }
-.flagged::after { content: ""; width: .45rem; height: .45rem; border-radius: 50%; background: var(--destructive) }
+.flagged::after {
+  content: "";
+  width: .45rem;
+  height: .45rem;
+  border-radius: 50%;
+  background: var(--destructive);
+}
 .tiles { max-height: 30rem; overflow: auto; font-size: .8rem }
 .band { display: flex; min-width: min-content }
-.band .income { display: flex; flex: none; width: 12.5rem; align-items: center; justify-content: end; padding-inline-end: .6rem; text-align: end; font-variant-numeric: tabular-nums }
+.band .income {
+  position: sticky;
+  inset-inline-start: 0;
+  background: var(--card);
+  display: flex;
+  flex: none;
+  width: 12.5rem;
+  align-items: center;
+  justify-content: end;
+  padding-inline-end: .6rem;
+  text-align: end;
+  font-variant-numeric: tabular-nums;
+}
 @media (width < 40rem) { .band .income { width: 6.2rem } }
-.band .age { flex: 1 0 0; width: 4rem; min-width: 4rem; padding-block: .25rem; text-align: center }
-.band:first-child { color: var(--muted-foreground) }
-.tile { display: flex; flex-basis: 0; width: 4rem; padding: 0; border: 0; background: none; color: var(--tone); font-size: inherit }
-.tile > span { display: grid; flex: 1; align-content: center; align-self: stretch; min-height: 2.9rem; margin: 2px; padding: .2rem; border-radius: calc(var(--radius) / 2); background: color-mix(in srgb, var(--tone) 13%, var(--card)); line-height: 1.25; text-align: center; white-space: normal }
+.band .age { flex: 1 0 0; width: 5rem; min-width: 5rem; padding-block: .25rem; text-align: center }
+.band:first-child {
+  position: sticky;
+  top: 0;
+  z-index: 1;
+  background: var(--card);
+  color: var(--muted-foreground);
+}
+.tile {
+  display: flex;
+  flex-basis: 0;
+  width: 5rem;
+  padding: 0;
+  border: 0;
+  background: none;
+  color: var(--tone);
+  font-size: inherit;
+}
+.tile > span {
+  display: grid;
+  flex: 1;
+  align-content: center;
+  align-self: stretch;
+  min-height: 2.9rem;
+  margin: 2px;
+  padding: .2rem;
+  border-radius: calc(var(--radius) / 2);
+  background: color-mix(in srgb, var(--tone) 13%, var(--card));
+  line-height: 1.25;
+  text-align: center;
+  white-space: normal;
+  overflow-wrap: anywhere;
+}
 .tile:hover > span { box-shadow: inset 0 0 0 1px var(--tone) }
 .tile[aria-current=true] > span { box-shadow: inset 0 0 0 2px var(--tone) }
 .tile.in-gap { --tone: light-dark(#7a4700, #f2c05c); --stripe: #f5b000 }
 .tile.in-conflict { --tone: light-dark(#a9201b, #ff9c94); --stripe: #f04438 }
-.tile:is(.in-gap, .in-conflict) > span { background: repeating-linear-gradient(135deg, color-mix(in srgb, var(--stripe) 26%, var(--card)) 0 6px, color-mix(in srgb, var(--stripe) 12%, var(--card)) 6px 12px) }
+.tile:is(.in-gap, .in-conflict) > span {
+  background: repeating-linear-gradient(135deg, color-mix(in srgb, var(--stripe) 26%, var(--card)) 0 6px, color-mix(in srgb, var(--stripe) 12%, var(--card)) 6px 12px);
+}
 
 /* The first visit */
-.welcome { display: grid; grid-template-columns: repeat(auto-fit, minmax(min(20rem, 100%), 1fr)); place-content: center; align-items: center; gap: 3rem; max-width: 58rem; min-height: 100dvh; margin-inline: auto; padding: 1.5rem }
+.welcome {
+  display: grid;
+  grid-template-columns: repeat(auto-fit, minmax(min(20rem, 100%), 1fr));
+  place-content: center;
+  align-items: center;
+  gap: 3rem;
+  max-width: 58rem;
+  min-height: 100dvh;
+  margin-inline: auto;
+  padding: 1.5rem;
+}
 .welcome h1 { font-size: 2.4rem; line-height: 1.1 }
 .welcome > .stack > svg { width: 3rem; height: 3rem; color: var(--primary-text) }
 .welcome h1 + p { font-family: var(--font-heading); font-size: 1.3rem }
 .steps { padding: 0; list-style: none; counter-reset: step }
 .steps h2 { margin-block: 0 .4rem }
-.steps h2::before { counter-increment: step; content: counter(step) ". "; color: var(--primary-text) }
+.steps h2::before {
+  counter-increment: step;
+  content: counter(step) ". ";
+  color: var(--primary-text);
+}
 
 /* The history */
 .history { display: grid; margin: 0; padding: 0; list-style: none; overflow-wrap: anywhere }
-.history li { display: grid; gap: .25rem; padding-block: .75rem; border-bottom: 1px solid var(--border) }
+.history li {
+  display: grid;
+  gap: .25rem;
+  padding-block: .75rem;
+  border-bottom: 1px solid var(--border);
+}
 .history p { margin: 0 }
-.history :is(del, ins) { padding: .2rem .6rem; border-radius: calc(var(--radius) / 2); background: color-mix(in srgb, var(--tone) 9%, var(--card)); color: inherit; font-size: .875rem; text-decoration: none }
-.history :is(del, ins)::before { display: inline-block; width: 1.2em; color: var(--tone); font-weight: 700 }
+.history :is(del, ins) {
+  padding: .2rem .6rem;
+  border-radius: calc(var(--radius) / 2);
+  background: color-mix(in srgb, var(--tone) 9%, var(--card));
+  color: inherit;
+  font-size: .875rem;
+  text-decoration: none;
+}
+.history :is(del, ins)::before {
+  display: inline-block;
+  width: 1.2em;
+  color: var(--tone);
+  font-weight: 700;
+}
 .history del { --tone: var(--destructive) }
 .history del::before { content: "−" }
 .history ins { --tone: var(--success) }

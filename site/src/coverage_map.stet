@@ -94,7 +94,7 @@ view TileButton(tile: Tile, is_current: Bool, on.pick) {
   <button
     class="plain tile {@tone}"
     style.flex-grow={tile.width}
-    style.min-width="{tile.width * 4}rem"
+    style.min-width="{tile.width * 5}rem"
     aria-label="{@words} for {@income}, age {@age}"
     aria-current={is_current}
     on.click={on.pick()}

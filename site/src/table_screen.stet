@@ -1,6 +1,5 @@
 // One table, where its author and its reviewers do all of their work.
 import ../../share/problems { Tally }
-import ../../share/region { Household }
 import ../../src/tables
 import ./approval_banner { ApprovalBanner }
 import ./layout { Shell }
@@ -12,7 +11,6 @@ view TableScreen(id: Text, edit part: Part = :rules) at "/tables/{id}" in Shell 
   live sheet = await Server.tables.one(id)
   live found = problems.find(@sheet.content)
   live tally = Tally(@found)
-  var picked: Household? = none
 
   <title>{@sheet.content.title}</title>
   <Heading sheet={@sheet}/>
@@ -20,7 +18,7 @@ view TableScreen(id: Text, edit part: Part = :rules) at "/tables/{id}" in Shell 
     <Checks tally={@tally}/>
     <ApprovalBanner sheet={@sheet} tally={@tally}/>
   </div>
-  <Workbench sheet={@sheet} problems={@found} picked={edit @picked}/>
+  <Workbench sheet={@sheet} problems={@found}/>
   <Parts sheet={@sheet} part={edit @part}/>
 }
 

@@ -13,7 +13,8 @@ import ./outcome_badge { OutcomeBadge }
 import ./remedies { Remedies }
 import ./test_dialogs { NewTestDialog }
 
-pub view Workbench(sheet: Sheet, problems: List<Problem>, edit picked: Household?) {
+pub view Workbench(sheet: Sheet, problems: List<Problem>) {
+  var picked: Household? = none
   var wanted_position = 0
   var to_test: Household? = none
 
