@@ -283,3 +283,16 @@ test "a gap that opens and closes while the reviewer is being asked takes the qu
     expect approver(ann, id) is none
   })
 }
+
+test "the question says how many tests pass, and the download that it's approved" with test_tabs {
+  play(() => {
+    (id, rita) = (complete_table(joined("ann")), reviewer("rita"))
+    for cents in 0..3 { add_test(rita, id, cents, :exempt) }
+    tab = rita.open_tab("/tables/{id}")
+    tab.click("Approve revision 6")
+    expect tab.is_visible("Every household has exactly one outcome, and it passes 3 tests.")
+    tab.click("Approve")
+    tab.click("Download")
+    expect tab.downloads()[0].name == "Levy (revision 6, approved).csv"
+  })
+}

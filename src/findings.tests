@@ -95,6 +95,7 @@ test "an author settles a gap and a conflict with one press each" with test_tabs
     tab = ann.open_tab("/tables/{flawed_table(ann)}")
     expect tab.texts(css(".offer small"))
       == ["It would cover income $0.00 to $30,000.00.", "It would cover income $30,000.00 and up."]
+    expect tab.texts(css(".offer .badge")) == ["Exempt", "Tax at 10%"]
     tab.click("Stretch R2")
     expect tab.texts(css(".offer small"))
       == ["R3 would be removed.", "R2 would be split into 4 rules."]
@@ -139,6 +140,8 @@ test "the map shows each band's outcome, for the dependents that are chosen" wit
     expect tab.texts(css(".band .age")) == ["Age 18 to 64", "Age 65 and up"]
     expect tab.texts(css(".tile strong"))
       == ["Exempt", "Gap", "Tax at 10%", "Conflict", "Tax at 10%"]
+    across_both_ages = tab.attribute("Gap for $30,000.00, age 18 and up", "style") else ""
+    expect across_both_ages.contains("flex-grow: 2")
     tab.click("Conflict for $30,000.01 to $40,000.00, age 65 and up")
     expect facts(tab) == ["$30,000.01", "65", "1"] and tab.is_visible("Let R3 prevail")
     expect tab.texts(css(".tile[aria-current=true] small")) == ["R2, R3"]

@@ -1,5 +1,8 @@
+import calls { Edit }
 import test_tabs { css }
 import server/scenarios { TestClient, wait }
+import ../share/content { Details }
+import ../share/limits { Limits }
 import ../share/percent { Percent }
 import ../share/region { box }
 import ./account { joined }
@@ -96,5 +99,17 @@ test "a reviewer sees just what has changed since the last approval" with test_t
     change_outcome(ann, id, 2, :exempt)
     wait(5s)
     expect tab.is_visible("The table says just what it did when it was last approved.")
+  })
+}
+
+test "going back restores the declared ranges, and keeps the title" {
+  play(() => {
+    ann = joined("ann")
+    id = start_table(ann)
+    first = sheet_of(ann, id).content
+    widened = Details { title: "Duty", ranges: Limits {} }
+    _ = ann.send(Server.drafting.change_details(id, Edit.of(first.details(), widened)))
+    go_back(ann, id, 1)
+    expect sheet_of(ann, id).content == Content { ..first, title: "Duty" }
   })
 }
