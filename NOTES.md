@@ -7,6 +7,7 @@ The brief leaves these open. Each has the answer that the app gives today.
 - **Is a change to a test household an edit?** Yes. It cancels an approval, as a change to a rule or to the title does.
 - **May two rules overlap?** Yes, if they give the same outcome. No rule outranks another, so their order means nothing.
 - **When are two outcomes the same?** When they're of the same kind and figure. A tax of 10% and a fixed tax of $1,000.00 differ, even for a household that earns $10,000.00.
+- **Should an admin be allowed to write tables?** She is. People are told apart only by their accounts, so an admin who made a second account of hers a reviewer could approve her own table with it.
 
 ## Rules that always hold
 1. A table is complete only when every household within its declared ranges has exactly one outcome, to the cent.
@@ -42,3 +43,6 @@ Anyone can join, and starts as an author. A visitor sees only the sign-in form.
 - A table has up to 100 rules and 200 test households. Their numbers are never used twice.
 - Saving a form as it was isn't an edit, and leaves an approval in place.
 - An approval stands if its reviewer later loses the role or leaves.
+- Going back to an earlier revision restores its ranges and rules as a new revision. The title, the purpose and the tests stay as they are.
+- A conflict is counted once for each pair of rules. A gap is a box of households, so one with an irregular shape counts as several.
+- The map isn't drawn if it would have over 2,500 cells. The findings still cover every household.

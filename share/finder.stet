@@ -28,6 +28,7 @@ pub fn conflicts(scope: Region, rules: [Rule]) -> List<Conflict> {
 
   var found = List<Conflict>()
   for done, rule in rules {
+    // So far, it has found every dispute among the earlier rules.
     invariant every household: Household {
       any_conflict_has(found, household)
         == (scope.has(household) and is_disputed(rules[..done], household))
