@@ -151,6 +151,26 @@ test "when an edit races two approvals, the table ends up edited and not approve
   })
 }
 
+// This scene is shorter than the last, so the simulation can try more of its orders.
+test "an approval that races one edit never survives it" {
+  play(() => {
+    (ann, admin) = (joined("ann"), signed_in("admin"))
+    id = complete_table(ann)
+    (call, author_turn) = (approving(ann, id), each(0, 1))
+    simulate(only: [], () => {
+      _ = tasks.map_index(2, turn => {
+        if turn == author_turn {
+          add_rule_to(ann, id, box((5, 5)), :exempt)
+        } else {
+          _ = admin.post_call(call)
+        }
+      })
+
+      expect approver(ann, id) is none
+    })
+  })
+}
+
 test "a late withdrawal doesn't take back a newer approval" {
   play(() => {
     (ann, rita, sam) = (joined("ann"), reviewer("rita"), reviewer("sam"))

@@ -100,7 +100,21 @@ test "an author can't touch her own table's tests, even if she's a reviewer" wit
     expect add_test(ann, id, 100, :exempt) fails e and e.kind is :forbidden
     expect change_expected(ann, id, 1, :rate(Percent(5))) fails e and e.kind is :forbidden
     expect remove_test(ann, id, 1) fails e and e.kind is :forbidden
-    expect add_test(joined("bo"), id, 100, :exempt) fails e and e.kind is :not_found
+  })
+}
+
+test "another author is told the same of a table's tests as of a table that doesn't exist" {
+  play(() => {
+    (id, rita, bo) = (start_table(joined("ann")), reviewer("rita"), joined("bo"))
+    add_test(rita, id, 100, :exempt)
+    seen = test_of(rita, id, 1)
+    unchanged = Edit.of(seen.expectation(), seen.expectation())
+    missing = "There's no such table. It may have been deleted."
+    for asked in [copy id, "made-up"] {
+      expect add_test(bo, asked, 100, :exempt) fails e and e.message == missing
+      expect bo.send(Server.testing.change(asked, 1, unchanged)) fails e and e.message == missing
+      expect bo.send(Server.testing.remove(asked, Seen.of(seen))) fails e and e.message == missing
+    }
   })
 }
 
