@@ -105,12 +105,18 @@ pub spec fn any_has(regions: [Region], household: Household) -> Bool {
   any region in regions { region.has(household) }
 }
 
+pub spec fn count_having(regions: [Region], household: Household) -> Int {
+  regions.count(region => region.has(household))
+}
+
 // Returns what's left once `other` is cut out, in up to six pieces that don't overlap.
 pub fn Region.without(self, other: Region) -> List<Region> {
   claim result.size <= 6
   claim every household: Household {
     any_has(result, household) == (@has(household) and not other.has(household))
   }
+
+  claim every household: Household { count_having(result, household) <= 1 }
 
   hole = @overlap(other) else return [self]
   same_income = Region { ..self, income: hole.income }
@@ -133,7 +139,7 @@ fn Region.beside(self, hole: Region, axis: Axis) -> List<Region> {
 fn Region.joined(self, next: Region, axis: Axis) -> Region? {
   claim if result is some(both) {
     every household: Household {
-      both.has(household) == (@has(household) or next.has(household))
+      Int(both.has(household)) == Int(@has(household)) + Int(next.has(household))
     }
   }
 
@@ -144,19 +150,23 @@ fn Region.joined(self, next: Region, axis: Axis) -> Region? {
 
 // Joins the regions that line up, so that one gap isn't reported as several.
 pub fn join_neighbors(take regions: List<Region>) -> List<Region> {
-  claim every household: Household { any_has(result, household) == any_has(regions, household) }
+  claim every household: Household {
+    count_having(result, household) == count_having(regions, household)
+  }
 
   join_along(join_along(join_along(regions, :dependents), :age), :income)
 }
 
 fn join_along(regions: [Region], axis: Axis) -> List<Region> {
-  claim every household: Household { any_has(result, household) == any_has(regions, household) }
+  claim every household: Household {
+    count_having(result, household) == count_having(regions, household)
+  }
 
   lined_up = regions.sorted_by(region => region.line_up_key(axis))
   var runs = List<Region>()
   for done, region in lined_up {
     invariant every household: Household {
-      any_has(runs, household) == any_has(lined_up[..done], household)
+      count_having(runs, household) == count_having(lined_up[..done], household)
     }
 
     if runs.last()?.joined(region, axis) is some(both) {
