@@ -1,24 +1,27 @@
 // These tests break each rule in `State.rules` on purpose. The mutations never do, so nothing else
-// would notice if a rule were weakened or removed.
+// would notice if a rule were weakened or removed. Each names the rule that has to refuse, since
+// another could hide a fault in it.
 import ../share/money { Money }
 import ../share/region { Household, box }
 import ../share/rule { Outcome, Rule }
 import ../share/test_case { Expectation, TestCase }
 
-// Returns whether the rules let `user_id` make this edit, starting from a State in which Ann has
-// one table, which is complete.
-fn is_allowed(
+const allowed = "allowed"
+
+// Returns the rule that stops `user_id` from making this edit, or `allowed`. It starts from a State
+// in which Ann has one table, which is complete.
+fn ruling(
   user_id: Str,
-  role: Int = 0,
+  role: Role = :author,
   starts_approved: Bool = false,
   is_recorded: Bool = true,
   make_edit: fn(edit State),
-) -> Bool {
+) -> Text {
   var before = State {}
   before.tables.insert("1", table_by("ann"))
   before.history.insert(("1", 1), entry_by("ann"))
   if starts_approved { approve_as(edit before, "rita") }
-  var after = copy before, tx = saved_state.fake_tx(user_id, Moment.epoch(), role)
+  var after = copy before, tx = saved_state.fake_tx(user_id, Moment.epoch(), role.rank())
   make_edit(edit after)
 
   // Otherwise the rule about the history would refuse each edit, and hide a fault in the others.
@@ -27,13 +30,14 @@ fn is_allowed(
   }
 
   saved_state.run_rules(before, after, edit tx)
-  tx.broken_rule is none  // It's an Error, whose text() is the rule's message, or else its name.
+  tx.broken_rule.map(it => "{it.text()}") else allowed
 }
 
 test "only an admin can set someone else's name" {
-  expect is_allowed("ann", current => current.names.put("ann", "Ann"))
-  expect not is_allowed("bo", current => current.names.put("ann", "Ann"))
-  expect is_allowed("bo", Role.admin.rank(), current => current.names.put("ann", "Ann"))
+  refused = "only an admin can set someone else's name"
+  expect ruling("ann", current => current.names.put("ann", "Ann")) == allowed
+  expect ruling("bo", current => current.names.put("ann", "Ann")) == refused
+  expect ruling("bo", :admin, current => current.names.put("ann", "Ann")) == allowed
 }
 
 fn table_by(author_id: Str) -> Private<TaxTable> {
@@ -43,9 +47,10 @@ fn table_by(author_id: Str) -> Private<TaxTable> {
 }
 
 test "a table's author is whoever started it" {
-  expect is_allowed("bo", current => current.tables.put("2", table_by("bo")))
-  expect not is_allowed("bo", current => current.tables.put("2", table_by("ann")))
-  expect not is_allowed(each("ann", "bo"), current => current.tables.put("1", table_by("bo")))
+  refused = "a table's author is whoever started it"
+  expect ruling("bo", current => current.tables.put("2", table_by("bo"))) == allowed
+  expect ruling("bo", current => current.tables.put("2", table_by("ann"))) == refused
+  expect ruling(each("ann", "bo"), current => current.tables.put("1", table_by("bo"))) == refused
 }
 
 fn edit_table(edit current: State, change: fn(edit TaxTable)) {
@@ -63,10 +68,11 @@ fn retitle(edit current: State) {
 }
 
 test "only its author drafts or deletes a table" {
-  expect is_allowed("ann", current => retitle(edit current))
-  expect is_allowed("ann", current => current.tables.remove("1"))
-  expect not is_allowed("bo", Role.admin.rank(), current => retitle(edit current))
-  expect not is_allowed("bo", Role.admin.rank(), current => current.tables.remove("1"))
+  refused = "only its author drafts or deletes a table"
+  expect ruling("ann", current => retitle(edit current)) == allowed
+  expect ruling("ann", current => current.tables.remove("1")) == allowed
+  expect ruling("bo", :admin, current => retitle(edit current)) == refused
+  expect ruling("bo", :admin, current => current.tables.remove("1")) == refused
 }
 
 fn add_test(edit current: State) {
@@ -78,9 +84,10 @@ fn add_test(edit current: State) {
 }
 
 test "only a reviewer sets tests, and never for her own table" {
-  expect is_allowed("rita", Role.reviewer.rank(), current => add_test(edit current))
-  expect not is_allowed("bo", current => add_test(edit current))
-  expect not is_allowed("ann", Role.admin.rank(), current => add_test(edit current))
+  refused = "only a reviewer sets tests, and never for her own table"
+  expect ruling("rita", :reviewer, current => add_test(edit current)) == allowed
+  expect ruling("bo", current => add_test(edit current)) == refused
+  expect ruling("ann", :admin, current => add_test(edit current)) == refused
 }
 
 fn approve_as(edit current: State, reviewer_id: Str, revision: Int = 1) {
@@ -94,48 +101,43 @@ fn cancel_approval(edit current: State) {
   edit_table(edit current, it => { it.approval = none })
 }
 
+const reviewers_only = "only a reviewer gives or withdraws an approval, and never for her own table"
+
 test "only a reviewer approves, in her own name, and never her own table" {
-  rank = Role.reviewer.rank()
-  expect is_allowed("rita", rank, current => approve_as(edit current, "rita"))
-  expect not is_allowed("rita", rank, current => approve_as(edit current, "sam"))
-  expect not is_allowed("bo", current => approve_as(edit current, "bo"))
-  expect not is_allowed("ann", rank, current => approve_as(edit current, each("ann", "rita")))
+  expect ruling("rita", :reviewer, current => approve_as(edit current, "rita")) == allowed
+  expect ruling("rita", :reviewer, current => approve_as(edit current, "sam")) == reviewers_only
+  expect ruling("bo", current => approve_as(edit current, "bo")) == reviewers_only
+  expect ruling("ann", :reviewer, current => approve_as(edit current, each("ann", "rita")))
+    == reviewers_only
 }
 
 test "only a reviewer withdraws an approval" {
-  expect is_allowed(
-    "sam",
-    Role.reviewer.rank(),
-    starts_approved: true,
-    current => cancel_approval(edit current),
-  )
-  expect not is_allowed(
-    each("ann", "bo"),
-    starts_approved: true,
-    current => cancel_approval(edit current),
-  )
+  expect ruling("sam", :reviewer, starts_approved: true, current => cancel_approval(edit current))
+    == allowed
+  expect ruling(each("ann", "bo"), starts_approved: true, current => cancel_approval(edit current))
+    == reviewers_only
 }
 
 test "any edit makes a new revision, and cancels an approval" {
-  expect is_allowed("ann", starts_approved: true, current => {
+  refused = "any edit makes a new revision, and cancels an approval"
+  expect ruling("ann", starts_approved: true, current => {
     retitle(edit current)
     cancel_approval(edit current)
-  })
+  }) == allowed
 
-  expect not is_allowed("ann", starts_approved: true, current => retitle(edit current))
-  expect not is_allowed("ann", current => edit_table(edit current, it => {
-    it.content.title = "Duty"
-  }))
+  expect ruling("ann", starts_approved: true, current => retitle(edit current)) == refused
+  expect ruling("ann", current => edit_table(edit current, it => { it.content.title = "Duty" }))
+    == refused
 
-  expect not is_allowed("ann", current => edit_table(edit current, it => { it.revision = 0 }))
+  expect ruling("ann", current => edit_table(edit current, it => { it.revision = 0 })) == refused
 }
 
 test "an approval is of the current revision" {
-  expect not is_allowed(
+  expect ruling(
     "rita",
-    Role.reviewer.rank(),
+    :reviewer,
     current => approve_as(edit current, "rita", revision: each(0, 2)),
-  )
+  ) == "an approval is of the current revision, which has no gap, conflict or failing test"
 }
 
 test "an approved table has no gap, conflict or failing test" {
@@ -168,23 +170,26 @@ fn entry_by(actor_id: Str) -> Private<Entry> {
 }
 
 test "every change to a table adds to its history" {
-  expect not is_allowed("ann", is_recorded: false, current => retitle(edit current))
+  refused = "every change to a table adds to its history"
+  expect ruling("ann", is_recorded: false, current => retitle(edit current)) == refused
 }
 
 test "a history is never rewritten, and only goes with its table" {
-  expect not is_allowed("ann", current => current.history.put(("1", 1), entry_by("bo")))
-  expect not is_allowed("ann", current => current.history.remove(("1", 1)))
-  expect is_allowed("ann", current => {
+  refused = "a history is never rewritten, and only goes with its table"
+  expect ruling("ann", current => current.history.put(("1", 1), entry_by("bo"))) == refused
+  expect ruling("ann", current => current.history.remove(("1", 1))) == refused
+  expect ruling("ann", current => {
     current.tables.remove("1")
     current.history.remove(("1", 1))
-  })
+  }) == allowed
 }
 
 test "a table that has ever been approved is kept" {
-  expect not is_allowed("ann", starts_approved: true, current => current.tables.remove("1"))
-  expect not is_allowed("ann", starts_approved: true, current => {
+  refused = "a table that has ever been approved is kept"
+  expect ruling("ann", starts_approved: true, current => current.tables.remove("1")) == refused
+  expect ruling("ann", starts_approved: true, current => {
     retitle(edit current)
     cancel_approval(edit current)
     edit_table(edit current, it => { it.last_approved = none })
-  })
+  }) == refused
 }
