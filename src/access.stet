@@ -5,6 +5,7 @@ import server/backend { User }
 import server/private_rows { Private }
 import ./roles { Role }
 import ./state { State, TaxTable }
+import ./table_rules
 
 // Returns what's in a row, or none if the user may not see it.
 pub fn open<T>(user: User, row: Private<T>) -> read T? {
@@ -39,6 +40,13 @@ pub fn Opened.allows(self, user: User, action: Action) -> Bool {
 
 // Returns the table if `user` may do `action` to it. One that they can't see seems not to exist.
 pub fn tax_table(db: State, user: User, id: Str, action: Action) -> Opened {
+  claim if succeeds {
+    result.id == id
+      and db.tables.row(id) is some(row)
+      and result.author_id == row.owner
+      and identical(result.saved, table_rules.inside(row))
+  }
+
   opened =
     find(db, user, id) else fail calls.not_found("There's no such table. It may have been deleted.")
   if refusal(action, is_author: opened.author_id == user.id) is some(reason) {

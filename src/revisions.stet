@@ -8,6 +8,25 @@ import ../share/problems { Tally }
 import ../share/wording
 import ./access { Opened }
 import ./state { Approval, Entry, State, TaxTable }
+import ./table_rules { inside }
+
+// `after` is `before` with one table saved, and one entry added to the end of its history. The
+// proofs of `State.rules` rest on this, and needn't read how a save is done.
+spec fn is_one_save(before: State, after: State, id: Str, author_id: Str, saved: TaxTable) -> Bool {
+  key = (id, before.history.count_in(:under(id)) + 1)
+  identical(after.names, before.names)
+    and after.tables.differs_only_at(before.tables, id)
+    and after.tables.row(id) is some(row)
+    and row.owner == author_id
+    and identical(inside(row), TaxTable {
+      ..saved,
+      changed_at: inside(row).changed_at,
+      tally: inside(row).tally,
+    })
+    and after.history.differs_only_at(before.history, key)
+    and before.history.row(key) is none
+    and after.history.row(key) is not none
+}
 
 // Starts a table for the caller, and returns its id.
 pub fn start(edit db: State, edit tx: Tx, content: Content) -> Text {
@@ -20,6 +39,17 @@ pub fn start(edit db: State, edit tx: Tx, content: Content) -> Text {
 
 // Saves `content` as the table's next revision, unless it's just what the table already says.
 pub fn revise(edit db: State, tx: Tx, opened: Opened, content: Content, summary: Str) {
+  claim if fails or content == opened.saved.content {
+    identical(db, old db)
+  } else {
+    is_one_save(old db, db, opened.id, opened.author_id, TaxTable {
+      ..opened.saved,
+      content,
+      revision: opened.saved.revision + 1,
+      approval: none,
+    })
+  }
+
   if content == opened.saved.content { return }
   check_size(content)
 
@@ -61,6 +91,8 @@ fn check_size(content: Content) {
 fn tally_of(content: Content) -> Tally { Tally(problems.find(content)) }
 
 fn save(edit db: State, tx: Tx, opened: Opened, changed: TaxTable, summary: Str) {
+  claim is_one_save(old db, db, opened.id, opened.author_id, changed)
+
   db.tables.put(opened.id, Private(opened.author_id, TaxTable { ..changed, changed_at: tx.now }))
   record(edit db, opened.id, opened.author_id, entry_for(tx, opened.saved, changed, summary))
 }

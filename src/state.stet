@@ -142,6 +142,15 @@ pub State is saved_state.Stored {
     )
     proved require kept_approved
 
+    kept_last_approved = tx.keeps_rule(
+      "only an approval changes what was last approved",
+      tables.all_changes(
+        before.tables,
+        (_, was, now) => table_rules.only_approval_sets_last_approved(was, now),
+      ),
+    )
+    proved require kept_last_approved
+
     is_recorded = tables.all_changes(before.tables, (id, _, now) => {
       now is none or history.count_under(id) > before.history.count_under(id)
     })

@@ -88,6 +88,12 @@ test "only a reviewer sets tests, and never for her own table" {
   expect ruling("rita", :reviewer, current => add_test(edit current)) == allowed
   expect ruling("bo", current => add_test(edit current)) == refused
   expect ruling("ann", :admin, current => add_test(edit current)) == refused
+
+  // Even the count of tests is part of the table, so changing it would cancel an approval.
+  expect ruling(each("ann", "bo"), current => edit_table(edit current, it => {
+    it.content.tests_made += 1
+    it.revision += 1
+  })) == refused
 }
 
 fn approve_as(edit current: State, reviewer_id: Str, revision: Int = 1) {
@@ -192,4 +198,24 @@ test "a table that has ever been approved is kept" {
     cancel_approval(edit current)
     edit_table(edit current, it => { it.last_approved = none })
   }) == refused
+}
+
+test "only an approval changes what was last approved" {
+  refused = "only an approval changes what was last approved"
+
+  // The author would hide her edit from the redline.
+  expect ruling("ann", starts_approved: each(true, false), current => {
+    retitle(edit current)
+    cancel_approval(edit current)
+    edit_table(edit current, it => { it.last_approved = it.content })
+  }) == refused
+
+  expect ruling("sam", :reviewer, starts_approved: true, current => {
+    cancel_approval(edit current)
+    edit_table(edit current, it => { it.last_approved = Content { ..it.content, rules: [] } })
+  }) == refused
+
+  started = table_rules.inside(table_by("bo"))
+  posing = Private("bo", TaxTable { ..started, last_approved: started.content })
+  expect ruling("bo", current => current.tables.put("2", posing)) == refused
 }

@@ -2,6 +2,7 @@
 // changes. `was` is none for a table that's being started, and `now` for one that's being deleted.
 import server/private_rows { Private }
 import server/saved_state { Tx }
+import ../share/content { Content }
 import ./roles { Role }
 import ./state { TaxTable }
 
@@ -21,8 +22,14 @@ pub fn only_author_drafts(was: Row?, now: Row?, tx: Tx) -> Bool {
 
 pub fn only_reviewer_tests(was: Row?, now: Row?, tx: Tx) -> Bool {
   next = now else return true
-  old_tests = if was is some(previous) { inside(previous).content.tests } else { [] }
-  inside(next).content.tests == old_tests or is_reviewer_of(next, tx)
+  Content { tests, tests_made, .. } = inside(next).content
+  is_untouched = match was {
+    some(previous) =>
+      tests == inside(previous).content.tests and tests_made == inside(previous).content.tests_made
+    none => tests.is_empty() and tests_made == 0
+  }
+
+  is_untouched or is_reviewer_of(next, tx)
 }
 
 pub fn only_reviewer_approves(was: Row?, now: Row?, tx: Tx) -> Bool {
@@ -51,6 +58,16 @@ pub fn approved_table_is_kept(was: Row?, now: Row?) -> Bool {
     or (now is some(next) and inside(next).last_approved is not none)
 }
 
+// A reviewer reads her redline against `last_approved`, so whatever is put there goes unread.
+pub fn only_approval_sets_last_approved(was: Row?, now: Row?) -> Bool {
+  next = now else return true
+  previous = was else return inside(next).last_approved is none
+  is_given =
+    inside(next).approval is not none and inside(next).approval != inside(previous).approval
+  if is_given { return inside(next).last_approved == inside(next).content }
+  inside(next).last_approved == inside(previous).last_approved
+}
+
 pub fn approval_is_sound(now: Row?) -> Bool {
   row = now else return true
   saved = inside(row)
@@ -66,7 +83,7 @@ fn is_reviewer_of(row: Row, tx: Tx) -> Bool {
 }
 
 // The rules have to see every row, whoever makes the change.
-fn inside(row: Row) -> read TaxTable {
+pub fn inside(row: Row) -> read TaxTable {
   from row
 
   row.read(private_rows.read_as(row.owner)) else never
