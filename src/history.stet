@@ -6,6 +6,7 @@ import ./access
 import ./account
 import ./revisions
 import ./state { State }
+import ./table_rules { inside }
 import ./tables { Stamp, stamp_of }
 
 pub data Event {
@@ -51,6 +52,13 @@ export query page(user: User, db: State, id: Text, cursor: Text = "") -> Events 
 // Brings back the ranges and the rules as they were after one event. The tests stay as they are,
 // since they aren't the author's to change.
 export mutation restore(user: User, edit db: State, edit tx: Tx, seen: Seen<Stamp>, number: Int) {
+  claim if succeeds {
+    (old db).history.row((seen.value.id, number)) is some(entry)
+      and (old db).content_of(seen.value.id) is some(was)
+      and db.content_of(seen.value.id)
+        == Content { ..was, scope: inside(entry).scope, rules: inside(entry).rules }
+  }
+
   opened = access.tax_table(db, user, seen.value.id, :draft)
   seen.check_unchanged(stamp_of(opened))
   row = db.history.get((opened.id, number)) else fail calls.not_found()

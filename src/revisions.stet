@@ -12,8 +12,10 @@ import ./table_rules { inside }
 
 // `after` is `before` with one table saved, and one entry added to the end of its history. The
 // proofs of `State.rules` rest on this, and needn't read how a save is done.
-spec fn is_one_save(before: State, after: State, id: Str, author_id: Str, saved: TaxTable) -> Bool {
+spec fn is_one_save(before: State, after: State, tx: Tx, opened: Opened, saved: TaxTable) -> Bool {
+  Opened { id, author_id, saved: was } = opened
   key = (id, before.history.count_in(:under(id)) + 1)
+  cancels_approval = was.approval is not none and saved.revision != was.revision
   identical(after.names, before.names)
     and after.tables.differs_only_at(before.tables, id)
     and after.tables.row(id) is some(row)
@@ -25,7 +27,9 @@ spec fn is_one_save(before: State, after: State, id: Str, author_id: Str, saved:
     })
     and after.history.differs_only_at(before.history, key)
     and before.history.row(key) is none
-    and after.history.row(key) is not none
+    and after.history.row(key) is some(entry)
+    and entry.owner == author_id
+    and table_rules.describes(inside(entry), inside(row), cancels_approval, tx)
 }
 
 // Starts a table for the caller, and returns its id.
@@ -42,7 +46,7 @@ pub fn revise(edit db: State, tx: Tx, opened: Opened, content: Content, summary:
   claim if fails or content == opened.saved.content {
     identical(db, old db)
   } else {
-    is_one_save(old db, db, opened.id, opened.author_id, TaxTable {
+    is_one_save(old db, db, tx, opened, TaxTable {
       ..opened.saved,
       content,
       revision: opened.saved.revision + 1,
@@ -91,7 +95,7 @@ fn check_size(content: Content) {
 fn tally_of(content: Content) -> Tally { Tally(problems.find(content)) }
 
 fn save(edit db: State, tx: Tx, opened: Opened, changed: TaxTable, summary: Str) {
-  claim is_one_save(old db, db, opened.id, opened.author_id, changed)
+  claim is_one_save(old db, db, tx, opened, changed)
 
   db.tables.put(opened.id, Private(opened.author_id, TaxTable { ..changed, changed_at: tx.now }))
   record(edit db, opened.id, opened.author_id, entry_for(tx, opened.saved, changed, summary))

@@ -63,6 +63,10 @@ pub type State {
 
 pub State is store.Tables
 
+pub spec fn State.content_of(self, id: Str) -> Content? {
+  table_rules.inside(try @tables.row(id)).content
+}
+
 pub const database = saved_state.Database<State>.new()
 
 // Users sign in with an email address that they've shown is theirs. Their session is in a cookie.
@@ -165,6 +169,17 @@ pub State is saved_state.Stored {
     kept_history =
       tx.keeps_rule("a history is never rewritten, and only goes with its table", is_fixed)
     proved require kept_history
+
+    is_true = history.all_changes(before.history, (key, _, now) => {
+      (id, number) = key
+      entry = now else return true
+      number == before.history.count_under(id) + 1
+        and table_rules.is_true_record(entry, before.tables.get(id), tables.get(id), tx)
+    })
+
+    kept_truth =
+      tx.keeps_rule("a new entry says who changed its table, and how they left it", is_true)
+    proved require kept_truth
   }
 
   // A release also tests these on the rows that it starts with.

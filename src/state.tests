@@ -8,29 +8,67 @@ import ../share/test_case { Expectation, TestCase }
 
 const allowed = "allowed"
 
+// What the history is told of each table that an edit changes.
+type Record = truthful | missing | forged(Forgery)
+type Forgery = actor | time | revision | ranges | rules | cancelling | owner | number | doubled
+
 // Returns the rule that stops `user_id` from making this edit, or `allowed`. It starts from a State
 // in which Ann has one table, which is complete.
 fn ruling(
   user_id: Str,
   role: Role = :author,
   starts_approved: Bool = false,
-  is_recorded: Bool = true,
+  record: Record = :truthful,
   make_edit: fn(edit State),
 ) -> Text {
   var before = State {}
   before.tables.insert("1", table_by("ann"))
-  before.history.insert(("1", 1), entry_by("ann"))
+  write_entry(State {}, edit before, "ann", "1", :truthful)
   if starts_approved { approve_as(edit before, "rita") }
   var after = copy before, tx = saved_state.fake_tx(user_id, Moment.epoch(), role.rank())
   make_edit(edit after)
 
-  // Otherwise the rule about the history would refuse each edit, and hide a fault in the others.
   for id in after.tables.all().keys() {
-    if is_recorded { after.history.put((id, 2), entry_by(user_id)) }
+    if after.tables.get(id) != before.tables.get(id) {
+      write_entry(before, edit after, user_id, id, record)
+    }
   }
 
   saved_state.run_rules(before, after, edit tx)
   tx.broken_rule.map(it => "{it.text()}") else allowed
+}
+
+fn write_entry(before: State, edit after: State, user_id: Str, id: Str, record: Record) {
+  row = after.tables.get(id) else panic("that table has just been saved")
+  saved = table_rules.inside(row)
+  var owner = copy row.owner, number = before.history.count_under(id) + 1
+  var entry = Entry {
+    actor_id: user_id,
+    at: Moment.epoch(),
+    summary: "did it",
+    revision: saved.revision,
+    cancelled_approval: before.tables.get(id) is some(was)
+      and table_rules.inside(was).approval is not none
+      and table_rules.inside(was).content != saved.content,
+    scope: saved.content.scope,
+    rules: saved.content.rules,
+  }
+
+  match record {
+    :truthful => {}
+    :missing => return
+    :forged(:actor) => entry.actor_id = "bo"
+    :forged(:time) => entry.at += 1s
+    :forged(:revision) => entry.revision -= 1
+    :forged(:ranges) => entry.scope = box((0, 98))
+    :forged(:rules) => entry.rules = []
+    :forged(:cancelling) => entry.cancelled_approval = not entry.cancelled_approval
+    :forged(:owner) => owner = "bo"
+    :forged(:number) => number += 1
+    :forged(:doubled) => after.history.put((id, number + 1), Private(owner, entry))
+  }
+
+  after.history.put((id, number), Private(owner, entry))
 }
 
 test "only an admin can set someone else's name" {
@@ -165,19 +203,22 @@ test "an approved table has no gap, conflict or failing test" {
   expect not table_rules.approval_is_sound(approved.tables.get("1"))
 }
 
+// An entry that's true of Ann's table as she started it.
 fn entry_by(actor_id: Str) -> Private<Entry> {
+  Content { scope, rules, .. } = table_rules.inside(table_by("ann")).content
   Private("ann", Entry {
     actor_id,
     at: Moment.epoch(),
     summary: "did it",
     revision: 1,
-    scope: box((0, 99)),
+    scope,
+    rules,
   })
 }
 
 test "every change to a table adds to its history" {
   refused = "every change to a table adds to its history"
-  expect ruling("ann", is_recorded: false, current => retitle(edit current)) == refused
+  expect ruling("ann", record: :missing, current => retitle(edit current)) == refused
 }
 
 test "a history is never rewritten, and only goes with its table" {
@@ -188,6 +229,28 @@ test "a history is never rewritten, and only goes with its table" {
     current.tables.remove("1")
     current.history.remove(("1", 1))
   }) == allowed
+}
+
+const untrue_entry = "a new entry says who changed its table, and how they left it"
+
+test "a new entry says who changed its table, and how they left it" {
+  record = Record.forged(each(Forgery.all))
+  expect ruling("ann", record: record, current => current.tables.put("2", table_by("ann")))
+    == untrue_entry
+  expect ruling("ann", starts_approved: each(true, false), record: record, current => {
+    retitle(edit current)
+    cancel_approval(edit current)
+  }) == untrue_entry
+}
+
+test "nothing is added to a history unless its table is edited, approved or has its approval withdrawn" {
+  user_id = each("ann", "bo")
+  expect ruling(user_id, current => current.history.put(("1", 2), entry_by(user_id)))
+    == untrue_entry
+  expect ruling(user_id, current => current.history.put(("2", 1), entry_by(user_id)))
+    == untrue_entry
+  expect ruling(user_id, current => edit_table(edit current, it => { it.changed_at += 1s }))
+    == untrue_entry
 }
 
 test "a table that has ever been approved is kept" {

@@ -4,7 +4,7 @@ import server/private_rows { Private }
 import server/saved_state { Tx }
 import ../share/content { Content }
 import ./roles { Role }
-import ./state { TaxTable }
+import ./state { Entry, TaxTable }
 
 pub type Row = Private<TaxTable>
 
@@ -78,12 +78,33 @@ pub fn approval_is_sound(now: Row?) -> Bool {
     and saved.content.is_ready()
 }
 
+// Whether `entry` may be added to the history of a table that this change took from `was` to `now`.
+pub fn is_true_record(entry: Private<Entry>, was: Row?, now: Row?, tx: Tx) -> Bool {
+  next = now else return false
+  if entry.owner != next.owner { return false }
+  previous = was else return describes(inside(entry), inside(next), cancels_approval: false, tx)
+
+  is_edited = inside(next).revision != inside(previous).revision
+  cancels_approval = is_edited and inside(previous).approval is not none
+  (is_edited or inside(next).approval != inside(previous).approval)
+    and describes(inside(entry), inside(next), cancels_approval, tx)
+}
+
+pub fn describes(entry: Entry, saved: TaxTable, cancels_approval: Bool, tx: Tx) -> Bool {
+  entry.actor_id == tx.user_id
+    and entry.at == tx.now
+    and entry.revision == saved.revision
+    and entry.scope == saved.content.scope
+    and entry.rules == saved.content.rules
+    and entry.cancelled_approval == cancels_approval
+}
+
 fn is_reviewer_of(row: Row, tx: Tx) -> Bool {
   tx.role >= Role.reviewer.rank() and tx.user_id != row.owner
 }
 
 // The rules have to see every row, whoever makes the change.
-pub fn inside(row: Row) -> read TaxTable {
+pub fn inside<T>(row: Private<T>) -> read T {
   from row
 
   row.read(private_rows.read_as(row.owner)) else never
