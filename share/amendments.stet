@@ -8,10 +8,20 @@ pub data Reshape { number: Int, regions: List<Region> } where regions.size <= 6
 
 // The first region keeps the rule's number, and each of the others becomes a new rule.
 pub fn Reshape.applied_to(self, content: Content) -> Content {
+  claim result.keeps_numbering_of(content)
+  claim identical(result, Content { ..content, rules: result.rules, rules_made: result.rules_made })
+
   original = content.rule(@number) else return content
   first = @regions.first() else return content.removing_rule(@number)
   var amended = content.changing_rule(Rule { ..original, region: first })
   for region in @regions[1..] {
+    invariant amended.keeps_numbering_of(content)
+    invariant identical(amended, Content {
+      ..content,
+      rules: amended.rules,
+      rules_made: amended.rules_made,
+    })
+
     amended = amended.adding_rule(Rule { ..original, region }.terms())
   }
 

@@ -34,18 +34,20 @@ pub table refusal(action: Action, is_author: Bool) -> Str? {
 
 pub data Opened { id: Text, author_id: Text, saved: TaxTable }
 
+pub spec fn Opened.is_in(self, db: State) -> Bool {
+  db.tables.row(@id) is some(row)
+    and row.owner == @author_id
+    and identical(table_rules.inside(row), @saved)
+}
+
 pub fn Opened.allows(self, user: User, action: Action) -> Bool {
   refusal(action, is_author: @author_id == user.id) is none
 }
 
 // Returns the table if `user` may do `action` to it. One that they can't see seems not to exist.
 pub fn tax_table(db: State, user: User, id: Str, action: Action) -> Opened {
-  claim if succeeds {
-    result.id == id
-      and db.tables.row(id) is some(row)
-      and result.author_id == row.owner
-      and identical(result.saved, table_rules.inside(row))
-  }
+  claim if succeeds { result.id == id and result.is_in(db) }
+  claim if succeeds and db.is_valid() { result.saved.content.is_well_numbered() }
 
   opened =
     find(db, user, id) else fail calls.not_found("There's no such table. It may have been deleted.")

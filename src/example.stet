@@ -7,6 +7,8 @@ import ../share/region { Cents }
 import ../share/rule { Terms }
 
 pub fn content() -> Content {
+  claim result.is_well_numbered() and result.tests.is_empty() and result.tests_made == 0
+
   var made = Content {
     title: "Household income levy (example)",
     purpose: "An invented levy on adults' yearly income, with relief for families and seniors.",

@@ -34,6 +34,8 @@ spec fn is_one_save(before: State, after: State, tx: Tx, opened: Opened, saved: 
 
 // Starts a table for the caller, and returns its id.
 pub fn start(edit db: State, edit tx: Tx, content: Content) -> Text {
+  claim if (old db).is_valid() and content.is_well_numbered() { db.is_valid() }
+
   id = tx.new_id()
   started = TaxTable { content, changed_at: tx.now, tally: tally_of(content) }
   db.tables.insert(id, Private(tx.user_id, started))
@@ -52,6 +54,13 @@ pub fn revise(edit db: State, tx: Tx, opened: Opened, content: Content, summary:
       revision: opened.saved.revision + 1,
       approval: none,
     })
+  }
+
+  claim if (old db).is_valid()
+      and opened.is_in(old db)
+      and content.is_well_numbered()
+      and content.rules_made >= opened.saved.content.rules_made {
+    db.is_valid()
   }
 
   if content == opened.saved.content { return }
@@ -96,6 +105,12 @@ fn tally_of(content: Content) -> Tally { Tally(problems.find(content)) }
 
 fn save(edit db: State, tx: Tx, opened: Opened, changed: TaxTable, summary: Str) {
   claim is_one_save(old db, db, tx, opened, changed)
+  claim if (old db).is_valid()
+      and opened.is_in(old db)
+      and changed.content.is_well_numbered()
+      and changed.content.rules_made >= opened.saved.content.rules_made {
+    db.is_valid()
+  }
 
   db.tables.put(opened.id, Private(opened.author_id, TaxTable { ..changed, changed_at: tx.now }))
   record(edit db, opened.id, opened.author_id, entry_for(tx, opened.saved, changed, summary))

@@ -4,12 +4,12 @@ import server/members
 import server/private_rows { Private }
 import server/saved_state
 import server/store
-import ../share/content { Content }
+import ../share/content { Content, are_numbered, have_valid_numbers }
 import ../share/problems { Tally }
 import ../share/region { Region }
 import ../share/rule { Rule }
 import ./roles { Role }
-import ./table_rules
+import ./table_rules { inside }
 
 // A form shows the message that follows each `where`.
 pub type UserName = Text
@@ -63,9 +63,33 @@ pub type State {
 
 pub State is store.Tables
 
-pub spec fn State.content_of(self, id: Str) -> Content? {
-  table_rules.inside(try @tables.row(id)).content
+pub spec fn State.content_of(self, id: Str) -> Content? { inside(try @tables.row(id)).content }
+
+// What a proof about a change may take for granted of the rows that it starts from.
+pub spec fn State.is_valid(self) -> Bool {
+  opaque
+  (every id: Text {
+    if @tables.row(id) is some(row) { inside(row).content.is_well_numbered() }
+  })
+    and every key: (Text, Int) {
+      if @history.row(key) is some(entry) {
+        @tables.row(key.0) is some(row)
+          and are_numbered(inside(entry).rules, inside(row).content.rules_made)
+      }
+    }
 }
+
+fn State.has_valid_rows(self) -> Bool {
+  claim if result { @is_valid() }
+
+  @tables.all().keys().all(id => table_rules.is_well_numbered(@tables.get(id)))
+    and @history.all().keys().all(key => {
+      (some(entry), some(row)) = (@history.get(key), @tables.get(key.0)) else return false
+      have_valid_numbers(inside(entry).rules, inside(row).content.rules_made)
+    })
+}
+
+pub proof fn new_state_is_valid() { claim State {}.is_valid() }
 
 pub const database = saved_state.Database<State>.new()
 
@@ -180,6 +204,20 @@ pub State is saved_state.Stored {
     kept_truth =
       tx.keeps_rule("a new entry says who changed its table, and how they left it", is_true)
     proved require kept_truth
+
+    kept_numbers = tx.keeps_rule(
+      "a rule's or a test's number is never used again",
+      tables.all_changes(
+        before.tables,
+        (id, was, now) => table_rules.reuses_no_number(id, was, now, before.history),
+      ),
+    )
+    proved require kept_numbers
+
+    // No mutation gives two rules or two tests one number, or leaves an entry without its table.
+    if not tx.skips_proof {
+      proved require if before.is_valid() { after.is_valid() }
+    }
   }
 
   // A release also tests these on the rows that it starts with.
@@ -189,5 +227,20 @@ pub State is saved_state.Stored {
       after.tables.all_changes(before.tables, (_, _, now) => table_rules.approval_is_sound(now)),
     )
     proved require kept_soundness
+
+    checks.guard_rule(
+      "no two of a table's rules or tests share a number",
+      after.tables.all_changes(before.tables, (_, _, now) => table_rules.is_well_numbered(now)),
+    )
+
+    // `before` is empty at a start, which is the one time that a full store has every row read.
+    starts_valid = before.tables.size() > 0 or after.has_valid_rows()
+    checks.guard_rule(
+      "each entry has a table, which has given out its rules' numbers",
+      starts_valid,
+    )
+    proved require if before.is_valid() and starts_valid and checks.have_passed() {
+      after.is_valid()
+    }
   }
 }

@@ -8,6 +8,8 @@ import ../share/test_case { Expectation, TestCase }
 
 const allowed = "allowed"
 
+type Start = drafted | approved | revised
+
 // What the history is told of each table that an edit changes.
 type Record = truthful | missing | forged(Forgery)
 type Forgery = actor | time | revision | ranges | rules | cancelling | owner | number | doubled
@@ -17,14 +19,15 @@ type Forgery = actor | time | revision | ranges | rules | cancelling | owner | n
 fn ruling(
   user_id: Str,
   role: Role = :author,
-  starts_approved: Bool = false,
+  start: Start = :drafted,
   record: Record = :truthful,
   make_edit: fn(edit State),
 ) -> Text {
   var before = State {}
   before.tables.insert("1", table_by("ann"))
   write_entry(State {}, edit before, "ann", "1", :truthful)
-  if starts_approved { approve_as(edit before, "rita") }
+  if start is :approved { approve_as(edit before, "rita") }
+  if start is :revised { use_up_numbers(edit before) }
   var after = copy before, tx = saved_state.fake_tx(user_id, Moment.epoch(), role.rank())
   make_edit(edit after)
 
@@ -40,7 +43,7 @@ fn ruling(
 
 fn write_entry(before: State, edit after: State, user_id: Str, id: Str, record: Record) {
   row = after.tables.get(id) else panic("that table has just been saved")
-  saved = table_rules.inside(row)
+  saved = inside(row)
   var owner = copy row.owner, number = before.history.count_under(id) + 1
   var entry = Entry {
     actor_id: user_id,
@@ -48,8 +51,8 @@ fn write_entry(before: State, edit after: State, user_id: Str, id: Str, record: 
     summary: "did it",
     revision: saved.revision,
     cancelled_approval: before.tables.get(id) is some(was)
-      and table_rules.inside(was).approval is not none
-      and table_rules.inside(was).content != saved.content,
+      and inside(was).approval is not none
+      and inside(was).content != saved.content,
     scope: saved.content.scope,
     rules: saved.content.rules,
   }
@@ -80,7 +83,7 @@ test "only an admin can set someone else's name" {
 
 fn table_by(author_id: Str) -> Private<TaxTable> {
   rules = [Rule { number: 1, region: box((0, 99)), outcome: :exempt }]
-  content = Content { title: "Levy", scope: box((0, 99)), rules }
+  content = Content { title: "Levy", scope: box((0, 99)), rules, rules_made: 1 }
   Private(author_id, TaxTable { content, changed_at: Moment.epoch() })
 }
 
@@ -156,20 +159,20 @@ test "only a reviewer approves, in her own name, and never her own table" {
 }
 
 test "only a reviewer withdraws an approval" {
-  expect ruling("sam", :reviewer, starts_approved: true, current => cancel_approval(edit current))
+  expect ruling("sam", :reviewer, start: :approved, current => cancel_approval(edit current))
     == allowed
-  expect ruling(each("ann", "bo"), starts_approved: true, current => cancel_approval(edit current))
+  expect ruling(each("ann", "bo"), start: :approved, current => cancel_approval(edit current))
     == reviewers_only
 }
 
 test "any edit makes a new revision, and cancels an approval" {
   refused = "any edit makes a new revision, and cancels an approval"
-  expect ruling("ann", starts_approved: true, current => {
+  expect ruling("ann", start: :approved, current => {
     retitle(edit current)
     cancel_approval(edit current)
   }) == allowed
 
-  expect ruling("ann", starts_approved: true, current => retitle(edit current)) == refused
+  expect ruling("ann", start: :approved, current => retitle(edit current)) == refused
   expect ruling("ann", current => edit_table(edit current, it => { it.content.title = "Duty" }))
     == refused
 
@@ -205,7 +208,7 @@ test "an approved table has no gap, conflict or failing test" {
 
 // An entry that's true of Ann's table as she started it.
 fn entry_by(actor_id: Str) -> Private<Entry> {
-  Content { scope, rules, .. } = table_rules.inside(table_by("ann")).content
+  Content { scope, rules, .. } = inside(table_by("ann")).content
   Private("ann", Entry {
     actor_id,
     at: Moment.epoch(),
@@ -237,7 +240,7 @@ test "a new entry says who changed its table, and how they left it" {
   record = Record.forged(each(Forgery.all))
   expect ruling("ann", record: record, current => current.tables.put("2", table_by("ann")))
     == untrue_entry
-  expect ruling("ann", starts_approved: each(true, false), record: record, current => {
+  expect ruling("ann", start: each(Start.drafted, :approved), record: record, current => {
     retitle(edit current)
     cancel_approval(edit current)
   }) == untrue_entry
@@ -255,8 +258,8 @@ test "nothing is added to a history unless its table is edited, approved or has 
 
 test "a table that has ever been approved is kept" {
   refused = "a table that has ever been approved is kept"
-  expect ruling("ann", starts_approved: true, current => current.tables.remove("1")) == refused
-  expect ruling("ann", starts_approved: true, current => {
+  expect ruling("ann", start: :approved, current => current.tables.remove("1")) == refused
+  expect ruling("ann", start: :approved, current => {
     retitle(edit current)
     cancel_approval(edit current)
     edit_table(edit current, it => { it.last_approved = none })
@@ -267,18 +270,103 @@ test "only an approval changes what was last approved" {
   refused = "only an approval changes what was last approved"
 
   // The author would hide her edit from the redline.
-  expect ruling("ann", starts_approved: each(true, false), current => {
+  expect ruling("ann", start: each(Start.drafted, :approved), current => {
     retitle(edit current)
     cancel_approval(edit current)
     edit_table(edit current, it => { it.last_approved = it.content })
   }) == refused
 
-  expect ruling("sam", :reviewer, starts_approved: true, current => {
+  expect ruling("sam", :reviewer, start: :approved, current => {
     cancel_approval(edit current)
     edit_table(edit current, it => { it.last_approved = Content { ..it.content, rules: [] } })
   }) == refused
 
-  started = table_rules.inside(table_by("bo"))
+  started = inside(table_by("bo"))
   posing = Private("bo", TaxTable { ..started, last_approved: started.content })
   expect ruling("bo", current => current.tables.put("2", posing)) == refused
+}
+
+fn revise(edit current: State, change: fn(edit Content)) {
+  edit_table(edit current, it => {
+    change(edit it.content)
+    it.revision += 1
+  })
+}
+
+fn exemption(number: Int, low: Int = 0) -> Rule {
+  Rule { number, region: box((low, 99)), outcome: :exempt }
+}
+
+fn exempt_test(number: Int) -> TestCase {
+  household = Household { income: 5, age: 40, dependents: 0 }
+  TestCase { number, household, expected: :exempt, set_by: "Rita" }
+}
+
+test "no two of a table's rules or tests share a number, and the next number is free" {
+  refused = "no two of a table's rules or tests share a number"
+  number = each(1, 2, 3)
+  expected = if number == 2 { allowed } else { refused }
+  expect ruling("ann", current => revise(edit current, it => {
+    it.rules.push(exemption(number))
+    it.rules_made = 2
+  })) == expected
+
+  expect ruling("rita", :reviewer, current => revise(edit current, it => {
+    it.tests = [exempt_test(1), exempt_test(number)]
+    it.tests_made = 2
+  })) == expected
+}
+
+// Ann's table has had R2 and T1, and has lost both.
+fn use_up_numbers(edit current: State) {
+  drafts: List<List<Rule>> = [[exemption(1), exemption(2)], [exemption(1)]]
+  for rules in drafts {
+    before = copy current
+    revise(edit current, it => { it = Content { ..it, rules, rules_made: 2, tests_made: 1 } })
+    write_entry(before, edit current, "ann", "1", :truthful)
+  }
+}
+
+test "a rule's or a test's number is never used again, though going back brings its rule back" {
+  refused = "a rule's or a test's number is never used again"
+  expect ruling(
+    "ann",
+    start: :revised,
+    current => revise(edit current, it => it.rules.push(exemption(2))),
+  ) == allowed
+  expect ruling(
+    "ann",
+    start: :revised,
+    current => revise(edit current, it => it.rules.push(exemption(2, low: 50))),
+  ) == refused
+  expect ruling(
+    "rita",
+    :reviewer,
+    start: :revised,
+    current => revise(edit current, it => it.tests.push(exempt_test(1))),
+  ) == refused
+
+  // Winding a count back would free its number for the next edit.
+  expect ruling("ann", start: :revised, current => revise(edit current, it => {
+    it.rules_made = 1
+  })) == refused
+
+  expect ruling("rita", :reviewer, start: :revised, current => revise(edit current, it => {
+    it.tests_made = 0
+  })) == refused
+}
+
+test "a start finds saved rows that are numbered wrongly, or an entry that has no table" {
+  var saved = State {}
+  saved.tables.insert("1", table_by("ann"))
+  saved.history.insert(("1", 1), entry_by("ann"))
+  expect saved.has_valid_rows()
+
+  match each(0..3) {
+    0 => revise(edit saved, it => it.rules.push(exemption(1)))
+    1 => revise(edit saved, it => { it = Content { ..it, rules: [], rules_made: 0 } })
+    else => saved.tables.remove("1")
+  }
+
+  expect not saved.has_valid_rows()
 }

@@ -2,11 +2,14 @@
 // changes. `was` is none for a table that's being started, and `now` for one that's being deleted.
 import server/private_rows { Private }
 import server/saved_state { Tx }
+import server/store
 import ../share/content { Content }
+import ../share/rule { Rule }
 import ./roles { Role }
 import ./state { Entry, TaxTable }
 
 pub type Row = Private<TaxTable>
+pub type History = store.Table<(Text, Int), Private<Entry>>
 
 pub fn keeps_author(was: Row?, now: Row?, tx: Tx) -> Bool {
   next = now else return true
@@ -76,6 +79,32 @@ pub fn approval_is_sound(now: Row?) -> Bool {
     and approval.reviewer_id != row.owner
     and saved.last_approved == saved.content
     and saved.content.is_ready()
+}
+
+// Going back is the one way for a number to return, and it brings its own rule with it.
+pub fn reuses_no_number(id: Str, was: Row?, now: Row?, history: History) -> Bool {
+  (some(previous), some(next)) = (was, now) else return true
+  (earlier, later) = (inside(previous).content, inside(next).content)
+  later.continues_tests(earlier)
+    and later.rules_made >= earlier.rules_made
+    and (later.continues(earlier) or has_had(history, id, later.rules))
+}
+
+fn has_had(history: History, id: Str, rules: [Rule]) -> Bool {
+  claim every number: Int {
+    if history.row((id, number)) is some(entry) and inside(entry).rules == rules { result }
+  }
+
+  history.all()
+    .under(id)
+    .reversed()
+    .keys()
+    .any(key => history.read(key, entry => inside(entry).rules == rules) == true)
+}
+
+pub fn is_well_numbered(now: Row?) -> Bool {
+  row = now else return true
+  inside(row).content.has_valid_numbers()
 }
 
 // Whether `entry` may be added to the history of a table that this change took from `was` to `now`.
