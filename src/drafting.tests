@@ -177,6 +177,12 @@ test "a table holds a hundred rules, and no more" {
     for cents in 0..100 { add_rule_to(ann, id, box((cents, cents)), :exempt) }
     expect add_rule_to(ann, id, box((0, 9)), :exempt) fails e
       and e.message == "A table can't have more than 100 rules."
+
+    // Nor can a rule be split past the limit.
+    split = Reshape { number: 1, regions: [box((0, 0), age: (0, 64)), box((0, 0), age: (65, 150))] }
+    expect ann.send(
+      Server.drafting.reshape_rule(Seen.of(Stamp { id, revision: 101 }), split)
+    ) fails e and e.message == "A table can't have more than 100 rules."
   })
 }
 

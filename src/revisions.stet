@@ -36,6 +36,7 @@ spec fn is_one_save(before: State, after: State, tx: Tx, opened: Opened, saved: 
 pub fn start(edit db: State, edit tx: Tx, content: Content) -> Text {
   claim if (old db).is_valid() and content.is_well_numbered() { db.is_valid() }
 
+  check_size(content)
   id = tx.new_id()
   started = TaxTable { content, changed_at: tx.now, tally: tally_of(content) }
   db.tables.insert(id, Private(tx.user_id, started))
@@ -45,6 +46,10 @@ pub fn start(edit db: State, edit tx: Tx, content: Content) -> Text {
 
 // Saves `content` as the table's next revision, unless it's just what the table already says.
 pub fn revise(edit db: State, tx: Tx, opened: Opened, content: Content, summary: Str) {
+  // The rules would all hold if every edit were refused, so this says exactly when one isn't.
+  claim succeeds
+    == (content == opened.saved.content
+      or (content.rules.size <= 100 and content.tests.size <= 200))
   claim if fails or content == opened.saved.content {
     identical(db, old db)
   } else {

@@ -214,6 +214,12 @@ pub State is saved_state.Stored {
     )
     proved require kept_numbers
 
+    kept_limits = tx.keeps_rule(
+      "an edit leaves a table with at most 100 rules and 200 tests",
+      tables.all_changes(before.tables, (_, was, now) => table_rules.keeps_within_limits(was, now)),
+    )
+    proved require kept_limits
+
     // No mutation gives two rules or two tests one number, or leaves an entry without its table.
     if not tx.skips_proof {
       proved require if before.is_valid() { after.is_valid() }

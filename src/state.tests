@@ -370,3 +370,22 @@ test "a start finds saved rows that are numbered wrongly, or an entry that has n
 
   expect not saved.has_valid_rows()
 }
+
+test "an edit leaves a table with at most 100 rules and 200 tests" {
+  excess = each(0, 1)
+  expected = if excess == 0 {
+    allowed
+  } else {
+    "an edit leaves a table with at most 100 rules and 200 tests"
+  }
+
+  expect ruling("ann", current => revise(edit current, it => {
+    it.rules = List.filled_by(100 + excess, i => exemption(i + 1))
+    it.rules_made = it.rules.size
+  })) == expected
+
+  expect ruling("rita", :reviewer, current => revise(edit current, it => {
+    it.tests = List.filled_by(200 + excess, i => exempt_test(i + 1))
+    it.tests_made = it.tests.size
+  })) == expected
+}

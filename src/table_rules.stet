@@ -81,6 +81,13 @@ pub fn approval_is_sound(now: Row?) -> Bool {
     and saved.content.is_ready()
 }
 
+// The limits are spelled out, so that a slip in the constants that the mutations use would show.
+pub fn keeps_within_limits(was: Row?, now: Row?) -> Bool {
+  next = now else return true
+  if was is some(previous) and inside(previous).content == inside(next).content { return true }
+  inside(next).content.rules.size <= 100 and inside(next).content.tests.size <= 200
+}
+
 // Going back is the one way for a number to return, and it brings its own rule with it.
 pub fn reuses_no_number(id: Str, was: Row?, now: Row?, history: History) -> Bool {
   (some(previous), some(next)) = (was, now) else return true
