@@ -1,20 +1,48 @@
 // Amendments that settle a gap or a conflict in one step, and touch nobody else.
 import ./content { Content }
 import ./region { Axis, Household, Region, Span, any_has }
-import ./rule { Rule, is_covered }
+import ./rule { Outcome, Rule, gives, is_covered, is_disputed }
 
 // Puts rule `number` over these regions in place of its own. With none, the rule is removed.
 pub data Reshape { number: Int, regions: List<Region> } where regions.size <= 6
+
+// Some rule other than this one gives the household this outcome.
+spec fn others_give(rules: [Rule], number: Int, household: Household, outcome: Outcome) -> Bool {
+  any rule in rules {
+    rule.number != number and rule.region.has(household) and rule.outcome == outcome
+  }
+}
 
 // The first region keeps the rule's number, and each of the others becomes a new rule.
 pub fn Reshape.applied_to(self, content: Content) -> Content {
   claim result.keeps_numbering_of(content)
   claim identical(result, Content { ..content, rules: result.rules, rules_made: result.rules_made })
+  claim every rule in content.rules { rule.number == @number or result.rules.has(rule) }
+  claim if content.rule(@number) is some(reshaped) {
+    every household: Household {
+      every outcome: Outcome {
+        gives(result.rules, household, outcome)
+          == (others_give(content.rules, @number, household, outcome)
+            or (outcome == reshaped.outcome and any_has(@regions, household)))
+      }
+    }
+  } else {
+    result == content
+  }
 
   original = content.rule(@number) else return content
   first = @regions.first() else return content.removing_rule(@number)
   var amended = content.changing_rule(Rule { ..original, region: first })
-  for region in @regions[1..] {
+  for i in 1..@regions.size {
+    invariant every rule in content.rules { rule.number == @number or amended.rules.has(rule) }
+    invariant every household: Household {
+      every outcome: Outcome {
+        gives(amended.rules, household, outcome)
+          == (others_give(content.rules, @number, household, outcome)
+            or (outcome == original.outcome and any_has(@regions[..i], household)))
+      }
+    }
+
     invariant amended.keeps_numbering_of(content)
     invariant identical(amended, Content {
       ..content,
@@ -22,7 +50,7 @@ pub fn Reshape.applied_to(self, content: Content) -> Content {
       rules_made: amended.rules_made,
     })
 
-    amended = amended.adding_rule(Rule { ..original, region }.terms())
+    amended = amended.adding_rule(Rule { ..original, region: @regions[i] }.terms())
   }
 
   amended
@@ -43,26 +71,66 @@ pub fn give_way(scope: Region, loser: Rule, winner: Rule) -> Reshape {
   Reshape { number: loser.number, regions: pieces }
 }
 
+// What pressing "Let … prevail" does to the table. It's for the two rules of any conflict, in
+// either order.
+pub proof fn giving_way_settles_just_the_dispute(content: Content, loser: Rule, winner: Rule) {
+  require content.is_well_numbered()
+  require content.rules.has(loser), content.rules.has(winner), loser.outcome != winner.outcome
+
+  spec amended = give_way(content.scope, loser, winner).applied_to(content)
+
+  // Where both applied, the loser no longer has a say. Everyone else is treated just as before.
+  claim every household: Household {
+    every outcome: Outcome {
+      if content.scope.has(household) {
+        gives(amended.rules, household, outcome)
+          == if loser.region.has(household) and winner.region.has(household) {
+            others_give(content.rules, loser.number, household, outcome)
+          } else {
+            gives(content.rules, household, outcome)
+          }
+      }
+    }
+  }
+
+  // It opens no gap, and starts no conflict.
+  claim every household: Household {
+    if content.scope.has(household) {
+      is_covered(amended.rules, household) == is_covered(content.rules, household)
+        and (is_disputed(content.rules, household) or not is_disputed(amended.rules, household))
+    }
+  }
+}
+
 // A rule that borders a gap, and the region that it would have once it reached across.
 pub data Stretch { rule: Rule, axis: Axis, region: Region }
 
 pub fn Stretch.reshape(self) -> Reshape { Reshape { number: @rule.number, regions: [@region] } }
 
+// It reaches the gap's first household. Nobody loses the rule, and nobody who already has an
+// outcome gains it.
+spec fn Stretch.is_safe_in(self, content: Content, gap: Region) -> Bool {
+  content.rules.has(@rule)
+    and @region.has(gap.first())
+    and content.scope.has(gap.first())
+    and not is_covered(content.rules, gap.first())
+    and every household: Household {
+      if content.scope.has(household) and is_covered(content.rules, household) {
+        @region.has(household) == @rule.region.has(household)
+      }
+    }
+}
+
 // The ways to cover a gap's first household by moving one boundary of one rule.
 pub fn stretches(content: Content, gap: Region) -> List<Stretch> {
+  claim every offered in result { offered.is_safe_in(content, gap) }
+
   content.rules.flat_map(rule => Axis.all.filter_map(axis => stretch(content, rule, gap, axis)))
 }
 
 fn stretch(content: Content, rule: Rule, gap: Region, axis: Axis) -> Stretch? {
-  claim if result is some(found) { found.region.has(gap.first()) }
-
-  // Nobody loses the rule, and nobody who already has an outcome gains it.
   claim if result is some(found) {
-    every household: Household {
-      if content.scope.has(household) and is_covered(content.rules, household) {
-        found.region.has(household) == rule.region.has(household)
-      }
-    }
+    found.rule == rule and if content.rules.has(rule) { found.is_safe_in(content, gap) }
   }
 
   (own, missing) = (rule.region.along(axis), gap.along(axis))
@@ -74,4 +142,26 @@ fn stretch(content: Content, rule: Rule, gap: Region, axis: Axis) -> Stretch? {
 
   wider = Span { low: min(own.low, missing.low), high: max(own.high, missing.high) }
   Stretch { rule, axis, region: rule.region.replacing(axis, wider) }
+}
+
+// What pressing "Stretch …" does to the table.
+pub proof fn stretching_settles_just_the_gap(content: Content, gap: Region, offered: Stretch) {
+  require content.is_well_numbered(), stretches(content, gap).has(offered)
+
+  spec amended = offered.reshape().applied_to(content)
+  claim rule.verdict(amended.scope, amended.rules, gap.first()) == :settled(offered.rule.outcome)
+
+  // Whoever had a rule is treated just as before, and whoever had none gets at most this outcome.
+  claim every household: Household {
+    every outcome: Outcome {
+      if content.scope.has(household) {
+        gives(amended.rules, household, outcome)
+          == if is_covered(content.rules, household) {
+            gives(content.rules, household, outcome)
+          } else {
+            offered.region.has(household) and outcome == offered.rule.outcome
+          }
+      }
+    }
+  }
 }

@@ -28,6 +28,11 @@ pub spec fn is_covered(rules: [Rule], household: Household) -> Bool {
   any rule in rules { rule.region.has(household) }
 }
 
+// Some rule gives this household this outcome.
+pub spec fn gives(rules: [Rule], household: Household, outcome: Outcome) -> Bool {
+  any rule in rules { rule.region.has(household) and rule.outcome == outcome }
+}
+
 pub spec fn is_disputed(rules: [Rule], household: Household) -> Bool {
   any a in rules {
     any b in rules {

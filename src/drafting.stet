@@ -82,6 +82,11 @@ export mutation reshape_rule(
   seen: Seen<Stamp>,
   reshape: Reshape,
 ) {
+  claim if succeeds {
+    (old db).content_of(seen.value.id) is some(was)
+      and db.content_of(seen.value.id) == reshape.applied_to(was)
+  }
+
   opened = access.tax_table(db, user, seen.value.id, :draft)
   seen.check_unchanged(stamp_of(opened))
   content = reshape.applied_to(opened.saved.content)
