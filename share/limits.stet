@@ -17,7 +17,19 @@ pub data Limits {
   dependents: Counts = Counts {},
 }
 
+spec fn is_between(from: Int?, value: Int, to: Int?) -> Bool {
+  (if from is some(low) { low <= value }) and (if to is some(high) { value <= high })
+}
+
 pub fn Limits.region(self) -> Region {
+  // Both ends are included, and one that's blank keeps nobody out.
+  claim every household: Household {
+    result.has(household)
+      == (is_between(@income.from?.cents, household.income, @income.to?.cents)
+        and is_between(@age.from, household.age, @age.to)
+        and is_between(@dependents.from, household.dependents, @dependents.to))
+  }
+
   Region {
     income: Span { low: @income.from?.cents else 0, high: @income.to?.cents else max_cents },
     age: Span { low: @age.from else 0, high: @age.to else max_age },

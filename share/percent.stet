@@ -19,3 +19,11 @@ pub fn Percent.new(value: Exact) -> Percent { Percent { value } }
 
 expect Percent.read(each("7.5", "7.500", " 7.5% "))?.text() == "7.5"
 expect Percent.read(each("0", "100.001", "7.1234", "-1", "7,5", "")) is none
+
+// Rates are saved as text too, so one that didn't read back would change a table.
+test "every rate reads back as it's shown" {
+  for thousandths in 1..=100_000 {
+    rate = Percent(Exact.units(thousandths))
+    expect Percent.read(rate.text()) == rate
+  }
+}
