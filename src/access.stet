@@ -44,8 +44,19 @@ pub fn Opened.allows(self, user: User, action: Action) -> Bool {
   refusal(action, is_author: @author_id == user.id) is none
 }
 
+// Who may do what, as NOTES.md has it.
+pub spec fn may(user: User, action: Action, author_id: Str) -> Bool {
+  (is_author, is_reviewer) = (user.id == author_id, user.role > Role.author.rank())
+  match action {
+    :read => is_author or is_reviewer
+    :draft => is_author
+    :test | :approve => is_reviewer and not is_author
+  }
+}
+
 // Returns the table if `user` may do `action` to it. One that they can't see seems not to exist.
 pub fn tax_table(db: State, user: User, id: Str, action: Action) -> Opened {
+  claim succeeds == (db.tables.row(id) is some(row) and may(user, action, row.owner))
   claim if succeeds { result.id == id and result.is_in(db) }
   claim if succeeds and db.is_valid() { result.saved.content.is_well_numbered() }
 
@@ -59,6 +70,13 @@ pub fn tax_table(db: State, user: User, id: Str, action: Action) -> Opened {
 }
 
 pub fn visible_tables(db: State, user: User) -> List<Opened> {
+  claim every opened in result { opened.is_in(db) and may(user, :read, opened.author_id) }
+  claim every id: Text {
+    if db.tables.row(id) is some(row) and may(user, :read, row.owner) {
+      any opened in result { opened.id == id }
+    }
+  }
+
   ids = if roles.can_review(user.role) {
     db.tables.all().keys()
   } else {

@@ -1,8 +1,11 @@
+import calls { Edit }
 import server/access_test { Customer }
 import server/scenarios { TestClient, anonymous }
 import server/two_worlds
+import ../share/money { Money }
 import ../share/percent { Percent }
 import ../share/region { box }
+import ../share/test_case { Expectation }
 import ./account { joined, signed_in }
 import ./approvals { approve_now, complete_table, withdraw_now }
 import ./drafting { add_rule_to, change_outcome, delete_table, remove_rule_from, shrink_rule }
@@ -11,6 +14,7 @@ import ./main { play }
 import ./people { invited }
 import ./tables { retitle, start_table }
 import ./testing { add_test, change_expected, remove_test }
+import ./reset
 
 // This fails if a user can see or change what's another's, or use what's above their role. It finds
 // each export by itself.
@@ -34,6 +38,9 @@ test "only an admin can tell what a member's email address is" with scenarios {
       () => admin.post_call(Server.people.invite("Ann", "ann@example.com", :author)),
       () => admin.post_call(Server.people.invite("Ann", "amy@example.com", :author)),
     )
+
+    _ = draft_a_table(bo, "bo")
+    review_a_table(bo, start_table(admin))
   })
 }
 
@@ -41,12 +48,13 @@ test "another author can't tell that a table exists" with scenarios {
   set_time_limit(5m)
   two_worlds.run(play, worlds => {
     (ann, bo) = (joined("ann"), joined("bo"))
-    _ = worlds.secretly(
+    hidden = worlds.secretly(
       owner: ann,
       outsiders: [copy bo, anonymous()],
       () => ann.post_call(Server.drafting.start_example()),
     )
-    _ = draft_a_table(bo, "bo")
+    try_testing(bo, draft_a_table(bo, "bo"))
+    try_testing(bo, hidden.body.replace(`"`, ""))
   })
 }
 
@@ -88,4 +96,17 @@ fn review_a_table(reviewer: TestClient, id: Str) {
   for _ in 0..3 { add_test(reviewer, id, 100, :exempt) }
   change_expected(reviewer, id, 1, :rate(Percent(10)))
   remove_test(reviewer, id, 2)
+}
+
+// These calls are refused, and the test compares how.
+fn try_testing(outsider: TestClient, id: Str) {
+  expectation = Expectation {
+    income: Money { cents: 100 },
+    age: 70,
+    dependents: 1,
+    outcome: :exempt,
+  }
+
+  _ = outsider.post_call(Server.testing.add(id, expectation))
+  _ = outsider.post_call(Server.testing.change(id, 1, Edit.of(expectation, expectation)))
 }

@@ -4,6 +4,7 @@ import server/backend { Tx, User }
 import ./access
 import ./revisions
 import ./state { Approval, State, TaxTable }
+import ./table_rules { inside }
 import ./tables { Stamp, stamp_of }
 
 const edited_meanwhile =
@@ -13,6 +14,17 @@ export mutation approve(user: User, edit db: State, edit tx: Tx, seen: Seen<Stam
   // What's approved is the very revision that the reviewer's screen named.
   claim before revisions.approve(_, _, approved, _) {
     approved.id == seen.value.id and approved.saved.revision == seen.value.revision
+  }
+
+  // A reviewer who saw the current revision of a sound table is never refused.
+  claim succeeds
+    == ((old db).tables.row(seen.value.id) is some(row)
+      and access.may(user, :approve, row.owner)
+      and inside(row).revision == seen.value.revision
+      and inside(row).approval is none
+      and inside(row).content.is_sound())
+  claim if succeeds {
+    db.tables.row(seen.value.id) is some(row) and inside(row).approval?.reviewer_id == user.id
   }
 
   Stamp { id, revision } = seen.value

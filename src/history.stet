@@ -28,6 +28,13 @@ const page_size = 25
 
 // Gives the newest events first.
 export query page(user: User, db: State, id: Text, cursor: Text = "") -> Events {
+  // Each event is one of this table's entries, under the number that would restore it.
+  claim if succeeds {
+    every event in result.events {
+      db.history.row((id, event.number)) is some(entry) and event.revision == inside(entry).revision
+    }
+  }
+
   opened = access.tax_table(db, user, id, :read)
   current = opened.saved.content
   found = db.history.all().under(id).reversed().page(cursor, page_size, (key, row) => {

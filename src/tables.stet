@@ -5,6 +5,7 @@ import ../share/content { Content }
 import ./access { Opened }
 import ./account
 import ./state { State, TaxTable }
+import ./table_rules { inside }
 
 pub type Status = draft | ready | approved
 
@@ -26,6 +27,12 @@ pub data Listed {
 pub Listed is fields.Fields
 
 export query list(user: User, db: State) -> List<Listed> {
+  // It lists the tables that the caller may see, and no others.
+  claim succeeds and every id: Text {
+    (any listed in result { listed.id == id })
+      == (db.tables.row(id) is some(row) and access.may(user, :read, row.owner))
+  }
+
   access.visible_tables(db, user).map(opened => Listed {
     id: opened.id,
     title: opened.saved.content.title,
@@ -60,6 +67,16 @@ pub data Sheet {
 }
 
 export query one(user: User, db: State, id: Text) -> Sheet {
+  // A reviewer is sent what's saved under the revision that she'd approve.
+  claim if succeeds {
+    db.tables.row(id) is some(row)
+      and result.id == id
+      and result.revision == inside(row).revision
+      and result.content == inside(row).content
+      and result.last_approved == inside(row).last_approved
+      and (result.approval is none) == (inside(row).approval is none)
+  }
+
   opened = access.tax_table(db, user, id, :read)
   Sheet {
     id,

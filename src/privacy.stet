@@ -1,0 +1,47 @@
+// Proves that an author learns nothing of someone else's table from the queries. Nothing calls this
+// code. Add each new query that takes a table's id to `ask`.
+import calls { CallError }
+import error
+import server/backend { User }
+import ./history { Events }
+import ./roles { Role }
+import ./state { State }
+import ./tables { Sheet }
+
+pub type Query = sheet | history(cursor: Text)
+
+type Reply = sheet(Sheet) | history(Events) | refused(CallError) | failed(error.Error)
+
+fn ask(user: User, db: State, id: Str, query: Query) -> Reply {
+  {
+    match query {
+      :sheet => Reply.sheet(tables.one(user, db, id))
+      :history(cursor) => Reply.history(history.page(user, db, id, cursor))
+    }
+  } catch failure {
+    match failure {
+      CallError(refusal) => Reply.refused(refusal)
+      error.Error(fault) => Reply.failed(fault)
+    }
+  }
+}
+
+// Whatever table she asks about, the reply or the refusal is what it would be without the row
+// `hidden_id`. This doesn't call access.stet, or a mistake there would change the rule too.
+pub fn hidden_table_changes_no_reply(
+  edit db: State,
+  user: User,
+  asked_id: Str,
+  query: Query,
+  hidden_id: Str,
+) -> ProofOnly<Bool> fails nothing {
+  claim result
+
+  hidden = db.tables.get(hidden_id) else return proof_only(true)
+  if hidden.owner == user.id or user.role > Role.author.rank() { return proof_only(true) }
+
+  before = ask(user, db, asked_id, query)
+  db.tables.remove(hidden_id)
+  after = ask(user, db, asked_id, query)
+  proof_only(identical(before, after))
+}
