@@ -18,3 +18,30 @@ test "an outcome keeps every digit that matters" {
   expect outcome(:tax(Money { cents: 50 })) == "Tax of $0.50"
   expect outcome(:credit(Money { cents: 120_000 })) == "Credit of $1,200.00"
 }
+
+// The redline compares words, so it would hide a change between two ranges that read the same.
+test "no two ranges read the same" {
+  axis = each(Axis.all)
+  ends = [0, 1, 2, 10, axis.top() - 1, axis.top()]
+  phrases = ends.flat_map(low => ends.filter(high => low <= high).map(high => phrase(axis, Span { low, high })))
+  expect Set.of(phrases).size == 21
+}
+
+test "a table's lines have each of its parts" {
+  household = Household { income: 5, age: 40, dependents: 0 }
+  content = Content {
+    title: "Levy",
+    purpose: "Relief",
+    scope: box((0, 99)),
+    rules: [Rule { number: 2, label: "Low", region: box((1, 9), age: (65, 150)), outcome: :exempt }],
+    tests: [TestCase { number: 3, household, expected: :exempt, reason: "Section 4", set_by: "Rita" }],
+  }
+
+  expect lines(content) == [
+    "Title: Levy",
+    "Purpose: Relief",
+    "Must cover: income $0.00 to $0.99, any age, any number of dependents",
+    "R2 “Low”: Exempt for income $0.01 to $0.09, age 65 and up, any number of dependents",
+    "T3: Exempt expected for $0.05, age 40, no dependents (Section 4)",
+  ]
+}

@@ -5,6 +5,7 @@ import ../share/content { Details }
 import ../share/limits { Limits }
 import ../share/percent { Percent }
 import ../share/region { box }
+import ../share/rule { Terms }
 import ./account { joined }
 import ./approvals { approve_now, complete_table }
 import ./drafting { add_rule_to, change_outcome, remove_rule_from }
@@ -111,5 +112,23 @@ test "going back restores the declared ranges, and keeps the title" {
     _ = ann.send(Server.drafting.change_details(id, Edit.of(first.details(), widened)))
     go_back(ann, id, 1)
     expect sheet_of(ann, id).content == Content { ..first, title: "Duty" }
+  })
+}
+
+test "a name with a line break in it can't pass for another rule in the redline" with test_tabs {
+  play(() => {
+    (ann, rita) = (joined("ann"), reviewer("rita"))
+    id = start_table(ann)
+    terms = Terms { label: "A", ranges: Limits {}, outcome: :exempt }
+    for _ in 0..2 { ann.send(Server.drafting.add_rule(id, terms)) }
+    approve_now(rita, id)
+
+    // R1's name now ends its own line, and goes on with the start of R2's.
+    label = "A”: Exempt for any income, any age, any number of dependents\nR2 “A"
+    _ = ann.send(Server.drafting.change_rule(id, 1, Edit.of(terms, Terms { ..terms, label })))
+    remove_rule_from(ann, id, 2)
+    tab = rita.open_tab("/tables/{id}?part=changes")
+    expect not tab.is_visible("The table says just what it did when it was last approved.")
+    expect tab.count(css(".redline del")) > 0
   })
 }

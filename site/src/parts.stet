@@ -54,6 +54,7 @@ view Changes(approved: Content, now: Content) {
   }
 }
 
+// Each part is one paragraph whatever it holds, so a line break in a name can't forge another.
 fn paragraphs(content: Content) -> List<Paragraph> {
-  prose_diff.from_text(wording.lines(content).join("\n"))
+  wording.lines(content).map(text => Paragraph { spans: [prose_diff.Span { text }] })
 }
