@@ -134,6 +134,13 @@ pub fn Tally.new(problems: [Problem]) -> Tally {
   }
 }
 
+pub spec fn Tally.is_right_for(self, content: Content) -> Bool {
+  opaque
+  @is_clear() == content.is_sound()
+    and @conflicts == finder.pairs_that_disagree(content.scope, content.rules)
+    and @failing_tests == content.tests.count(it => not it.is_met_by(content.scope, content.rules))
+}
+
 pub fn Tally.is_clear(self) -> Bool { self == Tally {} }
 
 // Returns words such as "2 gaps, 1 conflict".

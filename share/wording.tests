@@ -23,7 +23,9 @@ test "an outcome keeps every digit that matters" {
 test "no two ranges read the same" {
   axis = each(Axis.all)
   ends = [0, 1, 2, 10, axis.top() - 1, axis.top()]
-  phrases = ends.flat_map(low => ends.filter(high => low <= high).map(high => phrase(axis, Span { low, high })))
+  phrases = ends.flat_map(low => ends
+    .filter(high => low <= high)
+    .map(high => phrase(axis, Span { low, high })))
   expect Set.of(phrases).size == 21
 }
 
@@ -33,8 +35,12 @@ test "a table's lines have each of its parts" {
     title: "Levy",
     purpose: "Relief",
     scope: box((0, 99)),
-    rules: [Rule { number: 2, label: "Low", region: box((1, 9), age: (65, 150)), outcome: :exempt }],
-    tests: [TestCase { number: 3, household, expected: :exempt, reason: "Section 4", set_by: "Rita" }],
+    rules: [
+      Rule { number: 2, label: "Low", region: box((1, 9), age: (65, 150)), outcome: :exempt },
+    ],
+    tests: [
+      TestCase { number: 3, household, expected: :exempt, reason: "Section 4", set_by: "Rita" },
+    ],
   }
 
   expect lines(content) == [

@@ -14,7 +14,6 @@ import ./main { play }
 import ./people { invited }
 import ./tables { retitle, start_table }
 import ./testing { add_test, change_expected, remove_test }
-import ./reset
 
 // This fails if a user can see or change what's another's, or use what's above their role. It finds
 // each export by itself.

@@ -68,6 +68,10 @@ pub fn revise(edit db: State, tx: Tx, opened: Opened, content: Content, summary:
     db.is_valid()
   }
 
+  claim if succeeds and content != opened.saved.content {
+    db.tables.row(opened.id) is some(row) and inside(row).tally.is_right_for(content)
+  }
+
   if content == opened.saved.content { return }
   check_size(content)
 
@@ -106,10 +110,15 @@ fn check_size(content: Content) {
   }
 }
 
-fn tally_of(content: Content) -> Tally { Tally(problems.find(content)) }
+fn tally_of(content: Content) -> Tally {
+  claim result.is_right_for(content)
+
+  Tally(problems.find(content))
+}
 
 fn save(edit db: State, tx: Tx, opened: Opened, changed: TaxTable, summary: Str) {
   claim is_one_save(old db, db, tx, opened, changed)
+  claim db.tables.row(opened.id) is some(row) and identical(inside(row).tally, changed.tally)
   claim if (old db).is_valid()
       and opened.is_in(old db)
       and changed.content.is_well_numbered()

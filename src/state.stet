@@ -223,6 +223,11 @@ pub State is saved_state.Stored {
     // No mutation gives two rules or two tests one number, or leaves an entry without its table.
     if not tx.skips_proof {
       proved require if before.is_valid() { after.is_valid() }
+
+      // Testing this would run the finder twice for each edit, so it's only proved.
+      proved require every id: Text {
+        table_rules.keeps_tally_right(before.tables.row(id), tables.row(id))
+      }
     }
   }
 

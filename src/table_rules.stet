@@ -81,6 +81,15 @@ pub fn approval_is_sound(now: Row?) -> Bool {
     and saved.content.is_ready()
 }
 
+// The list of tables says "Ready for approval" on the word of the saved tally.
+pub spec fn keeps_tally_right(was: Row?, now: Row?) -> Bool {
+  next = now else return true
+  inside(next).tally.is_right_for(inside(next).content)
+    or (was is some(previous)
+      and identical(inside(next).content, inside(previous).content)
+      and identical(inside(next).tally, inside(previous).tally))
+}
+
 // The limits are spelled out, so that a slip in the constants that the mutations use would show.
 pub fn keeps_within_limits(was: Row?, now: Row?) -> Bool {
   next = now else return true
