@@ -189,3 +189,15 @@ test "a table, its approval and its history agree with a plain model" (steps: St
   opening: List<Step> = [:by(:ann, :add_rule(false)), :by(:rita, :approve)]
   play(() => play_steps(opening + steps))
 }
+
+// Generated steps seldom build up several rules and tests before they take one away.
+test "a long day's work agrees with the model" with scenarios {
+  moves: List<Move> = [
+    :add_rule(false), :add_rule(true), :add_rule(false), :add_test(false), :add_test(true),
+    :add_test(false), :approve, :flip_rule(1), :approve, :remove_test(1), :approve, :remove_rule(1),
+    :add_rule(false), :approve, :withdraw, :go_back(3), :add_rule(true), :add_test(true),
+    :go_back(0), :approve,
+  ]
+
+  play(() => play_steps(moves.map(move => Step.by_rights(move, is_sam: move is :withdraw))))
+}
