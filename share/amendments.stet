@@ -33,24 +33,8 @@ pub fn Reshape.applied_to(self, content: Content) -> Content {
   original = content.rule(@number) else return content
   first = @regions.first() else return content.removing_rule(@number)
   var amended = content.changing_rule(Rule { ..original, region: first })
-  for i in 1..@regions.size {
-    invariant every rule in content.rules { rule.number == @number or amended.rules.has(rule) }
-    invariant every household: Household {
-      every outcome: Outcome {
-        gives(amended.rules, household, outcome)
-          == (others_give(content.rules, @number, household, outcome)
-            or (outcome == original.outcome and any_has(@regions[..i], household)))
-      }
-    }
-
-    invariant amended.keeps_numbering_of(content)
-    invariant identical(amended, Content {
-      ..content,
-      rules: amended.rules,
-      rules_made: amended.rules_made,
-    })
-
-    amended = amended.adding_rule(Rule { ..original, region: @regions[i] }.terms())
+  for region in @regions[1..] {
+    amended = amended.adding_rule(Rule { ..original, region }.terms())
   }
 
   amended

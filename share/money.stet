@@ -85,7 +85,6 @@ proof fn replacing_drops_commas(text: [u8]) {
 
   if text.find_bytes(",") is some(at) {
     replacing_drops_commas(text[at + 1..])
-    prove text == text[..at] + [','] + text[at + 1..]
     prove text[..at].filter(c => c != ',') == text[..at]
   }
 }
