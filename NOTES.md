@@ -11,7 +11,7 @@ The brief leaves these open. Each has the answer that the app gives today.
 
 ## Rules that always hold
 1. A table is complete only when every household within its declared ranges has exactly one outcome, to the cent.
-2. A household that's shown as a gap really has no rule, and one that's shown as a conflict really has two rules that disagree.
+2. Everyone in a gap really has no rule, and everyone in a conflict is treated differently by the two rules that it names. No gap, conflict or failing test is left out.
 3. No table is approved while it has a gap, a conflict or a failing test.
 4. Only a reviewer approves a table, in her own name, and never a table that she wrote.
 5. Any edit cancels an approval.
@@ -19,8 +19,10 @@ The brief leaves these open. Each has the answer that the app gives today.
 7. Only its author changes a table's title, ranges and rules, and a table never changes its author.
 8. Only a reviewer changes a table's test households, and never those of her own table.
 9. Only its author and the reviewers can see a table, or tell that it exists.
-10. Every change to a table is in its history, and nobody can rewrite that.
+10. Every change to a table is in its history, in the name of whoever made it. Nobody can rewrite that, or add to it without changing the table.
 11. A table that has ever been approved is never deleted.
+12. The redline is drawn against just what was last approved, and hides no change to a title, purpose, range, rule or expected outcome.
+13. A table has up to 100 rules and 200 test households. A number is never given to a second rule or test, though going back brings a removed rule back under its own.
 
 ## Who may do what
 | | Author | Reviewer | Admin |
@@ -40,7 +42,6 @@ Anyone can join, and starts as an author. A visitor sees only the sign-in form.
 - What a rule says outside the table's declared ranges is ignored.
 - A test household outside the declared ranges fails, so narrowing a table can't silence a test.
 - Any reviewer but the author may change or remove a test, whoever set it.
-- A table has up to 100 rules and 200 test households. Their numbers are never used twice.
 - Saving a form as it was isn't an edit, and leaves an approval in place.
 - An approval stands if its reviewer later loses the role or leaves.
 - Going back to an earlier revision restores its ranges and rules as a new revision. The title, the purpose and the tests stay as they are.

@@ -9,25 +9,45 @@ Open http://127.0.0.1:8081, sign in, and press "Practice on an example". Anyone 
 NOTES.md has the rules, and the questions that the brief left open.
 
 ## What's proved
-`stet prove` shows these for every input. The ones about saved tables hold for every mutation, and rest on Stet's store working as documented.
+`stet prove` shows these for every input, of calls that don't panic.
 
-- The finder's gaps hold exactly the households in the declared ranges that no rule covers, to the cent. Its conflicts hold exactly those that two rules treat differently.
-- Each household that it picks to confront the author with really has that problem. If it picks none, the table is complete and passes its tests.
-- An approved table gives every household in its ranges exactly one outcome, and passes all of its tests. The check for that refuses no table that qualifies and isn't yet approved.
+**Findings**
+- Each household in the declared ranges that has no rule is in exactly one gap, to the cent, and a gap holds nobody else. How the gaps are cut into boxes, and so how many there are, is only tested.
+- Each pair of rules that disagree about someone has exactly one conflict. It names those two rules, and holds just the households in the declared ranges that both cover.
+- The failing tests that are listed are the table's own, and none is left out. The three counts are those of the list, which is empty exactly when the table is complete and passes its tests.
+- A typed amount is read as just the dollars and cents that it spells, or is refused, and each amount that the app shows reads back the same. A form's range includes both of its ends.
+- Stretching a rule gives its outcome to the gap's first household, starts no conflict, and changes nothing for anyone in the declared ranges who had a rule. A rule that gives way loses, within those ranges, just the households that the other covers, and that opens no gap or conflict. The server saves just the amendment that it's sent. That a stretch is offered where one fits, and that each button sends its own amendment, are only tested.
+
+**Saved tables.** These hold for every mutation, including one that's added later, and rest on Stet's store working as documented.
+- An approved table gives every household in its ranges exactly one outcome, and passes all of its tests.
 - Only a reviewer gives or withdraws an approval. She gives it in her own name, and never to her own table.
-- Any edit makes a new revision and cancels the approval, and a call to approve only approves the revision that it names. That the page names the one that the reviewer saw is only tested.
+- Any edit makes a new revision and cancels the approval.
+- What's kept as last approved changes only when an approval is given, and is then what was approved. Drawing the redline against it is only tested.
 - Only its author changes a table's title, ranges and rules. Only a reviewer who didn't write it changes its tests.
 - A table that has ever been approved is never deleted.
-- Every change to a table adds an entry to its history, and no entry is changed, or removed before its table is. What an entry says is only tested.
-- Stretching a rule over a gap neither gives it to nor takes it from anyone in the declared ranges who already has a rule. A rule that gives way loses, within those ranges, just the households that the other covers. Applying either amendment to the table is only tested.
-- Apart from the store's own rules, one function can look inside a saved table or its history, and it does so only for the author or a reviewer. That each query asks it about the real caller, and that another author can't tell that a table exists, are only tested.
+- Each edit, approval and withdrawal adds one entry to the table's history, and nothing else does, apart from starting the table. The entry has the caller, the time, whether an approval was cancelled, and the table's revision, ranges and rules. No entry is changed, or removed before its table is. Its summary and its removed and added lines are only tested.
+- No two of a table's rules, or of its tests, share a number. A removed number returns only when all the rules are put back as an entry of that table's history has them.
+- No edit leaves a table with over 100 rules or 200 tests, and none within those limits is refused for its size.
+- The saved counts that the list of tables shows have the right numbers of conflicts and failing tests, and are all zero exactly when the table is ready.
+
+**Calls**
+- A call to approve succeeds exactly when a reviewer other than the author names the current revision of a table that's ready and not yet approved. That the page names the revision that she saw is only tested.
+- Going back saves just the ranges and rules of the entry that it names, and leaves the title, the purpose and the tests.
+- A table's screen is sent its saved content, revision and last approved content. The list of tables has just those that the caller may see.
+- Apart from the store's own rules, one function can look inside a saved table or its history, and it does so only for the author or a reviewer.
+- When an author asks for a table or its history, the reply or refusal is the same with another author's table taken out of the store. That proof leaves the hidden history in place, but each event that's listed is one of the asked table's own. That the mutations give nothing away is only tested, and nothing is claimed of how long a reply takes.
+
+## What's checked as it runs
+- The store also tests the rules under "Saved tables" after each change, and saves nothing if one is broken. The exception is the one about the saved counts, which is only proved.
+- That only an admin sets someone else's name is checked there too, and isn't proved.
+- A new build tests the saved rows before it starts, for sound approvals, for the numbering, and that each entry has its table. The other rules are about changes, and say nothing of rows that an earlier build saved.
 
 ## What's only tested
-`stet test --scripts` covers all that the page draws, including the map, the counts and which rules a conflict names. It also covers reading typed amounts, the download, accounts, stale screens, lost replies, crashes, and an edit that races an approval. test/largest_table.py gives the built server a table of 99 rules with 39,304 gaps.
+`stet test --scripts` covers all that the page draws, including the map, the wording of ranges and the redline. It also covers reading rates, the download, accounts, stale screens, lost replies, crashes, and an edit that races an approval. That adding, changing or removing a rule or a test does what was asked is tested against a plain model, in src/revisions.tests. test/largest_table.py gives the built server a table of 99 rules with 39,304 gaps.
 
 ## Where things are
 - share/ is the tax logic, which both sides run. Start at region.stet and finder.stet.
-- src/ is the server. state.stet has what's saved, table_rules.stet what every change has to respect, and access.stet who may do what.
+- src/ is the server. state.stet has what's saved, table_rules.stet what every change has to respect, and access.stet who may do what. privacy.stet is only a proof.
 - site/src/ is the page. Start at table_screen.stet.
 - After changing a saved type, run `stet accept`.
 
