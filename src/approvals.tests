@@ -264,6 +264,22 @@ test "an edit that overtakes an approval on a slow line refuses it" with test_ta
   })
 }
 
+test "an approval that's held up on a slow line doesn't undo a newer withdrawal" with test_tabs {
+  play(() => {
+    (id, rita) = (complete_table(joined("ann")), reviewer("rita"))
+    tab = rita.open_tab("/tables/{id}")
+    tab.click("Approve revision 3")
+    tab.set_network(:late_request(5s))
+    tab.click("Approve")
+
+    // She gives up on that tab, approves from another, and then thinks better of it.
+    approve_now(rita, id)
+    withdraw_now(rita, id)
+    wait(10s)
+    expect approver(rita, id) is none
+  })
+}
+
 test "a reviewer withdraws an approval" with test_tabs {
   play(() => {
     (id, rita) = (complete_table(joined("ann")), reviewer("rita"))
