@@ -5,31 +5,34 @@ import ./access
 import ./revisions
 import ./state { Approval, State, TaxTable }
 import ./table_rules { inside }
-import ./tables { Stamp, stamp_of }
+import ./tables { Standing }
 
 const edited_meanwhile =
   "The table was edited since you saw it, so it hasn't been approved. Read the change first."
 
-export mutation approve(user: User, edit db: State, edit tx: Tx, seen: Seen<Stamp>) {
+export mutation approve(user: User, edit db: State, edit tx: Tx, seen: Seen<Standing>) {
   // What's approved is the very revision that the reviewer's screen named.
   claim before revisions.approve(_, _, approved, _) {
     approved.id == seen.value.id and approved.saved.revision == seen.value.revision
   }
 
-  // A reviewer who saw the current revision of a sound table is never refused.
+  // It overrides nothing that she hadn't seen. A reviewer who saw a sound table as it now stands is
+  // never refused.
   claim succeeds
     == ((old db).tables.row(seen.value.id) is some(row)
       and access.may(user, :approve, row.owner)
       and inside(row).revision == seen.value.revision
+      and (old db).history.count_in(:under(seen.value.id)) == seen.value.entries
       and inside(row).approval is none
       and inside(row).content.is_sound())
   claim if succeeds {
     db.tables.row(seen.value.id) is some(row) and inside(row).approval?.reviewer_id == user.id
   }
 
-  Stamp { id, revision } = seen.value
+  Standing { id, revision, .. } = seen.value
   opened = access.tax_table(db, user, id, :approve)
-  seen.check_unchanged(stamp_of(opened), message: edited_meanwhile)
+  current = Standing { ..seen.value, revision: opened.saved.revision }
+  seen.check_unchanged(current, message: edited_meanwhile)
   check_approvable(opened.saved)
   revisions.approve(edit db, tx, opened, Approval { reviewer_id: user.id, revision, at: tx.now })
 }

@@ -12,7 +12,7 @@ import ./history { go_back }
 import ./main { play }
 import ./people { invited }
 import ./roles { Role }
-import ./tables { retitle, reviewer, sheet_of, start_table }
+import ./tables { Sheet, retitle, reviewer, sheet_of, start_table }
 import ./testing { add_test, change_expected, remove_test }
 
 with scenarios
@@ -26,7 +26,8 @@ pub fn complete_table(author: TestClient, title: Str = "Levy") -> Text {
 
 // The call that a screen which is opened now would send.
 fn approving(reader: TestClient, id: Str) -> ExportCall<()> {
-  Server.approvals.approve(Seen.of(Stamp { id, revision: sheet_of(reader, id).revision }))
+  Sheet { revision, entries, .. } = sheet_of(reader, id)
+  Server.approvals.approve(Seen.of(Standing { id, revision, entries }))
 }
 
 fn withdrawing(reader: TestClient, id: Str) -> ExportCall<()> {

@@ -51,12 +51,17 @@ pub fn stamp_of(opened: Opened) -> Stamp {
   Stamp { id: opened.id, revision: opened.saved.revision }
 }
 
+// Each edit, approval and withdrawal adds an entry to the history, so this also stands for all that
+// had been decided about a table when it was shown.
+pub data Standing { id: Text, revision: Int, entries: Int }
+
 pub data Signature { reviewer: Text, at: Moment }
 
 // A table as its screen shows it to one person.
 pub data Sheet {
   id: Text,
   revision: Int,
+  entries: Int,  // in its history
   author: Text,
   content: Content,
   approval: Signature?,
@@ -72,6 +77,7 @@ export query one(user: User, db: State, id: Text) -> Sheet {
     db.tables.row(id) is some(row)
       and result.id == id
       and result.revision == inside(row).revision
+      and result.entries == db.history.count_in(:under(id))
       and result.content == inside(row).content
       and result.last_approved == inside(row).last_approved
       and (result.approval is none) == (inside(row).approval is none)
@@ -81,6 +87,7 @@ export query one(user: User, db: State, id: Text) -> Sheet {
   Sheet {
     id,
     revision: opened.saved.revision,
+    entries: db.history.count_under(id),
     author: account.name_of(db, opened.author_id),
     content: opened.saved.content,
     approval: opened.saved.approval.map(it => Signature {

@@ -5,11 +5,12 @@ import locale
 import widgets/dialog
 import ../../share/problems { Tally }
 import ../../src/approvals
-import ../../src/tables { Sheet, Signature, Stamp }
+import ../../src/tables { Sheet, Signature, Standing }
 
 pub view ApprovalBanner(sheet: Sheet, tally: Tally) {
   // This view is always drawn, so it notices an edit that comes in while the question is open.
-  live decision = calls.deciding_on(Stamp { id: sheet.id, revision: sheet.revision })
+  live decision =
+    calls.deciding_on(Standing { id: sheet.id, revision: sheet.revision, entries: sheet.entries })
 
   if sheet.approval is some(signature) {
     <Approved sheet={sheet} signature={signature}/>
