@@ -15,7 +15,7 @@ The brief leaves these open. Each has the answer that the app gives today.
 3. No table is approved while it has a gap, a conflict or a failing test.
 4. Only a reviewer approves a table, in her own name, and never a table that she wrote.
 5. Any edit cancels an approval.
-6. A reviewer approves just the revision that she saw. If an edit gets in first, her approval is refused.
+6. A reviewer approves just the revision that she saw. If an edit, another approval or a withdrawal gets in first, her approval is refused.
 7. Only its author changes a table's title, ranges and rules, and a table never changes its author.
 8. Only a reviewer changes a table's test households, and never those of her own table.
 9. Only its author and the reviewers can see a table, or tell that it exists.

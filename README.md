@@ -31,7 +31,7 @@ NOTES.md has the rules, and the questions that the brief left open.
 - The saved counts that the list of tables shows have the right numbers of conflicts and failing tests, and are all zero exactly when the table is ready.
 
 **Calls**
-- A call to approve succeeds exactly when a reviewer other than the author names the current revision of a table that's ready and not yet approved. That the page names the revision that she saw is only tested.
+- A call to approve succeeds exactly when a reviewer other than the author names a table that's ready and not yet approved, as it now stands: with no edit, approval or withdrawal since. That the page names the table as she saw it is only tested.
 - Going back saves just the ranges and rules of the entry that it names, and leaves the title, the purpose and the tests.
 - A table's screen is sent its saved content, revision and last approved content. The list of tables has just those that the caller may see.
 - Apart from the store's own rules, one function can look inside a saved table or its history, and it does so only for the author or a reviewer.

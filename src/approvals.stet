@@ -10,6 +10,8 @@ import ./tables { Standing }
 const edited_meanwhile =
   "The table was edited since you saw it, so it hasn't been approved. Read the change first."
 
+const decided_meanwhile = "An approval was given or withdrawn since you saw the table, so yours wasn't saved. Read its history first."
+
 export mutation approve(user: User, edit db: State, edit tx: Tx, seen: Seen<Standing>) {
   // What's approved is the very revision that the reviewer's screen named.
   claim before revisions.approve(_, _, approved, _) {
@@ -31,8 +33,9 @@ export mutation approve(user: User, edit db: State, edit tx: Tx, seen: Seen<Stan
 
   Standing { id, revision, .. } = seen.value
   opened = access.tax_table(db, user, id, :approve)
-  current = Standing { ..seen.value, revision: opened.saved.revision }
-  seen.check_unchanged(current, message: edited_meanwhile)
+  current = Standing { id, revision: opened.saved.revision, entries: db.history.count_under(id) }
+  message = if current.revision == revision { decided_meanwhile } else { edited_meanwhile }
+  seen.check_unchanged(current, message: message)
   check_approvable(opened.saved)
   revisions.approve(edit db, tx, opened, Approval { reviewer_id: user.id, revision, at: tx.now })
 }

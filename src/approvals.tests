@@ -277,11 +277,11 @@ test "an approval that's held up on a slow line doesn't undo a newer withdrawal"
     approve_now(rita, id)
     withdraw_now(rita, id)
     wait(10s)
-    expect approver(rita, id) is none
+    expect approver(rita, id) is none and tab.has_text(css("body"), decided_meanwhile)
   })
 }
 
-test "a reviewer withdraws an approval" with test_tabs {
+test "a reviewer withdraws an approval, and can then give her own" with test_tabs {
   play(() => {
     (id, rita) = (complete_table(joined("ann")), reviewer("rita"))
     approve_now(rita, id)
@@ -289,6 +289,27 @@ test "a reviewer withdraws an approval" with test_tabs {
     tab.click("Withdraw approval")
     tab.click("Withdraw")
     expect tab.is_visible("Ready for approval") and approver(rita, id) is none
+    tab.click("Approve revision 3")
+    tab.click("Approve")
+    expect approver(rita, id) == "sam"
+  })
+}
+
+test "an edit that comes in with the answer to her own save still stops her approval"
+    with test_tabs {
+  play(() => {
+    (ann, rita) = (joined("ann"), reviewer("rita"))
+    id = complete_table(ann)
+    add_test(rita, id, 100, :exempt)
+    tab = rita.open_tab("/tables/{id}?part=tests")
+    tab.click("Remove T1")
+    tab.set_network(each(:late_request(3s), :late_reply(3s)))
+    tab.click("Remove")
+    tab.click("Approve revision 4")
+    retitle(ann, id, "Duty")
+    wait(10s)
+    tab.click("Approve")
+    expect approver(ann, id) is none and tab.has_text(css("body"), " since you")
   })
 }
 
