@@ -157,3 +157,20 @@ test "the author rewrites the rule that fails a test, from the household's card"
     expect tab.is_visible("Ready for approval")
   })
 }
+
+test "a rule's form stays open when the reviewer takes back the test that led to it"
+    with test_tabs {
+  play(() => {
+    (ann, rita) = (joined("ann"), reviewer("rita"))
+    id = start_table(ann)
+    add_rule_to(ann, id, box((0, 10_000_000)), :exempt)
+    add_test(rita, id, 100, :rate(Percent(5)))
+    tab = ann.open_tab("/tables/{id}")
+    tab.click("Rewrite R1")
+    tab.type("Name", "Section 4")
+    remove_test(rita, id, 1)
+    wait(5s)
+    tab.click("Save rule")
+    expect sheet_of(ann, id).content.rule(1)?.label == "Section 4"
+  })
+}
