@@ -1,0 +1,76 @@
+// Whatever happens to a table elsewhere, an open form keeps what has been typed in it.
+import calls { Edit }
+import test_tabs
+import server/scenarios { TestClient, wait }
+import ../share/content { Details }
+import ../share/limits { Limits }
+import ../share/percent { Percent }
+import ../share/region { box }
+import ./account { joined }
+import ./approvals { approve_now, approver, complete_table, withdraw_now }
+import ./drafting { add_rule_to }
+import ./history { go_back }
+import ./main { play }
+import ./tables { reviewer, sheet_of }
+import ./testing { add_test, remove_test }
+
+with scenarios
+
+type Change = gap | conflict | failing_test | no_test | no_flaw | approval | withdrawal
+
+// Each form, by the button that opens it. `after` is the change that brings that button.
+table Form       | button: Str                  | field: Str | is_authors: Bool | after: Change {
+  details        | "Title and ranges"           | "Purpose"  | true             | :no_flaw
+  new_rule       | "Add a rule"                 | "Name"     | true             | :no_flaw
+  rule           | "Edit R1"                    | "Name"     | true             | :no_flaw
+  rule_for_gap   | "Write a rule for this gap"  | "Name"     | true             | :gap
+  rewritten_rule | "Rewrite R1"                 | "Name"     | true             | :conflict
+  new_test       | "Add a test"                 | "Reason"   | false            | :no_flaw
+  test_case      | "Edit T1"                    | "Reason"   | false            | :no_flaw
+  household_test | "Make this household a test" | "Reason"   | false            | :conflict
+}
+
+// None of these touches R1 or T1, since a form can't outlast what it edits.
+fn make(change: Change, author: TestClient, other_reviewer: TestClient, id: Str) {
+  match change {
+    :gap => {
+      seen = sheet_of(author, id).content.details()
+      widened = Edit.of(seen, Details { ..seen, ranges: Limits {} })
+      _ = author.send(Server.drafting.change_details(id, widened))
+    }
+    :conflict => add_rule_to(author, id, box((5, 5)), :rate(Percent(5)))
+    :failing_test => add_test(other_reviewer, id, 200, :rate(Percent(5)))
+    :no_test => remove_test(other_reviewer, id, 2)
+    :no_flaw => go_back(author, id, 3)
+    :approval => if approver(author, id) is none { approve_now(other_reviewer, id) }
+    :withdrawal => withdraw_now(other_reviewer, id)
+  }
+}
+
+test "each form stays open through each kind of change from elsewhere" with test_tabs {
+  set_time_limit(5m)
+  play(() => {
+    (ann, rita, sam) = (joined("ann"), reviewer("rita"), reviewer("sam"))
+    (form, id) = (each(Form.all), complete_table(ann))
+    add_test(sam, id, 100, :exempt)
+    approve_now(sam, id)
+    make(form.after, ann, sam, id)
+
+    // She comes from the redline, whose tab comes and goes with the approval.
+    tab = (if form.is_authors { ann } else { rita }).open_tab("/tables/{id}?part=changes")
+    if not tab.is_visible(form.button) {
+      tab.click(if form.is_authors { "Rules (2)" } else { "Tests (1)" })
+    }
+
+    tab.click(form.button)
+    tab.type(form.field, "Section 4")
+    changes: List<Change> = [
+      :failing_test, :gap, :conflict, :no_test, :no_flaw, :approval, :withdrawal,
+    ]
+    for change in changes {
+      make(change, ann, sam, id)
+      wait(5s)
+      expect tab.value(form.field) == "Section 4"
+    }
+  })
+}
