@@ -43,6 +43,7 @@ Anyone can join, and starts as an author. A visitor sees only the sign-in form.
 - A test household outside the declared ranges fails, so narrowing a table can't silence a test.
 - Any reviewer but the author may change or remove a test, whoever set it.
 - Saving a form as it was isn't an edit, and leaves an approval in place.
+- An open form stays open through any change from elsewhere, unless its table, rule or test is removed.
 - An approval stands if its reviewer later loses the role or leaves.
 - Going back to an earlier revision restores its ranges and rules as a new revision. The title, the purpose and the tests stay as they are.
 - A conflict is counted once for each pair of rules. A gap is a box of households, so one with an irregular shape counts as several.

@@ -86,6 +86,8 @@ test "a reviewer sees just what has changed since the last approval" with test_t
   play(() => {
     (ann, rita) = (joined("ann"), reviewer("rita"))
     id = complete_table(ann)
+    expect rita.open_tab("/tables/{id}?part=changes")
+      .is_visible("This table has never been approved.")
     approve_now(rita, id)
     tab = rita.open_tab("/tables/{id}")
     expect not tab.is_visible("Since last approval")

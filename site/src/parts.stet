@@ -13,14 +13,15 @@ pub type Part = rules | tests | changes | history
 
 pub view Parts(sheet: Sheet, edit part: Part) {
   live has_changes = sheet.last_approved is not none and sheet.approval is none
-  live offered = Part.all.filter(it => @has_changes or it is not :changes)
-  live shown = if @offered.has(@part) { @part } else { Part.rules }
+
+  // Only the reader moves from one tab to another, since that closes any form that's open in it.
+  live offered = Part.all.filter(it => @has_changes or it is not :changes or it == @part)
 
   <tabs.Tabs
     id="parts"
     aria-label="Parts of the table"
     items={@offered}
-    selected={@shown}
+    selected={@part}
     on.select={@part = value}
   >
     view label(tab) {
@@ -33,11 +34,13 @@ pub view Parts(sheet: Sheet, edit part: Part) {
     }
   </tabs.Tabs>
   <tabs.Panel id="parts" class="stack">
-    match @shown {
+    match @part {
       :rules => <RuleList sheet={sheet}/>
       :tests => <TestList sheet={sheet}/>
       :changes => if sheet.last_approved is some(approved) {
         <Changes approved={approved} now={sheet.content}/>
+      } else {
+        <p class="empty">"This table has never been approved."</p>
       }
       :history => <HistoryList sheet={sheet}/>
     }

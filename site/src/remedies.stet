@@ -10,7 +10,6 @@ import ../../share/wording
 import ../../src/drafting
 import ../../src/tables { Sheet, Stamp }
 import ./outcome_badge { OutcomeBadge }
-import ./rule_dialogs { NewRuleDialog, RuleDialog }
 
 // `outcome` is the one that the household would be given.
 data Offer { key title: Text, effect: Text, outcome: Outcome, reshape: Reshape }
@@ -39,32 +38,23 @@ fn prevail(sheet: Sheet, winner: Rule, loser: Rule) -> Offer {
   Offer { title: "Let R{winner.number} prevail", effect, outcome: winner.outcome, reshape }
 }
 
-pub view Remedies(sheet: Sheet, problem: Problem) {
+// `on.write` asks for the form for a new rule over those ranges, and `on.rewrite` for that rule's.
+pub view Remedies(sheet: Sheet, problem: Problem, on.write: Limits, on.rewrite: Int) {
   live stamp = Stamp { id: sheet.id, revision: sheet.revision }
-
-  // This is kept from the click, so that a change from elsewhere can't swap it under the form.
-  var new_ranges: Limits? = none
-  var editing: Int? = none
 
   <div class="remedies">
     for offer in offers(sheet, problem) { <OfferButton stamp={@stamp} offer={offer}/> }
     if problem is :gap(uncovered) {
-      <button on.click={@new_ranges = Limits(uncovered)}>
+      <button on.click={on.write(Limits(uncovered))}>
         <Icon name={icons.plus}/>"Write a rule for this gap"
       </button>
     }
     for rule in sheet.content.rules if rule.region.has(problem.household()) {
-      <button on.click={@editing = rule.number}>
+      <button on.click={on.rewrite(rule.number)}>
         <Icon name={icons.pencil}/>"Rewrite R{rule.number}"
       </button>
     }
   </div>
-  if @editing is some(number) and sheet.content.rule(number) is some(rule) {
-    <RuleDialog sheet={sheet} rule={rule} on.close={@editing = none}/>
-  }
-  if @new_ranges is some(ranges) {
-    <NewRuleDialog sheet={sheet} ranges={ranges} on.close={@new_ranges = none}/>
-  }
 }
 
 view OfferButton(stamp: Stamp, offer: Offer) {

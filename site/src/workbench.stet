@@ -1,6 +1,7 @@
 // Confronts the reader with one household at a time. That's the one that she has picked, or else
 // the next that the table has a problem with.
 import icons { Icon }
+import ../../share/limits { Limits }
 import ../../share/money { Money }
 import ../../share/problems { Problem }
 import ../../share/region { Age, Dependents, Household }
@@ -11,11 +12,17 @@ import ./household_card { HouseholdCard }
 import ./layout { Field }
 import ./outcome_badge { OutcomeBadge }
 import ./remedies { Remedies }
+import ./rule_dialogs { NewRuleDialog, RuleDialog }
 import ./test_dialogs { NewTestDialog }
 
 pub view Workbench(sheet: Sheet, problems: List<Problem>) {
   var picked: Household? = none
   var wanted_position = 0
+
+  // The open form is kept here, since a change from elsewhere may take away the problem that led
+  // to it.
+  var editing: Int? = none
+  var new_ranges: Limits? = none
   var to_test: Household? = none
 
   // Once a problem is settled, the next one takes its place.
@@ -44,7 +51,14 @@ pub view Workbench(sheet: Sheet, problems: List<Problem>) {
       }
       if @problem is some(problem) {
         <Extent problem={problem}/>
-        if sheet.may_draft { <Remedies sheet={sheet} problem={problem}/> }
+        if sheet.may_draft {
+          <Remedies
+            sheet={sheet}
+            problem={problem}
+            on.write={@new_ranges = value}
+            on.rewrite={@editing = value}
+          />
+        }
       }
       if sheet.may_test
           and @household is some(household)
@@ -64,6 +78,12 @@ pub view Workbench(sheet: Sheet, problems: List<Problem>) {
       <TryForm on.pick={@picked = value}/>
     </div>
   </div>
+  if @editing is some(number) and sheet.content.rule(number) is some(rule) {
+    <RuleDialog sheet={sheet} rule={rule} on.close={@editing = none}/>
+  }
+  if @new_ranges is some(ranges) {
+    <NewRuleDialog sheet={sheet} ranges={ranges} on.close={@new_ranges = none}/>
+  }
   if @to_test is some(household) {
     <NewTestDialog sheet={sheet} household={household} on.close={@to_test = none}/>
   }
