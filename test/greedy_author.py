@@ -1,0 +1,54 @@
+#!/usr/bin/env python3
+"""Has a stranger save all that he can on a small server, and then has others do a hard day's work.
+
+Each edit keeps the table's rules in its history, so a call of 85 bytes can save 100,000.
+"""
+import built_server
+from built_server import Refused
+
+
+def terms(label, rate=1):
+    return {"label": label, "ranges": {}, "outcome": {"rate": str(rate)}}
+
+
+def full_table(author, label):
+    table = author.call("drafting/start", details={"title": "Levy", "ranges": {}})
+    for _ in range(100):
+        author.call("drafting/add_rule", id=table, terms=terms(label))
+    return table
+
+
+def save_until_refused(stranger):
+    table = full_table(stranger, "\N{MONEY BAG}" * 80)
+    for revision in range(101, 10_000):
+        seen = {"id": table, "revision": revision}
+        try:
+            stranger.call("history/restore", seen=seen, number=1 if revision % 2 else 101)
+        except Refused as refusal:
+            print(f"the stranger was stopped at revision {revision}: {refusal}")
+            return refusal.status
+    raise SystemExit("the stranger was never stopped")
+
+
+def work_for_a_day(author, reviewer):
+    """The largest table, with names and reasons at their longest, is edited 800 times more."""
+    label = "n" * 80
+    table = full_table(author, label)
+    for turn in range(800):
+        was, now = terms(label, 1 + turn % 2), terms(label, 2 - turn % 2)
+        author.call("drafting/change_rule", id=table, number=1, terms={"was": was, "now": now})
+
+    for dollars in range(200):
+        household = {"income": str(dollars), "age": 40, "dependents": 0}
+        expectation = household | {"outcome": {"rate": "1"}, "reason": "r" * 300}
+        reviewer.call("testing/add", id=table, expectation=expectation)
+
+    sheet = reviewer.call("tables/one", id=table)
+    reviewer.call("approvals/approve", seen={key: sheet[key] for key in ["id", "revision", "entries"]})
+
+
+with built_server.running(STET_MEMORY="256M"):
+    stranger, author = built_server.joined("mal"), built_server.joined("ann")
+    status = save_until_refused(stranger)
+    work_for_a_day(author, built_server.admin())
+    assert status == 400, "it should be his own limit that stops him, and not the server's"
