@@ -7,14 +7,14 @@ import ../share/content { Content, max_rules, max_tests }
 import ../share/problems { Tally }
 import ../share/wording
 import ./access { Opened }
+import ./allowance
 import ./state { Approval, Entry, State, TaxTable }
-import ./table_rules { inside }
+import ./table_rules { Row, inside }
 
 // `after` is `before` with one table saved, and one entry added to the end of its history. The
 // proofs of `State.rules` rest on this, and needn't read how a save is done.
 spec fn is_one_save(before: State, after: State, tx: Tx, opened: Opened, saved: TaxTable) -> Bool {
   Opened { id, author_id, saved: was } = opened
-  key = (id, before.history.count_in(:under(id)) + 1)
   cancels_approval = was.approval is not none and saved.revision != was.revision
   identical(after.names, before.names)
     and after.tables.differs_only_at(before.tables, id)
@@ -25,22 +25,48 @@ spec fn is_one_save(before: State, after: State, tx: Tx, opened: Opened, saved: 
       changed_at: inside(row).changed_at,
       tally: inside(row).tally,
     })
-    and after.history.differs_only_at(before.history, key)
+    and is_one_entry(before, after, tx, id, row, cancels_approval)
+}
+
+// The history has gained one entry, which describes `row` and is charged to the caller.
+spec fn is_one_entry(
+  before: State,
+  after: State,
+  tx: Tx,
+  id: Text,
+  row: Row,
+  cancels_approval: Bool,
+) -> Bool {
+  key = (id, before.history.count_in(:under(id)) + 1)
+  after.history.differs_only_at(before.history, key)
     and before.history.row(key) is none
     and after.history.row(key) is some(entry)
-    and entry.owner == author_id
+    and entry.owner == row.owner
     and table_rules.describes(inside(entry), inside(row), cancels_approval, tx)
+    and after.usage.differs_only_at(before.usage, tx.user_id)
+    and used_today(after, tx) == used_today(before, tx) + allowance.size_of(inside(entry))
+}
+
+spec fn used_today(db: State, tx: Tx) -> Int {
+  allowance.used_today(db.usage.row(tx.user_id), tx.now)
 }
 
 // Starts a table for the caller, and returns its id.
 pub fn start(edit db: State, edit tx: Tx, content: Content) -> Text {
   claim if (old db).is_valid() and content.is_well_numbered() { db.is_valid() }
+  claim if succeeds {
+    db.tables.differs_only_at((old db).tables, result)
+      and db.tables.row(result) is some(row)
+      and inside(row).approval is none
+      and inside(row).tally.is_right_for(inside(row).content)
+      and is_one_entry(old db, db, tx, result, row, cancels_approval: false)
+  }
 
   check_size(content)
   id = tx.new_id()
   started = TaxTable { content, changed_at: tx.now, tally: tally_of(content) }
   db.tables.insert(id, Private(tx.user_id, started))
-  record(edit db, id, tx.user_id, entry_for(tx, none, started, "started the table"))
+  record(edit db, tx, id, tx.user_id, entry_for(tx, none, started, "started the table"))
   id
 }
 
@@ -127,10 +153,11 @@ fn save(edit db: State, tx: Tx, opened: Opened, changed: TaxTable, summary: Str)
   }
 
   db.tables.put(opened.id, Private(opened.author_id, TaxTable { ..changed, changed_at: tx.now }))
-  record(edit db, opened.id, opened.author_id, entry_for(tx, opened.saved, changed, summary))
+  record(edit db, tx, opened.id, opened.author_id, entry_for(tx, opened.saved, changed, summary))
 }
 
-fn record(edit db: State, id: Str, author_id: Str, entry: Entry) {
+fn record(edit db: State, tx: Tx, id: Str, author_id: Str, entry: Entry) {
+  db.usage.put(tx.user_id, allowance.after_adding(db.usage.get(tx.user_id), entry, tx.now))
   db.history.insert((id, db.history.count_under(id) + 1), Private(author_id, entry))
 }
 

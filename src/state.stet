@@ -1,5 +1,6 @@
 // What the server saves, and the rules that it follows. Rows are held in memory, and each change is
 // synced to a log on disk before the reply is sent.
+import time
 import server/members
 import server/private_rows { Private }
 import server/saved_state
@@ -8,6 +9,7 @@ import ../share/content { Content, are_numbered, have_valid_numbers }
 import ../share/problems { Tally }
 import ../share/region { Region }
 import ../share/rule { Rule }
+import ./allowance
 import ./roles { Role }
 import ./table_rules { inside }
 
@@ -44,6 +46,9 @@ pub data Entry {
   rules: List<Rule> = [],
 }
 
+// How much one person added to the histories, on the last day in UTC that they added anything.
+pub data Usage { day: time.Date, bytes: Int }
+
 pub data TableIndexes { author: store.Index<Text> }
 
 pub TableIndexes is store.Indexes<Text, Private<TaxTable>> {
@@ -59,6 +64,8 @@ pub type State {
 
   // By the table's id and the entry's number, from 1. These rows' owner is the author too.
   pub history: store.Table<(Text, Int), Private<Entry>> = store.Table(),
+
+  pub usage: store.Table<Text, Usage> = store.Table(),  // by user id
 }
 
 pub State is store.Tables
@@ -111,7 +118,7 @@ pub State is saved_state.Stored {
   // This runs after every change, whichever mutation, job or sign-up made it. If a rule is broken,
   // nothing is saved.
   fn rules(before: State, after: State, edit tx: saved_state.Tx) {
-    State { names, tables, history } = after
+    State { names, tables, history, usage } = after
 
     only_own_name = names.all_changes(before.names, (member_id, _, _) => member_id == tx.user_id)
     tx.guard_rule(
@@ -219,6 +226,32 @@ pub State is saved_state.Stored {
       tables.all_changes(before.tables, (_, was, now) => table_rules.keeps_within_limits(was, now)),
     )
     proved require kept_limits
+
+    used_before = allowance.used_today(before.usage.get(tx.user_id), tx.now)
+    charged = allowance.used_today(usage.get(tx.user_id), tx.now) - used_before
+    is_charged = history.all_changes(before.history, (_, _, now) => {
+      entry = now else return true
+      charged >= allowance.size_of(inside(entry))
+    })
+
+    never_refunded = usage.all_changes(before.usage, (_, was, now) => {
+      allowance.used_today(now, tx.now) >= allowance.used_today(was, tx.now)
+    })
+
+    kept_usage = tx.keeps_rule(
+      "each entry counts toward its maker's allowance for the rest of the day",
+      is_charged and never_refunded,
+    )
+    proved require kept_usage
+
+    kept_allowance = tx.keeps_rule(
+      "nobody starts or edits a table after adding 20 MB in a day",
+      tables.all_changes(
+        before.tables,
+        (_, was, now) => table_rules.keeps_within_allowance(was, now, used_before),
+      ),
+    )
+    proved require kept_allowance
 
     // No mutation gives two rules or two tests one number, or leaves an entry without its table.
     if not tx.skips_proof {

@@ -11,7 +11,7 @@ const allowed = "allowed"
 type Start = drafted | approved | revised
 
 // What the history is told of each table that an edit changes.
-type Record = truthful | missing | forged(Forgery)
+type Record = truthful | missing | undercharged | forged(Forgery)
 type Forgery = actor | time | revision | ranges | rules | cancelling | owner | number | doubled
 
 // Returns the rule that stops `user_id` from making this edit, or `allowed`. It starts from a State
@@ -21,6 +21,7 @@ fn ruling(
   role: Role = :author,
   start: Start = :drafted,
   record: Record = :truthful,
+  used_today: Int = 0,
   make_edit: fn(edit State),
 ) -> Text {
   var before = State {}
@@ -28,6 +29,7 @@ fn ruling(
   write_entry(State {}, edit before, "ann", "1", :truthful)
   if start is :approved { approve_as(edit before, "rita") }
   if start is :revised { use_up_numbers(edit before) }
+  before.usage.put(user_id, Usage { day: time.date(Moment.epoch()), bytes: used_today })
   var after = copy before, tx = saved_state.fake_tx(user_id, Moment.epoch(), role.rank())
   make_edit(edit after)
 
@@ -58,7 +60,7 @@ fn write_entry(before: State, edit after: State, user_id: Str, id: Str, record: 
   }
 
   match record {
-    :truthful => {}
+    :truthful | :undercharged => {}
     :missing => return
     :forged(:actor) => entry.actor_id = "bo"
     :forged(:time) => entry.at += 1s
@@ -71,6 +73,9 @@ fn write_entry(before: State, edit after: State, user_id: Str, id: Str, record: 
     :forged(:doubled) => after.history.put((id, number + 1), Private(owner, entry))
   }
 
+  var usage = allowance.after_adding(after.usage.get(user_id), entry, Moment.epoch())
+  if record is :undercharged { usage.bytes -= 1 }
+  after.usage.put(user_id, usage)
   after.history.put((id, number), Private(owner, entry))
 }
 
@@ -388,4 +393,29 @@ test "an edit leaves a table with at most 100 rules and 200 tests" {
     it.tests = List.filled_by(200 + excess, i => exempt_test(i + 1))
     it.tests_made = it.tests.size
   })) == expected
+}
+
+test "each entry counts toward its maker's allowance for the rest of the day" {
+  refused = "each entry counts toward its maker's allowance for the rest of the day"
+  expect ruling("ann", record: :undercharged, current => retitle(edit current)) == refused
+  expect ruling("ann", used_today: 5, current => current.usage.remove("ann")) == refused
+  expect ruling("bo", :admin, current => current.usage.remove("ann")) == refused
+}
+
+test "nobody starts or edits a table after adding 20 MB in a day" {
+  used = each(19_999_999, 20_000_000)
+  expected = if used == 19_999_999 {
+    allowed
+  } else {
+    "nobody starts or edits a table after adding 20 MB in a day"
+  }
+
+  expect ruling("ann", used_today: used, current => retitle(edit current)) == expected
+  expect ruling("rita", :reviewer, used_today: used, current => add_test(edit current)) == expected
+  expect ruling("bo", used_today: used, current => current.tables.put("2", table_by("bo")))
+    == expected
+
+  expect ruling("rita", :reviewer, used_today: used, current => approve_as(edit current, "rita"))
+    == allowed
+  expect ruling("ann", used_today: used, current => current.tables.remove("1")) == allowed
 }

@@ -97,6 +97,13 @@ pub fn keeps_within_limits(was: Row?, now: Row?) -> Bool {
   inside(next).content.rules.size <= 100 and inside(next).content.tests.size <= 200
 }
 
+// `used` is what the caller had already added today. It never stops an approval, a withdrawal or a
+// deletion.
+pub fn keeps_within_allowance(was: Row?, now: Row?, used: Int) -> Bool {
+  next = now else return true
+  used < 20_000_000 or (was is some(previous) and inside(previous).content == inside(next).content)
+}
+
 // Going back is the one way for a number to return, and it brings its own rule with it.
 pub fn reuses_no_number(id: Str, was: Row?, now: Row?, history: History) -> Bool {
   (some(previous), some(next)) = (was, now) else return true
