@@ -3,6 +3,9 @@
 import time
 import ./state { Entry, Usage }
 
+// This is about 1,000 edits of a table that has 100 rules with long names.
+pub const daily_bytes = 20_000_000
+
 // About how many bytes an entry keeps. The constants stand for the numbers and the bookkeeping.
 pub fn size_of(entry: Entry) -> Int {
   claim result > 0

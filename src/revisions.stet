@@ -29,14 +29,7 @@ spec fn is_one_save(before: State, after: State, tx: Tx, opened: Opened, saved: 
 }
 
 // The history has gained one entry, which describes `row` and is charged to the caller.
-spec fn is_one_entry(
-  before: State,
-  after: State,
-  tx: Tx,
-  id: Text,
-  row: Row,
-  cancels_approval: Bool,
-) -> Bool {
+spec fn is_one_entry(before: State, after: State, tx: Tx, id: Text, row: Row, cancels_approval: Bool) -> Bool {
   key = (id, before.history.count_in(:under(id)) + 1)
   after.history.differs_only_at(before.history, key)
     and before.history.row(key) is none
@@ -63,6 +56,7 @@ pub fn start(edit db: State, edit tx: Tx, content: Content) -> Text {
   }
 
   check_size(content)
+  check_allowance(db, tx)
   id = tx.new_id()
   started = TaxTable { content, changed_at: tx.now, tally: tally_of(content) }
   db.tables.insert(id, Private(tx.user_id, started))
@@ -75,7 +69,9 @@ pub fn revise(edit db: State, tx: Tx, opened: Opened, content: Content, summary:
   // The rules would all hold if every edit were refused, so this says exactly when one isn't.
   claim succeeds
     == (content == opened.saved.content
-      or (content.rules.size <= 100 and content.tests.size <= 200))
+      or (content.rules.size <= 100
+        and content.tests.size <= 200
+        and used_today(old db, tx) < 20_000_000))
   claim if fails or content == opened.saved.content {
     identical(db, old db)
   } else {
@@ -100,6 +96,7 @@ pub fn revise(edit db: State, tx: Tx, opened: Opened, content: Content, summary:
 
   if content == opened.saved.content { return }
   check_size(content)
+  check_allowance(db, tx)
 
   revised = TaxTable {
     ..opened.saved,
@@ -133,6 +130,14 @@ fn check_size(content: Content) {
 
   if content.tests.size > max_tests {
     fail calls.invalid("A table can't have more than {max_tests} tests.")
+  }
+}
+
+fn check_allowance(db: State, tx: Tx) {
+  if allowance.used_today(db.usage.get(tx.user_id), tx.now) >= allowance.daily_bytes {
+    fail calls.invalid(
+      "You've made all the edits that one account may in a day. You can go on after midnight UTC."
+    )
   }
 }
 

@@ -1,0 +1,62 @@
+import calls { CallError }
+import server/scenarios { kill, start, wait }
+import ../share/limits { Limits }
+import ../share/region { box }
+import ../share/rule { Rule, Terms }
+import ./account { joined }
+import ./approvals { approve_now, complete_table, withdraw_now }
+import ./drafting { delete_table }
+import ./history { go_back }
+import ./main { play }
+import ./tables { retitle, reviewer, start_table }
+
+test "an entry's size counts each byte of its text, and each rule" {
+  rule = Rule { number: 1, label: "é", region: box((0, 9)), outcome: :exempt }
+  entry = Entry {
+    actor_id: "ann",
+    at: Moment.epoch(),
+    summary: "a",
+    revision: 1,
+    removed: ["bb", "bb"],
+    added: ["cccccccc"],
+    scope: box((0, 9)),
+    rules: [rule, rule],
+  }
+
+  expect size_of(entry) == 500 + 1 + 4 + 8 + 2 * 102
+}
+
+test "whoever has used up a day's edits can still decide and delete, and edits again the next day"
+    with scenarios {
+  set_time_limit(5m)
+  play(() => {
+    (ann, rita) = (joined("ann"), reviewer("rita"))
+    (anns, ritas) = (complete_table(ann), start_table(rita))
+    terms = Terms { label: "💰".repeat(80), ranges: Limits {}, outcome: :exempt }
+    for _ in 0..100 { rita.send(Server.drafting.add_rule(ritas, terms)) }
+    for turn in 0..400 {
+      go_back(
+        rita,
+        ritas,
+        if turn % 2 == 0 { 1 } else { 101 },
+      ) catch CallError { kind: :invalid, .. } {
+        break
+      }
+    }
+
+    kill()
+    start([])
+    expect retitle(rita, ritas, "Duty") fails e and e.message.ends_with("after midnight UTC.")
+    delete_table(rita, ritas)
+    expect start_table(rita) fails e and e.message.ends_with("after midnight UTC.")
+    retitle(ann, anns, "Duty")
+    approve_now(rita, anns)
+    withdraw_now(rita, anns)
+
+    // A scene starts just after 09:00.
+    wait(14h)
+    expect start_table(rita) fails e and e.kind is :invalid
+    wait(1h)
+    _ = start_table(rita)
+  })
+}
