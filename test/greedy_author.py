@@ -1,5 +1,5 @@
 #!/usr/bin/env python3
-"""Has a stranger save all that he can on a small server, and then has others do a hard day's work.
+"""Has strangers save all that they can on a small server, and then has others do a hard day's work.
 
 Each edit keeps the table's rules in its history, so a call of 85 bytes can save 100,000.
 """
@@ -30,6 +30,16 @@ def save_until_refused(stranger):
     raise SystemExit("the stranger was never stopped")
 
 
+def start_tables_until_refused(stranger):
+    for started in range(2_000):
+        try:
+            stranger.call("drafting/start_example")
+        except Refused as refusal:
+            print(f"the stranger was stopped at {started} tables: {refusal}")
+            return
+    raise SystemExit("one account put 2,000 tables on every reviewer's list, and wasn't stopped")
+
+
 def work_for_a_day(author, reviewer):
     """The largest table, with names and reasons at their longest, is edited 800 times more."""
     label = "n" * 80
@@ -49,6 +59,7 @@ def work_for_a_day(author, reviewer):
 
 with built_server.running(STET_MEMORY="256M"):
     stranger, author = built_server.joined("mal"), built_server.joined("ann")
+    start_tables_until_refused(built_server.joined("max"))
     status = save_until_refused(stranger)
     work_for_a_day(author, built_server.admin())
     assert status == 400, "it should be his own limit that stops him, and not the server's"
