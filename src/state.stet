@@ -227,6 +227,13 @@ pub State is saved_state.Stored {
     )
     proved require kept_limits
 
+    has_room = tables.all_changes(before.tables, (_, was, now) => {
+      was is not none or (now is some(row) and tables.count_by(it => it.author, row.owner) <= 500)
+    })
+
+    kept_count = tx.keeps_rule("starting a table leaves its author with at most 500", has_room)
+    proved require kept_count
+
     used_before = allowance.used_today(before.usage.get(tx.user_id), tx.now)
     charged = allowance.used_today(usage.get(tx.user_id), tx.now) - used_before
     is_charged = history.all_changes(before.history, (_, _, now) => {

@@ -419,3 +419,10 @@ test "nobody starts or edits a table after adding 20 MB in a day" {
     == allowed
   expect ruling("ann", used_today: used, current => current.tables.remove("1")) == allowed
 }
+
+test "starting a table leaves its author with at most 500" {
+  added = each(499, 500)
+  expect ruling("ann", current => {
+    for i in 0..added { current.tables.put("new {i}", table_by("ann")) }
+  }) == if added == 499 { allowed } else { "starting a table leaves its author with at most 500" }
+}
