@@ -24,6 +24,7 @@ The brief leaves these open. Each has the answer that the app gives today.
 12. The redline is drawn against just what was last approved, and hides no change to a title, purpose, range, rule or expected outcome.
 13. A table has up to 100 rules and 200 test households. A number is never given to a second rule or test, though going back brings a removed rule back under its own.
 14. Once someone has added 20 MB to the histories in a day, she can't start or edit a table until midnight UTC. That's about 1,000 edits of the largest table. She can still approve, withdraw and delete.
+15. Nobody starts a table while she has 500.
 
 ## Who may do what
 | | Author | Reviewer | Admin |

@@ -27,7 +27,7 @@ NOTES.md has the rules, and the questions that the brief left open.
 - A table that has ever been approved is never deleted.
 - Each edit, approval and withdrawal adds one entry to the table's history, and nothing else does, apart from starting the table. The entry has the caller, the time, whether an approval was cancelled, and the table's revision, ranges and rules. No entry is changed, or removed before its table is. Its summary and its removed and added lines are only tested.
 - No two of a table's rules, or of its tests, share a number. A removed number returns only when all the rules are put back as an entry of that table's history has them.
-- No edit leaves a table with over 100 rules or 200 tests. Nobody starts or edits a table once the entries that she has added that day come to 20 MB. No edit within those limits is refused for its size. That an entry's size is close to the memory that it takes is only tested.
+- No edit leaves a table with over 100 rules or 200 tests. Nobody starts or edits a table once the entries that she has added that day come to 20 MB, or starts one while she has 500. No edit within those limits is refused for its size. That an entry's size is close to the memory that it takes is only tested.
 - The saved counts that the list of tables shows have the right numbers of conflicts and failing tests, and are all zero exactly when the table is ready.
 
 **Calls**
@@ -43,7 +43,7 @@ NOTES.md has the rules, and the questions that the brief left open.
 - A new build tests the saved rows before it starts, for sound approvals, for the numbering, and that each entry has its table. The other rules are about changes, and say nothing of rows that an earlier build saved.
 
 ## What's only tested
-`stet test --scripts` covers all that the page draws, including the map, the wording of ranges and the redline. It also covers reading rates, the download, accounts, stale screens, lost replies, crashes, and an edit that races an approval. That adding, changing or removing a rule or a test does what was asked is tested against a plain model, in src/revisions.tests. test/largest_table.py gives the built server a table of 99 rules with 39,304 gaps, and test/greedy_author.py has a stranger try to fill it.
+`stet test --scripts` covers all that the page draws, including the map, the wording of ranges and the redline. It also covers reading rates, the download, accounts, stale screens, lost replies, crashes, and an edit that races an approval. That adding, changing or removing a rule or a test does what was asked is tested against a plain model, in src/revisions.tests. test/largest_table.py gives the built server a table of 99 rules with 39,304 gaps, and test/greedy_author.py has strangers try to fill it.
 
 ## Where things are
 - share/ is the tax logic, which both sides run. Start at region.stet and finder.stet.

@@ -1,10 +1,13 @@
-// Anyone can join, and a history is kept in memory for good, so there's a limit on how much one
-// person may add to the histories in a day.
+// Anyone can join, and a history is kept in memory for good, so there are limits on how much one
+// person may save.
 import time
 import ./state { Entry, Usage }
 
 // This is about 1,000 edits of a table that has 100 rules with long names.
 pub const daily_bytes = 20_000_000
+
+// Every reviewer is sent the whole list of tables, and only a table's author can delete it.
+pub const max_tables = 500
 
 // About how many bytes an entry keeps. The constants stand for the numbers and the bookkeeping.
 pub fn size_of(entry: Entry) -> Int {

@@ -60,3 +60,18 @@ test "whoever has used up a day's edits can still decide and delete, and edits a
     _ = start_table(rita)
   })
 }
+
+test "an author has five hundred tables, and has to delete one to start another" with scenarios {
+  set_time_limit(5m)
+  play(() => {
+    ann = joined("ann")
+    first = start_table(ann)
+    for _ in 1..500 { _ = start_table(ann) }
+    expect start_table(ann) fails e
+      and e.message.starts_with("You can't have more than 500 tables.")
+    _ = start_table(joined("bo"))
+    retitle(ann, first, "Duty")
+    delete_table(ann, first)
+    _ = start_table(ann)
+  })
+}

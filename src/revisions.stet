@@ -57,6 +57,10 @@ pub fn start(edit db: State, edit tx: Tx, content: Content) -> Text {
 
   check_size(content)
   check_allowance(db, tx)
+  if db.tables.count_by(it => it.author, tx.user_id) >= allowance.max_tables {
+    fail calls.invalid("You can't have more than {allowance.max_tables} tables. Delete a draft first.")
+  }
+
   id = tx.new_id()
   started = TaxTable { content, changed_at: tx.now, tally: tally_of(content) }
   db.tables.insert(id, Private(tx.user_id, started))
