@@ -4,6 +4,7 @@ import server/scenarios { TestClient, anonymous, wait }
 import ../share/content { Details }
 import ../share/limits { Limits }
 import ../share/region { box }
+import ../share/rule { Terms }
 import ./account { joined }
 import ./findings { flawed_table }
 import ./main { play }
@@ -54,5 +55,18 @@ test "the rules download as a spreadsheet, to the cent" with test_tabs {
       "R2,,30000.01,,,,,,Tax at 10%",
       "R3,,30000.01,40000.00,65,,1,,Exempt",
     ]
+  })
+}
+
+test "a long name with no spaces doesn't push a rule's outcome out of sight" with test_tabs {
+  play(() => {
+    ann = joined("ann")
+    id = start_table(ann)
+    terms = Terms { label: "W".repeat(80), ranges: Limits {}, outcome: :exempt }
+    ann.send(Server.drafting.add_rule(id, terms))
+    tab = reviewer("rita").open_tab("/tables/{id}")
+    tab.resize(1280, 800)
+    outcome = tab.bounding_box(css(".rules .outcome"))
+    expect outcome.x + outcome.width <= 1280
   })
 }
