@@ -3,13 +3,17 @@ import test_tabs { css }
 import server/scenarios { TestClient, anonymous, wait }
 import ../share/content { Details }
 import ../share/limits { Limits }
+import ../share/money { Money }
 import ../share/region { box }
 import ../share/rule { Terms }
+import ../share/test_case { Expectation }
 import ./account { joined }
+import ./approvals { approve_now }
 import ./findings { flawed_table }
 import ./main { play }
 import ./people { invited }
 import ./drafting
+import ./testing
 
 with scenarios
 
@@ -68,5 +72,35 @@ test "a long name with no spaces doesn't push a rule's outcome out of sight" wit
     tab.resize(1280, 800)
     outcome = tab.bounding_box(css(".rules .outcome"))
     expect outcome.x + outcome.width <= 1280
+  })
+}
+
+test "each screen fits its window when every text is one word, at its longest" with test_tabs {
+  set_time_limit(5m)
+  play(() => {
+    ann = invited("ann", shown_as: "W".repeat(100)).0
+    rita = invited("rita", :admin, shown_as: "W".repeat(100)).0
+    details = Details { title: "W".repeat(100), purpose: "W".repeat(500), ranges: Limits {} }
+    id = ann.send(Server.drafting.start(details))
+    terms = Terms { label: "W".repeat(80), ranges: Limits {}, outcome: :exempt }
+    ann.send(Server.drafting.add_rule(id, terms))
+    approve_now(rita, id)
+    tab = rita.open_tab("/tables/{id}")
+    tab.resize(1280, 800)
+    expect not tab.overflows_horizontally(css("html, .progress"))
+
+    rita.send(Server.testing.add(id, Expectation {
+      income: Money { cents: 5 },
+      age: 40,
+      dependents: 0,
+      outcome: :tax(Money { cents: 5 }),
+      reason: "W".repeat(300),
+    }))
+
+    parts = ["rules", "tests", "changes", "history"].map(part => "/tables/{id}?part={part}")
+    for address in parts + ["/", "/people"] {
+      tab.visit(address)
+      expect not tab.overflows_horizontally(css("html, .case, :has(> table)"))
+    }
   })
 }
