@@ -4,6 +4,11 @@
 
 :root { --font-heading: "Iowan Old Style", "Palatino Linotype", Charter, Georgia, serif }
 
+/* What people have typed may be one long word. */
+hgroup, dialog h2, td.wrap, .standing, .list li > div { overflow-wrap: anywhere }
+td.wrap { min-width: 8rem }
+.signed-in-as { max-width: 20rem; overflow: hidden; text-overflow: ellipsis }
+
 .short-form { max-width: 32rem }
 
 .sign-in { width: 100%; max-width: 24rem; margin-inline: auto }

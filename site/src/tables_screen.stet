@@ -62,7 +62,7 @@ view HowItWorks() {
 view TableList(listed: List<Listed>) {
   live columns = [
     data_table.column("title", "Table", cell_class: "wrap"),
-    data_table.column("author", "Author", filter: true),
+    data_table.column("author", "Author", filter: true, cell_class: "wrap"),
     data_table.column("status", "Status", options: Status.all.map(it => FilterOption {
       value: it.name,
       label: status_label(it),

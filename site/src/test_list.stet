@@ -36,7 +36,7 @@ pub view TestList(sheet: Sheet) {
     data_table.column("expected", "Expected", has_data: false),
     data_table.column("given", "The table gives", has_data: false),
     data_table.column("passes", "Result"),
-    data_table.column("set_by", "Set by"),
+    data_table.column("set_by", "Set by", cell_class: "wrap"),
     data_table.actions_column("Actions", width: 96),
   ]
   live rows =
