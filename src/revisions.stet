@@ -29,7 +29,14 @@ spec fn is_one_save(before: State, after: State, tx: Tx, opened: Opened, saved: 
 }
 
 // The history has gained one entry, which describes `row` and is charged to the caller.
-spec fn is_one_entry(before: State, after: State, tx: Tx, id: Text, row: Row, cancels_approval: Bool) -> Bool {
+spec fn is_one_entry(
+  before: State,
+  after: State,
+  tx: Tx,
+  id: Text,
+  row: Row,
+  cancels_approval: Bool,
+) -> Bool {
   key = (id, before.history.count_in(:under(id)) + 1)
   after.history.differs_only_at(before.history, key)
     and before.history.row(key) is none
@@ -58,7 +65,9 @@ pub fn start(edit db: State, edit tx: Tx, content: Content) -> Text {
   check_size(content)
   check_allowance(db, tx)
   if db.tables.count_by(it => it.author, tx.user_id) >= allowance.max_tables {
-    fail calls.invalid("You can't have more than {allowance.max_tables} tables. Delete a draft first.")
+    fail calls.invalid(
+      "You can't have more than {allowance.max_tables} tables. Delete a draft first."
+    )
   }
 
   id = tx.new_id()

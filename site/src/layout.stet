@@ -48,7 +48,9 @@ pub view Shell(children: view()) in Layout {
       </nav>
       <div class="row end">
         <Avatar name={@me.name}/>
-        <span class="wide-only signed-in-as">"{@me.name} " <span class="muted">"· {@me.role.name}"</span></span>
+        <span class="wide-only signed-in-as">
+          "{@me.name} " <span class="muted">"· {@me.role.name}"</span>
+        </span>
         <button class="ghost" on.click={Server.sign_out("/")}>"Sign out"</button>
       </div>
     </header>
