@@ -7,7 +7,12 @@ The brief leaves these open. Each has the answer that the app gives today.
 - **Is a change to a test household an edit?** Yes. It cancels an approval, as a change to a rule or to the title does.
 - **May two rules overlap?** Yes, if they give the same outcome. No rule outranks another, so their order means nothing.
 - **When are two outcomes the same?** When they're of the same kind and figure. A tax of 10% and a fixed tax of $1,000.00 differ, even for a household that earns $10,000.00.
-- **Should an admin be allowed to write tables?** She is. People are told apart only by their accounts, so an admin who made a second account of hers a reviewer could approve her own table with it.
+- **Should anyone be able to join?** They can, and people are told apart only by their accounts. So any reviewer can join again under a second address, draft a table there and approve it herself, and the limits on what one person saves are per account too. Setting `anyone_may_join` to false would leave that to admins, who can always invite themselves.
+- **Should the redline start from an approval that was withdrawn?** It does, and its tab doesn't say so. The next reviewer may take the unchanged parts as vetted, though only the history shows that they were disowned. It could warn her, or go back to the last approval that stood.
+- **May a reviewer remove another's failing test, and then approve?** Yes, and only the history shows it. Each test could be its setter's alone.
+- **May an author delete a draft that has a reviewer's tests?** Yes, if it was never approved. She can then start it again without them.
+- **Does an approval stand if its reviewer loses the role or is disabled?** Yes, until another reviewer withdraws it.
+- **Are 20 MB a day and 500 tables the right limits?** Histories are never trimmed, so someone who used all of that each day would still fill a small server in weeks. An admin can disable his account, but can't delete his tables.
 
 ## Rules that always hold
 1. A table is complete only when every household within its declared ranges has exactly one outcome, to the cent.
@@ -43,10 +48,9 @@ Anyone can join, and starts as an author. A visitor sees only the sign-in form.
 - A fraction of a cent is refused, and never rounded.
 - What a rule says outside the table's declared ranges is ignored.
 - A test household outside the declared ranges fails, so narrowing a table can't silence a test.
-- Any reviewer but the author may change or remove a test, whoever set it.
 - Saving a form as it was isn't an edit, and leaves an approval in place.
 - An open form stays open through any change from elsewhere, unless its table, rule or test is removed.
-- An approval stands if its reviewer later loses the role or leaves.
 - Going back to an earlier revision restores its ranges and rules as a new revision. The title, the purpose and the tests stay as they are.
 - A conflict is counted once for each pair of rules. A gap is a box of households, so one with an irregular shape counts as several.
+- The download is exact to the cent, but Excel shows an income of $100,000,000.00 or more rounded, and saves it that way.
 - The map isn't drawn if it would have over 2,500 cells. The findings still cover every household.

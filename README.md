@@ -20,14 +20,16 @@ NOTES.md has the rules, and the questions that the brief left open.
 
 **Saved tables.** These hold for every mutation, including one that's added later, and rest on Stet's store working as documented.
 - An approved table gives every household in its ranges exactly one outcome, and passes all of its tests.
-- Only a reviewer gives or withdraws an approval. She gives it in her own name, and never to her own table.
+- Only a reviewer gives or withdraws an approval. She gives it in her own name, and never to a table that the same account wrote.
 - Any edit makes a new revision and cancels the approval.
 - What's kept as last approved changes only when an approval is given, and is then what was approved. Drawing the redline against it is only tested.
 - Only its author changes a table's title, ranges and rules. Only a reviewer who didn't write it changes its tests.
 - A table that has ever been approved is never deleted.
 - Each edit, approval and withdrawal adds one entry to the table's history, and nothing else does, apart from starting the table. The entry has the caller, the time, whether an approval was cancelled, and the table's revision, ranges and rules. No entry is changed, or removed before its table is. Its summary and its removed and added lines are only tested.
 - No two of a table's rules, or of its tests, share a number. A removed number returns only when all the rules are put back as an entry of that table's history has them.
-- No edit leaves a table with over 100 rules or 200 tests. Nobody starts or edits a table once the entries that she has added that day come to 20 MB, or starts one while she has 500. No edit within those limits is refused for its size. That an entry's size is close to the memory that it takes is only tested.
+- No edit leaves a table with over 100 rules or 200 tests, and nobody starts a table while she has 500.
+- Each change adds its entry's size to its maker's count for the day, and she starts and edits nothing once that reaches 20 MB. The size is an estimate, and that it keeps a server from filling is only tested.
+- Today's mutations refuse no edit for its size within those limits. That a table can be started within them is only tested.
 - The saved counts that the list of tables shows have the right numbers of conflicts and failing tests, and are all zero exactly when the table is ready.
 
 **Calls**
@@ -43,7 +45,7 @@ NOTES.md has the rules, and the questions that the brief left open.
 - A new build tests the saved rows before it starts, for sound approvals, for the numbering, and that each entry has its table. The other rules are about changes, and say nothing of rows that an earlier build saved.
 
 ## What's only tested
-`stet test --scripts` covers all that the page draws, including the map, the wording of ranges and the redline. It also covers reading rates, the download, accounts, stale screens, lost replies, crashes, and an edit that races an approval. That adding, changing or removing a rule or a test does what was asked is tested against a plain model, in src/revisions.tests. test/largest_table.py gives the built server a table of 99 rules with 39,304 gaps, and test/greedy_author.py has strangers try to fill it.
+`stet test --scripts` covers all that the page draws, including the map, the wording of ranges and the redline. It also covers reading rates, the download, accounts, stale screens, forms that are open during a change, lost replies, crashes, and an edit that races an approval. That adding, changing or removing a rule or a test does what was asked is tested against a plain model, in src/revisions.tests. test/largest_table.py gives the built server a table of 99 rules with 39,304 gaps, and test/greedy_author.py has strangers try to fill it.
 
 ## Where things are
 - share/ is the tax logic, which both sides run. Start at region.stet and finder.stet.
