@@ -3,23 +3,16 @@
 ## Open questions
 The brief leaves these open. Each has the answer that the app gives today.
 
-- **May a table with no test households be approved?** Yes, since it has no failing test. The reviewer is warned first.
-- **Is a change to a test household an edit?** Yes. It cancels an approval, as a change to a rule or to the title does.
-- **May two rules overlap?** Yes, if they give the same outcome. No rule outranks another, so their order means nothing.
-- **When are two outcomes the same?** When they're of the same kind and figure. A tax of 10% and a fixed tax of $1,000.00 differ, even for a household that earns $10,000.00.
 - **Should anyone be able to join?** They can, and people are told apart only by their accounts. So any reviewer can join again under a second address, draft a table there and approve it herself, and the limits on what one person saves are per account too. Setting `anyone_may_join` to false would leave that to admins, who can always invite themselves.
 - **Should the redline start from an approval that was withdrawn?** It does, and its tab doesn't say so. The next reviewer may take the unchanged parts as vetted, though only the history shows that they were disowned. It could warn her, or go back to the last approval that stood.
-- **May a reviewer remove another's failing test, and then approve?** Yes, and only the history shows it. Each test could be its setter's alone.
 - **May an author delete a draft that has a reviewer's tests?** Yes, if it was never approved. She can then start it again without them.
-- **Does an approval stand if its reviewer loses the role or is disabled?** Yes, until another reviewer withdraws it.
-- **Are 20 MB a day and 500 tables the right limits?** Histories are never trimmed, so someone who used all of that each day would still fill a small server in weeks. An admin can disable his account, but can't delete his tables.
 
 ## Rules that always hold
 1. A table is complete only when every household within its declared ranges has exactly one outcome, to the cent.
 2. Everyone in a gap really has no rule, and everyone in a conflict is treated differently by the two rules that it names. No gap, conflict or failing test is left out.
 3. No table is approved while it has a gap, a conflict or a failing test.
 4. Only a reviewer approves a table, in her own name, and never a table that she wrote.
-5. Any edit cancels an approval.
+5. Any edit cancels an approval. A change to a test household is an edit.
 6. A reviewer approves just the revision that she saw. If an edit, another approval or a withdrawal gets in first, her approval is refused.
 7. Only its author changes a table's title, ranges and rules, and a table never changes its author.
 8. Only a reviewer changes a table's test households, and never those of her own table.
@@ -28,7 +21,7 @@ The brief leaves these open. Each has the answer that the app gives today.
 11. A table that has ever been approved is never deleted.
 12. The redline is drawn against just what was last approved, and hides no change to a title, purpose, range, rule or expected outcome.
 13. A table has up to 100 rules and 200 test households. A number is never given to a second rule or test, though going back brings a removed rule back under its own.
-14. Once someone has added 20 MB to the histories in a day, she can't start or edit a table until midnight UTC. That's about 1,000 edits of the largest table. She can still approve, withdraw and delete.
+14. Once someone has added 20 MB to the histories in a day, she can't start or edit a table until midnight UTC. That's about 1,000 edits of the largest table. Approving, withdrawing and deleting have no limit.
 15. Nobody starts a table while she has 500.
 
 ## Who may do what
@@ -43,14 +36,19 @@ Anyone can join, and starts as an author. A visitor sees only the sign-in form.
 
 ## Other rules
 - An outcome is an exemption, a rate on the whole income, a fixed tax or a credit. A rate or an amount is above zero, so "nothing to pay" has one spelling.
+- Rules with the same outcome may overlap. No rule outranks another, so their order means nothing.
+- Two outcomes are the same when their kind and figure are. A tax of 10% and a fixed tax of $1,000.00 differ, even for a household that earns $10,000.00.
 - Both ends of a range are included. An end that's left blank has no limit.
 - Incomes are from $0.00 to $999,999,999,999.99, ages are whole years from 0 to 150, and a household has up to 99 dependents. The top of each counts as "no limit".
 - A fraction of a cent is refused, and never rounded.
 - What a rule says outside the table's declared ranges is ignored.
 - A test household outside the declared ranges fails, so narrowing a table can't silence a test.
+- Any reviewer but the table's author may change or remove any of its tests, since reviewers cover for each other and the history shows it.
+- A table with no test households may be approved, after a warning.
+- An approval stands after its reviewer is demoted or disabled.
 - Saving a form as it was isn't an edit, and leaves an approval in place.
 - An open form stays open through any change from elsewhere, unless its table, rule or test is removed.
-- Going back to an earlier revision restores its ranges and rules as a new revision. The title, the purpose and the tests stay as they are.
+- Going back to an earlier revision restores its ranges and rules as a new revision, and a removed rule returns under its old number. The title, the purpose and the tests stay as they are.
 - A conflict is counted once for each pair of rules. A gap is a box of households, so one with an irregular shape counts as several.
 - The download is exact to the cent, but Excel shows an income of $100,000,000.00 or more rounded, and saves it that way.
 - The map isn't drawn if it would have over 2,500 cells. The findings still cover every household.

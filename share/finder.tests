@@ -1,3 +1,4 @@
+import ./money { Money }
 import ./percent { Percent }
 import ./region { TinyRegion, box, max_cents, tiny_households }
 import ./rule { Outcome }
@@ -28,6 +29,11 @@ test "an overlap of one cent is a conflict, unless the outcomes agree" {
   expect found.map(it => (it.first.number, it.second.number, it.region))
     == [(1, 2, box((300, 300)))]
   expect is_complete(scope, numbered([(low, :rate(Percent(10))), (high, :rate(Percent(10.000)))]))
+}
+
+test "outcomes of different kinds conflict, even where they come to the same sum" {
+  (earners, fixed) = (box((1_000_000, 1_000_000)), Outcome.tax(Money { cents: 100_000 }))
+  expect conflicts(earners, numbered([(earners, :rate(Percent(10))), (earners, fixed)])).size == 1
 }
 
 test "what rules say outside the declared ranges is ignored" {

@@ -195,6 +195,18 @@ test "a reviewer who has been demoted can't approve from the screen that she lef
   })
 }
 
+test "an approval stands after its reviewer is demoted or disabled" {
+  play(() => {
+    (ann, (rita, rita_id)) = (joined("ann"), invited("rita", :reviewer))
+    id = complete_table(ann)
+    approve_now(rita, id)
+    signed_in("admin").send(Server.people.set_role(rita_id, :author))
+    expect approver(ann, id) == "rita"
+    signed_in("admin").send(Server.people.set_disabled(rita_id, true))
+    expect approver(ann, id) == "rita"
+  })
+}
+
 // ## Through the page
 
 test "a reviewer approves, the author sees it, and her next edit cancels it" with test_tabs {
