@@ -33,13 +33,15 @@ type Steps = List<Step> where it.size <= 16
 // Each rule covers everyone, so a rule or a test is just its number and whether it taxes.
 data Draft { rules: List<(Int, Bool)> = [], tests: List<(Int, Bool)> = [] }
 
+data Given { by: Person, revision: Int, draft: Draft, is_withdrawn: Bool = false }
+
 data Model {
   draft: Draft = Draft {},
   rules_made: Int = 0,
   tests_made: Int = 0,
   revision: Int = 1,
   approver: Person? = none,
-  last_approved: Draft? = none,
+  approvals: List<Given> = [],
   history: List<(Person, Int, Draft)> = [(:ann, 1, Draft {})],
 }
 
@@ -75,9 +77,12 @@ fn Model.make(edit self, person: Person, move: Move) -> Bool {
     :approve => {
       if @approver is not none or not @is_ready() { return false }
       @approver = person
-      @last_approved = @draft
+      @approvals.push(Given { by: person, revision: @revision, draft: @draft })
     }
-    :withdraw => @approver = none
+    :withdraw => {
+      @approver = none
+      @approvals[@approvals.size - 1].is_withdrawn = true
+    }
   }
 
   if @draft != was {
@@ -131,7 +136,10 @@ fn compare(reader: TestClient, id: Str, model: Model) {
   sheet = sheet_of(reader, id)
   expect draft_of(sheet.content) == model.draft and sheet.revision == model.revision
   expect sheet.approval?.reviewer == model.approver.map(it => "{it.name}")
-  expect sheet.last_approved.map(draft_of) == model.last_approved
+
+  // The redline starts from the latest approval that was never withdrawn.
+  expect sheet.last_approved.map(draft_of)
+    == model.approvals.last_where(it => not it.is_withdrawn)?.draft
 
   status = reader.send(Server.tables.list())[0].status
   expect (status is :approved) == (model.approver is not none)
@@ -188,6 +196,27 @@ test "a table, its approval and its history agree with a plain model" (steps: St
   // Every run begins with an approval, so that its steps have one to cancel.
   opening: List<Step> = [:by(:ann, :add_rule(false)), :by(:rita, :approve)]
   play(() => play_steps(opening + steps))
+}
+
+// A revision has some approvals that are withdrawn, then perhaps one that stands, and then an edit.
+type Withdrawals = Int where 0 <= it <= 2
+data Round { withdrawals: Withdrawals, ends_approved: Bool, is_sam: Bool, is_edited_by_ann: Bool }
+type Rounds = List<Round> where it.size <= 4
+
+fn Round.steps(self) -> List<Step> {
+  var moves = List<Move>()
+  for _ in 0..@withdrawals { moves.extend([:approve, :withdraw]) }
+  if @ends_approved { moves.push(:approve) }
+  moves.push(if @is_edited_by_ann { :add_rule(false) } else { :add_test(false) })
+  moves.map(move => Step.by_rights(move, is_sam: @is_sam))
+}
+
+// Steps that are generated one by one seldom withdraw an approval.
+test "any run of approvals, withdrawals and edits agrees with the model" (rounds: Rounds)
+    with scenarios {
+  set_time_limit(5m)
+  opening: List<Step> = [:by(:ann, :add_rule(false))]
+  play(() => play_steps(opening + rounds.flat_map(it => it.steps()) + [Step.crash]))
 }
 
 // Generated steps seldom build up several rules and tests before they take one away.
