@@ -4,7 +4,6 @@
 The brief leaves these open. Each has the answer that the app gives today.
 
 - **Should anyone be able to join?** They can, and people are told apart only by their accounts. So any reviewer can join again under a second address, draft a table there and approve it herself, and the limits on what one person saves are per account too. Setting `anyone_may_join` to false would leave that to admins, who can always invite themselves.
-- **Should the redline start from an approval that was withdrawn?** It does, and its tab doesn't say so. The next reviewer may take the unchanged parts as vetted, though only the history shows that they were disowned. It could warn her, or go back to the last approval that stood.
 - **May an author delete a draft that has a reviewer's tests?** Yes, if it was never approved. She can then start it again without them.
 
 ## Rules that always hold
@@ -18,8 +17,8 @@ The brief leaves these open. Each has the answer that the app gives today.
 8. Only a reviewer changes a table's test households, and never those of her own table.
 9. Only its author and the reviewers can see a table, or tell that it exists.
 10. Every change to a table is in its history, in the name of whoever made it. Nobody can rewrite that, or add to it without changing the table.
-11. A table that has ever been approved is never deleted.
-12. The redline is drawn against just what was last approved, and hides no change to a title, purpose, range, rule or expected outcome.
+11. A table that has ever been approved is never deleted, even if every approval was withdrawn.
+12. The redline starts from the latest approval that was never withdrawn, or isn't drawn. An approval that an edit cancelled still counts. The redline hides no change to a title, purpose, range, rule or expected outcome.
 13. A table has up to 100 rules and 200 test households. A number is never given to a second rule or test, though going back brings a removed rule back under its own.
 14. Once someone has added 20 MB to the histories in a day, she can't start or edit a table until midnight UTC. That's about 1,000 edits of the largest table. Approving, withdrawing and deleting have no limit.
 15. Nobody starts a table while she has 500.
@@ -46,6 +45,7 @@ Anyone can join, and starts as an author. A visitor sees only the sign-in form.
 - Any reviewer but the table's author may change or remove any of its tests, since reviewers cover for each other and the history shows it.
 - A table with no test households may be approved, after a warning.
 - An approval stands after its reviewer is demoted or disabled.
+- The redline names the revision and the reviewer that it starts from. Its tab says so instead if every approval was withdrawn, or if an earlier build didn't keep that revision's wording.
 - Saving a form as it was isn't an edit, and leaves an approval in place.
 - An open form stays open through any change from elsewhere, unless its table, rule or test is removed.
 - Going back to an earlier revision restores its ranges and rules as a new revision, and a removed rule returns under its old number. The title, the purpose and the tests stay as they are.

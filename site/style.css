@@ -5,7 +5,7 @@
 :root { --font-heading: "Iowan Old Style", "Palatino Linotype", Charter, Georgia, serif }
 
 /* What people have typed may be one long word. */
-hgroup, dialog h2, td.wrap, .standing, .list li > div { overflow-wrap: anywhere }
+hgroup, dialog h2, td.wrap, .standing, .baseline, .list li > div { overflow-wrap: anywhere }
 td.wrap { min-width: 8rem }
 .signed-in-as { max-width: 20rem; overflow: hidden; text-overflow: ellipsis }
 

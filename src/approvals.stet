@@ -2,6 +2,7 @@
 import calls { Seen }
 import server/backend { Tx, User }
 import ./access
+import ./redline
 import ./revisions
 import ./state { Approval, State, TaxTable }
 import ./table_rules { inside }
@@ -14,7 +15,7 @@ const decided_meanwhile = "An approval was given or withdrawn since you saw the 
 
 export mutation approve(user: User, edit db: State, edit tx: Tx, seen: Seen<Standing>) {
   // What's approved is the very revision that the reviewer's screen named.
-  claim before revisions.approve(_, _, approved, _) {
+  claim before revisions.approve(_, _, approved, _, _) {
     approved.id == seen.value.id and approved.saved.revision == seen.value.revision
   }
 
@@ -37,7 +38,9 @@ export mutation approve(user: User, edit db: State, edit tx: Tx, seen: Seen<Stan
   message = if current.revision == revision { decided_meanwhile } else { edited_meanwhile }
   seen.check_unchanged(current, message: message)
   check_approvable(opened.saved)
-  revisions.approve(edit db, tx, opened, Approval { reviewer_id: user.id, revision, at: tx.now })
+  approval = Approval { reviewer_id: user.id, revision, at: tx.now }
+  last_cancelled = redline.last_cancelled(user, db.history, opened)
+  revisions.approve(edit db, tx, opened, approval, last_cancelled)
 }
 
 fn check_approvable(saved: TaxTable) {

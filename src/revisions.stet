@@ -8,7 +8,7 @@ import ../share/problems { Tally }
 import ../share/wording
 import ./access { Opened }
 import ./allowance
-import ./state { Approval, Entry, State, TaxTable }
+import ./state { Approval, Cancelled, Entry, State, TaxTable, Vetted }
 import ./table_rules { Row, inside }
 
 // `after` is `before` with one table saved, and one entry added to the end of its history. The
@@ -58,6 +58,7 @@ pub fn start(edit db: State, edit tx: Tx, content: Content) -> Text {
     db.tables.differs_only_at((old db).tables, result)
       and db.tables.row(result) is some(row)
       and inside(row).approval is none
+      and inside(row).last_cancelled is :recorded(none)
       and inside(row).tally.is_right_for(inside(row).content)
       and is_one_entry(old db, db, tx, result, row, cancels_approval: false)
   }
@@ -71,7 +72,13 @@ pub fn start(edit db: State, edit tx: Tx, content: Content) -> Text {
   }
 
   id = tx.new_id()
-  started = TaxTable { content, changed_at: tx.now, tally: tally_of(content) }
+  started = TaxTable {
+    content,
+    changed_at: tx.now,
+    last_cancelled: :recorded(none),
+    tally: tally_of(content),
+  }
+
   db.tables.insert(id, Private(tx.user_id, started))
   record(edit db, tx, id, tx.user_id, entry_for(tx, none, started, "started the table"))
   id
@@ -93,6 +100,7 @@ pub fn revise(edit db: State, tx: Tx, opened: Opened, content: Content, summary:
       content,
       revision: opened.saved.revision + 1,
       approval: none,
+      last_cancelled: cancelled_by_edit(opened.saved),
     })
   }
 
@@ -116,14 +124,32 @@ pub fn revise(edit db: State, tx: Tx, opened: Opened, content: Content, summary:
     content,
     revision: opened.saved.revision + 1,
     approval: none,
+    last_cancelled: cancelled_by_edit(opened.saved),
     tally: tally_of(content),
   }
 
   save(edit db, tx, opened, revised, summary)
 }
 
-pub fn approve(edit db: State, tx: Tx, opened: Opened, approval: Approval) {
-  approved = TaxTable { ..opened.saved, approval, last_approved: opened.saved.content }
+fn cancelled_by_edit(saved: TaxTable) -> Cancelled {
+  if saved.approval is none { saved.last_cancelled } else { :recorded(saved.vetted()) }
+}
+
+// The redline goes back to `last_cancelled` if this approval is withdrawn.
+pub fn approve(
+  edit db: State,
+  tx: Tx,
+  opened: Opened,
+  approval: Approval,
+  last_cancelled: Vetted?,
+) {
+  approved = TaxTable {
+    ..opened.saved,
+    approval,
+    last_approved: opened.saved.content,
+    last_cancelled: :recorded(last_cancelled),
+  }
+
   save(edit db, tx, opened, approved, "approved the table")
 }
 

@@ -138,8 +138,14 @@ fn compare(reader: TestClient, id: Str, model: Model) {
   expect sheet.approval?.reviewer == model.approver.map(it => "{it.name}")
 
   // The redline starts from the latest approval that was never withdrawn.
-  expect sheet.last_approved.map(draft_of)
-    == model.approvals.last_where(it => not it.is_withdrawn)?.draft
+  standing = model.approvals.last_where(it => not it.is_withdrawn)
+  match sheet.baseline {
+    :never_approved => expect model.approvals.is_empty()
+    :all_withdrawn => expect standing is none and not model.approvals.is_empty()
+    :approval(by, revision, content) => expect standing is some(given)
+      and (by, revision) == ("{given.by.name}", given.revision)
+      and content.map(draft_of) == given.draft
+  }
 
   status = reader.send(Server.tables.list())[0].status
   expect (status is :approved) == (model.approver is not none)

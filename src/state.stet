@@ -19,17 +19,36 @@ pub type UserName = Text
 
 pub data Approval { reviewer_id: Text, revision: Int, at: Moment }
 
+// Who approved which revision, and what it said. `content` is none if an earlier build didn't keep
+// it.
+pub data Vetted { reviewer_id: Text, revision: Int, content: Content? }
+
+// It's `unrecorded` in a table that an earlier build saved, where only the history can tell.
+pub type Cancelled = unrecorded | recorded(Vetted?)
+
 pub data TaxTable {
   content: Content,
   revision: Int = 1,  // This goes up with each edit.
   changed_at: Moment,
   approval: Approval? = none,
 
-  // This outlasts its approval, so that a reviewer can see what has changed since.
+  // This outlasts its approval, even one that's withdrawn. A table that has it is kept on record.
   last_approved: Content? = none,
+
+  // The last approval that an edit cancelled, which nobody can withdraw any more.
+  last_cancelled: Cancelled = :unrecorded,
 
   // This saves the list of tables from searching each one whenever it's shown. It decides nothing.
   tally: Tally = Tally {},
+}
+
+// Returns the approval that's in force.
+pub fn TaxTable.vetted(self) -> Vetted? {
+  @approval.map(it => Vetted {
+    reviewer_id: it.reviewer_id,
+    revision: it.revision,
+    content: @content,
+  })
 }
 
 // One change to a table. `removed` and `added` are lines of the table, as they were worded then.
@@ -185,6 +204,15 @@ pub State is saved_state.Stored {
       ),
     )
     proved require kept_last_approved
+
+    kept_last_cancelled = tx.keeps_rule(
+      "a table keeps the last approval that an edit cancelled",
+      tables.all_changes(
+        before.tables,
+        (_, was, now) => table_rules.keeps_last_cancelled(was, now),
+      ),
+    )
+    proved require kept_last_cancelled
 
     is_recorded = tables.all_changes(before.tables, (id, _, now) => {
       now is none or history.count_under(id) > before.history.count_under(id)

@@ -8,7 +8,7 @@ import ../share/test_case { Expectation, TestCase }
 
 const allowed = "allowed"
 
-type Start = drafted | approved | revised
+type Start = drafted | approved | revised | cancelled | unrecorded
 
 // What the history is told of each table that an edit changes.
 type Record = truthful | missing | undercharged | forged(Forgery)
@@ -29,6 +29,13 @@ fn ruling(
   write_entry(State {}, edit before, "ann", "1", :truthful)
   if start is :approved { approve_as(edit before, "rita") }
   if start is :revised { use_up_numbers(edit before) }
+  if start is :cancelled | :unrecorded {
+    approve_as(edit before, "rita")
+    retitle(edit before)
+    cancel_approval(edit before)
+  }
+
+  if start is :unrecorded { set_cancelled(edit before, :unrecorded) }
   before.usage.put(user_id, Usage { day: time.date(Moment.epoch()), bytes: used_today })
   var after = copy before, tx = saved_state.fake_tx(user_id, Moment.epoch(), role.rank())
   make_edit(edit after)
@@ -89,7 +96,11 @@ test "only an admin can set someone else's name" {
 fn table_by(author_id: Str) -> Private<TaxTable> {
   rules = [Rule { number: 1, region: box((0, 99)), outcome: :exempt }]
   content = Content { title: "Levy", scope: box((0, 99)), rules, rules_made: 1 }
-  Private(author_id, TaxTable { content, changed_at: Moment.epoch() })
+  Private(author_id, TaxTable {
+    content,
+    changed_at: Moment.epoch(),
+    last_cancelled: :recorded(none),
+  })
 }
 
 test "a table's author is whoever started it" {
@@ -108,6 +119,7 @@ fn edit_table(edit current: State, change: fn(edit TaxTable)) {
 
 fn retitle(edit current: State) {
   edit_table(edit current, it => {
+    if it.vetted() is some(cancelled) { it.last_cancelled = :recorded(cancelled) }
     it.content.title = "Duty"
     it.revision += 1
   })
@@ -289,6 +301,64 @@ test "only an approval changes what was last approved" {
   started = inside(table_by("bo"))
   posing = Private("bo", TaxTable { ..started, last_approved: started.content })
   expect ruling("bo", current => current.tables.put("2", posing)) == refused
+}
+
+fn set_cancelled(edit current: State, cancelled: Cancelled) {
+  edit_table(edit current, it => { it.last_cancelled = cancelled })
+}
+
+// Rita's approval of Ann's table as she started it.
+fn ritas_approval() -> Vetted {
+  Vetted { reviewer_id: "rita", revision: 1, content: inside(table_by("ann")).content }
+}
+
+const wrong_cancelled = "a table keeps the last approval that an edit cancelled"
+
+test "an edit records just the approval that it cancels" {
+  (ritas, wrong) = (ritas_approval(), each(0..5))
+  expect ruling("ann", start: :approved, current => {
+    retitle(edit current)
+    cancel_approval(edit current)
+    set_cancelled(edit current, match wrong {
+      0 => :unrecorded
+      1 => :recorded(none)
+      2 => :recorded(Vetted { ..ritas, reviewer_id: "sam" })
+      3 => :recorded(Vetted { ..ritas, revision: 2 })
+      else => :recorded(Vetted {
+        ..ritas,
+        content: current.tables.get("1").map(it => inside(it).content),
+      })
+    })
+  }) == wrong_cancelled
+}
+
+test "no other change makes up a cancelled approval, or loses one" {
+  expect ruling("sam", :reviewer, start: :approved, current => {
+    cancel_approval(edit current)
+    set_cancelled(edit current, :recorded(ritas_approval()))
+  }) == wrong_cancelled
+
+  expect ruling("sam", :reviewer, start: :cancelled, current => {
+    approve_as(edit current, "sam", revision: 2)
+    set_cancelled(edit current, :recorded(none))
+  }) == wrong_cancelled
+
+  posing = Private("bo", TaxTable {
+    ..inside(table_by("bo")),
+    last_cancelled: :recorded(ritas_approval()),
+  })
+
+  expect ruling("bo", current => current.tables.put("2", posing)) == wrong_cancelled
+}
+
+test "approving an earlier build's table records the wording that it had kept, and no other" {
+  ritas = ritas_approval()
+  forged = Vetted { ..ritas, content: Content { title: "Duty", scope: box((0, 99)) } }
+  cancelled = each(Cancelled.recorded(ritas), :recorded(forged), :unrecorded)
+  expect ruling("sam", :reviewer, start: :unrecorded, current => {
+    approve_as(edit current, "sam", revision: 2)
+    set_cancelled(edit current, cancelled)
+  }) == if cancelled == :recorded(ritas) { allowed } else { wrong_cancelled }
 }
 
 fn revise(edit current: State, change: fn(edit Content)) {

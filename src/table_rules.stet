@@ -6,7 +6,7 @@ import server/store
 import ../share/content { Content }
 import ../share/rule { Rule }
 import ./roles { Role }
-import ./state { Entry, TaxTable }
+import ./state { Entry, TaxTable, Vetted }
 
 pub type Row = Private<TaxTable>
 pub type History = store.Table<(Text, Int), Private<Entry>>
@@ -61,7 +61,8 @@ pub fn approved_table_is_kept(was: Row?, now: Row?) -> Bool {
     or (now is some(next) and inside(next).last_approved is not none)
 }
 
-// A reviewer reads her redline against `last_approved`, so whatever is put there goes unread.
+// An earlier build's table may have its redline drawn against `last_approved`, so whatever is put
+// there goes unread.
 pub fn only_approval_sets_last_approved(was: Row?, now: Row?) -> Bool {
   next = now else return true
   previous = was else return inside(next).last_approved is none
@@ -69,6 +70,31 @@ pub fn only_approval_sets_last_approved(was: Row?, now: Row?) -> Bool {
     inside(next).approval is not none and inside(next).approval != inside(previous).approval
   if is_given { return inside(next).last_approved == inside(next).content }
   inside(next).last_approved == inside(previous).last_approved
+}
+
+// A reviewer reads her redline against `last_cancelled`, so an approval that was withdrawn mustn't
+// get there, and one that wasn't mustn't be lost.
+pub fn keeps_last_cancelled(was: Row?, now: Row?) -> Bool {
+  next = now else return true
+  previous = was else return inside(next).last_cancelled is :recorded(none)
+  (earlier, later) = (inside(previous), inside(next))
+  if earlier.approval is some(given) and later.content != earlier.content {
+    return later.last_cancelled == :recorded(Vetted {
+      reviewer_id: given.reviewer_id,
+      revision: given.revision,
+      content: earlier.content,
+    })
+  }
+
+  // A new approval replaces the only wording that an earlier build kept, so it records that first.
+  if earlier.last_cancelled is :unrecorded
+      and later.approval is not none
+      and later.approval != earlier.approval {
+    :recorded(found) = later.last_cancelled else return false
+    return found?.content is none or found?.content == earlier.last_approved
+  }
+
+  later.last_cancelled == earlier.last_cancelled
 }
 
 pub fn approval_is_sound(now: Row?) -> Bool {

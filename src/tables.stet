@@ -4,6 +4,7 @@ import server/backend { User }
 import ../share/content { Content }
 import ./access { Opened }
 import ./account
+import ./redline { Baseline }
 import ./state { State, TaxTable }
 import ./table_rules { inside }
 
@@ -65,7 +66,7 @@ pub data Sheet {
   author: Text,
   content: Content,
   approval: Signature?,
-  last_approved: Content?,
+  baseline: Baseline,
   may_draft: Bool,
   may_test: Bool,
   may_approve: Bool,
@@ -79,7 +80,7 @@ export query one(user: User, db: State, id: Text) -> Sheet {
       and result.revision == inside(row).revision
       and result.entries == db.history.count_in(:under(id))
       and result.content == inside(row).content
-      and result.last_approved == inside(row).last_approved
+      and result.baseline.is_right_for(db, inside(row))
       and (result.approval is none) == (inside(row).approval is none)
   }
 
@@ -94,7 +95,7 @@ export query one(user: User, db: State, id: Text) -> Sheet {
       reviewer: account.name_of(db, it.reviewer_id),
       at: it.at,
     }),
-    last_approved: opened.saved.last_approved,
+    baseline: redline.baseline(user, db, opened),
     may_draft: opened.allows(user, :draft),
     may_test: opened.allows(user, :test),
     may_approve: opened.allows(user, :approve),

@@ -12,7 +12,7 @@ import ./test_list { TestList }
 pub type Part = rules | tests | changes | history
 
 pub view Parts(sheet: Sheet, edit part: Part) {
-  live has_changes = sheet.last_approved is not none and sheet.approval is none
+  live has_changes = sheet.baseline is not :never_approved and sheet.approval is none
 
   // Only the reader moves from one tab to another, since that closes any form that's open in it.
   live offered = Part.all.filter(it => @has_changes or it is not :changes or it == @part)
@@ -37,17 +37,31 @@ pub view Parts(sheet: Sheet, edit part: Part) {
     match @part {
       :rules => <RuleList sheet={sheet}/>
       :tests => <TestList sheet={sheet}/>
-      :changes => if sheet.last_approved is some(approved) {
-        <Changes approved={approved} now={sheet.content}/>
-      } else {
-        <p class="empty">"This table has never been approved."</p>
-      }
+      :changes => <Changes sheet={sheet}/>
       :history => <HistoryList sheet={sheet}/>
     }
   </tabs.Panel>
 }
 
-view Changes(approved: Content, now: Content) {
+view Changes(sheet: Sheet) {
+  match sheet.baseline {
+    :never_approved => <p class="empty">"This table has never been approved."</p>
+    :all_withdrawn => <p class="empty">
+      "Every approval of this table was withdrawn, so there's no redline. Read the whole table."
+    </p>
+    :approval(reviewer, revision, none) => <p class="empty baseline">
+      "The wording of revision {revision}, approved by {reviewer}, wasn't kept, so there's no redline. Read the whole table."
+    </p>
+    :approval(reviewer, revision, some(approved)) => {
+      <p class="muted baseline">
+        "The redline starts from revision {revision}, approved by {reviewer}."
+      </p>
+      <Redline approved={approved} now={sheet.content}/>
+    }
+  }
+}
+
+view Redline(approved: Content, now: Content) {
   live (before, after) = (paragraphs(approved), paragraphs(now))
 
   if @before == @after {

@@ -25,7 +25,7 @@ pub view Heading(sheet: Sheet) {
           <Icon name={icons.pencil}/>"Title and ranges"
         </button>
       }
-      if sheet.may_draft and sheet.last_approved is none { <DeleteButton sheet={sheet}/> }
+      if sheet.may_draft and sheet.baseline is :never_approved { <DeleteButton sheet={sheet}/> }
       <button class="ghost" on.click={download(sheet)}>
         <Icon name={icons.download}/>"Download"
       </button>
