@@ -1,12 +1,13 @@
 // Scenes about which approval the redline starts from.
 import test_tabs { BrowserTab, css }
-import server/scenarios { TestClient, kill, start, wait }
+import server/scenarios { TestClient, anonymous, checkpoint, kill, start, wait }
 import ../share/percent { Percent }
 import ../share/region { box }
-import ./account { joined }
+import ./account { joined, mailed_code, signed_in }
 import ./approvals { approve_now, withdraw_now }
 import ./drafting { add_rule_to, change_outcome, delete_table }
 import ./main { play }
+import ./reset
 import ./tables { reviewer, start_table }
 
 with scenarios
@@ -87,5 +88,104 @@ test "if every approval was withdrawn there's no redline, and the table is still
     expect tab.is_visible(all_withdrawn) and tab.count(css(".redline")) == 0
     expect not tab.is_visible("Delete")
     expect delete_table(ann, id) fails e and e.message.ends_with("so it's kept on record.")
+  })
+}
+
+// ## Tables that an earlier build saved
+
+// The last build without `last_cancelled` saved these files. Each of Ann's tables began as a flat
+// tax:
+// - Never approved.
+// - Withdrawn: Rita approved it, Sam withdrew that, and it went to 12%.
+// - Edited: Sam approved it and withdrew that, Rita approved it, and it went to 50% and then 90%.
+// - Approved again: Rita approved it, it went to 90%, and Sam approved that.
+// - Overwritten: Sam approved it, it went to 20%, Rita approved that, it went to 90%, Sam approved
+//   that and withdrew it, and it went to 95%.
+const state_0: [u8] = embed "../test/earlier_data/state.0"
+const state_1: [u8] = embed "../test/earlier_data/state.1"
+const state_end: [u8] = embed "../test/earlier_data/state.end"
+
+// Runs a scene on that data, and gives it Sam and the id of the table with this title.
+fn play_earlier(title: Str, scene: fn(TestClient, Text)) {
+  files: [(Str, [u8])] = [
+    ("data/state.0", state_0),
+    ("data/state.1", state_1),
+    ("data/state.end", state_end),
+  ]
+  play(files: files, () => {
+    sam = returning("sam")
+    listed =
+      sam.send(Server.tables.list()).first_where(it => it.title == title) else panic("not listed")
+    scene(sam, listed.id)
+  })
+}
+
+// A scene hashes passwords in a quicker way than the build that saved them.
+fn returning(name: Str) -> TestClient {
+  since = checkpoint()
+  anonymous().send(Server.reset.send_link("{name}@example.com"))
+  anonymous().send(Server.reset.set_password(mailed_code(name, since), "a-password"))
+  signed_in(name)
+}
+
+fn approve_and_withdraw(by: TestClient, id: Str) {
+  approve_now(by, id)
+  withdraw_now(by, id)
+  wait(5s)
+}
+
+fn not_kept(revision: Int, reviewer_name: Str) -> Text {
+  "The wording of revision {revision}, approved by {reviewer_name}, wasn't kept, so there's no redline. Read the whole table."
+}
+
+test "an earlier build's table keeps its redline, even past a withdrawal" with test_tabs {
+  play_earlier("Edited", (sam, id) => {
+    tab = sam.open_tab("/tables/{id}?part=changes")
+    expect marks(tab) == (["10"], ["90"]) and starts_from(tab, 2, "rita")
+    change_outcome(returning("ann"), id, 1, :rate(Percent(95)))
+    approve_and_withdraw(sam, id)
+    expect marks(tab) == (["10"], ["95"]) and starts_from(tab, 2, "rita")
+  })
+}
+
+test "an earlier build's table says so if it lacks the wording to start from" with test_tabs {
+  play_earlier("Overwritten", (sam, id) => {
+    tab = sam.open_tab("/tables/{id}?part=changes")
+    expect tab.is_visible(not_kept(3, "rita")) and tab.count(css(".redline")) == 0
+    approve_and_withdraw(sam, id)
+    expect tab.is_visible(not_kept(3, "rita"))
+
+    approve_now(sam, id)
+    change_outcome(returning("ann"), id, 1, :rate(Percent(15)))
+    wait(5s)
+    expect marks(tab) == (["95"], ["15"]) and starts_from(tab, 5, "sam")
+  })
+}
+
+test "an earlier build's approval can be cancelled, or withdrawn" with test_tabs {
+  play_earlier("Approved again", (sam, id) => {
+    tab = sam.open_tab("/tables/{id}?part=changes")
+    expect tab.is_visible("Approved by sam") and starts_from(tab, 3, "sam")
+    is_withdrawn = each(true, false)
+    if is_withdrawn { withdraw_now(sam, id) }
+    change_outcome(returning("ann"), id, 1, :rate(Percent(15)))
+    wait(5s)
+    if is_withdrawn {
+      expect tab.is_visible(not_kept(2, "rita"))
+    } else {
+      expect marks(tab) == (["90"], ["15"]) and starts_from(tab, 3, "sam")
+    }
+  })
+}
+
+test "an earlier build's table may have no approval to start from" with test_tabs {
+  title = each("Withdrawn", "Never approved")
+  play_earlier(title, (sam, id) => {
+    tab = sam.open_tab("/tables/{id}?part=changes")
+    expect tab.is_visible(
+      if title == "Withdrawn" { all_withdrawn } else { "This table has never been approved." }
+    )
+    approve_and_withdraw(sam, id)
+    expect tab.is_visible(all_withdrawn)
   })
 }

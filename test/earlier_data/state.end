@@ -1,0 +1,2 @@
+
+67149562 41179 49 2 5008
