@@ -9,6 +9,11 @@ limits src/main.stet
   may edit ($DATA or data) including $MORE_DATA
   // Otherwise a change could opt out of the proofs in `State.rules`.
   nobody may use saved_state.Tx.skip_proof
+  // These are the library's ways to add an account, apart from the two that src/main.stet allows.
+  nobody may use backend.sign_up, backend.sign_up_with_code
+  nobody may use members.sign_up, members.sign_up_and_log_in, members.sign_up_by_name
+  nobody may use members.sign_up_as_guest, members.sign_up_with_identity
+  nobody may use members.add_account, members.add_admin_from_env, password_reset.invite_by_hand
 
 // The sites that the page may load from or send to. It checks each address against this as it runs (stet doc NEEDS, Pages).
 limits site
