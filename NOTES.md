@@ -3,7 +3,6 @@
 ## Open questions
 The brief leaves these open. Each has the answer that the app gives today.
 
-- **Should anyone be able to join?** They can, and people are told apart only by their accounts. So any reviewer can join again under a second address, draft a table there and approve it herself, and the limits on what one person saves are per account too. Setting `anyone_may_join` to false would leave that to admins, who can always invite themselves.
 - **May an author delete a draft that has a reviewer's tests?** Yes, if it was never approved. She can then start it again without them.
 
 ## Rules that always hold
@@ -22,6 +21,7 @@ The brief leaves these open. Each has the answer that the app gives today.
 13. A table has up to 100 rules and 200 test households. A number is never given to a second rule or test, though going back brings a removed rule back under its own.
 14. Once someone has added 20 MB to the histories in a day, she can't start or edit a table until midnight UTC. That's about 1,000 edits of the largest table. Approving, withdrawing and deleting have no limit.
 15. Nobody starts a table while she has 500.
+16. Nobody gets an account without an invitation, apart from an admin whom the server's settings add.
 
 ## Who may do what
 | | Author | Reviewer | Admin |
@@ -31,7 +31,7 @@ The brief leaves these open. Each has the answer that the app gives today.
 | Set tests for someone else's table, approve it, or withdraw its approval | no | yes | yes |
 | Invite people, give roles and disable accounts | no | no | yes |
 
-Anyone can join, and starts as an author. A visitor sees only the sign-in form.
+A visitor sees only the sign-in form, which tells a newcomer to ask an admin. Those who once joined by themselves keep their accounts.
 
 ## Other rules
 - An outcome is an exemption, a rate on the whole income, a fixed tax or a credit. A rate or an amount is above zero, so "nothing to pay" has one spelling.

@@ -17,7 +17,6 @@ td.wrap { min-width: 8rem }
 .sign-in-again[open] { display: grid; gap: 1rem }
 .sign-in-again > .row { order: -1 }
 .sign-in-again::backdrop { background: var(--background) }
-fieldset[name=code] { display: contents }
 
 /* Forms */
 form .alert { margin: 0 }

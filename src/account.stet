@@ -1,8 +1,6 @@
-// Joining, signing in, and a user's own account.
+// Signing in, and a user's own account.
 import calls
 import server/backend { Password, Session, User }
-import ../share/joining { anyone_may_join }
-import ./account_mail
 import ./roles { Role }
 import ./state { database, State }
 
@@ -16,24 +14,11 @@ export query me(user: User, db: State) -> Profile {
   Profile { name: name_of(db, user.id), role: roles.with_rank(user.role) }
 }
 
-// The page calls this twice: the first call mails a code, and the second brings it. Without that, a
-// stranger could take someone's address, and be made a reviewer by an admin who goes by it. The
-// function that's passed last runs in the transaction that adds the user. It can refuse them or
-// save rows.
-export mutation join(
-  edit session: Session,
-  name: UserName,
-  email: Text,
-  password: Password,
-  code: Text?,
-) by anyone {
-  safe to repeat
-
-  if not anyone_may_join { fail calls.forbidden("You need an invitation to join.") }
-  account_mail.check_can_send()
-  backend.sign_up_with_code(edit session, email, password, code, database, (draft, user) => {
-    draft.state.names.insert(user.id, name)
-  })
+// If people could join by themselves, a reviewer could draft under a second address and approve her
+// own table. A tab that an earlier build opened may still ask.
+export mutation join(name: Text, email: Text, password: Password, code: Text?) by anyone {
+  _ = (name, email, password, code)
+  fail calls.forbidden("You need an invitation to join. Ask an admin.")
 }
 
 export mutation sign_in(edit session: Session, email: Text, password: Password) by anyone {

@@ -1,5 +1,4 @@
-// Anyone can join, and a history is kept in memory for good, so there are limits on how much one
-// person may save.
+// A history is kept in memory for good, so there are limits on how much one person may save.
 import time
 import ./state { Entry, Usage }
 

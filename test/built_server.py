@@ -47,17 +47,18 @@ def admin():
     return client
 
 
-def joined(name):
+def invited(name):
     client, email = Client(), f"{name}@example.com"
-    client.call("account/join", name=name, email=email, password=PASSWORD, code=None)
-    code = wait_for("the code to join", lambda: mailed_code(email))
-    client.call("account/join", name=name, email=email, password=PASSWORD, code=code)
+    admin().call("people/invite", name=name, email=email, role="author")
+    code = wait_for("the invitation", lambda: mailed_code(email))
+    client.call("reset/set_password", code=code, password=PASSWORD)
+    client.call("account/sign_in", email=email, password=PASSWORD)
     return client
 
 
 def mailed_code(email):
     with open(LOG) as log:
-        found = re.search(rf'to "{email}".*?mail: +(\w{{4}}-\w{{4}}-\w{{4}})', log.read(), re.DOTALL)
+        found = re.search(rf'to "{email}".*?/reset#(\w+)"', log.read(), re.DOTALL)
     return found and found[1]
 
 

@@ -58,8 +58,8 @@ def work_for_a_day(author, reviewer):
 
 
 with built_server.running(STET_MEMORY="256M"):
-    stranger, author = built_server.joined("mal"), built_server.joined("ann")
-    start_tables_until_refused(built_server.joined("max"))
+    stranger, author = built_server.invited("mal"), built_server.invited("ann")
+    start_tables_until_refused(built_server.invited("max"))
     status = save_until_refused(stranger)
     work_for_a_day(author, built_server.admin())
     assert status == 400, "it should be his own limit that stops him, and not the server's"
