@@ -2,11 +2,21 @@
 
 An author drafts a table of tax rules, each giving an outcome for a range of income, age and dependents. The app confronts her with an invented household for each gap and conflict, shows it on a map, and offers amendments that settle it. A legal reviewer sets test households, and approves the table once nothing is left. Each table has a history to go back through, and a redline of what has changed since its last approval.
 
+## Getting started
+People join only by an admin's invitation, so start the server with an admin. It needs Node 22.15 or later to run like this, and its tests also need Chromium and Python 3.
+
     ADMIN_EMAIL=you@example.com ADMIN_PASSWORD=a-long-password stet run --watch
 
-Open http://127.0.0.1:8081, sign in, and press "Practice on an example". Anyone can create an account, with a code that `stet run` prints in place of mailing it, and starts as an author. An admin makes reviewers on the People screen, and can demote or disable any other admin. The server starts with no settings too, but then nobody can review. It needs Node 22.15 or later to run like this, and its tests also need Chromium and Python 3.
+1. Open http://127.0.0.1:8081, and sign in with that address and password.
+2. On the People screen, invite one person as an author and another as a reviewer. `stet run` prints each invitation's link in place of mailing it.
+3. Open the author's link in a private window, set a password, and sign in. Press "Practice on an example", and settle its gaps and conflicts.
+4. Do the same with the reviewer's link, in another browser or once the author has signed out. She sees the author's table, and can set tests for it and approve it.
 
-NOTES.md has the rules, and the questions that the brief left open.
+A server that starts with no admin prints how to add one. An admin can demote or disable any other admin.
+
+**People are told apart only by their accounts.** So an admin can still invite herself under a second address, and approve a table that she wrote there. Accounts that people once made for themselves still work too, so look through the People screen, and disable any that you can't vouch for.
+
+NOTES.md has the rules.
 
 ## What's proved
 `stet prove` shows these for every input, of calls that don't panic.
@@ -39,6 +49,9 @@ NOTES.md has the rules, and the questions that the brief left open.
 - Apart from the store's own rules, one function can look inside a saved table or its history, and it does so only for the author or a reviewer.
 - When an author asks for a table or its history, the reply or refusal is the same with another author's table taken out of the store. That proof leaves the hidden history in place, but each event that's listed is one of the asked table's own. That the mutations give nothing away is only tested, and nothing is claimed of how long a reply takes.
 
+**Accounts**
+- The compiler checks that only an admin's invitation and the server's settings add an account. That rests on package.stet's list of the library's other ways to add one.
+
 ## What's checked as it runs
 - The store also tests the rules under "Saved tables" after each change, and saves nothing if one is broken. The exception is the one about the saved counts, which is only proved.
 - That only an admin sets someone else's name is checked there too, and isn't proved.
@@ -63,4 +76,4 @@ For a hosting service, run `stet release --verify --target x86_64-linux-gnu` and
 - STET_BEHIND_PROXY=https says that a proxy in front of it handles TLS. With no proxy, as on a local network, set it to `none`. Passwords and cookies then travel unencrypted.
 - DATA is the folder that it saves in, which has to be on a disk that lasts. After the first start, set DATA_THERE=1, so that it won't start empty if that disk is missing. Back it up with `out/backup --from FOLDER --to NEW_FOLDER`, and never with cp.
 - ADMIN_EMAIL and ADMIN_PASSWORD add an admin. Use an address that's yours, since its mail can reset the password. If no admin can sign in, a new address adds another.
-- SMTP is the mail relay's HOST:PORT, and SMTP_LOGIN is user:password@HOST if it needs a login. MAIL_FROM is the sender's address, and SITE_URL is where a mail's links lead.
+- SMTP is the mail relay's HOST:PORT, and SMTP_LOGIN is user:password@HOST if it needs a login. MAIL_FROM is the sender's address, and SITE_URL is where a mail's links lead. Invitations go by mail, so nobody can be invited without these.

@@ -1,6 +1,6 @@
 // Scenes run the real main on a simulated network, disk and clock.
-import server/scenarios
-import ./account { joined }  // so that stet eval has it
+import server/scenarios { checkpoint, start }
+import ./account { joined, signed_in }  // `joined` is here so that stet eval has it.
 
 // Starts the server, on a disk that has `files`, and runs a scene.
 pub fn play(files: [(Str, [u8])] = [], scene: fn()) {
@@ -13,4 +13,19 @@ pub fn play(files: [(Str, [u8])] = [], scene: fn()) {
   ]
 
   scenarios.run(main, settings: settings, files: files, scene)
+}
+
+test "a server that starts with no admin says how to set one" with scenarios {
+  scenarios.run(main, autostart: false, () => {
+    (advice, first) = ("start the server with ADMIN_EMAIL", checkpoint())
+    start([])
+    expect first.was_logged(advice)
+
+    // Once she has been added, the settings can go.
+    later = checkpoint()
+    start(["ADMIN_EMAIL=admin@example.com", "ADMIN_PASSWORD=a-password"])
+    start(["ADMIN_EMAIL=", "ADMIN_PASSWORD="])
+    expect signed_in("admin").send(Server.people.list()).size == 1
+    expect not later.was_logged(advice)
+  })
 }

@@ -3,6 +3,7 @@
 //
 // Nothing here sets a password or an address, since whoever can do that can sign in as anyone, and
 // read what's private to them. People choose their own passwords, by a link that's mailed to them.
+import logging
 import server/backend { After, Staff, Tx }
 import server/members
 import server/password_reset
@@ -22,6 +23,17 @@ pub fn add_first_admin() {
     database,
     Role.admin.rank(),
     (draft, admin) => { draft.state.names.insert(admin.id, "Admin") },
+  )
+}
+
+// Without an admin, nobody can be invited.
+pub fn warn_if_no_admin() {
+  if database.members().list().items.any(it => it.role >= Role.admin.rank() and not it.disabled) {
+    return
+  }
+
+  logging.warn(
+    "there's no admin, so nobody can be invited. To add one, start the server with ADMIN_EMAIL set to an address that has no account yet, and ADMIN_PASSWORD to a password"
   )
 }
 
