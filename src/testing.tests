@@ -7,7 +7,9 @@ import ../share/rule { Outcome }
 import ./account { joined }
 import ./drafting { add_rule_to }
 import ./findings { checks, facts, flawed_table, try_household }
+import ./history
 import ./main { play }
+import ./redline { flat_tax }
 import ./tables { reviewer, sheet_of, start_table }
 
 with scenarios
@@ -100,6 +102,35 @@ test "an author can't touch her own table's tests, even if she's a reviewer" wit
     expect add_test(ann, id, 100, :exempt) fails e and e.kind is :forbidden
     expect change_expected(ann, id, 1, :rate(Percent(5))) fails e and e.kind is :forbidden
     expect remove_test(ann, id, 1) fails e and e.kind is :forbidden
+  })
+}
+
+const has_tests =
+  "This table has test households. A reviewer must remove them before you can delete it."
+
+test "an author can't delete a table until a reviewer has removed its tests" with test_tabs {
+  play(() => {
+    (ann, rita) = (joined("ann"), reviewer("rita"))
+    id = flat_tax(ann)
+    rita.send(Server.testing.add(id, Expectation {
+      income: Money { cents: 10_000 },
+      age: 30,
+      dependents: 0,
+      outcome: :exempt,
+    }))
+
+    (sheet, events) = (sheet_of(rita, id), rita.send(Server.history.page(id, "")))
+    tab = ann.open_tab("/tables/{id}")
+    tab.click("Delete")
+    tab.click("Delete it")
+    expect tab.has_text(css("body"), has_tests)
+    expect sheet_of(rita, id) == sheet and rita.send(Server.history.page(id, "")) == events
+
+    remove_test(reviewer("sam"), id, 1)
+    wait(1m)
+    tab.click("Delete")
+    tab.click("Delete it")
+    expect tab.address() == "/" and rita.send(Server.tables.list()).is_empty()
   })
 }
 
