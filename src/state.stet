@@ -161,7 +161,7 @@ pub State is saved_state.Stored {
     proved require kept_drafting
 
     kept_testing = tx.keeps_rule(
-      "only a reviewer sets tests, and never for her own table",
+      "only a reviewer sets or removes tests, and never for her own table",
       tables.all_changes(
         before.tables,
         (_, was, now) => table_rules.only_reviewer_tests(was, now, tx),

@@ -8,7 +8,7 @@ import ../share/test_case { Expectation, TestCase }
 
 const allowed = "allowed"
 
-type Start = drafted | approved | revised | cancelled | unrecorded
+type Start = drafted | tested | approved | revised | cancelled | unrecorded
 
 // What the history is told of each table that an edit changes.
 type Record = truthful | missing | undercharged | forged(Forgery)
@@ -27,6 +27,7 @@ fn ruling(
   var before = State {}
   before.tables.insert("1", table_by("ann"))
   write_entry(State {}, edit before, "ann", "1", :truthful)
+  if start is :tested { add_test(edit before) }
   if start is :approved { approve_as(edit before, "rita") }
   if start is :revised { use_up_numbers(edit before) }
   if start is :cancelled | :unrecorded {
@@ -141,11 +142,19 @@ fn add_test(edit current: State) {
   })
 }
 
-test "only a reviewer sets tests, and never for her own table" {
-  refused = "only a reviewer sets tests, and never for her own table"
+test "only a reviewer sets or removes tests, and never for her own table" {
+  refused = "only a reviewer sets or removes tests, and never for her own table"
   expect ruling("rita", :reviewer, current => add_test(edit current)) == allowed
   expect ruling("bo", current => add_test(edit current)) == refused
   expect ruling("ann", :admin, current => add_test(edit current)) == refused
+
+  expect ruling(
+    "ann",
+    :admin,
+    start: :tested,
+    current => revise(edit current, it => it.tests.clear()),
+  ) == refused
+  expect ruling("ann", :admin, start: :tested, current => current.tables.remove("1")) == refused
 
   // Even the count of tests is part of the table, so changing it would cancel an approval.
   expect ruling(each("ann", "bo"), current => edit_table(edit current, it => {

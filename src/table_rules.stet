@@ -24,7 +24,8 @@ pub fn only_author_drafts(was: Row?, now: Row?, tx: Tx) -> Bool {
 }
 
 pub fn only_reviewer_tests(was: Row?, now: Row?, tx: Tx) -> Bool {
-  next = now else return true
+  // Whoever deletes a table is its author, so no test may go with it.
+  next = now else return was is some(deleted) and inside(deleted).content.tests.is_empty()
   Content { tests, tests_made, .. } = inside(next).content
   is_untouched = match was {
     some(previous) =>
