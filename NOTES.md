@@ -1,9 +1,7 @@
 # Notes
 
 ## Open questions
-The brief leaves these open. Each has the answer that the app gives today.
-
-- **May an author delete a draft that has a reviewer's tests?** Yes, if it was never approved. She can then start it again without them.
+There are none.
 
 ## Rules that always hold
 1. A table is complete only when every household within its declared ranges has exactly one outcome, to the cent.
@@ -13,7 +11,7 @@ The brief leaves these open. Each has the answer that the app gives today.
 5. Any edit cancels an approval. A change to a test household is an edit.
 6. A reviewer approves just the revision that she saw. If an edit, another approval or a withdrawal gets in first, her approval is refused.
 7. Only its author changes a table's title, ranges and rules, and a table never changes its author.
-8. Only a reviewer changes a table's test households, and never those of her own table.
+8. Only a reviewer changes a table's test households, and never those of her own table. Nothing that an author does removes a reviewer's test, so a table that has any can't be deleted.
 9. Only its author and the reviewers can see a table, or tell that it exists.
 10. Every change to a table is in its history, in the name of whoever made it. Nobody can rewrite that, or add to it without changing the table.
 11. A table that has ever been approved is never deleted, even if every approval was withdrawn.
@@ -43,6 +41,7 @@ A visitor sees only the sign-in form, which tells a newcomer to ask an admin. Th
 - What a rule says outside the table's declared ranges is ignored.
 - A test household outside the declared ranges fails, so narrowing a table can't silence a test.
 - Any reviewer but the table's author may change or remove any of its tests, since reviewers cover for each other and the history shows it.
+- An author who tries to delete a table with test households is told that a reviewer must remove them first.
 - A table with no test households may be approved, after a warning.
 - An approval stands after its reviewer is demoted or disabled.
 - The redline names the revision and the reviewer that it starts from. Its tab says so instead if every approval was withdrawn, or if an earlier build didn't keep that revision's wording.

@@ -34,7 +34,7 @@ NOTES.md has the rules.
 - Any edit makes a new revision and cancels the approval.
 - What's kept as last approved changes only when an approval is given, and is then what was approved. Drawing the redline against it is only tested.
 - Only its author changes a table's title, ranges and rules. Only a reviewer who didn't write it changes its tests.
-- A table that has ever been approved is never deleted.
+- A table that has ever been approved, or that has tests, is never deleted.
 - Each edit, approval and withdrawal adds one entry to the table's history, and nothing else does, apart from starting the table. The entry has the caller, the time, whether an approval was cancelled, and the table's revision, ranges and rules. No entry is changed, or removed before its table is. Its summary and its removed and added lines are only tested.
 - No two of a table's rules, or of its tests, share a number. A removed number returns only when all the rules are put back as an entry of that table's history has them.
 - No edit leaves a table with over 100 rules or 200 tests, and nobody starts a table while she has 500.
@@ -44,6 +44,7 @@ NOTES.md has the rules.
 
 **Calls**
 - A call to approve succeeds exactly when a reviewer other than the author names a table that's ready and not yet approved, as it now stands: with no edit, approval or withdrawal since. That the page names the table as she saw it is only tested.
+- A call to delete succeeds exactly when the author names the current revision of a table that was never approved and has no tests.
 - Going back saves just the ranges and rules of the entry that it names, and leaves the title, the purpose and the tests.
 - A table's screen is sent its saved content, revision and last approved content. The list of tables has just those that the caller may see.
 - Apart from the store's own rules, one function can look inside a saved table or its history, and it does so only for the author or a reviewer.
@@ -58,7 +59,7 @@ NOTES.md has the rules.
 - A new build tests the saved rows before it starts, for sound approvals, for the numbering, and that each entry has its table. The other rules are about changes, and say nothing of rows that an earlier build saved.
 
 ## What's only tested
-`stet test --scripts` covers all that the page draws, including the map, the wording of ranges and the redline. It also covers reading rates, the download, accounts, stale screens, forms that are open during a change, lost replies, crashes, and an edit that races an approval. That adding, changing or removing a rule or a test does what was asked is tested against a plain model, in src/revisions.tests. test/largest_table.py gives the built server a table of 99 rules with 39,304 gaps, and test/greedy_author.py has strangers try to fill it.
+`stet test --scripts` covers all that the page draws, including the map, the wording of ranges and the redline. It also covers reading rates, the download, accounts, stale screens, forms that are open during a change, lost replies, crashes, an edit that races an approval, and a delete that races a new test. That adding, changing or removing a rule or a test does what was asked is tested against a plain model, in src/revisions.tests. test/largest_table.py gives the built server a table of 99 rules with 39,304 gaps, and test/greedy_author.py has strangers try to fill it.
 
 ## Where things are
 - share/ is the tax logic, which both sides run. Start at region.stet and finder.stet.

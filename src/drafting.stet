@@ -8,6 +8,7 @@ import ./access
 import ./example
 import ./revisions
 import ./state { State }
+import ./table_rules { inside }
 import ./tables { Stamp, stamp_of }
 
 // Returns the new table's id.
@@ -36,9 +37,23 @@ export mutation change_details(
 }
 
 export mutation delete(user: User, edit db: State, seen: Seen<Stamp>) {
+  // The rules would all hold if no table could be deleted, so this says exactly when one can.
+  claim succeeds
+    == ((old db).tables.row(seen.value.id) is some(row)
+      and row.owner == user.id
+      and inside(row).revision == seen.value.revision
+      and inside(row).last_approved is none
+      and inside(row).content.tests.is_empty())
+
   opened = access.tax_table(db, user, seen.value.id, :draft)
   if opened.saved.last_approved is not none {
     fail calls.invalid("This table has been approved before, so it's kept on record.")
+  }
+
+  if not opened.saved.content.tests.is_empty() {
+    fail calls.invalid(
+      "This table has test households. A reviewer must remove them before you can delete it."
+    )
   }
 
   seen.check_unchanged(stamp_of(opened))

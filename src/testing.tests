@@ -1,16 +1,17 @@
+import tasks
 import test_tabs { BrowserTab, css }
 import server/scenarios { TestClient, wait }
 import ../share/money { Money }
 import ../share/percent { Percent }
 import ../share/region { Cents, box }
 import ../share/rule { Outcome }
-import ./account { joined }
+import ./account { joined, signed_in }
 import ./drafting { add_rule_to }
 import ./findings { checks, facts, flawed_table, try_household }
 import ./history
 import ./main { play }
 import ./redline { flat_tax }
-import ./tables { reviewer, sheet_of, start_table }
+import ./tables { Stamp, reviewer, sheet_of, start_table }
 
 with scenarios
 
@@ -126,11 +127,40 @@ test "an author can't delete a table until a reviewer has removed its tests" wit
     expect tab.has_text(css("body"), has_tests)
     expect sheet_of(rita, id) == sheet and rita.send(Server.history.page(id, "")) == events
 
+    // On a screen that she had left open, any change from elsewhere would stop her first press.
     remove_test(reviewer("sam"), id, 1)
-    wait(1m)
+    tab.reload()
     tab.click("Delete")
     tab.click("Delete it")
     expect tab.address() == "/" and rita.send(Server.tables.list()).is_empty()
+  })
+}
+
+test "when a delete races a new test, just one of them is saved" {
+  play(() => {
+    (ann, admin) = (joined("ann"), signed_in("admin"))
+    (id, author_turn) = (start_table(ann), each(0, 1))
+    expectation = Expectation {
+      income: Money { cents: 5 },
+      age: 30,
+      dependents: 0,
+      outcome: :exempt,
+    }
+
+    simulate(only: [], () => {
+      worked = tasks.map_index(2, turn => {
+        call = if turn == author_turn {
+          ann.new_call(Server.drafting.delete(Seen.of(Stamp { id, revision: 1 })))
+        } else {
+          admin.new_call(Server.testing.add(id, expectation))
+        }
+
+        call.send().status() < 300
+      })
+
+      expect worked.count(it => it) == 1
+      expect ann.send(Server.tables.list()).is_empty() == worked[author_turn]
+    })
   })
 }
 

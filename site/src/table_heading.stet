@@ -61,7 +61,7 @@ view DeleteButton(sheet: Sheet) {
     class="ghost"
     on.click={
       question = "Delete “{sheet.content.title}”?"
-      detail = "Its rules, tests and history go with it. This can't be undone."
+      detail = "Its rules and history go with it. This can't be undone."
       if await dialog.confirm(question, detail: detail, accept: "Delete it", is_destructive: true) {
         await Server.drafting.delete(@decision.seen)
         router.replace("/")
