@@ -104,3 +104,22 @@ test "each screen fits its window when every text is one word, at its longest" w
     }
   })
 }
+
+const sections = "Section 1. Adults pay the levy.\nSection 2. Seniors are relieved."
+
+test "a purpose's two lines are shown as two, to its author and to a reviewer" with test_tabs {
+  play(() => {
+    (ann, rita) = (joined("ann"), reviewer("rita"))
+    id = start_table(ann)
+    (anns, ritas) = (ann.open_tab("/tables/{id}"), rita.open_tab("/tables/{id}"))
+    one_line = anns.bounding_box(css(".byline")).height
+    anns.click("Title and ranges")
+    anns.type("Purpose", sections)
+    anns.click("Save")
+    wait(5s)
+    expect sheet_of(rita, id).content.purpose == sections
+    for tab in [anns, ritas] {
+      expect (tab.bounding_box(css(".preamble > p")).height / one_line).round() == 2.0
+    }
+  })
+}
