@@ -2,8 +2,10 @@
 import server/scenarios { checkpoint, start }
 import ./account { joined, signed_in }  // `joined` is here so that stet eval has it.
 
-// Starts the server, on a disk that has `files`, and runs a scene.
-pub fn play(files: [(Str, [u8])] = [], scene: fn()) {
+// Starts the server and runs a scene. stet eval looks for a function with just this parameter.
+pub fn play(scene: fn()) { play_with_files([], scene) }
+
+pub fn play_with_files(files: [(Str, [u8])], scene: fn()) {
   settings: [Str] = [
     "ADMIN_EMAIL=admin@example.com",
     "ADMIN_PASSWORD=a-password",

@@ -6,7 +6,7 @@ import ../share/region { box }
 import ./account { joined, mailed_code, signed_in }
 import ./approvals { approve_now, withdraw_now }
 import ./drafting { add_rule_to, change_outcome, delete_table }
-import ./main { play }
+import ./main { play, play_with_files }
 import ./reset
 import ./tables { reviewer, start_table }
 
@@ -112,7 +112,7 @@ fn play_earlier(title: Str, scene: fn(TestClient, Text)) {
     ("data/state.1", state_1),
     ("data/state.end", state_end),
   ]
-  play(files: files, () => {
+  play_with_files(files, () => {
     sam = returning("sam")
     listed =
       sam.send(Server.tables.list()).first_where(it => it.title == title) else panic("not listed")
