@@ -7,8 +7,8 @@ import ../share/money { Money }
 import ../share/region { box }
 import ../share/rule { Terms }
 import ../share/test_case { Expectation }
-import ./account { joined }
-import ./approvals { approve_now }
+import ./account { joined, signed_in }
+import ./approvals { approve_now, complete_table }
 import ./findings { flawed_table }
 import ./main { play }
 import ./people { invited }
@@ -121,5 +121,33 @@ test "a purpose's two lines are shown as two, to its author and to a reviewer" w
     for tab in [anns, ritas] {
       expect (tab.bounding_box(css(".preamble > p")).height / one_line).round() == 2.0
     }
+  })
+}
+
+// The purpose is the one text that has a field of several lines.
+table Place | part: Str | selector: Str {
+  heading   | "rules"   | ".preamble > p"
+  redline   | "changes" | ".redline ins"
+  history   | "history" | ".history li:first-child ins"
+}
+
+test "wherever a purpose is shown, each line that was typed has its own, even a blank one"
+    with test_tabs {
+  set_time_limit(5m)
+  play(() => {
+    (ann, place) = (joined("ann"), each(Place.all))
+    id = complete_table(ann)
+    approve_now(signed_in("admin"), id)
+    tab = ann.open_tab("/tables/{id}?part={place.part}")
+    var heights = List<F64>()
+    for purpose in ["One", "One\nTwo", "One\n\n  Three\nFour"] {
+      seen = sheet_of(ann, id).content.details()
+      _ = ann.send(Server.drafting.change_details(id, Edit.of(seen, Details { ..seen, purpose })))
+      wait(5s)
+      heights.push(tab.bounding_box(css(place.selector)).height)
+    }
+
+    line = heights[1] - heights[0]
+    expect line > 10.0 and ((heights[2] - heights[0]) / line).round() == 3.0
   })
 }
