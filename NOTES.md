@@ -45,6 +45,7 @@ A visitor sees only the sign-in form, which tells a newcomer to ask an admin. Th
 - A table with no test households may be approved, after a warning.
 - An approval stands after its reviewer is demoted or disabled.
 - The redline names the revision and the reviewer that it starts from. Its tab says so instead if every approval was withdrawn, or if an earlier build didn't keep that revision's wording.
+- A purpose's lines are shown as typed, in the heading, the redline and the history.
 - Saving a form as it was isn't an edit, and leaves an approval in place.
 - An open form stays open through any change from elsewhere, unless its table, rule or test is removed.
 - Going back to an earlier revision restores its ranges and rules as a new revision, and a removed rule returns under its old number. The title, the purpose and the tests stay as they are.

@@ -39,7 +39,7 @@ form .alert { margin: 0 }
   margin-block-start: -.75rem;
   overflow-wrap: anywhere;
 }
-.preamble p { margin: 0 }
+.preamble p { margin: 0; white-space: pre-wrap }
 .scope { display: flex; flex-wrap: wrap; gap: .4rem; margin: 0; padding: 0; list-style: none }
 
 /* How far it is from approval */
@@ -218,15 +218,17 @@ form .alert { margin: 0 }
 }
 .history p { margin: 0 }
 .history :is(del, ins) {
+  display: flex;
   padding: .2rem .6rem;
   border-radius: calc(var(--radius) / 2);
   background: color-mix(in srgb, var(--tone) 9%, var(--card));
   color: inherit;
   font-size: .875rem;
   text-decoration: none;
+  white-space: pre-wrap;
 }
 .history :is(del, ins)::before {
-  display: inline-block;
+  flex: none;
   width: 1.2em;
   color: var(--tone);
   font-weight: 700;
