@@ -4,11 +4,11 @@ import test_tabs { BrowserTab, css }
 import server/scenarios { TestClient, wait }
 import ../share/amendments { Reshape }
 import ../share/percent { Percent }
-import ../share/region { box, max_cents }
+import ../share/region { Axis, Span, box, max_cents }
 import ./account { joined }
 import ./drafting { add_rule_to }
 import ./main { play }
-import ./tables { Stamp, reviewer, start_table }
+import ./tables { Stamp, reviewer, sheet_of, start_table }
 
 with scenarios
 
@@ -107,6 +107,35 @@ test "an author settles a gap and a conflict with one press each" with test_tabs
     expect tab.texts(css(".applying .badge")) == ["Tax at 10%"]
     try_household(tab, "30,000.01", "70", "1")
     expect tab.texts(css(".applying .badge")) == ["Exempt"]
+  })
+}
+
+test "on each axis, the rule on either side of a gap can be stretched over it" with test_tabs {
+  play(() => {
+    (ann, axis, number) = (joined("ann"), each(Axis.all), each(1, 2))
+    (missing, upward, downward) = match axis {
+      :income => (500, "income $0.00 to $5.00", "income $5.00 and up")
+      :age => (65, "age 0 to 65", "age 65 and up")
+      :dependents => (2, "0 to 2 dependents", "2 or more dependents")
+    }
+
+    (id, everyone) = (start_table(ann), box((0, max_cents)))
+    add_rule_to(ann, id, everyone.replacing(axis, Span { low: 0, high: missing - 1 }), :exempt)
+    add_rule_to(
+      ann,
+      id,
+      everyone.replacing(axis, Span { low: missing + 1, high: axis.top() }),
+      :rate(Percent(10)),
+    )
+    tab = ann.open_tab("/tables/{id}")
+    expect checks(tab) == ["1", "0", "0"]
+    expect tab.texts(css(".offer strong")) == ["Stretch R1", "Stretch R2"]
+    expect tab.texts(css(".offer small"))
+      == ["It would cover {upward}.", "It would cover {downward}."]
+
+    tab.click("Stretch R{number}")
+    expect checks(tab) == ["0", "0", "0"] and tab.is_visible("Ready for approval")
+    expect sheet_of(ann, id).content.rule(number)?.region.along(axis).has(missing) == true
   })
 }
 
