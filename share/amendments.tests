@@ -27,6 +27,17 @@ test "a rule isn't stretched over another" {
   expect found.map(it => (it.rule.number, it.axis)) == [(2, Axis.age)]
 }
 
+test "a rule is stretched to a gap that it doesn't touch, if nobody on the way has a rule" {
+  rules = numbered([
+    (box((0, 100), age: (0, 64)), :exempt),
+    (box((0, 200), age: (65, 150)), :rate(Percent(10))),
+  ])
+  (content, gap) = (content_of(box((0, 900)), rules), box((201, 900)))
+  expect finder.gaps(content.scope, rules) == [box((101, 200), age: (0, 64)), gap]
+  expect stretches(content, gap).map(it => (it.rule.number, it.region))
+    == [(1, box((0, 900), age: (0, 64)))]
+}
+
 test "a rule that gives way is split, under new numbers, or removed if nothing is left" {
   scope = box((0, 900), age: (18, 150))
   rules =
