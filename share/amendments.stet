@@ -105,9 +105,48 @@ spec fn Stretch.is_safe_in(self, content: Content, gap: Region) -> Bool {
     }
 }
 
+// One end of `own` has moved, up or down, to the far side of `missing`.
+spec fn reaches_across(own: Span, moved: Span, missing: Span) -> Bool {
+  (own.high < missing.low and moved.low == own.low and moved.high == missing.high)
+    or (missing.high < own.low and moved.low == missing.low and moved.high == own.high)
+}
+
+// The axes are spelled out, so that one which the code left out would show.
+spec fn moves_one_boundary(own: Region, moved: Region, gap: Region) -> Bool {
+  (reaches_across(own.income, moved.income, gap.income)
+      and moved.age == own.age
+      and moved.dependents == own.dependents)
+    or (reaches_across(own.age, moved.age, gap.age)
+      and moved.income == own.income
+      and moved.dependents == own.dependents)
+    or (reaches_across(own.dependents, moved.dependents, gap.dependents)
+      and moved.income == own.income
+      and moved.age == own.age)
+}
+
+// In place of `own`, `moved` would cover the gap's first household, and take in nobody who has a
+// rule.
+spec fn fits(content: Content, own: Region, moved: Region, gap: Region) -> Bool {
+  moves_one_boundary(own, moved, gap)
+    and content.scope.has(gap.first())
+    and moved.has(gap.first())
+    and every household: Household {
+      if content.scope.has(household) and moved.has(household) and not own.has(household) {
+        not is_covered(content.rules, household)
+      }
+    }
+}
+
 // The ways to cover a gap's first household by moving one boundary of one rule.
 pub fn stretches(content: Content, gap: Region) -> List<Stretch> {
   claim every offered in result { offered.is_safe_in(content, gap) }
+  claim every rule in content.rules {
+    every moved: Region {
+      if fits(content, rule.region, moved, gap) {
+        any offered in result { offered.rule == rule and offered.region == moved }
+      }
+    }
+  }
 
   content.rules.flat_map(rule => Axis.all.filter_map(axis => stretch(content, rule, gap, axis)))
 }
