@@ -50,5 +50,6 @@ A visitor sees only the sign-in form, which tells a newcomer to ask an admin. Th
 - An open form stays open through any change from elsewhere, unless its table, rule or test is removed.
 - Going back to an earlier revision restores its ranges and rules as a new revision, and a removed rule returns under its old number. The title, the purpose and the tests stay as they are.
 - A conflict is counted once for each pair of rules. A gap is a box of households, so one with an irregular shape counts as several.
+- A stretch is offered wherever moving one boundary of one rule across a gap would cover the gap's first household, and take in nobody who has a rule. The rule needn't touch the gap.
 - The download is exact to the cent, but Excel shows an income of $100,000,000.00 or more rounded, and saves it that way.
 - The map isn't drawn if it would have over 2,500 cells. The findings still cover every household.

@@ -26,7 +26,8 @@ NOTES.md has the rules.
 - Each pair of rules that disagree about someone has exactly one conflict. It names those two rules, and holds just the households in the declared ranges that both cover.
 - The failing tests that are listed are the table's own, and none is left out. The three counts are those of the list, which is empty exactly when the table is complete and passes its tests.
 - A typed amount is read as just the dollars and cents that it spells, or is refused, and each amount that the app shows reads back the same. A form's range includes both of its ends.
-- Stretching a rule gives its outcome to the gap's first household, starts no conflict, and changes nothing for anyone in the declared ranges who had a rule. A rule that gives way loses, within those ranges, just the households that the other covers, and that opens no gap or conflict. The server saves just the amendment that it's sent. That a stretch is offered where one fits, and that each button sends its own amendment, are only tested.
+- Stretching a rule gives its outcome to the gap's first household, starts no conflict, and changes nothing for anyone in the declared ranges who had a rule. A rule that gives way loses, within those ranges, just the households that the other covers, and that opens no gap or conflict. The server saves just the amendment that it's sent.
+- If moving one boundary of one rule across a gap would cover the gap's first household, and take in nobody in the declared ranges who has a rule, that stretch is found, on each axis and in each direction. That the page has a button for each amendment, which sends just that one, is only tested.
 
 **Saved tables.** These hold for every mutation, including one that's added later, and rest on Stet's store working as documented.
 - An approved table gives every household in its ranges exactly one outcome, and passes all of its tests.

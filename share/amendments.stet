@@ -86,7 +86,7 @@ pub proof fn giving_way_settles_just_the_dispute(content: Content, loser: Rule, 
   }
 }
 
-// A rule that borders a gap, and the region that it would have once it reached across.
+// A rule beside a gap, and the region that it would have once it reached across.
 pub data Stretch { rule: Rule, axis: Axis, region: Region }
 
 pub fn Stretch.reshape(self) -> Reshape { Reshape { number: @rule.number, regions: [@region] } }
@@ -156,11 +156,31 @@ fn stretch(content: Content, rule: Rule, gap: Region, axis: Axis) -> Stretch? {
     found.rule == rule and if content.rules.has(rule) { found.is_safe_in(content, gap) }
   }
 
-  (own, missing) = (rule.region.along(axis), gap.along(axis))
-  if own.high + 1 != missing.low and missing.high + 1 != own.low { return none }
+  claim every moved: Region {
+    if fits(content, rule.region, moved, gap) and moved.along(axis) != rule.region.along(axis) {
+      result is some(found) and found.region == moved
+    }
+  }
 
-  gained = try rule.region.replacing(axis, missing).overlap(content.scope)
+  (own, missing) = (rule.region.along(axis), gap.along(axis))
+  added = if own.high < missing.low {
+    Span { low: own.high + 1, high: missing.high }
+  } else if missing.high < own.low {
+    Span { low: missing.low, high: own.low - 1 }
+  } else {
+    return none
+  }
+
+  gained = try rule.region.replacing(axis, added).overlap(content.scope)
   if not gained.has(gap.first()) { return none }
+
+  // An overlap is never empty, so it has someone who would be taken in.
+  prove every other in content.rules {
+    if other.region.overlap(gained) is some(shared) {
+      other.region.has(shared.first()) and gained.has(shared.first())
+    }
+  }
+
   if content.rules.any(other => other.region.overlap(gained) is not none) { return none }
 
   wider = Span { low: min(own.low, missing.low), high: max(own.high, missing.high) }
