@@ -1,6 +1,6 @@
 # Tax Rule Gap Finder
 
-An author drafts a table of tax rules, each giving an outcome for a range of income, age and dependents. The app confronts her with an invented household for each gap and conflict, shows it on a map, and offers amendments that settle it. A legal reviewer sets test households, and approves the table once nothing is left. Each table has a history to go back through, and a redline of what has changed since its last approval.
+An author drafts a table of tax rules, each giving an outcome for a range of income, age and dependents. The app confronts her with an invented household for each gap and conflict, shows it on a map, and offers amendments that settle it. A legal reviewer sets test households, and approves the table once nothing is left. Each table has a history to go back through, and a redline of what has changed since its latest approval that was never withdrawn.
 
 ## Getting started
 People join only by an admin's invitation, so start the server with an admin. It needs Node 22.15 or later to run like this, and its tests also need Chromium and Python 3.
@@ -33,7 +33,8 @@ NOTES.md has the rules.
 - An approved table gives every household in its ranges exactly one outcome, and passes all of its tests.
 - Only a reviewer gives or withdraws an approval. She gives it in her own name, and never to a table that the same account wrote.
 - Any edit makes a new revision and cancels the approval.
-- What's kept as last approved changes only when an approval is given, and is then what was approved. Drawing the redline against it is only tested.
+- What's kept as last approved changes only when an approval is given, and is then what was approved.
+- An edit that cancels an approval keeps that approval's reviewer, revision and wording for the redline. Nothing else changes those, so a withdrawn approval never gets there. The exception is a table from before they were kept, whose next approval fills them in from its history.
 - Only its author changes a table's title, ranges and rules. Only a reviewer who didn't write it changes its tests.
 - A table that has ever been approved, or that has tests, is never deleted.
 - Each edit, approval and withdrawal adds one entry to the table's history, and nothing else does, apart from starting the table. The entry has the caller, the time, whether an approval was cancelled, and the table's revision, ranges and rules. No entry is changed, or removed before its table is. Its summary and its removed and added lines are only tested.
@@ -47,7 +48,8 @@ NOTES.md has the rules.
 - A call to approve succeeds exactly when a reviewer other than the author names a table that's ready and not yet approved, as it now stands: with no edit, approval or withdrawal since. That the page names the table as she saw it is only tested.
 - A call to delete succeeds exactly when the author names the current revision of a table that was never approved and has no tests.
 - Going back saves just the ranges and rules of the entry that it names, and leaves the title, the purpose and the tests.
-- A table's screen is sent its saved content, revision and last approved content. The list of tables has just those that the caller may see.
+- A table's screen is sent its saved content and revision. For the redline, it's sent the approval in force, or else the last that an edit cancelled, or else word that there's none. Drawing the redline is only tested, and so is finding the right approval in an older table's history.
+- The list of tables has just those that the caller may see.
 - Apart from the store's own rules, one function can look inside a saved table or its history, and it does so only for the author or a reviewer.
 - When an author asks for a table or its history, the reply or refusal is the same with another author's table taken out of the store. That proof leaves the hidden history in place, but each event that's listed is one of the asked table's own. That the mutations give nothing away is only tested, and nothing is claimed of how long a reply takes.
 
@@ -60,11 +62,11 @@ NOTES.md has the rules.
 - A new build tests the saved rows before it starts, for sound approvals, for the numbering, and that each entry has its table. The other rules are about changes, and say nothing of rows that an earlier build saved.
 
 ## What's only tested
-`stet test --scripts` covers all that the page draws, including the map, the wording of ranges and the redline. It also covers reading rates, the download, accounts, stale screens, forms that are open during a change, lost replies, crashes, an edit that races an approval, and a delete that races a new test. That adding, changing or removing a rule or a test does what was asked is tested against a plain model, in src/revisions.tests. test/largest_table.py gives the built server a table of 99 rules with 39,304 gaps, and test/greedy_author.py has strangers try to fill it.
+`stet test --scripts` covers all that the page draws, including the map, the wording of ranges and the redline. It also covers reading rates, the download, accounts, stale screens, forms that are open during a change, lost replies, crashes, an edit that races an approval, and a delete that races a new test. That adding, changing or removing a rule or a test does what was asked is tested against a plain model, in src/revisions.tests. src/redline.tests opens test/earlier_data, which an earlier build saved. test/largest_table.py gives the built server a table of 99 rules with 39,304 gaps, and test/greedy_author.py has authors try to fill it.
 
 ## Where things are
 - share/ is the tax logic, which both sides run. Start at region.stet and finder.stet.
-- src/ is the server. state.stet has what's saved, table_rules.stet what every change has to respect, access.stet who may do what, and allowance.stet how much one person may save. privacy.stet is only a proof.
+- src/ is the server. state.stet has what's saved, table_rules.stet what every change has to respect, access.stet who may do what, and allowance.stet how much one person may save. redline.stet finds the approval that a redline starts from. privacy.stet is only a proof.
 - site/src/ is the page. Start at table_screen.stet.
 - After changing a saved type, run `stet accept`.
 
