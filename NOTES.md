@@ -6,7 +6,7 @@ There are none.
 ## Rules that always hold
 1. A table is complete only when every household within its declared ranges has exactly one outcome, to the cent.
 2. Everyone in a gap really has no rule, and everyone in a conflict is treated differently by the two rules that it names. No gap, conflict or failing test is left out.
-3. No table is approved while it has a gap, a conflict or a failing test.
+3. No table is approved while it has a gap, a conflict or a failing test, whether that's by outcome or by amount.
 4. Only a reviewer approves a table, in her own name, and never a table that she wrote.
 5. Any edit cancels an approval. A change to a test household is an edit.
 6. A reviewer approves just the revision that she saw. If an edit, another approval or a withdrawal gets in first, her approval is refused.
@@ -15,11 +15,13 @@ There are none.
 9. Only its author and the reviewers can see a table, or tell that it exists.
 10. Every change to a table is in its history, in the name of whoever made it. Nobody can rewrite that, or add to it without changing the table.
 11. A table that has ever been approved is never deleted, even if every approval was withdrawn.
-12. The redline starts from the latest approval that was never withdrawn, or isn't drawn. An approval that an edit cancelled still counts. The redline hides no change to a title, purpose, range, rule or expected outcome.
+12. The redline starts from the latest approval that was never withdrawn, or isn't drawn. An approval that an edit cancelled still counts. The redline hides no change to a title, purpose, range, rule, expected outcome or expected amount.
 13. A table has up to 100 rules and 200 test households. A number is never given to a second rule or test, though going back brings a removed rule back under its own.
 14. Once someone has added 20 MB to the histories in a day, she can't start or edit a table until midnight UTC. That's about 1,000 edits of the largest table. Approving, withdrawing and deleting have no limit.
 15. Nobody starts a table while she has 500.
 16. Nobody gets an account without an invitation, apart from an admin whom the server's settings add.
+17. Every amount that's shown or tested is exact to the cent, at every income. It's worked out exactly and rounded once, with half a cent going up.
+18. Every cliff that's shown is real, and none is left out. A cliff is two households within the declared ranges, of the same age and dependents and one cent apart, who each have exactly one outcome, and whose amounts differ by more than one cent. A credit counts as a negative amount.
 
 ## Who may do what
 | | Author | Reviewer | Admin |
@@ -32,12 +34,17 @@ There are none.
 A visitor sees only the sign-in form, which tells a newcomer to ask an admin. Those who once joined by themselves keep their accounts.
 
 ## Other rules
-- An outcome is an exemption, a rate on the whole income, a fixed tax or a credit. A rate or an amount is above zero, so "nothing to pay" has one spelling.
+- An outcome is an exemption, a rate on the whole income, a fixed tax, a credit or a bracket. A rate, a fixed tax and a credit are above zero, so "nothing to pay" has one spelling.
+- A bracket is a base, plus a rate on the income over a threshold. At or under the threshold, a household owes just the base. The base and the threshold may be zero or blank. With both at zero it's saved as the plain rate, in a rule or in a test.
+- A bracket is always worded with all three figures, even one that's zero. Stretching a rule, or having it give way, never changes them.
 - Rules with the same outcome may overlap. No rule outranks another, so their order means nothing.
-- Two outcomes are the same when their kind and figure are. A tax of 10% and a fixed tax of $1,000.00 differ, even for a household that earns $10,000.00.
+- Two outcomes are the same when their kind and all of their figures are. A tax of 10% and a fixed tax of $1,000.00 differ, even for a household that earns $10,000.00.
 - Both ends of a range are included. An end that's left blank has no limit.
 - Incomes are from $0.00 to $999,999,999,999.99, ages are whole years from 0 to 150, and a household has up to 99 dependents. The top of each counts as "no limit".
-- A fraction of a cent is refused, and never rounded.
+- A fraction of a cent that's typed is refused, and never rounded.
+- The card of a household with one outcome says what it owes or receives, and a conflict's card says that for each rule. An exemption owes $0.00.
+- A test expects an outcome, or that the household owes an amount, which may be $0.00, or receives one above zero. A test by amount passes when the household is within the declared ranges, has exactly one outcome, and that comes to just this amount. So it fails in a conflict, even where the amounts agree.
+- A test may expect a household to owe up to $1,999,999,999,999.98, which is the most that any rule can come to.
 - What a rule says outside the table's declared ranges is ignored.
 - A test household outside the declared ranges fails, so narrowing a table can't silence a test.
 - Any reviewer but the table's author may change or remove any of its tests, since reviewers cover for each other and the history shows it.
@@ -50,6 +57,9 @@ A visitor sees only the sign-in form, which tells a newcomer to ask an admin. Th
 - An open form stays open through any change from elsewhere, unless its table, rule or test is removed.
 - Going back to an earlier revision restores its ranges and rules as a new revision, and a removed rule returns under its old number. The title, the purpose and the tests stay as they are.
 - A conflict is counted once for each pair of rules. A gap is a box of households, so one with an irregular shape counts as several.
+- A cliff is counted once for each lower income, outcome below and outcome above. It's shown by its youngest household, and among those the one with the fewest dependents. Its card names the rules that apply to that household on each side.
+- The card brings up cliffs after the gaps, conflicts and failing tests. The largest jump comes first, up or down, and ties go by the lowest income, then age, then dependents. The map marks the cliff that's on the card.
+- A cliff doesn't make a table incomplete or stop an approval, and the list of tables doesn't count it. Before a reviewer approves, she's told how many there are and the size of the largest. Her entry in the history says how many, if there are any.
 - A stretch is offered wherever moving one boundary of one rule across a gap would cover the gap's first household, and take in nobody who has a rule. The rule needn't touch the gap.
 - The download is exact to the cent, but Excel shows an income of $100,000,000.00 or more rounded, and saves it that way.
-- The map isn't drawn if it would have over 2,500 cells. The findings still cover every household.
+- The map isn't drawn if it would have over 2,500 cells. The findings, cliffs included, still cover every household.
