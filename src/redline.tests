@@ -1,13 +1,13 @@
 // Scenes about which approval the redline starts from.
 import test_tabs { BrowserTab, css }
-import server/scenarios { TestClient, anonymous, checkpoint, kill, start, wait }
+import server/scenarios { TestClient, kill, start, wait }
 import ../share/percent { Percent }
 import ../share/region { box }
-import ./account { joined, mailed_code, signed_in }
+import ./account { joined }
 import ./approvals { approve_now, withdraw_now }
 import ./drafting { add_rule_to, change_outcome, delete_table }
-import ./main { play, play_with_files }
-import ./reset
+import ./earlier_builds { play_saved, returning }
+import ./main { play }
 import ./tables { reviewer, start_table }
 
 with scenarios
@@ -20,11 +20,11 @@ pub fn flat_tax(author: TestClient) -> Text {
 }
 
 // What's struck out, and what's added.
-fn marks(tab: BrowserTab) -> (List<Text>, List<Text>) {
+pub fn marks(tab: BrowserTab) -> (List<Text>, List<Text>) {
   (tab.texts(css(".redline del")), tab.texts(css(".redline ins")))
 }
 
-fn starts_from(tab: BrowserTab, revision: Int, reviewer_name: Str) -> Bool {
+pub fn starts_from(tab: BrowserTab, revision: Int, reviewer_name: Str) -> Bool {
   tab.is_visible("The redline starts from revision {revision}, approved by {reviewer_name}.")
 }
 
@@ -105,27 +105,8 @@ const state_0: [u8] = embed "../test/earlier_data/state.0"
 const state_1: [u8] = embed "../test/earlier_data/state.1"
 const state_end: [u8] = embed "../test/earlier_data/state.end"
 
-// Runs a scene on that data, and gives it Sam and the id of the table with this title.
 fn play_earlier(title: Str, scene: fn(TestClient, Text)) {
-  files: [(Str, [u8])] = [
-    ("data/state.0", state_0),
-    ("data/state.1", state_1),
-    ("data/state.end", state_end),
-  ]
-  play_with_files(files, () => {
-    sam = returning("sam")
-    listed =
-      sam.send(Server.tables.list()).first_where(it => it.title == title) else panic("not listed")
-    scene(sam, listed.id)
-  })
-}
-
-// A scene hashes passwords in a quicker way than the build that saved them.
-fn returning(name: Str) -> TestClient {
-  since = checkpoint()
-  anonymous().send(Server.reset.send_link("{name}@example.com"))
-  anonymous().send(Server.reset.set_password(mailed_code(name, since), "a-password"))
-  signed_in(name)
+  play_saved([state_0, state_1, state_end], "sam", title, scene)
 }
 
 fn approve_and_withdraw(by: TestClient, id: Str) {

@@ -38,7 +38,7 @@ pub fn remove_test(by: TestClient, id: Str, number: Int) {
   by.send(Server.testing.remove(id, Seen.of(test_of(by, id, number))))
 }
 
-fn column(tab: BrowserTab, position: Int) -> List<Text> {
+pub fn column(tab: BrowserTab, position: Int) -> List<Text> {
   tab.texts(css(".tests tbody td:nth-child({position})"))
 }
 

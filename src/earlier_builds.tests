@@ -1,0 +1,76 @@
+// Scenes that start on files which an earlier build really saved.
+import test_tabs { css }
+import server/scenarios { TestClient, anonymous, checkpoint }
+import ./account { mailed_code, signed_in }
+import ./findings { checks }
+import ./main { play_with_files }
+import ./redline { marks, starts_from }
+import ./reset
+import ./tables
+import ./testing { column }
+
+with scenarios
+
+// Runs a scene on a store's three files, and gives it one reviewer and the id of one table.
+pub fn play_saved(saved: [[u8]], reviewer_name: Str, title: Str, scene: fn(TestClient, Text)) {
+  files: [(Str, [u8])] = [
+    ("data/state.0", saved[0]),
+    ("data/state.1", saved[1]),
+    ("data/state.end", saved[2]),
+  ]
+  play_with_files(files, () => {
+    reader = returning(reviewer_name)
+    listed = reader.send(Server.tables.list()).first_where(it => it.title == title)
+    scene(reader, listed?.id else panic("not listed"))
+  })
+}
+
+// A scene hashes passwords in a quicker way than the build that saved them.
+pub fn returning(name: Str) -> TestClient {
+  since = checkpoint()
+  anonymous().send(Server.reset.send_link("{name}@example.com"))
+  anonymous().send(Server.reset.set_password(mailed_code(name, since), "a-password"))
+  signed_in(name)
+}
+
+// The last build without brackets saved these files. Both of Ann's tables are for everyone:
+// - Approved: an exemption up to $15,000.00, 12% from there, a test of $100.00, and Rita's
+//   approval.
+// - Edited: a credit, a fixed tax and a rate, with a test of each. Rita approved it, and then set a
+//   fourth test, which fails.
+const state_0: [u8] = embed "../test/data_before_brackets/state.0"
+const state_1: [u8] = embed "../test/data_before_brackets/state.1"
+const state_end: [u8] = embed "../test/data_before_brackets/state.end"
+
+fn play_before_brackets(title: Str, scene: fn(TestClient, Text)) {
+  play_saved([state_0, state_1, state_end], "rita", title, scene)
+}
+
+test "a table from before brackets opens still approved, with nothing in its redline"
+    with test_tabs {
+  play_before_brackets("Approved", (rita, id) => {
+    tab = rita.open_tab("/tables/{id}?part=changes")
+    expect tab.is_visible("Approved by rita") and tab.is_visible("By ann · revision 4")
+    expect tab.is_visible("The table says just what it did when it was last approved.")
+    expect checks(tab) == ["0", "0", "0"]
+
+    tab.click("Tests (1)")
+    expect column(tab, 3) == ["Exempt"] and column(tab, 5) == ["Passes"]
+    tab.click("History")
+    expect tab.texts(css(".summary"))[..2] == ["rita approved the table", "rita added T1"]
+  })
+}
+
+test "a table from before brackets keeps each kind of test, and its redline" with test_tabs {
+  play_before_brackets("Edited", (rita, id) => {
+    tab = rita.open_tab("/tables/{id}?part=tests")
+    expect column(tab, 1) == ["T1Section 4", "T2", "T3", "T4"]
+    expect column(tab, 3) == ["Credit of $50.00", "Tax of $20.00", "Tax at 10%", "Exempt"]
+    expect column(tab, 5) == ["Passes", "Passes", "Passes", "Fails"]
+    expect column(tab, 6) == ["rita", "rita", "rita", "rita"]
+
+    tab.click("Since last approval")
+    expect starts_from(tab, 7, "rita")
+    expect marks(tab) == ([], ["T4: Exempt expected for $400.00, age 30, no dependents"])
+  })
+}

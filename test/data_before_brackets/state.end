@@ -1,0 +1,2 @@
+
+3394755807 27930 32 2 5119
