@@ -1,7 +1,7 @@
 import ./money { Money }
 import ./percent { Percent }
 import ./region { TinyRegion, box, max_cents, tiny_households }
-import ./rule { Outcome }
+import ./rule { Outcome, bracket }
 
 pub fn numbered(rows: [(Region, Outcome)]) -> List<Rule> {
   List.filled_by(rows.size, i => Rule { number: i + 1, region: rows[i].0, outcome: rows[i].1 })
@@ -34,6 +34,20 @@ test "an overlap of one cent is a conflict, unless the outcomes agree" {
 test "outcomes of different kinds conflict, even where they come to the same sum" {
   (earners, fixed) = (box((1_000_000, 1_000_000)), Outcome.tax(Money { cents: 100_000 }))
   expect conflicts(earners, numbered([(earners, :rate(Percent(10))), (earners, fixed)])).size == 1
+}
+
+test "two brackets are the same outcome only if all three figures are" {
+  (everyone, first) = (box((0, 900)), bracket(100, 10, 1_000))
+  expect is_complete(everyone, numbered([(everyone, first), (everyone, bracket(100, 10, 1_000))]))
+
+  // Nobody here is over a threshold, so most of these come to the same amount.
+  other = each(
+    bracket(101, 10, 1_000),
+    bracket(100, 11, 1_000),
+    bracket(100, 10, 1_001),
+    Outcome.tax(Money { cents: 100 }),
+  )
+  expect conflicts(everyone, numbered([(everyone, first), (everyone, other)])).size == 1
 }
 
 test "what rules say outside the declared ranges is ignored" {

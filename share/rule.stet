@@ -3,25 +3,30 @@ import ./limits { Limits }
 import ./money { Money }
 import ./percent { Percent }
 import ./region { Household, Region }
+import ./typed_outcome { TypedOutcome }
 
 // No amount or rate is zero, so "nothing to pay" has one spelling, and can't conflict with itself.
 pub type Amount = Money where it.cents > 0, "Enter an amount above zero, or choose Exempt."
 
-pub type Outcome = exempt | rate(Percent) | tax(Amount) | credit(Amount)
+// A base, plus a rate on the income over a threshold. With neither, it's spelled as the plain rate.
+pub data Bracket { base: Money, rate: Percent, threshold: Money }
+  where base.cents > 0 or threshold.cents > 0
+
+pub type Outcome = exempt | rate(Percent) | tax(Amount) | credit(Amount) | bracket(Bracket)
 
 pub type Label = Text where it.char_count() <= 80, "Keep the name to 80 characters."
 
 pub data Rule { key number: Int, label: Label = "", region: Region, outcome: Outcome }
 
 // A rule as its form has it.
-pub data Terms { label: Label = "", ranges: Limits, outcome: Outcome }
+pub data Terms { label: Label = "", ranges: Limits, outcome: TypedOutcome }
 
 pub fn Terms.numbered(self, number: Int) -> Rule {
-  Rule { number, label: @label, region: @ranges.region(), outcome: @outcome }
+  Rule { number, label: @label, region: @ranges.region(), outcome: @outcome.outcome() }
 }
 
 pub fn Rule.terms(self) -> Terms {
-  Terms { label: @label, ranges: Limits(@region), outcome: @outcome }
+  Terms { label: @label, ranges: Limits(@region), outcome: TypedOutcome(@outcome) }
 }
 
 pub spec fn is_covered(rules: [Rule], household: Household) -> Bool {

@@ -2,6 +2,7 @@
 import ./money { Money }
 import ./region { Age, Dependents, Household, Region }
 import ./rule { Outcome, Rule, is_covered }
+import ./typed_outcome { TypedOutcome }
 
 pub type Reason = Text where it.char_count() <= 300, "Keep the reason to 300 characters."
 
@@ -19,13 +20,13 @@ pub data Expectation {
   income: Money,
   age: Age,
   dependents: Dependents,
-  outcome: Outcome,
+  outcome: TypedOutcome,
   reason: Reason = "",
 }
 
 pub fn Expectation.numbered(self, number: Int, set_by: Str) -> TestCase {
   household = Household { income: @income.cents, age: @age, dependents: @dependents }
-  TestCase { number, household, expected: @outcome, reason: @reason, set_by }
+  TestCase { number, household, expected: @outcome.outcome(), reason: @reason, set_by }
 }
 
 pub fn TestCase.expectation(self) -> Expectation {
@@ -34,7 +35,7 @@ pub fn TestCase.expectation(self) -> Expectation {
     income: Money { cents: income },
     age,
     dependents,
-    outcome: @expected,
+    outcome: TypedOutcome(@expected),
     reason: @reason,
   }
 }

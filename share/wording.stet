@@ -44,6 +44,8 @@ pub fn outcome(given: Outcome) -> Text {
     :rate(percent) => "Tax at {percent}%"
     :tax(amount) => "Tax of {dollars(amount.cents)}"
     :credit(amount) => "Credit of {dollars(amount.cents)}"
+    :bracket(it) =>
+      "Tax of {dollars(it.base.cents)} plus {it.rate}% of income over {dollars(it.threshold.cents)}"
   }
 }
 

@@ -1,6 +1,7 @@
 import ./money { Money }
 import ./percent { Percent }
 import ./region { box, max_cents }
+import ./rule { bracket }
 
 test "a range says both of its ends, unless it's open" {
   expect ranges(box((0, 1_200_000), age: (65, 150), dependents: (2, 2)))
@@ -17,6 +18,9 @@ test "an outcome keeps every digit that matters" {
   expect outcome(:rate(Percent(3.876))) == "Tax at 3.876%"
   expect outcome(:tax(Money { cents: 50 })) == "Tax of $0.50"
   expect outcome(:credit(Money { cents: 120_000 })) == "Credit of $1,200.00"
+  expect outcome(bracket(180_000, 22, 1_500_000))
+    == "Tax of $1,800.00 plus 22% of income over $15,000.00"
+  expect outcome(bracket(0, 0.125, 1)) == "Tax of $0.00 plus 0.125% of income over $0.01"
 }
 
 // The redline compares words, so it would hide a change between two ranges that read the same.

@@ -27,6 +27,7 @@ form .alert { margin: 0 }
 .row-buttons { display: flex; justify-content: end }
 .outcome-exempt { --tone: light-dark(#55606e, #aab4c2) }
 .outcome-rate { --tone: light-dark(#27569c, #8fb6f2) }
+.outcome-bracket { --tone: light-dark(#0f6272, #76cde0) }
 .outcome-tax { --tone: light-dark(#6a429c, #c3a6ee) }
 .outcome-credit { --tone: light-dark(#17694f, #74d1ae) }
 .badge.outcome { color: var(--tone); background: color-mix(in srgb, var(--tone) 13%, var(--card)) }

@@ -4,6 +4,7 @@ import ../share/limits { Limits }
 import ../share/percent { Percent }
 import ../share/region { Region, box }
 import ../share/rule { Outcome }
+import ../share/typed_outcome { TypedOutcome }
 import ./account { joined }
 import ./approvals { approve_now, complete_table }
 import ./main { play }
@@ -13,7 +14,10 @@ import ./history
 with scenarios
 
 pub fn add_rule_to(author: TestClient, id: Str, covered: Region, outcome: Outcome) {
-  author.send(Server.drafting.add_rule(id, Terms { ranges: Limits(covered), outcome }))
+  author.send(Server.drafting.add_rule(id, Terms {
+    ranges: Limits(covered),
+    outcome: TypedOutcome(outcome),
+  }))
 }
 
 fn rule_of(reader: TestClient, id: Str, number: Int) -> Rule {
@@ -22,7 +26,8 @@ fn rule_of(reader: TestClient, id: Str, number: Int) -> Rule {
 
 pub fn change_outcome(author: TestClient, id: Str, number: Int, outcome: Outcome) {
   seen = rule_of(author, id, number).terms()
-  _ = author.send(Server.drafting.change_rule(id, number, Edit.of(seen, Terms { ..seen, outcome })))
+  changed = Terms { ..seen, outcome: TypedOutcome(outcome) }
+  _ = author.send(Server.drafting.change_rule(id, number, Edit.of(seen, changed)))
 }
 
 pub fn remove_rule_from(author: TestClient, id: Str, number: Int) {
@@ -86,7 +91,7 @@ test "a reviewer can't change someone else's ranges" with test_tabs {
   })
 }
 
-fn rule_cells(tab: BrowserTab) -> List<Text> {
+pub fn rule_cells(tab: BrowserTab) -> List<Text> {
   tab.texts(css(".rules tbody td")).filter(it => not it.is_blank())
 }
 

@@ -23,16 +23,15 @@ export mutation change(
 ) -> Expectation {
   opened = access.tax_table(db, user, id, :test)
   saved = saved_test(opened, number).expectation()
-  wanted = expectation.over(saved)
+  changed = expectation.over(saved).numbered(number, account.name_of(db, user.id))
 
-  // Saving the form as it was mustn't put someone else's test in this reviewer's name.
-  if wanted != saved {
-    changed = wanted.numbered(number, account.name_of(db, user.id))
+  // Saving the test as it was, however it's typed, mustn't put it in this reviewer's name.
+  if changed.expectation() != saved {
     content = opened.saved.content.changing_test(changed)
     revisions.revise(edit db, tx, opened, content, "changed T{number}")
   }
 
-  wanted
+  changed.expectation()
 }
 
 export mutation remove(user: User, edit db: State, edit tx: Tx, id: Text, seen: Seen<TestCase>) {

@@ -5,6 +5,7 @@ import ../share/money { Money }
 import ../share/percent { Percent }
 import ../share/region { Cents, box }
 import ../share/rule { Outcome }
+import ../share/typed_outcome { TypedOutcome }
 import ./account { joined, signed_in }
 import ./drafting { add_rule_to }
 import ./findings { checks, facts, flawed_table, try_household }
@@ -21,7 +22,7 @@ pub fn add_test(by: TestClient, id: Str, cents: Cents, outcome: Outcome) {
     income: Money { cents },
     age: 70,
     dependents: 1,
-    outcome,
+    outcome: TypedOutcome(outcome),
   }))
 }
 
@@ -31,7 +32,8 @@ fn test_of(reader: TestClient, id: Str, number: Int) -> TestCase {
 
 pub fn change_expected(by: TestClient, id: Str, number: Int, outcome: Outcome) {
   seen = test_of(by, id, number).expectation()
-  _ = by.send(Server.testing.change(id, number, Edit.of(seen, Expectation { ..seen, outcome })))
+  changed = Expectation { ..seen, outcome: TypedOutcome(outcome) }
+  _ = by.send(Server.testing.change(id, number, Edit.of(seen, changed)))
 }
 
 pub fn remove_test(by: TestClient, id: Str, number: Int) {

@@ -2,7 +2,7 @@
 import editing { Draft }
 import icons { Icon }
 import ../../share/limits { Limits }
-import ../../share/rule { Outcome }
+import ../../share/typed_outcome { TypedOutcome }
 import ../../src/tables { Sheet }
 import ./layout { Field }
 
@@ -38,7 +38,7 @@ pub view LimitsFields(edit limits: Draft<Limits>) {
   <small class="muted">"Both ends are included. Leave an end blank for no limit."</small>
 }
 
-pub view OutcomeFields(label: Str, edit outcome: Draft<Outcome>) {
+pub view OutcomeFields(label: Str, edit outcome: Draft<TypedOutcome>) {
   <div class="pair">
     <div>
       <label>
@@ -47,6 +47,7 @@ pub view OutcomeFields(label: Str, edit outcome: Draft<Outcome>) {
           <option value="">"Choose…"</option>
           <option value="exempt">"Exempt"</option>
           <option value="rate">"Tax at a rate"</option>
+          <option value="bracket">"Bracket"</option>
           <option value="tax">"Fixed tax"</option>
           <option value="credit">"Credit"</option>
         </select>
@@ -58,8 +59,25 @@ pub view OutcomeFields(label: Str, edit outcome: Draft<Outcome>) {
       <Field label="Tax ($)" inputmode="decimal" value={edit @outcome.tax} required/>
     } else if @outcome.credit.is_on() {
       <Field label="Credit ($)" inputmode="decimal" value={edit @outcome.credit} required/>
+    } else if @outcome.bracket.is_on() {
+      <Field
+        label="Base ($)"
+        inputmode="decimal"
+        placeholder="0.00"
+        value={edit @outcome.bracket.base}
+      />
+      <Field label="Rate (%)" inputmode="decimal" value={edit @outcome.bracket.rate} required/>
+      <Field
+        label="Threshold ($)"
+        inputmode="decimal"
+        placeholder="0.00"
+        value={edit @outcome.bracket.threshold}
+      />
     }
   </div>
+  if @outcome.bracket.is_on() {
+    <small class="muted">"It's the base, plus the rate on any income over the threshold."</small>
+  }
 }
 
 pub view ApprovalWarning(sheet: Sheet) {

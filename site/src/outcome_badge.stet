@@ -3,10 +3,11 @@ import ../../share/wording
 
 // Each kind of outcome has its own color, wherever it's shown.
 pub table kind_class(outcome: Outcome) -> Literal {
-  :exempt    => "outcome-exempt"
-  :rate(_)   => "outcome-rate"
-  :tax(_)    => "outcome-tax"
-  :credit(_) => "outcome-credit"
+  :exempt     => "outcome-exempt"
+  :rate(_)    => "outcome-rate"
+  :tax(_)     => "outcome-tax"
+  :credit(_)  => "outcome-credit"
+  :bracket(_) => "outcome-bracket"
 }
 
 pub view OutcomeBadge(outcome: Outcome) {

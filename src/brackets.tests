@@ -1,0 +1,142 @@
+// Scenes about rules that give a base, plus a rate on the income over a threshold.
+import calls { Edit }
+import test_tabs { BrowserTab, css }
+import server/scenarios { TestClient }
+import ../share/content { Details }
+import ../share/limits { Limits }
+import ../share/percent { Percent }
+import ../share/region { Cents, box, max_cents }
+import ../share/rule { bracket }
+import ./account { joined }
+import ./approvals { approve_now, approver }
+import ./drafting { add_rule_to, change_outcome, rule_cells }
+import ./findings { checks }
+import ./main { play }
+import ./redline { marks }
+import ./tables { reviewer, sheet_of }
+import ./testing { add_test, column }
+
+with scenarios
+
+pub fn table_for_everyone(author: TestClient) -> Text {
+  author.send(Server.drafting.start(Details { title: "Schedule", ranges: Limits {} }))
+}
+
+// It's complete, and at revision 4.
+pub fn schedule(author: TestClient) -> Text {
+  id = table_for_everyone(author)
+  add_rule_to(author, id, box((0, 1_500_000)), :rate(Percent(12)))
+  add_rule_to(author, id, box((1_500_001, 6_000_000)), bracket(180_000, 22, 1_500_000))
+  add_rule_to(author, id, box((6_000_001, max_cents)), bracket(1_170_000, 27.5, 6_000_000))
+  id
+}
+
+pub fn change_base_of_r2(author: TestClient, id: Str, base: Cents) {
+  change_outcome(author, id, 2, bracket(base, 22, 1_500_000))
+}
+
+pub const r2 = "Tax of $1,800.00 plus 22% of income over $15,000.00"
+pub const r3 = "Tax of $11,700.00 plus 27.5% of income over $60,000.00"
+
+pub fn type_figures(tab: BrowserTab, base: Str, rate: Str, threshold: Str) {
+  tab.type("Base ($)", base)
+  tab.type("Rate (%)", rate)
+  tab.type("Threshold ($)", threshold)
+}
+
+fn try_adding_bracket(tab: BrowserTab, base: Str, rate: Str, threshold: Str) {
+  tab.click("Add a rule")
+  tab.type("Outcome", "bracket")
+  type_figures(tab, base, rate, threshold)
+  tab.click("Save rule")
+}
+
+test "the rules, the map, the download and the history give a bracket's three figures"
+    with test_tabs {
+  play(() => {
+    ann = joined("ann")
+    tab = ann.open_tab("/tables/{schedule(ann)}")
+    expect tab.texts(css(".rules .outcome")) == ["Tax at 12%", r2, r3]
+    expect tab.texts(css(".tile strong")) == ["Tax at 12%", r2, r3]
+    tab.click("Download")
+    expect tab.downloads()[0].text().lines()[3] == "R2,,15000.01,60000.00,,,,,\"{r2}\""
+    tab.click("History")
+    expect tab.texts(css(".history ins"))[0]
+      == "R3: {r3} for income $60,000.01 and up, any age, any number of dependents"
+  })
+}
+
+test "a change to any one figure cancels an approval, and shows in the redline" with test_tabs {
+  play(() => {
+    (ann, (field, was, now)) = (
+      joined("ann"),
+      each(
+        ("Base ($)", "1,800.00", "1,080.00"),
+        ("Rate (%)", "22", "23"),
+        ("Threshold ($)", "15,000.00", "16,000.00"),
+      ),
+    )
+    id = schedule(ann)
+    approve_now(reviewer("rita"), id)
+    tab = ann.open_tab("/tables/{id}")
+    tab.click("Edit R2")
+    expect tab.value(field) == was
+    tab.click("Save rule")
+    expect approver(ann, id) == "rita"
+
+    tab.click("Edit R2")
+    tab.type(field, now)
+    tab.click("Save rule")
+    tab.click("Since last approval")
+    expect approver(ann, id) is none and marks(tab) == ([was], [now])
+  })
+}
+
+test "a blank base or threshold is zero, and with both at zero it's the plain rate" with test_tabs {
+  play(() => {
+    ann = joined("ann")
+    id = table_for_everyone(ann)
+    add_rule_to(ann, id, box((0, max_cents)), :rate(Percent(10)))
+    tab = ann.open_tab("/tables/{id}")
+    try_adding_bracket(tab, "", "10", "0")
+    try_adding_bracket(tab, "$0.00", "10%", "")
+    expect tab.texts(css(".rules .outcome")) == ["Tax at 10%", "Tax at 10%", "Tax at 10%"]
+    expect checks(tab)[..2] == ["0", "0"]
+
+    try_adding_bracket(tab, "", "10", "500")
+    expect rule_cells(tab).last() == "Tax of $0.00 plus 10% of income over $500.00"
+    try_adding_bracket(tab, "0.01", "10", "")
+    expect rule_cells(tab).last() == "Tax of $0.01 plus 10% of income over $0.00"
+  })
+}
+
+test "a bracket is refused if a figure isn't a rate or an amount" with test_tabs {
+  play(() => {
+    ann = joined("ann")
+    id = table_for_everyone(ann)
+    tab = ann.open_tab("/tables/{id}")
+    not_money = "This must be dollars and whole cents, such as 30,000.50."
+    (base, rate, threshold, message) = each(
+      ("1", "0", "1", "This must be above 0 and up to 100, with at most three decimals."),
+      ("-1", "10", "1", not_money),
+      ("1", "10", "15,000.001", not_money),
+    )
+    try_adding_bracket(tab, base, rate, threshold)
+    expect tab.texts(css(".field-error")) == [message] and sheet_of(ann, id).revision == 1
+  })
+}
+
+test "retyping a test's rate as a bare bracket isn't an edit" with test_tabs {
+  play(() => {
+    (id, rita) = (schedule(joined("ann")), reviewer("rita"))
+    add_test(rita, id, 100, :rate(Percent(12)))
+    approve_now(rita, id)
+    tab = reviewer("sam").open_tab("/tables/{id}?part=tests")
+    tab.click("Edit T1")
+    tab.type("Expected outcome", "bracket")
+    type_figures(tab, "", "12", "0")
+    tab.click("Save test")
+    expect tab.count(css("dialog")) == 0
+    expect column(tab, 6) == ["rita"] and approver(rita, id) == "rita"
+  })
+}
