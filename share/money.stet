@@ -6,9 +6,7 @@ pub data Money { cents: Cents }
 pub Money is Shown, FromText {
   misfit = "must be dollars and whole cents, such as 30,000.50"
 
-  fn text(self) -> Text {
-    "{(@cents / 100).with_commas()}.{(@cents % 100).zero_pad(2)}"
-  }
+  fn text(self) -> Text { figure(@cents) }
 
   // Accepts 30000, 30,000.5 and $30,000.50. It never rounds, and it refuses a misplaced comma,
   // since whoever types 30,50 doesn't mean 3,050.
@@ -22,7 +20,9 @@ pub Money is Shown, FromText {
   }
 }
 
-pub fn dollars(cents: Cents) -> Text { "${Money { cents }}" }
+fn figure(cents: Size) -> Text { "{(cents / 100).with_commas()}.{(cents % 100).zero_pad(2)}" }
+
+pub fn dollars(cents: Size) -> Text { "${figure(cents)}" }
 
 // The ways to type an amount. Spaces around it, a dollar sign and the decimal point are optional.
 spec fn spells(text: [u8], cents: Int) -> Bool {

@@ -1,4 +1,5 @@
 // Ranges, outcomes and households in words, so that every screen says them the same way.
+import ./amounts { Due }
 import ./content { Content }
 import ./money { dollars }
 import ./region { Axis, Cents, Household, Region, Span }
@@ -47,6 +48,10 @@ pub fn outcome(given: Outcome) -> Text {
     :bracket(it) =>
       "Tax of {dollars(it.base.cents)} plus {it.rate}% of income over {dollars(it.threshold.cents)}"
   }
+}
+
+pub fn due(cents: Due) -> Text {
+  if cents < 0 { "Receives {dollars(-cents)}" } else { "Owes {dollars(cents)}" }
 }
 
 pub fn household(who: Household) -> Text {

@@ -84,7 +84,10 @@ form .alert { margin: 0 }
 .facts dd { margin: 0; font-size: 1.35rem; font-weight: 600; font-variant-numeric: tabular-nums }
 .verdict { font-weight: 600 }
 .applying { display: grid; gap: .4rem; margin: 0; padding: 0; list-style: none }
-.applying li { display: flex; align-items: center; justify-content: space-between; gap: 1rem }
+.applying li { display: flex; flex-wrap: wrap; align-items: center; justify-content: space-between; gap: .2rem 1rem }
+.due { font-weight: 600; font-variant-numeric: tabular-nums }
+p.due { font-size: 1.35rem }
+.applying .due { flex-basis: 100% }
 .extent { font-size: .875rem }
 .all-clear {
   display: grid;

@@ -45,7 +45,8 @@ test "the author meets a household for each gap and each conflict" with test_tab
 
     tab.click("Next household")
     expect facts(tab) == ["$30,000.01", "65", "1"] and tab.is_visible("2 of 2")
-    expect tab.texts(css(".applying span")) == ["R2", "Tax at 10%", "R3", "Exempt"]
+    expect tab.texts(css(".applying span"))
+      == ["R2", "Tax at 10%", "Owes $3,000.00", "R3", "Exempt", "Owes $0.00"]
     expect tab.is_disabled("Next household")
 
     tab.click("Tables")

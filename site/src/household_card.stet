@@ -1,5 +1,6 @@
 // One household, and what the table makes of it.
 import avatar { Avatar }
+import ../../share/amounts
 import ../../share/content { Content }
 import ../../share/money { dollars }
 import ../../share/region { Household }
@@ -33,8 +34,17 @@ pub view HouseholdCard(content: Content, household: Household) {
   if @verdict is :conflict | :settled(_) {
     <ul class="applying">
       for it in @applying {
-        <li><span>{wording.rule_name(it)}</span><OutcomeBadge outcome={it.outcome}/></li>
+        <li>
+          <span>{wording.rule_name(it)}</span>
+          <OutcomeBadge outcome={it.outcome}/>
+          if @verdict is :conflict {
+            <span class="due">{wording.due(amounts.due(it.outcome, household.income))}</span>
+          }
+        </li>
       }
     </ul>
+  }
+  if @verdict is :settled(outcome) {
+    <p class="due">{wording.due(amounts.due(outcome, household.income))}</p>
   }
 }
