@@ -1,13 +1,11 @@
 // What an outcome comes to, at one income.
+import ./money { max_owed }
 import ./percent { Percent }
 import ./region { Cents, max_cents }
 import ./rule { Outcome }
 
-// The largest base, plus all of the largest income.
-pub const max_due = 2 * max_cents
-
 // The cents that a household owes. It's below zero if the household receives a credit.
-pub type Due = Int where -max_cents <= it <= max_due
+pub type Due = Int where -max_cents <= it <= max_owed
 
 // A rate is in thousandths of a percent, so an exact amount is a whole number of these parts.
 const parts_per_cent = 100_000

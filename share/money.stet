@@ -8,15 +8,33 @@ pub Money is Shown, FromText {
 
   fn text(self) -> Text { figure(@cents) }
 
-  // Accepts 30000, 30,000.5 and $30,000.50. It never rounds, and it refuses a misplaced comma,
-  // since whoever types 30,50 doesn't mean 3,050.
   fn read(text: Str) -> Money? {
     claim every cents in 0..=region.max_cents { (result?.cents == cents) == spells(text, cents) }
 
+    Money { cents: try Cents.of((try Owed.read(text)).cents) }
+  }
+}
+
+// The largest base, plus all of the largest income.
+pub const max_owed = 2 * region.max_cents
+
+// What a household owes, which can be more than any income or any figure in a rule.
+pub data Owed { cents: Int } where 0 <= cents <= max_owed
+
+pub Owed is Shown, FromText {
+  misfit = "must be dollars and whole cents, such as 30,000.50"
+
+  fn text(self) -> Text { figure(@cents) }
+
+  // Accepts 30000, 30,000.5 and $30,000.50. It never rounds, and it refuses a misplaced comma,
+  // since whoever types 30,50 doesn't mean 3,050.
+  fn read(text: Str) -> Owed? {
+    claim every cents in 0..=max_owed { (result?.cents == cents) == spells(text, cents) }
+
     (whole, fraction) = (text.trim().strip_prefix("$") else text.trim()).cut('.')
     dollars = try read_dollars(whole)
-    cents = try read_cents(fraction else "")
-    Money { cents: dollars * 100 + cents }
+    cents = dollars * 100 + (try read_cents(fraction else ""))
+    if cents <= max_owed { Owed { cents } } else { none }
   }
 }
 
@@ -49,7 +67,7 @@ spec fn are_digits(text: [u8]) -> Bool {
   every c in text { '0' <= c <= '9' }
 }
 
-const max_dollars = region.max_cents / 100
+const max_dollars = max_owed / 100
 
 fn read_dollars(text: Str) -> Int? {
   claim if result is some(dollars) {
@@ -90,7 +108,9 @@ proof fn replacing_drops_commas(text: [u8]) {
 }
 
 // Whatever the app shows, in a form's field or with its dollar sign, is read back to the cent.
-pub proof fn amounts_read_back(money: Money) {
+pub proof fn amounts_read_back(money: Money, owed: Owed) {
   claim Money.read(money.text()) == money
   claim Money.read(dollars(money.cents)) == money
+  claim Owed.read(owed.text()) == owed
+  claim Owed.read(dollars(owed.cents)) == owed
 }

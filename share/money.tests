@@ -10,6 +10,11 @@ test "an amount that would need a guess or rounding is refused" {
   expect Money.read(each("1000000000000", "99999999999999999999999")) is none
 }
 
+test "what's owed can be up to twice the largest amount" {
+  expect Owed.read("$1,999,999,999,999.98")?.cents == 2 * region.max_cents
+  expect Owed.read("1,999,999,999,999.99") is none
+}
+
 test "an amount reads back as it's shown" (cents: Cents) {
   expect Money.read(dollars(cents)) == Money { cents }
 }

@@ -46,6 +46,13 @@ pub spec fn is_disputed(rules: [Rule], household: Household) -> Bool {
   }
 }
 
+// The household is within the declared ranges, and this is its one outcome.
+pub spec fn has_only(scope: Region, rules: [Rule], household: Household, outcome: Outcome) -> Bool {
+  scope.has(household) and is_covered(rules, household) and every rule in rules {
+    if rule.region.has(household) { rule.outcome == outcome }
+  }
+}
+
 // What a table's rules make of one household.
 pub type Verdict = out_of_range | gap | conflict | settled(Outcome)
 

@@ -4,7 +4,7 @@ import ./content { Content }
 import ./money { dollars }
 import ./region { Axis, Cents, Household, Region, Span }
 import ./rule { Outcome, Rule }
-import ./test_case { TestCase }
+import ./test_case { Expected, TestCase }
 
 fn value(axis: Axis, amount: Cents) -> Text {
   if axis is :income { dollars(amount) } else { "{amount}" }
@@ -54,6 +54,13 @@ pub fn due(cents: Due) -> Text {
   if cents < 0 { "Receives {dollars(-cents)}" } else { "Owes {dollars(cents)}" }
 }
 
+pub fn expected(wanted: Expected) -> Text {
+  match wanted {
+    :outcome(it) => outcome(it)
+    :amount(cents) => due(cents)
+  }
+}
+
 pub fn household(who: Household) -> Text {
   "{dollars(who.income)}, age {who.age}, {dependents(who.dependents)}"
 }
@@ -76,5 +83,5 @@ fn rule_line(rule: Rule) -> Text {
 
 fn test_line(test_case: TestCase) -> Text {
   reason = if test_case.reason.is_empty() { "" } else { " ({test_case.reason})" }
-  "T{test_case.number}: {outcome(test_case.expected)} expected for {household(test_case.household)}{reason}"
+  "T{test_case.number}: {expected(test_case.expected)} expected for {household(test_case.household)}{reason}"
 }

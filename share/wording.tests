@@ -43,7 +43,15 @@ test "a table's lines have each of its parts" {
       Rule { number: 2, label: "Low", region: box((1, 9), age: (65, 150)), outcome: :exempt },
     ],
     tests: [
-      TestCase { number: 3, household, expected: :exempt, reason: "Section 4", set_by: "Rita" },
+      TestCase {
+        number: 3,
+        household,
+        expected: :outcome(:exempt),
+        reason: "Section 4",
+        set_by: "Rita",
+      },
+      TestCase { number: 4, household, expected: :amount(700), set_by: "Rita" },
+      TestCase { number: 5, household, expected: :amount(-700), set_by: "Rita" },
     ],
   }
 
@@ -53,5 +61,7 @@ test "a table's lines have each of its parts" {
     "Must cover: income $0.00 to $0.99, any age, any number of dependents",
     "R2 “Low”: Exempt for income $0.01 to $0.09, age 65 and up, any number of dependents",
     "T3: Exempt expected for $0.05, age 40, no dependents (Section 4)",
+    "T4: Owes $7.00 expected for $0.05, age 40, no dependents",
+    "T5: Receives $7.00 expected for $0.05, age 40, no dependents",
   ]
 }

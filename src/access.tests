@@ -103,7 +103,7 @@ fn try_testing(outsider: TestClient, id: Str) {
     income: Money { cents: 100 },
     age: 70,
     dependents: 1,
-    outcome: :exempt,
+    expected: :outcome(:exempt),
   }
 
   _ = outsider.post_call(Server.testing.add(id, expectation))

@@ -10,7 +10,7 @@ import ./drafting { add_rule_to, change_outcome, remove_rule_from }
 import ./history { go_back }
 import ./main { play }
 import ./tables { reviewer, sheet_of, start_table }
-import ./testing { add_test, remove_test }
+import ./testing { add_test, add_test_of, remove_test }
 
 // Ann is the author, and the others are reviewers.
 type Person = ann | rita | sam
@@ -22,6 +22,7 @@ type Move =
   | remove_rule(Pick)
   | go_back(Pick)
   | add_test(is_taxed: Bool)
+  | add_test_by_amount(is_taxed: Bool)
   | remove_test(Pick)
   | approve
   | withdraw
@@ -69,7 +70,7 @@ fn Model.make(edit self, person: Person, move: Move) -> Bool {
     }
     :remove_rule(pick) => _ = @draft.rules.remove(pick % was.rules.size)
     :go_back(pick) => @draft.rules = @history[pick % @history.size].2.rules
-    :add_test(is_taxed) => {
+    :add_test(is_taxed) | :add_test_by_amount(is_taxed) => {
       @tests_made += 1
       @draft.tests.push((@tests_made, is_taxed))
     }
@@ -119,6 +120,8 @@ fn send(by: TestClient, id: Str, model: Model, move: Move) {
     :remove_rule(pick) => remove_rule_from(by, id, rules[pick % rules.size].0)
     :go_back(pick) => go_back(by, id, pick % model.history.size + 1)
     :add_test(is_taxed) => add_test(by, id, 100, outcome(is_taxed))
+    :add_test_by_amount(is_taxed) =>
+      add_test_of(by, id, 100, :amount(if is_taxed { 10 } else { 0 }))
     :remove_test(pick) => remove_test(by, id, tests[pick % tests.size].0)
     :approve => approve_now(by, id)
     :withdraw => withdraw_now(by, id)
@@ -128,7 +131,7 @@ fn send(by: TestClient, id: Str, model: Model, move: Move) {
 fn draft_of(content: Content) -> Draft {
   Draft {
     rules: content.rules.map(it => (it.number, it.outcome != :exempt)),
-    tests: content.tests.map(it => (it.number, it.expected != :exempt)),
+    tests: content.tests.map(it => (it.number, it.expected is not :outcome(:exempt) | :amount(0))),
   }
 }
 
@@ -231,7 +234,8 @@ test "a long day's work agrees with the model" with scenarios {
     :add_rule(false), :add_rule(true), :add_rule(false), :add_test(false), :add_test(true),
     :add_test(false), :approve, :flip_rule(1), :approve, :remove_test(1), :approve, :remove_rule(1),
     :add_rule(false), :approve, :withdraw, :go_back(3), :add_rule(true), :add_test(true),
-    :go_back(0), :approve,
+    :go_back(0), :approve, :add_rule(true), :remove_test(0), :remove_test(0),
+    :add_test_by_amount(true), :approve, :add_test_by_amount(false), :approve,
   ]
 
   play(() => play_steps(moves.map(move => Step.by_rights(move, is_sam: move is :withdraw))))

@@ -135,7 +135,13 @@ test "only its author drafts or deletes a table" {
 }
 
 fn add_test(edit current: State) {
-  expectation = Expectation { income: Money { cents: 5 }, age: 40, dependents: 0, outcome: :exempt }
+  expectation = Expectation {
+    income: Money { cents: 5 },
+    age: 40,
+    dependents: 0,
+    expected: :outcome(:exempt),
+  }
+
   edit_table(edit current, it => {
     it.content = it.content.adding_test(expectation, "Someone")
     it.revision += 1
@@ -225,7 +231,12 @@ test "an approved table has no gap, conflict or failing test" {
   edit_table(edit approved, it => match flaw {
     0 => it.content.scope = box((0, 100))
     1 => it.content.rules.push(Rule { number: 2, region: box((99, 99)), outcome: tax })
-    else => it.content.tests.push(TestCase { number: 1, household, expected: tax, set_by: "Rita" })
+    else => it.content.tests.push(TestCase {
+      number: 1,
+      household,
+      expected: :outcome(tax),
+      set_by: "Rita",
+    })
   })
 
   approve_as(edit approved, "rita")
@@ -383,7 +394,7 @@ fn exemption(number: Int, low: Int = 0) -> Rule {
 
 fn exempt_test(number: Int) -> TestCase {
   household = Household { income: 5, age: 40, dependents: 0 }
-  TestCase { number, household, expected: :exempt, set_by: "Rita" }
+  TestCase { number, household, expected: :outcome(:exempt), set_by: "Rita" }
 }
 
 test "no two of a table's rules or tests share a number, and the next number is free" {

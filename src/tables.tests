@@ -93,7 +93,7 @@ test "each screen fits its window when every text is one word, at its longest" w
       income: Money { cents: 5 },
       age: 40,
       dependents: 0,
-      outcome: :tax(Money { cents: 5 }),
+      expected: :outcome(:tax(Money { cents: 5 })),
       reason: "W".repeat(300),
     }))
 

@@ -5,6 +5,7 @@ import ../share/money { Money }
 import ../share/percent { Percent }
 import ../share/region { Cents, box }
 import ../share/rule { Outcome }
+import ../share/test_case { Expected, TypedExpected }
 import ../share/typed_outcome { TypedOutcome }
 import ./account { joined, signed_in }
 import ./drafting { add_rule_to }
@@ -17,13 +18,17 @@ import ./tables { Stamp, reviewer, sheet_of, start_table }
 with scenarios
 
 // The household is 70 years old, with one dependent.
-pub fn add_test(by: TestClient, id: Str, cents: Cents, outcome: Outcome) {
+pub fn add_test_of(by: TestClient, id: Str, cents: Cents, expected: Expected) {
   by.send(Server.testing.add(id, Expectation {
     income: Money { cents },
     age: 70,
     dependents: 1,
-    outcome: TypedOutcome(outcome),
+    expected: TypedExpected(expected),
   }))
+}
+
+pub fn add_test(by: TestClient, id: Str, cents: Cents, outcome: Outcome) {
+  add_test_of(by, id, cents, :outcome(outcome))
 }
 
 fn test_of(reader: TestClient, id: Str, number: Int) -> TestCase {
@@ -32,7 +37,7 @@ fn test_of(reader: TestClient, id: Str, number: Int) -> TestCase {
 
 pub fn change_expected(by: TestClient, id: Str, number: Int, outcome: Outcome) {
   seen = test_of(by, id, number).expectation()
-  changed = Expectation { ..seen, outcome: TypedOutcome(outcome) }
+  changed = Expectation { ..seen, expected: :outcome(TypedOutcome(outcome)) }
   _ = by.send(Server.testing.change(id, number, Edit.of(seen, changed)))
 }
 
@@ -119,7 +124,7 @@ test "an author can't delete a table until a reviewer has removed its tests" wit
       income: Money { cents: 10_000 },
       age: 30,
       dependents: 0,
-      outcome: :exempt,
+      expected: :outcome(:exempt),
     }))
 
     (sheet, events) = (sheet_of(rita, id), rita.send(Server.history.page(id, "")))
@@ -146,7 +151,7 @@ test "when a delete races a new test, just one of them is saved" {
       income: Money { cents: 5 },
       age: 30,
       dependents: 0,
-      outcome: :exempt,
+      expected: :outcome(:exempt),
     }
 
     simulate(only: [], () => {

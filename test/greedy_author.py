@@ -50,7 +50,7 @@ def work_for_a_day(author, reviewer):
 
     for dollars in range(200):
         household = {"income": str(dollars), "age": 40, "dependents": 0}
-        expectation = household | {"outcome": {"rate": "1"}, "reason": "r" * 300}
+        expectation = household | {"expected": {"outcome": {"rate": "1"}}, "reason": "r" * 300}
         reviewer.call("testing/add", id=table, expectation=expectation)
 
     sheet = reviewer.call("tables/one", id=table)

@@ -1,4 +1,5 @@
 import ../../share/rule { Outcome }
+import ../../share/test_case { Expected }
 import ../../share/wording
 
 // Each kind of outcome has its own color, wherever it's shown.
@@ -12,4 +13,11 @@ pub table kind_class(outcome: Outcome) -> Literal {
 
 pub view OutcomeBadge(outcome: Outcome) {
   <span class="badge outcome {kind_class(outcome)}">{wording.outcome(outcome)}</span>
+}
+
+pub view ExpectedBadge(expected: Expected) {
+  match expected {
+    :outcome(outcome) => <OutcomeBadge outcome={outcome}/>
+    :amount(cents) => <span class="badge">{wording.due(cents)}</span>
+  }
 }

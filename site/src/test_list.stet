@@ -11,7 +11,7 @@ import ../../share/wording
 import ../../src/tables { Sheet }
 import ../../src/testing
 import ./form_parts { RowButtons, approval_warning }
-import ./outcome_badge { OutcomeBadge }
+import ./outcome_badge { ExpectedBadge }
 import ./test_dialogs { NewTestDialog, TestDialog }
 
 // What the columns sort by. `place` is the number as text, as in the list of rules.
@@ -80,9 +80,9 @@ pub view TestList(sheet: Sheet) {
 view TestCell(content: Content, test_case: TestCase, field: Str) {
   match field {
     "income" => "{wording.household(test_case.household)}"
-    "expected" => <OutcomeBadge outcome={test_case.expected}/>
+    "expected" => <ExpectedBadge expected={test_case.expected}/>
     "given" => match rule.verdict(content.scope, content.rules, test_case.household) {
-      :settled(outcome) => <OutcomeBadge outcome={outcome}/>
+      :settled(outcome) => <ExpectedBadge expected={test_case.answer(outcome)}/>
       :gap => "No outcome"
       :conflict => "Conflicting outcomes"
       :out_of_range => "Outside its ranges"

@@ -10,7 +10,7 @@ import ../../src/tables { Sheet }
 import ./coverage_map { CoverageMap }
 import ./household_card { HouseholdCard }
 import ./layout { Field }
-import ./outcome_badge { OutcomeBadge }
+import ./outcome_badge { ExpectedBadge }
 import ./remedies { Remedies }
 import ./rule_dialogs { NewRuleDialog, RuleDialog }
 import ./test_dialogs { NewTestDialog }
@@ -136,7 +136,7 @@ view Extent(problem: Problem) {
     <div class="alert danger objection">
       <p>
         "But in test T{failing.number}, {failing.set_by} expects "
-        <OutcomeBadge outcome={failing.expected}/>
+        <ExpectedBadge expected={failing.expected}/>
       </p>
       if not failing.reason.is_blank() { <q>{failing.reason}</q> }
     </div>
