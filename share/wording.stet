@@ -1,5 +1,6 @@
 // Ranges, outcomes and households in words, so that every screen says them the same way.
 import ./amounts { Due }
+import ./cliffs { Cliff }
 import ./content { Content }
 import ./money { dollars }
 import ./region { Axis, Cents, Household, Region, Span }
@@ -59,6 +60,10 @@ pub fn expected(wanted: Expected) -> Text {
     :outcome(it) => outcome(it)
     :amount(cents) => due(cents)
   }
+}
+
+pub fn jump(cliff: Cliff) -> Text {
+  "{dollars(cliff.jump().abs())} {if cliff.jump() < 0 { "down" } else { "up" }}"
 }
 
 pub fn household(who: Household) -> Text {

@@ -30,7 +30,8 @@ form .alert { margin: 0 }
 .outcome-bracket { --tone: light-dark(#0f6272, #76cde0) }
 .outcome-tax { --tone: light-dark(#6a429c, #c3a6ee) }
 .outcome-credit { --tone: light-dark(#17694f, #74d1ae) }
-.badge.outcome { color: var(--tone); background: color-mix(in srgb, var(--tone) 13%, var(--card)) }
+.cliff { --tone: light-dark(#8f2b74, #f0a0d8); color: var(--tone) }
+.badge:is(.outcome, .cliff) { color: var(--tone); background: color-mix(in srgb, var(--tone) 13%, var(--card)) }
 
 /* A table's heading */
 .preamble {
@@ -88,6 +89,8 @@ form .alert { margin: 0 }
 .due { font-weight: 600; font-variant-numeric: tabular-nums }
 p.due { font-size: 1.35rem }
 .applying .due { flex-basis: 100% }
+.cliff-side { display: grid; gap: .4rem; padding-inline-start: .75rem; border-inline-start: 3px solid var(--border) }
+.cliff-side h3 { margin: 0; font: inherit; color: var(--muted-foreground) }
 .extent { font-size: .875rem }
 .all-clear {
   display: grid;

@@ -6,6 +6,7 @@ import ../share/region { box, max_cents }
 import ../share/rule { bracket }
 import ./account { joined }
 import ./brackets { r2, schedule, table_for_everyone }
+import ./cliff_cards { cliff_count }
 import ./drafting { add_rule_to }
 import ./findings { checks, try_household }
 import ./main { play }
@@ -65,12 +66,13 @@ test "a conflict shows each rule's amount even where they agree, and giving way 
     id = schedule(ann)
     add_rule_to(ann, id, box((4_000_000, 4_000_000)), :tax(Money { cents: 730_000 }))
     tab = ann.open_tab("/tables/{id}")
-    expect checks(tab) == ["0", "1", "0"]
+    expect checks(tab) == ["0", "1", "0"] and cliff_count(tab) == "0"
     expect tab.texts(css(".applying span"))
       == ["R2", r2, "Owes $7,300.00", "R4", "Tax of $7,300.00", "Owes $7,300.00"]
 
     tab.click("Let R4 prevail")
     outcomes = tab.texts(css(".rules .outcome"))
     expect checks(tab) == ["0", "0", "0"] and (outcomes[1], outcomes[4]) == (r2, r2)
+    expect cliff_count(tab) == "0"
   })
 }

@@ -2,6 +2,7 @@
 import test_tabs { css }
 import server/scenarios { TestClient, anonymous, checkpoint }
 import ./account { mailed_code, signed_in }
+import ./cliff_cards { cliffs_on }
 import ./findings { checks }
 import ./main { play_with_files }
 import ./redline { marks, starts_from }
@@ -53,6 +54,8 @@ test "a table from before brackets opens still approved, with nothing in its red
     expect tab.is_visible("Approved by rita") and tab.is_visible("By ann · revision 4")
     expect tab.is_visible("The table says just what it did when it was last approved.")
     expect checks(tab) == ["0", "0", "0"]
+    expect cliffs_on(tab)
+      == ["age 0, 0: $1,800.00 up, At $15,000.00 R1 Owes $0.00, At $15,000.01 R2 Owes $1,800.00"]
 
     tab.click("Tests (1)")
     expect column(tab, 3) == ["Exempt"] and column(tab, 5) == ["Passes"]

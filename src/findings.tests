@@ -23,7 +23,9 @@ pub fn flawed_table(author: TestClient) -> Text {
 }
 
 pub fn facts(tab: BrowserTab) -> List<Text> { tab.texts(css(".facts dd")) }
-pub fn checks(tab: BrowserTab) -> List<Text> { tab.texts(css(".checks dd")) }
+
+// The counts of gaps, conflicts and failing tests.
+pub fn checks(tab: BrowserTab) -> List<Text> { tab.texts(css(".checks dd"))[..3] }
 
 pub fn try_household(tab: BrowserTab, income: Str, age: Str, dependents: Str) {
   tab.type("Try an income ($)", income)
@@ -66,7 +68,8 @@ test "writing a rule for a gap brings up the next problem, until none is left" w
 
     tab.click("Remove R3")
     tab.click("Remove")
-    expect checks(tab) == ["0", "0", "0"] and tab.is_visible("Nobody is left out")
+    expect checks(tab) == ["0", "0", "0"]
+      and tab.texts(css(".case > .row > .badge")) == ["Complete", "Cliff"]
   })
 }
 

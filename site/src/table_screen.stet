@@ -1,4 +1,5 @@
 // One table, where its author and its reviewers do all of their work.
+import ../../share/cliffs
 import ../../share/problems { Tally }
 import ../../src/tables
 import ./approval_banner { ApprovalBanner }
@@ -11,22 +12,24 @@ view TableScreen(id: Text, edit part: Part = :rules) at "/tables/{id}" in Shell 
   live sheet = await Server.tables.one(id)
   live found = problems.find(@sheet.content)
   live tally = Tally(@found)
+  live found_cliffs = cliffs.find(@sheet.content.scope, @sheet.content.rules)
 
   <title>{@sheet.content.title}</title>
   <Heading sheet={@sheet}/>
   <div class="progress">
-    <Checks tally={@tally}/>
+    <Checks tally={@tally} cliff_count={@found_cliffs.size}/>
     <ApprovalBanner sheet={@sheet} tally={@tally}/>
   </div>
-  <Workbench sheet={@sheet} problems={@found}/>
+  <Workbench sheet={@sheet} problems={@found} cliffs={@found_cliffs}/>
   <Parts sheet={@sheet} part={edit @part}/>
 }
 
-view Checks(tally: Tally) {
+view Checks(tally: Tally, cliff_count: Int) {
   <dl class="checks">
     <Check label="Gaps" count={tally.gaps} tone="warning"/>
     <Check label="Conflicts" count={tally.conflicts} tone="danger"/>
     <Check label="Failing tests" count={tally.failing_tests} tone="danger"/>
+    <Check label="Cliffs" count={cliff_count} tone="cliff"/>
   </dl>
 }
 

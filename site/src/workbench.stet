@@ -1,6 +1,7 @@
 // Confronts the reader with one household at a time. That's the one that she has picked, or else
-// the next that the table has a problem with.
+// the next that the table has a problem with. Cliffs come after the problems.
 import icons { Icon }
+import ../../share/cliffs { Cliff }
 import ../../share/limits { Limits }
 import ../../share/money { Money }
 import ../../share/problems { Problem }
@@ -8,14 +9,14 @@ import ../../share/region { Age, Dependents, Household }
 import ../../share/wording
 import ../../src/tables { Sheet }
 import ./coverage_map { CoverageMap }
-import ./household_card { HouseholdCard }
+import ./household_card { CliffCard, HouseholdCard }
 import ./layout { Field }
 import ./outcome_badge { ExpectedBadge }
 import ./remedies { Remedies }
 import ./rule_dialogs { NewRuleDialog, RuleDialog }
 import ./test_dialogs { NewTestDialog }
 
-pub view Workbench(sheet: Sheet, problems: List<Problem>) {
+pub view Workbench(sheet: Sheet, problems: List<Problem>, cliffs: List<Cliff>) {
   var picked: Household? = none
   var wanted_position = 0
 
@@ -25,26 +26,40 @@ pub view Workbench(sheet: Sheet, problems: List<Problem>) {
   var new_ranges: Limits? = none
   var to_test: Household? = none
 
+  live count = problems.size + cliffs.size
+
   // Once a problem is settled, the next one takes its place.
-  live position = min(@wanted_position, problems.size - 1)
+  live position = min(@wanted_position, @count - 1)
   live problem = match @picked {
     some(household) => problems.first_where(it => it.region().has(household))
     none => problems.get(@position)
   }
 
-  live household = if @picked is none { @problem?.household() } else { @picked }
+  live cliff = if @picked is none { cliffs.get(@position - problems.size) } else { none }
+  live household = if @picked is some(chosen) {
+    some(chosen)
+  } else if @cliff is some(shown) {
+    some(shown.household)
+  } else {
+    @problem?.household()
+  }
 
   <div class="workbench">
     <div class="card stack case" role="group" aria-label="Household">
       <div class="row">
-        <Kind problem={@problem} is_picked={@picked is not none}/>
+        if @cliff is none or problems.is_empty() {
+          <Kind problem={@problem} is_picked={@picked is not none}/>
+        }
+        if @cliff is not none { <span class="badge cliff">"Cliff"</span> }
         if @picked is not none {
           <button class="ghost small end" on.click={@picked = none}>"Back to the findings"</button>
-        } else if not problems.is_empty() {
-          <Stepper position={@position} count={problems.size} on.move={@wanted_position = value}/>
+        } else if @count > 0 {
+          <Stepper position={@position} count={@count} on.move={@wanted_position = value}/>
         }
       </div>
-      if @household is some(household) {
+      if @cliff is some(cliff) {
+        <CliffCard content={sheet.content} cliff={cliff}/>
+      } else if @household is some(household) {
         <HouseholdCard content={sheet.content} household={household}/>
       } else {
         <AllClear/>

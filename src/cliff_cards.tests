@@ -1,0 +1,125 @@
+// Scenes about the cliffs that a table's screen shows.
+import test_tabs { BrowserTab, css }
+import server/scenarios { wait }
+import ../share/percent { Percent }
+import ../share/region { box }
+import ./account { joined }
+import ./amounts_due { due_at }
+import ./brackets { change_base_of_r2, r2, schedule }
+import ./drafting { add_rule_to }
+import ./findings { checks, facts }
+import ./main { play }
+import ./tables { reviewer }
+import ./testing { add_test_of }
+
+with scenarios
+
+pub fn cliff_count(tab: BrowserTab) -> Text { tab.texts(css(".checks dd"))[3] }
+
+// Steps from the card that's showing to the last, and reads back each one's age, dependents, jump
+// and sides.
+pub fn cliffs_on(tab: BrowserTab) -> List<Text> {
+  var found = List<Text>()
+  loop {
+    jump =
+      tab.texts(css(".verdict"))[0].replace("With one more cent of income, the amount jumps ", "")
+    sides = tab.texts(css(".cliff-side :is(h3, li > :first-child, .due)"))
+      .join(" ")
+      .replace(" At", ", At")
+    found.push("age {facts(tab)[1]}, {facts(tab)[2]}: {jump.strip_suffix(".") else jump}, {sides}")
+    if tab.is_disabled("Next household") { return found }
+    tab.click("Next household")
+  }
+}
+
+test "a slip in a base makes a cliff at each end of its bracket, unless it's one cent"
+    with test_tabs {
+  play(() => {
+    ann = joined("ann")
+    id = schedule(ann)
+    tab = ann.open_tab("/tables/{id}")
+    expect tab.texts(css(".checks dt")) == ["Gaps", "Conflicts", "Failing tests", "Cliffs"]
+    expect checks(tab) == ["0", "0", "0"] and cliff_count(tab) == "0"
+
+    change_base_of_r2(ann, id, 108_000)
+    tab.reload()
+    expect cliff_count(tab) == "2" and tab.is_visible("Ready for approval")
+    expect cliffs_on(tab) == [
+      "age 0, 0: $720.00 down, At $15,000.00 R1 Owes $1,800.00, At $15,000.01 R2 Owes $1,080.00",
+      "age 0, 0: $720.00 up, At $60,000.00 R2 Owes $10,980.00, At $60,000.01 R3 Owes $11,700.00",
+    ]
+
+    change_base_of_r2(ann, id, 180_001)
+    wait(5s)
+    expect cliff_count(tab) == "0" and tab.is_visible("Nobody is left out")
+
+    change_base_of_r2(ann, id, 180_002)
+    tab.reload()
+    expect cliffs_on(tab) == [
+      "age 0, 0: $0.02 up, At $15,000.00 R1 Owes $1,800.00, At $15,000.01 R2 Owes $1,800.02",
+      "age 0, 0: $0.02 down, At $60,000.00 R2 Owes $11,700.02, At $60,000.01 R3 Owes $11,700.00",
+    ]
+  })
+}
+
+test "a stretched bracket keeps its threshold, and the cliff that it makes is counted once"
+    with test_tabs {
+  play(() => {
+    ann = joined("ann")
+    id = schedule(ann)
+    tab = ann.open_tab("/tables/{id}")
+    tab.click("Edit R1")
+    tab.type("Income to ($)", "9,999.99")
+    tab.click("Save rule")
+    expect checks(tab) == ["1", "0", "0"] and cliff_count(tab) == "0"
+
+    tab.click("Stretch R2")
+    expect tab.is_visible("{r2} for $10,000.00 to $60,000.00, age any")
+    cliff = "age 0, 0: $600.00 up, At $9,999.99 R1 Owes $1,200.00, At $10,000.00 R2 Owes $1,800.00"
+    expect cliffs_on(tab) == [cliff]
+    expect due_at(tab, "12,000") == ["Owes $1,800.00"]
+
+    add_rule_to(ann, id, box((0, 999_999), age: (65, 150)), :rate(Percent(12)))
+    tab.reload()
+    expect cliff_count(tab) == "1" and cliffs_on(tab) == [cliff]
+
+    // A second rule that applies to the household on the card is named too.
+    add_rule_to(ann, id, box((0, 999_999), age: (0, 5)), :rate(Percent(12)))
+    wait(5s)
+    expect cliffs_on(tab) == [cliff.replace("R1", "R1 R5")]
+  })
+}
+
+test "the example has three cliffs, and five once it's settled" with test_tabs {
+  play(() => {
+    tab = joined("ann").open_tab("/")
+    tab.click("Practice on an example")
+    expect checks(tab) == ["2", "1", "0"] and cliff_count(tab) == "3"
+    for offer in ["Stretch R6", "Stretch R3", "Let R2 prevail"] { tab.click(offer) }
+    expect checks(tab) == ["0", "0", "0"] and cliff_count(tab) == "5"
+    expect cliffs_on(tab) == [
+      "age 65, 0: $15,600.00 up, At $60,000.00 R6 “Senior flat charge” Owes $900.00, At $60,000.01 R4 “Higher rate” Owes $16,500.00",
+      "age 18, 0: $9,300.00 up, At $60,000.00 R3 “Standard rate” Owes $7,200.00, At $60,000.01 R4 “Higher rate” Owes $16,500.00",
+      "age 18, 2: $3,360.00 up, At $18,000.00 R2 “Family credit” Receives $1,200.00, At $18,000.01 R3 “Standard rate” Owes $2,160.00",
+      "age 18, 0: $1,800.00 up, At $14,999.99 R1 “Low income” Owes $0.00, At $15,000.00 R7 “Standard rate” Owes $1,800.00",
+      "age 65, 0: $900.00 up, At $25,000.00 R5 “Senior relief” Owes $0.00, At $25,000.01 R6 “Senior flat charge” Owes $900.00",
+    ]
+  })
+}
+
+test "the card brings up cliffs after the gaps, the conflicts and the failing tests"
+    with test_tabs {
+  play(() => {
+    (id, rita) = (joined("ann").send(Server.drafting.start_example()), reviewer("rita"))
+    add_test_of(rita, id, 100, :amount(1))
+    tab = rita.open_tab("/tables/{id}")
+    var kinds = tab.texts(css(".case > .row > .badge"))
+    for _ in 0..6 {
+      tab.click("Next household")
+      kinds.append(tab.texts(css(".case > .row > .badge")))
+    }
+
+    expect kinds == ["Gap", "Gap", "Conflict", "Failing test", "Cliff", "Cliff", "Cliff"]
+    expect tab.is_visible("7 of 7") and tab.is_disabled("Next household")
+  })
+}
