@@ -159,6 +159,8 @@ p.due { font-size: 1.35rem }
   background: var(--card);
   color: var(--muted-foreground);
 }
+.band.cliff { align-items: center }
+.drop::before { content: ""; display: block; height: .4rem; background: var(--tone) }
 .tile {
   display: flex;
   flex-basis: 0;

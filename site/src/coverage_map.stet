@@ -1,4 +1,6 @@
 // A map of who gets what. It shows the number of dependents that the current household has.
+import page
+import ../../share/cliffs { Cliff }
 import ../../share/content { Content }
 import ../../share/grid { Grid, Tile }
 import ../../share/problems { Problem }
@@ -10,6 +12,7 @@ pub view CoverageMap(
   content: Content,
   problems: List<Problem>,
   household: Household?,
+  cliff: Cliff?,
   on.pick: Household,
 ) {
   // A household that's outside the declared ranges isn't on the map.
@@ -39,7 +42,13 @@ pub view CoverageMap(
       </div>
     </figcaption>
     if grid.lay_out(content.scope, content.rules, @anchor.dependents) is some(laid_out) {
-      <Tiles laid_out={laid_out} household={household} on.pick={on.pick(value)}/>
+      <Tiles
+        content={content}
+        laid_out={laid_out}
+        household={household}
+        cliff={cliff}
+        on.pick={on.pick(value)}
+      />
       <small class="muted">
         "Each band is drawn the same size, so a single cent shows. Press one to meet its first household."
       </small>
@@ -63,8 +72,14 @@ view SliceButton(slice: Span, is_shown: Bool, has_problem: Bool, on.pick) {
   </button>
 }
 
-view Tiles(laid_out: Grid, household: Household?, on.pick: Household) {
-  <div class="tiles">
+view Tiles(
+  content: Content,
+  laid_out: Grid,
+  household: Household?,
+  cliff: Cliff?,
+  on.pick: Household,
+) {
+  <div id="tiles" class="tiles">
     <div class="band">
       <span class="income">"Income"</span>
       for age in laid_out.ages key age.low {
@@ -77,13 +92,51 @@ view Tiles(laid_out: Grid, household: Household?, on.pick: Household) {
         for tile in row.tiles key tile.region.age.low {
           <TileButton
             tile={tile}
-            is_current={household is some(shown) and tile.region.has(shown)}
+            is_current={[household, cliff?.richer()].any(
+              it => it is some(shown) and tile.region.has(shown)
+            )}
             on.pick={on.pick(tile.region.first())}
           />
         }
       </div>
+      if cliff is some(shown) and shown.household.income == row.income.high {
+        <CliffLine content={content} ages={laid_out.ages} cliff={shown}/>
+      }
     }
   </div>
+}
+
+// Goes between two rows, and marks each band of age that has this cliff.
+view CliffLine(content: Content, ages: List<Span>, cliff: Cliff) {
+  task show {
+    restart on cliff
+
+    _ = await Window.next_frame()
+    scroll_to_cliff()
+  }
+
+  <div class="band cliff">
+    <strong class="income">"Cliff, {wording.jump(cliff)}"</strong>
+    for age in ages key age.low {
+      here = cliffs.at(content.scope, content.rules, Household { ..cliff.household, age: age.low })
+      if here?.identity() == cliff.identity() {
+        <span class="age drop" role="img" aria-label="Cliff at {wording.phrase(:age, age)}"></span>
+      } else {
+        <span class="age"></span>
+      }
+    }
+  </div>
+}
+
+// Brings the first mark to the middle of a large map. The page stays where it is, since on a phone
+// the reader is up at the card.
+fn scroll_to_cliff() {
+  window = page.rect("#tiles") else return
+  first_row = page.rect("#tiles .band + .band") else return
+  mark = page.rect("#tiles .drop") else return
+  left = mark.x - first_row.x - window.width / 2.0
+  top = mark.y - first_row.y - window.height / 2.0
+  Window.scroll("tiles", left.to_int() else 0, top.to_int() else 0)
 }
 
 view TileButton(tile: Tile, is_current: Bool, on.pick) {

@@ -88,6 +88,7 @@ pub view Workbench(sheet: Sheet, problems: List<Problem>, cliffs: List<Cliff>) {
         content={sheet.content}
         problems={problems}
         household={@household}
+        cliff={@cliff}
         on.pick={@picked = value}
       />
       <TryForm on.pick={@picked = value}/>
