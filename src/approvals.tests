@@ -360,7 +360,9 @@ test "the question says how many tests pass, and the download that it's approved
     for cents in 0..3 { add_test(rita, id, cents, :exempt) }
     tab = rita.open_tab("/tables/{id}")
     tab.click("Approve revision 6")
-    expect tab.is_visible("Every household has exactly one outcome, and it passes 3 tests.")
+    expect tab.is_visible(
+      "Every household has exactly one outcome, and it passes 3 tests. It has no cliffs."
+    )
     tab.click("Approve")
     tab.click("Download")
     expect tab.downloads()[0].name == "Levy (revision 6, approved).csv"

@@ -6,10 +6,12 @@ import ../share/percent { Percent }
 import ../share/region { box, max_cents }
 import ./account { joined }
 import ./amounts_due { due_at }
+import ./approvals { approve_now, approver }
 import ./brackets { change_base_of_r2, r2, schedule, table_for_everyone }
 import ./drafting { add_rule_to }
 import ./findings { checks, facts }
 import ./main { play }
+import ./redline { marks }
 import ./tables { reviewer }
 import ./testing { add_test_of }
 
@@ -164,5 +166,47 @@ test "a large map scrolls to the card's cliff" with test_tabs {
     wait(1s)
     (window, mark) = (tab.bounding_box(css(".tiles")), tab.bounding_box(css(".drop")))
     expect window.overlaps(mark) and not tab.bounding_box(css(".cliff .income")).overlaps(mark)
+  })
+}
+
+// ## Approving
+
+test "a reviewer is told of the cliffs, can approve all the same, and the history says how many"
+    with test_tabs {
+  play(() => {
+    (ann, rita) = (joined("ann"), reviewer("rita"))
+    id = schedule(ann)
+    approve_now(rita, id)
+    change_base_of_r2(ann, id, 108_000)
+    tab = rita.open_tab("/tables/{id}?part=changes")
+    expect approver(ann, id) is none and marks(tab) == (["1,800.00"], ["1,080.00"])
+
+    tab.click("Approve revision 5")
+    expect tab.has_text(css("dialog"), "It has 2 cliffs, the largest $720.00.")
+    tab.click("Approve")
+    tab.click("History")
+    expect approver(ann, id) == "rita"
+    expect tab.texts(css(".summary"))[..3]
+      == ["rita approved the table, with 2 cliffs", "ann changed R2", "rita approved the table"]
+  })
+}
+
+test "the largest cliff that she's told of may go down, or be the only one" with test_tabs {
+  play(() => {
+    (ann, rita) = (joined("ann"), reviewer("rita"))
+    id = table_for_everyone(ann)
+    (middle, told, recorded) = each(
+      (100, "It has 1 cliff, of $6.00.", "1 cliff"),
+      (400, "It has 2 cliffs, the largest $9.00.", "2 cliffs"),
+    )
+    add_rule_to(ann, id, box((0, 99)), :tax(Money { cents: 100 }))
+    add_rule_to(ann, id, box((100, 199)), :tax(Money { cents: middle }))
+    add_rule_to(ann, id, box((200, max_cents)), :credit(Money { cents: 500 }))
+    add_test_of(rita, id, 0, :amount(100))
+    tab = rita.open_tab("/tables/{id}?part=history")
+    tab.click("Approve revision 5")
+    expect tab.has_text(css("dialog"), "it passes 1 test. {told}")
+    tab.click("Approve")
+    expect tab.texts(css(".summary"))[0] == "rita approved the table, with {recorded}"
   })
 }

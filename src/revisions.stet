@@ -3,6 +3,7 @@
 import calls
 import server/backend { Tx }
 import server/private_rows { Private }
+import ../share/cliffs
 import ../share/content { Content, max_rules, max_tests }
 import ../share/problems { Tally }
 import ../share/wording
@@ -150,7 +151,13 @@ pub fn approve(
     last_cancelled: :recorded(last_cancelled),
   }
 
-  save(edit db, tx, opened, approved, "approved the table")
+  save(edit db, tx, opened, approved, approval_summary(opened.saved.content))
+}
+
+fn approval_summary(content: Content) -> Text {
+  count = cliffs.find(content.scope, content.rules).size
+  if count == 0 { return "approved the table" }
+  "approved the table, with {count.with_noun("cliff", "cliffs")}"
 }
 
 pub fn withdraw_approval(edit db: State, tx: Tx, opened: Opened) {

@@ -3,11 +3,13 @@ import calls
 import icons { Icon }
 import locale
 import widgets/dialog
+import ../../share/cliffs { Cliff }
+import ../../share/money { dollars }
 import ../../share/problems { Tally }
 import ../../src/approvals
 import ../../src/tables { Sheet, Signature, Standing }
 
-pub view ApprovalBanner(sheet: Sheet, tally: Tally) {
+pub view ApprovalBanner(sheet: Sheet, tally: Tally, cliffs: List<Cliff>) {
   // This view is always drawn, so it notices an edit that comes in while the question is open.
   live decision =
     calls.deciding_on(Standing { id: sheet.id, revision: sheet.revision, entries: sheet.entries })
@@ -28,7 +30,8 @@ pub view ApprovalBanner(sheet: Sheet, tally: Tally) {
           class="primary"
           on.click={
             question = "Approve revision {sheet.revision} of “{sheet.content.title}”?"
-            if await dialog.confirm(question, detail: assurance(sheet), accept: "Approve") {
+            detail = "{assurance(sheet)} {about_cliffs(cliffs)}"
+            if await dialog.confirm(question, detail: detail, accept: "Approve") {
               await Server.approvals.approve(@decision.seen)
             }
           }
@@ -56,6 +59,14 @@ fn assurance(sheet: Sheet) -> Text {
   }
 
   "Every household has exactly one outcome, and it passes {count.with_noun("test", "tests")}."
+}
+
+// The largest is listed first.
+fn about_cliffs(found: [Cliff]) -> Text {
+  largest = found.first() else return "It has no cliffs."
+  size = dollars(largest.jump().abs())
+  if found.size == 1 { return "It has 1 cliff, of {size}." }
+  "It has {found.size.with_commas()} cliffs, the largest {size}."
 }
 
 view Approved(sheet: Sheet, signature: Signature) {

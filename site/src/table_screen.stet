@@ -18,7 +18,7 @@ view TableScreen(id: Text, edit part: Part = :rules) at "/tables/{id}" in Shell 
   <Heading sheet={@sheet}/>
   <div class="progress">
     <Checks tally={@tally} cliff_count={@found_cliffs.size}/>
-    <ApprovalBanner sheet={@sheet} tally={@tally}/>
+    <ApprovalBanner sheet={@sheet} tally={@tally} cliffs={@found_cliffs}/>
   </div>
   <Workbench sheet={@sheet} problems={@found} cliffs={@found_cliffs}/>
   <Parts sheet={@sheet} part={edit @part}/>
