@@ -30,7 +30,10 @@ form .alert { margin: 0 }
 .outcome-bracket { --tone: light-dark(#0f6272, #76cde0) }
 .outcome-tax { --tone: light-dark(#6a429c, #c3a6ee) }
 .outcome-credit { --tone: light-dark(#17694f, #74d1ae) }
+.outcome-amount { --tone: var(--foreground) }
 .cliff { --tone: light-dark(#8f2b74, #f0a0d8); color: var(--tone) }
+/* A bracket is too long for one line on a phone. */
+.badge.outcome { max-width: 100%; padding-block: .15rem; line-height: 1.3; white-space: normal }
 .badge:is(.outcome, .cliff) { color: var(--tone); background: color-mix(in srgb, var(--tone) 13%, var(--card)) }
 
 /* A table's heading */
@@ -53,8 +56,8 @@ form .alert { margin: 0 }
   border-radius: var(--radius);
   background: var(--card);
 }
-.checks { display: flex; flex: 1 1 20rem; margin: 0 }
-.checks > div { flex: 1; padding: .7rem 1rem }
+.checks { display: flex; flex: 1 1 22rem; flex-wrap: wrap; gap: 0 .75rem; margin: 0; padding-inline: 1rem }
+.checks > div { flex: 1 1 auto; padding: .7rem 0 }
 .checks dt { color: var(--muted-foreground); font-size: .8rem; white-space: nowrap }
 .checks dd { margin: 0; font-size: 1.5rem; font-weight: 650; line-height: 1.2 }
 .standing {
@@ -111,17 +114,18 @@ p.due { font-size: 1.35rem }
 .remedies:empty { display: none }
 .offer {
   display: flex;
+  flex-wrap: wrap;
   width: 100%;
   align-items: center;
   justify-content: space-between;
-  gap: 1rem;
+  gap: .3rem 1rem;
   padding: .55rem .8rem;
   border: 1px solid var(--input);
   border-radius: var(--radius);
   text-align: start;
 }
 .offer:hover { border-color: var(--primary); background: var(--accent) }
-.offer > :first-child { display: grid }
+.offer > :first-child { display: grid; flex: 1 1 8rem }
 
 /* The map */
 .map { margin: 0 }
@@ -150,7 +154,7 @@ p.due { font-size: 1.35rem }
   text-align: end;
   font-variant-numeric: tabular-nums;
 }
-@media (width < 40rem) { .band .income { width: 6.2rem } }
+.cells { display: flex; flex: 1 }
 .band .age { flex: 1 0 0; width: 5rem; min-width: 5rem; padding-block: .25rem; text-align: center }
 .band:first-child {
   position: sticky;
@@ -160,6 +164,13 @@ p.due { font-size: 1.35rem }
   color: var(--muted-foreground);
 }
 .band.cliff { align-items: center }
+/* A phone has no room for the incomes beside the tiles, so they go above. */
+@media (width < 40rem) {
+  .tiles { max-height: 38rem }
+  .band { display: block }
+  .band .income { width: fit-content; padding: .3rem 2px 0; text-align: start }
+  .band:first-child .income { display: none }
+}
 .drop::before { content: ""; display: block; height: .4rem; background: var(--tone) }
 .tile {
   display: flex;

@@ -82,22 +82,26 @@ view Tiles(
   <div id="tiles" class="tiles">
     <div class="band">
       <span class="income">"Income"</span>
-      for age in laid_out.ages key age.low {
-        <span class="age">"Age {wording.span(:age, age)}"</span>
-      }
+      <div class="cells">
+        for age in laid_out.ages key age.low {
+          <span class="age">"Age {wording.span(:age, age)}"</span>
+        }
+      </div>
     </div>
     for row in laid_out.rows key row.income.low {
       <div class="band">
         <span class="income">{wording.span(:income, row.income)}</span>
-        for tile in row.tiles key tile.region.age.low {
-          <TileButton
-            tile={tile}
-            is_current={[household, cliff?.richer()].any(
-              it => it is some(shown) and tile.region.has(shown)
-            )}
-            on.pick={on.pick(tile.region.first())}
-          />
-        }
+        <div class="cells">
+          for tile in row.tiles key tile.region.age.low {
+            <TileButton
+              tile={tile}
+              is_current={[household, cliff?.richer()].any(
+                it => it is some(shown) and tile.region.has(shown)
+              )}
+              on.pick={on.pick(tile.region.first())}
+            />
+          }
+        </div>
       </div>
       if cliff is some(shown) and shown.household.income == row.income.high {
         <CliffLine content={content} ages={laid_out.ages} cliff={shown}/>
@@ -117,14 +121,21 @@ view CliffLine(content: Content, ages: List<Span>, cliff: Cliff) {
 
   <div class="band cliff">
     <strong class="income">"Cliff, {wording.jump(cliff)}"</strong>
-    for age in ages key age.low {
-      here = cliffs.at(content.scope, content.rules, Household { ..cliff.household, age: age.low })
-      if here?.identity() == cliff.identity() {
-        <span class="age drop" role="img" aria-label="Cliff at {wording.phrase(:age, age)}"></span>
-      } else {
-        <span class="age"></span>
+    <div class="cells">
+      for age in ages key age.low {
+        here =
+          cliffs.at(content.scope, content.rules, Household { ..cliff.household, age: age.low })
+        if here?.identity() == cliff.identity() {
+          <span
+            class="age drop"
+            role="img"
+            aria-label="Cliff at {wording.phrase(:age, age)}"
+          ></span>
+        } else {
+          <span class="age"></span>
+        }
       }
-    }
+    </div>
   </div>
 }
 

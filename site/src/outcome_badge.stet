@@ -18,6 +18,6 @@ pub view OutcomeBadge(outcome: Outcome) {
 pub view ExpectedBadge(expected: Expected) {
   match expected {
     :outcome(outcome) => <OutcomeBadge outcome={outcome}/>
-    :amount(cents) => <span class="badge">{wording.due(cents)}</span>
+    :amount(cents) => <span class="badge outcome outcome-amount">{wording.due(cents)}</span>
   }
 }

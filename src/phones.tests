@@ -1,0 +1,65 @@
+// Scenes about what fits on a narrow screen.
+import test_tabs { css }
+import server/scenarios
+import ../share/money { Money }
+import ../share/region { box, max_cents }
+import ../share/rule { bracket }
+import ./account { joined }
+import ./approvals { approve_now }
+import ./brackets { table_for_everyone }
+import ./drafting { add_rule_to, remove_rule_from }
+import ./main { play }
+import ./tables { reviewer }
+import ./testing { add_test, add_test_of }
+
+with scenarios
+
+const boxes = "html, .progress, .checks, .case, .offer, .tiles, :has(> table), td, .badge"
+
+test "the example's whole map fits on a phone" with test_tabs {
+  set_time_limit(5m)
+  play(() => {
+    tab = joined("ann").open_tab("/")
+    tab.click("Practice on an example")
+    for width in [320, 360, 390] {
+      tab.resize(width, 800)
+      (window, last) =
+        (tab.bounding_box(css(".tiles")), tab.bounding_box(css(".age", text: "Age 66 and up")))
+      expect last.x + last.width <= window.x + window.width + 0.5
+      expect not tab.overflows_horizontally(css(boxes))
+    }
+  })
+}
+
+test "each card and each tab fits when every figure is at its longest" with test_tabs {
+  set_time_limit(5m)
+  play(() => {
+    (ann, rita) = (joined("ann"), reviewer("rita"))
+    (id, longest, top) =
+      (table_for_everyone(ann), bracket(max_cents, 99.999, max_cents - 9), max_cents)
+    add_rule_to(ann, id, box((0, top - 1)), longest)
+    add_rule_to(ann, id, box((top, top)), :credit(Money { cents: top }))
+    approve_now(rita, id)
+
+    // That's a cliff. These add a gap, a conflict and two failing tests.
+    add_rule_to(ann, id, box((top - 5, top - 1)), longest)
+    add_rule_to(ann, id, box((top - 5, top - 5)), :exempt)
+    remove_rule_from(ann, id, 1)
+    add_test(rita, id, top - 1, bracket(top, 99.998, top))
+    add_test_of(rita, id, top, :amount(2 * top))
+
+    tab = ann.open_tab("/tables/{id}")
+    tab.resize(each(320, 390, 1280), 1500)
+    for part in ["rules", "tests", "changes", "history"] {
+      tab.visit("/tables/{id}?part={part}")
+      expect not tab.overflows_horizontally(css(boxes))
+    }
+
+    for _ in 0..4 {
+      tab.click("Next household")
+      expect not tab.overflows_horizontally(css(boxes))
+    }
+
+    expect tab.is_visible("5 of 5") and tab.is_visible("Cliff, $2,000,000,000,000.06 down")
+  })
+}
