@@ -169,6 +169,31 @@ test "a large map scrolls to the card's cliff" with test_tabs {
   })
 }
 
+test "a table of 100 rules has its cliffs found, though it's too large for a map" with test_tabs {
+  play(() => {
+    ann = joined("ann")
+    id = table_for_everyone(ann)
+    for i in 0..50 {
+      add_rule_to(ann, id, box((0, 100 * i), age: (2 * i, 2 * i)), :exempt)
+      add_rule_to(
+        ann,
+        id,
+        box((100 * i + 1, max_cents), age: (2 * i, 2 * i)),
+        :tax(Money { cents: i + 1 }),
+      )
+    }
+
+    // The first pair is only a cent apart.
+    tab = ann.open_tab("/tables/{id}")
+    expect tab.count(css(".tiles")) == 0
+      and checks(tab) == ["50", "0", "0"]
+      and cliff_count(tab) == "49"
+    for _ in 0..50 { tab.click("Next household") }
+    expect facts(tab) == ["$49.00", "98", "0"]
+      and tab.texts(css(".due")) == ["Owes $0.00", "Owes $0.50"]
+  })
+}
+
 // ## Approving
 
 test "a reviewer is told of the cliffs, can approve all the same, and the history says how many"
