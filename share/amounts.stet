@@ -23,6 +23,9 @@ spec fn exact(outcome: Outcome, income: Int) -> Int {
 }
 
 pub fn due(outcome: Outcome, income: Cents) -> Due {
+  // Nothing overflows, at any income.
+  claim never panics
+
   // It's the nearest cent, and half a cent goes up.
   claim -50_000 < result * 100_000 - exact(outcome, income) <= 50_000
 
@@ -48,4 +51,10 @@ fn share(income: Cents, rate: Percent) -> Cents {
 
   (high, low) = (income / parts_per_cent, income % parts_per_cent)
   high * rate.value.units + (low * rate.value.units + parts_per_cent / 2) / parts_per_cent
+}
+
+// Under one outcome, a cent more of income never costs more than that cent, and never saves any.
+pub proof fn one_outcome_never_jumps(outcome: Outcome, income: Cents) {
+  require income < max_cents
+  claim 0 <= due(outcome, income + 1) - due(outcome, income) <= 1
 }

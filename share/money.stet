@@ -108,9 +108,15 @@ proof fn replacing_drops_commas(text: [u8]) {
 }
 
 // Whatever the app shows, in a form's field or with its dollar sign, is read back to the cent.
-pub proof fn amounts_read_back(money: Money, owed: Owed) {
+pub proof fn amounts_read_back(money: Money) {
   claim Money.read(money.text()) == money
   claim Money.read(dollars(money.cents)) == money
+}
+
+pub proof fn owed_amounts_read_back(owed: Owed) {
   claim Owed.read(owed.text()) == owed
   claim Owed.read(dollars(owed.cents)) == owed
+
+  prove spells(owed.text(), owed.cents)
+  prove spells(dollars(owed.cents), owed.cents)
 }
