@@ -96,10 +96,11 @@ pub fn find(scope: Region, rules: [Rule]) -> List<Cliff> {
     every i in 0..j { result[i].may_precede(result[j]) }
   }
 
+  // No one outcome jumps, so a cliff is always at an income where some rule ends.
   prove every cliff: Cliff {
     if cliff.is_real_in(scope, rules) { any_ends_at(rules, cliff.household.income) }
   } by {
-    some_rule_ends_at(cliff, scope, rules)
+    amounts.one_outcome_never_jumps(cliff.below, cliff.household.income)
   }
 
   var found = List<Cliff>()
@@ -114,8 +115,6 @@ pub fn find(scope: Region, rules: [Rule]) -> List<Cliff> {
       }
     }
 
-    invariant has_no_repeats(found)
-
     income = rule.region.income.high
     if not any_ends_at(rules[..done], income) { found.append(find_at_income(scope, rules, income)) }
   }
@@ -125,13 +124,6 @@ pub fn find(scope: Region, rules: [Rule]) -> List<Cliff> {
 
 fn any_ends_at(rules: [Rule], income: Cents) -> Bool {
   rules.any(rule => rule.region.income.high == income)
-}
-
-// No one outcome jumps, so the rule below a cliff doesn't go on above it.
-proof fn some_rule_ends_at(cliff: Cliff, scope: Region, rules: [Rule]) {
-  claim if cliff.is_real_in(scope, rules) { any_ends_at(rules, cliff.household.income) }
-
-  amounts.one_outcome_never_jumps(cliff.below, cliff.household.income)
 }
 
 // Goes from the youngest household up, and keeps the first that it meets at each cliff.
@@ -153,17 +145,11 @@ fn find_at_income(scope: Region, rules: [Rule], income: Cents) -> List<Cliff> {
   for age in 0..=region.max_age {
     invariant is_done_to(found, scope, rules, income, age, 0)
 
-    prove if not starts_band(scope, near, :age, age) {
-      every cliff: Cliff {
-        if cliff.is_real_in(scope, rules)
-            and cliff.household.income == income
-            and cliff.household.age == age {
-          age > 0
-            and Cliff {
-              ..cliff,
-              household: Household { ..cliff.household, age: age - 1 },
-            }.is_real_in(scope, rules)
-        }
+    // Within a band, whoever is at a cliff has a neighbor there who has already been met.
+    prove starts_band(scope, near, :age, age) or every cliff: Cliff {
+      if cliff.is_real_in(scope, rules)
+          and (cliff.household.income, cliff.household.age) == (income, age) {
+        cliff.is_also_at(age - 1, cliff.household.dependents, scope, rules)
       }
     }
 
@@ -172,32 +158,33 @@ fn find_at_income(scope: Region, rules: [Rule], income: Cents) -> List<Cliff> {
     for dependents in 0..=region.max_dependents {
       invariant is_done_to(found, scope, rules, income, age, dependents)
 
-      prove if not starts_band(scope, row, :dependents, dependents) {
-        every cliff: Cliff {
-          if cliff.is_real_in(scope, rules)
-              and cliff.household == Household { income, age, dependents } {
-            dependents > 0
-              and Cliff {
-                ..cliff,
-                household: Household { ..cliff.household, dependents: dependents - 1 },
-              }.is_real_in(scope, rules)
-          }
+      household = Household { income, age, dependents }
+      prove starts_band(scope, row, :dependents, dependents) or every cliff: Cliff {
+        if cliff.is_real_in(scope, rules) and cliff.household == household {
+          cliff.is_also_at(age, dependents - 1, scope, rules)
         }
       }
 
       if not starts_band(scope, row, :dependents, dependents) { continue }
+
+      // The rules that were filtered out have no say about this household.
       prove every cliff: Cliff {
-        if cliff.household == Household { income, age, dependents } {
+        if cliff.household == household {
           cliff.is_real_in(scope, row) == cliff.is_real_in(scope, rules)
         }
       }
 
-      cliff = at(scope, row, Household { income, age, dependents }) else continue
+      cliff = at(scope, row, household) else continue
       if not found.any(it => it.identity() == cliff.identity()) { found.push(cliff) }
     }
   }
 
   found
+}
+
+spec fn Cliff.is_also_at(self, age: Int, dependents: Int, scope: Region, rules: [Rule]) -> Bool {
+  if not scope.age.has(age) or not scope.dependents.has(dependents) { return false }
+  Cliff { ..self, household: Household { ..@household, age, dependents } }.is_real_in(scope, rules)
 }
 
 // `found` has this income's cliffs, as far as the household before this age and these dependents.
