@@ -1,6 +1,6 @@
 # Tax Rule Gap Finder
 
-An author drafts a table of tax rules, each giving an outcome for a range of income, age and dependents. The app confronts her with an invented household for each gap and conflict, shows it on a map, and offers amendments that settle it. A legal reviewer sets test households, and approves the table once nothing is left. Each table has a history to go back through, and a redline of what has changed since its latest approval that was never withdrawn.
+An author drafts a table of tax rules, each giving an outcome, such as a rate or a bracket, for a range of income, age and dependents. The app confronts her with an invented household for each gap and conflict, shows it on a map, and offers amendments that settle it. It says what each household owes or receives, and shows each cliff, where one more cent of income moves that by more than a cent. A legal reviewer sets test households, by outcome or by amount, and approves the table once nothing is left. Each table has a history to go back through, and a redline of what has changed since its latest approval that was never withdrawn.
 
 ## Getting started
 People join only by an admin's invitation, so start the server with an admin. It needs Node 22.15 or later to run like this, and its tests also need Chromium and Python 3.
@@ -9,7 +9,7 @@ People join only by an admin's invitation, so start the server with an admin. It
 
 1. Open http://127.0.0.1:8081, and sign in with that address and password.
 2. On the People screen, invite one person as an author and another as a reviewer. `stet run` prints each invitation's link in place of mailing it.
-3. Open the author's link in a private window, set a password, and sign in. Press "Practice on an example", and settle its gaps and conflicts.
+3. Open the author's link in a private window, set a password, and sign in. Press "Practice on an example", settle its gaps and conflicts, and step through its cliffs.
 4. Do the same with the reviewer's link, in another browser or once the author has signed out. She sees the author's table, and can set tests for it and approve it.
 
 A server that starts with no admin prints how to add one. An admin can demote or disable any other admin.
@@ -25,12 +25,19 @@ NOTES.md has the rules.
 - Each household in the declared ranges that has no rule is in exactly one gap, to the cent, and a gap holds nobody else. How the gaps are cut into boxes, and so how many there are, is only tested.
 - Each pair of rules that disagree about someone has exactly one conflict. It names those two rules, and holds just the households in the declared ranges that both cover.
 - The failing tests that are listed are the table's own, and none is left out. The three counts are those of the list, which is empty exactly when the table is complete and passes its tests.
-- A typed amount is read as just the dollars and cents that it spells, or is refused, and each amount that the app shows reads back the same. A form's range includes both of its ends.
+- A typed amount is read as just the dollars and cents that it spells, or is refused, and each amount that a form shows reads back the same. A form's range includes both of its ends.
 - Stretching a rule gives its outcome to the gap's first household, starts no conflict, and changes nothing for anyone in the declared ranges who had a rule. A rule that gives way loses, within those ranges, just the households that the other covers, and that opens no gap or conflict. The server saves just the amendment that it's sent.
 - If moving one boundary of one rule across a gap would cover the gap's first household, and take in nobody in the declared ranges who has a rule, that stretch is found, on each axis and in each direction. That the page has a button for each amendment, which sends just that one, is only tested.
 
+**Amounts and cliffs**
+- At every income, an outcome's amount is its exact value rounded once to the nearest cent, with half a cent going up, and working it out never overflows. Only a credit pays anyone, no rate takes more than the income, and a bracket never comes to less than its base. Putting an amount into words, for the right household, is only tested.
+- A test by amount passes exactly when its household is within the declared ranges, has one outcome, and that comes to the amount that's saved in the test.
+- Opening a rule's outcome or a test's expectation in a form, and saving it untouched, changes no figure. That a blank base or threshold is zero, and that a form's fields are the right way round, is only tested.
+- Every cliff that's found is real, and none is left out. There's one for each lower income, outcome below and outcome above, and it has the youngest household there, and among those the one with the fewest dependents. They're in order of the largest jump, then income, age and dependents.
+- The card, the count and the map's mark are only tested, and so is what the reviewer and the history are told of the cliffs.
+
 **Saved tables.** These hold for every mutation, including one that's added later, and rest on Stet's store working as documented.
-- An approved table gives every household in its ranges exactly one outcome, and passes all of its tests.
+- An approved table gives every household in its ranges exactly one outcome, and passes all of its tests, by outcome and by amount.
 - Only a reviewer gives or withdraws an approval. She gives it in her own name, and never to a table that the same account wrote.
 - Any edit makes a new revision and cancels the approval.
 - What's kept as last approved changes only when an approval is given, and is then what was approved.
@@ -62,10 +69,10 @@ NOTES.md has the rules.
 - A new build tests the saved rows before it starts, for sound approvals, for the numbering, and that each entry has its table. The other rules are about changes, and say nothing of rows that an earlier build saved.
 
 ## What's only tested
-`stet test --scripts` covers all that the page draws, including the map, the wording of ranges and the redline. It also covers reading rates, the download, accounts, stale screens, forms that are open during a change, lost replies, crashes, an edit that races an approval, and a delete that races a new test. That adding, changing or removing a rule or a test does what was asked is tested against a plain model, in src/revisions.tests. src/redline.tests opens test/earlier_data, which an earlier build saved. test/largest_table.py gives the built server a table of 99 rules with 39,304 gaps, and test/greedy_author.py has authors try to fill it.
+`stet test --scripts` covers all that the page draws, including the map, the wording of ranges and the redline. It also covers reading rates, the download, accounts, stale screens, forms that are open during a change, lost replies, crashes, an edit that races an approval, and a delete that races a new test. That adding, changing or removing a rule or a test does what was asked is tested against a plain model, in src/revisions.tests. share/cliffs.tests compares the cliffs with asking each household. src/redline.tests and src/earlier_builds.tests open test/earlier_data and test/data_before_brackets, which earlier builds saved. src/phones.tests checks what fits on a narrow screen. test/largest_table.py gives the built server a table of 99 rules with 39,304 gaps, test/many_cliffs.py one of 100 rules with 2,500 cliffs, and test/greedy_author.py has authors try to fill it.
 
 ## Where things are
-- share/ is the tax logic, which both sides run. Start at region.stet and finder.stet.
+- share/ is the tax logic, which both sides run. Start at region.stet and finder.stet, and for what a household owes, at amounts.stet and cliffs.stet.
 - src/ is the server. state.stet has what's saved, table_rules.stet what every change has to respect, access.stet who may do what, and allowance.stet how much one person may save. redline.stet finds the approval that a redline starts from. privacy.stet is only a proof.
 - site/src/ is the page. Start at table_screen.stet.
 - After changing a saved type, run `stet accept`.
