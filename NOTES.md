@@ -1,7 +1,8 @@
 # Notes
 
 ## Open questions
-There are none.
+- Should an author be told that a reviewer has copied her table? The ticket has a heading list all of its copies, but by rule 9 she can't tell that someone else's table exists. The rule stands, so she's shown only her own copies.
+- May a reviewer approve someone else's copy of a table that she wrote? Today she may, since a copy's author is whoever made it.
 
 ## Rules that always hold
 1. A table is complete only when every household within its declared ranges has exactly one outcome, to the cent.
@@ -12,22 +13,25 @@ There are none.
 6. A reviewer approves just the revision that she saw. If an edit, another approval or a withdrawal gets in first, her approval is refused.
 7. Only its author changes a table's title, ranges and rules, and a table never changes its author.
 8. Only a reviewer changes a table's test households, and never those of her own table. Nothing that an author does removes a reviewer's test, so a table that has any can't be deleted.
-9. Only its author and the reviewers can see a table, or tell that it exists.
+9. Only its author and the reviewers can see a table, or tell that it exists. So a heading names only the original and the copies that its reader may open.
 10. Every change to a table is in its history, in the name of whoever made it. Nobody can rewrite that, or add to it without changing the table.
 11. A table that has ever been approved is never deleted, even if every approval was withdrawn.
 12. The redline starts from the latest approval that was never withdrawn, or isn't drawn. An approval that an edit cancelled still counts. The redline hides no change to a title, purpose, range, rule, expected outcome or expected amount.
 13. A table has up to 100 rules and 200 test households. A number is never given to a second rule or test, though going back brings a removed rule back under its own.
-14. Once someone has added 20 MB to the histories in a day, she can't start or edit a table until midnight UTC. That's about 1,000 edits of the largest table. Approving, withdrawing and deleting have no limit.
-15. Nobody starts a table while she has 500.
+14. Once someone has added 20 MB to the histories in a day, she can't start, copy or edit a table until midnight UTC. That's about 1,000 edits of the largest table. Approving, withdrawing and deleting have no limit.
+15. Nobody starts or copies a table while she has 500.
 16. Nobody gets an account without an invitation, apart from an admin whom the server's settings add.
 17. Every amount that's shown or tested is exact to the cent, at every income. It's worked out exactly and rounded once, with half a cent going up.
 18. Every cliff that's shown is real, and none is left out. A cliff is two households within the declared ranges, of the same age and dependents and one cent apart, who each have exactly one outcome, and whose amounts differ by more than one cent. A credit counts as a negative amount.
+19. A copy starts out treating every household just as its original did.
+20. Making or editing a copy never changes the original's rules, tests, revision or approval, and editing the original never changes the copy's.
 
 ## Who may do what
 | | Author | Reviewer | Admin |
 |-|-|-|-|
 | Start a table, and edit or delete her own | yes | yes | yes |
-| See other people's tables | no | yes | yes |
+| Copy her own table | yes | yes | yes |
+| See or copy other people's tables | no | yes | yes |
 | Set tests for someone else's table, approve it, or withdraw its approval | no | yes | yes |
 | Invite people, give roles and disable accounts | no | no | yes |
 
@@ -63,3 +67,8 @@ A visitor sees only the sign-in form, which tells a newcomer to ask an admin. Th
 - A stretch is offered wherever moving one boundary of one rule across a gap would cover the gap's first household, and take in nobody who has a rule. The rule needn't touch the gap.
 - The download is exact to the cent, but Excel shows an income of $100,000,000.00 or more rounded, and saves it that way.
 - The map isn't drawn if it would have over 2,500 cells. The findings, cliffs included, still cover every household.
+- A copy is a new table at revision 1, by whoever made it. It has the original's purpose, declared ranges and rules as they stand when it's made, even if they changed while its form was open. New rules are numbered on from where the original had got to.
+- A copy has no tests, approval or redline, and its first test is T1. Its first entry names the original's title and revision as they were then. Being copied adds nothing to the original's history.
+- A copy's heading links to its original, and an original's lists its direct copies, newest first, with their authors. Both show today's titles. A list of over five shows the newest five until the reader asks for all.
+- A deleted table drops out of those headings, and its copies stay, with no original. It looks the same to someone who may no longer open the original, such as a reviewer who has been demoted.
+- A column of the map that holds every age is headed "Any age".
