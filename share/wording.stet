@@ -19,6 +19,14 @@ pub fn span(axis: Axis, range: Span) -> Text {
   "{low} to {high}"
 }
 
+pub fn age_heading(range: Span) -> Text {
+  if range.low == 0 and range.high == Axis.age.top() {
+    "Any age"
+  } else {
+    "Age {span(:age, range)}"
+  }
+}
+
 // A range with the name of its axis, as it reads in a sentence.
 pub fn phrase(axis: Axis, range: Span) -> Text {
   is_open = range.high == axis.top()

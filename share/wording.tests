@@ -12,6 +12,12 @@ test "a range says both of its ends, unless it's open" {
   expect phrase(:dependents, Span { low: 3, high: 99 }) == "3 or more dependents"
 }
 
+test "a column is headed Any age only if it holds every age" {
+  expect age_heading(Span { low: 0, high: 150 }) == "Any age"
+  expect age_heading(Span { low: 1, high: 150 }) == "Age 1 and up"
+  expect age_heading(Span { low: 0, high: 149 }) == "Age 0 to 149"
+}
+
 test "an outcome keeps every digit that matters" {
   expect outcome(:rate(Percent(10))) == "Tax at 10%"
     and outcome(:rate(Percent(100))) == "Tax at 100%"

@@ -58,6 +58,7 @@ test "the rules, the map, the download and the history give a bracket's three fi
     tab = ann.open_tab("/tables/{schedule(ann)}")
     expect tab.texts(css(".rules .outcome")) == ["Tax at 12%", r2, r3]
     expect tab.texts(css(".tile strong")) == ["Tax at 12%", r2, r3]
+    expect tab.texts(css(".band .age")) == ["Any age"]
     tab.click("Download")
     expect tab.downloads()[0].text().lines()[3] == "R2,,15000.01,60000.00,,,,,\"{r2}\""
     tab.click("History")

@@ -84,7 +84,7 @@ view Tiles(
       <span class="income">"Income"</span>
       <div class="cells">
         for age in laid_out.ages key age.low {
-          <span class="age">"Age {wording.span(:age, age)}"</span>
+          <span class="age">{wording.age_heading(age)}</span>
         }
       </div>
     </div>
