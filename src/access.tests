@@ -8,6 +8,7 @@ import ../share/region { box }
 import ../share/test_case { Expectation }
 import ./account { joined, signed_in }
 import ./approvals { approve_now, complete_table, withdraw_now }
+import ./copies { copy_table }
 import ./drafting { add_rule_to, change_outcome, delete_table, remove_rule_from, shrink_rule }
 import ./history { go_back }
 import ./main { play }
@@ -88,6 +89,7 @@ fn draft_a_table(author: TestClient, name: Str) -> Text {
   remove_rule_from(author, id, 2)
   shrink_rule(author, id, 3)
   go_back(author, id, 5)
+  _ = copy_table(author, id, "{name}'s next duty")
   id
 }
 

@@ -21,6 +21,7 @@ type Change = gap | conflict | failing_test | no_test | no_flaw | approval | wit
 // Each form, by the button that opens it. `after` is the change that brings that button.
 table Form       | button: Str                  | field: Str | is_authors: Bool | after: Change {
   details        | "Title and ranges"           | "Purpose"  | true             | :no_flaw
+  copying        | "Make a copy"                | "Title"    | false            | :no_flaw
   new_rule       | "Add a rule"                 | "Name"     | true             | :no_flaw
   rule           | "Edit R1"                    | "Name"     | true             | :no_flaw
   rule_for_gap   | "Write a rule for this gap"  | "Name"     | true             | :gap

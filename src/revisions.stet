@@ -4,7 +4,7 @@ import calls
 import server/backend { Tx }
 import server/private_rows { Private }
 import ../share/cliffs
-import ../share/content { Content, max_rules, max_tests }
+import ../share/content { Content, Title, max_rules, max_tests }
 import ../share/problems { Tally }
 import ../share/wording
 import ./access { Opened }
@@ -53,7 +53,7 @@ spec fn used_today(db: State, tx: Tx) -> Int {
 }
 
 // Starts a table for the caller, and returns its id.
-pub fn start(edit db: State, edit tx: Tx, content: Content) -> Text {
+pub fn start(edit db: State, edit tx: Tx, content: Content, summary: Str = "started the table") -> Text {
   claim if (old db).is_valid() and content.is_well_numbered() { db.is_valid() }
   claim if succeeds {
     db.tables.differs_only_at((old db).tables, result)
@@ -81,8 +81,15 @@ pub fn start(edit db: State, edit tx: Tx, content: Content) -> Text {
   }
 
   db.tables.insert(id, Private(tx.user_id, started))
-  record(edit db, tx, id, tx.user_id, entry_for(tx, none, started, "started the table"))
+  record(edit db, tx, id, tx.user_id, entry_for(tx, none, started, summary))
   id
+}
+
+// Starts a copy of `original` for the caller, and returns its id.
+pub fn start_copy(edit db: State, edit tx: Tx, original: Opened, title: Title) -> Text {
+  TaxTable { content, revision, .. } = original.saved
+  summary = "copied the table from revision {revision} of “{content.title}”"
+  start(edit db, edit tx, Content { ..content.without_tests(), title }, summary: summary)
 }
 
 // Saves `content` as the table's next revision, unless it's just what the table already says.

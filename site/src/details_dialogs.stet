@@ -1,8 +1,9 @@
-// The dialogs that start a table, and that change its title and its declared ranges.
+// The dialogs that start or copy a table, and that change its title and its declared ranges.
 import editing { Draft }
 import router
 import widgets/dialog
-import ../../share/content { Details }
+import ../../share/content { Details, Title }
+import ../../src/copies
 import ../../src/drafting
 import ../../src/tables { Sheet }
 import ./form_parts { ApprovalWarning, FormButtons, LimitsFields }
@@ -23,6 +24,28 @@ pub view NewTableDialog(on.close) {
     >
       <DetailsFields details={edit @draft}/>
       <FormButtons label="Start the table" on.cancel={on.close()}/>
+    </form>
+  </dialog.AlertDialog>
+}
+
+pub view CopyDialog(sheet: Sheet, on.close) {
+  var title = Draft<Title>.blank().preset((edit new) => new.set(sheet.content.title))
+
+  <dialog.AlertDialog aria-label="Copy this table" on.close={on.close()}>
+    <h2>"Copy this table"</h2>
+    <form
+      edits={edit @title}
+      key={sheet.id}
+      on.submit={
+        id = await Server.copies.make(sheet.id, form)
+        router.push("/tables/{id}")
+      }
+    >
+      <Field label="Title" value={edit @title} required autofocus/>
+      <small class="muted">
+        "The copy will be yours, with the same purpose, ranges and rules. It starts with no tests or approval."
+      </small>
+      <FormButtons label="Make the copy" on.cancel={on.close()}/>
     </form>
   </dialog.AlertDialog>
 }

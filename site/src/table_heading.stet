@@ -8,11 +8,12 @@ import ../../share/region { Axis }
 import ../../share/wording
 import ../../src/drafting
 import ../../src/tables { Sheet, Stamp }
-import ./details_dialogs { DetailsDialog }
+import ./details_dialogs { CopyDialog, DetailsDialog }
 import ./rules_file
 
 pub view Heading(sheet: Sheet) {
   var is_editing = false
+  var is_copying = false
 
   <header>
     <hgroup>
@@ -25,6 +26,9 @@ pub view Heading(sheet: Sheet) {
           <Icon name={icons.pencil}/>"Title and ranges"
         </button>
       }
+      <button class="ghost" on.click={@is_copying = true}>
+        <Icon name={icons.copy_plus}/>"Make a copy"
+      </button>
       if sheet.may_draft and sheet.baseline is :never_approved { <DeleteButton sheet={sheet}/> }
       <button class="ghost" on.click={download(sheet)}>
         <Icon name={icons.download}/>"Download"
@@ -45,6 +49,7 @@ pub view Heading(sheet: Sheet) {
   if @is_editing {
     <DetailsDialog sheet={sheet} on.close={@is_editing = false}/>
   }
+  if @is_copying { <CopyDialog sheet={sheet} on.close={@is_copying = false}/> }
 }
 
 // The file's name says whether this revision is approved, since the file may be passed around.

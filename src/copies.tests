@@ -1,0 +1,226 @@
+import calls { Edit }
+import test_tabs { BrowserTab, css }
+import server/scenarios { TestClient, kill, start, wait }
+import ../share/content { Details }
+import ../share/limits { Limits }
+import ../share/money { Money }
+import ../share/percent { Percent }
+import ../share/region { box, max_cents }
+import ../share/rule { Terms, bracket }
+import ../share/test_case { Expectation, TypedExpected }
+import ../share/typed_outcome { TypedOutcome }
+import ./account { joined }
+import ./amounts_due { due_at }
+import ./approvals { approve_now, approver }
+import ./brackets { change_base_of_r2, r2, r3 }
+import ./cliff_cards { cliff_count, cliffs_on }
+import ./drafting { add_rule_to, remove_rule_from }
+import ./findings { checks, flawed_table }
+import ./main { play }
+import ./tables { retitle, reviewer, sheet_of }
+import ./testing { add_test }
+import ./history
+
+with scenarios
+
+pub fn copy_table(by: TestClient, id: Str, title: Str) -> Text {
+  by.send(Server.copies.make(id, title))
+}
+
+// Copies the table that's on the screen, and returns the id of the one that's there afterward.
+fn copy_on_screen(tab: BrowserTab, title: Str) -> Text {
+  tab.click("Make a copy")
+  tab.type("Title", title)
+  tab.click("Make the copy")
+  tab.address().strip_prefix("/tables/") else panic("that isn't a table's screen")
+}
+
+// It's complete, and at revision 4.
+pub fn levy_2027(author: TestClient) -> Text {
+  details = Details { title: "Levy 2027", purpose: "Under section 4.", ranges: Limits {} }
+  id = author.send(Server.drafting.start(details))
+  add_rule_to(author, id, box((0, 1_500_000)), :rate(Percent(12)))
+  author.send(Server.drafting.add_rule(id, Terms {
+    label: "Middle",
+    ranges: Limits(box((1_500_001, 6_000_000))),
+    outcome: TypedOutcome(bracket(180_000, 22, 1_500_000)),
+  }))
+
+  add_rule_to(author, id, box((6_000_001, max_cents)), bracket(1_170_000, 27.5, 6_000_000))
+  id
+}
+
+fn rule_numbers(reader: TestClient, id: Str) -> List<Int> {
+  sheet_of(reader, id).content.rules.map(it => it.number)
+}
+
+fn titles(reader: TestClient) -> List<Text> {
+  reader.send(Server.tables.list()).map(it => it.title).sorted()
+}
+
+test "a copy has the purpose and the rules, but no tests, approval or redline" with test_tabs {
+  play(() => {
+    (ann, rita) = (joined("ann"), reviewer("rita"))
+    id = levy_2027(ann)
+    rita.send(Server.testing.add(id, Expectation {
+      income: Money { cents: 4_000_000 },
+      age: 30,
+      dependents: 0,
+      expected: TypedExpected(:amount(730_000)),
+    }))
+
+    approve_now(rita, id)
+    (sheet, events) = (sheet_of(ann, id), ann.send(Server.history.page(id, "")))
+    tab = ann.open_tab("/tables/{id}")
+    _ = copy_on_screen(tab, "Levy 2028")
+    expect tab.texts(css("h1")) == ["Levy 2028"] and tab.is_visible("By ann · revision 1")
+    expect tab.is_visible("Ready for approval") and tab.is_visible("Under section 4.")
+    expect tab.texts(css(".rules tbody td:first-child")) == ["R1", "R2Middle", "R3"]
+    expect tab.texts(css(".rules .outcome")) == ["Tax at 12%", r2, r3]
+    expect tab.texts(css("[role=tab]")) == ["Rules (3)", "Tests (0)", "History"]
+    expect tab.texts(css(".band .age")) == ["Any age"]
+    tab.click("History")
+    expect tab.texts(css(".summary")) == ["ann copied the table from revision 5 of “Levy 2027”"]
+
+    tab.visit("/tables/{id}")
+    expect tab.is_visible("Approved by rita") and tab.is_visible("By ann · revision 5")
+    expect tab.is_visible("Tests (1)") and sheet_of(ann, id).content == sheet.content
+    expect ann.send(Server.history.page(id, "")) == events
+  })
+}
+
+test "a copy and its original are edited and approved apart" with test_tabs {
+  play(() => {
+    (ann, rita) = (joined("ann"), reviewer("rita"))
+    original = levy_2027(ann)
+    approve_now(rita, original)
+    next = copy_table(ann, original, "Levy 2028")
+    change_base_of_r2(ann, next, 190_000)
+    tab = ann.open_tab("/tables/{next}")
+    expect cliffs_on(tab) == [
+      "age 0, 0: $100.00 up, At $15,000.00 R1 Owes $1,800.00, At $15,000.01 R2 “Middle” Owes $1,900.00",
+      "age 0, 0: $100.00 down, At $60,000.00 R2 “Middle” Owes $11,800.00, At $60,000.01 R3 Owes $11,700.00",
+    ]
+    expect due_at(tab, "40,000.00") == ["Owes $7,400.00"]
+
+    tab.visit("/tables/{original}")
+    expect due_at(tab, "40,000.00") == ["Owes $7,300.00"] and cliff_count(tab) == "0"
+    expect tab.is_visible("Approved by rita")
+
+    approve_now(rita, next)
+    remove_rule_from(ann, original, 1)
+    expect rule_numbers(ann, next) == [1, 2, 3] and approver(ann, next) == "rita"
+  })
+}
+
+test "a copy keeps a gap, numbers on from its original, and can go back to how it began"
+    with test_tabs {
+  play(() => {
+    ann = joined("ann")
+    original = levy_2027(ann)
+    add_rule_to(ann, original, box((0, 5)), :exempt)
+    for number in [4, 1] { remove_rule_from(ann, original, number) }
+    tab = ann.open_tab("/tables/{original}")
+    next = copy_on_screen(tab, "Levy 2028")
+    expect rule_numbers(ann, next) == [2, 3] and checks(tab) == ["1", "0", "0"]
+    expect tab.texts(css(".extent"))[0].contains("income $0.00 to $15,000.00, any age")
+
+    add_rule_to(ann, next, box((0, 1_500_000)), :exempt)
+    expect rule_numbers(ann, next) == [2, 3, 5]
+    wait(5s)
+    tab.click("History")
+    tab.click("Go back to revision 1")
+    tab.click("Go back")
+    expect rule_numbers(ann, next) == [2, 3]
+  })
+}
+
+test "a copy has its original's ranges and findings, and its first test is T1" {
+  play(() => {
+    (ann, rita) = (joined("ann"), reviewer("rita"))
+    original = flawed_table(ann)
+    add_test(rita, original, 100, :rate(Percent(1)))
+    next = copy_table(ann, original, "Next")
+    expect sheet_of(ann, next).content.scope == box((0, 10_000_000), age: (18, 150))
+    expect ann.send(Server.tables.list()).map(it => it.problems)
+      == ["1 gap, 1 conflict, 1 failing test", "1 gap, 1 conflict"]
+    add_test(rita, next, 100, :exempt)
+    expect sheet_of(ann, next).content.tests.map(it => it.number) == [1]
+  })
+}
+
+test "a reviewer's copy is hers to draft, and another's to test and approve" with test_tabs {
+  play(() => {
+    (ann, rita, sam) = (joined("ann"), reviewer("rita"), reviewer("sam"))
+    tab = rita.open_tab("/tables/{levy_2027(ann)}")
+    hers = copy_on_screen(tab, "Alternative")
+    expect tab.is_visible("By rita · revision 1") and tab.is_visible("Add a rule")
+    change_base_of_r2(rita, hers, 190_000)
+    expect add_test(rita, hers, 100, :exempt) fails e and e.kind is :forbidden
+    expect approve_now(rita, hers) fails e and e.kind is :forbidden
+    expect sheet_of(ann, hers) fails e and e.kind is :not_found
+    approve_now(sam, hers)
+    expect approver(rita, hers) == "sam"
+  })
+}
+
+test "another author can't copy a table, and is told that there's no such one" {
+  play(() => {
+    (original, bo) = (levy_2027(joined("ann")), joined("bo"))
+    for id in [original, "missing"] {
+      expect copy_table(bo, id, "Mine") fails e
+        and e.message == "There's no such table. It may have been deleted."
+    }
+
+    expect titles(bo).is_empty()
+  })
+}
+
+test "a copy's title starts as the original's, and is checked like any other" with test_tabs {
+  play(() => {
+    ann = joined("ann")
+    original = levy_2027(ann)
+    tab = ann.open_tab("/tables/{original}")
+    tab.click("Make a copy")
+    for title in ["", "  ", "W".repeat(101)] {
+      tab.type("Title", title)
+      tab.click("Make the copy")
+      expect tab.count(css(".field-error")) == 1
+      expect ann.post("/_calls/copies/make", `{"id":"` + original + `","title":"` + title + `"}`)
+          .status()
+        == 400
+      expect titles(ann) == ["Levy 2027"]
+    }
+
+    expect tab.is_visible("Enter a title of up to 100 characters.")
+    tab.click("Cancel")
+    tab.click("Make a copy")
+    expect tab.value("Title") == "Levy 2027"
+    tab.click("Make the copy")
+    expect titles(ann) == ["Levy 2027", "Levy 2027"] and tab.is_visible("By ann · revision 1")
+
+    _ = copy_on_screen(tab, "W".repeat(100))
+    tab.click("Make a copy")
+    expect tab.value("Title") == "W".repeat(100)
+  })
+}
+
+test "a copy is of the table as it stands when the form is sent, and is made just once"
+    with test_tabs {
+  play(() => {
+    ann = joined("ann")
+    original = levy_2027(ann)
+    tab = ann.open_tab("/tables/{original}")
+    tab.click("Make a copy")
+    tab.type("Title", "Levy 2028")
+    retitle(ann, original, "Duty")
+    remove_rule_from(ann, original, 3)
+    wait(each(0s, 5s))
+    tab.set_network(:lost_reply(1))
+    tab.click("Make the copy")
+    wait(10s)
+    expect titles(ann) == ["Duty", "Levy 2028"] and tab.is_visible("Rules (2)")
+    tab.click("History")
+    expect tab.texts(css(".summary")) == ["ann copied the table from revision 6 of “Duty”"]
+  })
+}
