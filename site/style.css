@@ -46,6 +46,8 @@ form .alert { margin: 0 }
 }
 .preamble p { margin: 0; white-space: pre-wrap }
 .scope { display: flex; flex-wrap: wrap; gap: .4rem; margin: 0; padding: 0; list-style: none }
+.copies { display: grid; grid-template-columns: auto 1fr; gap: .25rem .75rem }
+.copies ul { display: grid; gap: .25rem; margin: 0; padding: 0; list-style: none }
 
 /* How far it is from approval */
 .progress {

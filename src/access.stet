@@ -86,7 +86,8 @@ pub fn visible_tables(db: State, user: User) -> List<Opened> {
   ids.filter_map(id => find(db, user, id))
 }
 
-fn find(db: State, user: User, id: Str) -> Opened? {
+// Returns none if there's no such table, or if the user may not see it.
+pub fn find(db: State, user: User, id: Str) -> Opened? {
   row = try db.tables.get(id)
   Opened { id, author_id: row.owner, saved: try open(user, row) }
 }

@@ -1,4 +1,4 @@
-import calls { Edit }
+import calls { Edit, Seen }
 import server/access_test { Customer }
 import server/scenarios { TestClient, anonymous }
 import server/two_worlds
@@ -58,6 +58,21 @@ test "another author can't tell that a table exists" with scenarios {
   })
 }
 
+test "an author can't tell that a reviewer has copied her table" with scenarios {
+  set_time_limit(5m)
+  two_worlds.run(play, worlds => {
+    (ann, rita) = (joined("ann"), invited("rita", :reviewer).0)
+    id = draft_a_table(ann, "ann")
+    _ = worlds.secretly(
+      owner: rita,
+      outsiders: [copy ann, anonymous()],
+      () => rita.post_call(Server.copies.make(id, "Alternative")),
+    )
+    retitle(ann, id, "Duty")
+    try_testing(ann, id)
+  })
+}
+
 // This is called for each of two users, on one server. If the test can't make an export work, it
 // prints a line to add here, and a release waits for that.
 fn set_up_users(name: Str) -> Customer {
@@ -110,4 +125,5 @@ fn try_testing(outsider: TestClient, id: Str) {
 
   _ = outsider.post_call(Server.testing.add(id, expectation))
   _ = outsider.post_call(Server.testing.change(id, 1, Edit.of(expectation, expectation)))
+  _ = outsider.post_call(Server.testing.remove(id, Seen.of(expectation.numbered(1, "Rita"))))
 }

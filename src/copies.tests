@@ -9,14 +9,15 @@ import ../share/region { box, max_cents }
 import ../share/rule { Terms, bracket }
 import ../share/test_case { Expectation, TypedExpected }
 import ../share/typed_outcome { TypedOutcome }
-import ./account { joined }
+import ./account { joined, signed_in }
 import ./amounts_due { due_at }
 import ./approvals { approve_now, approver }
 import ./brackets { change_base_of_r2, r2, r3 }
 import ./cliff_cards { cliff_count, cliffs_on }
-import ./drafting { add_rule_to, remove_rule_from }
+import ./drafting { add_rule_to, delete_table, remove_rule_from }
 import ./findings { checks, flawed_table }
 import ./main { play }
+import ./people { invited }
 import ./tables { retitle, reviewer, sheet_of }
 import ./testing { add_test }
 import ./history
@@ -159,7 +160,13 @@ test "a reviewer's copy is hers to draft, and another's to test and approve" wit
     expect add_test(rita, hers, 100, :exempt) fails e and e.kind is :forbidden
     expect approve_now(rita, hers) fails e and e.kind is :forbidden
     expect sheet_of(ann, hers) fails e and e.kind is :not_found
-    approve_now(sam, hers)
+
+    sams = sam.open_tab("/tables/{hers}")
+    sams.click("Levy 2027")
+    expect sams.texts(css("h1")) == ["Levy 2027"] and sams.is_visible("By ann · revision 4")
+    sams.click("Alternative")
+    sams.click("Approve revision 2")
+    sams.click("Approve")
     expect approver(rita, hers) == "sam"
   })
 }
@@ -222,5 +229,88 @@ test "a copy is of the table as it stands when the form is sent, and is made jus
     expect titles(ann) == ["Duty", "Levy 2028"] and tab.is_visible("Rules (2)")
     tab.click("History")
     expect tab.texts(css(".summary")) == ["ann copied the table from revision 6 of “Duty”"]
+  })
+}
+
+// What a table's heading says of its original, and then of each copy.
+pub fn relatives(tab: BrowserTab) -> List<Text> { tab.texts(css(".original, .copies li")) }
+
+test "the headings lead between the years, and follow a change of title" with test_tabs {
+  play(() => {
+    ann = joined("ann")
+    first = levy_2027(ann)
+    second = copy_table(ann, first, "Levy 2028")
+    _ = copy_table(ann, first, "Low option")
+    _ = copy_table(ann, second, "Levy 2029")
+    tab = ann.open_tab("/tables/{first}")
+    expect relatives(tab) == ["Low option by ann", "Levy 2028 by ann"]
+    tab.click("Levy 2028")
+    expect relatives(tab) == ["Copied from Levy 2027", "Levy 2029 by ann"]
+    tab.click("Levy 2027")
+
+    wait(1m)
+    retitle(ann, second, "Budget 2028")
+    if each(false, true) {
+      kill()
+      start([])
+      tab.reload()
+    }
+
+    wait(5s)
+    expect relatives(tab) == ["Low option by ann", "Budget 2028 by ann"]
+    tab.click("Budget 2028")
+    tab.click("Levy 2029")
+    expect relatives(tab) == ["Copied from Budget 2028"]
+    tab.click("History")
+    expect tab.texts(css(".summary")) == ["ann copied the table from revision 1 of “Levy 2028”"]
+  })
+}
+
+test "a deleted table drops out of the headings, and its copies stay" with test_tabs {
+  play(() => {
+    ann = joined("ann")
+    first = levy_2027(ann)
+    second = copy_table(ann, first, "Levy 2028")
+    third = copy_table(ann, second, "Levy 2029")
+    (firsts, thirds) =
+      (ann.open_tab("/tables/{first}"), ann.open_tab("/tables/{third}?part=history"))
+    delete_table(ann, second)
+    wait(5s)
+    expect relatives(firsts).is_empty() and not firsts.is_visible("Copies")
+    expect relatives(thirds).is_empty() and rule_numbers(ann, third) == [1, 2, 3]
+    expect thirds.texts(css(".summary")) == ["ann copied the table from revision 1 of “Levy 2028”"]
+  })
+}
+
+test "an author isn't shown a reviewer's copy, and it doesn't stop her deleting" with test_tabs {
+  play(() => {
+    (ann, rita) = (joined("ann"), reviewer("rita"))
+    original = levy_2027(ann)
+    _ = copy_table(ann, original, "Levy 2028")
+    seen = sheet_of(ann, original)
+    ritas = copy_table(rita, original, "Alternative")
+    expect relatives(rita.open_tab("/tables/{original}"))
+      == ["Alternative by rita", "Levy 2028 by ann"]
+    expect relatives(ann.open_tab("/tables/{original}")) == ["Levy 2028 by ann"]
+    expect sheet_of(ann, original) == seen
+
+    delete_table(ann, original)
+    expect rule_numbers(rita, ritas) == [1, 2, 3]
+  })
+}
+
+test "a reviewer who has been demoted keeps her copy, and is told no more of its original"
+    with test_tabs {
+  play(() => {
+    (ann, (rita, rita_id)) = (joined("ann"), invited("rita", :reviewer))
+    original = levy_2027(ann)
+    hers = copy_table(rita, original, "Alternative")
+    signed_in("admin").send(Server.people.set_role(rita_id, :author))
+    expect relatives(rita.open_tab("/tables/{hers}")).is_empty()
+    expect copy_table(rita, original, "Another") fails e and e.kind is :not_found
+
+    seen = sheet_of(rita, hers)
+    delete_table(ann, original)
+    expect sheet_of(rita, hers) == seen
   })
 }

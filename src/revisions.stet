@@ -89,7 +89,9 @@ pub fn start(edit db: State, edit tx: Tx, content: Content, summary: Str = "star
 pub fn start_copy(edit db: State, edit tx: Tx, original: Opened, title: Title) -> Text {
   TaxTable { content, revision, .. } = original.saved
   summary = "copied the table from revision {revision} of “{content.title}”"
-  start(edit db, edit tx, Content { ..content.without_tests(), title }, summary: summary)
+  id = start(edit db, edit tx, Content { ..content.without_tests(), title }, summary: summary)
+  db.origins.insert(id, original.id)
+  id
 }
 
 // Saves `content` as the table's next revision, unless it's just what the table already says.
@@ -173,6 +175,7 @@ pub fn withdraw_approval(edit db: State, tx: Tx, opened: Opened) {
 
 pub fn delete(edit db: State, opened: Opened) {
   db.tables.remove(opened.id)
+  db.origins.remove(opened.id)
   for key in db.history.all().under(opened.id).keys() { db.history.remove(key) }
 }
 

@@ -74,6 +74,12 @@ pub TableIndexes is store.Indexes<Text, Private<TaxTable>> {
   fn add_keys(edit self, _id: Text, row: Private<TaxTable>) { @author.add(row.owner) }
 }
 
+pub data OriginIndexes { original: store.Index<Text> }
+
+pub OriginIndexes is store.Indexes<Text, Text> {
+  fn add_keys(edit self, _copy_id: Text, original_id: Text) { @original.add(original_id) }
+}
+
 pub type State {
   // By user id. Show these to others, and not email addresses.
   pub names: store.Table<Text, UserName> = store.Table(),
@@ -83,6 +89,10 @@ pub type State {
 
   // By the table's id and the entry's number, from 1. These rows' owner is the author too.
   pub history: store.Table<(Text, Int), Private<Entry>> = store.Table(),
+
+  // By a copy's id, the id of the table that it was made from, which may since have been deleted.
+  // This is apart from `tables`, since an index can't look inside a private row.
+  pub origins: store.Table<Text, Text, store.InMemory, OriginIndexes> = store.Table(),
 
   pub usage: store.Table<Text, Usage> = store.Table(),  // by user id
 }
@@ -137,7 +147,7 @@ pub State is saved_state.Stored {
   // This runs after every change, whichever mutation, job or sign-up made it. If a rule is broken,
   // nothing is saved.
   fn rules(before: State, after: State, edit tx: saved_state.Tx) {
-    State { names, tables, history, usage } = after
+    State { names, tables, history, origins, usage } = after
 
     only_own_name = names.all_changes(before.names, (member_id, _, _) => member_id == tx.user_id)
     tx.guard_rule(
@@ -239,6 +249,16 @@ pub State is saved_state.Stored {
     kept_truth =
       tx.keeps_rule("a new entry says who changed its table, and how they left it", is_true)
     proved require kept_truth
+
+    is_origin_fixed = origins.all_changes(before.origins, (id, was, now) => {
+      if was is none { not before.tables.has(id) } else { now is none and not tables.has(id) }
+    })
+
+    kept_origin = tx.keeps_rule(
+      "a table's original is set when it's started, and only goes with it",
+      is_origin_fixed,
+    )
+    proved require kept_origin
 
     kept_numbers = tx.keeps_rule(
       "a rule's or a test's number is never used again",

@@ -8,7 +8,7 @@ import ../share/test_case { Expectation, TestCase }
 
 const allowed = "allowed"
 
-type Start = drafted | tested | approved | revised | cancelled | unrecorded
+type Start = drafted | tested | approved | revised | cancelled | unrecorded | copied
 
 // What the history is told of each table that an edit changes.
 type Record = truthful | missing | undercharged | forged(Forgery)
@@ -29,6 +29,7 @@ fn ruling(
   write_entry(State {}, edit before, "ann", "1", :truthful)
   if start is :tested { add_test(edit before) }
   if start is :approved { approve_as(edit before, "rita") }
+  if start is :copied { copy_as(edit before, "ann") }
   if start is :revised { use_up_numbers(edit before) }
   if start is :cancelled | :unrecorded {
     approve_as(edit before, "rita")
@@ -291,6 +292,24 @@ test "nothing is added to a history unless its table is edited, approved or has 
     == untrue_entry
   expect ruling(user_id, current => edit_table(edit current, it => { it.changed_at += 1s }))
     == untrue_entry
+}
+
+// Starts a faithful copy of Ann's table, under the id "2".
+fn copy_as(edit current: State, author_id: Str) {
+  current.tables.put("2", table_by(author_id))
+  current.origins.put("2", "1")
+}
+
+test "a table's original is set when it's started, and only goes with it" {
+  refused = "a table's original is set when it's started, and only goes with it"
+  expect ruling("ann", current => copy_as(edit current, "ann")) == allowed
+  expect ruling("ann", start: :copied, current => current.origins.put("1", "2")) == refused
+  expect ruling("ann", start: :copied, current => current.origins.put("2", "3")) == refused
+  expect ruling("ann", start: :copied, current => current.origins.remove("2")) == refused
+  expect ruling("ann", start: :copied, current => {
+    current.tables.remove("2")
+    current.origins.remove("2")
+  }) == allowed
 }
 
 test "a table that has ever been approved is kept" {

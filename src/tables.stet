@@ -4,6 +4,7 @@ import server/backend { User }
 import ../share/content { Content }
 import ./access { Opened }
 import ./account
+import ./copies { Relative }
 import ./redline { Baseline }
 import ./state { State, TaxTable }
 import ./table_rules { inside }
@@ -67,6 +68,8 @@ pub data Sheet {
   content: Content,
   approval: Signature?,
   baseline: Baseline,
+  original: Relative?,
+  copies: List<Relative>,
   may_draft: Bool,
   may_test: Bool,
   may_approve: Bool,
@@ -96,6 +99,8 @@ export query one(user: User, db: State, id: Text) -> Sheet {
       at: it.at,
     }),
     baseline: redline.baseline(user, db, opened),
+    original: copies.original_of(user, db, opened),
+    copies: copies.made_from(user, db, opened),
     may_draft: opened.allows(user, :draft),
     may_test: opened.allows(user, :test),
     may_approve: opened.allows(user, :approve),

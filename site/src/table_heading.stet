@@ -1,4 +1,4 @@
-// A table's title and declared ranges, with the buttons that are about the whole of it.
+// A table's title, declared ranges, original and copies, with the buttons that are about the whole of it.
 import browser
 import calls
 import icons { Icon }
@@ -6,6 +6,7 @@ import router
 import widgets/dialog
 import ../../share/region { Axis }
 import ../../share/wording
+import ../../src/copies { Relative }
 import ../../src/drafting
 import ../../src/tables { Sheet, Stamp }
 import ./details_dialogs { CopyDialog, DetailsDialog }
@@ -19,6 +20,9 @@ pub view Heading(sheet: Sheet) {
     <hgroup>
       <h1>{sheet.content.title}</h1>
       <p class="byline">"By {sheet.author} · revision {sheet.revision}"</p>
+      if sheet.original is some(original) {
+        <p class="original">"Copied from " <a href="/tables/{original.id}">{original.title}</a></p>
+      }
     </hgroup>
     <div class="row">
       if sheet.may_draft {
@@ -45,11 +49,25 @@ pub view Heading(sheet: Sheet) {
         }
       </ul>
     </div>
+    if not sheet.copies.is_empty() { <CopyList made={sheet.copies}/> }
   </div>
   if @is_editing {
     <DetailsDialog sheet={sheet} on.close={@is_editing = false}/>
   }
   if @is_copying { <CopyDialog sheet={sheet} on.close={@is_copying = false}/> }
+}
+
+view CopyList(made: List<Relative>) {
+  <div class="copies">
+    <span class="muted">"Copies"</span>
+    <ul aria-label="Copies">
+      for one in made {
+        <li>
+          <a href="/tables/{one.id}">{one.title}</a> <span class="muted">" by {one.author}"</span>
+        </li>
+      }
+    </ul>
+  </div>
 }
 
 // The file's name says whether this revision is approved, since the file may be passed around.
