@@ -48,6 +48,7 @@ form .alert { margin: 0 }
 .scope { display: flex; flex-wrap: wrap; gap: .4rem; margin: 0; padding: 0; list-style: none }
 .copies { display: grid; grid-template-columns: auto 1fr; gap: .25rem .75rem }
 .copies ul { display: grid; gap: .25rem; margin: 0; padding: 0; list-style: none }
+.copies > button { grid-column: 2; justify-self: start; margin-block-start: .25rem }
 
 /* How far it is from approval */
 .progress {

@@ -314,3 +314,22 @@ test "a reviewer who has been demoted keeps her copy, and is told no more of its
     expect sheet_of(rita, hers) == seen
   })
 }
+
+test "a heading shows the newest five copies, until it's asked for all twenty" with test_tabs {
+  play(() => {
+    ann = joined("ann")
+    original = levy_2027(ann)
+    for number in 1..=5 { _ = copy_table(ann, original, "Option {number}") }
+    tab = ann.open_tab("/tables/{original}")
+    expect relatives(tab).size == 5 and tab.count(css(".copies button")) == 0
+
+    for number in 6..=20 { _ = copy_table(ann, original, "Option {number}") }
+    wait(5s)
+    newest_first = List.filled_by(20, i => "Option {20 - i} by ann")
+    expect relatives(tab) == newest_first[..5]
+    tab.click("Show all 20 copies")
+    expect relatives(tab) == newest_first
+    tab.click("Show fewer")
+    expect relatives(tab) == newest_first[..5]
+  })
+}

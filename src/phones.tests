@@ -7,9 +7,11 @@ import ../share/rule { bracket }
 import ./account { joined }
 import ./approvals { approve_now }
 import ./brackets { table_for_everyone }
+import ./copies { copy_table, levy_2027, relatives }
 import ./drafting { add_rule_to, remove_rule_from }
 import ./main { play }
-import ./tables { reviewer }
+import ./people { invited }
+import ./tables { retitle, reviewer }
 import ./testing { add_test, add_test_of }
 
 with scenarios
@@ -61,5 +63,25 @@ test "each card and each tab fits when every figure is at its longest" with test
     }
 
     expect tab.is_visible("5 of 5") and tab.is_visible("Cliff, $2,000,000,000,000.06 down")
+  })
+}
+
+test "a heading with an original and twenty copies fits when each text is one word, at its longest"
+    with test_tabs {
+  set_time_limit(5m)
+  play(() => {
+    longest = "W".repeat(100)
+    ann = invited("ann", shown_as: longest).0
+    original = levy_2027(ann)
+    retitle(ann, original, longest)
+    id = copy_table(ann, original, longest)
+    for _ in 0..20 { _ = copy_table(ann, id, longest) }
+    tab = ann.open_tab("/tables/{id}?part=history")
+    tab.click("Show all 20 copies")
+    expect relatives(tab).size == 21
+    for width in [320, 390, 1280] {
+      tab.resize(width, 800)
+      expect not tab.overflows_horizontally(css("html, hgroup, .copies, .history"))
+    }
   })
 }

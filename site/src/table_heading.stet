@@ -57,16 +57,26 @@ pub view Heading(sheet: Sheet) {
   if @is_copying { <CopyDialog sheet={sheet} on.close={@is_copying = false}/> }
 }
 
+// A longer list would push the table itself off a phone's screen.
+const copies_at_first = 5
+
 view CopyList(made: List<Relative>) {
+  var shows_all = false
+
   <div class="copies">
     <span class="muted">"Copies"</span>
     <ul aria-label="Copies">
-      for one in made {
+      for i, one in made if @shows_all or i < copies_at_first {
         <li>
           <a href="/tables/{one.id}">{one.title}</a> <span class="muted">" by {one.author}"</span>
         </li>
       }
     </ul>
+    if made.size > copies_at_first {
+      <button class="small" aria-expanded={@shows_all} on.click={@shows_all = not @shows_all}>
+        if @shows_all { "Show fewer" } else { "Show all {made.size.with_commas()} copies" }
+      </button>
+    }
   </div>
 }
 
