@@ -260,6 +260,26 @@ pub State is saved_state.Stored {
     )
     proved require kept_origin
 
+    is_copied = origins.all_changes(before.origins, (id, _, now) => {
+      original_id = now else return true
+      table_rules.is_true_copy(tables.get(id), before.tables.get(original_id), tx)
+    })
+
+    kept_copying = tx.keeps_rule(
+      "a copy starts with the purpose, ranges and rules of a table that its maker may see",
+      is_copied,
+    )
+    proved require kept_copying
+
+    // The rules above keep a table from being its own original, but a proof starts from any rows.
+    is_apart = tables.all_changes(before.tables, (id, _, _) => {
+      original_id = origins.get(id) else before.origins.get(id) else return true
+      original_id == id or tables.get(original_id) == before.tables.get(original_id)
+    })
+
+    kept_apart = tx.keeps_rule("no change touches both a copy and its original", is_apart)
+    proved require kept_apart
+
     kept_numbers = tx.keeps_rule(
       "a rule's or a test's number is never used again",
       tables.all_changes(

@@ -178,6 +178,19 @@ pub fn describes(entry: Entry, saved: TaxTable, cancels_approval: Bool, tx: Tx) 
     and entry.cancelled_approval == cancels_approval
 }
 
+// Whether `now` may be started as a copy of `original`. The rules for any new table keep tests and
+// approvals out of it.
+pub fn is_true_copy(now: Row?, original: Row?, tx: Tx) -> Bool {
+  (some(next), some(source)) = (now, original) else return false
+  (copied, given) = (inside(next).content, inside(source).content)
+  (source.owner == tx.user_id or is_reviewer_of(source, tx))
+    and inside(next).revision == 1
+    and copied.purpose == given.purpose
+    and copied.scope == given.scope
+    and copied.rules == given.rules
+    and copied.rules_made == given.rules_made
+}
+
 fn is_reviewer_of(row: Row, tx: Tx) -> Bool {
   tx.role >= Role.reviewer.rank() and tx.user_id != row.owner
 }
