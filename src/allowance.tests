@@ -5,6 +5,7 @@ import ../share/region { box }
 import ../share/rule { Rule, Terms }
 import ./account { joined }
 import ./approvals { approve_now, complete_table, withdraw_now }
+import ./copies { copy_table }
 import ./drafting { delete_table }
 import ./history { go_back }
 import ./main { play }
@@ -49,6 +50,7 @@ test "whoever has used up a day's edits can still decide and delete, and edits a
     expect retitle(rita, ritas, "Duty") fails e and e.message.ends_with("after midnight UTC.")
     delete_table(rita, ritas)
     expect start_table(rita) fails e and e.message.ends_with("after midnight UTC.")
+    expect copy_table(rita, anns, "Duty") fails e and e.message.ends_with("after midnight UTC.")
     retitle(ann, anns, "Duty")
     approve_now(rita, anns)
     withdraw_now(rita, anns)
@@ -69,6 +71,9 @@ test "an author has five hundred tables, and has to delete one to start another"
     for _ in 1..500 { _ = start_table(ann) }
     expect start_table(ann) fails e
       and e.message.starts_with("You can't have more than 500 tables.")
+    expect copy_table(ann, first, "Duty") fails e
+      and e.message.starts_with("You can't have more than 500 tables.")
+    _ = copy_table(reviewer("rita"), first, "Duty")
     _ = start_table(joined("bo"))
     retitle(ann, first, "Duty")
     delete_table(ann, first)

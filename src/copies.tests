@@ -1,4 +1,6 @@
-import calls { Edit }
+import calls { Seen }
+import sim
+import tasks
 import test_tabs { BrowserTab, css }
 import server/scenarios { TestClient, kill, start, wait }
 import ../share/content { Details }
@@ -18,7 +20,7 @@ import ./drafting { add_rule_to, delete_table, remove_rule_from }
 import ./findings { checks, flawed_table }
 import ./main { play }
 import ./people { invited }
-import ./tables { retitle, reviewer, sheet_of }
+import ./tables { Stamp, Standing, retitle, reviewer, sheet_of }
 import ./testing { add_test }
 import ./history
 
@@ -331,5 +333,67 @@ test "a heading shows the newest five copies, until it's asked for all twenty" w
     expect relatives(tab) == newest_first
     tab.click("Show fewer")
     expect relatives(tab) == newest_first[..5]
+  })
+}
+
+test "a copy that races an edit and an approval has all of one revision, and names that one" {
+  play(() => {
+    (ann, rita) = (joined("ann"), signed_in("admin"))
+    simulate(only: [], () => {
+      original = levy_2027(ann)
+      approval =
+        Server.approvals.approve(Seen.of(Standing { id: original, revision: 4, entries: 4 }))
+      first_turn = Sim.below(3)
+      _ = tasks.map_index(3, turn => match (turn + first_turn) % 3 {
+        0 => _ = copy_table(rita, original, "Alternative")
+        1 => add_rule_to(ann, original, box((5, 5)), :rate(Percent(12)))
+        else => _ = rita.post_call(approval)
+      })
+
+      [made] = sheet_of(rita, original).copies else panic("there's one copy")
+      summary = rita.send(Server.history.page(made.id, "")).events[0].summary
+      expect (summary, rule_numbers(rita, made.id)) is (
+        "copied the table from revision 4 of “Levy 2027”",
+        [1, 2, 3],
+      ) | ("copied the table from revision 5 of “Levy 2027”", [1, 2, 3, 4])
+      expect approver(rita, made.id) is none and sheet_of(rita, original).revision == 5
+    })
+  })
+}
+
+test "a copy that races its original's deletion is made whole, or not at all" {
+  play(() => {
+    (ann, rita) = (joined("ann"), signed_in("admin"))
+    (original, author_turn) = (levy_2027(ann), each(0, 1))
+    deletion = Server.drafting.delete(Seen.of(Stamp { id: original, revision: 4 }))
+    simulate(only: [], () => {
+      statuses = tasks.map_index(2, turn => {
+        if turn == author_turn { return ann.post_call(deletion).status() }
+        rita.post_call(Server.copies.make(original, "Alternative")).status()
+      })
+
+      left = rita.send(Server.tables.list()).map(it => (it.title, it.rules))
+      expect statuses[author_turn] == 200
+      if statuses[1 - author_turn] == 200 {
+        expect left == [("Alternative", 3)]
+      } else {
+        expect statuses[1 - author_turn] == 404 and left.is_empty()
+      }
+    })
+  })
+}
+
+test "a copy is made once, with its link, and outlasts a crash" {
+  play(() => {
+    ann = joined("ann")
+    original = levy_2027(ann)
+    (same_call, call) =
+      (ann.with_header("idempotency-key", "k1"), Server.copies.make(original, "Levy 2028"))
+    _ = simulate(() => same_call.post_call(call))
+    id = same_call.send(call)
+    kill()
+    start([])
+    expect titles(ann) == ["Levy 2027", "Levy 2028"]
+    expect sheet_of(ann, original).copies.map(it => it.id) == [id]
   })
 }

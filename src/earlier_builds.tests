@@ -3,6 +3,7 @@ import test_tabs { css }
 import server/scenarios { TestClient, anonymous, checkpoint }
 import ./account { mailed_code, signed_in }
 import ./cliff_cards { cliffs_on }
+import ./copies { copy_table, relatives }
 import ./findings { checks }
 import ./main { play_with_files }
 import ./redline { marks, starts_from }
@@ -75,5 +76,18 @@ test "a table from before brackets keeps each kind of test, and its redline" wit
     tab.click("Since last approval")
     expect starts_from(tab, 7, "rita")
     expect marks(tab) == ([], ["T4: Exempt expected for $400.00, age 30, no dependents"])
+  })
+}
+
+test "a table from before copies can be copied" with test_tabs {
+  play_before_brackets("Edited", (rita, id) => {
+    tab = rita.open_tab("/tables/{id}")
+    expect relatives(tab).is_empty() and checks(tab) == ["0", "0", "1"]
+    tab.visit("/tables/{copy_table(rita, id, "Alternative")}")
+    expect relatives(tab) == ["Copied from Edited"] and checks(tab) == ["0", "0", "0"]
+    expect tab.texts(css(".rules .outcome")) == ["Credit of $50.00", "Tax of $20.00", "Tax at 10%"]
+    expect tab.texts(css("[role=tab]")) == ["Rules (3)", "Tests (0)", "History"]
+    tab.click("Edited")
+    expect relatives(tab) == ["Alternative by rita"] and tab.is_visible("Tests (4)")
   })
 }

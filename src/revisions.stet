@@ -53,7 +53,12 @@ spec fn used_today(db: State, tx: Tx) -> Int {
 }
 
 // Starts a table for the caller, and returns its id.
-pub fn start(edit db: State, edit tx: Tx, content: Content, summary: Str = "started the table") -> Text {
+pub fn start(
+  edit db: State,
+  edit tx: Tx,
+  content: Content,
+  summary: Str = "started the table",
+) -> Text {
   claim if (old db).is_valid() and content.is_well_numbered() { db.is_valid() }
   claim if succeeds {
     db.tables.differs_only_at((old db).tables, result)

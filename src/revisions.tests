@@ -1,4 +1,5 @@
-// Three people work on one table, and after each step the server is compared with a plain model.
+// Three people work on one table at a time, and after each step the server is compared with a plain
+// model.
 import calls { CallError }
 import server/scenarios { TestClient, kill }
 import ../share/percent { Percent }
@@ -6,6 +7,7 @@ import ../share/region { box }
 import ../share/rule { Outcome }
 import ./account { joined }
 import ./approvals { approve_now, withdraw_now }
+import ./copies { copy_table }
 import ./drafting { add_rule_to, change_outcome, remove_rule_from }
 import ./history { go_back }
 import ./main { play }
@@ -28,7 +30,8 @@ type Move =
   | withdraw
 
 // A move is usually made by someone who may make it, or few runs would get as far as an approval.
-type Step = by_rights(Move, is_sam: Bool) | by(Person, Move) | crash
+// At `next_year`, Ann copies the table, and everyone goes on in the copy.
+type Step = by_rights(Move, is_sam: Bool) | by(Person, Move) | crash | next_year
 type Steps = List<Step> where it.size <= 16
 
 // Each rule covers everyone, so a rule or a test is just its number and whether it taxes.
@@ -95,6 +98,11 @@ fn Model.make(edit self, person: Person, move: Move) -> Bool {
   true
 }
 
+fn Model.copied(self) -> Model {
+  draft = Draft { rules: @draft.rules }
+  Model { draft, rules_made: @rules_made, history: [(:ann, 1, draft)] }
+}
+
 // A screen only has a button for a rule, a test or an approval that's there.
 fn Model.offers(self, move: Move) -> Bool {
   match move {
@@ -150,7 +158,7 @@ fn compare(reader: TestClient, id: Str, model: Model) {
       and content.map(draft_of) == given.draft
   }
 
-  status = reader.send(Server.tables.list())[0].status
+  status = reader.send(Server.tables.list()).filter(it => it.id == id)[0].status
   expect (status is :approved) == (model.approver is not none)
   expect (status is :draft) == not model.is_ready()
 
@@ -169,8 +177,7 @@ fn compare(reader: TestClient, id: Str, model: Model) {
 
 fn play_steps(steps: [Step]) {
   clients = [joined("ann"), reviewer("rita"), reviewer("sam")]
-  id = start_table(clients[0])
-  var model = Model {}
+  var id = start_table(clients[0]), model = Model {}, originals = List<(Text, Model)>()
   for step in steps {
     (person, move) = match step {
       :by(who, move) => (who, move)
@@ -179,6 +186,13 @@ fn play_steps(steps: [Step]) {
       :crash => {
         kill()
         scenarios.start([])
+        compare(clients[0], id, model)
+        continue
+      }
+      :next_year => {
+        originals.push((id, model))
+        id = copy_table(clients[0], id, "Next year")
+        model = model.copied()
         compare(clients[0], id, model)
         continue
       }
@@ -196,6 +210,8 @@ fn play_steps(steps: [Step]) {
     expect is_accepted == model.make(person, move)
     compare(clients[Int(person)], id, model)
   }
+
+  for (original_id, as_left) in originals { compare(clients[0], original_id, as_left) }
 }
 
 test "a table, its approval and its history agree with a plain model" (steps: Steps)
