@@ -30,6 +30,18 @@ def save_until_refused(stranger):
     raise SystemExit("the stranger was never stopped")
 
 
+def copy_until_refused(stranger):
+    table = full_table(stranger, "\N{MONEY BAG}" * 80)
+    for made in range(499):
+        try:
+            stranger.call("copies/make", id=table, title="Levy")
+        except Refused as refusal:
+            print(f"the stranger was stopped at {made} copies: {refusal}")
+            assert "after midnight UTC" in str(refusal)
+            return
+    raise SystemExit("the stranger's copies didn't count toward his day")
+
+
 def start_tables_until_refused(stranger):
     for started in range(2_000):
         try:
@@ -60,6 +72,7 @@ def work_for_a_day(author, reviewer):
 with built_server.running(STET_MEMORY="256M"):
     stranger, author = built_server.invited("mal"), built_server.invited("ann")
     start_tables_until_refused(built_server.invited("max"))
+    copy_until_refused(built_server.invited("mo"))
     status = save_until_refused(stranger)
     work_for_a_day(author, built_server.admin())
     assert status == 400, "it should be his own limit that stops him, and not the server's"
