@@ -336,6 +336,19 @@ test "a heading shows the newest five copies, until it's asked for all twenty" w
   })
 }
 
+test "a copy that's made while a reviewer is being asked doesn't stop her approval" with test_tabs {
+  play(() => {
+    ann = joined("ann")
+    original = levy_2027(ann)
+    tab = reviewer("rita").open_tab("/tables/{original}")
+    tab.click("Approve revision 4")
+    _ = copy_table(ann, original, "Levy 2028")
+    wait(5s)
+    tab.click("Approve")
+    expect approver(ann, original) == "rita" and relatives(tab) == ["Levy 2028 by ann"]
+  })
+}
+
 test "a copy that races an edit and an approval has all of one revision, and names that one" {
   play(() => {
     (ann, rita) = (joined("ann"), signed_in("admin"))

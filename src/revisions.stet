@@ -18,6 +18,7 @@ spec fn is_one_save(before: State, after: State, tx: Tx, opened: Opened, saved: 
   Opened { id, author_id, saved: was } = opened
   cancels_approval = was.approval is not none and saved.revision != was.revision
   identical(after.names, before.names)
+    and identical(after.origins, before.origins)
     and after.tables.differs_only_at(before.tables, id)
     and after.tables.row(id) is some(row)
     and row.owner == author_id
@@ -52,6 +53,11 @@ spec fn used_today(db: State, tx: Tx) -> Int {
   allowance.used_today(db.usage.row(tx.user_id), tx.now)
 }
 
+// The caller has fewer than 500 tables, and has added less than 20 MB today.
+pub spec fn has_room(db: State, tx: Tx) -> Bool {
+  db.tables.rows_with(it => it.author, tx.user_id).size() < 500 and used_today(db, tx) < 20_000_000
+}
+
 // Starts a table for the caller, and returns its id.
 pub fn start(
   edit db: State,
@@ -60,10 +66,17 @@ pub fn start(
   summary: Str = "started the table",
 ) -> Text {
   claim if (old db).is_valid() and content.is_well_numbered() { db.is_valid() }
+  claim succeeds
+    == (content.rules.size <= 100 and content.tests.size <= 200 and has_room(old db, old tx))
+  claim identical(db.origins, (old db).origins)
   claim if succeeds {
     db.tables.differs_only_at((old db).tables, result)
+      and (old db).tables.row(result) is none
       and db.tables.row(result) is some(row)
+      and identical(inside(row).content, content)
+      and inside(row).revision == 1
       and inside(row).approval is none
+      and inside(row).last_approved is none
       and inside(row).last_cancelled is :recorded(none)
       and inside(row).tally.is_right_for(inside(row).content)
       and is_one_entry(old db, db, tx, result, row, cancels_approval: false)
@@ -87,6 +100,18 @@ pub fn start(
 
   db.tables.insert(id, Private(tx.user_id, started))
   record(edit db, tx, id, tx.user_id, entry_for(tx, none, started, summary))
+
+  // The new entry's number fits in a key. It has its table, and so does each of the others still.
+  prove (old db).history.count_in(:under(id)) + 1 <= Int.max_value()
+  prove db.tables.differs_only_at((old db).tables, id) and (old db).tables.row(id) is none
+  prove db.tables.row(id) is some(row) and identical(inside(row).content, content)
+  prove every key: (Text, Int) {
+    if db.history.row(key) is some(entry) {
+      identical((old db).history.row(key), some(entry))
+        or (key.0 == id and identical(inside(entry).rules, content.rules))
+    }
+  }
+
   id
 }
 

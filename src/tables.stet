@@ -87,6 +87,11 @@ export query one(user: User, db: State, id: Text) -> Sheet {
       and (result.approval is none) == (inside(row).approval is none)
   }
 
+  claim if succeeds {
+    copies.is_original_of(result.original, user, db, id)
+      and copies.are_made_from(result.copies, user, db, id)
+  }
+
   opened = access.tax_table(db, user, id, :read)
   Sheet {
     id,

@@ -1,4 +1,4 @@
-// A table's title, declared ranges, original and copies, with the buttons that are about the whole of it.
+// A table's title, declared ranges, original and copies, with the buttons for the whole of it.
 import browser
 import calls
 import icons { Icon }
@@ -54,7 +54,9 @@ pub view Heading(sheet: Sheet) {
   if @is_editing {
     <DetailsDialog sheet={sheet} on.close={@is_editing = false}/>
   }
-  if @is_copying { <CopyDialog sheet={sheet} on.close={@is_copying = false}/> }
+  if @is_copying {
+    <CopyDialog sheet={sheet} on.close={@is_copying = false}/>
+  }
 }
 
 // A longer list would push the table itself off a phone's screen.
