@@ -1,6 +1,6 @@
 # Tax Rule Gap Finder
 
-An author drafts a table of tax rules, each giving an outcome, such as a rate or a bracket, for a range of income, age and dependents. The app confronts her with an invented household for each gap and conflict, shows it on a map, and offers amendments that settle it. It says what each household owes or receives, and shows each cliff, where one more cent of income moves that by more than a cent. A legal reviewer sets test households, by outcome or by amount, and approves the table once nothing is left. Each table has a history to go back through, and a redline of what has changed since its latest approval that was never withdrawn.
+An author drafts a table of tax rules, each giving an outcome, such as a rate or a bracket, for a range of income, age and dependents. The app confronts her with an invented household for each gap and conflict, shows it on a map, and offers amendments that settle it. It says what each household owes or receives, and shows each cliff, where one more cent of income moves that by more than a cent. A legal reviewer sets test households, by outcome or by amount, and approves the table once nothing is left. Each table has a history to go back through, and a redline of what has changed since its latest approval that was never withdrawn. Anyone who can open a table can copy it, as for next year, and the two headings then link to each other for whoever may open both.
 
 ## Getting started
 People join only by an admin's invitation, so start the server with an admin. It needs Node 22.15 or later to run like this, and its tests also need Chromium and Python 3.
@@ -46,19 +46,23 @@ NOTES.md has the rules.
 - A table that has ever been approved, or that has tests, is never deleted.
 - Each edit, approval and withdrawal adds one entry to the table's history, and nothing else does, apart from starting the table. The entry has the caller, the time, whether an approval was cancelled, and the table's revision, ranges and rules. No entry is changed, or removed before its table is. Its summary and its removed and added lines are only tested.
 - No two of a table's rules, or of its tests, share a number. A removed number returns only when all the rules are put back as an entry of that table's history has them.
+- A copy starts at revision 1, with the purpose, ranges, rules and numbering that its original then has, and with no tests or approval. Only someone who may see the original makes one, and which table it came from never changes.
+- No change touches both a copy and the table that it was made from.
 - No edit leaves a table with over 100 rules or 200 tests, and nobody starts a table while she has 500.
 - Each change adds its entry's size to its maker's count for the day, and she starts and edits nothing once that reaches 20 MB. The size is an estimate, and that it keeps a server from filling is only tested.
-- Today's mutations refuse no edit for its size within those limits. That a table can be started within them is only tested.
+- Today's mutations refuse no edit and no new table for its size within those limits.
 - The saved counts that the list of tables shows have the right numbers of conflicts and failing tests, and are all zero exactly when the table is ready.
 
 **Calls**
 - A call to approve succeeds exactly when a reviewer other than the author names a table that's ready and not yet approved, as it now stands: with no edit, approval or withdrawal since. That the page names the table as she saw it is only tested.
 - A call to delete succeeds exactly when the author names the current revision of a table that was never approved and has no tests.
+- A call to copy succeeds exactly when the caller may see the table, and it and she are within the limits above. The copy has the title that she sent and treats every household as the original does, and no other table changes. What its first entry says of the original is only tested.
+- A table's screen is sent its original and its direct copies, each with its current title and author, leaving out just those that were deleted or that the caller may not see. The copies are in order of id, highest first, and the store makes a later id higher. Drawing the headings is only tested.
 - Going back saves just the ranges and rules of the entry that it names, and leaves the title, the purpose and the tests.
 - A table's screen is sent its saved content and revision. For the redline, it's sent the approval in force, or else the last that an edit cancelled, or else word that there's none. Drawing the redline is only tested, and so is finding the right approval in an older table's history.
 - The list of tables has just those that the caller may see.
 - Apart from the store's own rules, one function can look inside a saved table or its history, and it does so only for the author or a reviewer.
-- When an author asks for a table or its history, the reply or refusal is the same with another author's table taken out of the store. That proof leaves the hidden history in place, but each event that's listed is one of the asked table's own. That the mutations give nothing away is only tested, and nothing is claimed of how long a reply takes.
+- When an author asks for a table or its history, the reply or refusal is the same with another author's table taken out of the store. That proof leaves in place the hidden history and the record of which table was copied from which, but each event that's listed is one of the asked table's own. That the mutations give nothing away is only tested, and nothing is claimed of how long a reply takes.
 
 **Accounts**
 - The compiler checks that only an admin's invitation and the server's settings add an account. That rests on package.stet's list of the library's other ways to add one.
@@ -69,15 +73,15 @@ NOTES.md has the rules.
 - A new build tests the saved rows before it starts, for sound approvals, for the numbering, and that each entry has its table. The other rules are about changes, and say nothing of rows that an earlier build saved.
 
 ## What's only tested
-`stet test --scripts` covers all that the page draws, including the map, the wording of ranges and the redline. It also covers reading rates, the download, accounts, stale screens, forms that are open during a change, lost replies, crashes, an edit that races an approval, and a delete that races a new test. That adding, changing or removing a rule or a test does what was asked is tested against a plain model, in src/revisions.tests. share/cliffs.tests compares the cliffs with asking each household. src/redline.tests and src/earlier_builds.tests open test/earlier_data and test/data_before_brackets, which earlier builds saved. src/phones.tests checks what fits on a narrow screen. test/largest_table.py gives the built server a table of 99 rules with 39,304 gaps, test/many_cliffs.py one of 100 rules with 2,500 cliffs, and test/greedy_author.py has authors try to fill it.
+`stet test --scripts` covers all that the page draws, including the map, the wording of ranges and the redline. It also covers reading rates, the download, accounts, stale screens, forms that are open during a change, lost replies, crashes, an edit that races an approval, a delete that races a new test, and a copy that races an edit or a delete. That adding, changing or removing a rule or a test does what was asked is tested against a plain model, in src/revisions.tests. share/cliffs.tests compares the cliffs with asking each household. src/redline.tests and src/earlier_builds.tests open test/earlier_data and test/data_before_brackets, which earlier builds saved. src/phones.tests checks what fits on a narrow screen. test/largest_table.py gives the built server a table of 99 rules with 39,304 gaps, test/many_cliffs.py one of 100 rules with 2,500 cliffs, test/many_copies.py copies one of 100 rules 999 times, and test/greedy_author.py has authors try to fill it.
 
 ## Where things are
 - share/ is the tax logic, which both sides run. Start at region.stet and finder.stet, and for what a household owes, at amounts.stet and cliffs.stet.
-- src/ is the server. state.stet has what's saved, table_rules.stet what every change has to respect, access.stet who may do what, and allowance.stet how much one person may save. redline.stet finds the approval that a redline starts from. privacy.stet is only a proof.
+- src/ is the server. state.stet has what's saved, table_rules.stet what every change has to respect, access.stet who may do what, and allowance.stet how much one person may save. redline.stet finds the approval that a redline starts from, and copies.stet copies a table and finds its original and its copies. privacy.stet is only a proof.
 - site/src/ is the page. Start at table_screen.stet.
 - After changing a saved type, run `stet accept`.
 
-The page uses Stet's data table, redline, dialogs, tabs and toasts. It leaves extra/zoomable, since the map is a grid of buttons whose labels have to stay in view as it scrolls, and the range slider, which can't pick one cent. The history lists each entry's few lines itself, since extra/diff_view would put a toolbar on every one.
+The page uses Stet's data table, redline, dialogs, tabs and toasts. It leaves extra/zoomable, since the map is a grid of buttons whose labels have to stay in view as it scrolls, and the range slider, which can't pick one cent. The history lists each entry's few lines itself, since extra/diff_view would put a toolbar on every one. A heading's copies are a plain list of links, since it has one column and a fixed order.
 
 ## Putting it online
 Stet's pages are experimental, and `stet doc KNOWN.pages` lists their known bugs.
