@@ -19,56 +19,68 @@ A server that starts with no admin prints how to add one. An admin can demote or
 NOTES.md has the rules.
 
 ## What's proved
-`stet prove` shows these for every input, of calls that don't panic.
+`stet prove` shows these for every input, of calls that don't panic. They're about what the app works out, saves and sends. **What the page then shows is only tested:** its cards, counts, map, headings and redline, their wording, and which buttons it offers and what they send.
 
 **Findings**
 - Each household in the declared ranges that has no rule is in exactly one gap, to the cent, and a gap holds nobody else. How the gaps are cut into boxes, and so how many there are, is only tested.
 - Each pair of rules that disagree about someone has exactly one conflict. It names those two rules, and holds just the households in the declared ranges that both cover.
-- The failing tests that are listed are the table's own, and none is left out. The three counts are those of the list, which is empty exactly when the table is complete and passes its tests.
-- A typed amount is read as just the dollars and cents that it spells, or is refused, and each amount that a form shows reads back the same. A form's range includes both of its ends.
-- Stretching a rule gives its outcome to the gap's first household, starts no conflict, and changes nothing for anyone in the declared ranges who had a rule. A rule that gives way loses, within those ranges, just the households that the other covers, and that opens no gap or conflict. The server saves just the amendment that it's sent.
-- If moving one boundary of one rule across a gap would cover the gap's first household, and take in nobody in the declared ranges who has a rule, that stretch is found, on each axis and in each direction. That the page has a button for each amendment, which sends just that one, is only tested.
+- Every test that fails is listed, and no other.
+- The counts of gaps, conflicts and failing tests match what was found. They're all zero exactly when the table is complete and passes its tests.
+
+**Amendments.** These speak only of households in the declared ranges. A gap's *first household* is the one with its lowest income, age and number of dependents.
+- Stretching a rule gives its outcome to the gap's first household, starts no conflict, and changes nothing for anyone who had a rule. It may leave others in the gap uncovered, including a household that you picked yourself.
+- Every stretch is found that would cover that first household, by moving one boundary of one rule across the gap, and would take in nobody who has a rule.
+- A rule that gives way to another loses just the households that the other covers. That opens no gap or conflict.
+- The server saves just the amendment that it's sent.
 
 **Amounts and cliffs**
-- At every income, an outcome's amount is its exact value rounded once to the nearest cent, with half a cent going up, and working it out never overflows. Only a credit pays anyone, no rate takes more than the income, and a bracket never comes to less than its base. Putting an amount into words, for the right household, is only tested.
+- At every income, an amount is worked out exactly and rounded once to the nearest cent, with half a cent going up. It never overflows.
+- Only a credit pays anyone, no rate takes more than the income, and a bracket never comes to less than its base.
 - A test by amount passes exactly when its household is within the declared ranges, has one outcome, and that comes to the amount that's saved in the test.
-- Opening a rule's outcome or a test's expectation in a form, and saving it untouched, changes no figure. That a blank base or threshold is zero, and that a form's fields are the right way round, is only tested.
-- Every cliff that's found is real, and none is left out. There's one for each lower income, outcome below and outcome above, and it has the youngest household there, and among those the one with the fewest dependents. They're in order of the largest jump, then income, age and dependents.
-- The card, the count and the map's mark are only tested, and so is what the reviewer and the history are told of the cliffs.
+- Every cliff that's found is real, and none is left out. There's one for each lower income, outcome below and outcome above.
+- A cliff's household is the youngest there, and among those the one with the fewest dependents. The largest jump comes first, and ties go by income, age and dependents.
 
-**Saved tables.** These hold for every mutation, including one that's added later, and rest on Stet's store working as documented.
+**Forms.** That a form's fields are the right way round is only tested, and so is that a blank base or threshold is zero.
+- A typed amount is read as just the dollars and cents that it spells, or is refused. Each amount that a form shows reads back the same.
+- A range includes both of its ends.
+- Opening a rule's outcome or a test's expectation, and saving it untouched, changes no figure.
+
+**Saved tables.** These hold for every change, even by code that's added later, and rest on Stet's store working as documented.
 - An approved table gives every household in its ranges exactly one outcome, and passes all of its tests, by outcome and by amount.
-- Only a reviewer gives or withdraws an approval. She gives it in her own name, and never to a table that the same account wrote.
+- Only a reviewer gives or withdraws an approval. She gives it in her own name, and never to a table that the same account started. A copy counts as its maker's, whoever wrote its rules.
 - Any edit makes a new revision and cancels the approval.
 - What's kept as last approved changes only when an approval is given, and is then what was approved.
-- An edit that cancels an approval keeps that approval's reviewer, revision and wording for the redline. Nothing else changes those, so a withdrawn approval never gets there. The exception is a table from before they were kept, whose next approval fills them in from its history.
+- When an edit cancels an approval, its reviewer, revision and wording are kept for the redline. An approval that was withdrawn never takes their place. A table from before these were kept gets them from its history, and finding the right approval there is only tested.
 - Only its author changes a table's title, ranges and rules. Only a reviewer who didn't write it changes its tests.
 - A table that has ever been approved, or that has tests, is never deleted.
-- Each edit, approval and withdrawal adds one entry to the table's history, and nothing else does, apart from starting the table. The entry has the caller, the time, whether an approval was cancelled, and the table's revision, ranges and rules. No entry is changed, or removed before its table is. Its summary and its removed and added lines are only tested.
-- No two of a table's rules, or of its tests, share a number. A removed number returns only when all the rules are put back as an entry of that table's history has them.
+- Starting a table adds one entry to its history, and so does each edit, approval and withdrawal. Nothing else does. No entry is changed, or removed before its table is.
+- An entry has who made the change, when, whether it cancelled an approval, and the revision, ranges and rules that it left. Its words are only tested, including its removed and added lines, its count of cliffs, and what a copy was made from.
+- No two of a table's rules, or of its tests, share a number. A removed number returns only by going back to the rules of an entry in that table's history.
 - A copy starts at revision 1, with the purpose, ranges, rules and numbering that its original then has, and with no tests or approval. Only someone who may see the original makes one, and which table it came from never changes.
 - No change touches both a copy and the table that it was made from.
 - No edit leaves a table with over 100 rules or 200 tests, and nobody starts a table while she has 500.
-- Each change adds its entry's size to its maker's count for the day, and she starts and edits nothing once that reaches 20 MB. The size is an estimate, and that it keeps a server from filling is only tested.
-- Today's mutations refuse no edit and no new table for its size within those limits.
-- The saved counts that the list of tables shows have the right numbers of conflicts and failing tests, and are all zero exactly when the table is ready.
+- Once someone has added an estimated 20 MB to the histories in a day, she starts and edits nothing more. That this keeps an author from filling the server is only tested. Approvals and withdrawals have no limit, so a reviewer can fill it.
+- Each edit saves the right numbers of conflicts and failing tests for the list of tables, and its counts are all zero exactly when the table is ready.
 
-**Calls**
-- A call to approve succeeds exactly when a reviewer other than the author names a table that's ready and not yet approved, as it now stands: with no edit, approval or withdrawal since. That the page names the table as she saw it is only tested.
-- A call to delete succeeds exactly when the author names the current revision of a table that was never approved and has no tests.
-- A call to copy succeeds exactly when the caller may see the table, and it and she are within the limits above. The copy has the title that she sent and treats every household as the original does, and no other table changes. What its first entry says of the original is only tested.
-- A table's screen is sent its original and its direct copies, each with its current title and author, leaving out just those that were deleted or that the caller may not see. The copies are in order of id, highest first, and the store makes a later id higher. Drawing the headings is only tested.
-- Going back saves just the ranges and rules of the entry that it names, and leaves the title, the purpose and the tests.
-- A table's screen is sent its saved content and revision. For the redline, it's sent the approval in force, or else the last that an edit cancelled, or else word that there's none. Drawing the redline is only tested, and so is finding the right approval in an older table's history.
-- The list of tables has just those that the caller may see.
-- Apart from the store's own rules, one function can look inside a saved table or its history, and it does so only for the author or a reviewer.
-- When an author asks for a table or its history, the reply or refusal is the same with another author's table taken out of the store. That proof leaves in place the hidden history and the record of which table was copied from which, but each event that's listed is one of the asked table's own. That the mutations give nothing away is only tested, and nothing is claimed of how long a reply takes.
+**Approving, deleting, copying and going back.** That other edits and withdrawals aren't wrongly refused is only tested.
+- An approval goes through exactly when a reviewer other than the author asks, the table is ready and not yet approved, and there has been no edit, approval or withdrawal since the version that she names.
+- A deletion goes through exactly when the author names the current revision of a table that was never approved and has no tests.
+- A copy is made exactly when the person may see the table, and it and she are within the limits above. It has the title that she sent and treats every household as the original does. No other table changes.
+- Going back saves just the ranges and rules of the entry that was chosen, and leaves the title, the purpose and the tests.
+
+**What each person is sent**
+- The list of tables has just those that she may see. What it says of each one, such as "Ready for approval" or "Approved", is only tested.
+- A table's screen gets its saved content and revision, and whether it's approved. The names of its author and its approver are only tested.
+- For the redline, it gets the approval in force, or else the last that an edit cancelled, or else word that there's none.
+- It gets the table's original and its direct copies, with their current titles and authors, leaving out just those that were deleted or that she may not see. The newest copy is first, given that the store's ids rise with time.
+- Only its author and the reviewers can read a saved table or its history.
+- When an author opens a table or its history, she gets the same reply or refusal whether or not someone else's table is there. The proof takes away only that table, and leaves its history and its link to an original. That trying to change a hidden table gives nothing away is only tested, and nothing is claimed of how long a reply takes.
 
 **Accounts**
 - The compiler checks that only an admin's invitation and the server's settings add an account. That rests on package.stet's list of the library's other ways to add one.
 
 ## What's checked as it runs
-- The store also tests the rules under "Saved tables" after each change, and saves nothing if one is broken. The exception is the one about the saved counts, which is only proved.
+- The store also tests the rules under "Saved tables" after each change, and saves nothing if one is broken. The exception is the one about the counts for the list of tables, which is only proved.
 - That only an admin sets someone else's name is checked there too, and isn't proved.
 - A new build tests the saved rows before it starts, for sound approvals, for the numbering, and that each entry has its table. The other rules are about changes, and say nothing of rows that an earlier build saved.
 
