@@ -1,19 +1,15 @@
 # Notes
 
-## Open questions
-- Should an author be told that a reviewer has copied her table? The ticket has a heading list all of its copies, but by rule 9 she can't tell that someone else's table exists. The rule stands, so she's shown only her own copies.
-- May a reviewer approve someone else's copy of a table that she wrote? Today she may, since a copy's author is whoever made it.
-
 ## Rules that always hold
 1. A table is complete only when every household within its declared ranges has exactly one outcome, to the cent.
 2. Everyone in a gap really has no rule, and everyone in a conflict is treated differently by the two rules that it names. No gap, conflict or failing test is left out.
 3. No table is approved while it has a gap, a conflict or a failing test, whether that's by outcome or by amount.
-4. Only a reviewer approves a table, in her own name, and never a table that she wrote.
+4. Only a reviewer approves a table, in her own name, and never a table that she wrote. A copy counts as its maker's, so she may approve someone else's copy of her table.
 5. Any edit cancels an approval. A change to a test household is an edit.
 6. A reviewer approves just the revision that she saw. If an edit, another approval or a withdrawal gets in first, her approval is refused.
 7. Only its author changes a table's title, ranges and rules, and a table never changes its author.
 8. Only a reviewer changes a table's test households, and never those of her own table. Nothing that an author does removes a reviewer's test, so a table that has any can't be deleted.
-9. Only its author and the reviewers can see a table, or tell that it exists. So a heading names only the original and the copies that its reader may open.
+9. Only its author and the reviewers can see a table, or tell that it exists. So a heading names only the original and the copies that its reader may open, and an author isn't told of a reviewer's copy.
 10. Every change to a table is in its history, in the name of whoever made it. Nobody can rewrite that, or add to it without changing the table.
 11. A table that has ever been approved is never deleted, even if every approval was withdrawn.
 12. The redline starts from the latest approval that was never withdrawn, or isn't drawn. An approval that an edit cancelled still counts. The redline hides no change to a title, purpose, range, rule, expected outcome or expected amount.
