@@ -7,6 +7,7 @@ import ./copies { copy_table, relatives }
 import ./findings { checks }
 import ./main { play_with_files }
 import ./redline { marks, starts_from }
+import ./people { id_of }
 import ./reset
 import ./tables
 import ./testing { column }
@@ -89,5 +90,30 @@ test "a table from before copies can be copied" with test_tabs {
     expect tab.texts(css("[role=tab]")) == ["Rules (3)", "Tests (0)", "History"]
     tab.click("Edited")
     expect relatives(tab) == ["Alternative by rita"] and tab.is_visible("Tests (4)")
+  })
+}
+
+// The last build that didn't save who sent an invitation saved these files. Eve, an admin, has
+// invited Pat and Val, who haven't accepted. Ann has two tables:
+// - Names: two rules for everyone, of $11,700.00 plus 27.5% over $60,000.00. R1's name has a
+//   right-to-left override, and R2's is in Hebrew.
+// - Families: three rules that leave out one box, which that build counted as two gaps.
+const senders_0: [u8] = embed "../test/data_before_senders/state.0"
+const senders_1: [u8] = embed "../test/data_before_senders/state.1"
+const senders_end: [u8] = embed "../test/data_before_senders/state.end"
+
+fn play_before_senders(title: Str, scene: fn(TestClient, Text)) {
+  play_saved([senders_0, senders_1, senders_end], "ann", title, scene)
+}
+
+fn invitees(admin: TestClient) -> List<Text> {
+  admin.send(Server.people.list()).filter(it => it.is_invited).map(it => it.name)
+}
+
+test "an invitation from before senders were saved stays when its sender is disabled" {
+  play_before_senders("Names", (_, _) => {
+    boss = returning("admin")
+    boss.send(Server.people.set_disabled(id_of(boss, "eve"), true))
+    expect invitees(boss) == ["pat", "val"]
   })
 }
