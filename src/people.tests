@@ -1,5 +1,5 @@
-import test_tabs { open_tab }
-import server/scenarios { TestClient, anonymous, checkpoint }
+import test_tabs { css, open_tab }
+import server/scenarios { TestClient, anonymous, checkpoint, kill, start }
 import ./account { mailed_code, signed_in }
 import ./main { play }
 import ./people
@@ -8,10 +8,25 @@ import ./roles { Role }
 
 // Returns someone whom the admin has invited, and their account's id.
 pub fn invited(name: Str, role: Role = :author, shown_as: Str? = none) -> (TestClient, Text) {
-  (admin, since) = (signed_in("admin"), checkpoint())
-  admin.send(Server.people.invite(shown_as else name, "{name}@example.com", role))
-  anonymous().send(Server.reset.set_password(mailed_code(name, since), "a-password"))
+  admin = signed_in("admin")
+  accept(link_from(admin, name, role, shown_as: shown_as))
   (signed_in(name), id_of(admin, name))
+}
+
+// Invites someone, and returns the code in their link.
+pub fn link_from(
+  admin: TestClient,
+  name: Str,
+  role: Role = :author,
+  shown_as: Str? = none,
+) -> Text {
+  since = checkpoint()
+  admin.send(Server.people.invite(shown_as else name, "{name}@example.com", role))
+  mailed_code(name, since)
+}
+
+pub fn accept(code: Str) {
+  anonymous().send(Server.reset.set_password(code, "a-password"))
 }
 
 pub fn id_of(staff: TestClient, name: Str) -> Text {
@@ -57,5 +72,37 @@ test "an admin can disable another, even the first, but not themselves" with sce
     ann.send(Server.people.set_disabled(id_of(ann, "admin"), true))
     expect first.send(Server.people.list()) fails e and e.kind is :signed_out
     expect ann.send(Server.people.set_disabled(ann_id, true)) fails e and e.kind is :forbidden
+  })
+}
+
+test "an admin's open invitations end when she's disabled or demoted, and don't come back"
+    with scenarios, test_tabs {
+  play(() => {
+    (boss, (eve, _)) = (signed_in("admin"), invited("eve", :admin))
+    pats = link_from(eve, "pat", :admin)
+    accept(link_from(eve, "quinn"))
+    umas = link_from(boss, "uma")
+    _ = link_from(eve, "val")
+    vals = link_from(boss, "val")
+    kill()
+    start([])
+
+    (removal, reversal) = each(
+      ("Disable eve@example.com", "Enable eve@example.com"),
+      ("Make eve@example.com reviewer", "Make eve@example.com admin"),
+    )
+    office = boss.open_tab("/people")
+    office.click(removal)
+    expect accept(pats) fails e and e.code == "bad-link"
+    expect office.count(css(".list li", showing: "pat")) == 0 and office.count(css(".list li")) == 5
+    for code in [umas, vals] { accept(code) }
+    for name in ["quinn", "uma", "val"] {
+      expect signed_in(name).send(Server.account.me()).name == name
+    }
+
+    office.click(reversal)
+    expect accept(pats) fails e and e.code == "bad-link"
+    accept(link_from(boss, "pat"))
+    expect signed_in("pat").send(Server.account.me()).role is :author
   })
 }
