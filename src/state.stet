@@ -80,9 +80,19 @@ pub OriginIndexes is store.Indexes<Text, Text> {
   fn add_keys(edit self, _copy_id: Text, original_id: Text) { @original.add(original_id) }
 }
 
+pub data SenderIndexes { sender: store.Index<Text> }
+
+pub SenderIndexes is store.Indexes<Text, Text> {
+  fn add_keys(edit self, _invitee_id: Text, sender_id: Text) { @sender.add(sender_id) }
+}
+
 pub type State {
   // By user id. Show these to others, and not email addresses.
   pub names: store.Table<Text, UserName> = store.Table(),
+
+  // By the id of someone who has yet to accept, the id of the admin who last invited them. An
+  // invitation that an earlier build sent has no row.
+  pub senders: store.Table<Text, Text, store.InMemory, SenderIndexes> = store.Table(),
 
   // By id. A row's owner is the table's author.
   pub tables: store.Table<Text, Private<TaxTable>, store.InMemory, TableIndexes> = store.Table(),
@@ -147,13 +157,29 @@ pub State is saved_state.Stored {
   // This runs after every change, whichever mutation, job or sign-up made it. If a rule is broken,
   // nothing is saved.
   fn rules(before: State, after: State, edit tx: saved_state.Tx) {
-    State { names, tables, history, origins, usage } = after
+    State { names, senders, tables, history, origins, usage } = after
 
     only_own_name = names.all_changes(before.names, (member_id, _, _) => member_id == tx.user_id)
     tx.guard_rule(
       "only an admin can set someone else's name",
       only_own_name or tx.role >= Role.admin.rank(),
     )
+
+    is_sender_true = senders.all_changes(before.senders, (invitee_id, _, now) => match now {
+      some(sender_id) => sender_id == tx.user_id
+      none => tx.members.get(invitee_id)?.invited != true
+    })
+
+    tx.guard_rule("an open invitation is in the name of whoever last sent it", is_sender_true)
+
+    // A rule isn't told which accounts have changed, so this reads each open invitation.
+    are_senders_admins = senders.all().values().all(sender_id => {
+      tx.members.get(sender_id) is some(sender)
+        and sender.role >= Role.admin.rank()
+        and not sender.disabled
+    })
+
+    tx.guard_rule("an open invitation's sender is an active admin", are_senders_admins)
 
     kept_author = tx.keeps_rule(
       "a table's author is whoever started it",

@@ -95,6 +95,14 @@ test "only an admin can set someone else's name" {
   expect ruling("bo", :admin, current => current.names.put("ann", "Ann")) == allowed
 }
 
+// A test's change has no accounts, so here nobody is an active admin.
+test "an open invitation is in the name of its sender, who is an active admin" {
+  expect ruling("bo", :admin, current => current.senders.put("pat", "eve"))
+    == "an open invitation is in the name of whoever last sent it"
+  expect ruling("eve", :admin, current => current.senders.put("pat", "eve"))
+    == "an open invitation's sender is an active admin"
+}
+
 fn table_by(author_id: Str) -> Private<TaxTable> {
   rules = [Rule { number: 1, region: box((0, 99)), outcome: :exempt }]
   content = Content { title: "Levy", scope: box((0, 99)), rules, rules_made: 1 }
