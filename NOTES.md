@@ -21,6 +21,7 @@
 18. Every cliff that's shown is real, and none is left out. A cliff is two households within the declared ranges, of the same age and dependents and one cent apart, who each have exactly one outcome, and whose amounts differ by more than one cent. A credit counts as a negative amount.
 19. A copy starts out treating every household just as its original did.
 20. Making or editing a copy never changes the original's rules, tests, revision or approval, and editing the original never changes the copy's.
+21. An invitation ends when its sender stops being an active admin. One from before senders were saved has no sender.
 
 ## Who may do what
 | | Author | Reviewer | Admin |
@@ -50,6 +51,7 @@ A visitor sees only the sign-in form, which tells a newcomer to ask an admin. Th
 - Any reviewer but the table's author may change or remove any of its tests, since reviewers cover for each other and the history shows it.
 - An author who tries to delete a table with test households is told that a reviewer must remove them first.
 - A table with no test households may be approved, after a warning.
+- An invitation belongs to whoever sent it last, and giving the invitee another role doesn't change that. Disabling or demoting an admin withdraws those of hers that haven't been accepted, even expired ones, as "Delete" does. Enabling or promoting her doesn't bring them back.
 - An approval stands after its reviewer is demoted or disabled.
 - The redline names the revision and the reviewer that it starts from. Its tab says so instead if every approval was withdrawn, or if an earlier build didn't keep that revision's wording.
 - A purpose's lines are shown as typed, in the heading, the redline and the history.

@@ -12,7 +12,7 @@ People join only by an admin's invitation, so start the server with an admin. It
 3. Open the author's link in a private window, set a password, and sign in. Press "Practice on an example", settle its gaps and conflicts, and step through its cliffs.
 4. Do the same with the reviewer's link, in another browser or once the author has signed out. She sees the author's table, and can set tests for it and approve it.
 
-A server that starts with no admin prints how to add one. An admin can demote or disable any other admin.
+A server that starts with no admin prints how to add one. An admin can demote or disable any other admin, which withdraws each invitation of hers that hasn't been accepted. Accounts that have joined stay. **So do invitations sent before the app saved who sent them,** unless they've been sent again since, so delete any on the People screen that you can't vouch for.
 
 **People are told apart only by their accounts.** So an admin can still invite herself under a second address, and approve a table that she wrote there. Accounts that people once made for themselves still work too, so look through the People screen, and disable any that you can't vouch for.
 
@@ -82,6 +82,7 @@ NOTES.md has the rules.
 ## What's checked as it runs
 - The store also tests the rules under "Saved tables" after each change, and saves nothing if one is broken. The exception is the one about the counts for the list of tables, which is only proved.
 - That only an admin sets someone else's name is checked there too, and isn't proved.
+- So is that each open invitation is in the name of whoever last sent it, and that she's still an active admin. That inviting someone saves its sender is only tested.
 - A new build tests the saved rows before it starts, for sound approvals, for the numbering, and that each entry has its table. The other rules are about changes, and say nothing of rows that an earlier build saved.
 
 ## What's only tested

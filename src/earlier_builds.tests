@@ -7,7 +7,7 @@ import ./copies { copy_table, relatives }
 import ./findings { checks }
 import ./main { play_with_files }
 import ./redline { marks, starts_from }
-import ./people { id_of }
+import ./people { id_of, link_from }
 import ./reset
 import ./tables
 import ./testing { column }
@@ -110,10 +110,11 @@ fn invitees(admin: TestClient) -> List<Text> {
   admin.send(Server.people.list()).filter(it => it.is_invited).map(it => it.name)
 }
 
-test "an invitation from before senders were saved stays when its sender is disabled" {
+test "an invitation from before senders were saved stays, unless it's sent again" {
   play_before_senders("Names", (_, _) => {
-    boss = returning("admin")
+    (boss, is_sent_again) = (returning("admin"), each(false, true))
+    if is_sent_again { _ = link_from(returning("eve"), "val") }
     boss.send(Server.people.set_disabled(id_of(boss, "eve"), true))
-    expect invitees(boss) == ["pat", "val"]
+    expect invitees(boss).join(", ") == if is_sent_again { "pat" } else { "pat, val" }
   })
 }
