@@ -1,14 +1,20 @@
-// Scenes about which approval the redline starts from.
+// Scenes about which approval the redline starts from, and what it marks.
 import test_tabs { BrowserTab, css }
 import server/scenarios { TestClient, kill, start, wait }
+import ../share/content { Details }
+import ../share/limits { Limits }
+import ../share/money { Money }
 import ../share/percent { Percent }
-import ../share/region { box }
+import ../share/region { Cents, box, max_cents }
+import ../share/test_case { Expectation, TypedExpected }
 import ./account { joined }
 import ./approvals { approve_now, withdraw_now }
-import ./drafting { add_rule_to, change_outcome, delete_table }
+import ./drafting { add_rule_to, change_outcome, delete_table, remove_rule_from }
 import ./earlier_builds { play_saved, returning }
+import ./history { go_back }
 import ./main { play }
 import ./tables { reviewer, start_table }
+import ./testing { remove_test }
 
 with scenarios
 
@@ -88,6 +94,66 @@ test "if every approval was withdrawn there's no redline, and the table is still
     expect tab.is_visible(all_withdrawn) and tab.count(css(".redline")) == 0
     expect not tab.is_visible("Delete")
     expect delete_table(ann, id) fails e and e.message.ends_with("so it's kept on record.")
+  })
+}
+
+// ## What's marked
+
+// R1 is 10% up to $15,000.00, and R2 is 20% from there to `top`. It's at revision 3.
+fn two_bands(author: TestClient, top: Cents = 6_000_000) -> Text {
+  id = author.send(Server.drafting.start(Details { title: "Levy", ranges: Limits(box((0, top))) }))
+  add_rule_to(author, id, box((0, 1_500_000)), :rate(Percent(10)))
+  add_rule_to(author, id, box((1_500_001, top)), :rate(Percent(20)))
+  id
+}
+
+test "a rule that replaces another is inserted whole, and the one between is unmarked"
+    with test_tabs {
+  play(() => {
+    ann = joined("ann")
+    id = two_bands(ann, top: each(6_000_000, max_cents))
+    approve_now(reviewer("rita"), id)
+    remove_rule_from(ann, id, 1)
+    add_rule_to(ann, id, box((0, 1_500_000)), :rate(Percent(5)))
+    tab = ann.open_tab("/tables/{id}?part=changes")
+    lowest = "income $0.00 to $15,000.00, any age, any number of dependents"
+    (r1, r3) = ("R1: Tax at 10% for {lowest}", "R3: Tax at 5% for {lowest}")
+    expect marks(tab) == ([r1], [r3]) and not tab.screen().lower_ascii().contains("moved ")
+    expect tab.count(css(".redline p", showing: "R2: Tax at 20% for income $15,000.01")) == 1
+
+    change_outcome(ann, id, 2, :rate(Percent(22)))
+    wait(5s)
+    expect marks(tab) == ([r1, "20"], ["22", r3])
+    go_back(ann, id, 3)
+    wait(5s)
+    expect tab.is_visible("The table says just what it did when it was last approved.")
+  })
+}
+
+fn set_test(by: TestClient, id: Str, cents: Cents, owed: Cents) {
+  expected = TypedExpected(:amount(owed))
+  by.send(Server.testing.add(id, Expectation {
+    income: Money { cents },
+    age: 30,
+    dependents: 0,
+    expected,
+  }))
+}
+
+test "a test that replaces another is inserted whole, and the one between is unmarked"
+    with test_tabs {
+  play(() => {
+    (id, rita) = (two_bands(joined("ann")), reviewer("rita"))
+    set_test(rita, id, 1_000_000, owed: 100_000)
+    set_test(rita, id, 4_000_000, owed: 800_000)
+    approve_now(rita, id)
+    remove_test(rita, id, 1)
+    set_test(rita, id, 5_000_000, owed: 1_000_000)
+    expect marks(rita.open_tab("/tables/{id}?part=changes"))
+      == (
+        ["T1: Owes $1,000.00 expected for $10,000.00, age 30, no dependents"],
+        ["T3: Owes $10,000.00 expected for $50,000.00, age 30, no dependents"],
+      )
   })
 }
 
