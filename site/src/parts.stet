@@ -1,11 +1,10 @@
 // The tabs under the workbench.
 import extra/diff_view
-import extra/prose_diff { Paragraph }
 import widgets/tabs
 import ../../share/content { Content }
-import ../../share/wording
 import ../../src/tables { Sheet }
 import ./history_list { HistoryList }
+import ./marking
 import ./rule_list { RuleList }
 import ./test_list { TestList }
 
@@ -62,16 +61,11 @@ view Changes(sheet: Sheet) {
 }
 
 view Redline(approved: Content, now: Content) {
-  live (before, after) = (paragraphs(approved), paragraphs(now))
+  live rows = marking.rows(approved, now)
 
-  if @before == @after {
+  if @rows.all(row => row.change is :unchanged) {
     <p class="empty">"The table says just what it did when it was last approved."</p>
   } else {
-    <diff_view.Prose class="redline" before={@before} after={@after}/>
+    <diff_view.ProseRows class="redline" rows={@rows}/>
   }
-}
-
-// Each part is one paragraph whatever it holds, so a line break in a name can't forge another.
-fn paragraphs(content: Content) -> List<Paragraph> {
-  wording.lines(content).map(text => Paragraph { spans: [prose_diff.Span { text }] })
 }
