@@ -12,7 +12,7 @@
 9. Only its author and the reviewers can see a table, or tell that it exists. So a heading names only the original and the copies that its reader may open, and an author isn't told of a reviewer's copy.
 10. Every change to a table is in its history, in the name of whoever made it. Nobody can rewrite that, or add to it without changing the table.
 11. A table that has ever been approved is never deleted, even if every approval was withdrawn.
-12. The redline starts from the latest approval that was never withdrawn, or isn't drawn. An approval that an edit cancelled still counts. The redline hides no change to a title, purpose, range, rule, expected outcome or expected amount.
+12. The redline starts from the latest approval that was never withdrawn, or isn't drawn. An approval that an edit cancelled still counts. The redline marks every change to a title, purpose, range, rule or test, and no rule or test that didn't change.
 13. A table has up to 100 rules and 200 test households. A number is never given to a second rule or test, though going back brings a removed rule back under its own.
 14. Once someone has added 20 MB to the histories in a day, she can't start, copy or edit a table until midnight UTC. That's about 1,000 edits of the largest table. Approving, withdrawing and deleting have no limit.
 15. Nobody starts or copies a table while she has 500.
@@ -54,6 +54,7 @@ A visitor sees only the sign-in form, which tells a newcomer to ask an admin. Th
 - An invitation belongs to whoever sent it last, and giving the invitee another role doesn't change that. Disabling or demoting an admin withdraws those of hers that haven't been accepted, even expired ones, as "Delete" does. Enabling or promoting her doesn't bring them back.
 - An approval stands after its reviewer is demoted or disabled.
 - The redline names the revision and the reviewer that it starts from. Its tab says so instead if every approval was withdrawn, or if an earlier build didn't keep that revision's wording.
+- The redline compares a rule or a test only with the one that had its number, and lists them by number. One that's removed is struck out whole, a new one is inserted whole, and a changed one marks the words that changed. Nothing is shown as moved. Who set a test isn't part of it, and a name of only spaces counts as none.
 - A purpose's lines are shown as typed, in the heading, the redline and the history.
 - Saving a form as it was isn't an edit, and leaves an approval in place.
 - An open form stays open through any change from elsewhere, unless its table, rule or test is removed.

@@ -83,11 +83,21 @@ pub fn rule_name(named: Rule) -> Text {
 }
 
 // A whole table, with a line for each part, for showing what has changed.
-pub fn lines(content: Content) -> List<Text> {
-  var heading: List<Text> = ["Title: {content.title}"]
-  if not content.purpose.is_empty() { heading.push("Purpose: {content.purpose}") }
-  heading.push("Must cover: {ranges(content.scope)}")
-  heading + content.rules.map(rule_line) + content.tests.map(test_line)
+pub fn lines(content: Content) -> List<Text> { placed_lines(content).map(line => line.text) }
+
+// `place` is a section and a number in it, which a part keeps from one revision to the next.
+pub data Line { place: (Int, Int), text: Text }
+
+pub fn placed_lines(content: Content) -> List<Line> {
+  var heading: List<Line> = [Line { place: (0, 1), text: "Title: {content.title}" }]
+  if not content.purpose.is_empty() {
+    heading.push(Line { place: (0, 2), text: "Purpose: {content.purpose}" })
+  }
+
+  heading.push(Line { place: (0, 3), text: "Must cover: {ranges(content.scope)}" })
+  heading
+    + content.rules.map(it => Line { place: (1, it.number), text: rule_line(it) })
+    + content.tests.map(it => Line { place: (2, it.number), text: test_line(it) })
 }
 
 fn rule_line(rule: Rule) -> Text {

@@ -101,3 +101,10 @@ test "each line is compared with just the one that had its number" (
     }
   }
 }
+
+test "a line that's mostly new still leaves its other words unmarked" {
+  approved = Content { title: "The levy", scope: box((0, 9)) }
+  now = Content { ..approved, title: "A duty and a levy on every kind of income" }
+  expect rows(approved, now)[0].pieces.filter(it => it.change is :same).map(it => it.text)
+    == ["Title: ", " levy"]
+}
