@@ -8,7 +8,7 @@ import ../share/region { Axis, Span, box, max_cents }
 import ./account { joined }
 import ./drafting { add_rule_to }
 import ./main { play }
-import ./tables { Stamp, reviewer, sheet_of, start_table }
+import ./tables { Stamp, reviewer, sheet_of, start_table, table_over }
 
 with scenarios
 
@@ -140,6 +140,55 @@ test "on each axis, the rule on either side of a gap can be stretched over it" w
     tab.click("Stretch R{number}")
     expect checks(tab) == ["0", "0", "0"] and tab.is_visible("Ready for approval")
     expect sheet_of(ann, id).content.rule(number)?.region.along(axis).has(missing) == true
+  })
+}
+
+fn remedies(tab: BrowserTab) -> List<Text> {
+  tab.texts(css(".offer strong, .remedies > button:not(.offer)"))
+}
+
+test "a household that's tried isn't offered a stretch that would only cover others"
+    with test_tabs {
+  play(() => {
+    tab = joined("ann").open_tab("/")
+    tab.click("Practice on an example")
+    try_household(tab, "60,000.00", "65", "0")
+    expect remedies(tab) == ["Write a rule for this gap"]
+    try_household(tab, "60,000.00", "30", "0")
+    tab.click("Stretch R3")
+    expect tab.texts(css(".due")) == ["Owes $7,200.00"]
+  })
+}
+
+test "two households in one gap are each offered their own stretch" with test_tabs {
+  play(() => {
+    ann = joined("ann")
+    id = table_over(ann, box((0, max_cents), age: (18, 150)))
+    add_rule_to(ann, id, box((3_000_001, max_cents), age: (18, 64)), :rate(Percent(10)))
+    add_rule_to(ann, id, box((3_000_001, max_cents), age: (65, 150)), :exempt)
+    tab = ann.open_tab("/tables/{id}")
+    try_household(tab, "20,000.00", "40", "0")
+    expect remedies(tab) == ["Stretch R1", "Write a rule for this gap"]
+    try_household(tab, "20,000.00", "70", "0")
+    expect remedies(tab) == ["Stretch R2", "Write a rule for this gap"]
+    tab.click("Stretch R2")
+    expect tab.texts(css(".due")) == ["Owes $0.00"] and checks(tab) == ["1", "0", "0"]
+    tab.click("Back to the findings")
+    expect tab.has_text(css(".extent"), "income $0.00 to $30,000.00, age 18 to 64, any number")
+  })
+}
+
+test "a household in a conflict is offered just its own rules to rewrite" with test_tabs {
+  play(() => {
+    ann = joined("ann")
+    id = start_table(ann)
+    add_rule_to(ann, id, box((0, max_cents)), :rate(Percent(10)))
+    add_rule_to(ann, id, box((0, 2_000_000)), :rate(Percent(5)))
+    add_rule_to(ann, id, box((0, 2_000_000), age: (18, 25)), :rate(Percent(5)))
+    add_rule_to(ann, id, box((0, 2_000_000), age: (65, 150)), :exempt)
+    tab = ann.open_tab("/tables/{id}")
+    try_household(tab, "10,000.00", "70", "0")
+    expect remedies(tab)[2..] == ["Rewrite R1", "Rewrite R2", "Rewrite R4"]
   })
 }
 

@@ -1,8 +1,6 @@
 // Scenes about which approval the redline starts from, and what it marks.
 import test_tabs { BrowserTab, css }
 import server/scenarios { TestClient, kill, start, wait }
-import ../share/content { Details }
-import ../share/limits { Limits }
 import ../share/money { Money }
 import ../share/percent { Percent }
 import ../share/region { Cents, box, max_cents }
@@ -13,7 +11,7 @@ import ./drafting { add_rule_to, change_outcome, delete_table, remove_rule_from 
 import ./earlier_builds { play_saved, returning }
 import ./history { go_back }
 import ./main { play }
-import ./tables { reviewer, start_table }
+import ./tables { reviewer, start_table, table_over }
 import ./testing { remove_test }
 
 with scenarios
@@ -101,7 +99,7 @@ test "if every approval was withdrawn there's no redline, and the table is still
 
 // R1 is 10% up to $15,000.00, and R2 is 20% from there to `top`. It's at revision 3.
 fn two_bands(author: TestClient, top: Cents = 6_000_000) -> Text {
-  id = author.send(Server.drafting.start(Details { title: "Levy", ranges: Limits(box((0, top))) }))
+  id = table_over(author, box((0, top)))
   add_rule_to(author, id, box((0, 1_500_000)), :rate(Percent(10)))
   add_rule_to(author, id, box((1_500_001, top)), :rate(Percent(20)))
   id

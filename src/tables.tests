@@ -4,7 +4,7 @@ import server/scenarios { TestClient, anonymous, wait }
 import ../share/content { Details }
 import ../share/limits { Limits }
 import ../share/money { Money }
-import ../share/region { box }
+import ../share/region { Region, box }
 import ../share/rule { Terms }
 import ../share/test_case { Expectation }
 import ./account { joined, signed_in }
@@ -23,6 +23,10 @@ pub fn reviewer(name: Str) -> TestClient { invited(name, :reviewer).0 }
 pub fn start_table(author: TestClient, title: Str = "Levy") -> Text {
   ranges = Limits(box((0, 10_000_000), age: (18, 150)))
   author.send(Server.drafting.start(Details { title, ranges }))
+}
+
+pub fn table_over(author: TestClient, scope: Region) -> Text {
+  author.send(Server.drafting.start(Details { title: "Levy", ranges: Limits(scope) }))
 }
 
 pub fn sheet_of(reader: TestClient, id: Str) -> Sheet { reader.send(Server.tables.one(id)) }
