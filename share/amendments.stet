@@ -91,13 +91,13 @@ pub data Stretch { rule: Rule, axis: Axis, region: Region }
 
 pub fn Stretch.reshape(self) -> Reshape { Reshape { number: @rule.number, regions: [@region] } }
 
-// It reaches the gap's first household. Nobody loses the rule, and nobody who already has an
-// outcome gains it.
-spec fn Stretch.is_safe_in(self, content: Content, gap: Region) -> Bool {
+// It reaches `shown`, who had no rule. Nobody loses the rule, and nobody who already has an outcome
+// gains it.
+spec fn Stretch.is_safe_in(self, content: Content, shown: Household) -> Bool {
   content.rules.has(@rule)
-    and @region.has(gap.first())
-    and content.scope.has(gap.first())
-    and not is_covered(content.rules, gap.first())
+    and @region.has(shown)
+    and content.scope.has(shown)
+    and not is_covered(content.rules, shown)
     and every household: Household {
       if content.scope.has(household) and is_covered(content.rules, household) {
         @region.has(household) == @rule.region.has(household)
@@ -124,12 +124,12 @@ spec fn moves_one_boundary(own: Region, moved: Region, gap: Region) -> Bool {
       and moved.age == own.age)
 }
 
-// In place of `own`, `moved` would cover the gap's first household, and take in nobody who has a
-// rule.
-spec fn fits(content: Content, own: Region, moved: Region, gap: Region) -> Bool {
+// In place of `own`, `moved` would cover `shown`, and take in nobody who has a rule.
+spec fn fits(content: Content, own: Region, moved: Region, gap: Region, shown: Household) -> Bool {
   moves_one_boundary(own, moved, gap)
-    and content.scope.has(gap.first())
-    and moved.has(gap.first())
+    and gap.has(shown)
+    and content.scope.has(shown)
+    and moved.has(shown)
     and every household: Household {
       if content.scope.has(household) and moved.has(household) and not own.has(household) {
         not is_covered(content.rules, household)
@@ -137,27 +137,28 @@ spec fn fits(content: Content, own: Region, moved: Region, gap: Region) -> Bool 
     }
 }
 
-// The ways to cover a gap's first household by moving one boundary of one rule.
-pub fn stretches(content: Content, gap: Region) -> List<Stretch> {
-  claim every offered in result { offered.is_safe_in(content, gap) }
+// The ways to cover the household on the card, by moving one boundary of one rule across her gap.
+pub fn stretches(content: Content, gap: Region, shown: Household) -> List<Stretch> {
+  claim every offered in result { offered.is_safe_in(content, shown) }
+  claim every offered in result { moves_one_boundary(offered.rule.region, offered.region, gap) }
   claim every rule in content.rules {
     every moved: Region {
-      if fits(content, rule.region, moved, gap) {
+      if fits(content, rule.region, moved, gap, shown) {
         any offered in result { offered.rule == rule and offered.region == moved }
       }
     }
   }
 
-  content.rules.flat_map(rule => Axis.all.filter_map(axis => stretch(content, rule, gap, axis)))
+  content.rules.flat_map(rule => Axis.all.filter_map(axis => stretch(content, rule, gap, shown, axis)))
 }
 
-fn stretch(content: Content, rule: Rule, gap: Region, axis: Axis) -> Stretch? {
+fn stretch(content: Content, rule: Rule, gap: Region, shown: Household, axis: Axis) -> Stretch? {
   claim if result is some(found) {
-    found.rule == rule and if content.rules.has(rule) { found.is_safe_in(content, gap) }
+    found.rule == rule and moves_one_boundary(rule.region, found.region, gap) and if content.rules.has(rule) { found.is_safe_in(content, shown) }
   }
 
   claim every moved: Region {
-    if fits(content, rule.region, moved, gap) and moved.along(axis) != rule.region.along(axis) {
+    if fits(content, rule.region, moved, gap, shown) and moved.along(axis) != rule.region.along(axis) {
       result is some(found) and found.region == moved
     }
   }
@@ -188,11 +189,11 @@ fn stretch(content: Content, rule: Rule, gap: Region, axis: Axis) -> Stretch? {
 }
 
 // What pressing "Stretch …" does to the table.
-pub proof fn stretching_settles_just_the_gap(content: Content, gap: Region, offered: Stretch) {
-  require content.is_well_numbered(), stretches(content, gap).has(offered)
+pub proof fn stretching_settles_just_the_gap(content: Content, gap: Region, shown: Household, offered: Stretch) {
+  require content.is_well_numbered(), stretches(content, gap, shown).has(offered)
 
   spec amended = offered.reshape().applied_to(content)
-  claim rule.verdict(amended.scope, amended.rules, gap.first()) == :settled(offered.rule.outcome)
+  claim rule.verdict(amended.scope, amended.rules, shown) == :settled(offered.rule.outcome)
 
   // Whoever had a rule is treated just as before, and whoever had none gets at most this outcome.
   claim every household: Household {

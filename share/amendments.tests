@@ -16,14 +16,15 @@ test "either neighbor of a missing cent can be stretched over it" {
     box((0, 900)),
     numbered([(box((0, 299)), :exempt), (box((301, 900)), :rate(Percent(10)))]),
   )
-  expect stretches(content, box((300, 300))).map(it => (it.rule.number, it.region))
+  expect stretches(content, box((300, 300)), box((300, 300)).first()).map(it => (it.rule.number, it.region))
     == [(1, box((0, 300))), (2, box((300, 900)))]
 }
 
 test "a rule isn't stretched over another" {
   rules =
     numbered([(box((0, 299)), :exempt), (box((300, 900), age: (65, 150)), :rate(Percent(10)))])
-  found = stretches(content_of(box((0, 900)), rules), box((300, 900), age: (0, 64)))
+  gap = box((300, 900), age: (0, 64))
+  found = stretches(content_of(box((0, 900)), rules), gap, gap.first())
   expect found.map(it => (it.rule.number, it.axis)) == [(2, Axis.age)]
 }
 
@@ -34,7 +35,7 @@ test "a rule is stretched to a gap that it doesn't touch, if nobody on the way h
   ])
   (content, gap) = (content_of(box((0, 900)), rules), box((201, 900)))
   expect finder.gaps(content.scope, rules) == [box((101, 200), age: (0, 64)), gap]
-  expect stretches(content, gap).map(it => (it.rule.number, it.region))
+  expect stretches(content, gap, gap.first()).map(it => (it.rule.number, it.region))
     == [(1, box((0, 900), age: (0, 64)))]
 }
 
@@ -54,10 +55,12 @@ test "a stretch covers its household, and changes nobody's outcome" (
   drawn: List<TinyRule>,
 ) {
   content = content_of(within.region(), tiny_rules(drawn))
-  for gap in finder.gaps(content.scope, content.rules) {
-    for offered in stretches(content, gap) {
+  gaps = finder.gaps(content.scope, content.rules)
+  for shown in tiny_households() {
+    gap = gaps.first_where(it => it.has(shown)) else continue
+    for offered in stretches(content, gap, shown) {
       amended = offered.reshape().applied_to(content)
-      expect verdict_in(amended, gap.first()) == :settled(offered.rule.outcome)
+      expect verdict_in(amended, shown) == :settled(offered.rule.outcome)
       for household in tiny_households() {
         was = verdict_in(content, household)
         expect was is :gap or verdict_in(amended, household) == was

@@ -3,8 +3,10 @@ import calls { Seen }
 import test_tabs { BrowserTab, css }
 import server/scenarios { TestClient, wait }
 import ../share/amendments { Reshape }
+import ../share/finder { TinyRule, tiny_rules }
 import ../share/percent { Percent }
-import ../share/region { Axis, Span, box, max_cents }
+import ../share/region { Axis, Household, Region, Span, box, max_cents, tiny_households }
+import ../share/rule { Rule }
 import ./account { joined }
 import ./drafting { add_rule_to }
 import ./main { play }
@@ -189,6 +191,51 @@ test "a household in a conflict is offered just its own rules to rewrite" with t
     tab = ann.open_tab("/tables/{id}")
     try_household(tab, "10,000.00", "70", "0")
     expect remedies(tab)[2..] == ["Rewrite R1", "Rewrite R2", "Rewrite R4"]
+  })
+}
+
+// Whether moving one end of `rule` to the far side of `gap` would cover her, and nobody who has a
+// rule.
+fn would_reach(rules: [Rule], rule: Rule, gap: Region, shown: Household) -> Bool {
+  Axis.all.any(axis => {
+    (own, missing) = (rule.region.along(axis), gap.along(axis))
+    moved = rule.region.replacing(axis, Span {
+      low: min(own.low, missing.low),
+      high: max(own.high, missing.high),
+    })
+
+    gained = tiny_households().filter(it => moved.has(it) and not rule.region.has(it))
+    gained.has(shown) and not gained.any(it => rules.any(other => other.region.has(it)))
+  })
+}
+
+type FewRules = List<TinyRule> where 2 <= it.size <= 4
+type Corner = Int where 0 <= it <= 7
+
+test "whatever a card offers is for the household on it" (drawn: FewRules, first: Corner)
+    with test_tabs {
+  set_time_limit(5m)
+  play(() => {
+    (ann, scope, rules) =
+      (joined("ann"), box((0, 3), age: (0, 3), dependents: (0, 3)), tiny_rules(drawn))
+    id = table_over(ann, scope)
+    for rule in rules { add_rule_to(ann, id, rule.region, rule.outcome) }
+    (tab, gaps) = (ann.open_tab("/tables/{id}"), finder.gaps(scope, rules))
+    for i in first..64 by 7 {
+      shown = tiny_households()[i]
+      try_household(tab, "0.0{shown.income}", "{shown.age}", "{shown.dependents}")
+      hers = rules.filter(it => it.region.has(shown))
+      if gaps.first_where(it => it.has(shown)) is some(gap) {
+        reaching = rules.filter(it => would_reach(rules, it, gap, shown))
+        expect remedies(tab)
+          == reaching.map(it => "Stretch R{it.number}") + ["Write a rule for this gap"]
+      } else if hers.any(it => it.outcome != hers[0].outcome) {
+        expect remedies(tab)[..2].all(title => hers.any(it => title == "Let R{it.number} prevail"))
+        expect remedies(tab)[2..] == hers.map(it => "Rewrite R{it.number}")
+      } else {
+        expect remedies(tab).is_empty()
+      }
+    }
   })
 }
 

@@ -5,6 +5,7 @@ import widgets/toasts
 import ../../share/amendments { Reshape }
 import ../../share/limits { Limits }
 import ../../share/problems { Problem }
+import ../../share/region { Household }
 import ../../share/rule { Outcome, Rule }
 import ../../share/wording
 import ../../src/drafting
@@ -14,9 +15,9 @@ import ./outcome_badge { OutcomeBadge }
 // `outcome` is the one that the household would be given.
 data Offer { key title: Text, effect: Text, outcome: Outcome, reshape: Reshape }
 
-fn offers(sheet: Sheet, problem: Problem) -> List<Offer> {
+fn offers(sheet: Sheet, problem: Problem, household: Household) -> List<Offer> {
   match problem {
-    :gap(gap) => amendments.stretches(sheet.content, gap).map(it => Offer {
+    :gap(gap) => amendments.stretches(sheet.content, gap, household).map(it => Offer {
       title: "Stretch R{it.rule.number}",
       effect: "It would cover {wording.phrase(it.axis, it.region.along(it.axis))}.",
       outcome: it.rule.outcome,
@@ -38,12 +39,13 @@ fn prevail(sheet: Sheet, winner: Rule, loser: Rule) -> Offer {
   Offer { title: "Let R{winner.number} prevail", effect, outcome: winner.outcome, reshape }
 }
 
+// `household` is the one on the card, who may be any of those that have the problem.
 // `on.write` asks for the form for a new rule over those ranges, and `on.rewrite` for that rule's.
-pub view Remedies(sheet: Sheet, problem: Problem, on.write: Limits, on.rewrite: Int) {
+pub view Remedies(sheet: Sheet, problem: Problem, household: Household, on.write: Limits, on.rewrite: Int) {
   live stamp = Stamp { id: sheet.id, revision: sheet.revision }
 
   <div class="remedies">
-    for offer in offers(sheet, problem) { <OfferButton stamp={@stamp} offer={offer}/> }
+    for offer in offers(sheet, problem, household) { <OfferButton stamp={@stamp} offer={offer}/> }
     if problem is :gap(uncovered) {
       <button on.click={on.write(Limits(uncovered))}>
         <Icon name={icons.plus}/>"Write a rule for this gap"

@@ -66,10 +66,11 @@ pub view Workbench(sheet: Sheet, problems: List<Problem>, cliffs: List<Cliff>) {
       }
       if @problem is some(problem) {
         <Extent problem={problem}/>
-        if sheet.may_draft {
+        if sheet.may_draft and @household is some(household) {
           <Remedies
             sheet={sheet}
             problem={problem}
+            household={household}
             on.write={@new_ranges = value}
             on.rewrite={@editing = value}
           />
