@@ -22,6 +22,7 @@
 19. A copy starts out treating every household just as its original did.
 20. Making or editing a copy never changes the original's rules, tests, revision or approval, and editing the original never changes the copy's.
 21. An invitation ends when its sender stops being an active admin. One from before senders were saved has no sender.
+22. Whatever a household's card offers is for that household, including the rules to rewrite.
 
 ## Who may do what
 | | Author | Reviewer | Admin |
@@ -63,7 +64,7 @@ A visitor sees only the sign-in form, which tells a newcomer to ask an admin. Th
 - A cliff is counted once for each lower income, outcome below and outcome above. It's shown by its youngest household, and among those the one with the fewest dependents. Its card names the rules that apply to that household on each side.
 - The card brings up cliffs after the gaps, conflicts and failing tests. The largest jump comes first, up or down, and ties go by the lowest income, then age, then dependents. The map marks the cliff that's on the card.
 - A cliff doesn't make a table incomplete or stop an approval, and the list of tables doesn't count it. Before a reviewer approves, she's told how many there are and the size of the largest. Her entry in the history says how many, if there are any.
-- A stretch is offered wherever moving one boundary of one rule across a gap would cover the gap's first household, and take in nobody who has a rule. The rule needn't touch the gap.
+- A stretch is offered wherever moving one boundary of one rule across a gap would cover the household on the card, and take in nobody who has a rule. The rule needn't touch the gap. Unless she was typed in or picked on the map, she's the gap's first, with its lowest income, age and dependents.
 - The download is exact to the cent, but Excel shows an income of $100,000,000.00 or more rounded, and saves it that way.
 - The map isn't drawn if it would have over 2,500 cells. The findings, cliffs included, still cover every household.
 - A copy is a new table at revision 1, by whoever made it. It has the original's purpose, declared ranges and rules as they stand when it's made, even if they changed while its form was open. New rules are numbered on from where the original had got to.

@@ -27,9 +27,9 @@ NOTES.md has the rules.
 - Every test that fails is listed, and no other.
 - The counts of gaps, conflicts and failing tests match what was found. They're all zero exactly when the table is complete and passes its tests.
 
-**Amendments.** These speak only of households in the declared ranges. A gap's *first household* is the one with its lowest income, age and number of dependents.
-- Stretching a rule gives its outcome to the gap's first household, starts no conflict, and changes nothing for anyone who had a rule. It may leave others in the gap uncovered, including a household that you picked yourself.
-- Every stretch is found that would cover that first household, by moving one boundary of one rule across the gap, and would take in nobody who has a rule.
+**Amendments.** These speak only of households in the declared ranges. That the card asks about the household that it shows is only tested.
+- Stretching a rule moves one of its boundaries across the gap, and gives its outcome to the household that it was offered for. It starts no conflict, and changes nothing for anyone who had a rule. It may leave others in the gap uncovered.
+- Every stretch is found that would cover that household, by moving one boundary of one rule across her gap, and would take in nobody who has a rule.
 - A rule that gives way to another loses just the households that the other covers. That opens no gap or conflict.
 - The server saves just the amendment that it's sent.
 

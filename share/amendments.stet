@@ -149,16 +149,21 @@ pub fn stretches(content: Content, gap: Region, shown: Household) -> List<Stretc
     }
   }
 
-  content.rules.flat_map(rule => Axis.all.filter_map(axis => stretch(content, rule, gap, shown, axis)))
+  content.rules.flat_map(
+    rule => Axis.all.filter_map(axis => stretch(content, rule, gap, shown, axis))
+  )
 }
 
 fn stretch(content: Content, rule: Rule, gap: Region, shown: Household, axis: Axis) -> Stretch? {
   claim if result is some(found) {
-    found.rule == rule and moves_one_boundary(rule.region, found.region, gap) and if content.rules.has(rule) { found.is_safe_in(content, shown) }
+    found.rule == rule
+      and moves_one_boundary(rule.region, found.region, gap)
+      and if content.rules.has(rule) { found.is_safe_in(content, shown) }
   }
 
   claim every moved: Region {
-    if fits(content, rule.region, moved, gap, shown) and moved.along(axis) != rule.region.along(axis) {
+    if fits(content, rule.region, moved, gap, shown)
+        and moved.along(axis) != rule.region.along(axis) {
       result is some(found) and found.region == moved
     }
   }
@@ -173,7 +178,7 @@ fn stretch(content: Content, rule: Rule, gap: Region, shown: Household, axis: Ax
   }
 
   gained = try rule.region.replacing(axis, added).overlap(content.scope)
-  if not gained.has(gap.first()) { return none }
+  if not gained.has(shown) { return none }
 
   // An overlap is never empty, so it has someone who would be taken in.
   prove every other in content.rules {
@@ -189,7 +194,12 @@ fn stretch(content: Content, rule: Rule, gap: Region, shown: Household, axis: Ax
 }
 
 // What pressing "Stretch …" does to the table.
-pub proof fn stretching_settles_just_the_gap(content: Content, gap: Region, shown: Household, offered: Stretch) {
+pub proof fn stretching_settles_just_the_gap(
+  content: Content,
+  gap: Region,
+  shown: Household,
+  offered: Stretch,
+) {
   require content.is_well_numbered(), stretches(content, gap, shown).has(offered)
 
   spec amended = offered.reshape().applied_to(content)

@@ -16,7 +16,8 @@ test "either neighbor of a missing cent can be stretched over it" {
     box((0, 900)),
     numbered([(box((0, 299)), :exempt), (box((301, 900)), :rate(Percent(10)))]),
   )
-  expect stretches(content, box((300, 300)), box((300, 300)).first()).map(it => (it.rule.number, it.region))
+  expect stretches(content, box((300, 300)), box((300, 300)).first())
+      .map(it => (it.rule.number, it.region))
     == [(1, box((0, 300))), (2, box((300, 900)))]
 }
 

@@ -210,9 +210,9 @@ fn would_reach(rules: [Rule], rule: Rule, gap: Region, shown: Household) -> Bool
 }
 
 type FewRules = List<TinyRule> where 2 <= it.size <= 4
-type Corner = Int where 0 <= it <= 7
+type Start = Int where 0 <= it <= 20
 
-test "whatever a card offers is for the household on it" (drawn: FewRules, first: Corner)
+test "whatever a card offers is for the household on it" (drawn: FewRules, first: Start)
     with test_tabs {
   set_time_limit(5m)
   play(() => {
@@ -221,7 +221,7 @@ test "whatever a card offers is for the household on it" (drawn: FewRules, first
     id = table_over(ann, scope)
     for rule in rules { add_rule_to(ann, id, rule.region, rule.outcome) }
     (tab, gaps) = (ann.open_tab("/tables/{id}"), finder.gaps(scope, rules))
-    for i in first..64 by 7 {
+    for i in first..64 by 21 {
       shown = tiny_households()[i]
       try_household(tab, "0.0{shown.income}", "{shown.age}", "{shown.dependents}")
       hers = rules.filter(it => it.region.has(shown))

@@ -51,7 +51,7 @@ pub view Remedies(sheet: Sheet, problem: Problem, household: Household, on.write
         <Icon name={icons.plus}/>"Write a rule for this gap"
       </button>
     }
-    for rule in sheet.content.rules if rule.region.has(problem.household()) {
+    for rule in sheet.content.rules if rule.region.has(household) {
       <button on.click={on.rewrite(rule.number)}>
         <Icon name={icons.pencil}/>"Rewrite R{rule.number}"
       </button>
