@@ -6,7 +6,7 @@ import ../share/amendments { Reshape }
 import ../share/finder { TinyRule, tiny_rules }
 import ../share/percent { Percent }
 import ../share/region { Axis, Household, Region, Span, box, max_cents, tiny_households }
-import ../share/rule { Rule }
+import ../share/rule { Outcome, Rule }
 import ./account { joined }
 import ./drafting { add_rule_to }
 import ./main { play }
@@ -72,6 +72,35 @@ test "writing a rule for a gap brings up the next problem, until none is left" w
     tab.click("Remove")
     expect checks(tab) == ["0", "0", "0"]
       and tab.texts(css(".case > .row > .badge")) == ["Complete", "Cliff"]
+  })
+}
+
+test "one box of households is one gap, in whichever order the rules were added" with test_tabs {
+  play(() => {
+    ann = joined("ann")
+    id = table_over(ann, box((0, max_cents), age: (18, 150)))
+    rules: List<(Region, Outcome)> = [
+      (box((0, max_cents), age: (18, 64), dependents: (0, 2)), :rate(Percent(10))),
+      (box((0, 3_000_000), age: (65, 150), dependents: (0, 2)), :exempt),
+      (box((3_000_001, max_cents), age: (65, 150), dependents: (0, 2)), :rate(Percent(5))),
+    ]
+    for i in each([0, 1, 2], [0, 2, 1], [1, 0, 2], [1, 2, 0], [2, 0, 1], [2, 1, 0]) {
+      add_rule_to(ann, id, rules[i].0, rules[i].1)
+    }
+
+    tab = ann.open_tab("/")
+    expect tab.is_visible("1 gap")
+    tab.click("Levy")
+    expect checks(tab) == ["1", "0", "0"]
+    expect tab.has_text(css(".extent"), "with any income, age 18 and up, 3 or more dependents.")
+    tab.click("Write a rule for this gap")
+    fields = [
+      "Income from ($)", "Income to ($)", "Age from", "Age to", "Dependents from", "Dependents to",
+    ]
+    expect fields.map(it => tab.value(it)) == ["", "", "18", "", "3", ""]
+    tab.type("Outcome", "exempt")
+    tab.click("Save rule")
+    expect checks(tab) == ["0", "0", "0"] and tab.is_visible("Ready for approval")
   })
 }
 
