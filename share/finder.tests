@@ -1,6 +1,7 @@
+import random
 import ./money { Money }
 import ./percent { Percent }
-import ./region { TinyRegion, box, max_cents, tiny_households }
+import ./region { Axis, TinyRegion, box, max_cents, tiny_households }
 import ./rule { Outcome, bracket }
 
 pub fn numbered(rows: [(Region, Outcome)]) -> List<Rule> {
@@ -79,4 +80,43 @@ test "the finder agrees with asking each household" (within: TinyRegion, drawn: 
     expect found_conflicts.count(conflict => conflict.region.has(household))
       == counts * taxing * (applying.size - taxing)
   }
+}
+
+fn reordered(rules: [Rule], seed: Int) -> List<Rule> {
+  var shuffled: List<Rule> = rules, rng = random.new(seed)
+  rng.shuffle(edit shuffled)
+  shuffled
+}
+
+test "the order of the rules never changes the gaps" (
+  within: TinyRegion,
+  drawn: List<TinyRule>,
+  seed: u32,
+) {
+  (scope, rules) = (within.region(), tiny_rules(drawn))
+  expect gaps(scope, reordered(rules, seed)) == gaps(scope, rules)
+}
+
+// Drawn rules seldom leave one box, so this starts from the box, and covers all that's next to it.
+test "a box with no other gap next to it is one gap" (
+  left_out: TinyRegion,
+  drawn: List<TinyRule>,
+  seed: u32,
+) {
+  hole = left_out.region()
+  var covered = tiny_rules(drawn).flat_map(it => it.region.without(hole))
+  for household in tiny_households() {
+    if steps_between(hole, household) == 1 { covered.push(Region.only(household)) }
+  }
+
+  rules = reordered(numbered(covered.map(it => (it, Outcome.exempt))), seed)
+  expect gaps(box((0, 3), age: (0, 3), dependents: (0, 3)), rules).has(hole)
+}
+
+// How many cents, years and dependents a household is from a region.
+fn steps_between(hole: Region, household: Household) -> Int {
+  Axis.all.sum(axis => {
+    (span, value) = (hole.along(axis), Region.only(household).along(axis).low)
+    max(0, max(span.low - value, value - span.high))
+  })
 }
