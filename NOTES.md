@@ -60,7 +60,8 @@ A visitor sees only the sign-in form, which tells a newcomer to ask an admin. Th
 - Saving a form as it was isn't an edit, and leaves an approval in place.
 - An open form stays open through any change from elsewhere, unless its table, rule or test is removed.
 - Going back to an earlier revision restores its ranges and rules as a new revision, and a removed rule returns under its old number. The title, the purpose and the tests stay as they are.
-- A conflict is counted once for each pair of rules. A gap is a box of households, so one with an irregular shape counts as several.
+- A conflict is counted once for each pair of rules. A gap is a box of households. A box that has no other uncovered household next to it is one gap, and an irregular shape counts as several. How that's cut depends only on who has no rule.
+- The list of tables keeps the count of gaps that an earlier build saved, until the table's next edit.
 - A cliff is counted once for each lower income, outcome below and outcome above. It's shown by its youngest household, and among those the one with the fewest dependents. Its card names the rules that apply to that household on each side.
 - The card brings up cliffs after the gaps, conflicts and failing tests. The largest jump comes first, up or down, and ties go by the lowest income, then age, then dependents. The map marks the cliff that's on the card.
 - A cliff doesn't make a table incomplete or stop an approval, and the list of tables doesn't count it. Before a reviewer approves, she's told how many there are and the size of the largest. Her entry in the history says how many, if there are any.

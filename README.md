@@ -22,7 +22,7 @@ NOTES.md has the rules.
 `stet prove` shows these for every input, of calls that don't panic. They're about what the app works out, saves and sends. **What the page then shows is only tested:** its cards, counts, map, headings and redline, their wording, and which buttons it offers and what they send.
 
 **Findings**
-- Each household in the declared ranges that has no rule is in exactly one gap, to the cent, and a gap holds nobody else. How the gaps are cut into boxes, and so how many there are, is only tested.
+- Each household in the declared ranges that has no rule is in exactly one gap, to the cent, and a gap holds nobody else. How the gaps are cut into boxes is only tested, including that a lone box is one gap, and that the rules' order changes nothing.
 - Each pair of rules that disagree about someone has exactly one conflict. It names those two rules, and holds just the households in the declared ranges that both cover.
 - Every test that fails is listed, and no other.
 - The counts of gaps, conflicts and failing tests match what was found. They're all zero exactly when the table is complete and passes its tests.

@@ -1,9 +1,10 @@
 // Finds the households that no rule covers, and those that two rules treat differently. It works on
 // whole regions and never samples, so it can't step over a gap of one cent.
-import ./region { Household, Region, any_has, count_having }
+import ./region { Axis, Household, Region, Span, any_has, count_having }
 import ./rule { Rule, is_covered, is_disputed }
 
-// Starts with everyone in `scope`, and cuts out each rule. The lowest incomes come first.
+// The lowest incomes come first. Each gap is as long as it can be in dependents, and is joined with
+// any that line up with it in age, and then in income. So the cut depends only on who has no rule.
 pub fn gaps(scope: Region, rules: [Rule]) -> List<Region> {
   claim every household: Household {
     any_has(result, household) == (scope.has(household) and not is_covered(rules, household))
@@ -12,36 +13,113 @@ pub fn gaps(scope: Region, rules: [Rule]) -> List<Region> {
   // Nobody is counted in two gaps.
   claim every household: Household { count_having(result, household) <= 1 }
 
-  var left: List<Region> = [scope]
-  for done, rule in rules {
-    invariant every household: Household {
-      count_having(left, household)
-        == Int(scope.has(household) and not is_covered(rules[..done], household))
-    }
-
-    left = cut_out(left, rule.region)
-  }
-
-  region.join_neighbors(left).sorted_by(gap => gap.order())
+  covered = rules.filter_map(rule => rule.region.overlap(scope))
+  uncovered(scope, covered.sorted_by(it => it.dependents.low), :income)
+    .sorted_by(gap => gap.order())
 }
 
-fn cut_out(pieces: [Region], hole: Region) -> List<Region> {
-  claim every household: Household {
-    count_having(result, household)
-      == if hole.has(household) { 0 } else { count_having(pieces, household) }
+spec fn is_left(part: Region, covered: [Region], household: Household) -> Bool {
+  part.has(household) and not any_has(covered, household)
+}
+
+spec fn contains(outer: Span, inner: Span) -> Bool {
+  outer.low <= inner.low and inner.high <= outer.high
+}
+
+// They're in order of their fewest dependents, and have no number of them that `part` doesn't.
+spec fn are_lined_up(covered: [Region], part: Region) -> Bool {
+  (every it in covered { contains(part.dependents, it.dependents) })
+    and every j in 0..covered.size {
+      every i in 0..j { covered[i].dependents.low <= covered[j].dependents.low }
+    }
+}
+
+// Cuts `part` into bands of income, and each of those into bands of age, wherever something in
+// `covered` starts or stops. What's left of each band is then joined with what's left of the next.
+fn uncovered(part: Region, covered: [Region], axis: Axis) -> List<Region> {
+  proved require axis is not :dependents and are_lined_up(covered, part)
+  proved require if axis is :age {
+    every it in covered { contains(it.income, part.income) }
   }
 
-  var left = List<Region>()
-  for done, piece in pieces {
+  claim every household: Household {
+    count_having(result, household) == Int(is_left(part, covered, household))
+  }
+
+  decreases Int(axis is :income)
+
+  whole = part.along(axis)
+  var found = List<Region>(), low: Int = whole.low
+  while low <= whole.high {
+    invariant whole.low <= low
     invariant every household: Household {
-      count_having(left, household)
-        == if hole.has(household) { 0 } else { count_having(pieces[..done], household) }
+      count_having(found, household)
+        == Int(is_left(part, covered, household) and Region.only(household).along(axis).low < low)
     }
 
-    left.append(piece.without(hole))
+    span = band_from(Span { low, high: whole.high }, covered, axis)
+    (band, here) = (part.replacing(axis, span), covered.filter(it => it.along(axis).has(low)))
+    found.append(if axis is :income { uncovered(band, here, :age) } else { runs(band, here) })
+    low = span.high + 1
   }
 
-  left
+  region.join_along(found, axis)
+}
+
+// Returns the start of `rest`, as far as the first place where a region starts or stops.
+fn band_from(rest: Span, covered: [Region], axis: Axis) -> Span {
+  claim result.low == rest.low and result.high <= rest.high
+  claim every it in covered { is_all_or_none(it.along(axis), result) }
+
+  var band = rest
+  for done, it in covered {
+    invariant band.low == rest.low and band.high <= rest.high
+    invariant every earlier in covered[..done] { is_all_or_none(earlier.along(axis), band) }
+
+    Span { low, high } = it.along(axis)
+    if high < band.low { continue }
+    band = Span { ..band, high: min(band.high, if band.low < low { low - 1 } else { high }) }
+  }
+
+  band
+}
+
+spec fn is_all_or_none(span: Span, band: Span) -> Bool {
+  contains(span, band) or span.high < band.low or band.high < span.low
+}
+
+// What's left of `column`, all of whose incomes and ages are in each of `covered`.
+fn runs(column: Region, covered: [Region]) -> List<Region> {
+  proved require are_lined_up(covered, column)
+  proved require every it in covered {
+    contains(it.income, column.income) and contains(it.age, column.age)
+  }
+
+  claim every household: Household {
+    count_having(result, household) == Int(is_left(column, covered, household))
+  }
+
+  var found = List<Region>(), low: Int = column.dependents.low
+  for done, it in covered {
+    invariant column.dependents.low <= low
+    invariant every earlier in covered[..done] { earlier.dependents.high < low }
+    invariant every household: Household {
+      count_having(found, household)
+        == Int(is_left(column, covered, household) and household.dependents < low)
+    }
+
+    if low < it.dependents.low {
+      found.push(Region { ..column, dependents: Span { low, high: it.dependents.low - 1 } })
+    }
+
+    low = max(low, it.dependents.high + 1)
+  }
+
+  if low <= column.dependents.high {
+    found.push(Region { ..column, dependents: Span { low, high: column.dependents.high } })
+  }
+
+  found
 }
 
 // Two rules, and the households that they give different outcomes to.

@@ -1,7 +1,7 @@
 import random
 import ./money { Money }
 import ./percent { Percent }
-import ./region { Axis, TinyRegion, box, max_cents, tiny_households }
+import ./region { TinyRegion, box, max_cents, tiny_households }
 import ./rule { Outcome, bracket }
 
 pub fn numbered(rows: [(Region, Outcome)]) -> List<Rule> {

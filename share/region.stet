@@ -148,16 +148,8 @@ fn Region.joined(self, next: Region, axis: Axis) -> Region? {
   @replacing(axis, Span { low: first.low, high: second.high })
 }
 
-// Joins the regions that line up, so that one gap isn't reported as several.
-pub fn join_neighbors(take regions: List<Region>) -> List<Region> {
-  claim every household: Household {
-    count_having(result, household) == count_having(regions, household)
-  }
-
-  join_along(join_along(join_along(regions, :dependents), :age), :income)
-}
-
-fn join_along(regions: [Region], axis: Axis) -> List<Region> {
+// Joins the regions that line up along `axis`, so that one gap isn't reported as several.
+pub fn join_along(regions: [Region], axis: Axis) -> List<Region> {
   claim every household: Household {
     count_having(result, household) == count_having(regions, household)
   }

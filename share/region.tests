@@ -50,5 +50,5 @@ test "cutting works at the very top and bottom of each range" {
 
 test "neighbors are joined in any order, but not across a missing cent" {
   pieces = [box((6, 9), age: (0, 64)), box((0, 5)), box((11, 20)), box((6, 9), age: (65, max_age))]
-  expect join_neighbors(pieces) == [box((0, 9)), box((11, 20))]
+  expect join_along(join_along(pieces, :age), :income) == [box((0, 9)), box((11, 20))]
 }

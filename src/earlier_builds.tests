@@ -9,7 +9,7 @@ import ./main { play_with_files }
 import ./redline { marks, starts_from }
 import ./people { id_of, link_from }
 import ./reset
-import ./tables
+import ./tables { retitle }
 import ./testing { column }
 
 with scenarios
@@ -116,5 +116,16 @@ test "an invitation from before senders were saved stays, unless it's sent again
     if is_sent_again { _ = link_from(returning("eve"), "val") }
     boss.send(Server.people.set_disabled(id_of(boss, "eve"), true))
     expect invitees(boss).join(", ") == if is_sent_again { "pat" } else { "pat, val" }
+  })
+}
+
+test "a gap that an earlier build counted twice is one on its screen, and in the list once it's edited"
+    with test_tabs {
+  play_before_senders("Families", (ann, id) => {
+    tab = ann.open_tab("/tables/{id}")
+    expect checks(tab) == ["1", "0", "0"]
+    retitle(ann, id, "Parents")
+    tab.click("Tables")
+    expect tab.is_visible("1 gap")
   })
 }

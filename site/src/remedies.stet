@@ -41,7 +41,13 @@ fn prevail(sheet: Sheet, winner: Rule, loser: Rule) -> Offer {
 
 // `household` is the one on the card, who may be any of those that have the problem.
 // `on.write` asks for the form for a new rule over those ranges, and `on.rewrite` for that rule's.
-pub view Remedies(sheet: Sheet, problem: Problem, household: Household, on.write: Limits, on.rewrite: Int) {
+pub view Remedies(
+  sheet: Sheet,
+  problem: Problem,
+  household: Household,
+  on.write: Limits,
+  on.rewrite: Int,
+) {
   live stamp = Stamp { id: sheet.id, revision: sheet.revision }
 
   <div class="remedies">
