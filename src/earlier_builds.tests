@@ -129,3 +129,14 @@ test "a gap that an earlier build counted twice is one on its screen, and in the
     expect tab.is_visible("1 gap")
   })
 }
+
+// U+2068 and U+2069 have the browser lay out what's between them by itself, in its own direction.
+test "a name that an earlier build saved can't turn the rest of its line in the history"
+    with test_tabs {
+  play_before_senders("Names", (ann, id) => {
+    rest = "Tax of $11,700.00 plus 27.5% of income over $60,000.00 for any income, any age, any number of dependents"
+    lines = ann.open_tab("/tables/{id}?part=history").texts(css(".history ins"))
+    expect lines[1] == "R1 “xy”: {rest}"
+    expect lines[0] == "R2 “\u{2068}סעיף 4\u{2069}”: {rest}"
+  })
+}
