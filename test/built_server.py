@@ -47,9 +47,9 @@ def admin():
     return client
 
 
-def invited(name):
+def invited(name, shown_as=None, role="author"):
     client, email = Client(), f"{name}@example.com"
-    admin().call("people/invite", name=name, email=email, role="author")
+    admin().call("people/invite", name=shown_as or name, email=email, role=role)
     code = wait_for("the invitation", lambda: mailed_code(email))
     client.call("reset/set_password", code=code, password=PASSWORD)
     client.call("account/sign_in", email=email, password=PASSWORD)
