@@ -23,6 +23,7 @@
 20. Making or editing a copy never changes the original's rules, tests, revision or approval, and editing the original never changes the copy's.
 21. An invitation ends when its sender stops being an active admin. One from before senders were saved has no sender.
 22. Whatever a household's card offers is for that household, including the rules to rewrite.
+23. Nothing typed in a name, a title, a purpose or a reason changes how the words and figures around it read, on any screen, whenever it was saved.
 
 ## Who may do what
 | | Author | Reviewer | Admin |
@@ -56,6 +57,7 @@ A visitor sees only the sign-in form, which tells a newcomer to ask an admin. Th
 - An approval stands after its reviewer is demoted or disabled.
 - The redline names the revision and the reviewer that it starts from. Its tab says so instead if every approval was withdrawn, or if an earlier build didn't keep that revision's wording.
 - The redline compares a rule or a test only with the one that had its number, and lists them by number. One that's removed is struck out whole, a new one is inserted whole, and a changed one marks the words that changed. Nothing is shown as moved. Who set a test isn't part of it, and a name of only spaces counts as none.
+- Typed text is saved as it is, and reads in the direction of its first letter. Unicode's overrides, embeddings and isolates in it aren't shown or obeyed, though the redline spells out one that was added or removed, as <U+202E>. A form and the download's cells have the text as it was typed.
 - A purpose's lines are shown as typed, in the heading, the redline and the history.
 - Saving a form as it was isn't an edit, and leaves an approval in place.
 - An open form stays open through any change from elsewhere, unless its table, rule or test is removed.

@@ -86,15 +86,15 @@ NOTES.md has the rules.
 - A new build tests the saved rows before it starts, for sound approvals, for the numbering, and that each entry has its table. The other rules are about changes, and say nothing of rows that an earlier build saved.
 
 ## What's only tested
-`stet test --scripts` covers all that the page draws, including the map, the wording of ranges and the redline. It also covers reading rates, the download, accounts, stale screens, forms that are open during a change, lost replies, crashes, an edit that races an approval, a delete that races a new test, and a copy that races an edit or a delete. That adding, changing or removing a rule or a test does what was asked is tested against a plain model, in src/revisions.tests. share/cliffs.tests compares the cliffs with asking each household. src/redline.tests and src/earlier_builds.tests open test/earlier_data and test/data_before_brackets, which earlier builds saved. src/phones.tests checks what fits on a narrow screen. test/largest_table.py gives the built server a table of 99 rules with 39,304 gaps, test/many_cliffs.py one of 100 rules with 2,500 cliffs, test/many_copies.py copies one of 100 rules 999 times, and test/greedy_author.py has authors try to fill it.
+`stet test --scripts` covers all that the page draws, including the map, the wording of ranges and the redline. It also covers reading rates, the download, accounts, stale screens, forms that are open during a change, lost replies, crashes, an edit that races an approval, a delete that races a new test, and a copy that races an edit or a delete. That adding, changing or removing a rule or a test does what was asked is tested against a plain model, in src/revisions.tests. share/cliffs.tests compares the cliffs with asking each household. src/invitations.tests compares invitations with a plain model too, and races one with its sender's removal. site/src/marking.tests draws tables for the redline to compare. src/redline.tests and src/earlier_builds.tests open the folders in test/, which earlier builds saved. test/reading_order.py measures where Chromium draws each character, with overrides, Hebrew and Arabic in every text. src/phones.tests checks what fits on a narrow screen. test/largest_table.py gives the built server a table of 99 rules with 39,304 gaps, test/many_cliffs.py one of 100 rules with 2,500 cliffs, test/many_copies.py copies one of 100 rules 999 times, and test/greedy_author.py has authors try to fill it.
 
 ## Where things are
 - share/ is the tax logic, which both sides run. Start at region.stet and finder.stet, and for what a household owes, at amounts.stet and cliffs.stet.
 - src/ is the server. state.stet has what's saved, table_rules.stet what every change has to respect, access.stet who may do what, and allowance.stet how much one person may save. redline.stet finds the approval that a redline starts from, and copies.stet copies a table and finds its original and its copies. privacy.stet is only a proof.
-- site/src/ is the page. Start at table_screen.stet.
+- site/src/ is the page. Start at table_screen.stet. marking.stet says what the redline marks, and typed.stet keeps typed text from turning the words around it. site/catalogs/en.json rewords one of Stet's messages for the same reason.
 - After changing a saved type, run `stet accept`.
 
-The page uses Stet's data table, redline, dialogs, tabs and toasts. It leaves extra/zoomable, since the map is a grid of buttons whose labels have to stay in view as it scrolls, and the range slider, which can't pick one cent. The history lists each entry's few lines itself, since extra/diff_view would put a toolbar on every one. A heading's copies are a plain list of links, since it has one column and a fixed order.
+The page uses Stet's data table, redline, dialogs, tabs and toasts. It pairs the redline's lines itself, by number, since extra/prose_diff would guess. It leaves extra/zoomable, since the map is a grid of buttons whose labels have to stay in view as it scrolls, and the range slider, which can't pick one cent. The history lists each entry's few lines itself, since extra/diff_view would put a toolbar on every one. A heading's copies are a plain list of links, since it has one column and a fixed order.
 
 ## Putting it online
 Stet's pages are experimental, and `stet doc KNOWN.pages` lists their known bugs.

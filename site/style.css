@@ -20,6 +20,9 @@ td.wrap { min-width: 8rem }
 
 /* Forms */
 form .alert { margin: 0 }
+/* Stet quotes someone else's change to a field as it was typed. With catalogs/en.json, this gives
+   that a line of its own, so that it can't turn other words backwards. */
+.field-error > span:has(+ button) { display: block; white-space: pre-line }
 .pair { display: grid; grid-template-columns: 1fr 1fr; gap: .6rem 1rem }
 
 /* Outcomes and the lists of rules and tests */

@@ -14,7 +14,7 @@ import built_server
 TEXTS = [
     ("x\u202ey", False),  # an override
     ("x\u2069\u2069\u202b\u202ey\u2067", False),  # ways out of an isolate
-    ("4 סעיף a) (ב", True),
+    ("4 סעיף a) (المادة ٤", True),
     ("\u2069المادة\u202e ٤", True),
     ("א\u2029\u202eב\nג 4", True),  # the ends of paragraphs
 ]
@@ -56,7 +56,7 @@ def reads_properly(line, is_backwards):
     for is_typed, group in itertools.groupby(line, key=lambda it: it[2]):
         characters, xs, _ = zip(*group)
         places += sorted(xs) if is_typed else xs
-        if is_typed and (characters[0], characters[-1]) == ("§", "¶"):
+        if is_typed and is_backwards is not None and (characters[0], characters[-1]) == ("§", "¶"):
             if (xs[-1], xs[0]) != ((min(xs), max(xs)) if is_backwards else (max(xs), min(xs))):
                 return False
     return places == sorted(places)
@@ -72,7 +72,7 @@ def screens(tab, text):
     original = author.call("drafting/start", details=details)
     table = author.call("copies/make", id=original, title=text)
     draft = author.call("copies/make", id=table, title=text)
-    for _ in range(3):
+    for _ in range(4):
         author.call("drafting/add_rule", id=table, terms=rule)
     reviewer.call("testing/add", id=table, expectation=test)
 
@@ -88,7 +88,7 @@ def screens(tab, text):
     tab.visit(author, f"/tables/{table}")
     yield from questions(tab, '[aria-label="Remove R1"]')
 
-    # R1 is renamed while its form is open. R2's ages change, R3 stays, and R4 and T2 are new.
+    # R1 is renamed while its form is open. R2's ages change, R3 stays, R4 goes, and R5 and T2 are new.
     renamed = rule | {"label": text.replace("¶", " 5¶")}
     tab.click('[aria-label="Edit R1"]', until="dialog[open] input")
     tab.type("dialog[open] input", "Mine")
@@ -99,6 +99,7 @@ def screens(tab, text):
 
     narrowed = rule | {"ranges": {"age": {"from": 18}}}
     author.call("drafting/change_rule", id=table, number=2, terms={"was": rule, "now": narrowed})
+    author.call("drafting/remove_rule", id=table, seen=sheet["content"]["rules"][3])
     author.call("drafting/add_rule", id=table, terms=rule)
     reviewer.call("testing/add", id=table, expectation=test | {"expected": {"owes": "1"}})
     tab.visit(reviewer, f"/tables/{table}?part=changes")
@@ -129,14 +130,19 @@ if not browser.CHROMIUM:
     raise SystemExit
 
 faults = {}
-for number, (text, is_backwards) in enumerate(TEXTS):
-    with built_server.running(DATA=f"data-{number}"), browser.tab() as tab:
-        for screen in screens(tab, f"§{text}¶"):
-            lines = lines_on(tab)
-            assert any(is_typed for line in lines for _, _, is_typed in line), screen
-            for line in lines:
-                if not reads_properly(line, is_backwards):
-                    faults.setdefault((text, "".join(it[0] for it in line)), screen)
+with browser.tab() as tab:
+    for number, (text, is_backwards) in enumerate(TEXTS):
+        with built_server.running(DATA=f"data-{number}"):
+            for screen in screens(tab, f"§{text}¶"):
+                lines = lines_on(tab)
+                assert any(is_typed for line in lines for _, _, is_typed in line), screen
+                for line in lines:
+                    words = "".join(character for character, _, _ in line)
+
+                    # Where an override is kept or spelled out, its own text may run either way.
+                    is_kept = "\u202e" in text and (screen == "a form's question" or "<U+" in words)
+                    if not reads_properly(line, None if is_kept else is_backwards):
+                        faults.setdefault((text, words), screen)
 
 for (text, line), screen in faults.items():
     print(f"{screen}, with {ascii(text)}: {ascii(line)}")

@@ -8,6 +8,7 @@ import ../../share/money { dollars }
 import ../../share/problems { Tally }
 import ../../src/approvals
 import ../../src/tables { Sheet, Signature, Standing }
+import ./typed
 
 pub view ApprovalBanner(sheet: Sheet, tally: Tally, cliffs: List<Cliff>) {
   // This view is always drawn, so it notices an edit that comes in while the question is open.
@@ -29,7 +30,7 @@ pub view ApprovalBanner(sheet: Sheet, tally: Tally, cliffs: List<Cliff>) {
         <button
           class="primary"
           on.click={
-            question = "Approve revision {sheet.revision} of “{sheet.content.title}”?"
+            question = "Approve revision {sheet.revision} of “{typed.shown(sheet.content.title)}”?"
             detail = "{assurance(sheet)} {about_cliffs(cliffs)}"
             if await dialog.confirm(question, detail: detail, accept: "Approve") {
               await Server.approvals.approve(@decision.seen)
@@ -75,13 +76,13 @@ view Approved(sheet: Sheet, signature: Signature) {
   <div class="standing approved">
     <Icon name={icons.badge_check}/>
     <p>
-      <strong>"Approved by {signature.reviewer}"</strong>
+      <strong>"Approved by {typed.shown(signature.reviewer)}"</strong>
       <span class="muted">"{locale.date_time(signature.at)}. Any edit cancels this approval."</span>
     </p>
     if sheet.may_approve {
       <button
         on.click={
-          question = "Withdraw {signature.reviewer}'s approval?"
+          question = "Withdraw {typed.shown(signature.reviewer)}'s approval?"
           if await dialog.confirm(question, accept: "Withdraw", is_destructive: true) {
             await Server.approvals.withdraw(sheet.id, @decision.seen)
           }

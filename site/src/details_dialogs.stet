@@ -41,7 +41,7 @@ pub view CopyDialog(sheet: Sheet, on.close) {
         router.push("/tables/{id}")
       }
     >
-      <Field label="Title" value={edit @title} required autofocus/>
+      <Field label="Title" dir="auto" value={edit @title} required autofocus/>
       <small class="muted">
         "The copy will be yours, with the same purpose, ranges and rules. It starts with no tests or approval."
       </small>
@@ -71,9 +71,9 @@ pub view DetailsDialog(sheet: Sheet, on.close) {
 }
 
 view DetailsFields(edit details: Draft<Details>) {
-  <Field label="Title" value={edit @details.title} required autofocus/>
+  <Field label="Title" dir="auto" value={edit @details.title} required autofocus/>
   <label>
-    "Purpose" <textarea value={edit @details.purpose} placeholder="Optional"></textarea>
+    "Purpose" <textarea dir="auto" value={edit @details.purpose} placeholder="Optional"></textarea>
   </label>
   <fieldset>
     <legend>"Which households must the table cover?"</legend>

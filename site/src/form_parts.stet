@@ -5,6 +5,7 @@ import ../../share/limits { Limits }
 import ../../share/typed_outcome { TypedOutcome }
 import ../../src/tables { Sheet }
 import ./layout { Field }
+import ./typed
 
 pub view LimitsFields(edit limits: Draft<Limits>) {
   <div class="pair">
@@ -105,5 +106,5 @@ pub view RowButtons(name: Str, on.edit, on.remove) {
 // This is empty if there's no approval to lose.
 pub fn approval_warning(sheet: Sheet) -> Text {
   signature = sheet.approval else return ""
-  "This change will cancel {signature.reviewer}'s approval."
+  "This change will cancel {typed.shown(signature.reviewer)}'s approval."
 }

@@ -5,6 +5,7 @@ import widgets/relative_time { RelativeTime }
 import ../../src/history { Event }
 import ../../src/tables { Sheet, Stamp }
 import ./form_parts { approval_warning }
+import ./typed
 
 pub view HistoryList(sheet: Sheet) {
   var cursor = ""
@@ -30,7 +31,9 @@ view EventRow(sheet: Sheet, shown: Event) {
 
   <li>
     <div class="row">
-      <p class="summary"><strong>{shown.actor}</strong>" {shown.summary}"</p>
+      <p class="summary">
+        <strong>{typed.shown(shown.actor)}</strong>" {typed.shown_in(shown.summary)}"
+      </p>
       if shown.cancelled_approval { <span class="badge warning">"Cancelled the approval"</span> }
       <small class="muted">
         "Revision {shown.revision} · " <RelativeTime at={shown.at} is_past={true}/>
@@ -51,7 +54,7 @@ view EventRow(sheet: Sheet, shown: Event) {
         </button>
       }
     </div>
-    for line in shown.removed { <del>{line}</del> }
-    for line in shown.added { <ins>{line}</ins> }
+    for line in shown.removed { <del>{typed.shown_in(line)}</del> }
+    for line in shown.added { <ins>{typed.shown_in(line)}</ins> }
   </li>
 }

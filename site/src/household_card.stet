@@ -9,6 +9,7 @@ import ../../share/rule
 import ../../share/wording
 import ./invented
 import ./outcome_badge { OutcomeBadge }
+import ./typed
 
 pub view HouseholdCard(content: Content, household: Household) {
   <Person household={household}/>
@@ -58,7 +59,7 @@ view Treatment(content: Content, household: Household) {
     <ul class="applying">
       for it in @applying {
         <li>
-          <span>{wording.rule_name(it)}</span>
+          <span>{typed.shown_in(wording.rule_name(it))}</span>
           <OutcomeBadge outcome={it.outcome}/>
           if @verdict is :conflict {
             <span class="due">{wording.due(amounts.due(it.outcome, household.income))}</span>

@@ -6,6 +6,7 @@ import widgets/dialog
 import widgets/toasts
 import ../../src/account
 import ./sign_in { SignInAgain }
+import ./typed
 
 // Goes around every screen, including the sign-in form.
 pub view Layout(children: view()) {
@@ -49,7 +50,7 @@ pub view Shell(children: view()) in Layout {
       <div class="row end">
         <Avatar name={@me.name}/>
         <span class="wide-only signed-in-as">
-          "{@me.name} " <span class="muted">"· {@me.role.name}"</span>
+          "{typed.shown(@me.name)} " <span class="muted">"· {@me.role.name}"</span>
         </span>
         <button class="ghost" on.click={Server.sign_out("/")}>"Sign out"</button>
       </div>

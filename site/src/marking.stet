@@ -4,6 +4,7 @@ import diff
 import extra/prose_diff { Change, Paragraph, Piece, Row, RowChange }
 import ../../share/content { Content }
 import ../../share/wording
+import ./typed
 
 pub fn rows(approved: Content, now: Content) -> List<Row> {
   (before, after) = (wording.placed_lines(approved), wording.placed_lines(now))
@@ -11,25 +12,71 @@ pub fn rows(approved: Content, now: Content) -> List<Row> {
   for place in Set.of((before + after).map(it => it.place).sorted()) {
     old_index = before.find_where(it => it.place == place)
     new_index = after.find_where(it => it.place == place)
-    (change, pieces) =
-      compare(old_index.map(i => before[i].text) else "", new_index.map(i => after[i].text) else "")
-    found.push(Row { change, kind: :paragraph, pieces, old_index, new_index })
+    was = old_index.map(i => before[i].text) else ""
+    text = new_index.map(i => after[i].text) else ""
+    found.push(Row {
+      change: row_change(was, text),
+      kind: :paragraph,
+      pieces: line_pieces(was, text),
+      old_index,
+      new_index,
+    })
   }
 
   found
 }
 
 // A line is empty in a table that doesn't have it.
-fn compare(was: Str, now: Str) -> (RowChange, List<Piece>) {
-  if was == now { return (:unchanged, [Piece { change: :same, text: now }]) }
-  if was.is_empty() { return (:added, [Piece { change: :added, text: now }]) }
-  if now.is_empty() { return (:removed, [Piece { change: :removed, text: was }]) }
-  (:edited, changed_words(was, now))
+fn row_change(was: Str, now: Str) -> RowChange {
+  if was == now { return :unchanged }
+  if was.is_empty() { return :added }
+  if now.is_empty() { :removed } else { :edited }
+}
+
+// This does for a marked line what `typed.shown_in` does for a plain one.
+fn line_pieces(was: Str, now: Str) -> List<Piece> {
+  if not typed.has_right_to_left(was + now) { return pieces(was, now) }
+  (old_parts, new_parts) = (typed.split(was), typed.split(now))
+  pieces(old_parts.0, new_parts.0)
+    + isolated(pieces(old_parts.1, new_parts.1))
+    + pieces(old_parts.2, new_parts.2)
+}
+
+fn isolated(marked: [Piece]) -> List<Piece> {
+  var found: List<Piece> = [unmarked(typed.isolate_start)]
+  for piece in marked {
+    // Without something between them, an old figure and a new one would be laid out as one.
+    if piece.change is :added and found.last()?.change == :removed {
+      found.push(unmarked("{typed.isolate_start}{typed.isolate_end}"))
+    }
+
+    for i, line in piece.text.split('\n').list() {
+      if i > 0 {
+        line_break = Piece { change: piece.change, text: "\n" }
+        found.extend([unmarked(typed.isolate_end), line_break, unmarked(typed.isolate_start)])
+      }
+
+      if line != "" {
+        found.push(Piece { change: piece.change, text: typed.one_paragraph(line) })
+      }
+    }
+  }
+
+  found + [unmarked(typed.isolate_end)]
+}
+
+fn unmarked(text: Str) -> Piece { Piece { change: :same, text } }
+
+// diff_view spells out a control character that was added or removed, but obeys one that wasn't.
+fn pieces(was: Str, now: Str) -> List<Piece> {
+  changed_words(was, now)
+    .map(it => if it.change is :same { unmarked(typed.without_controls(it.text)) } else { it })
 }
 
 // prose_diff keeps a figure in one piece, but won't compare two texts that have little in common.
 fn changed_words(was: Str, now: Str) -> List<Piece> {
   if prose_diff.compare([paragraph(was)], [paragraph(now)]) is [row] { return row.pieces }
+
   diff.words(was, now).map(it => Piece { change: change_of(it.kind), text: it.text })
 }
 

@@ -9,7 +9,7 @@ const texts: List<Text> = [
   "",
   "Levy",
   "Levy on the incomes of all of those who live here",
-  "R2”:\n(a)",
+  "R2”:\n(סעיף 4)",
 ]
 
 data Drawn { text: Tiny, outcome: Tiny, income: Tiny }
@@ -62,7 +62,7 @@ fn line_of(content: Content, start: Str) -> Text {
 }
 
 fn text_without(row: Row, left_out: Change) -> Text {
-  row.pieces.filter(it => it.change != left_out).map(it => it.text).join("")
+  typed.without_controls(row.pieces.filter(it => it.change != left_out).map(it => it.text).join(""))
 }
 
 test "each line is compared with just the one that had its number" (
@@ -107,4 +107,12 @@ test "a line that's mostly new still leaves its other words unmarked" {
   now = Content { ..approved, title: "A duty and a levy on every kind of income" }
   expect rows(approved, now)[0].pieces.filter(it => it.change is :same).map(it => it.text)
     == ["Title: ", " levy"]
+}
+
+test "a control character that's all that has changed in a name is marked" {
+  named = Rule { number: 1, label: each("xy", "אב"), region: box((0, 9)), outcome: :exempt }
+  approved = Content { title: "Levy", scope: box((0, 9)), rules: [named] }
+  now = Content { ..approved, rules: [Rule { ..named, label: "{named.label}\u{202e}" }] }
+  expect rows(approved, now)[2].pieces
+    .any(it => it.change is :added and it.text.contains("\u{202e}"))
 }

@@ -7,6 +7,7 @@ import ./history_list { HistoryList }
 import ./marking
 import ./rule_list { RuleList }
 import ./test_list { TestList }
+import ./typed
 
 pub type Part = rules | tests | changes | history
 
@@ -49,11 +50,11 @@ view Changes(sheet: Sheet) {
       "Every approval of this table was withdrawn, so there's no redline. Read the whole table."
     </p>
     :approval(reviewer, revision, none) => <p class="empty baseline">
-      "The wording of revision {revision}, approved by {reviewer}, wasn't kept, so there's no redline. Read the whole table."
+      "The wording of revision {revision}, approved by {typed.shown(reviewer)}, wasn't kept, so there's no redline. Read the whole table."
     </p>
     :approval(reviewer, revision, some(approved)) => {
       <p class="muted baseline">
-        "The redline starts from revision {revision}, approved by {reviewer}."
+        "The redline starts from revision {revision}, approved by {typed.shown(reviewer)}."
       </p>
       <Redline approved={approved} now={sheet.content}/>
     }

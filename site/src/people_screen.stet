@@ -2,6 +2,7 @@
 import ../../src/people { Person }
 import ../../src/roles { Role }
 import ./layout { Field, Shell }
+import ./typed
 
 view PeopleScreen() at "/people" in Shell {
   live everyone = await Server.people.list()
@@ -19,7 +20,7 @@ view PeopleScreen() at "/people" in Shell {
       form.reset()
     }
   >
-    <Field label="Their name" name="name" required autocomplete="off"/>
+    <Field label="Their name" name="name" dir="auto" required autocomplete="off"/>
     <Field label="Their email" name="email" type="email" required autocomplete="off"/>
     <label>
       "Their role"
@@ -39,7 +40,7 @@ view PeopleScreen() at "/people" in Shell {
 view PersonRow(person: Person) {
   <li tabindex="-1">
     <div>
-      "{person.name} ({person.email})"
+      "{typed.shown(person.name)} ({person.email})"
       <small>
         {person.role.name}
         if person.is_invited { ", invited" }

@@ -60,6 +60,7 @@ pub view RuleDialog(sheet: Sheet, rule: Rule, on.close) {
 view TermsFields(edit terms: Draft<Terms>) {
   <Field
     label="Name"
+    dir="auto"
     value={edit @terms.label}
     placeholder="Optional, such as a section of the act"
     autofocus

@@ -12,6 +12,7 @@ import ../../src/tables { Sheet }
 import ./form_parts { RowButtons, approval_warning }
 import ./outcome_badge { OutcomeBadge }
 import ./rule_dialogs { NewRuleDialog, RuleDialog }
+import ./typed
 
 // What the columns sort by. A range sorts by its low end. `place` is the number as text, since a
 // column of numbers would be aligned to the right.
@@ -83,7 +84,7 @@ view RuleCell(rule: Rule, field: Str) {
     "age" => "{wording.span(:age, rule.region.age)}"
     "dependents" => "{wording.span(:dependents, rule.region.dependents)}"
     "outcome" => <OutcomeBadge outcome={rule.outcome}/>
-    else => <span><span class="number-tag">"R{rule.number}"</span>{rule.label}</span>
+    else => <span><span class="number-tag">"R{rule.number}"</span>{typed.shown(rule.label)}</span>
   }
 }
 
@@ -94,7 +95,7 @@ view RuleButtons(sheet: Sheet, rule: Rule, on.edit) {
     name="R{rule.number}"
     on.edit={on.edit()}
     on.remove={
-      question = "Remove {wording.rule_name(rule)}?"
+      question = "Remove {typed.shown_in(wording.rule_name(rule))}?"
       if await dialog.confirm(
         question,
         detail: approval_warning(sheet),

@@ -11,6 +11,7 @@ import ../../src/drafting
 import ../../src/tables { Sheet, Stamp }
 import ./details_dialogs { CopyDialog, DetailsDialog }
 import ./rules_file
+import ./typed
 
 pub view Heading(sheet: Sheet) {
   var is_editing = false
@@ -18,10 +19,12 @@ pub view Heading(sheet: Sheet) {
 
   <header>
     <hgroup>
-      <h1>{sheet.content.title}</h1>
-      <p class="byline">"By {sheet.author} · revision {sheet.revision}"</p>
+      <h1>{typed.shown(sheet.content.title)}</h1>
+      <p class="byline">"By {typed.shown(sheet.author)} · revision {sheet.revision}"</p>
       if sheet.original is some(original) {
-        <p class="original">"Copied from " <a href="/tables/{original.id}">{original.title}</a></p>
+        <p class="original">
+          "Copied from " <a href="/tables/{original.id}">{typed.shown(original.title)}</a>
+        </p>
       }
     </hgroup>
     <div class="row">
@@ -40,7 +43,7 @@ pub view Heading(sheet: Sheet) {
     </div>
   </header>
   <div class="preamble">
-    if not sheet.content.purpose.is_blank() { <p>{sheet.content.purpose}</p> }
+    if not sheet.content.purpose.is_blank() { <p>{typed.shown_by_line(sheet.content.purpose)}</p> }
     <div class="row">
       <span class="muted">"Must cover"</span>
       <ul class="scope" aria-label="Declared ranges">
@@ -70,7 +73,9 @@ view CopyList(made: List<Relative>) {
     <ul aria-label="Copies">
       for i, one in made if @shows_all or i < copies_at_first {
         <li>
-          <a href="/tables/{one.id}">{one.title}</a> <span class="muted">" by {one.author}"</span>
+          <a href="/tables/{one.id}">{typed.shown(one.title)}</a> <span class="muted">
+            " by {typed.shown(one.author)}"
+          </span>
         </li>
       }
     </ul>
@@ -85,7 +90,7 @@ view CopyList(made: List<Relative>) {
 // The file's name says whether this revision is approved, since the file may be passed around.
 fn download(sheet: Sheet) {
   status = if sheet.approval is none { "draft" } else { "approved" }
-  name = "{sheet.content.title} (revision {sheet.revision}, {status}).csv"
+  name = "{typed.without_controls(sheet.content.title)} (revision {sheet.revision}, {status}).csv"
   Files.download(File([rules_file.as_csv(sheet.content)], name))
 }
 
@@ -95,7 +100,7 @@ view DeleteButton(sheet: Sheet) {
   <button
     class="ghost"
     on.click={
-      question = "Delete “{sheet.content.title}”?"
+      question = "Delete “{typed.shown(sheet.content.title)}”?"
       detail = "Its rules and history go with it. This can't be undone."
       if await dialog.confirm(question, detail: detail, accept: "Delete it", is_destructive: true) {
         await Server.drafting.delete(@decision.seen)

@@ -6,6 +6,7 @@ import ./approval_banner { ApprovalBanner }
 import ./layout { Shell }
 import ./parts { Part, Parts }
 import ./table_heading { Heading }
+import ./typed
 import ./workbench { Workbench }
 
 view TableScreen(id: Text, edit part: Part = :rules) at "/tables/{id}" in Shell {
@@ -14,7 +15,7 @@ view TableScreen(id: Text, edit part: Part = :rules) at "/tables/{id}" in Shell 
   live tally = Tally(@found)
   live found_cliffs = cliffs.find(@sheet.content.scope, @sheet.content.rules)
 
-  <title>{@sheet.content.title}</title>
+  <title>{typed.shown(@sheet.content.title)}</title>
   <Heading sheet={@sheet}/>
   <div class="progress">
     <Checks tally={@tally} cliff_count={@found_cliffs.size}/>

@@ -7,6 +7,7 @@ import ../../src/drafting
 import ../../src/tables { Listed, Status }
 import ./details_dialogs { NewTableDialog }
 import ./layout { Shell }
+import ./typed
 
 view TablesScreen() at "/" in Shell {
   live listed = await Server.tables.list()
@@ -71,7 +72,11 @@ view TableList(listed: List<Listed>) {
     data_table.column("problems", "Findings", sortable: false),
     data_table.column("changed_at", "Last change"),
   ]
-  live rows = data_table.table(listed, entry => entry.id, @columns, default_sort: "-changed_at")
+
+  // The table draws the authors itself in its filter.
+  live entries =
+    listed.map(it => Listed { ..it, title: typed.shown(it.title), author: typed.shown(it.author) })
+  live rows = data_table.table(@entries, entry => entry.id, @columns, default_sort: "-changed_at")
 
   <data_table.DataTable table={@rows} label="Tax tables">
     view cell(entry, field) {

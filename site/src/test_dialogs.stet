@@ -81,6 +81,7 @@ view ExpectationFields(edit expectation: Draft<Expectation>) {
   <ExpectedFields expected={edit @expectation.expected}/>
   <Field
     label="Reason"
+    dir="auto"
     value={edit @expectation.reason}
     placeholder="Optional, such as the section that requires it"
   />

@@ -13,6 +13,7 @@ import ../../src/testing
 import ./form_parts { RowButtons, approval_warning }
 import ./outcome_badge { ExpectedBadge }
 import ./test_dialogs { NewTestDialog, TestDialog }
+import ./typed
 
 // What the columns sort by. `place` is the number as text, as in the list of rules.
 data TestRow { number: Int, place: Text, set_by: Text, income: Int, passes: Bool }
@@ -91,8 +92,10 @@ view TestCell(content: Content, test_case: TestCase, field: Str) {
       "Passes"
     </span>
     "passes" => <span class="status danger">"Fails"</span>
-    "set_by" => "{test_case.set_by}"
-    else => <span><span class="number-tag">"T{test_case.number}"</span>{test_case.reason}</span>
+    "set_by" => "{typed.shown(test_case.set_by)}"
+    else => <span>
+      <span class="number-tag">"T{test_case.number}"</span>{typed.shown(test_case.reason)}
+    </span>
   }
 }
 
@@ -103,7 +106,7 @@ view TestButtons(sheet: Sheet, test_case: TestCase, on.edit) {
     name="T{test_case.number}"
     on.edit={on.edit()}
     on.remove={
-      question = "Remove {test_case.set_by}'s test T{test_case.number}?"
+      question = "Remove {typed.shown(test_case.set_by)}'s test T{test_case.number}?"
       if await dialog.confirm(
         question,
         detail: approval_warning(sheet),

@@ -15,6 +15,7 @@ import ./outcome_badge { ExpectedBadge }
 import ./remedies { Remedies }
 import ./rule_dialogs { NewRuleDialog, RuleDialog }
 import ./test_dialogs { NewTestDialog }
+import ./typed
 
 pub view Workbench(sheet: Sheet, problems: List<Problem>, cliffs: List<Cliff>) {
   var picked: Household? = none
@@ -152,10 +153,10 @@ view Extent(problem: Problem) {
   if problem is :failing_test(failing) {
     <div class="alert danger objection">
       <p>
-        "But in test T{failing.number}, {failing.set_by} expects "
+        "But in test T{failing.number}, {typed.shown(failing.set_by)} expects "
         <ExpectedBadge expected={failing.expected}/>
       </p>
-      if not failing.reason.is_blank() { <q>{failing.reason}</q> }
+      if not failing.reason.is_blank() { <q>{typed.shown(failing.reason)}</q> }
     </div>
   } else {
     <p class="muted extent">

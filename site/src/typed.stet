@@ -1,0 +1,74 @@
+// Shows what people have typed, so that it can't change how the words around it read. Every name,
+// title, purpose and reason goes through here on its way to a screen, and is saved as it was typed.
+
+// A browser lays out what's between these by itself, in the direction of its first letter.
+pub const isolate_start = "\u{2068}"
+pub const isolate_end = "\u{2069}"
+
+pub fn shown(typed: Str) -> Text {
+  plain = without_controls(typed)
+  if has_right_to_left(plain) {
+    "{isolate_start}{one_paragraph(plain)}{isolate_end}"
+  } else {
+    plain
+  }
+}
+
+// For a purpose, whose lines are shown as they were typed.
+pub fn shown_by_line(typed: Str) -> Text {
+  typed.split('\n').list().map(line => shown(line)).join("\n")
+}
+
+// For a sentence that has been worded already, and perhaps saved, as `split` describes.
+pub fn shown_in(sentence: Str) -> Text {
+  (before, typed, after) = split(sentence)
+  before + (if before == "Purpose: " { shown_by_line(typed) } else { shown(typed) }) + after
+}
+
+// Returns what was typed in one of `wording.lines`, a rule's name or an entry's summary, with
+// what's before and after it. The app's own words there have no other quotes or brackets.
+pub fn split(sentence: Str) -> (Text, Text, Text) {
+  for heading in ["Title: ", "Purpose: "] {
+    if sentence.strip_prefix(heading) is some(typed) { return (heading, typed, "") }
+  }
+
+  is_test = sentence.starts_with("T")
+  (open, close) = if is_test { ("(", ")") } else { ("“", "”") }
+  if sentence.cut_text(open) is (before, some(rest)) and rest.find_last_bytes(close) is some(end) {
+    return ("{before}{open}", rest[..end], rest[end..])
+  }
+
+  // The empty text goes where a reason or a name would, so that the redline can line two up.
+  at = if is_test { sentence.size } else { sentence.find(':') else sentence.size }
+  (sentence[..at], "", sentence[at..])
+}
+
+// Leaves out the overrides, embeddings and isolates, with which text could get out of its own.
+pub fn without_controls(typed: Str) -> Text {
+  var kept = ""
+  for c in typed.chars {
+    if c is not '\u{202a}'..='\u{202e}' | '\u{2066}'..='\u{2069}' { kept.push_char(c) }
+  }
+
+  kept
+}
+
+// These are the blocks that Unicode keeps for such scripts, and the right-to-left mark.
+pub fn has_right_to_left(text: Str) -> Bool {
+  text.chars.any(
+    c => c is '\u{590}'..='\u{8ff}' | '\u{200f}' | '\u{fb1d}'..='\u{fdff}' | '\u{fe70}'..='\u{feff}'
+      | '\u{10800}'..='\u{10fff}' | '\u{1e800}'..='\u{1efff}'
+  )
+}
+
+// The end of a paragraph would end an isolate too, so each becomes a space.
+pub fn one_paragraph(text: Str) -> Text {
+  var joined = ""
+  for c in text.chars {
+    joined.push_char(
+      if c is '\n' | '\r' | '\u{1c}'..='\u{1e}' | '\u{85}' | '\u{2029}' { ' ' } else { c }
+    )
+  }
+
+  joined
+}
