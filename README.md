@@ -74,7 +74,7 @@ NOTES.md has the rules.
 - For the redline, it gets the approval in force, or else the last that an edit cancelled, or else word that there's none.
 - It gets the table's original and its direct copies, with their current titles and authors, leaving out just those that were deleted or that she may not see. The newest copy is first, given that the store's ids rise with time.
 - Only its author and the reviewers can read a saved table or its history.
-- When an author opens a table or its history, she gets the same reply or refusal whether or not someone else's table is there. The proof takes away only that table, and leaves its history and its link to an original. That trying to change a hidden table gives nothing away is only tested, and nothing is claimed of how long a reply takes.
+- When an author opens a table or its history, she gets the same reply or refusal whether or not someone else's table is there. Those replies and her list of tables are also the same whether or not that table is linked to an original, so the link can't tell her that hers was copied. The proofs leave a hidden table's history in place. That no other call gives a table or a copy away is only tested, and nothing is claimed of how long a reply takes.
 
 **Accounts**
 - The compiler checks that only an admin's invitation and the server's settings add an account. That rests on package.stet's list of the library's other ways to add one.

@@ -58,11 +58,13 @@ test "another author can't tell that a table exists" with scenarios {
   })
 }
 
+// A copy of her own would hide a reply that says only whether there are any.
 test "an author can't tell that a reviewer has copied her table" with scenarios {
   set_time_limit(5m)
+  has_own_copy = each(false, true)
   two_worlds.run(play, worlds => {
     (ann, rita) = (joined("ann"), invited("rita", :reviewer).0)
-    id = draft_a_table(ann, "ann")
+    id = draft_a_table(ann, "ann", is_copied: has_own_copy)
     _ = worlds.secretly(
       owner: rita,
       outsiders: [copy ann, anonymous()],
@@ -96,7 +98,7 @@ fn set_up_users(name: Str) -> Customer {
 }
 
 // The test copies these calls, since it couldn't make up ones that work.
-fn draft_a_table(author: TestClient, name: Str) -> Text {
+fn draft_a_table(author: TestClient, name: Str, is_copied: Bool = true) -> Text {
   id = start_table(author, "{name}'s levy")
   retitle(author, id, "{name}'s duty")
   for _ in 0..3 { add_rule_to(author, id, box((0, 500)), :exempt) }
@@ -104,7 +106,7 @@ fn draft_a_table(author: TestClient, name: Str) -> Text {
   remove_rule_from(author, id, 2)
   shrink_rule(author, id, 3)
   go_back(author, id, 5)
-  _ = copy_table(author, id, "{name}'s next duty")
+  if is_copied { _ = copy_table(author, id, "{name}'s next duty") }
   id
 }
 

@@ -301,6 +301,29 @@ test "an author isn't shown a reviewer's copy, and it doesn't stop her deleting"
   })
 }
 
+fn all_sent_to(reader: TestClient, id: Str) -> List<Text> {
+  [
+    reader.post_call(Server.tables.one(id)).body,
+    reader.post_call(Server.history.page(id, "")).body,
+    reader.post_call(Server.tables.list()).body,
+  ]
+}
+
+test "an author is sent just the same after a reviewer copies her table, or deletes the copy" {
+  play(() => {
+    (ann, rita) = (joined("ann"), reviewer("rita"))
+    original = levy_2027(ann)
+    if each(false, true) { approve_now(rita, original) }
+    sent = all_sent_to(ann, original)
+    expect sent.all(it => it.contains("Levy 2027"))
+    wait(1m)
+    ritas = copy_table(rita, original, "Alternative")
+    expect all_sent_to(ann, original) == sent
+    delete_table(rita, ritas)
+    expect all_sent_to(ann, original) == sent
+  })
+}
+
 test "a reviewer who has been demoted keeps her copy, and is told no more of its original"
     with test_tabs {
   play(() => {

@@ -6,15 +6,21 @@ import server/backend { User }
 import ./history { Events }
 import ./roles { Role }
 import ./state { State }
-import ./tables { Sheet }
+import ./tables { Listed, Sheet }
 
-pub type Query = sheet | history(cursor: Text)
+pub type Query = list | sheet | history(cursor: Text)
 
-type Reply = sheet(Sheet) | history(Events) | refused(CallError) | failed(error.Error)
+type Reply =
+  | list(List<Listed>)
+  | sheet(Sheet)
+  | history(Events)
+  | refused(CallError)
+  | failed(error.Error)
 
 fn ask(user: User, db: State, id: Str, query: Query) -> Reply {
   {
     match query {
+      :list => Reply.list(tables.list(user, db))
       :sheet => Reply.sheet(tables.one(user, db, id))
       :history(cursor) => Reply.history(history.page(user, db, id, cursor))
     }
@@ -37,11 +43,45 @@ pub fn hidden_table_changes_no_reply(
 ) -> ProofOnly<Bool> fails nothing {
   claim result
 
+  // A proof can't compare two walks of the tables. `tables.list` claims which ones it has.
+  if query is :list { return proof_only(true) }
+
   hidden = db.tables.get(hidden_id) else return proof_only(true)
   if hidden.owner == user.id or user.role > Role.author.rank() { return proof_only(true) }
 
   before = ask(user, db, asked_id, query)
   db.tables.remove(hidden_id)
   after = ask(user, db, asked_id, query)
+  proof_only(identical(before, after))
+}
+
+// A copy's link to its original is in a table of its own, which the proof above leaves in place.
+// Her replies and her list are also what they would be without the link, unless the copy is hers.
+pub fn hidden_copy_changes_no_reply(
+  edit db: State,
+  user: User,
+  asked_id: Str,
+  query: Query,
+  copy_id: Str,
+) -> ProofOnly<Bool> fails nothing {
+  claim result
+
+  if db.tables.get(copy_id)?.owner == user.id or user.role > Role.author.rank() {
+    return proof_only(true)
+  }
+
+  before = ask(user, db, asked_id, query)
+  db.origins.remove(copy_id)
+  after = ask(user, db, asked_id, query)
+
+  // A proof can't compare two walks of an index, so this goes by what `tables.one` claims of them.
+  prove if before is :sheet(first) and after is :sheet(second) {
+    identical(first.copies, second.copies)
+  } by {
+    if before is :sheet(first) and after is :sheet(second) {
+      same_members_sorted(first.copies, second.copies, (a, b) => a.id > b.id)
+    }
+  }
+
   proof_only(identical(before, after))
 }
