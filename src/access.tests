@@ -6,15 +6,17 @@ import ../share/money { Money }
 import ../share/percent { Percent }
 import ../share/region { box }
 import ../share/test_case { Expectation }
-import ./account { joined, signed_in }
-import ./approvals { approve_now, complete_table, withdraw_now }
-import ./copies { copy_table }
-import ./drafting { add_rule_to, change_outcome, delete_table, remove_rule_from, shrink_rule }
-import ./history { go_back }
+import ./copies
+import ./drafting
+import ./helpers/accounts { invited, joined, signed_in }
+import ./helpers/actions {
+  add_rule_to, add_test, approve_now, change_expected, change_outcome, copy_table, delete_table,
+  go_back, remove_rule_from, remove_test, retitle, shrink_rule, start_table, withdraw_now,
+}
+import ./helpers/samples { complete_table }
 import ./main { play }
-import ./people { invited }
-import ./tables { retitle, start_table }
-import ./testing { add_test, change_expected, remove_test }
+import ./people
+import ./testing
 
 // This fails if a user can see or change what's another's, or use what's above their role. It finds
 // each export by itself.

@@ -3,13 +3,13 @@ import server/scenarios { kill, start, wait }
 import ../share/limits { Limits }
 import ../share/region { box }
 import ../share/rule { Rule, Terms }
-import ./account { joined }
-import ./approvals { approve_now, complete_table, withdraw_now }
-import ./copies { copy_table }
-import ./drafting { delete_table }
-import ./history { go_back }
+import ./drafting
+import ./helpers/accounts { joined, reviewer }
+import ./helpers/actions {
+  approve_now, copy_table, delete_table, go_back, retitle, start_table, withdraw_now,
+}
+import ./helpers/samples { complete_table }
 import ./main { play }
-import ./tables { retitle, reviewer, start_table }
 
 test "an entry's size counts each byte of its text, and each rule" {
   rule = Rule { number: 1, label: "é", region: box((0, 9)), outcome: :exempt }

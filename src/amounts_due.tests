@@ -1,23 +1,17 @@
 // Scenes about what a household owes or receives.
-import test_tabs { BrowserTab, css }
+import test_tabs { css }
 import server/scenarios
 import ../share/money { Money }
 import ../share/region { box, max_cents }
 import ../share/rule { bracket }
-import ./account { joined }
-import ./brackets { r2, schedule, table_for_everyone }
-import ./cliff_cards { cliff_count }
-import ./drafting { add_rule_to }
-import ./findings { checks, try_household }
+import ./drafting
+import ./helpers/accounts { joined }
+import ./helpers/actions { add_rule_to, table_for_everyone }
+import ./helpers/samples { r2, schedule }
+import ./helpers/screens { checks, cliff_count, due_at, try_household }
 import ./main { play }
 
 with scenarios
-
-// What the card says of a household that's 30 years old, with no dependents.
-pub fn due_at(tab: BrowserTab, income: Str) -> List<Text> {
-  try_household(tab, income, "30", "0")
-  tab.texts(css(".case .due"))
-}
 
 test "the card says what a household owes, to the cent" with test_tabs {
   play(() => {

@@ -1,44 +1,20 @@
-import calls { ExportCall }
 import sim { Sim }
 import tasks
 import test_tabs { css }
-import server/scenarios { TestClient, kill, start, wait }
+import server/scenarios { kill, start, wait }
 import ../share/percent { Percent }
 import ../share/region { box }
-import ./account { joined, signed_in }
-import ./drafting { add_rule_to, change_outcome, remove_rule_from, shrink_rule }
-import ./findings { flawed_table }
-import ./history { go_back }
+import ./helpers/accounts { invited, joined, reviewer, signed_in }
+import ./helpers/actions {
+  add_rule_to, add_test, approve_now, approver, approving, change_expected, change_outcome, go_back,
+  remove_rule_from, remove_test, retitle, sheet_of, shrink_rule, withdraw_now, withdrawing,
+}
+import ./helpers/samples { complete_table, flawed_table }
 import ./main { play }
-import ./people { invited }
+import ./people
 import ./roles { Role }
-import ./tables { Sheet, retitle, reviewer, sheet_of, start_table }
-import ./testing { add_test, change_expected, remove_test }
 
 with scenarios
-
-// Everyone is exempt, by two rules that say the same.
-pub fn complete_table(author: TestClient, title: Str = "Levy") -> Text {
-  id = start_table(author, title)
-  for _ in 0..2 { add_rule_to(author, id, box((0, 10_000_000)), :exempt) }
-  id
-}
-
-// The call that a screen which is opened now would send.
-fn approving(reader: TestClient, id: Str) -> ExportCall<()> {
-  Sheet { revision, entries, .. } = sheet_of(reader, id)
-  Server.approvals.approve(Seen.of(Standing { id, revision, entries }))
-}
-
-fn withdrawing(reader: TestClient, id: Str) -> ExportCall<()> {
-  approval = sheet_of(reader, id).approval else panic("it isn't approved")
-  Server.approvals.withdraw(id, Seen.of(approval.at))
-}
-
-pub fn approve_now(by: TestClient, id: Str) { by.send(approving(by, id)) }
-pub fn withdraw_now(by: TestClient, id: Str) { by.send(withdrawing(by, id)) }
-
-pub fn approver(reader: TestClient, id: Str) -> Text? { sheet_of(reader, id).approval?.reviewer }
 
 test "an approval is given once, and outlasts a crash" {
   play(() => {

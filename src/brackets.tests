@@ -1,48 +1,17 @@
 // Scenes about rules that give a base, plus a rate on the income over a threshold.
-import calls { Edit }
 import test_tabs { BrowserTab, css }
-import server/scenarios { TestClient }
-import ../share/content { Details }
-import ../share/limits { Limits }
+import server/scenarios
 import ../share/percent { Percent }
-import ../share/region { Cents, box, max_cents }
-import ../share/rule { bracket }
-import ./account { joined }
-import ./approvals { approve_now, approver }
-import ./drafting { add_rule_to, change_outcome, rule_cells }
-import ./findings { checks }
+import ../share/region { box, max_cents }
+import ./helpers/accounts { joined, reviewer }
+import ./helpers/actions {
+  add_rule_to, add_test, approve_now, approver, sheet_of, table_for_everyone,
+}
+import ./helpers/samples { r2, r3, schedule }
+import ./helpers/screens { checks, column, marks, rule_cells, type_figures }
 import ./main { play }
-import ./redline { marks }
-import ./tables { reviewer, sheet_of }
-import ./testing { add_test, column }
 
 with scenarios
-
-pub fn table_for_everyone(author: TestClient) -> Text {
-  author.send(Server.drafting.start(Details { title: "Schedule", ranges: Limits {} }))
-}
-
-// It's complete, and at revision 4.
-pub fn schedule(author: TestClient) -> Text {
-  id = table_for_everyone(author)
-  add_rule_to(author, id, box((0, 1_500_000)), :rate(Percent(12)))
-  add_rule_to(author, id, box((1_500_001, 6_000_000)), bracket(180_000, 22, 1_500_000))
-  add_rule_to(author, id, box((6_000_001, max_cents)), bracket(1_170_000, 27.5, 6_000_000))
-  id
-}
-
-pub fn change_base_of_r2(author: TestClient, id: Str, base: Cents) {
-  change_outcome(author, id, 2, bracket(base, 22, 1_500_000))
-}
-
-pub const r2 = "Tax of $1,800.00 plus 22% of income over $15,000.00"
-pub const r3 = "Tax of $11,700.00 plus 27.5% of income over $60,000.00"
-
-pub fn type_figures(tab: BrowserTab, base: Str, rate: Str, threshold: Str) {
-  tab.type("Base ($)", base)
-  tab.type("Rate (%)", rate)
-  tab.type("Threshold ($)", threshold)
-}
 
 fn try_adding_bracket(tab: BrowserTab, base: Str, rate: Str, threshold: Str) {
   tab.click("Add a rule")

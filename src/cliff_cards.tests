@@ -1,39 +1,17 @@
 // Scenes about the cliffs that a table's screen shows.
-import test_tabs { BrowserTab, css, role }
+import test_tabs { css, role }
 import server/scenarios { wait }
 import ../share/money { Money }
 import ../share/percent { Percent }
 import ../share/region { box, max_cents }
-import ./account { joined }
-import ./amounts_due { due_at }
-import ./approvals { approve_now, approver }
-import ./brackets { change_base_of_r2, r2, schedule, table_for_everyone }
-import ./drafting { add_rule_to }
-import ./findings { checks, facts }
+import ./drafting
+import ./helpers/accounts { joined, reviewer }
+import ./helpers/actions { add_rule_to, add_test_of, approve_now, approver, table_for_everyone }
+import ./helpers/samples { change_base_of_r2, r2, schedule }
+import ./helpers/screens { checks, cliff_count, cliffs_on, due_at, facts, marks }
 import ./main { play }
-import ./redline { marks }
-import ./tables { reviewer }
-import ./testing { add_test_of }
 
 with scenarios
-
-pub fn cliff_count(tab: BrowserTab) -> Text { tab.texts(css(".checks dd"))[3] }
-
-// Steps from the card that's showing to the last, and reads back each one's age, dependents, jump
-// and sides.
-pub fn cliffs_on(tab: BrowserTab) -> List<Text> {
-  var found = List<Text>()
-  loop {
-    jump =
-      tab.texts(css(".verdict"))[0].replace("With one more cent of income, the amount jumps ", "")
-    sides = tab.texts(css(".cliff-side :is(h3, li > :first-child, .due)"))
-      .join(" ")
-      .replace(" At", ", At")
-    found.push("age {facts(tab)[1]}, {facts(tab)[2]}: {jump.strip_suffix(".") else jump}, {sides}")
-    if tab.is_disabled("Next household") { return found }
-    tab.click("Next household")
-  }
-}
 
 test "a slip in a base makes a cliff at each end of its bracket, unless it's one cent"
     with test_tabs {

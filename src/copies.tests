@@ -1,34 +1,28 @@
 import calls { Seen }
-import sim
+import sim { Sim }
 import tasks
 import test_tabs { BrowserTab, css }
 import server/scenarios { TestClient, kill, start, wait }
-import ../share/content { Details }
-import ../share/limits { Limits }
 import ../share/money { Money }
 import ../share/percent { Percent }
-import ../share/region { box, max_cents }
-import ../share/rule { Terms, bracket }
+import ../share/region { box }
 import ../share/test_case { Expectation, TypedExpected }
-import ../share/typed_outcome { TypedOutcome }
-import ./account { joined, signed_in }
-import ./amounts_due { due_at }
-import ./approvals { approve_now, approver }
-import ./brackets { change_base_of_r2, r2, r3 }
-import ./cliff_cards { cliff_count, cliffs_on }
-import ./drafting { add_rule_to, delete_table, remove_rule_from }
-import ./findings { checks, flawed_table }
-import ./main { play }
-import ./people { invited }
-import ./tables { Stamp, Standing, retitle, reviewer, sheet_of }
-import ./testing { add_test }
+import ./approvals
+import ./drafting
+import ./helpers/accounts { invited, joined, reviewer, signed_in }
+import ./helpers/actions {
+  add_rule_to, add_test, approve_now, approver, copy_table, delete_table, remove_rule_from, retitle,
+  sheet_of,
+}
+import ./helpers/samples { change_base_of_r2, flawed_table, levy_2027, r2, r3 }
+import ./helpers/screens { checks, cliff_count, cliffs_on, due_at, relatives }
 import ./history
+import ./main { play }
+import ./people
+import ./tables { Stamp, Standing }
+import ./testing
 
 with scenarios
-
-pub fn copy_table(by: TestClient, id: Str, title: Str) -> Text {
-  by.send(Server.copies.make(id, title))
-}
 
 // Copies the table that's on the screen, and returns the id of the one that's there afterward.
 fn copy_on_screen(tab: BrowserTab, title: Str) -> Text {
@@ -36,21 +30,6 @@ fn copy_on_screen(tab: BrowserTab, title: Str) -> Text {
   tab.type("Title", title)
   tab.click("Make the copy")
   tab.address().strip_prefix("/tables/") else panic("that isn't a table's screen")
-}
-
-// It's complete, and at revision 4.
-pub fn levy_2027(author: TestClient) -> Text {
-  details = Details { title: "Levy 2027", purpose: "Under section 4.", ranges: Limits {} }
-  id = author.send(Server.drafting.start(details))
-  add_rule_to(author, id, box((0, 1_500_000)), :rate(Percent(12)))
-  author.send(Server.drafting.add_rule(id, Terms {
-    label: "Middle",
-    ranges: Limits(box((1_500_001, 6_000_000))),
-    outcome: TypedOutcome(bracket(180_000, 22, 1_500_000)),
-  }))
-
-  add_rule_to(author, id, box((6_000_001, max_cents)), bracket(1_170_000, 27.5, 6_000_000))
-  id
 }
 
 fn rule_numbers(reader: TestClient, id: Str) -> List<Int> {
@@ -233,9 +212,6 @@ test "a copy is of the table as it stands when the form is sent, and is made jus
     expect tab.texts(css(".summary")) == ["ann copied the table from revision 6 of “Duty”"]
   })
 }
-
-// What a table's heading says of its original, and then of each copy.
-pub fn relatives(tab: BrowserTab) -> List<Text> { tab.texts(css(".original, .copies li")) }
 
 test "the headings lead between the years, and follow a change of title" with test_tabs {
   play(() => {

@@ -1,50 +1,18 @@
-import test_tabs { BrowserTab, css }
-import server/scenarios { TestClient, wait }
-import ../share/limits { Limits }
+import test_tabs { css }
+import server/scenarios { wait }
 import ../share/percent { Percent }
-import ../share/region { Region, box }
-import ../share/rule { Outcome }
-import ../share/typed_outcome { TypedOutcome }
-import ./account { joined }
-import ./approvals { approve_now, complete_table }
-import ./main { play }
-import ./tables { retitle, reviewer, sheet_of, start_table }
+import ../share/region { box }
+import ./helpers/accounts { joined, reviewer }
+import ./helpers/actions {
+  add_rule_to, approve_now, change_outcome, delete_table, remove_rule_from, retitle, rule_of,
+  sheet_of, start_table,
+}
+import ./helpers/samples { complete_table }
+import ./helpers/screens { rule_cells }
 import ./history
+import ./main { play }
 
 with scenarios
-
-pub fn add_rule_to(author: TestClient, id: Str, covered: Region, outcome: Outcome) {
-  author.send(Server.drafting.add_rule(id, Terms {
-    ranges: Limits(covered),
-    outcome: TypedOutcome(outcome),
-  }))
-}
-
-fn rule_of(reader: TestClient, id: Str, number: Int) -> Rule {
-  sheet_of(reader, id).content.rule(number) else panic("there's no such rule")
-}
-
-pub fn change_outcome(author: TestClient, id: Str, number: Int, outcome: Outcome) {
-  seen = rule_of(author, id, number).terms()
-  changed = Terms { ..seen, outcome: TypedOutcome(outcome) }
-  _ = author.send(Server.drafting.change_rule(id, number, Edit.of(seen, changed)))
-}
-
-pub fn remove_rule_from(author: TestClient, id: Str, number: Int) {
-  author.send(Server.drafting.remove_rule(id, Seen.of(rule_of(author, id, number))))
-}
-
-pub fn shrink_rule(author: TestClient, id: Str, number: Int) {
-  seen = Seen.of(Stamp { id, revision: sheet_of(author, id).revision })
-  author.send(Server.drafting.reshape_rule(seen, Reshape { number, regions: [box((0, 0))] }))
-}
-
-pub fn delete_table(author: TestClient, id: Str) {
-  author.send(Server.drafting.delete(Seen.of(Stamp {
-    id,
-    revision: sheet_of(author, id).revision,
-  })))
-}
 
 test "an author starts a table, and then changes its ranges" with test_tabs {
   play(() => {
@@ -89,10 +57,6 @@ test "a reviewer can't change someone else's ranges" with test_tabs {
     expect rita.send(Server.drafting.change_details(id, change)) fails e
       and e.message == "Only its author can change this table."
   })
-}
-
-pub fn rule_cells(tab: BrowserTab) -> List<Text> {
-  tab.texts(css(".rules tbody td")).filter(it => not it.is_blank())
 }
 
 test "an author adds, changes and removes a rule, and its number isn't used again" with test_tabs {

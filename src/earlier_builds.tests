@@ -1,16 +1,13 @@
 // Scenes that start on files which an earlier build really saved.
 import test_tabs { css }
 import server/scenarios { TestClient, anonymous, checkpoint }
-import ./account { mailed_code, signed_in }
-import ./cliff_cards { cliffs_on }
-import ./copies { copy_table, relatives }
-import ./findings { checks }
+import ./helpers/accounts { id_of, link_from, mailed_code, signed_in }
+import ./helpers/actions { copy_table, retitle }
+import ./helpers/screens { checks, cliffs_on, column, marks, relatives, starts_from }
 import ./main { play_with_files }
-import ./redline { marks, starts_from }
-import ./people { id_of, link_from }
+import ./people
 import ./reset
-import ./tables { retitle }
-import ./testing { column }
+import ./tables
 
 with scenarios
 

@@ -1,7 +1,7 @@
 import test_tabs { css }
 import server/scenarios
-import ./account { joined }
-import ./findings { checks, facts }
+import ./helpers/accounts { joined }
+import ./helpers/screens { checks, facts }
 import ./main { play }
 
 test "a newcomer opens the example, and settles its three slips" with scenarios, test_tabs {

@@ -1,40 +1,21 @@
 // Scenes about the households that a table's screen confronts its reader with.
 import calls { Seen }
 import test_tabs { BrowserTab, css }
-import server/scenarios { TestClient, wait }
+import server/scenarios
 import ../share/amendments { Reshape }
 import ../share/finder { TinyRule, tiny_rules }
 import ../share/percent { Percent }
 import ../share/region { Axis, Household, Region, Span, box, max_cents, tiny_households }
 import ../share/rule { Outcome, Rule }
-import ./account { joined }
-import ./drafting { add_rule_to }
+import ./drafting
+import ./helpers/accounts { joined, reviewer }
+import ./helpers/actions { add_rule_to, sheet_of, start_table, table_over }
+import ./helpers/samples { flawed_table }
+import ./helpers/screens { checks, facts, try_household }
 import ./main { play }
-import ./tables { Stamp, reviewer, sheet_of, start_table, table_over }
+import ./tables { Stamp }
 
 with scenarios
-
-// It has a gap at $30,000.00 exactly, and R2 and R3 disagree about seniors from $30,000.01 to
-// $40,000.00 who have dependents.
-pub fn flawed_table(author: TestClient) -> Text {
-  id = start_table(author)
-  add_rule_to(author, id, box((0, 2_999_999)), :exempt)
-  add_rule_to(author, id, box((3_000_001, max_cents)), :rate(Percent(10)))
-  add_rule_to(author, id, box((3_000_001, 4_000_000), age: (65, 150), dependents: (1, 99)), :exempt)
-  id
-}
-
-pub fn facts(tab: BrowserTab) -> List<Text> { tab.texts(css(".facts dd")) }
-
-// The counts of gaps, conflicts and failing tests.
-pub fn checks(tab: BrowserTab) -> List<Text> { tab.texts(css(".checks dd"))[..3] }
-
-pub fn try_household(tab: BrowserTab, income: Str, age: Str, dependents: Str) {
-  tab.type("Try an income ($)", income)
-  tab.type("At age", age)
-  tab.type("With dependents", dependents)
-  tab.click("Try it")
-}
 
 test "the author meets a household for each gap and each conflict" with test_tabs {
   play(() => {

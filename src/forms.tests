@@ -6,13 +6,13 @@ import ../share/content { Details }
 import ../share/limits { Limits }
 import ../share/percent { Percent }
 import ../share/region { box }
-import ./account { joined }
-import ./approvals { approve_now, approver, complete_table, withdraw_now }
-import ./drafting { add_rule_to }
-import ./history { go_back }
+import ./drafting
+import ./helpers/accounts { joined, reviewer }
+import ./helpers/actions {
+  add_rule_to, add_test, approve_now, approver, go_back, remove_test, sheet_of, withdraw_now,
+}
+import ./helpers/samples { complete_table }
 import ./main { play }
-import ./tables { reviewer, sheet_of }
-import ./testing { add_test, remove_test }
 
 with scenarios
 

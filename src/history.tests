@@ -1,24 +1,21 @@
 import calls { Edit }
 import test_tabs { css }
-import server/scenarios { TestClient, wait }
+import server/scenarios { wait }
 import ../share/content { Details }
 import ../share/limits { Limits }
 import ../share/percent { Percent }
 import ../share/region { box }
 import ../share/rule { Terms }
-import ./account { joined }
-import ./approvals { approve_now, complete_table }
-import ./drafting { add_rule_to, change_outcome, remove_rule_from }
+import ./drafting
+import ./helpers/accounts { joined, reviewer }
+import ./helpers/actions {
+  add_rule_to, add_test, approve_now, change_outcome, go_back, remove_rule_from, sheet_of,
+  start_table,
+}
+import ./helpers/samples { complete_table }
 import ./main { play }
-import ./tables { reviewer, sheet_of, start_table }
-import ./testing { add_test }
 
 with scenarios
-
-pub fn go_back(author: TestClient, id: Str, number: Int) {
-  seen = Seen.of(Stamp { id, revision: sheet_of(author, id).revision })
-  author.send(Server.history.restore(seen, number))
-}
 
 test "the history says who changed what, and which edit cancelled the approval" with test_tabs {
   play(() => {

@@ -1,11 +1,10 @@
 // Admins invite people and change each other's accounts, and after each step the People screen's
 // list is compared with a plain model.
-import sim
 import tasks
 import server/scenarios { anonymous, kill, start }
-import ./account { signed_in }
+import ./helpers/accounts { accept, id_of, invited, link_from, signed_in }
 import ./main { play }
-import ./people { accept, id_of, invited, link_from }
+import ./people
 import ./reset
 import ./roles { Role }
 

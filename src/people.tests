@@ -1,38 +1,8 @@
-import test_tabs { css, open_tab }
-import server/scenarios { TestClient, anonymous, checkpoint, kill, start }
-import ./account { mailed_code, signed_in }
+import test_tabs { css }
+import server/scenarios { anonymous, checkpoint, kill, start }
+import ./helpers/accounts { accept, id_of, invited, link_from, mailed_code, signed_in }
 import ./main { play }
-import ./people
 import ./reset
-import ./roles { Role }
-
-// Returns someone whom the admin has invited, and their account's id.
-pub fn invited(name: Str, role: Role = :author, shown_as: Str? = none) -> (TestClient, Text) {
-  admin = signed_in("admin")
-  accept(link_from(admin, name, role, shown_as: shown_as))
-  (signed_in(name), id_of(admin, name))
-}
-
-// Invites someone, and returns the code in their link.
-pub fn link_from(
-  admin: TestClient,
-  name: Str,
-  role: Role = :author,
-  shown_as: Str? = none,
-) -> Text {
-  since = checkpoint()
-  admin.send(Server.people.invite(shown_as else name, "{name}@example.com", role))
-  mailed_code(name, since)
-}
-
-pub fn accept(code: Str) {
-  anonymous().send(Server.reset.set_password(code, "a-password"))
-}
-
-pub fn id_of(staff: TestClient, name: Str) -> Text {
-  everyone = staff.send(Server.people.list())
-  copy (everyone.first_where(it => it.email == "{name}@example.com") else panic("not listed")).id
-}
 
 test "an admin invites someone as an admin, demotes them, and disables them"
     with scenarios, test_tabs {

@@ -4,15 +4,14 @@ import server/scenarios
 import ../share/money { Money }
 import ../share/region { box, max_cents }
 import ../share/rule { bracket }
-import ./account { joined }
-import ./approvals { approve_now }
-import ./brackets { table_for_everyone }
-import ./copies { copy_table, levy_2027, relatives }
-import ./drafting { add_rule_to, remove_rule_from }
+import ./helpers/accounts { invited, joined, reviewer }
+import ./helpers/actions {
+  add_rule_to, add_test, add_test_of, approve_now, copy_table, remove_rule_from, retitle,
+  table_for_everyone,
+}
+import ./helpers/samples { levy_2027 }
+import ./helpers/screens { relatives }
 import ./main { play }
-import ./people { invited }
-import ./tables { retitle, reviewer }
-import ./testing { add_test, add_test_of }
 
 with scenarios
 

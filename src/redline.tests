@@ -1,36 +1,22 @@
 // Scenes about which approval the redline starts from, and what it marks.
-import test_tabs { BrowserTab, css }
+import test_tabs { css }
 import server/scenarios { TestClient, kill, start, wait }
 import ../share/money { Money }
 import ../share/percent { Percent }
 import ../share/region { Cents, box, max_cents }
 import ../share/test_case { Expectation, TypedExpected }
-import ./account { joined }
-import ./approvals { approve_now, withdraw_now }
-import ./drafting { add_rule_to, change_outcome, delete_table, remove_rule_from }
 import ./earlier_builds { play_saved, returning }
-import ./history { go_back }
+import ./helpers/accounts { joined, reviewer }
+import ./helpers/actions {
+  add_rule_to, approve_now, change_outcome, delete_table, go_back, remove_rule_from, remove_test,
+  table_over, withdraw_now,
+}
+import ./helpers/samples { flat_tax }
+import ./helpers/screens { marks, starts_from }
 import ./main { play }
-import ./tables { reviewer, start_table, table_over }
-import ./testing { remove_test }
+import ./testing
 
 with scenarios
-
-// Its one rule is a rate of 10% for everyone, so it's at revision 2.
-pub fn flat_tax(author: TestClient) -> Text {
-  id = start_table(author)
-  add_rule_to(author, id, box((0, 10_000_000)), :rate(Percent(10)))
-  id
-}
-
-// What's struck out, and what's added.
-pub fn marks(tab: BrowserTab) -> (List<Text>, List<Text>) {
-  (tab.texts(css(".redline del")), tab.texts(css(".redline ins")))
-}
-
-pub fn starts_from(tab: BrowserTab, revision: Int, reviewer_name: Str) -> Bool {
-  tab.is_visible("The redline starts from revision {revision}, approved by {reviewer_name}.")
-}
 
 const all_withdrawn =
   "Every approval of this table was withdrawn, so there's no redline. Read the whole table."

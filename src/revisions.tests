@@ -5,14 +5,14 @@ import server/scenarios { TestClient, kill }
 import ../share/percent { Percent }
 import ../share/region { box }
 import ../share/rule { Outcome }
-import ./account { joined }
-import ./approvals { approve_now, withdraw_now }
-import ./copies { copy_table }
-import ./drafting { add_rule_to, change_outcome, remove_rule_from }
-import ./history { go_back }
+import ./helpers/accounts { joined, reviewer }
+import ./helpers/actions {
+  add_rule_to, add_test, add_test_of, approve_now, change_outcome, copy_table, go_back,
+  remove_rule_from, remove_test, sheet_of, start_table, withdraw_now,
+}
+import ./history
 import ./main { play }
-import ./tables { reviewer, sheet_of, start_table }
-import ./testing { add_test, add_test_of, remove_test }
+import ./tables
 
 // Ann is the author, and the others are reviewers.
 type Person = ann | rita | sam

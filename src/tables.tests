@@ -1,40 +1,19 @@
 import calls { Edit }
 import test_tabs { css }
-import server/scenarios { TestClient, anonymous, wait }
+import server/scenarios { anonymous, wait }
 import ../share/content { Details }
 import ../share/limits { Limits }
 import ../share/money { Money }
-import ../share/region { Region, box }
 import ../share/rule { Terms }
 import ../share/test_case { Expectation }
-import ./account { joined, signed_in }
-import ./approvals { approve_now, complete_table }
-import ./findings { flawed_table }
-import ./main { play }
-import ./people { invited }
 import ./drafting
+import ./helpers/accounts { invited, joined, reviewer, signed_in }
+import ./helpers/actions { approve_now, sheet_of, start_table }
+import ./helpers/samples { complete_table, flawed_table }
+import ./main { play }
 import ./testing
 
 with scenarios
-
-pub fn reviewer(name: Str) -> TestClient { invited(name, :reviewer).0 }
-
-// Starts a table for adults who earn up to $100,000.00, and returns its id.
-pub fn start_table(author: TestClient, title: Str = "Levy") -> Text {
-  ranges = Limits(box((0, 10_000_000), age: (18, 150)))
-  author.send(Server.drafting.start(Details { title, ranges }))
-}
-
-pub fn table_over(author: TestClient, scope: Region) -> Text {
-  author.send(Server.drafting.start(Details { title: "Levy", ranges: Limits(scope) }))
-}
-
-pub fn sheet_of(reader: TestClient, id: Str) -> Sheet { reader.send(Server.tables.one(id)) }
-
-pub fn retitle(author: TestClient, id: Str, title: Str) {
-  seen = sheet_of(author, id).content.details()
-  _ = author.send(Server.drafting.change_details(id, Edit.of(seen, Details { ..seen, title })))
-}
 
 test "an author sees her own tables, and a reviewer sees everyone's, newest first" with test_tabs {
   play(() => {

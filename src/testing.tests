@@ -1,53 +1,21 @@
 import tasks
-import test_tabs { BrowserTab, css }
-import server/scenarios { TestClient, wait }
+import test_tabs { css }
+import server/scenarios { wait }
 import ../share/money { Money }
 import ../share/percent { Percent }
-import ../share/region { Cents, box }
-import ../share/rule { Outcome }
-import ../share/test_case { Expected, TypedExpected }
-import ../share/typed_outcome { TypedOutcome }
-import ./account { joined, signed_in }
-import ./drafting { add_rule_to }
-import ./findings { checks, facts, flawed_table, try_household }
+import ../share/region { box }
+import ./drafting
+import ./helpers/accounts { joined, reviewer, signed_in }
+import ./helpers/actions {
+  add_rule_to, add_test, change_expected, remove_test, sheet_of, start_table, test_of,
+}
+import ./helpers/samples { flat_tax, flawed_table }
+import ./helpers/screens { checks, column, facts, try_household }
 import ./history
 import ./main { play }
-import ./redline { flat_tax }
-import ./tables { Stamp, reviewer, sheet_of, start_table }
+import ./tables { Stamp }
 
 with scenarios
-
-// The household is 70 years old, with one dependent.
-pub fn add_test_of(by: TestClient, id: Str, cents: Cents, expected: Expected) {
-  by.send(Server.testing.add(id, Expectation {
-    income: Money { cents },
-    age: 70,
-    dependents: 1,
-    expected: TypedExpected(expected),
-  }))
-}
-
-pub fn add_test(by: TestClient, id: Str, cents: Cents, outcome: Outcome) {
-  add_test_of(by, id, cents, :outcome(outcome))
-}
-
-fn test_of(reader: TestClient, id: Str, number: Int) -> TestCase {
-  sheet_of(reader, id).content.test_case(number) else panic("there's no such test")
-}
-
-pub fn change_expected(by: TestClient, id: Str, number: Int, outcome: Outcome) {
-  seen = test_of(by, id, number).expectation()
-  changed = Expectation { ..seen, expected: :outcome(TypedOutcome(outcome)) }
-  _ = by.send(Server.testing.change(id, number, Edit.of(seen, changed)))
-}
-
-pub fn remove_test(by: TestClient, id: Str, number: Int) {
-  by.send(Server.testing.remove(id, Seen.of(test_of(by, id, number))))
-}
-
-pub fn column(tab: BrowserTab, position: Int) -> List<Text> {
-  tab.texts(css(".tests tbody td:nth-child({position})"))
-}
 
 test "each test shows what the table gives, and passes only if that's what was expected"
     with test_tabs {

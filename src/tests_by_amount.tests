@@ -4,16 +4,14 @@ import server/scenarios { kill, start, wait }
 import ../share/money { Money }
 import ../share/region { box, max_cents }
 import ../share/rule { bracket }
-import ./account { joined }
-import ./approvals { approve_now, approver }
-import ./brackets { change_base_of_r2, r2, schedule, table_for_everyone, type_figures }
-import ./drafting { add_rule_to }
-import ./findings { checks, flawed_table }
-import ./history { go_back }
+import ./drafting
+import ./helpers/accounts { joined, reviewer }
+import ./helpers/actions {
+  add_rule_to, add_test_of, approve_now, approver, go_back, table_for_everyone,
+}
+import ./helpers/samples { change_base_of_r2, flawed_table, r2, schedule }
+import ./helpers/screens { checks, column, marks, type_figures }
 import ./main { play }
-import ./redline { marks }
-import ./tables { reviewer }
-import ./testing { add_test_of, column }
 
 with scenarios
 

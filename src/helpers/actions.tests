@@ -1,0 +1,135 @@
+// What people do to a table, without opening its page. `Server.FILE.NAME(…)` makes the call that
+// the page would. A client's `send` sends it and returns the result, or fails as it would on the
+// page. `post_call` returns the whole reply.
+import calls { Edit, ExportCall, Seen }
+import server/scenarios { TestClient }
+import ../../share/amendments { Reshape }
+import ../../share/content { Details }
+import ../../share/limits { Limits }
+import ../../share/money { Money }
+import ../../share/region { Cents, Region, box }
+import ../../share/rule { Outcome, Rule, Terms }
+import ../../share/test_case { Expectation, Expected, TestCase, TypedExpected }
+import ../../share/typed_outcome { TypedOutcome }
+import ../approvals
+import ../copies
+import ../drafting
+import ../history
+import ../tables { Sheet, Stamp, Standing }
+import ../testing
+
+// ## Whole tables
+
+// Starts a table for adults who earn up to $100,000.00, and returns its id.
+pub fn start_table(author: TestClient, title: Str = "Levy") -> Text {
+  ranges = Limits(box((0, 10_000_000), age: (18, 150)))
+  author.send(Server.drafting.start(Details { title, ranges }))
+}
+
+pub fn table_over(author: TestClient, scope: Region) -> Text {
+  author.send(Server.drafting.start(Details { title: "Levy", ranges: Limits(scope) }))
+}
+
+pub fn table_for_everyone(author: TestClient) -> Text {
+  author.send(Server.drafting.start(Details { title: "Schedule", ranges: Limits {} }))
+}
+
+pub fn sheet_of(reader: TestClient, id: Str) -> Sheet { reader.send(Server.tables.one(id)) }
+
+pub fn retitle(author: TestClient, id: Str, title: Str) {
+  seen = sheet_of(author, id).content.details()
+  _ = author.send(Server.drafting.change_details(id, Edit.of(seen, Details { ..seen, title })))
+}
+
+pub fn go_back(author: TestClient, id: Str, number: Int) {
+  seen = Seen.of(Stamp { id, revision: sheet_of(author, id).revision })
+  author.send(Server.history.restore(seen, number))
+}
+
+pub fn copy_table(by: TestClient, id: Str, title: Str) -> Text {
+  by.send(Server.copies.make(id, title))
+}
+
+pub fn delete_table(author: TestClient, id: Str) {
+  author.send(Server.drafting.delete(Seen.of(Stamp {
+    id,
+    revision: sheet_of(author, id).revision,
+  })))
+}
+
+// ## Rules
+
+pub fn add_rule_to(author: TestClient, id: Str, covered: Region, outcome: Outcome) {
+  author.send(Server.drafting.add_rule(id, Terms {
+    ranges: Limits(covered),
+    outcome: TypedOutcome(outcome),
+  }))
+}
+
+pub fn rule_of(reader: TestClient, id: Str, number: Int) -> Rule {
+  sheet_of(reader, id).content.rule(number) else panic("there's no such rule")
+}
+
+pub fn change_outcome(author: TestClient, id: Str, number: Int, outcome: Outcome) {
+  seen = rule_of(author, id, number).terms()
+  changed = Terms { ..seen, outcome: TypedOutcome(outcome) }
+  _ = author.send(Server.drafting.change_rule(id, number, Edit.of(seen, changed)))
+}
+
+pub fn remove_rule_from(author: TestClient, id: Str, number: Int) {
+  author.send(Server.drafting.remove_rule(id, Seen.of(rule_of(author, id, number))))
+}
+
+pub fn shrink_rule(author: TestClient, id: Str, number: Int) {
+  seen = Seen.of(Stamp { id, revision: sheet_of(author, id).revision })
+  author.send(Server.drafting.reshape_rule(seen, Reshape { number, regions: [box((0, 0))] }))
+}
+
+// ## Tests
+
+// The household is 70 years old, with one dependent.
+pub fn add_test_of(by: TestClient, id: Str, cents: Cents, expected: Expected) {
+  by.send(Server.testing.add(id, Expectation {
+    income: Money { cents },
+    age: 70,
+    dependents: 1,
+    expected: TypedExpected(expected),
+  }))
+}
+
+pub fn add_test(by: TestClient, id: Str, cents: Cents, outcome: Outcome) {
+  add_test_of(by, id, cents, :outcome(outcome))
+}
+
+pub fn test_of(reader: TestClient, id: Str, number: Int) -> TestCase {
+  sheet_of(reader, id).content.test_case(number) else panic("there's no such test")
+}
+
+pub fn change_expected(by: TestClient, id: Str, number: Int, outcome: Outcome) {
+  seen = test_of(by, id, number).expectation()
+  changed = Expectation { ..seen, expected: :outcome(TypedOutcome(outcome)) }
+  _ = by.send(Server.testing.change(id, number, Edit.of(seen, changed)))
+}
+
+pub fn remove_test(by: TestClient, id: Str, number: Int) {
+  by.send(Server.testing.remove(id, Seen.of(test_of(by, id, number))))
+}
+
+// ## Approvals
+
+// The call that a screen which is opened now would send.
+pub fn approving(reader: TestClient, id: Str) -> ExportCall<()> {
+  Sheet { revision, entries, .. } = sheet_of(reader, id)
+  Server.approvals.approve(Seen.of(Standing { id, revision, entries }))
+}
+
+pub fn withdrawing(reader: TestClient, id: Str) -> ExportCall<()> {
+  approval = sheet_of(reader, id).approval else panic("it isn't approved")
+  Server.approvals.withdraw(id, Seen.of(approval.at))
+}
+
+pub fn approve_now(by: TestClient, id: Str) { by.send(approving(by, id)) }
+
+pub fn withdraw_now(by: TestClient, id: Str) { by.send(withdrawing(by, id)) }
+
+pub fn approver(reader: TestClient, id: Str) -> Text? { sheet_of(reader, id).approval?.reviewer }
