@@ -1,12 +1,11 @@
 import calls { CallError }
 import server/scenarios { kill, start, wait }
-import ../share/limits { Limits }
 import ../share/region { box }
-import ../share/rule { Rule, Terms }
-import ./drafting
+import ../share/rule { Rule }
 import ./helpers/accounts { joined, reviewer }
 import ./helpers/actions {
-  approve_now, copy_table, delete_table, go_back, retitle, start_table, withdraw_now,
+  add_rule_to, approve_now, copy_table, delete_table, everyone, go_back, retitle, start_table,
+  withdraw_now,
 }
 import ./helpers/samples { complete_table }
 import ./main { play }
@@ -33,8 +32,10 @@ test "whoever has used up a day's edits can still decide and delete, and edits a
   play(() => {
     (ann, rita) = (joined("ann"), reviewer("rita"))
     (anns, ritas) = (complete_table(ann), start_table(rita))
-    terms = Terms { label: "💰".repeat(80), ranges: Limits {}, outcome: :exempt }
-    for _ in 0..100 { rita.send(Server.drafting.add_rule(ritas, terms)) }
+    for _ in 0..100 {
+      add_rule_to(rita, ritas, everyone, :exempt, name: "💰".repeat(80))
+    }
+
     for turn in 0..400 {
       go_back(
         rita,

@@ -6,8 +6,8 @@ import ../share/region { box, max_cents }
 import ../share/rule { bracket }
 import ./drafting
 import ./helpers/accounts { joined }
-import ./helpers/actions { add_rule_to, table_for_everyone }
-import ./helpers/samples { r2, schedule }
+import ./helpers/actions { add_rule_to, everyone, start_table }
+import ./helpers/samples { levy_2027, r2 }
 import ./helpers/screens { checks, cliff_count, due_at, try_household }
 import ./main { play }
 
@@ -16,7 +16,7 @@ with scenarios
 test "the card says what a household owes, to the cent" with test_tabs {
   play(() => {
     ann = joined("ann")
-    tab = ann.open_tab("/tables/{schedule(ann)}")
+    tab = ann.open_tab("/tables/{levy_2027(ann)}")
     expect tab.is_visible("Nobody is left out")
     expect due_at(tab, "15,000.00") == ["Owes $1,800.00"]
     expect due_at(tab, "15,000.02") == ["Owes $1,800.00"]
@@ -29,8 +29,8 @@ test "the card says what a household owes, to the cent" with test_tabs {
 test "an amount can be more than the largest income" with test_tabs {
   play(() => {
     ann = joined("ann")
-    id = table_for_everyone(ann)
-    add_rule_to(ann, id, box((0, max_cents)), bracket(max_cents, 100, 0))
+    id = start_table(ann, scope: everyone)
+    add_rule_to(ann, id, everyone, bracket(max_cents, 100, 0))
     expect due_at(ann.open_tab("/tables/{id}"), "999,999,999,999.99")
       == ["Owes $1,999,999,999,999.98"]
   })
@@ -57,7 +57,7 @@ test "a conflict shows each rule's amount even where they agree, and giving way 
     with test_tabs {
   play(() => {
     ann = joined("ann")
-    id = schedule(ann)
+    id = levy_2027(ann)
     add_rule_to(ann, id, box((4_000_000, 4_000_000)), :tax(Money { cents: 730_000 }))
     tab = ann.open_tab("/tables/{id}")
     expect checks(tab) == ["0", "1", "0"] and cliff_count(tab) == "0"

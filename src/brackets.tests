@@ -2,12 +2,11 @@
 import test_tabs { BrowserTab, css }
 import server/scenarios
 import ../share/percent { Percent }
-import ../share/region { box, max_cents }
 import ./helpers/accounts { joined, reviewer }
 import ./helpers/actions {
-  add_rule_to, add_test, approve_now, approver, sheet_of, table_for_everyone,
+  add_rule_to, add_test, approve_now, approver, everyone, sheet_of, start_table,
 }
-import ./helpers/samples { r2, r3, schedule }
+import ./helpers/samples { levy_2027, r2, r3 }
 import ./helpers/screens { checks, column, marks, rule_cells, type_figures }
 import ./main { play }
 
@@ -24,7 +23,7 @@ test "the rules, the map, the download and the history give a bracket's three fi
     with test_tabs {
   play(() => {
     ann = joined("ann")
-    tab = ann.open_tab("/tables/{schedule(ann)}")
+    tab = ann.open_tab("/tables/{levy_2027(ann)}")
     expect tab.texts(css(".rules .outcome")) == ["Tax at 12%", r2, r3]
     expect tab.texts(css(".tile strong")) == ["Tax at 12%", r2, r3]
     expect tab.texts(css(".band .age")) == ["Any age"]
@@ -46,7 +45,7 @@ test "a change to any one figure cancels an approval, and shows in the redline" 
         ("Threshold ($)", "15,000.00", "16,000.00"),
       ),
     )
-    id = schedule(ann)
+    id = levy_2027(ann)
     approve_now(reviewer("rita"), id)
     tab = ann.open_tab("/tables/{id}")
     tab.click("Edit R2")
@@ -65,8 +64,8 @@ test "a change to any one figure cancels an approval, and shows in the redline" 
 test "a blank base or threshold is zero, and with both at zero it's the plain rate" with test_tabs {
   play(() => {
     ann = joined("ann")
-    id = table_for_everyone(ann)
-    add_rule_to(ann, id, box((0, max_cents)), :rate(Percent(10)))
+    id = start_table(ann, scope: everyone)
+    add_rule_to(ann, id, everyone, :rate(Percent(10)))
     tab = ann.open_tab("/tables/{id}")
     try_adding_bracket(tab, "", "10", "0")
     try_adding_bracket(tab, "$0.00", "10%", "")
@@ -83,7 +82,7 @@ test "a blank base or threshold is zero, and with both at zero it's the plain ra
 test "a bracket is refused if a figure isn't a rate or an amount" with test_tabs {
   play(() => {
     ann = joined("ann")
-    id = table_for_everyone(ann)
+    id = start_table(ann, scope: everyone)
     tab = ann.open_tab("/tables/{id}")
     not_money = "This must be dollars and whole cents, such as 30,000.50."
     (base, rate, threshold, message) = each(
@@ -98,7 +97,7 @@ test "a bracket is refused if a figure isn't a rate or an amount" with test_tabs
 
 test "retyping a test's rate as a bare bracket isn't an edit" with test_tabs {
   play(() => {
-    (id, rita) = (schedule(joined("ann")), reviewer("rita"))
+    (id, rita) = (levy_2027(joined("ann")), reviewer("rita"))
     add_test(rita, id, 100, :rate(Percent(12)))
     approve_now(rita, id)
     tab = reviewer("sam").open_tab("/tables/{id}?part=tests")

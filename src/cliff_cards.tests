@@ -6,8 +6,8 @@ import ../share/percent { Percent }
 import ../share/region { box, max_cents }
 import ./drafting
 import ./helpers/accounts { joined, reviewer }
-import ./helpers/actions { add_rule_to, add_test_of, approve_now, approver, table_for_everyone }
-import ./helpers/samples { change_base_of_r2, r2, schedule }
+import ./helpers/actions { add_rule_to, add_test_of, approve_now, approver, everyone, start_table }
+import ./helpers/samples { change_base_of_r2, levy_2027, r2 }
 import ./helpers/screens { checks, cliff_count, cliffs_on, due_at, facts, marks }
 import ./main { play }
 
@@ -17,7 +17,7 @@ test "a slip in a base makes a cliff at each end of its bracket, unless it's one
     with test_tabs {
   play(() => {
     ann = joined("ann")
-    id = schedule(ann)
+    id = levy_2027(ann)
     tab = ann.open_tab("/tables/{id}")
     expect tab.texts(css(".checks dt")) == ["Gaps", "Conflicts", "Failing tests", "Cliffs"]
     expect checks(tab) == ["0", "0", "0"] and cliff_count(tab) == "0"
@@ -47,7 +47,7 @@ test "a stretched bracket keeps its threshold, and the cliff that it makes is co
     with test_tabs {
   play(() => {
     ann = joined("ann")
-    id = schedule(ann)
+    id = levy_2027(ann)
     tab = ann.open_tab("/tables/{id}")
     tab.click("Edit R1")
     tab.type("Income to ($)", "9,999.99")
@@ -132,7 +132,7 @@ test "a large map scrolls to the card's cliff" with test_tabs {
   set_time_limit(5m)
   play(() => {
     ann = joined("ann")
-    id = table_for_everyone(ann)
+    id = start_table(ann, scope: everyone)
     for i in 0..20 {
       add_rule_to(ann, id, box((0, 100 * i + 99), age: (i, 150)), :exempt)
     }
@@ -150,7 +150,7 @@ test "a large map scrolls to the card's cliff" with test_tabs {
 test "a table of 100 rules has its cliffs found, though it's too large for a map" with test_tabs {
   play(() => {
     ann = joined("ann")
-    id = table_for_everyone(ann)
+    id = start_table(ann, scope: everyone)
     for i in 0..50 {
       add_rule_to(ann, id, box((0, 100 * i), age: (2 * i, 2 * i)), :exempt)
       add_rule_to(
@@ -178,7 +178,7 @@ test "a reviewer is told of the cliffs, can approve all the same, and the histor
     with test_tabs {
   play(() => {
     (ann, rita) = (joined("ann"), reviewer("rita"))
-    id = schedule(ann)
+    id = levy_2027(ann)
     approve_now(rita, id)
     change_base_of_r2(ann, id, 108_000)
     tab = rita.open_tab("/tables/{id}?part=changes")
@@ -197,7 +197,7 @@ test "a reviewer is told of the cliffs, can approve all the same, and the histor
 test "the largest cliff that she's told of may go down, or be the only one" with test_tabs {
   play(() => {
     (ann, rita) = (joined("ann"), reviewer("rita"))
-    id = table_for_everyone(ann)
+    id = start_table(ann, scope: everyone)
     (middle, told, recorded) = each(
       (100, "It has 1 cliff, of $6.00.", "1 cliff"),
       (400, "It has 2 cliffs, the largest $9.00.", "2 cliffs"),

@@ -43,7 +43,7 @@ fn titles(reader: TestClient) -> List<Text> {
 test "a copy has the purpose and the rules, but no tests, approval or redline" with test_tabs {
   play(() => {
     (ann, rita) = (joined("ann"), reviewer("rita"))
-    id = levy_2027(ann)
+    id = levy_2027(ann, r2_name: "Middle")
     rita.send(Server.testing.add(id, Expectation {
       income: Money { cents: 4_000_000 },
       age: 30,
@@ -74,7 +74,7 @@ test "a copy has the purpose and the rules, but no tests, approval or redline" w
 test "a copy and its original are edited and approved apart" with test_tabs {
   play(() => {
     (ann, rita) = (joined("ann"), reviewer("rita"))
-    original = levy_2027(ann)
+    original = levy_2027(ann, r2_name: "Middle")
     approve_now(rita, original)
     next = copy_table(ann, original, "Levy 2028")
     change_base_of_r2(ann, next, 190_000)

@@ -9,7 +9,7 @@ import ../share/region { Axis, Household, Region, Span, box, max_cents, tiny_hou
 import ../share/rule { Outcome, Rule }
 import ./drafting
 import ./helpers/accounts { joined, reviewer }
-import ./helpers/actions { add_rule_to, sheet_of, start_table, table_over }
+import ./helpers/actions { add_rule_to, everyone, sheet_of, start_table }
 import ./helpers/samples { flawed_table }
 import ./helpers/screens { checks, facts, try_household }
 import ./main { play }
@@ -59,7 +59,7 @@ test "writing a rule for a gap brings up the next problem, until none is left" w
 test "one box of households is one gap, in whichever order the rules were added" with test_tabs {
   play(() => {
     ann = joined("ann")
-    id = table_over(ann, box((0, max_cents), age: (18, 150)))
+    id = start_table(ann, scope: box((0, max_cents), age: (18, 150)))
     rules: List<(Region, Outcome)> = [
       (box((0, max_cents), age: (18, 64), dependents: (0, 2)), :rate(Percent(10))),
       (box((0, 3_000_000), age: (65, 150), dependents: (0, 2)), :exempt),
@@ -135,7 +135,7 @@ test "on each axis, the rule on either side of a gap can be stretched over it" w
       :dependents => (2, "0 to 2 dependents", "2 or more dependents")
     }
 
-    (id, everyone) = (start_table(ann), box((0, max_cents)))
+    id = start_table(ann)
     add_rule_to(ann, id, everyone.replacing(axis, Span { low: 0, high: missing - 1 }), :exempt)
     add_rule_to(
       ann,
@@ -175,7 +175,7 @@ test "a household that's tried isn't offered a stretch that would only cover oth
 test "two households in one gap are each offered their own stretch" with test_tabs {
   play(() => {
     ann = joined("ann")
-    id = table_over(ann, box((0, max_cents), age: (18, 150)))
+    id = start_table(ann, scope: box((0, max_cents), age: (18, 150)))
     add_rule_to(ann, id, box((3_000_001, max_cents), age: (18, 64)), :rate(Percent(10)))
     add_rule_to(ann, id, box((3_000_001, max_cents), age: (65, 150)), :exempt)
     tab = ann.open_tab("/tables/{id}")
@@ -194,7 +194,7 @@ test "a household in a conflict is offered just its own rules to rewrite" with t
   play(() => {
     ann = joined("ann")
     id = start_table(ann)
-    add_rule_to(ann, id, box((0, max_cents)), :rate(Percent(10)))
+    add_rule_to(ann, id, everyone, :rate(Percent(10)))
     add_rule_to(ann, id, box((0, 2_000_000)), :rate(Percent(5)))
     add_rule_to(ann, id, box((0, 2_000_000), age: (18, 25)), :rate(Percent(5)))
     add_rule_to(ann, id, box((0, 2_000_000), age: (65, 150)), :exempt)
@@ -228,7 +228,7 @@ test "whatever a card offers is for the household on it" (drawn: FewRules, first
   play(() => {
     (ann, scope, rules) =
       (joined("ann"), box((0, 3), age: (0, 3), dependents: (0, 3)), tiny_rules(drawn))
-    id = table_over(ann, scope)
+    id = start_table(ann, scope: scope)
     for rule in rules { add_rule_to(ann, id, rule.region, rule.outcome) }
     (tab, gaps) = (ann.open_tab("/tables/{id}"), finder.gaps(scope, rules))
     for i in first..64 by 21 {

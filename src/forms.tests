@@ -1,15 +1,13 @@
 // Whatever happens to a table elsewhere, an open form keeps what has been typed in it.
-import calls { Edit }
 import test_tabs
 import server/scenarios { TestClient, wait }
 import ../share/content { Details }
 import ../share/limits { Limits }
 import ../share/percent { Percent }
 import ../share/region { box }
-import ./drafting
 import ./helpers/accounts { joined, reviewer }
 import ./helpers/actions {
-  add_rule_to, add_test, approve_now, approver, go_back, remove_test, sheet_of, withdraw_now,
+  add_rule_to, add_test, approve_now, approver, change_details, go_back, remove_test, withdraw_now,
 }
 import ./helpers/samples { complete_table }
 import ./main { play }
@@ -34,11 +32,7 @@ table Form       | button: Str                  | field: Str | is_authors: Bool 
 // None of these touches R1 or T1, since a form can't outlast what it edits.
 fn make(change: Change, author: TestClient, other_reviewer: TestClient, id: Str) {
   match change {
-    :gap => {
-      seen = sheet_of(author, id).content.details()
-      widened = Edit.of(seen, Details { ..seen, ranges: Limits {} })
-      _ = author.send(Server.drafting.change_details(id, widened))
-    }
+    :gap => change_details(author, id, it => Details { ..it, ranges: Limits {} })
     :conflict => add_rule_to(author, id, box((5, 5)), :rate(Percent(5)))
     :failing_test => add_test(other_reviewer, id, 200, :rate(Percent(5)))
     :no_test => remove_test(other_reviewer, id, 2)

@@ -1,4 +1,3 @@
-import calls { Edit }
 import test_tabs { css }
 import server/scenarios { wait }
 import ../share/content { Details }
@@ -6,11 +5,10 @@ import ../share/limits { Limits }
 import ../share/percent { Percent }
 import ../share/region { box }
 import ../share/rule { Terms }
-import ./drafting
 import ./helpers/accounts { joined, reviewer }
 import ./helpers/actions {
-  add_rule_to, add_test, approve_now, change_outcome, go_back, remove_rule_from, sheet_of,
-  start_table,
+  add_rule_to, add_test, approve_now, change_details, change_outcome, change_rule, everyone,
+  go_back, remove_rule_from, sheet_of, start_table,
 }
 import ./helpers/samples { complete_table }
 import ./main { play }
@@ -35,10 +33,10 @@ test "the history says who changed what, and which edit cancelled the approval" 
       "ann started the table",
     ]
 
-    everyone = "income $0.00 to $100,000.00, any age, any number of dependents"
-    expect tab.texts(css("del")) == ["R2: Exempt for {everyone}"]
+    ranges = "income $0.00 to $100,000.00, any age, any number of dependents"
+    expect tab.texts(css("del")) == ["R2: Exempt for {ranges}"]
     expect tab.texts(css("ins"))[..2]
-      == ["R2: Tax at 10% for {everyone}", "T1: Exempt expected for $1.00, age 70, 1 dependent"]
+      == ["R2: Tax at 10% for {ranges}", "T1: Exempt expected for $1.00, age 70, 1 dependent"]
     expect tab.count(css(".history .badge")) == 1
       and tab.count(css(".history li:first-child .badge")) == 1
     expect tab.count(css(".history button")) == 0
@@ -107,8 +105,7 @@ test "going back restores the declared ranges, and keeps the title" {
     ann = joined("ann")
     id = start_table(ann)
     first = sheet_of(ann, id).content
-    widened = Details { title: "Duty", ranges: Limits {} }
-    _ = ann.send(Server.drafting.change_details(id, Edit.of(first.details(), widened)))
+    change_details(ann, id, _ => Details { title: "Duty", ranges: Limits {} })
     go_back(ann, id, 1)
     expect sheet_of(ann, id).content == Content { ..first, title: "Duty" }
   })
@@ -118,13 +115,12 @@ test "a name with a line break in it can't pass for another rule in the redline"
   play(() => {
     (ann, rita) = (joined("ann"), reviewer("rita"))
     id = start_table(ann)
-    terms = Terms { label: "A", ranges: Limits {}, outcome: :exempt }
-    for _ in 0..2 { ann.send(Server.drafting.add_rule(id, terms)) }
+    for _ in 0..2 { add_rule_to(ann, id, everyone, :exempt, name: "A") }
     approve_now(rita, id)
 
     // R1's name now ends its own line, and goes on with the start of R2's.
     label = "A”: Exempt for any income, any age, any number of dependents\nR2 “A"
-    _ = ann.send(Server.drafting.change_rule(id, 1, Edit.of(terms, Terms { ..terms, label })))
+    change_rule(ann, id, 1, it => Terms { ..it, label })
     remove_rule_from(ann, id, 2)
     tab = rita.open_tab("/tables/{id}?part=changes")
     expect not tab.is_visible("The table says just what it did when it was last approved.")

@@ -6,8 +6,8 @@ import ../share/region { box, max_cents }
 import ../share/rule { bracket }
 import ./helpers/accounts { invited, joined, reviewer }
 import ./helpers/actions {
-  add_rule_to, add_test, add_test_of, approve_now, copy_table, remove_rule_from, retitle,
-  table_for_everyone,
+  add_rule_to, add_test, add_test_of, approve_now, copy_table, everyone, remove_rule_from, retitle,
+  start_table,
 }
 import ./helpers/samples { levy_2027 }
 import ./helpers/screens { relatives }
@@ -37,7 +37,7 @@ test "each card and each tab fits when every figure is at its longest" with test
   play(() => {
     (ann, rita) = (joined("ann"), reviewer("rita"))
     (id, longest, top) =
-      (table_for_everyone(ann), bracket(max_cents, 99.999, max_cents - 9), max_cents)
+      (start_table(ann, scope: everyone), bracket(max_cents, 99.999, max_cents - 9), max_cents)
     add_rule_to(ann, id, box((0, top - 1)), longest)
     add_rule_to(ann, id, box((top, top)), :credit(Money { cents: top }))
     approve_now(rita, id)

@@ -9,7 +9,7 @@ import ./earlier_builds { play_saved, returning }
 import ./helpers/accounts { joined, reviewer }
 import ./helpers/actions {
   add_rule_to, approve_now, change_outcome, delete_table, go_back, remove_rule_from, remove_test,
-  table_over, withdraw_now,
+  start_table, withdraw_now,
 }
 import ./helpers/samples { flat_tax }
 import ./helpers/screens { marks, starts_from }
@@ -85,7 +85,7 @@ test "if every approval was withdrawn there's no redline, and the table is still
 
 // R1 is 10% up to $15,000.00, and R2 is 20% from there to `top`. It's at revision 3.
 fn two_bands(author: TestClient, top: Cents = 6_000_000) -> Text {
-  id = table_over(author, box((0, top)))
+  id = start_table(author, scope: box((0, top)))
   add_rule_to(author, id, box((0, 1_500_000)), :rate(Percent(10)))
   add_rule_to(author, id, box((1_500_001, top)), :rate(Percent(20)))
   id

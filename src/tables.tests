@@ -1,14 +1,12 @@
-import calls { Edit }
 import test_tabs { css }
 import server/scenarios { anonymous, wait }
 import ../share/content { Details }
-import ../share/limits { Limits }
 import ../share/money { Money }
-import ../share/rule { Terms }
 import ../share/test_case { Expectation }
-import ./drafting
 import ./helpers/accounts { invited, joined, reviewer, signed_in }
-import ./helpers/actions { approve_now, sheet_of, start_table }
+import ./helpers/actions {
+  add_rule_to, approve_now, change_details, everyone, sheet_of, start_table,
+}
 import ./helpers/samples { complete_table, flawed_table }
 import ./main { play }
 import ./testing
@@ -49,8 +47,7 @@ test "a long name with no spaces doesn't push a rule's outcome out of sight" wit
   play(() => {
     ann = joined("ann")
     id = start_table(ann)
-    terms = Terms { label: "W".repeat(80), ranges: Limits {}, outcome: :exempt }
-    ann.send(Server.drafting.add_rule(id, terms))
+    add_rule_to(ann, id, everyone, :exempt, name: "W".repeat(80))
     tab = reviewer("rita").open_tab("/tables/{id}")
     tab.resize(1280, 800)
     outcome = tab.bounding_box(css(".rules .outcome"))
@@ -63,10 +60,8 @@ test "each screen fits its window when every text is one word, at its longest" w
   play(() => {
     ann = invited("ann", shown_as: "W".repeat(100)).0
     rita = invited("rita", :admin, shown_as: "W".repeat(100)).0
-    details = Details { title: "W".repeat(100), purpose: "W".repeat(500), ranges: Limits {} }
-    id = ann.send(Server.drafting.start(details))
-    terms = Terms { label: "W".repeat(80), ranges: Limits {}, outcome: :exempt }
-    ann.send(Server.drafting.add_rule(id, terms))
+    id = start_table(ann, "W".repeat(100), purpose: "W".repeat(500), scope: everyone)
+    add_rule_to(ann, id, everyone, :exempt, name: "W".repeat(80))
     approve_now(rita, id)
     tab = rita.open_tab("/tables/{id}")
     tab.resize(1280, 800)
@@ -124,8 +119,7 @@ test "wherever a purpose is shown, each line that was typed has its own, even a 
     tab = ann.open_tab("/tables/{id}?part={place.part}")
     var heights = List<F64>()
     for purpose in ["One", "One\nTwo", "One\n\n  Three\nFour"] {
-      seen = sheet_of(ann, id).content.details()
-      _ = ann.send(Server.drafting.change_details(id, Edit.of(seen, Details { ..seen, purpose })))
+      change_details(ann, id, it => Details { ..it, purpose })
       wait(5s)
       heights.push(tab.bounding_box(css(place.selector)).height)
     }

@@ -7,9 +7,9 @@ import ../share/rule { bracket }
 import ./drafting
 import ./helpers/accounts { joined, reviewer }
 import ./helpers/actions {
-  add_rule_to, add_test_of, approve_now, approver, go_back, table_for_everyone,
+  add_rule_to, add_test_of, approve_now, approver, everyone, go_back, start_table,
 }
-import ./helpers/samples { change_base_of_r2, flawed_table, r2, schedule }
+import ./helpers/samples { change_base_of_r2, flawed_table, levy_2027, r2 }
 import ./helpers/screens { checks, column, marks, type_figures }
 import ./main { play }
 
@@ -38,7 +38,7 @@ fn save_receiving(tab: BrowserTab, amount: Str) {
 test "a test by amount follows the rules, and stops an approval while it fails" with test_tabs {
   play(() => {
     (ann, rita, restarts) = (joined("ann"), reviewer("rita"), each(false, true))
-    id = schedule(ann)
+    id = levy_2027(ann)
     tab = rita.open_tab("/tables/{id}?part=tests")
     begin_test(tab, "40,000.00")
     save_owing(tab, "7,300.00")
@@ -83,7 +83,7 @@ test "a test by amount follows the rules, and stops an approval while it fails" 
 test "a test by amount fails in a conflict, even if each rule comes to that amount" with test_tabs {
   play(() => {
     ann = joined("ann")
-    id = schedule(ann)
+    id = levy_2027(ann)
     add_rule_to(ann, id, box((4_000_000, 4_000_000)), :tax(Money { cents: 730_000 }))
     add_test_of(reviewer("rita"), id, 4_000_000, :amount(730_000))
     tab = ann.open_tab("/tables/{id}?part=tests")
@@ -124,8 +124,8 @@ test "owing an amount isn't receiving it, and nobody receives nothing" with test
 test "the most that a rule can come to can be tested, to the cent" with test_tabs {
   play(() => {
     ann = joined("ann")
-    id = table_for_everyone(ann)
-    add_rule_to(ann, id, box((0, max_cents)), bracket(max_cents, 100, 0))
+    id = start_table(ann, scope: everyone)
+    add_rule_to(ann, id, everyone, bracket(max_cents, 100, 0))
     tab = reviewer("rita").open_tab("/tables/{id}?part=tests")
     for amount in ["1,999,999,999,999.98", "1,999,999,999,999.97"] {
       begin_test(tab, "999,999,999,999.99")
@@ -139,7 +139,7 @@ test "the most that a rule can come to can be tested, to the cent" with test_tab
 test "changing a test's amount is an edit that the redline shows, and saving it as it was isn't"
     with test_tabs {
   play(() => {
-    (id, rita) = (schedule(joined("ann")), reviewer("rita"))
+    (id, rita) = (levy_2027(joined("ann")), reviewer("rita"))
     add_test_of(rita, id, 10_000, :amount(1_200))
     approve_now(rita, id)
     tab = rita.open_tab("/tables/{id}?part=tests")
@@ -158,7 +158,7 @@ test "changing a test's amount is an edit that the redline shows, and saving it 
 
 test "a new test's outcome starts blank, and has to be chosen" with test_tabs {
   play(() => {
-    tab = reviewer("rita").open_tab("/tables/{schedule(joined("ann"))}?part=tests")
+    tab = reviewer("rita").open_tab("/tables/{levy_2027(joined("ann"))}?part=tests")
     begin_test(tab, "100")
     tab.click("Save test")
     expect tab.value("Expected outcome") == "" and tab.count(css(".field-error")) == 1

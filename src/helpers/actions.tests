@@ -7,7 +7,7 @@ import ../../share/amendments { Reshape }
 import ../../share/content { Details }
 import ../../share/limits { Limits }
 import ../../share/money { Money }
-import ../../share/region { Cents, Region, box }
+import ../../share/region { Cents, Region, box, max_cents }
 import ../../share/rule { Outcome, Rule, Terms }
 import ../../share/test_case { Expectation, Expected, TestCase, TypedExpected }
 import ../../share/typed_outcome { TypedOutcome }
@@ -20,30 +20,39 @@ import ../testing
 
 // ## Whole tables
 
-// Starts a table for adults who earn up to $100,000.00, and returns its id.
-pub fn start_table(author: TestClient, title: Str = "Levy") -> Text {
-  ranges = Limits(box((0, 10_000_000), age: (18, 150)))
-  author.send(Server.drafting.start(Details { title, ranges }))
-}
+pub const everyone = box((0, max_cents))
 
-pub fn table_over(author: TestClient, scope: Region) -> Text {
-  author.send(Server.drafting.start(Details { title: "Levy", ranges: Limits(scope) }))
-}
+// Those who are 18 or over, and earn up to $100,000.00.
+pub const adults = box((0, 10_000_000), age: (18, 150))
 
-pub fn table_for_everyone(author: TestClient) -> Text {
-  author.send(Server.drafting.start(Details { title: "Schedule", ranges: Limits {} }))
+// Returns the new table's id.
+pub fn start_table(
+  author: TestClient,
+  title: Str = "Levy",
+  purpose: Str = "",
+  scope: Region = adults,
+) -> Text {
+  author.send(Server.drafting.start(Details { title, purpose, ranges: Limits(scope) }))
 }
 
 pub fn sheet_of(reader: TestClient, id: Str) -> Sheet { reader.send(Server.tables.one(id)) }
 
-pub fn retitle(author: TestClient, id: Str, title: Str) {
+// What a screen that's opened now would say that it had seen.
+fn seen_now(reader: TestClient, id: Str) -> Seen<Stamp> {
+  Seen.of(Stamp { id, revision: sheet_of(reader, id).revision })
+}
+
+pub fn change_details(author: TestClient, id: Str, change: fn(Details) -> Details) {
   seen = sheet_of(author, id).content.details()
-  _ = author.send(Server.drafting.change_details(id, Edit.of(seen, Details { ..seen, title })))
+  _ = author.send(Server.drafting.change_details(id, Edit.of(seen, change(seen))))
+}
+
+pub fn retitle(author: TestClient, id: Str, title: Str) {
+  change_details(author, id, it => Details { ..it, title })
 }
 
 pub fn go_back(author: TestClient, id: Str, number: Int) {
-  seen = Seen.of(Stamp { id, revision: sheet_of(author, id).revision })
-  author.send(Server.history.restore(seen, number))
+  author.send(Server.history.restore(seen_now(author, id), number))
 }
 
 pub fn copy_table(by: TestClient, id: Str, title: Str) -> Text {
@@ -51,16 +60,14 @@ pub fn copy_table(by: TestClient, id: Str, title: Str) -> Text {
 }
 
 pub fn delete_table(author: TestClient, id: Str) {
-  author.send(Server.drafting.delete(Seen.of(Stamp {
-    id,
-    revision: sheet_of(author, id).revision,
-  })))
+  author.send(Server.drafting.delete(seen_now(author, id)))
 }
 
 // ## Rules
 
-pub fn add_rule_to(author: TestClient, id: Str, covered: Region, outcome: Outcome) {
+pub fn add_rule_to(author: TestClient, id: Str, covered: Region, outcome: Outcome, name: Str = "") {
   author.send(Server.drafting.add_rule(id, Terms {
+    label: name,
     ranges: Limits(covered),
     outcome: TypedOutcome(outcome),
   }))
@@ -70,10 +77,13 @@ pub fn rule_of(reader: TestClient, id: Str, number: Int) -> Rule {
   sheet_of(reader, id).content.rule(number) else panic("there's no such rule")
 }
 
-pub fn change_outcome(author: TestClient, id: Str, number: Int, outcome: Outcome) {
+pub fn change_rule(author: TestClient, id: Str, number: Int, change: fn(Terms) -> Terms) {
   seen = rule_of(author, id, number).terms()
-  changed = Terms { ..seen, outcome: TypedOutcome(outcome) }
-  _ = author.send(Server.drafting.change_rule(id, number, Edit.of(seen, changed)))
+  _ = author.send(Server.drafting.change_rule(id, number, Edit.of(seen, change(seen))))
+}
+
+pub fn change_outcome(author: TestClient, id: Str, number: Int, outcome: Outcome) {
+  change_rule(author, id, number, it => Terms { ..it, outcome: TypedOutcome(outcome) })
 }
 
 pub fn remove_rule_from(author: TestClient, id: Str, number: Int) {
@@ -81,8 +91,10 @@ pub fn remove_rule_from(author: TestClient, id: Str, number: Int) {
 }
 
 pub fn shrink_rule(author: TestClient, id: Str, number: Int) {
-  seen = Seen.of(Stamp { id, revision: sheet_of(author, id).revision })
-  author.send(Server.drafting.reshape_rule(seen, Reshape { number, regions: [box((0, 0))] }))
+  author.send(Server.drafting.reshape_rule(seen_now(author, id), Reshape {
+    number,
+    regions: [box((0, 0))],
+  }))
 }
 
 // ## Tests

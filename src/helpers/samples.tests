@@ -1,13 +1,9 @@
 // Tables that several subjects' scenes start from. Each function returns its table's id.
 import server/scenarios { TestClient }
-import ../../share/content { Details }
-import ../../share/limits { Limits }
 import ../../share/percent { Percent }
 import ../../share/region { Cents, box, max_cents }
-import ../../share/rule { Terms, bracket }
-import ../../share/typed_outcome { TypedOutcome }
-import ../drafting
-import ./actions { add_rule_to, change_outcome, start_table, table_for_everyone }
+import ../../share/rule { bracket }
+import ./actions { add_rule_to, change_outcome, everyone, start_table }
 
 // Its one rule is a rate of 10% for everyone, so it's at revision 2.
 pub fn flat_tax(author: TestClient) -> Text {
@@ -33,30 +29,23 @@ pub fn flawed_table(author: TestClient) -> Text {
   id
 }
 
-// It's complete, and at revision 4.
-pub fn schedule(author: TestClient) -> Text {
-  id = table_for_everyone(author)
+// A rate of 12%, and then two brackets that meet it with no cliff. It's complete, and at
+// revision 4.
+pub fn levy_2027(author: TestClient, r2_name: Str = "") -> Text {
+  id = start_table(author, "Levy 2027", purpose: "Under section 4.", scope: everyone)
   add_rule_to(author, id, box((0, 1_500_000)), :rate(Percent(12)))
-  add_rule_to(author, id, box((1_500_001, 6_000_000)), bracket(180_000, 22, 1_500_000))
+  add_rule_to(
+    author,
+    id,
+    box((1_500_001, 6_000_000)),
+    bracket(180_000, 22, 1_500_000),
+    name: r2_name,
+  )
   add_rule_to(author, id, box((6_000_001, max_cents)), bracket(1_170_000, 27.5, 6_000_000))
   id
 }
 
-// It's complete, and at revision 4.
-pub fn levy_2027(author: TestClient) -> Text {
-  details = Details { title: "Levy 2027", purpose: "Under section 4.", ranges: Limits {} }
-  id = author.send(Server.drafting.start(details))
-  add_rule_to(author, id, box((0, 1_500_000)), :rate(Percent(12)))
-  author.send(Server.drafting.add_rule(id, Terms {
-    label: "Middle",
-    ranges: Limits(box((1_500_001, 6_000_000))),
-    outcome: TypedOutcome(bracket(180_000, 22, 1_500_000)),
-  }))
-
-  add_rule_to(author, id, box((6_000_001, max_cents)), bracket(1_170_000, 27.5, 6_000_000))
-  id
-}
-
+// How the page words those two brackets.
 pub const r2 = "Tax of $1,800.00 plus 22% of income over $15,000.00"
 pub const r3 = "Tax of $11,700.00 plus 27.5% of income over $60,000.00"
 
