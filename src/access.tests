@@ -2,16 +2,15 @@ import calls { Edit, Seen }
 import server/access_test { Customer }
 import server/scenarios { TestClient, anonymous }
 import server/two_worlds
-import ../share/money { Money }
 import ../share/percent { Percent }
 import ../share/region { box }
-import ../share/test_case { Expectation }
 import ./copies
 import ./drafting
 import ./helpers/accounts { invited, joined, signed_in }
 import ./helpers/actions {
   add_rule_to, add_test, approve_now, change_expected, change_outcome, copy_table, delete_table,
-  go_back, remove_rule_from, remove_test, retitle, shrink_rule, start_table, withdraw_now,
+  expecting, go_back, remove_rule_from, remove_test, retitle, shrink_rule, start_table,
+  withdraw_now,
 }
 import ./helpers/samples { complete_table }
 import ./main { play }
@@ -113,20 +112,14 @@ fn draft_a_table(author: TestClient, name: Str, is_copied: Bool = true) -> Text 
 }
 
 fn review_a_table(reviewer: TestClient, id: Str) {
-  for _ in 0..3 { add_test(reviewer, id, 100, :exempt) }
+  for _ in 0..3 { add_test(reviewer, id, 100, :outcome(:exempt)) }
   change_expected(reviewer, id, 1, :rate(Percent(10)))
   remove_test(reviewer, id, 2)
 }
 
 // These calls are refused, and the test compares how.
 fn try_testing(outsider: TestClient, id: Str) {
-  expectation = Expectation {
-    income: Money { cents: 100 },
-    age: 70,
-    dependents: 1,
-    expected: :outcome(:exempt),
-  }
-
+  expectation = expecting(100, :outcome(:exempt))
   _ = outsider.post_call(Server.testing.add(id, expectation))
   _ = outsider.post_call(Server.testing.change(id, 1, Edit.of(expectation, expectation)))
   _ = outsider.post_call(Server.testing.remove(id, Seen.of(expectation.numbered(1, "Rita"))))

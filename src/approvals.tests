@@ -37,7 +37,7 @@ test "a table with a gap, a conflict or a failing test is refused, with the reas
     expect approve_now(rita, flawed_table(ann)) fails e
       and e.message == "This table can't be approved while it has 1 gap, 1 conflict."
     id = complete_table(ann)
-    add_test(rita, id, 100, :rate(Percent(1)))
+    add_test(rita, id, 100, :outcome(:rate(Percent(1))))
     expect approve_now(rita, id) fails e and e.message.ends_with("while it has 1 failing test.")
   })
 }
@@ -70,7 +70,7 @@ test "each kind of edit cancels an approval, and refuses one that's on its way" 
     (ann, rita) = (joined("ann"), reviewer("rita"))
     for amendment in Amendment.all {
       id = complete_table(ann)
-      add_test(rita, id, 100, :exempt)
+      add_test(rita, id, 100, :outcome(:exempt))
       late = approving(rita, id)
       approve_now(rita, id)
       match amendment {
@@ -80,7 +80,7 @@ test "each kind of edit cancels an approval, and refuses one that's on its way" 
         :remove_rule => remove_rule_from(ann, id, 1)
         :reshape_rule => shrink_rule(ann, id, 1)
         :restore => go_back(ann, id, 2)
-        :add_test => add_test(rita, id, 200, :exempt)
+        :add_test => add_test(rita, id, 200, :outcome(:exempt))
         :change_test => change_expected(rita, id, 1, :rate(Percent(1)))
         :remove_test => remove_test(rita, id, 1)
       }
@@ -288,7 +288,7 @@ test "an edit that comes in with the answer to her own save still stops her appr
   play(() => {
     (ann, rita) = (joined("ann"), reviewer("rita"))
     id = complete_table(ann)
-    add_test(rita, id, 100, :exempt)
+    add_test(rita, id, 100, :outcome(:exempt))
     tab = rita.open_tab("/tables/{id}?part=tests")
     tab.click("Remove T1")
     tab.set_network(each(:late_request(3s), :late_reply(3s)))
@@ -333,7 +333,7 @@ test "a gap that opens and closes while the reviewer is being asked takes the qu
 test "the question says how many tests pass, and the download that it's approved" with test_tabs {
   play(() => {
     (id, rita) = (complete_table(joined("ann")), reviewer("rita"))
-    for cents in 0..3 { add_test(rita, id, cents, :exempt) }
+    for cents in 0..3 { add_test(rita, id, cents, :outcome(:exempt)) }
     tab = rita.open_tab("/tables/{id}")
     tab.click("Approve revision 6")
     expect tab.is_visible(

@@ -98,7 +98,7 @@ test "a bracket is refused if a figure isn't a rate or an amount" with test_tabs
 test "retyping a test's rate as a bare bracket isn't an edit" with test_tabs {
   play(() => {
     (id, rita) = (levy_2027(joined("ann")), reviewer("rita"))
-    add_test(rita, id, 100, :rate(Percent(12)))
+    add_test(rita, id, 100, :outcome(:rate(Percent(12))))
     approve_now(rita, id)
     tab = reviewer("sam").open_tab("/tables/{id}?part=tests")
     tab.click("Edit T1")

@@ -6,7 +6,7 @@ import ../share/percent { Percent }
 import ../share/region { box, max_cents }
 import ./drafting
 import ./helpers/accounts { joined, reviewer }
-import ./helpers/actions { add_rule_to, add_test_of, approve_now, approver, everyone, start_table }
+import ./helpers/actions { add_rule_to, add_test, approve_now, approver, everyone, start_table }
 import ./helpers/samples { change_base_of_r2, levy_2027, r2 }
 import ./helpers/screens { checks, cliff_count, cliffs_on, due_at, facts, marks }
 import ./main { play }
@@ -92,7 +92,7 @@ test "the card brings up cliffs after the gaps, the conflicts and the failing te
     with test_tabs {
   play(() => {
     (id, rita) = (joined("ann").send(Server.drafting.start_example()), reviewer("rita"))
-    add_test_of(rita, id, 100, :amount(1))
+    add_test(rita, id, 100, :amount(1))
     tab = rita.open_tab("/tables/{id}")
     var kinds = tab.texts(css(".case > .row > .badge"))
     for _ in 0..6 {
@@ -205,7 +205,7 @@ test "the largest cliff that she's told of may go down, or be the only one" with
     add_rule_to(ann, id, box((0, 99)), :tax(Money { cents: 100 }))
     add_rule_to(ann, id, box((100, 199)), :tax(Money { cents: middle }))
     add_rule_to(ann, id, box((200, max_cents)), :credit(Money { cents: 500 }))
-    add_test_of(rita, id, 0, :amount(100))
+    add_test(rita, id, 0, :amount(100))
     tab = rita.open_tab("/tables/{id}?part=history")
     tab.click("Approve revision 5")
     expect tab.has_text(css("dialog"), "it passes 1 test. {told}")

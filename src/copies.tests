@@ -3,10 +3,8 @@ import sim { Sim }
 import tasks
 import test_tabs { BrowserTab, css }
 import server/scenarios { TestClient, kill, start, wait }
-import ../share/money { Money }
 import ../share/percent { Percent }
 import ../share/region { box }
-import ../share/test_case { Expectation, TypedExpected }
 import ./approvals
 import ./drafting
 import ./helpers/accounts { invited, joined, reviewer, signed_in }
@@ -20,7 +18,6 @@ import ./history
 import ./main { play }
 import ./people
 import ./tables { Stamp, Standing }
-import ./testing
 
 with scenarios
 
@@ -44,13 +41,7 @@ test "a copy has the purpose and the rules, but no tests, approval or redline" w
   play(() => {
     (ann, rita) = (joined("ann"), reviewer("rita"))
     id = levy_2027(ann, r2_name: "Middle")
-    rita.send(Server.testing.add(id, Expectation {
-      income: Money { cents: 4_000_000 },
-      age: 30,
-      dependents: 0,
-      expected: TypedExpected(:amount(730_000)),
-    }))
-
+    add_test(rita, id, 4_000_000, :amount(730_000))
     approve_now(rita, id)
     (sheet, events) = (sheet_of(ann, id), ann.send(Server.history.page(id, "")))
     tab = ann.open_tab("/tables/{id}")
@@ -121,12 +112,12 @@ test "a copy has its original's ranges and findings, and its first test is T1" {
   play(() => {
     (ann, rita) = (joined("ann"), reviewer("rita"))
     original = flawed_table(ann)
-    add_test(rita, original, 100, :rate(Percent(1)))
+    add_test(rita, original, 100, :outcome(:rate(Percent(1))))
     next = copy_table(ann, original, "Next")
     expect sheet_of(ann, next).content.scope == box((0, 10_000_000), age: (18, 150))
     expect ann.send(Server.tables.list()).map(it => it.problems)
       == ["1 gap, 1 conflict, 1 failing test", "1 gap, 1 conflict"]
-    add_test(rita, next, 100, :exempt)
+    add_test(rita, next, 100, :outcome(:exempt))
     expect sheet_of(ann, next).content.tests.map(it => it.number) == [1]
   })
 }
@@ -138,7 +129,7 @@ test "a reviewer's copy is hers to draft, and another's to test and approve" wit
     hers = copy_on_screen(tab, "Alternative")
     expect tab.is_visible("By rita · revision 1") and tab.is_visible("Add a rule")
     change_base_of_r2(rita, hers, 190_000)
-    expect add_test(rita, hers, 100, :exempt) fails e and e.kind is :forbidden
+    expect add_test(rita, hers, 100, :outcome(:exempt)) fails e and e.kind is :forbidden
     expect approve_now(rita, hers) fails e and e.kind is :forbidden
     expect sheet_of(ann, hers) fails e and e.kind is :not_found
 

@@ -34,7 +34,7 @@ fn make(change: Change, author: TestClient, other_reviewer: TestClient, id: Str)
   match change {
     :gap => change_details(author, id, it => Details { ..it, ranges: Limits {} })
     :conflict => add_rule_to(author, id, box((5, 5)), :rate(Percent(5)))
-    :failing_test => add_test(other_reviewer, id, 200, :rate(Percent(5)))
+    :failing_test => add_test(other_reviewer, id, 200, :outcome(:rate(Percent(5))))
     :no_test => remove_test(other_reviewer, id, 2)
     :no_flaw => go_back(author, id, 3)
     :approval => if approver(author, id) is none { approve_now(other_reviewer, id) }
@@ -47,7 +47,7 @@ test "each form stays open through each kind of change from elsewhere" with test
   play(() => {
     (ann, rita, sam) = (joined("ann"), reviewer("rita"), reviewer("sam"))
     (form, id) = (each(Form.all), complete_table(ann))
-    add_test(sam, id, 100, :exempt)
+    add_test(sam, id, 100, :outcome(:exempt))
     approve_now(sam, id)
     make(form.after, ann, sam, id)
 

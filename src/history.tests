@@ -19,7 +19,7 @@ test "the history says who changed what, and which edit cancelled the approval" 
   play(() => {
     (ann, rita) = (joined("ann"), reviewer("rita"))
     id = complete_table(ann)
-    add_test(rita, id, 100, :exempt)
+    add_test(rita, id, 100, :outcome(:exempt), age: 70, dependents: 1)
     approve_now(rita, id)
     tab = rita.open_tab("/tables/{id}?part=history")
     change_outcome(ann, id, 2, :rate(Percent(10)))
@@ -48,7 +48,7 @@ test "going back restores the rules, and keeps the tests and the numbering" with
   play(() => {
     ann = joined("ann")
     id = complete_table(ann)
-    add_test(reviewer("rita"), id, 100, :exempt)
+    add_test(reviewer("rita"), id, 100, :outcome(:exempt))
     remove_rule_from(ann, id, 1)
     tab = ann.open_tab("/tables/{id}?part=history")
     tab.click("Go back to revision 2")

@@ -6,8 +6,7 @@ import ../share/region { box, max_cents }
 import ../share/rule { bracket }
 import ./helpers/accounts { invited, joined, reviewer }
 import ./helpers/actions {
-  add_rule_to, add_test, add_test_of, approve_now, copy_table, everyone, remove_rule_from, retitle,
-  start_table,
+  add_rule_to, add_test, approve_now, copy_table, everyone, remove_rule_from, retitle, start_table,
 }
 import ./helpers/samples { levy_2027 }
 import ./helpers/screens { relatives }
@@ -46,8 +45,8 @@ test "each card and each tab fits when every figure is at its longest" with test
     add_rule_to(ann, id, box((top - 5, top - 1)), longest)
     add_rule_to(ann, id, box((top - 5, top - 5)), :exempt)
     remove_rule_from(ann, id, 1)
-    add_test(rita, id, top - 1, bracket(top, 99.998, top))
-    add_test_of(rita, id, top, :amount(2 * top))
+    add_test(rita, id, top - 1, :outcome(bracket(top, 99.998, top)))
+    add_test(rita, id, top, :amount(2 * top))
 
     tab = ann.open_tab("/tables/{id}")
     tab.resize(each(320, 390, 1280), 1500)

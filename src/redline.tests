@@ -1,20 +1,17 @@
 // Scenes about which approval the redline starts from, and what it marks.
 import test_tabs { css }
 import server/scenarios { TestClient, kill, start, wait }
-import ../share/money { Money }
 import ../share/percent { Percent }
 import ../share/region { Cents, box, max_cents }
-import ../share/test_case { Expectation, TypedExpected }
 import ./earlier_builds { play_saved, returning }
 import ./helpers/accounts { joined, reviewer }
 import ./helpers/actions {
-  add_rule_to, approve_now, change_outcome, delete_table, go_back, remove_rule_from, remove_test,
-  start_table, withdraw_now,
+  add_rule_to, add_test, approve_now, change_outcome, delete_table, go_back, remove_rule_from,
+  remove_test, start_table, withdraw_now,
 }
 import ./helpers/samples { flat_tax }
 import ./helpers/screens { marks, starts_from }
 import ./main { play }
-import ./testing
 
 with scenarios
 
@@ -114,25 +111,15 @@ test "a rule that replaces another is inserted whole, and the one between is unm
   })
 }
 
-fn set_test(by: TestClient, id: Str, cents: Cents, owed: Cents) {
-  expected = TypedExpected(:amount(owed))
-  by.send(Server.testing.add(id, Expectation {
-    income: Money { cents },
-    age: 30,
-    dependents: 0,
-    expected,
-  }))
-}
-
 test "a test that replaces another is inserted whole, and the one between is unmarked"
     with test_tabs {
   play(() => {
     (id, rita) = (two_bands(joined("ann")), reviewer("rita"))
-    set_test(rita, id, 1_000_000, owed: 100_000)
-    set_test(rita, id, 4_000_000, owed: 800_000)
+    add_test(rita, id, 1_000_000, :amount(100_000))
+    add_test(rita, id, 4_000_000, :amount(800_000))
     approve_now(rita, id)
     remove_test(rita, id, 1)
-    set_test(rita, id, 5_000_000, owed: 1_000_000)
+    add_test(rita, id, 5_000_000, :amount(1_000_000))
     expect marks(rita.open_tab("/tables/{id}?part=changes"))
       == (
         ["T1: Owes $1,000.00 expected for $10,000.00, age 30, no dependents"],

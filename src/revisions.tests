@@ -7,8 +7,8 @@ import ../share/region { box }
 import ../share/rule { Outcome }
 import ./helpers/accounts { joined, reviewer }
 import ./helpers/actions {
-  add_rule_to, add_test, add_test_of, approve_now, change_outcome, copy_table, go_back,
-  remove_rule_from, remove_test, sheet_of, start_table, withdraw_now,
+  add_rule_to, add_test, approve_now, change_outcome, copy_table, go_back, remove_rule_from,
+  remove_test, sheet_of, start_table, withdraw_now,
 }
 import ./history
 import ./main { play }
@@ -127,9 +127,8 @@ fn send(by: TestClient, id: Str, model: Model, move: Move) {
     }
     :remove_rule(pick) => remove_rule_from(by, id, rules[pick % rules.size].0)
     :go_back(pick) => go_back(by, id, pick % model.history.size + 1)
-    :add_test(is_taxed) => add_test(by, id, 100, outcome(is_taxed))
-    :add_test_by_amount(is_taxed) =>
-      add_test_of(by, id, 100, :amount(if is_taxed { 10 } else { 0 }))
+    :add_test(is_taxed) => add_test(by, id, 100, :outcome(outcome(is_taxed)))
+    :add_test_by_amount(is_taxed) => add_test(by, id, 100, :amount(if is_taxed { 10 } else { 0 }))
     :remove_test(pick) => remove_test(by, id, tests[pick % tests.size].0)
     :approve => approve_now(by, id)
     :withdraw => withdraw_now(by, id)

@@ -2,14 +2,12 @@ import test_tabs { css }
 import server/scenarios { anonymous, wait }
 import ../share/content { Details }
 import ../share/money { Money }
-import ../share/test_case { Expectation }
 import ./helpers/accounts { invited, joined, reviewer, signed_in }
 import ./helpers/actions {
-  add_rule_to, approve_now, change_details, everyone, sheet_of, start_table,
+  add_rule_to, add_test, approve_now, change_details, everyone, sheet_of, start_table,
 }
 import ./helpers/samples { complete_table, flawed_table }
 import ./main { play }
-import ./testing
 
 with scenarios
 
@@ -67,14 +65,7 @@ test "each screen fits its window when every text is one word, at its longest" w
     tab.resize(1280, 800)
     expect not tab.overflows_horizontally(css("html, .progress"))
 
-    rita.send(Server.testing.add(id, Expectation {
-      income: Money { cents: 5 },
-      age: 40,
-      dependents: 0,
-      expected: :outcome(:tax(Money { cents: 5 })),
-      reason: "W".repeat(300),
-    }))
-
+    add_test(rita, id, 5, :outcome(:tax(Money { cents: 5 })), reason: "W".repeat(300))
     parts = ["rules", "tests", "changes", "history"].map(part => "/tables/{id}?part={part}")
     for address in parts + ["/", "/people"] {
       tab.visit(address)

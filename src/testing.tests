@@ -7,7 +7,7 @@ import ../share/region { box }
 import ./drafting
 import ./helpers/accounts { joined, reviewer, signed_in }
 import ./helpers/actions {
-  add_rule_to, add_test, change_expected, remove_test, sheet_of, start_table, test_of,
+  add_rule_to, add_test, change_expected, expecting, remove_test, sheet_of, start_table, test_of,
 }
 import ./helpers/samples { flat_tax, flawed_table }
 import ./helpers/screens { checks, column, facts, try_household }
@@ -23,7 +23,7 @@ test "each test shows what the table gives, and passes only if that's what was e
     (ann, rita) = (joined("ann"), reviewer("rita"))
     id = flawed_table(ann)
     for cents in [2_999_999, 3_000_000, 4_000_000, 4_000_001, 10_000_001] {
-      add_test(rita, id, cents, :exempt)
+      add_test(rita, id, cents, :outcome(:exempt), age: 70, dependents: 1)
     }
 
     tab = ann.open_tab("/tables/{id}?part=tests")
@@ -70,12 +70,12 @@ test "an author can't touch her own table's tests, even if she's a reviewer" wit
   play(() => {
     (ann, rita) = (reviewer("ann"), reviewer("rita"))
     id = start_table(ann)
-    add_test(rita, id, 100, :exempt)
+    add_test(rita, id, 100, :outcome(:exempt))
     tab = ann.open_tab("/tables/{id}?part=tests")
     expect not tab.is_visible(
       each("Add a test", "Edit T1", "Remove T1", "Make this household a test")
     )
-    expect add_test(ann, id, 100, :exempt) fails e and e.kind is :forbidden
+    expect add_test(ann, id, 100, :outcome(:exempt)) fails e and e.kind is :forbidden
     expect change_expected(ann, id, 1, :rate(Percent(5))) fails e and e.kind is :forbidden
     expect remove_test(ann, id, 1) fails e and e.kind is :forbidden
   })
@@ -88,13 +88,7 @@ test "an author can't delete a table until a reviewer has removed its tests" wit
   play(() => {
     (ann, rita) = (joined("ann"), reviewer("rita"))
     id = flat_tax(ann)
-    rita.send(Server.testing.add(id, Expectation {
-      income: Money { cents: 10_000 },
-      age: 30,
-      dependents: 0,
-      expected: :outcome(:exempt),
-    }))
-
+    add_test(rita, id, 10_000, :outcome(:exempt))
     (sheet, events) = (sheet_of(rita, id), rita.send(Server.history.page(id, "")))
     tab = ann.open_tab("/tables/{id}")
     tab.click("Delete")
@@ -115,13 +109,7 @@ test "when a delete races a new test, just one of them is saved" {
   play(() => {
     (ann, admin) = (joined("ann"), signed_in("admin"))
     (id, author_turn) = (start_table(ann), each(0, 1))
-    expectation = Expectation {
-      income: Money { cents: 5 },
-      age: 30,
-      dependents: 0,
-      expected: :outcome(:exempt),
-    }
-
+    expectation = expecting(5, :outcome(:exempt))
     simulate(only: [], () => {
       worked = tasks.map_index(2, turn => {
         call = if turn == author_turn {
@@ -142,12 +130,12 @@ test "when a delete races a new test, just one of them is saved" {
 test "another author is told the same of a table's tests as of a table that doesn't exist" {
   play(() => {
     (id, rita, bo) = (start_table(joined("ann")), reviewer("rita"), joined("bo"))
-    add_test(rita, id, 100, :exempt)
+    add_test(rita, id, 100, :outcome(:exempt))
     seen = test_of(rita, id, 1)
     unchanged = Edit.of(seen.expectation(), seen.expectation())
     missing = "There's no such table. It may have been deleted."
     for asked in [copy id, "made-up"] {
-      expect add_test(bo, asked, 100, :exempt) fails e and e.message == missing
+      expect add_test(bo, asked, 100, :outcome(:exempt)) fails e and e.message == missing
       expect bo.send(Server.testing.change(asked, 1, unchanged)) fails e and e.message == missing
       expect bo.send(Server.testing.remove(asked, Seen.of(seen))) fails e and e.message == missing
     }
@@ -157,7 +145,7 @@ test "another author is told the same of a table's tests as of a table that does
 test "a second reviewer takes over a test only by changing it, and not from a stale screen" {
   play(() => {
     (id, rita, sam) = (start_table(joined("ann")), reviewer("rita"), reviewer("sam"))
-    add_test(rita, id, 100, :exempt)
+    add_test(rita, id, 100, :outcome(:exempt))
     seen = test_of(rita, id, 1)
     change_expected(sam, id, 1, :exempt)
     expect test_of(rita, id, 1).set_by == "rita"
@@ -171,8 +159,8 @@ test "a second reviewer takes over a test only by changing it, and not from a st
 test "a table holds two hundred tests, and no more" {
   play(() => {
     (id, rita) = (start_table(joined("ann")), reviewer("rita"))
-    for cents in 0..200 { add_test(rita, id, cents, :exempt) }
-    expect add_test(rita, id, 0, :exempt) fails e
+    for cents in 0..200 { add_test(rita, id, cents, :outcome(:exempt)) }
+    expect add_test(rita, id, 0, :outcome(:exempt)) fails e
       and e.message == "A table can't have more than 200 tests."
   })
 }
@@ -183,7 +171,7 @@ test "the author rewrites the rule that fails a test, from the household's card"
     id = start_table(ann)
     add_rule_to(ann, id, box((0, 99)), :exempt)
     add_rule_to(ann, id, box((100, 10_000_000)), :exempt)
-    add_test(reviewer("rita"), id, 100, :tax(Money { cents: 5_000 }))
+    add_test(reviewer("rita"), id, 100, :outcome(:tax(Money { cents: 5_000 })))
     tab = ann.open_tab("/tables/{id}")
     expect tab.texts(css(".remedies button")) == ["Rewrite R2"]
     tab.click("Rewrite R2")
@@ -200,7 +188,7 @@ test "a rule's form stays open when the reviewer takes back the test that led to
     (ann, rita) = (joined("ann"), reviewer("rita"))
     id = start_table(ann)
     add_rule_to(ann, id, box((0, 10_000_000)), :exempt)
-    add_test(rita, id, 100, :rate(Percent(5)))
+    add_test(rita, id, 100, :outcome(:rate(Percent(5))))
     tab = ann.open_tab("/tables/{id}")
     tab.click("Rewrite R1")
     tab.type("Name", "Section 4")

@@ -7,7 +7,7 @@ import ../share/rule { bracket }
 import ./drafting
 import ./helpers/accounts { joined, reviewer }
 import ./helpers/actions {
-  add_rule_to, add_test_of, approve_now, approver, everyone, go_back, start_table,
+  add_rule_to, add_test, approve_now, approver, everyone, go_back, start_table,
 }
 import ./helpers/samples { change_base_of_r2, flawed_table, levy_2027, r2 }
 import ./helpers/screens { checks, column, marks, type_figures }
@@ -85,7 +85,7 @@ test "a test by amount fails in a conflict, even if each rule comes to that amou
     ann = joined("ann")
     id = levy_2027(ann)
     add_rule_to(ann, id, box((4_000_000, 4_000_000)), :tax(Money { cents: 730_000 }))
-    add_test_of(reviewer("rita"), id, 4_000_000, :amount(730_000))
+    add_test(reviewer("rita"), id, 4_000_000, :amount(730_000))
     tab = ann.open_tab("/tables/{id}?part=tests")
     expect column(tab, 4) == ["Conflicting outcomes"] and column(tab, 5) == ["Fails"]
     tab.click("Let R4 prevail")
@@ -96,8 +96,8 @@ test "a test by amount fails in a conflict, even if each rule comes to that amou
 test "a household in a gap, or outside the ranges, doesn't count as owing nothing" with test_tabs {
   play(() => {
     (id, rita) = (flawed_table(joined("ann")), reviewer("rita"))
-    for cents in [2_999_999, 3_000_000, 10_000_001] { add_test_of(rita, id, cents, :amount(0)) }
-    add_test_of(rita, id, 10_000_010, :amount(1_000_001))
+    for cents in [2_999_999, 3_000_000, 10_000_001] { add_test(rita, id, cents, :amount(0)) }
+    add_test(rita, id, 10_000_010, :amount(1_000_001))
     expect column(rita.open_tab("/tables/{id}?part=tests"), 5)
       == ["Passes", "Fails", "Fails", "Fails"]
   })
@@ -140,7 +140,7 @@ test "changing a test's amount is an edit that the redline shows, and saving it 
     with test_tabs {
   play(() => {
     (id, rita) = (levy_2027(joined("ann")), reviewer("rita"))
-    add_test_of(rita, id, 10_000, :amount(1_200))
+    add_test(rita, id, 10_000, :amount(1_200))
     approve_now(rita, id)
     tab = rita.open_tab("/tables/{id}?part=tests")
     tab.click("Edit T1")

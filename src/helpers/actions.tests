@@ -7,7 +7,7 @@ import ../../share/amendments { Reshape }
 import ../../share/content { Details }
 import ../../share/limits { Limits }
 import ../../share/money { Money }
-import ../../share/region { Cents, Region, box, max_cents }
+import ../../share/region { Age, Cents, Dependents, Region, box, max_cents }
 import ../../share/rule { Outcome, Rule, Terms }
 import ../../share/test_case { Expectation, Expected, TestCase, TypedExpected }
 import ../../share/typed_outcome { TypedOutcome }
@@ -99,18 +99,38 @@ pub fn shrink_rule(author: TestClient, id: Str, number: Int) {
 
 // ## Tests
 
-// The household is 70 years old, with one dependent.
-pub fn add_test_of(by: TestClient, id: Str, cents: Cents, expected: Expected) {
-  by.send(Server.testing.add(id, Expectation {
+// A test as its form would send it. This is also the household that `due_at` tries.
+pub fn expecting(
+  cents: Cents,
+  expected: Expected,
+  age: Age = 30,
+  dependents: Dependents = 0,
+  reason: Str = "",
+) -> Expectation {
+  Expectation {
     income: Money { cents },
-    age: 70,
-    dependents: 1,
+    age,
+    dependents,
     expected: TypedExpected(expected),
-  }))
+    reason,
+  }
 }
 
-pub fn add_test(by: TestClient, id: Str, cents: Cents, outcome: Outcome) {
-  add_test_of(by, id, cents, :outcome(outcome))
+pub fn add_test(
+  by: TestClient,
+  id: Str,
+  cents: Cents,
+  expected: Expected,
+  age: Age = 30,
+  dependents: Dependents = 0,
+  reason: Str = "",
+) {
+  by.send(
+    Server.testing.add(
+      id,
+      expecting(cents, expected, age: age, dependents: dependents, reason: reason),
+    )
+  )
 }
 
 pub fn test_of(reader: TestClient, id: Str, number: Int) -> TestCase {
