@@ -8,7 +8,7 @@ import ./drafting
 import ./helpers/accounts { joined }
 import ./helpers/actions { add_rule_to, everyone, start_table }
 import ./helpers/samples { levy_2027, r2 }
-import ./helpers/screens { checks, cliff_count, due_at, try_household }
+import ./helpers/screens { Checks, checks, due_at, try_household }
 import ./main { play }
 
 with scenarios
@@ -60,13 +60,12 @@ test "a conflict shows each rule's amount even where they agree, and giving way 
     id = levy_2027(ann)
     add_rule_to(ann, id, box((4_000_000, 4_000_000)), :tax(Money { cents: 730_000 }))
     tab = ann.open_tab("/tables/{id}")
-    expect checks(tab) == ["0", "1", "0"] and cliff_count(tab) == "0"
+    expect checks(tab) == Checks { conflicts: 1 }
     expect tab.texts(css(".applying span"))
       == ["R2", r2, "Owes $7,300.00", "R4", "Tax of $7,300.00", "Owes $7,300.00"]
 
     tab.click("Let R4 prevail")
     outcomes = tab.texts(css(".rules .outcome"))
-    expect checks(tab) == ["0", "0", "0"] and (outcomes[1], outcomes[4]) == (r2, r2)
-    expect cliff_count(tab) == "0"
+    expect checks(tab) == Checks {} and (outcomes[1], outcomes[4]) == (r2, r2)
   })
 }

@@ -7,7 +7,7 @@ import ./helpers/actions {
   add_rule_to, add_test, approve_now, approver, everyone, sheet_of, start_table,
 }
 import ./helpers/samples { levy_2027, r2, r3 }
-import ./helpers/screens { checks, column, marks, rule_cells, type_figures }
+import ./helpers/screens { Checks, checks, column, marks, rule_cells, type_figures }
 import ./main { play }
 
 with scenarios
@@ -70,7 +70,7 @@ test "a blank base or threshold is zero, and with both at zero it's the plain ra
     try_adding_bracket(tab, "", "10", "0")
     try_adding_bracket(tab, "$0.00", "10%", "")
     expect tab.texts(css(".rules .outcome")) == ["Tax at 10%", "Tax at 10%", "Tax at 10%"]
-    expect checks(tab)[..2] == ["0", "0"]
+    expect checks(tab) == Checks {}
 
     try_adding_bracket(tab, "", "10", "500")
     expect rule_cells(tab).last() == "Tax of $0.00 plus 10% of income over $500.00"

@@ -8,7 +8,7 @@ import ./drafting
 import ./helpers/accounts { joined, reviewer }
 import ./helpers/actions { add_rule_to, add_test, approve_now, approver, everyone, start_table }
 import ./helpers/samples { change_base_of_r2, levy_2027, r2 }
-import ./helpers/screens { checks, cliff_count, cliffs_on, due_at, facts, marks }
+import ./helpers/screens { Checks, checks, cliffs_on, due_at, facts, marks }
 import ./main { play }
 
 with scenarios
@@ -20,11 +20,11 @@ test "a slip in a base makes a cliff at each end of its bracket, unless it's one
     id = levy_2027(ann)
     tab = ann.open_tab("/tables/{id}")
     expect tab.texts(css(".checks dt")) == ["Gaps", "Conflicts", "Failing tests", "Cliffs"]
-    expect checks(tab) == ["0", "0", "0"] and cliff_count(tab) == "0"
+    expect checks(tab) == Checks {}
 
     change_base_of_r2(ann, id, 108_000)
     tab.reload()
-    expect cliff_count(tab) == "2" and tab.is_visible("Ready for approval")
+    expect checks(tab).cliffs == 2 and tab.is_visible("Ready for approval")
     expect cliffs_on(tab) == [
       "age 0, 0: $720.00 down, At $15,000.00 R1 Owes $1,800.00, At $15,000.01 R2 Owes $1,080.00",
       "age 0, 0: $720.00 up, At $60,000.00 R2 Owes $10,980.00, At $60,000.01 R3 Owes $11,700.00",
@@ -32,7 +32,7 @@ test "a slip in a base makes a cliff at each end of its bracket, unless it's one
 
     change_base_of_r2(ann, id, 180_001)
     wait(5s)
-    expect cliff_count(tab) == "0" and tab.is_visible("Nobody is left out")
+    expect checks(tab).cliffs == 0 and tab.is_visible("Nobody is left out")
 
     change_base_of_r2(ann, id, 180_002)
     tab.reload()
@@ -52,7 +52,7 @@ test "a stretched bracket keeps its threshold, and the cliff that it makes is co
     tab.click("Edit R1")
     tab.type("Income to ($)", "9,999.99")
     tab.click("Save rule")
-    expect checks(tab) == ["1", "0", "0"] and cliff_count(tab) == "0"
+    expect checks(tab) == Checks { gaps: 1 }
 
     tab.click("Stretch R2")
     expect tab.is_visible("{r2} for $10,000.00 to $60,000.00, age any")
@@ -62,7 +62,7 @@ test "a stretched bracket keeps its threshold, and the cliff that it makes is co
 
     add_rule_to(ann, id, box((0, 999_999), age: (65, 150)), :rate(Percent(12)))
     tab.reload()
-    expect cliff_count(tab) == "1" and cliffs_on(tab) == [cliff]
+    expect checks(tab).cliffs == 1 and cliffs_on(tab) == [cliff]
 
     // A second rule that applies to the household on the card is named too.
     add_rule_to(ann, id, box((0, 999_999), age: (0, 5)), :rate(Percent(12)))
@@ -75,9 +75,9 @@ test "the example has three cliffs, and five once it's settled" with test_tabs {
   play(() => {
     tab = joined("ann").open_tab("/")
     tab.click("Practice on an example")
-    expect checks(tab) == ["2", "1", "0"] and cliff_count(tab) == "3"
+    expect checks(tab) == Checks { gaps: 2, conflicts: 1, cliffs: 3 }
     for offer in ["Stretch R6", "Stretch R3", "Let R2 prevail"] { tab.click(offer) }
-    expect checks(tab) == ["0", "0", "0"] and cliff_count(tab) == "5"
+    expect checks(tab) == Checks { cliffs: 5 }
     expect cliffs_on(tab) == [
       "age 65, 0: $15,600.00 up, At $60,000.00 R6 “Senior flat charge” Owes $900.00, At $60,000.01 R4 “Higher rate” Owes $16,500.00",
       "age 18, 0: $9,300.00 up, At $60,000.00 R3 “Standard rate” Owes $7,200.00, At $60,000.01 R4 “Higher rate” Owes $16,500.00",
@@ -163,9 +163,7 @@ test "a table of 100 rules has its cliffs found, though it's too large for a map
 
     // The first pair is only a cent apart.
     tab = ann.open_tab("/tables/{id}")
-    expect tab.count(css(".tiles")) == 0
-      and checks(tab) == ["50", "0", "0"]
-      and cliff_count(tab) == "49"
+    expect tab.count(css(".tiles")) == 0 and checks(tab) == Checks { gaps: 50, cliffs: 49 }
     for _ in 0..50 { tab.click("Next household") }
     expect facts(tab) == ["$49.00", "98", "0"]
       and tab.texts(css(".due")) == ["Owes $0.00", "Owes $0.50"]

@@ -13,7 +13,7 @@ import ./helpers/actions {
   sheet_of,
 }
 import ./helpers/samples { change_base_of_r2, flawed_table, levy_2027, r2, r3 }
-import ./helpers/screens { checks, cliff_count, cliffs_on, due_at, relatives }
+import ./helpers/screens { Checks, checks, cliffs_on, due_at, relatives }
 import ./history
 import ./main { play }
 import ./people
@@ -77,7 +77,7 @@ test "a copy and its original are edited and approved apart" with test_tabs {
     expect due_at(tab, "40,000.00") == ["Owes $7,400.00"]
 
     tab.visit("/tables/{original}")
-    expect due_at(tab, "40,000.00") == ["Owes $7,300.00"] and cliff_count(tab) == "0"
+    expect due_at(tab, "40,000.00") == ["Owes $7,300.00"] and checks(tab).cliffs == 0
     expect tab.is_visible("Approved by rita")
 
     approve_now(rita, next)
@@ -95,7 +95,7 @@ test "a copy keeps a gap, numbers on from its original, and can go back to how i
     for number in [4, 1] { remove_rule_from(ann, original, number) }
     tab = ann.open_tab("/tables/{original}")
     next = copy_on_screen(tab, "Levy 2028")
-    expect rule_numbers(ann, next) == [2, 3] and checks(tab) == ["1", "0", "0"]
+    expect rule_numbers(ann, next) == [2, 3] and checks(tab) == Checks { gaps: 1 }
     expect tab.texts(css(".extent"))[0].contains("income $0.00 to $15,000.00, any age")
 
     add_rule_to(ann, next, box((0, 1_500_000)), :exempt)

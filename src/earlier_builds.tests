@@ -3,7 +3,7 @@ import test_tabs { css }
 import server/scenarios { TestClient, anonymous, checkpoint }
 import ./helpers/accounts { id_of, link_from, mailed_code, signed_in }
 import ./helpers/actions { copy_table, retitle }
-import ./helpers/screens { checks, cliffs_on, column, marks, relatives, starts_from }
+import ./helpers/screens { Checks, checks, cliffs_on, column, marks, relatives, starts_from }
 import ./main { play_with_files }
 import ./people
 import ./reset
@@ -52,7 +52,7 @@ test "a table from before brackets opens still approved, with nothing in its red
     tab = rita.open_tab("/tables/{id}?part=changes")
     expect tab.is_visible("Approved by rita") and tab.is_visible("By ann · revision 4")
     expect tab.is_visible("The table says just what it did when it was last approved.")
-    expect checks(tab) == ["0", "0", "0"]
+    expect checks(tab) == Checks { cliffs: 1 }
     expect cliffs_on(tab)
       == ["age 0, 0: $1,800.00 up, At $15,000.00 R1 Owes $0.00, At $15,000.01 R2 Owes $1,800.00"]
 
@@ -80,9 +80,9 @@ test "a table from before brackets keeps each kind of test, and its redline" wit
 test "a table from before copies can be copied" with test_tabs {
   play_before_brackets("Edited", (rita, id) => {
     tab = rita.open_tab("/tables/{id}")
-    expect relatives(tab).is_empty() and checks(tab) == ["0", "0", "1"]
+    expect relatives(tab).is_empty() and checks(tab) == Checks { failing_tests: 1, cliffs: 1 }
     tab.visit("/tables/{copy_table(rita, id, "Alternative")}")
-    expect relatives(tab) == ["Copied from Edited"] and checks(tab) == ["0", "0", "0"]
+    expect relatives(tab) == ["Copied from Edited"] and checks(tab) == Checks { cliffs: 1 }
     expect tab.texts(css(".rules .outcome")) == ["Credit of $50.00", "Tax of $20.00", "Tax at 10%"]
     expect tab.texts(css("[role=tab]")) == ["Rules (3)", "Tests (0)", "History"]
     tab.click("Edited")
@@ -120,7 +120,7 @@ test "a gap that an earlier build counted twice is one on its screen, and in the
     with test_tabs {
   play_before_senders("Families", (ann, id) => {
     tab = ann.open_tab("/tables/{id}")
-    expect checks(tab) == ["1", "0", "0"]
+    expect checks(tab) == Checks { gaps: 1, cliffs: 1 }
     retitle(ann, id, "Parents")
     tab.click("Tables")
     expect tab.is_visible("1 gap")

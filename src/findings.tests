@@ -11,7 +11,7 @@ import ./drafting
 import ./helpers/accounts { joined, reviewer }
 import ./helpers/actions { add_rule_to, everyone, sheet_of, start_table }
 import ./helpers/samples { flawed_table }
-import ./helpers/screens { checks, facts, try_household }
+import ./helpers/screens { Checks, checks, facts, try_household }
 import ./main { play }
 import ./tables { Stamp }
 
@@ -21,7 +21,7 @@ test "the author meets a household for each gap and each conflict" with test_tab
   play(() => {
     ann = joined("ann")
     tab = ann.open_tab("/tables/{flawed_table(ann)}")
-    expect checks(tab) == ["1", "1", "0"]
+    expect checks(tab) == Checks { gaps: 1, conflicts: 1 }
     expect facts(tab) == ["$30,000.00", "18", "0"]
       and tab.is_visible("No rule covers this household.")
     expect tab.is_visible(
@@ -47,11 +47,12 @@ test "writing a rule for a gap brings up the next problem, until none is left" w
     expect tab.value("Income from ($)") == "30,000.00" and tab.value("Income to ($)") == "30,000.00"
     tab.type("Outcome", "exempt")
     tab.click("Save rule")
-    expect checks(tab) == ["0", "1", "0"] and facts(tab) == ["$30,000.01", "65", "1"]
+    expect checks(tab) == Checks { conflicts: 1, cliffs: 1 }
+      and facts(tab) == ["$30,000.01", "65", "1"]
 
     tab.click("Remove R3")
     tab.click("Remove")
-    expect checks(tab) == ["0", "0", "0"]
+    expect checks(tab) == Checks { cliffs: 1 }
       and tab.texts(css(".case > .row > .badge")) == ["Complete", "Cliff"]
   })
 }
@@ -72,7 +73,7 @@ test "one box of households is one gap, in whichever order the rules were added"
     tab = ann.open_tab("/")
     expect tab.is_visible("1 gap")
     tab.click("Levy")
-    expect checks(tab) == ["1", "0", "0"]
+    expect checks(tab) == Checks { gaps: 1, cliffs: 1 }
     expect tab.has_text(css(".extent"), "with any income, age 18 and up, 3 or more dependents.")
     tab.click("Write a rule for this gap")
     fields = [
@@ -81,7 +82,7 @@ test "one box of households is one gap, in whichever order the rules were added"
     expect fields.map(it => tab.value(it)) == ["", "", "18", "", "3", ""]
     tab.type("Outcome", "exempt")
     tab.click("Save rule")
-    expect checks(tab) == ["0", "0", "0"] and tab.is_visible("Ready for approval")
+    expect checks(tab) == Checks { cliffs: 1 } and tab.is_visible("Ready for approval")
   })
 }
 
@@ -117,7 +118,7 @@ test "an author settles a gap and a conflict with one press each" with test_tabs
       == ["R3 would be removed.", "R2 would be split into 4 rules."]
     expect tab.texts(css(".offer .badge")) == ["Tax at 10%", "Exempt"]
     tab.click("Let R3 prevail")
-    expect checks(tab) == ["0", "0", "0"] and tab.is_visible("Rules (6)")
+    expect checks(tab) == Checks { cliffs: 3 } and tab.is_visible("Rules (6)")
 
     try_household(tab, "30,000.00", "70", "1")
     expect tab.texts(css(".applying .badge")) == ["Tax at 10%"]
@@ -144,13 +145,14 @@ test "on each axis, the rule on either side of a gap can be stretched over it" w
       :rate(Percent(10)),
     )
     tab = ann.open_tab("/tables/{id}")
-    expect checks(tab) == ["1", "0", "0"]
+    expect checks(tab) == Checks { gaps: 1 }
     expect tab.texts(css(".offer strong")) == ["Stretch R1", "Stretch R2"]
     expect tab.texts(css(".offer small"))
       == ["It would cover {upward}.", "It would cover {downward}."]
 
     tab.click("Stretch R{number}")
-    expect checks(tab) == ["0", "0", "0"] and tab.is_visible("Ready for approval")
+    expect checks(tab) == Checks { cliffs: Int(axis is :income) }
+      and tab.is_visible("Ready for approval")
     expect sheet_of(ann, id).content.rule(number)?.region.along(axis).has(missing) == true
   })
 }
@@ -184,7 +186,7 @@ test "two households in one gap are each offered their own stretch" with test_ta
     try_household(tab, "20,000.00", "70", "0")
     expect remedies(tab) == ["Stretch R2", "Write a rule for this gap"]
     tab.click("Stretch R2")
-    expect tab.texts(css(".due")) == ["Owes $0.00"] and checks(tab) == ["1", "0", "0"]
+    expect tab.texts(css(".due")) == ["Owes $0.00"] and checks(tab) == Checks { gaps: 1 }
     tab.click("Back to the findings")
     expect tab.has_text(css(".extent"), "income $0.00 to $30,000.00, age 18 to 64, any number")
   })
@@ -301,7 +303,7 @@ test "a rule's form says what saving it would leave, before it's saved" with tes
     tab.type("Income to ($)", "30,000.01")
     expect tab.is_visible("With this, the table would have 2 conflicts.")
     tab.click("Cancel")
-    expect checks(tab) == ["1", "1", "0"]
+    expect checks(tab) == Checks { gaps: 1, conflicts: 1 }
 
     tab.click("Write a rule for this gap")
     tab.type("Outcome", "exempt")

@@ -10,7 +10,7 @@ import ./helpers/actions {
   add_rule_to, add_test, change_expected, expecting, remove_test, sheet_of, start_table, test_of,
 }
 import ./helpers/samples { flat_tax, flawed_table }
-import ./helpers/screens { checks, column, facts, try_household }
+import ./helpers/screens { Checks, checks, column, facts, try_household }
 import ./history
 import ./main { play }
 import ./tables { Stamp }
@@ -31,7 +31,7 @@ test "each test shows what the table gives, and passes only if that's what was e
     expect column(tab, 4)
       == ["Exempt", "No outcome", "Conflicting outcomes", "Tax at 10%", "Outside its ranges"]
     expect column(tab, 5) == ["Passes", "Fails", "Fails", "Fails", "Fails"]
-    expect checks(tab) == ["1", "1", "4"]
+    expect checks(tab) == Checks { gaps: 1, conflicts: 1, failing_tests: 4 }
   })
 }
 
@@ -58,7 +58,7 @@ test "a reviewer's failing test confronts the author, until it's changed" with t
     ritas.type("Rate (%)", "10%")
     ritas.click("Save test")
     wait(5s)
-    expect checks(anns) == ["0", "0", "0"] and column(ritas, 5) == ["Passes"]
+    expect checks(anns) == Checks {} and column(ritas, 5) == ["Passes"]
 
     ritas.click("Remove T1")
     ritas.click("Remove")

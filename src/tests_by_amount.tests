@@ -10,7 +10,7 @@ import ./helpers/actions {
   add_rule_to, add_test, approve_now, approver, everyone, go_back, start_table,
 }
 import ./helpers/samples { change_base_of_r2, flawed_table, levy_2027, r2 }
-import ./helpers/screens { checks, column, marks, type_figures }
+import ./helpers/screens { Checks, checks, column, marks, type_figures }
 import ./main { play }
 
 with scenarios
@@ -152,7 +152,7 @@ test "changing a test's amount is an edit that the redline shows, and saving it 
     save_receiving(tab, "12")
     tab.click("Since last approval")
     expect approver(rita, id) is none and marks(tab) == (["Owes"], ["Receives"])
-    expect checks(tab) == ["0", "0", "1"]
+    expect checks(tab) == Checks { failing_tests: 1 }
   })
 }
 

@@ -4,11 +4,15 @@ import test_tabs { BrowserTab, css }
 // What a table's heading says of its original, and then of each copy.
 pub fn relatives(tab: BrowserTab) -> List<Text> { tab.texts(css(".original, .copies li")) }
 
-// The counts of gaps, conflicts and failing tests.
-pub fn checks(tab: BrowserTab) -> List<Text> { tab.texts(css(".checks dd"))[..3] }
+pub data Checks { gaps: Int = 0, conflicts: Int = 0, failing_tests: Int = 0, cliffs: Int = 0 }
 
-pub fn cliff_count(tab: BrowserTab) -> Text { tab.texts(css(".checks dd"))[3] }
+pub fn checks(tab: BrowserTab) -> Checks {
+  counts = tab.texts(css(".checks dd")).map(it => it.to_int() else panic("that isn't a count"))
+  [gaps, conflicts, failing_tests, cliffs] = counts else panic("there are four counts")
+  Checks { gaps, conflicts, failing_tests, cliffs }
+}
 
+// The income, age and dependents of the household on the card.
 pub fn facts(tab: BrowserTab) -> List<Text> { tab.texts(css(".facts dd")) }
 
 pub fn try_household(tab: BrowserTab, income: Str, age: Str, dependents: Str) {
@@ -40,15 +44,17 @@ pub fn cliffs_on(tab: BrowserTab) -> List<Text> {
   }
 }
 
+// The list of rules, cell by cell.
 pub fn rule_cells(tab: BrowserTab) -> List<Text> {
   tab.texts(css(".rules tbody td")).filter(it => not it.is_blank())
 }
 
+// One column of the list of tests, counting from 1.
 pub fn column(tab: BrowserTab, position: Int) -> List<Text> {
   tab.texts(css(".tests tbody td:nth-child({position})"))
 }
 
-// What's struck out, and what's added.
+// What the redline strikes out, and what it inserts.
 pub fn marks(tab: BrowserTab) -> (List<Text>, List<Text>) {
   (tab.texts(css(".redline del")), tab.texts(css(".redline ins")))
 }
@@ -57,6 +63,7 @@ pub fn starts_from(tab: BrowserTab, revision: Int, reviewer_name: Str) -> Bool {
   tab.is_visible("The redline starts from revision {revision}, approved by {reviewer_name}.")
 }
 
+// Fills in a bracket, in a rule's form or a test's.
 pub fn type_figures(tab: BrowserTab, base: Str, rate: Str, threshold: Str) {
   tab.type("Base ($)", base)
   tab.type("Rate (%)", rate)
