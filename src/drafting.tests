@@ -3,10 +3,7 @@ import server/scenarios { wait }
 import ../share/percent { Percent }
 import ../share/region { box }
 import ./helpers/accounts { joined, reviewer }
-import ./helpers/actions {
-  add_rule_to, approve_now, change_outcome, delete_table, remove_rule_from, retitle, rule_of,
-  sheet_of, start_table,
-}
+import ./helpers/actions { add_rule_to, approve_now, change_outcome, delete_table, remove_rule_from, retitle, rule_of, sheet_of, start_table }
 import ./helpers/samples { complete_table }
 import ./helpers/screens { rule_cells }
 import ./history

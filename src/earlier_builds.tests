@@ -1,9 +1,13 @@
-// Scenes that start on files which an earlier build really saved.
+// Scenes that start on files which an earlier build really saved, from the oldest build on. Each
+// folder is named for what its build didn't have yet.
 import test_tabs { css }
-import server/scenarios { TestClient, anonymous, checkpoint }
+import server/scenarios { TestClient, anonymous, checkpoint, wait }
+import ../share/percent { Percent }
 import ./helpers/accounts { id_of, link_from, mailed_code, signed_in }
-import ./helpers/actions { copy_table, retitle }
-import ./helpers/screens { Checks, checks, cliffs_on, column, marks, relatives, starts_from }
+import ./helpers/actions { approve_now, change_outcome, copy_table, retitle, withdraw_now }
+import ./helpers/screens {
+  Checks, all_withdrawn, checks, cliffs_on, column, marks, relatives, starts_from,
+}
 import ./main { play_with_files }
 import ./people
 import ./reset
@@ -12,7 +16,7 @@ import ./tables
 with scenarios
 
 // Runs a scene on a store's three files, and gives it one reviewer and the id of one table.
-pub fn play_saved(saved: [[u8]], reviewer_name: Str, title: Str, scene: fn(TestClient, Text)) {
+fn play_saved(saved: [[u8]], reviewer_name: Str, title: Str, scene: fn(TestClient, Text)) {
   files: [(Str, [u8])] = [
     ("data/state.0", saved[0]),
     ("data/state.1", saved[1]),
@@ -26,24 +30,106 @@ pub fn play_saved(saved: [[u8]], reviewer_name: Str, title: Str, scene: fn(TestC
 }
 
 // A scene hashes passwords in a quicker way than the build that saved them.
-pub fn returning(name: Str) -> TestClient {
+fn returning(name: Str) -> TestClient {
   since = checkpoint()
   anonymous().send(Server.reset.send_link("{name}@example.com"))
   anonymous().send(Server.reset.set_password(mailed_code(name, since), "a-password"))
   signed_in(name)
 }
 
+// ## Before a table kept its last cancelled approval
+
+// The last build without `TaxTable.last_cancelled` saved these files. Each of Ann's tables began as
+// a flat tax:
+// - Never approved.
+// - Withdrawn: Rita approved it, Sam withdrew that, and it went to 12%.
+// - Edited: Sam approved it and withdrew that, Rita approved it, and it went to 50% and then 90%.
+// - Approved again: Rita approved it, it went to 90%, and Sam approved that.
+// - Overwritten: Sam approved it, it went to 20%, Rita approved that, it went to 90%, Sam approved
+//   that and withdrew it, and it went to 95%.
+const cancelled_0: [u8] = embed "../test/data_before_last_cancelled/state.0"
+const cancelled_1: [u8] = embed "../test/data_before_last_cancelled/state.1"
+const cancelled_end: [u8] = embed "../test/data_before_last_cancelled/state.end"
+
+fn play_before_last_cancelled(title: Str, scene: fn(TestClient, Text)) {
+  play_saved([cancelled_0, cancelled_1, cancelled_end], "sam", title, scene)
+}
+
+fn approve_and_withdraw(by: TestClient, id: Str) {
+  approve_now(by, id)
+  withdraw_now(by, id)
+  wait(5s)
+}
+
+fn not_kept(revision: Int, reviewer_name: Str) -> Text {
+  "The wording of revision {revision}, approved by {reviewer_name}, wasn't kept, so there's no redline. Read the whole table."
+}
+
+test "an earlier build's table keeps its redline, even past a withdrawal" with test_tabs {
+  play_before_last_cancelled("Edited", (sam, id) => {
+    tab = sam.open_tab("/tables/{id}?part=changes")
+    expect marks(tab) == (["10"], ["90"]) and starts_from(tab, 2, "rita")
+    change_outcome(returning("ann"), id, 1, :rate(Percent(95)))
+    approve_and_withdraw(sam, id)
+    expect marks(tab) == (["10"], ["95"]) and starts_from(tab, 2, "rita")
+  })
+}
+
+test "an earlier build's table says so if it lacks the wording to start from" with test_tabs {
+  play_before_last_cancelled("Overwritten", (sam, id) => {
+    tab = sam.open_tab("/tables/{id}?part=changes")
+    expect tab.is_visible(not_kept(3, "rita")) and tab.count(css(".redline")) == 0
+    approve_and_withdraw(sam, id)
+    expect tab.is_visible(not_kept(3, "rita"))
+
+    approve_now(sam, id)
+    change_outcome(returning("ann"), id, 1, :rate(Percent(15)))
+    wait(5s)
+    expect marks(tab) == (["95"], ["15"]) and starts_from(tab, 5, "sam")
+  })
+}
+
+test "an earlier build's approval can be cancelled, or withdrawn" with test_tabs {
+  play_before_last_cancelled("Approved again", (sam, id) => {
+    tab = sam.open_tab("/tables/{id}?part=changes")
+    expect tab.is_visible("Approved by sam") and starts_from(tab, 3, "sam")
+    is_withdrawn = each(true, false)
+    if is_withdrawn { withdraw_now(sam, id) }
+    change_outcome(returning("ann"), id, 1, :rate(Percent(15)))
+    wait(5s)
+    if is_withdrawn {
+      expect tab.is_visible(not_kept(2, "rita"))
+    } else {
+      expect marks(tab) == (["90"], ["15"]) and starts_from(tab, 3, "sam")
+    }
+  })
+}
+
+test "an earlier build's table may have no approval to start from" with test_tabs {
+  title = each("Withdrawn", "Never approved")
+  play_before_last_cancelled(title, (sam, id) => {
+    tab = sam.open_tab("/tables/{id}?part=changes")
+    expect tab.is_visible(
+      if title == "Withdrawn" { all_withdrawn } else { "This table has never been approved." }
+    )
+    approve_and_withdraw(sam, id)
+    expect tab.is_visible(all_withdrawn)
+  })
+}
+
+// ## Before brackets and copies
+
 // The last build without brackets saved these files. Both of Ann's tables are for everyone:
 // - Approved: an exemption up to $15,000.00, 12% from there, a test of $100.00, and Rita's
 //   approval.
 // - Edited: a credit, a fixed tax and a rate, with a test of each. Rita approved it, and then set a
 //   fourth test, which fails.
-const state_0: [u8] = embed "../test/data_before_brackets/state.0"
-const state_1: [u8] = embed "../test/data_before_brackets/state.1"
-const state_end: [u8] = embed "../test/data_before_brackets/state.end"
+const brackets_0: [u8] = embed "../test/data_before_brackets/state.0"
+const brackets_1: [u8] = embed "../test/data_before_brackets/state.1"
+const brackets_end: [u8] = embed "../test/data_before_brackets/state.end"
 
 fn play_before_brackets(title: Str, scene: fn(TestClient, Text)) {
-  play_saved([state_0, state_1, state_end], "rita", title, scene)
+  play_saved([brackets_0, brackets_1, brackets_end], "rita", title, scene)
 }
 
 test "a table from before brackets opens still approved, with nothing in its redline"
@@ -89,6 +175,8 @@ test "a table from before copies can be copied" with test_tabs {
     expect relatives(tab) == ["Alternative by rita"] and tab.is_visible("Tests (4)")
   })
 }
+
+// ## Before an invitation kept its sender
 
 // The last build that didn't save who sent an invitation saved these files. Eve, an admin, has
 // invited Pat and Val, who haven't accepted. Ann has two tables:

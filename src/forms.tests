@@ -6,9 +6,7 @@ import ../share/limits { Limits }
 import ../share/percent { Percent }
 import ../share/region { box }
 import ./helpers/accounts { joined, reviewer }
-import ./helpers/actions {
-  add_rule_to, add_test, approve_now, approver, change_details, go_back, remove_test, withdraw_now,
-}
+import ./helpers/actions { add_rule_to, add_test, approve_now, approver, change_details, go_back, remove_test, withdraw_now }
 import ./helpers/samples { complete_table }
 import ./main { play }
 

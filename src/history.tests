@@ -4,11 +4,10 @@ import ../share/content { Details }
 import ../share/limits { Limits }
 import ../share/percent { Percent }
 import ../share/region { box }
-import ../share/rule { Terms }
 import ./helpers/accounts { joined, reviewer }
 import ./helpers/actions {
-  add_rule_to, add_test, approve_now, change_details, change_outcome, change_rule, everyone,
-  go_back, remove_rule_from, sheet_of, start_table,
+  add_rule_to, add_test, approve_now, change_details, change_outcome, go_back, remove_rule_from,
+  sheet_of, start_table,
 }
 import ./helpers/samples { complete_table }
 import ./main { play }
@@ -77,29 +76,6 @@ test "a long history comes in pages, with none of another table's" with test_tab
   })
 }
 
-test "a reviewer sees just what has changed since the last approval" with test_tabs {
-  play(() => {
-    (ann, rita) = (joined("ann"), reviewer("rita"))
-    id = complete_table(ann)
-    expect rita.open_tab("/tables/{id}?part=changes")
-      .is_visible("This table has never been approved.")
-    approve_now(rita, id)
-    tab = rita.open_tab("/tables/{id}")
-    expect not tab.is_visible("Since last approval")
-
-    change_outcome(ann, id, 2, :rate(Percent(10)))
-    change_outcome(ann, id, 2, :rate(Percent(15)))
-    wait(5s)
-    tab.click("Since last approval")
-    expect tab.texts(css(".redline del")) == ["Exempt"]
-      and tab.texts(css(".redline ins")) == ["Tax at 15%"]
-
-    change_outcome(ann, id, 2, :exempt)
-    wait(5s)
-    expect tab.is_visible("The table says just what it did when it was last approved.")
-  })
-}
-
 test "going back restores the declared ranges, and keeps the title" {
   play(() => {
     ann = joined("ann")
@@ -108,22 +84,5 @@ test "going back restores the declared ranges, and keeps the title" {
     change_details(ann, id, _ => Details { title: "Duty", ranges: Limits {} })
     go_back(ann, id, 1)
     expect sheet_of(ann, id).content == Content { ..first, title: "Duty" }
-  })
-}
-
-test "a name with a line break in it can't pass for another rule in the redline" with test_tabs {
-  play(() => {
-    (ann, rita) = (joined("ann"), reviewer("rita"))
-    id = start_table(ann)
-    for _ in 0..2 { add_rule_to(ann, id, everyone, :exempt, name: "A") }
-    approve_now(rita, id)
-
-    // R1's name now ends its own line, and goes on with the start of R2's.
-    label = "A”: Exempt for any income, any age, any number of dependents\nR2 “A"
-    change_rule(ann, id, 1, it => Terms { ..it, label })
-    remove_rule_from(ann, id, 2)
-    tab = rita.open_tab("/tables/{id}?part=changes")
-    expect not tab.is_visible("The table says just what it did when it was last approved.")
-    expect tab.count(css(".redline del")) > 0
   })
 }

@@ -3,20 +3,17 @@ import test_tabs { css }
 import server/scenarios { TestClient, kill, start, wait }
 import ../share/percent { Percent }
 import ../share/region { Cents, box, max_cents }
-import ./earlier_builds { play_saved, returning }
+import ../share/rule { Terms }
 import ./helpers/accounts { joined, reviewer }
 import ./helpers/actions {
-  add_rule_to, add_test, approve_now, change_outcome, delete_table, go_back, remove_rule_from,
-  remove_test, start_table, withdraw_now,
+  add_rule_to, add_test, approve_now, change_outcome, change_rule, delete_table, everyone, go_back,
+  remove_rule_from, remove_test, start_table, withdraw_now,
 }
-import ./helpers/samples { flat_tax }
-import ./helpers/screens { marks, starts_from }
+import ./helpers/samples { complete_table, flat_tax }
+import ./helpers/screens { all_withdrawn, marks, starts_from }
 import ./main { play }
 
 with scenarios
-
-const all_withdrawn =
-  "Every approval of this table was withdrawn, so there's no redline. Read the whole table."
 
 test "the redline passes over an approval that was withdrawn" with test_tabs {
   play(() => {
@@ -80,6 +77,29 @@ test "if every approval was withdrawn there's no redline, and the table is still
 
 // ## What's marked
 
+test "a reviewer sees just what has changed since the last approval" with test_tabs {
+  play(() => {
+    (ann, rita) = (joined("ann"), reviewer("rita"))
+    id = complete_table(ann)
+    expect rita.open_tab("/tables/{id}?part=changes")
+      .is_visible("This table has never been approved.")
+    approve_now(rita, id)
+    tab = rita.open_tab("/tables/{id}")
+    expect not tab.is_visible("Since last approval")
+
+    change_outcome(ann, id, 2, :rate(Percent(10)))
+    change_outcome(ann, id, 2, :rate(Percent(15)))
+    wait(5s)
+    tab.click("Since last approval")
+    expect tab.texts(css(".redline del")) == ["Exempt"]
+      and tab.texts(css(".redline ins")) == ["Tax at 15%"]
+
+    change_outcome(ann, id, 2, :exempt)
+    wait(5s)
+    expect tab.is_visible("The table says just what it did when it was last approved.")
+  })
+}
+
 // R1 is 10% up to $15,000.00, and R2 is 20% from there to `top`. It's at revision 3.
 fn two_bands(author: TestClient, top: Cents = 6_000_000) -> Text {
   id = start_table(author, scope: box((0, top)))
@@ -128,82 +148,19 @@ test "a test that replaces another is inserted whole, and the one between is unm
   })
 }
 
-// ## Tables that an earlier build saved
+test "a name with a line break in it can't pass for another rule in the redline" with test_tabs {
+  play(() => {
+    (ann, rita) = (joined("ann"), reviewer("rita"))
+    id = start_table(ann)
+    for _ in 0..2 { add_rule_to(ann, id, everyone, :exempt, name: "A") }
+    approve_now(rita, id)
 
-// The last build without `last_cancelled` saved these files. Each of Ann's tables began as a flat
-// tax:
-// - Never approved.
-// - Withdrawn: Rita approved it, Sam withdrew that, and it went to 12%.
-// - Edited: Sam approved it and withdrew that, Rita approved it, and it went to 50% and then 90%.
-// - Approved again: Rita approved it, it went to 90%, and Sam approved that.
-// - Overwritten: Sam approved it, it went to 20%, Rita approved that, it went to 90%, Sam approved
-//   that and withdrew it, and it went to 95%.
-const state_0: [u8] = embed "../test/earlier_data/state.0"
-const state_1: [u8] = embed "../test/earlier_data/state.1"
-const state_end: [u8] = embed "../test/earlier_data/state.end"
-
-fn play_earlier(title: Str, scene: fn(TestClient, Text)) {
-  play_saved([state_0, state_1, state_end], "sam", title, scene)
-}
-
-fn approve_and_withdraw(by: TestClient, id: Str) {
-  approve_now(by, id)
-  withdraw_now(by, id)
-  wait(5s)
-}
-
-fn not_kept(revision: Int, reviewer_name: Str) -> Text {
-  "The wording of revision {revision}, approved by {reviewer_name}, wasn't kept, so there's no redline. Read the whole table."
-}
-
-test "an earlier build's table keeps its redline, even past a withdrawal" with test_tabs {
-  play_earlier("Edited", (sam, id) => {
-    tab = sam.open_tab("/tables/{id}?part=changes")
-    expect marks(tab) == (["10"], ["90"]) and starts_from(tab, 2, "rita")
-    change_outcome(returning("ann"), id, 1, :rate(Percent(95)))
-    approve_and_withdraw(sam, id)
-    expect marks(tab) == (["10"], ["95"]) and starts_from(tab, 2, "rita")
-  })
-}
-
-test "an earlier build's table says so if it lacks the wording to start from" with test_tabs {
-  play_earlier("Overwritten", (sam, id) => {
-    tab = sam.open_tab("/tables/{id}?part=changes")
-    expect tab.is_visible(not_kept(3, "rita")) and tab.count(css(".redline")) == 0
-    approve_and_withdraw(sam, id)
-    expect tab.is_visible(not_kept(3, "rita"))
-
-    approve_now(sam, id)
-    change_outcome(returning("ann"), id, 1, :rate(Percent(15)))
-    wait(5s)
-    expect marks(tab) == (["95"], ["15"]) and starts_from(tab, 5, "sam")
-  })
-}
-
-test "an earlier build's approval can be cancelled, or withdrawn" with test_tabs {
-  play_earlier("Approved again", (sam, id) => {
-    tab = sam.open_tab("/tables/{id}?part=changes")
-    expect tab.is_visible("Approved by sam") and starts_from(tab, 3, "sam")
-    is_withdrawn = each(true, false)
-    if is_withdrawn { withdraw_now(sam, id) }
-    change_outcome(returning("ann"), id, 1, :rate(Percent(15)))
-    wait(5s)
-    if is_withdrawn {
-      expect tab.is_visible(not_kept(2, "rita"))
-    } else {
-      expect marks(tab) == (["90"], ["15"]) and starts_from(tab, 3, "sam")
-    }
-  })
-}
-
-test "an earlier build's table may have no approval to start from" with test_tabs {
-  title = each("Withdrawn", "Never approved")
-  play_earlier(title, (sam, id) => {
-    tab = sam.open_tab("/tables/{id}?part=changes")
-    expect tab.is_visible(
-      if title == "Withdrawn" { all_withdrawn } else { "This table has never been approved." }
-    )
-    approve_and_withdraw(sam, id)
-    expect tab.is_visible(all_withdrawn)
+    // R1's name now ends its own line, and goes on with the start of R2's.
+    label = "A”: Exempt for any income, any age, any number of dependents\nR2 “A"
+    change_rule(ann, id, 1, it => Terms { ..it, label })
+    remove_rule_from(ann, id, 2)
+    tab = rita.open_tab("/tables/{id}?part=changes")
+    expect not tab.is_visible("The table says just what it did when it was last approved.")
+    expect tab.count(css(".redline del")) > 0
   })
 }

@@ -3,9 +3,7 @@ import server/scenarios { anonymous, wait }
 import ../share/content { Details }
 import ../share/money { Money }
 import ./helpers/accounts { invited, joined, reviewer, signed_in }
-import ./helpers/actions {
-  add_rule_to, add_test, approve_now, change_details, everyone, sheet_of, start_table,
-}
+import ./helpers/actions { add_rule_to, add_test, approve_now, change_details, everyone, sheet_of, start_table }
 import ./helpers/samples { complete_table, flawed_table }
 import ./main { play }
 

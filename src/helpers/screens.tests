@@ -63,6 +63,9 @@ pub fn starts_from(tab: BrowserTab, revision: Int, reviewer_name: Str) -> Bool {
   tab.is_visible("The redline starts from revision {revision}, approved by {reviewer_name}.")
 }
 
+pub const all_withdrawn =
+  "Every approval of this table was withdrawn, so there's no redline. Read the whole table."
+
 // Fills in a bracket, in a rule's form or a test's.
 pub fn type_figures(tab: BrowserTab, base: Str, rate: Str, threshold: Str) {
   tab.type("Base ($)", base)
