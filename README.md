@@ -86,7 +86,7 @@ NOTES.md has the rules.
 - A new build tests the saved rows before it starts, for sound approvals, for the numbering, and that each entry has its table. The other rules are about changes, and say nothing of rows that an earlier build saved.
 
 ## What's only tested
-`stet test --scripts` covers all that the page draws, including the map, the wording of ranges and the redline. It also covers reading rates, the download, accounts, stale screens, forms that are open during a change, lost replies, crashes, an edit that races an approval, a delete that races a new test, and a copy that races an edit or a delete. That adding, changing or removing a rule or a test does what was asked is tested against a plain model, in src/revisions.tests. share/cliffs.tests compares the cliffs with asking each household. src/invitations.tests compares invitations with a plain model too, and races one with its sender's removal. site/src/marking.tests draws tables for the redline to compare. src/earlier_builds.tests opens the folders in test/, which earlier builds saved. test/reading_order.py measures where Chromium draws each character, with overrides, Hebrew and Arabic in every text. src/phones.tests checks what fits on a narrow screen. test/largest_table.py gives the built server a table of 99 rules with 39,304 gaps, test/many_cliffs.py one of 100 rules with 2,500 cliffs, test/many_copies.py copies one of 100 rules 999 times, and test/greedy_author.py has authors try to fill it.
+`stet test --scripts` covers all that the page draws, including the map, the wording of ranges and the redline. It also covers reading rates, the download, accounts, stale screens, forms that are open during a change, lost replies, crashes, an edit that races an approval, a delete that races a new test, and a copy that races an edit or a delete. That adding, changing or removing a rule or a test does what was asked is tested against a plain model, in src/revisions.tests. share/cliffs.tests compares the cliffs with asking each household. src/invitations.tests compares invitations with a plain model too, and races one with its sender's removal. site/src/marking.tests draws tables for the redline to compare. src/earlier_builds.tests opens the folders in test/, which earlier builds saved. test/reading_order.py measures where Chromium draws each character, with overrides, Hebrew and Arabic in every text. src/fitting.tests checks what fits on a screen. test/largest_table.py gives the built server a table of 99 rules with 39,304 gaps, test/many_cliffs.py one of 100 rules with 2,500 cliffs, test/many_copies.py copies one of 100 rules 999 times, and test/greedy_author.py has authors try to fill it.
 
 ## Where things are
 - share/ is the tax logic, which both sides run. Start at region.stet and finder.stet, and for what a household owes, at amounts.stet and cliffs.stet.

@@ -1,6 +1,6 @@
-import test_tabs { css }
-import server/scenarios { anonymous, checkpoint, kill, start }
-import ./helpers/accounts { accept, id_of, invited, link_from, mailed_code, signed_in }
+import test_tabs
+import server/scenarios { anonymous, checkpoint }
+import ./helpers/accounts { id_of, invited, mailed_code, signed_in }
 import ./main { play }
 import ./reset
 
@@ -42,37 +42,5 @@ test "an admin can disable another, even the first, but not themselves" with sce
     ann.send(Server.people.set_disabled(id_of(ann, "admin"), true))
     expect first.send(Server.people.list()) fails e and e.kind is :signed_out
     expect ann.send(Server.people.set_disabled(ann_id, true)) fails e and e.kind is :forbidden
-  })
-}
-
-test "an admin's open invitations end when she's disabled or demoted, and don't come back"
-    with scenarios, test_tabs {
-  play(() => {
-    (boss, (eve, _)) = (signed_in("admin"), invited("eve", :admin))
-    pats = link_from(eve, "pat", :admin)
-    accept(link_from(eve, "quinn"))
-    umas = link_from(boss, "uma")
-    _ = link_from(eve, "val")
-    vals = link_from(boss, "val")
-    kill()
-    start([])
-
-    (removal, reversal) = each(
-      ("Disable eve@example.com", "Enable eve@example.com"),
-      ("Make eve@example.com reviewer", "Make eve@example.com admin"),
-    )
-    office = boss.open_tab("/people")
-    office.click(removal)
-    expect accept(pats) fails e and e.code == "bad-link"
-    expect office.count(css(".list li", showing: "pat")) == 0 and office.count(css(".list li")) == 5
-    for code in [umas, vals] { accept(code) }
-    for name in ["quinn", "uma", "val"] {
-      expect signed_in(name).send(Server.account.me()).name == name
-    }
-
-    office.click(reversal)
-    expect accept(pats) fails e and e.code == "bad-link"
-    accept(link_from(boss, "pat"))
-    expect signed_in("pat").send(Server.account.me()).role is :author
   })
 }

@@ -5,10 +5,7 @@ import ../share/percent { Percent }
 import ../share/region { Cents, box, max_cents }
 import ../share/rule { Terms }
 import ./helpers/accounts { joined, reviewer }
-import ./helpers/actions {
-  add_rule_to, add_test, approve_now, change_outcome, change_rule, delete_table, everyone, go_back,
-  remove_rule_from, remove_test, start_table, withdraw_now,
-}
+import ./helpers/actions { add_rule_to, add_test, approve_now, change_outcome, change_rule, delete_table, everyone, go_back, remove_rule_from, remove_test, start_table, withdraw_now }
 import ./helpers/samples { complete_table, flat_tax }
 import ./helpers/screens { all_withdrawn, marks, starts_from }
 import ./main { play }

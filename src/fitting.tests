@@ -1,11 +1,13 @@
-// Scenes about what fits on a narrow screen.
+// Scenes about what fits on a screen, from a phone to a desktop.
 import test_tabs { css }
 import server/scenarios
 import ../share/money { Money }
 import ../share/region { box, max_cents }
 import ../share/rule { bracket }
 import ./helpers/accounts { invited, joined, reviewer }
-import ./helpers/actions { add_rule_to, add_test, approve_now, copy_table, everyone, remove_rule_from, retitle, start_table }
+import ./helpers/actions {
+  add_rule_to, add_test, approve_now, copy_table, everyone, remove_rule_from, retitle, start_table,
+}
 import ./helpers/samples { levy_2027 }
 import ./helpers/screens { relatives }
 import ./main { play }
@@ -78,6 +80,39 @@ test "a heading with an original and twenty copies fits when each text is one wo
     for width in [320, 390, 1280] {
       tab.resize(width, 800)
       expect not tab.overflows_horizontally(css("html, hgroup, .copies, .history"))
+    }
+  })
+}
+
+test "a long name with no spaces doesn't push a rule's outcome out of sight" with test_tabs {
+  play(() => {
+    ann = joined("ann")
+    id = start_table(ann)
+    add_rule_to(ann, id, everyone, :exempt, name: "W".repeat(80))
+    tab = reviewer("rita").open_tab("/tables/{id}")
+    tab.resize(1280, 800)
+    outcome = tab.bounding_box(css(".rules .outcome"))
+    expect outcome.x + outcome.width <= 1280
+  })
+}
+
+test "each screen fits its window when every text is one word, at its longest" with test_tabs {
+  set_time_limit(5m)
+  play(() => {
+    ann = invited("ann", shown_as: "W".repeat(100)).0
+    rita = invited("rita", :admin, shown_as: "W".repeat(100)).0
+    id = start_table(ann, "W".repeat(100), purpose: "W".repeat(500), scope: everyone)
+    add_rule_to(ann, id, everyone, :exempt, name: "W".repeat(80))
+    approve_now(rita, id)
+    tab = rita.open_tab("/tables/{id}")
+    tab.resize(1280, 800)
+    expect not tab.overflows_horizontally(css("html, .progress"))
+
+    add_test(rita, id, 5, :outcome(:tax(Money { cents: 5 })), reason: "W".repeat(300))
+    parts = ["rules", "tests", "changes", "history"].map(part => "/tables/{id}?part={part}")
+    for address in parts + ["/", "/people"] {
+      tab.visit(address)
+      expect not tab.overflows_horizontally(css("html, .case, :has(> table)"))
     }
   })
 }
