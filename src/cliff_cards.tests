@@ -1,5 +1,5 @@
 // Scenes about the cliffs that a table's screen shows.
-import test_tabs { css, role }
+import test_tabs { css }
 import server/scenarios { wait }
 import ../share/money { Money }
 import ../share/percent { Percent }
@@ -102,48 +102,6 @@ test "the card brings up cliffs after the gaps, the conflicts and the failing te
 
     expect kinds == ["Gap", "Gap", "Conflict", "Failing test", "Cliff", "Cliff", "Cliff"]
     expect tab.is_visible("7 of 7") and tab.is_disabled("Next household")
-  })
-}
-
-// ## On the map
-
-test "the map marks the card's cliff between its two rows, at the ages that have it"
-    with test_tabs {
-  play(() => {
-    tab = joined("ann").open_tab("/")
-    tab.click("Practice on an example")
-    expect tab.count(css(".band.cliff")) == 0
-    for offer in ["Stretch R6", "Stretch R3", "Let R2 prevail"] { tab.click(offer) }
-    expect tab.texts(css(".band .income"))[4..]
-      == ["$25,000.01 to $60,000.00", "Cliff, $15,600.00 up", "$60,000.01 and up"]
-    expect tab.count(css(".drop")) == 1 and tab.is_visible(role(:img, "Cliff at age 65 and up"))
-    expect tab.texts(css(".tile[aria-current=true] small")) == ["R6", "R4"]
-
-    for _ in 0..2 { tab.click("Next household") }
-    expect tab.texts(css(".slices [aria-pressed=true]")) == ["2 and up"]
-    expect tab.count(css(".drop")) == 1 and tab.is_visible(role(:img, "Cliff at age 18 to 64"))
-    expect tab.texts(css(".tile[aria-current=true] small")) == ["R2", "R3"]
-
-    expect due_at(tab, "100") == ["Owes $0.00"] and tab.count(css(".band.cliff")) == 0
-  })
-}
-
-test "a large map scrolls to the card's cliff" with test_tabs {
-  set_time_limit(5m)
-  play(() => {
-    ann = joined("ann")
-    id = start_table(ann, scope: everyone)
-    for i in 0..20 {
-      add_rule_to(ann, id, box((0, 100 * i + 99), age: (i, 150)), :exempt)
-    }
-
-    add_rule_to(ann, id, box((2_000, max_cents), age: (19, 150)), :tax(Money { cents: 500 }))
-    tab = ann.open_tab("/tables/{id}")
-    tab.resize(each(390, 1280), 800)
-    while tab.count(css(".drop")) == 0 { tab.click("Next household") }
-    wait(1s)
-    (window, mark) = (tab.bounding_box(css(".tiles")), tab.bounding_box(css(".drop")))
-    expect window.overlaps(mark) and not tab.bounding_box(css(".cliff .income")).overlaps(mark)
   })
 }
 

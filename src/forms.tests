@@ -1,4 +1,4 @@
-// Whatever happens to a table elsewhere, an open form keeps what has been typed in it.
+// Scenes about a form that's still open: what it says, and that it keeps what has been typed.
 import test_tabs
 import server/scenarios { TestClient, wait }
 import ../share/content { Details }
@@ -6,11 +6,52 @@ import ../share/limits { Limits }
 import ../share/percent { Percent }
 import ../share/region { box }
 import ./helpers/accounts { joined, reviewer }
-import ./helpers/actions { add_rule_to, add_test, approve_now, approver, change_details, go_back, remove_test, withdraw_now }
-import ./helpers/samples { complete_table }
+import ./helpers/actions {
+  add_rule_to, add_test, approve_now, approver, change_details, go_back, remove_test, sheet_of,
+  start_table, withdraw_now,
+}
+import ./helpers/samples { complete_table, flawed_table }
+import ./helpers/screens { Checks, checks }
 import ./main { play }
 
 with scenarios
+
+test "a rule's form says what saving it would leave, before it's saved" with test_tabs {
+  play(() => {
+    ann = joined("ann")
+    tab = ann.open_tab("/tables/{flawed_table(ann)}")
+    tab.click("Edit R1")
+    tab.type("Income to ($)", "30,000.00")
+    expect tab.is_visible("With this, the table would have 1 conflict.")
+    tab.type("Income to ($)", "30,000.01")
+    expect tab.is_visible("With this, the table would have 2 conflicts.")
+    tab.click("Cancel")
+    expect checks(tab) == Checks { gaps: 1, conflicts: 1 }
+
+    tab.click("Write a rule for this gap")
+    tab.type("Outcome", "exempt")
+    expect tab.is_visible("With this, the table would have 1 conflict.")
+  })
+}
+
+test "a rule's form stays open when the reviewer takes back the test that led to it"
+    with test_tabs {
+  play(() => {
+    (ann, rita) = (joined("ann"), reviewer("rita"))
+    id = start_table(ann)
+    add_rule_to(ann, id, box((0, 10_000_000)), :exempt)
+    add_test(rita, id, 100, :outcome(:rate(Percent(5))))
+    tab = ann.open_tab("/tables/{id}")
+    tab.click("Rewrite R1")
+    tab.type("Name", "Section 4")
+    remove_test(rita, id, 1)
+    wait(5s)
+    tab.click("Save rule")
+    expect sheet_of(ann, id).content.rule(1)?.label == "Section 4"
+  })
+}
+
+// ## Each form, through each change from elsewhere
 
 type Change = gap | conflict | failing_test | no_test | no_flaw | approval | withdrawal
 

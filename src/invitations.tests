@@ -3,9 +3,7 @@ import tasks
 import test_tabs { css, open_tab }
 import server/scenarios { anonymous, checkpoint, kill, start, wait }
 import ./account
-import ./helpers/accounts {
-  accept, id_of, invited, link_from, mailed_code, sign_in_by_form, signed_in,
-}
+import ./helpers/accounts { accept, id_of, invited, link_from, mailed_code, sign_in_by_form, signed_in }
 import ./main { play }
 import ./people
 import ./reset

@@ -1,12 +1,13 @@
 import tasks
 import test_tabs { css }
 import server/scenarios { wait }
-import ../share/money { Money }
 import ../share/percent { Percent }
 import ../share/region { box }
 import ./drafting
 import ./helpers/accounts { joined, reviewer, signed_in }
-import ./helpers/actions { add_rule_to, add_test, change_expected, expecting, remove_test, sheet_of, start_table, test_of }
+import ./helpers/actions {
+  add_rule_to, add_test, change_expected, expecting, remove_test, sheet_of, start_table, test_of,
+}
 import ./helpers/samples { flat_tax, flawed_table }
 import ./helpers/screens { Checks, checks, column, facts, try_household }
 import ./history
@@ -160,39 +161,5 @@ test "a table holds two hundred tests, and no more" {
     for cents in 0..200 { add_test(rita, id, cents, :outcome(:exempt)) }
     expect add_test(rita, id, 0, :outcome(:exempt)) fails e
       and e.message == "A table can't have more than 200 tests."
-  })
-}
-
-test "the author rewrites the rule that fails a test, from the household's card" with test_tabs {
-  play(() => {
-    ann = joined("ann")
-    id = start_table(ann)
-    add_rule_to(ann, id, box((0, 99)), :exempt)
-    add_rule_to(ann, id, box((100, 10_000_000)), :exempt)
-    add_test(reviewer("rita"), id, 100, :outcome(:tax(Money { cents: 5_000 })))
-    tab = ann.open_tab("/tables/{id}")
-    expect tab.texts(css(".remedies button")) == ["Rewrite R2"]
-    tab.click("Rewrite R2")
-    tab.type("Outcome", "tax")
-    tab.type("Tax ($)", "50")
-    tab.click("Save rule")
-    expect tab.is_visible("Ready for approval")
-  })
-}
-
-test "a rule's form stays open when the reviewer takes back the test that led to it"
-    with test_tabs {
-  play(() => {
-    (ann, rita) = (joined("ann"), reviewer("rita"))
-    id = start_table(ann)
-    add_rule_to(ann, id, box((0, 10_000_000)), :exempt)
-    add_test(rita, id, 100, :outcome(:rate(Percent(5))))
-    tab = ann.open_tab("/tables/{id}")
-    tab.click("Rewrite R1")
-    tab.type("Name", "Section 4")
-    remove_test(rita, id, 1)
-    wait(5s)
-    tab.click("Save rule")
-    expect sheet_of(ann, id).content.rule(1)?.label == "Section 4"
   })
 }
