@@ -8,7 +8,7 @@ import ./drafting
 import ./helpers/accounts { joined, reviewer }
 import ./helpers/actions { add_rule_to, add_test, approve_now, approver, everyone, start_table }
 import ./helpers/samples { change_base_of_r2, levy_2027, r2 }
-import ./helpers/screens { Checks, checks, cliffs_on, due_at, facts, marks }
+import ./helpers/screens { Checks, badges, checks, cliffs_on, due_at, facts, marks }
 import ./main { play }
 
 with scenarios
@@ -94,10 +94,10 @@ test "the card brings up cliffs after the gaps, the conflicts and the failing te
     (id, rita) = (joined("ann").send(Server.drafting.start_example()), reviewer("rita"))
     add_test(rita, id, 100, :amount(1))
     tab = rita.open_tab("/tables/{id}")
-    var kinds = tab.texts(css(".case > .row > .badge"))
+    var kinds = badges(tab)
     for _ in 0..6 {
       tab.click("Next household")
-      kinds.append(tab.texts(css(".case > .row > .badge")))
+      kinds.append(badges(tab))
     }
 
     expect kinds == ["Gap", "Gap", "Conflict", "Failing test", "Cliff", "Cliff", "Cliff"]

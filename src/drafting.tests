@@ -1,9 +1,12 @@
 import test_tabs { css }
 import server/scenarios { wait }
 import ../share/percent { Percent }
-import ../share/region { box }
+import ../share/region { box, max_cents }
 import ./helpers/accounts { joined, reviewer }
-import ./helpers/actions { add_rule_to, approve_now, change_outcome, delete_table, remove_rule_from, retitle, rule_of, sheet_of, start_table }
+import ./helpers/actions {
+  add_rule_to, approve_now, change_outcome, delete_table, everyone, remove_rule_from, retitle,
+  rule_of, sheet_of, start_table,
+}
 import ./helpers/samples { complete_table }
 import ./helpers/screens { rule_cells }
 import ./history
@@ -86,6 +89,22 @@ test "an author adds, changes and removes a rule, and its number isn't used agai
     add_rule_to(ann, id, box((5, 5), dependents: (1, 2)), :exempt)
     wait(5s)
     expect rule_cells(tab) == ["R2", "$0.05", "any", "1 to 2", "Exempt"]
+  })
+}
+
+test "the rules are listed by number, and can be sorted by their lowest income" with test_tabs {
+  play(() => {
+    ann = joined("ann")
+    id = start_table(ann, scope: everyone)
+    add_rule_to(ann, id, box((900, max_cents)), :exempt)
+    for thousands in reverse 1..=10 {
+      add_rule_to(ann, id, box((thousands * 100_000, max_cents)), :exempt)
+    }
+
+    (tab, numbers) = (ann.open_tab("/tables/{id}"), css(".rules .number-tag"))
+    expect tab.texts(numbers).join(" ") == "R1 R2 R3 R4 R5 R6 R7 R8 R9 R10 R11"
+    tab.click(css(".rules th button", text: "Income"))
+    expect tab.texts(numbers).join(" ") == "R1 R11 R10 R9 R8 R7 R6 R5 R4 R3 R2"
   })
 }
 

@@ -5,9 +5,9 @@ import ../share/percent { Percent }
 import ../share/region { Region, box, max_cents }
 import ../share/rule { Outcome }
 import ./helpers/accounts { joined }
-import ./helpers/actions { add_rule_to, start_table }
+import ./helpers/actions { add_rule_to, everyone, start_table }
 import ./helpers/samples { flawed_table }
-import ./helpers/screens { Checks, checks, facts, try_household }
+import ./helpers/screens { Checks, badges, checks, facts, try_household }
 import ./main { play }
 
 with scenarios
@@ -47,8 +47,7 @@ test "writing a rule for a gap brings up the next problem, until none is left" w
 
     tab.click("Remove R3")
     tab.click("Remove")
-    expect checks(tab) == Checks { cliffs: 1 }
-      and tab.texts(css(".case > .row > .badge")) == ["Complete", "Cliff"]
+    expect checks(tab) == Checks { cliffs: 1 } and badges(tab) == ["Complete", "Cliff"]
   })
 }
 
@@ -78,6 +77,30 @@ test "one box of households is one gap, in whichever order the rules were added"
     tab.type("Outcome", "exempt")
     tab.click("Save rule")
     expect checks(tab) == Checks { cliffs: 1 } and tab.is_visible("Ready for approval")
+  })
+}
+
+test "an irregular shape is cut into several gaps, from the lowest income up" with test_tabs {
+  play(() => {
+    ann = joined("ann")
+    id = start_table(ann, scope: box((0, max_cents), age: (18, 150)))
+    add_rule_to(
+      ann,
+      id,
+      box((3_000_001, max_cents), age: (18, 64), dependents: (0, 2)),
+      :rate(Percent(10)),
+    )
+    tab = ann.open_tab("/tables/{id}")
+    expect checks(tab) == Checks { gaps: 3 }
+    gaps: List<Text> = [
+      "income $0.00 to $30,000.00, age 18 and up, any number of dependents",
+      "income $30,000.01 and up, age 18 to 64, 3 or more dependents",
+      "income $30,000.01 and up, age 65 and up, any number of dependents",
+    ]
+    for i, ranges in gaps {
+      if i > 0 { tab.click("Next household") }
+      expect tab.texts(css(".extent")) == ["The same goes for everyone with {ranges}."]
+    }
   })
 }
 

@@ -1,17 +1,17 @@
 // Scenes about a form that's still open: what it says, and that it keeps what has been typed.
-import test_tabs
-import server/scenarios { TestClient, wait }
+import test_tabs { open_tab }
+import server/scenarios { TestClient, becomes_true, wait }
 import ../share/content { Details }
 import ../share/limits { Limits }
 import ../share/percent { Percent }
 import ../share/region { box }
-import ./helpers/accounts { joined, reviewer }
+import ./helpers/accounts { joined, reviewer, sign_in_by_form }
 import ./helpers/actions {
-  add_rule_to, add_test, approve_now, approver, change_details, go_back, remove_test, sheet_of,
-  start_table, withdraw_now,
+  add_rule_to, add_test, approve_now, approver, change_details, everyone, go_back, remove_test,
+  sheet_of, start_table, withdraw_now,
 }
 import ./helpers/samples { complete_table, flawed_table }
-import ./helpers/screens { Checks, checks }
+import ./helpers/screens { Checks, checks, rule_cells }
 import ./main { play }
 
 with scenarios
@@ -48,6 +48,29 @@ test "a rule's form stays open when the reviewer takes back the test that led to
     wait(5s)
     tab.click("Save rule")
     expect sheet_of(ann, id).content.rule(1)?.label == "Section 4"
+  })
+}
+
+test "a form keeps what was typed while its author signs in again" with test_tabs {
+  play(() => {
+    ann = joined("ann")
+    id = start_table(ann, scope: everyone)
+    tab = ann.open_tab("/tables/{id}")
+    tab.click("Add a rule")
+    tab.type("Name", "Section 4")
+    tab.type("Outcome", "exempt")
+
+    elsewhere = open_tab("/account", browser: "phone")
+    sign_in_by_form(elsewhere, "ann", "a-password")
+    elsewhere.type("Current password", "a-password")
+    elsewhere.type("New password", "another-password")
+    elsewhere.click("Change password")
+    expect becomes_true(1m, () => tab.is_visible("Your session has ended."))
+
+    sign_in_by_form(tab, "ann", "another-password")
+    expect tab.value("Name") == "Section 4" and tab.value("Outcome") == "exempt"
+    tab.click("Save rule")
+    expect rule_cells(tab) == ["R1Section 4", "any", "any", "any", "Exempt"]
   })
 }
 

@@ -3,7 +3,9 @@ import tasks
 import test_tabs { css, open_tab }
 import server/scenarios { anonymous, checkpoint, kill, start, wait }
 import ./account
-import ./helpers/accounts { accept, id_of, invited, link_from, mailed_code, sign_in_by_form, signed_in }
+import ./helpers/accounts {
+  accept, id_of, invited, link_from, mailed_code, sign_in_by_form, signed_in,
+}
 import ./main { play }
 import ./people
 import ./reset
@@ -85,6 +87,19 @@ test "an admin's open invitations end when she's disabled or demoted, and don't 
     expect accept(pats) fails e and e.code == "bad-link"
     accept(link_from(boss, "pat"))
     expect signed_in("pat").send(Server.account.me()).role is :author
+  })
+}
+
+test "an invitation that has expired stays listed, until its sender is disabled" with test_tabs {
+  play(() => {
+    pats = link_from(invited("eve", :admin).0, "pat")
+    wait(8 * 24h)
+    expect accept(pats) fails e and e.code == "bad-link"
+    office = signed_in("admin").open_tab("/people")
+    expect office.texts(css(".list li:has([aria-label='Delete pat@example.com']) small"))
+      == ["author, invited"]
+    office.click("Disable eve@example.com")
+    expect office.count(css(".list li", showing: "pat")) == 0 and office.count(css(".list li")) == 2
   })
 }
 

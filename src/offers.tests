@@ -12,7 +12,7 @@ import ./drafting
 import ./helpers/accounts { joined, reviewer }
 import ./helpers/actions { add_rule_to, add_test, everyone, sheet_of, start_table }
 import ./helpers/samples { flawed_table }
-import ./helpers/screens { Checks, checks, try_household }
+import ./helpers/screens { Checks, badges, checks, facts, try_household }
 import ./main { play }
 import ./tables { Stamp }
 
@@ -132,6 +132,25 @@ test "the author rewrites the rule that fails a test, from the household's card"
     tab.type("Tax ($)", "50")
     tab.click("Save rule")
     expect tab.is_visible("Ready for approval")
+  })
+}
+
+test "a household whose gap is settled stays on the card, and then shows its failing test"
+    with test_tabs {
+  play(() => {
+    ann = joined("ann")
+    id = ann.send(Server.drafting.start_example())
+    add_test(reviewer("rita"), id, 6_000_000, :amount(730_000))
+    tab = ann.open_tab("/tables/{id}")
+    try_household(tab, "60,000.00", "30", "0")
+    expect badges(tab) == ["Gap"] and not tab.has_text(css(".case"), "T1")
+    expect remedies(tab) == ["Stretch R3", "Write a rule for this gap"]
+
+    tab.click("Stretch R3")
+    expect facts(tab) == ["$60,000.00", "30", "0"] and badges(tab) == ["Failing test"]
+    expect tab.texts(css(".case .due")) == ["Owes $7,200.00"]
+    expect tab.texts(css(".objection")) == ["But in test T1, rita expects Owes $7,300.00"]
+    expect remedies(tab) == ["Rewrite R3"]
   })
 }
 

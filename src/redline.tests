@@ -5,7 +5,10 @@ import ../share/percent { Percent }
 import ../share/region { Cents, box, max_cents }
 import ../share/rule { Terms }
 import ./helpers/accounts { joined, reviewer }
-import ./helpers/actions { add_rule_to, add_test, approve_now, change_outcome, change_rule, delete_table, everyone, go_back, remove_rule_from, remove_test, start_table, withdraw_now }
+import ./helpers/actions {
+  add_rule_to, add_test, approve_now, approver, change_outcome, change_rule, delete_table, everyone,
+  go_back, remove_rule_from, remove_test, start_table, withdraw_now,
+}
 import ./helpers/samples { complete_table, flat_tax }
 import ./helpers/screens { all_withdrawn, marks, starts_from }
 import ./main { play }
@@ -93,6 +96,44 @@ test "a reviewer sees just what has changed since the last approval" with test_t
 
     change_outcome(ann, id, 2, :exempt)
     wait(5s)
+    expect tab.is_visible("The table says just what it did when it was last approved.")
+  })
+}
+
+test "a title, a purpose and ranges that change in one save are each marked" with test_tabs {
+  play(() => {
+    ann = joined("ann")
+    id = start_table(ann, "Levy 2027", purpose: "Under section 4.", scope: everyone)
+    add_rule_to(ann, id, everyone, :rate(Percent(10)))
+    approve_now(reviewer("rita"), id)
+    tab = ann.open_tab("/tables/{id}")
+    tab.click("Title and ranges")
+    tab.type("Title", "Levy 2028")
+    tab.type("Purpose", "")
+    tab.type("Age from", "18")
+    tab.click("Save")
+    tab.click("Since last approval")
+    expect marks(tab) == (["2027", "Purpose: Under section 4.", "any"], ["2028", "18 and up"])
+  })
+}
+
+test "a name of only spaces cancels an approval, but changes no line" with test_tabs {
+  play(() => {
+    ann = joined("ann")
+    id = start_table(ann, scope: everyone)
+    add_rule_to(ann, id, everyone, :rate(Percent(10)))
+    approve_now(reviewer("rita"), id)
+    tab = ann.open_tab("/tables/{id}")
+    expect tab.is_visible("By ann · revision 2") and tab.is_visible("Approved by rita")
+    tab.click("Edit R1")
+    tab.type("Name", "   ")
+    tab.click("Save rule")
+    expect tab.is_visible("By ann · revision 3") and approver(ann, id) is none
+
+    tab.click("History")
+    expect tab.texts(css(".summary"))[0] == "ann changed R1"
+    expect tab.count(css(".history li:first-child :is(del, ins)")) == 0
+    tab.click("Since last approval")
     expect tab.is_visible("The table says just what it did when it was last approved.")
   })
 }

@@ -3,11 +3,37 @@ import test_tabs { css }
 import server/scenarios { wait }
 import ../share/content { Details }
 import ./helpers/accounts { joined, reviewer, signed_in }
-import ./helpers/actions { approve_now, change_details, sheet_of, start_table }
+import ./helpers/actions {
+  add_rule_to, approve_now, change_details, everyone, sheet_of, start_table,
+}
 import ./helpers/samples { complete_table }
 import ./main { play }
 
 with scenarios
+
+test "an override isn't shown, but a form and the download's cells have it as it was typed"
+    with test_tabs {
+  play(() => {
+    ann = joined("ann")
+    id = start_table(ann, "Le\u{202e}vy", scope: everyone)
+    for name in ["x\u{202e}y", "=1+1"] { add_rule_to(ann, id, everyone, :exempt, name: name) }
+    tab = ann.open_tab("/tables/{id}")
+    expect tab.texts(css(".rules tbody td:first-child")) == ["R1xy", "R2=1+1"]
+    tab.click("Edit R1")
+    expect tab.value("Name") == "x\u{202e}y"
+    tab.click("Cancel")
+
+    // The apostrophe keeps a spreadsheet from running R2's name.
+    tab.click("Download")
+    file = copy tab.downloads()[0]
+    expect file.name == "Levy (revision 3, draft).csv"
+    expect file.text().lines()[1..] == [
+      "Must cover,Le\u{202e}vy,,,,,,,",
+      "R1,x\u{202e}y,,,,,,,Exempt",
+      `"R2","'=1+1","","","","","","","Exempt"`,
+    ]
+  })
+}
 
 const sections = "Section 1. Adults pay the levy.\nSection 2. Seniors are relieved."
 

@@ -12,6 +12,9 @@ pub fn checks(tab: BrowserTab) -> Checks {
   Checks { gaps, conflicts, failing_tests, cliffs }
 }
 
+// What kind of household the card says that it has, such as "Gap".
+pub fn badges(tab: BrowserTab) -> List<Text> { tab.texts(css(".case > .row > .badge")) }
+
 // The income, age and dependents of the household on the card.
 pub fn facts(tab: BrowserTab) -> List<Text> { tab.texts(css(".facts dd")) }
 
