@@ -78,33 +78,77 @@ pub fn household(who: Household) -> Text {
   "{dollars(who.income)}, age {who.age}, {dependents(who.dependents)}"
 }
 
-pub fn rule_name(named: Rule) -> Text {
-  if named.label.is_blank() { "R{named.number}" } else { "R{named.number} “{named.label}”" }
+// ## Sentences that hold typed text
+
+// The app's own words, around a text that someone typed, so that a screen can set that apart. If
+// nothing was typed, `typed` is where it would go, so that the redline can line two sentences up.
+// `keeps_lines` is for a purpose, which is the one text that's typed in several lines.
+pub data Sentence {
+  before: Text = "",
+  typed: Text = "",
+  after: Text = "",
+  keeps_lines: Bool = false,
 }
+
+pub fn Sentence.text(self) -> Text { "{@before}{@typed}{@after}" }
+
+pub fn rule_name(named: Rule) -> Sentence {
+  if named.label.is_blank() { return Sentence { before: "R{named.number}" } }
+  Sentence { before: "R{named.number} “", typed: named.label, after: "”" }
+}
+
+// A part of a table keeps its place from one revision to the next.
+pub type Place = title | purpose | scope | rule(number: Int) | test(number: Int)
+
+// A key for listing places in the order that they're read.
+pub table Place.order(self) -> (Int, Int) {
+  :title        => (1, 0)
+  :purpose      => (2, 0)
+  :scope        => (3, 0)
+  :rule(number) => (4, number)
+  :test(number) => (5, number)
+}
+
+pub data Line { place: Place, sentence: Sentence }
 
 // A whole table, with a line for each part, for showing what has changed.
-pub fn lines(content: Content) -> List<Text> { placed_lines(content).map(line => line.text) }
-
-// `place` is a section and a number in it, which a part keeps from one revision to the next.
-pub data Line { place: (Int, Int), text: Text }
-
 pub fn placed_lines(content: Content) -> List<Line> {
-  var heading: List<Line> = [Line { place: (0, 1), text: "Title: {content.title}" }]
+  var heading: List<Line> = [Line { place: :title, sentence: title_line(content.title) }]
   if not content.purpose.is_empty() {
-    heading.push(Line { place: (0, 2), text: "Purpose: {content.purpose}" })
+    heading.push(Line { place: :purpose, sentence: purpose_line(content.purpose) })
   }
 
-  heading.push(Line { place: (0, 3), text: "Must cover: {ranges(content.scope)}" })
+  heading.push(Line {
+    place: :scope,
+    sentence: Sentence { before: "Must cover: {ranges(content.scope)}" },
+  })
+
   heading
-    + content.rules.map(it => Line { place: (1, it.number), text: rule_line(it) })
-    + content.tests.map(it => Line { place: (2, it.number), text: test_line(it) })
+    + content.rules.map(it => Line { place: :rule(it.number), sentence: rule_line(it) })
+    + content.tests.map(it => Line { place: :test(it.number), sentence: test_line(it) })
 }
 
-fn rule_line(rule: Rule) -> Text {
-  "{rule_name(rule)}: {outcome(rule.outcome)} for {ranges(rule.region)}"
+// The history saves these as plain text, and site/src/saved_sentence.stet later finds what was
+// typed by each one's first word, and its quotation marks or brackets. So before you reword a line,
+// teach that the new wording, and have it go on reading the old.
+pub fn lines(content: Content) -> List<Text> {
+  placed_lines(content).map(line => line.sentence.text())
 }
 
-fn test_line(test_case: TestCase) -> Text {
-  reason = if test_case.reason.is_empty() { "" } else { " ({test_case.reason})" }
-  "T{test_case.number}: {expected(test_case.expected)} expected for {household(test_case.household)}{reason}"
+fn title_line(title: Str) -> Sentence { Sentence { before: "Title: ", typed: title } }
+
+fn purpose_line(purpose: Str) -> Sentence {
+  Sentence { before: "Purpose: ", typed: purpose, keeps_lines: true }
+}
+
+fn rule_line(rule: Rule) -> Sentence {
+  var line = rule_name(rule)
+  line.after += ": {outcome(rule.outcome)} for {ranges(rule.region)}"
+  line
+}
+
+fn test_line(test_case: TestCase) -> Sentence {
+  start = "T{test_case.number}: {expected(test_case.expected)} expected for {household(test_case.household)}"
+  if test_case.reason.is_empty() { return Sentence { before: start } }
+  Sentence { before: "{start} (", typed: test_case.reason, after: ")" }
 }

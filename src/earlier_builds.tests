@@ -5,7 +5,9 @@ import server/scenarios { TestClient, anonymous, checkpoint, wait }
 import ../share/percent { Percent }
 import ./helpers/accounts { id_of, link_from, mailed_code, signed_in }
 import ./helpers/actions { approve_now, change_outcome, copy_table, retitle, withdraw_now }
-import ./helpers/screens { Checks, all_withdrawn, checks, cliffs_on, column, marks, relatives, starts_from }
+import ./helpers/screens {
+  Checks, all_withdrawn, checks, cliffs_on, column, marks, relatives, starts_from,
+}
 import ./main { play_with_files }
 import ./people
 import ./reset

@@ -118,6 +118,8 @@ pub fn start(
 // Starts a copy of `original` for the caller, and returns its id.
 pub fn start_copy(edit db: State, edit tx: Tx, original: Opened, title: Title) -> Text {
   TaxTable { content, revision, .. } = original.saved
+
+  // site/src/saved_sentence.stet finds the title by its quotation marks.
   summary = "copied the table from revision {revision} of “{content.title}”"
   id = start(edit db, edit tx, Content { ..content.without_tests(), title }, summary: summary)
   db.origins.insert(id, original.id)

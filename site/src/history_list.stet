@@ -5,6 +5,7 @@ import widgets/relative_time { RelativeTime }
 import ../../src/history { Event }
 import ../../src/tables { Sheet, Stamp }
 import ./form_parts { approval_warning }
+import ./saved_sentence
 import ./typed
 
 pub view HistoryList(sheet: Sheet) {
@@ -32,7 +33,7 @@ view EventRow(sheet: Sheet, shown: Event) {
   <li>
     <div class="row">
       <p class="summary">
-        <strong>{typed.shown(shown.actor)}</strong>" {typed.shown_in(shown.summary)}"
+        <strong>{typed.shown(shown.actor)}</strong>" {shown_saved(shown.summary)}"
       </p>
       if shown.cancelled_approval { <span class="badge warning">"Cancelled the approval"</span> }
       <small class="muted">
@@ -54,7 +55,9 @@ view EventRow(sheet: Sheet, shown: Event) {
         </button>
       }
     </div>
-    for line in shown.removed { <del>{typed.shown_in(line)}</del> }
-    for line in shown.added { <ins>{typed.shown_in(line)}</ins> }
+    for line in shown.removed { <del>{shown_saved(line)}</del> }
+    for line in shown.added { <ins>{shown_saved(line)}</ins> }
   </li>
 }
+
+fn shown_saved(sentence: Str) -> Text { typed.shown_in(saved_sentence.parse(sentence)) }

@@ -3,21 +3,21 @@
 import diff
 import extra/prose_diff { Change, Paragraph, Piece, Row, RowChange }
 import ../../share/content { Content }
-import ../../share/wording
+import ../../share/wording { Sentence }
 import ./typed
 
 pub fn rows(approved: Content, now: Content) -> List<Row> {
   (before, after) = (wording.placed_lines(approved), wording.placed_lines(now))
   var found = List<Row>()
-  for place in Set.of((before + after).map(it => it.place).sorted()) {
+  for place in Set.of((before + after).map(it => it.place).sorted_by(it => it.order())) {
     old_index = before.find_where(it => it.place == place)
     new_index = after.find_where(it => it.place == place)
-    was = old_index.map(i => before[i].text) else ""
-    text = new_index.map(i => after[i].text) else ""
+    old_line = old_index.map(i => before[i].sentence)
+    new_line = new_index.map(i => after[i].sentence)
     found.push(Row {
-      change: row_change(was, text),
+      change: row_change(old_line, new_line),
       kind: :paragraph,
-      pieces: line_pieces(was, text),
+      pieces: line_pieces(old_line else Sentence {}, new_line else Sentence {}),
       old_index,
       new_index,
     })
@@ -26,20 +26,19 @@ pub fn rows(approved: Content, now: Content) -> List<Row> {
   found
 }
 
-// A line is empty in a table that doesn't have it.
-fn row_change(was: Str, now: Str) -> RowChange {
-  if was == now { return :unchanged }
-  if was.is_empty() { return :added }
-  if now.is_empty() { :removed } else { :edited }
+// A line is none in a table that doesn't have it.
+fn row_change(was: Sentence?, now: Sentence?) -> RowChange {
+  if was is none { return :added }
+  if now is none { return :removed }
+  if was == now { :unchanged } else { :edited }
 }
 
 // This does for a marked line what `typed.shown_in` does for a plain one.
-fn line_pieces(was: Str, now: Str) -> List<Piece> {
-  if not typed.has_right_to_left(was + now) { return pieces(was, now) }
-  (old_parts, new_parts) = (typed.split(was), typed.split(now))
-  pieces(old_parts.0, new_parts.0)
-    + isolated(pieces(old_parts.1, new_parts.1))
-    + pieces(old_parts.2, new_parts.2)
+fn line_pieces(was: Sentence, now: Sentence) -> List<Piece> {
+  if not typed.has_right_to_left(was.typed + now.typed) { return pieces(was.text(), now.text()) }
+  pieces(was.before, now.before)
+    + isolated(pieces(was.typed, now.typed))
+    + pieces(was.after, now.after)
 }
 
 fn isolated(marked: [Piece]) -> List<Piece> {

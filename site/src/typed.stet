@@ -1,5 +1,6 @@
 // Shows what people have typed, so that it can't change how the words around it read. Every name,
 // title, purpose and reason goes through here on its way to a screen, and is saved as it was typed.
+import ../../share/wording { Sentence }
 
 // A browser lays out what's between these by itself, in the direction of its first letter.
 pub const isolate_start = "\u{2068}"
@@ -19,28 +20,9 @@ pub fn shown_by_line(typed: Str) -> Text {
   typed.split('\n').list().map(line => shown(line)).join("\n")
 }
 
-// For a sentence that has been worded already, and perhaps saved, as `split` describes.
-pub fn shown_in(sentence: Str) -> Text {
-  (before, typed, after) = split(sentence)
-  before + (if before == "Purpose: " { shown_by_line(typed) } else { shown(typed) }) + after
-}
-
-// Returns what was typed in one of `wording.lines`, a rule's name or an entry's summary, with
-// what's before and after it. The app's own words there have no other quotes or brackets.
-pub fn split(sentence: Str) -> (Text, Text, Text) {
-  for heading in ["Title: ", "Purpose: "] {
-    if sentence.strip_prefix(heading) is some(typed) { return (heading, typed, "") }
-  }
-
-  is_test = sentence.starts_with("T")
-  (open, close) = if is_test { ("(", ")") } else { ("“", "”") }
-  if sentence.cut_text(open) is (before, some(rest)) and rest.find_last_bytes(close) is some(end) {
-    return ("{before}{open}", rest[..end], rest[end..])
-  }
-
-  // The empty text goes where a reason or a name would, so that the redline can line two up.
-  at = if is_test { sentence.size } else { sentence.find(':') else sentence.size }
-  (sentence[..at], "", sentence[at..])
+pub fn shown_in(sentence: Sentence) -> Text {
+  Sentence { before, typed, after, keeps_lines } = sentence
+  before + (if keeps_lines { shown_by_line(typed) } else { shown(typed) }) + after
 }
 
 // Leaves out the overrides, embeddings and isolates, with which text could get out of its own.
