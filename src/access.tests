@@ -7,7 +7,11 @@ import ../share/region { box }
 import ./copies
 import ./drafting
 import ./helpers/accounts { invited, joined, signed_in }
-import ./helpers/actions { add_rule_to, add_test, approve_now, change_expected, change_outcome, copy_table, delete_table, expecting, go_back, remove_rule_from, remove_test, retitle, shrink_rule, start_table, withdraw_now }
+import ./helpers/actions {
+  add_rule_to, add_test, approve_now, change_expected, change_outcome, copy_table, delete_table,
+  expecting, go_back, remove_rule_from, remove_test, retitle, shrink_rule, start_table,
+  withdraw_now,
+}
 import ./helpers/samples { complete_table }
 import ./main { play }
 import ./people

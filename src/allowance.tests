@@ -3,7 +3,10 @@ import server/scenarios { kill, start, wait }
 import ../share/region { box }
 import ../share/rule { Rule }
 import ./helpers/accounts { joined, reviewer }
-import ./helpers/actions { add_rule_to, approve_now, copy_table, delete_table, everyone, go_back, retitle, start_table, withdraw_now }
+import ./helpers/actions {
+  add_rule_to, approve_now, copy_table, delete_table, everyone, go_back, retitle, start_table,
+  withdraw_now,
+}
 import ./helpers/samples { complete_table }
 import ./main { play }
 

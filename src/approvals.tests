@@ -5,7 +5,10 @@ import server/scenarios { kill, start, wait }
 import ../share/percent { Percent }
 import ../share/region { box }
 import ./helpers/accounts { invited, joined, reviewer, signed_in }
-import ./helpers/actions { add_rule_to, add_test, approve_now, approver, approving, change_expected, change_outcome, go_back, remove_rule_from, remove_test, retitle, sheet_of, shrink_rule, withdraw_now, withdrawing }
+import ./helpers/actions {
+  add_rule_to, add_test, approve_now, approver, approving, change_expected, change_outcome, go_back,
+  remove_rule_from, remove_test, retitle, sheet_of, shrink_rule, withdraw_now, withdrawing,
+}
 import ./helpers/samples { complete_table, flawed_table }
 import ./main { play }
 import ./people

@@ -3,7 +3,9 @@ import test_tabs { BrowserTab, css }
 import server/scenarios
 import ../share/percent { Percent }
 import ./helpers/accounts { joined, reviewer }
-import ./helpers/actions { add_rule_to, add_test, approve_now, approver, everyone, sheet_of, start_table }
+import ./helpers/actions {
+  add_rule_to, add_test, approve_now, approver, everyone, sheet_of, start_table,
+}
 import ./helpers/samples { levy_2027, r2, r3 }
 import ./helpers/screens { Checks, checks, column, marks, rule_cells, type_figures }
 import ./main { play }

@@ -8,7 +8,10 @@ import ../share/region { box }
 import ./approvals
 import ./drafting
 import ./helpers/accounts { invited, joined, reviewer, signed_in }
-import ./helpers/actions { add_rule_to, add_test, approve_now, approver, copy_table, delete_table, remove_rule_from, retitle, sheet_of }
+import ./helpers/actions {
+  add_rule_to, add_test, approve_now, approver, copy_table, delete_table, remove_rule_from, retitle,
+  sheet_of,
+}
 import ./helpers/samples { change_base_of_r2, flawed_table, levy_2027, r2, r3 }
 import ./helpers/screens { Checks, checks, cliffs_on, due_at, relatives }
 import ./history

@@ -5,7 +5,9 @@ import ../share/money { Money }
 import ../share/region { box, max_cents }
 import ../share/rule { bracket }
 import ./helpers/accounts { invited, joined, reviewer }
-import ./helpers/actions { add_rule_to, add_test, approve_now, copy_table, everyone, remove_rule_from, retitle, start_table }
+import ./helpers/actions {
+  add_rule_to, add_test, approve_now, copy_table, everyone, remove_rule_from, retitle, start_table,
+}
 import ./helpers/samples { levy_2027 }
 import ./helpers/screens { relatives }
 import ./main { play }

@@ -5,7 +5,10 @@ import ../share/limits { Limits }
 import ../share/percent { Percent }
 import ../share/region { box }
 import ./helpers/accounts { joined, reviewer }
-import ./helpers/actions { add_rule_to, add_test, approve_now, change_details, change_outcome, go_back, remove_rule_from, sheet_of, start_table }
+import ./helpers/actions {
+  add_rule_to, add_test, approve_now, change_details, change_outcome, go_back, remove_rule_from,
+  sheet_of, start_table,
+}
 import ./helpers/samples { complete_table }
 import ./main { play }
 

@@ -6,8 +6,10 @@ import ../share/percent { Percent }
 import ../share/region { box }
 import ../share/rule { Outcome }
 import ./helpers/accounts { joined, reviewer }
-import ./helpers/actions { add_rule_to, add_test, approve_now, change_outcome, copy_table, go_back, remove_rule_from, remove_test, sheet_of, start_table, withdraw_now }
-import ./helpers/screens { all_withdrawn }
+import ./helpers/actions {
+  add_rule_to, add_test, approve_now, change_outcome, copy_table, go_back, remove_rule_from,
+  remove_test, sheet_of, start_table, withdraw_now,
+}
 import ./history
 import ./main { play }
 import ./tables

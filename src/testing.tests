@@ -5,7 +5,9 @@ import ../share/percent { Percent }
 import ../share/region { box }
 import ./drafting
 import ./helpers/accounts { joined, reviewer, signed_in }
-import ./helpers/actions { add_rule_to, add_test, change_expected, expecting, remove_test, sheet_of, start_table, test_of }
+import ./helpers/actions {
+  add_rule_to, add_test, change_expected, expecting, remove_test, sheet_of, start_table, test_of,
+}
 import ./helpers/samples { flat_tax, flawed_table }
 import ./helpers/screens { Checks, checks, column, facts, try_household }
 import ./history

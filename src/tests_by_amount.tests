@@ -6,7 +6,9 @@ import ../share/region { box, max_cents }
 import ../share/rule { bracket }
 import ./drafting
 import ./helpers/accounts { joined, reviewer }
-import ./helpers/actions { add_rule_to, add_test, approve_now, approver, everyone, go_back, start_table }
+import ./helpers/actions {
+  add_rule_to, add_test, approve_now, approver, everyone, go_back, start_table,
+}
 import ./helpers/samples { change_base_of_r2, flawed_table, levy_2027, r2 }
 import ./helpers/screens { Checks, checks, column, marks, type_figures }
 import ./main { play }
