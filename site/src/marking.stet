@@ -37,39 +37,17 @@ fn row_change(was: Sentence?, now: Sentence?) -> RowChange {
 fn line_pieces(was: Sentence, now: Sentence) -> List<Piece> {
   if not typed.has_right_to_left(was.typed + now.typed) { return pieces(was.text(), now.text()) }
   pieces(was.before, now.before)
-    + isolated(pieces(was.typed, now.typed))
+    + typed.isolated(pieces(was.typed, now.typed))
     + pieces(was.after, now.after)
 }
 
-fn isolated(marked: [Piece]) -> List<Piece> {
-  var found: List<Piece> = [unmarked(typed.isolate_start)]
-  for piece in marked {
-    // Without something between them, an old figure and a new one would be laid out as one.
-    if piece.change is :added and found.last()?.change == :removed {
-      found.push(unmarked("{typed.isolate_start}{typed.isolate_end}"))
-    }
-
-    for i, line in piece.text.split('\n').list() {
-      if i > 0 {
-        line_break = Piece { change: piece.change, text: "\n" }
-        found.extend([unmarked(typed.isolate_end), line_break, unmarked(typed.isolate_start)])
-      }
-
-      if line != "" {
-        found.push(Piece { change: piece.change, text: typed.one_paragraph(line) })
-      }
-    }
-  }
-
-  found + [unmarked(typed.isolate_end)]
-}
-
-fn unmarked(text: Str) -> Piece { Piece { change: :same, text } }
-
 // diff_view spells out a control character that was added or removed, but obeys one that wasn't.
 fn pieces(was: Str, now: Str) -> List<Piece> {
-  changed_words(was, now)
-    .map(it => if it.change is :same { unmarked(typed.without_controls(it.text)) } else { it })
+  changed_words(was, now).map(it => if it.change is :same {
+    Piece { ..it, text: typed.without_controls(it.text) }
+  } else {
+    it
+  })
 }
 
 // prose_diff keeps a figure in one piece, but won't compare two texts that have little in common.

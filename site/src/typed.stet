@@ -1,10 +1,11 @@
 // Shows what people have typed, so that it can't change how the words around it read. Every name,
 // title, purpose and reason goes through here on its way to a screen, and is saved as it was typed.
+import extra/prose_diff { Piece }
 import ../../share/wording { Sentence }
 
 // A browser lays out what's between these by itself, in the direction of its first letter.
-pub const isolate_start = "\u{2068}"
-pub const isolate_end = "\u{2069}"
+const isolate_start = "\u{2068}"
+const isolate_end = "\u{2069}"
 
 pub fn shown(typed: Str) -> Text {
   plain = without_controls(typed)
@@ -17,12 +18,42 @@ pub fn shown(typed: Str) -> Text {
 
 // For a purpose, whose lines are shown as they were typed.
 pub fn shown_by_line(typed: Str) -> Text {
-  typed.split('\n').list().map(line => shown(line)).join("\n")
+  by_line(typed, line => [shown(line)], line_break: [Text("\n")]).join("")
 }
 
 pub fn shown_in(sentence: Sentence) -> Text {
   Sentence { before, typed, after, keeps_lines } = sentence
   before + (if keeps_lines { shown_by_line(typed) } else { shown(typed) }) + after
+}
+
+// For a text that the redline has cut into pieces. It would spell out an isolate that was in a
+// marked piece, so each goes in a piece of its own.
+pub fn isolated(marked: [Piece]) -> List<Piece> {
+  var found: List<Piece> = [unmarked(isolate_start)]
+  for piece in marked {
+    // Without something between them, an old figure and a new one would be laid out as one.
+    if piece.change is :added and found.last()?.change == :removed {
+      found.push(unmarked("{isolate_start}{isolate_end}"))
+    }
+
+    Piece { change, text, .. } = piece
+    found.append(
+      by_line(
+        text,
+        line => if line == "" { [] } else { [Piece { change, text: one_paragraph(line) }] },
+        line_break: [unmarked(isolate_end), Piece { change, text: "\n" }, unmarked(isolate_start)],
+      )
+    )
+  }
+
+  found + [unmarked(isolate_end)]
+}
+
+fn unmarked(text: Str) -> Piece { Piece { change: :same, text } }
+
+// A line break would end an isolate, so a text that keeps its lines is shown one line at a time.
+fn by_line<T: Copy + Owned>(text: Str, show: fn(Str) -> List<T>, line_break: [T]) -> List<T> {
+  text.split('\n').list().map(line => show(line)).join(line_break)
 }
 
 // Leaves out the overrides, embeddings and isolates, with which text could get out of its own.
@@ -44,7 +75,7 @@ pub fn has_right_to_left(text: Str) -> Bool {
 }
 
 // The end of a paragraph would end an isolate too, so each becomes a space.
-pub fn one_paragraph(text: Str) -> Text {
+fn one_paragraph(text: Str) -> Text {
   var joined = ""
   for c in text.chars {
     joined.push_char(

@@ -11,3 +11,18 @@ expect shown_in(Sentence { before: "Purpose: ", typed: "א\n\nB", keeps_lines: t
 
 expect shown_in(Sentence { before: "R1 “", typed: "א\nB", after: "”" })
   == "R1 “\u{2068}א B\u{2069}”"
+
+test "each line of a marked text has its own isolate, which is never marked" {
+  marked = [Piece { change: :removed, text: "א\n4" }, Piece { change: :added, text: "5" }]
+  expect isolated(marked).map(it => (it.change, it.text)) == [
+    (:same, "\u{2068}"),
+    (:removed, "א"),
+    (:same, "\u{2069}"),
+    (:removed, "\n"),
+    (:same, "\u{2068}"),
+    (:removed, "4"),
+    (:same, "\u{2068}\u{2069}"),
+    (:added, "5"),
+    (:same, "\u{2069}"),
+  ]
+}
