@@ -3,7 +3,7 @@
 import time
 import server/members
 import server/private_rows { Private }
-import server/saved_state
+import server/saved_state { Tx }
 import server/store
 import ../share/content { Content, are_numbered, have_valid_numbers }
 import ../share/problems { Tally }
@@ -11,11 +11,9 @@ import ../share/region { Region }
 import ../share/rule { Rule }
 import ./allowance
 import ./roles { Role }
-import ./table_rules { inside }
+import ./table_rules { Row, inside, is_reviewer_of }
 
-// A form shows the message that follows each `where`.
-pub type UserName = Text
-  where not it.is_blank() and it.char_count() <= 100, "Enter a name of up to 100 characters."
+part state/accounts, state/allowances, state/copies
 
 pub data Approval { reviewer_id: Text, revision: Int, at: Moment }
 
@@ -65,25 +63,10 @@ pub data Entry {
   rules: List<Rule> = [],
 }
 
-// How much one person added to the histories, on the last day in UTC that they added anything.
-pub data Usage { day: time.Date, bytes: Int }
-
 pub data TableIndexes { author: store.Index<Text> }
 
 pub TableIndexes is store.Indexes<Text, Private<TaxTable>> {
   fn add_keys(edit self, _id: Text, row: Private<TaxTable>) { @author.add(row.owner) }
-}
-
-pub data OriginIndexes { original: store.Index<Text> }
-
-pub OriginIndexes is store.Indexes<Text, Text> {
-  fn add_keys(edit self, _copy_id: Text, original_id: Text) { @original.add(original_id) }
-}
-
-pub data SenderIndexes { sender: store.Index<Text> }
-
-pub SenderIndexes is store.Indexes<Text, Text> {
-  fn add_keys(edit self, _invitee_id: Text, sender_id: Text) { @sender.add(sender_id) }
 }
 
 pub type State {
@@ -156,30 +139,10 @@ pub State is saved_state.Stored {
 
   // This runs after every change, whichever mutation, job or sign-up made it. If a rule is broken,
   // nothing is saved.
-  fn rules(before: State, after: State, edit tx: saved_state.Tx) {
-    State { names, senders, tables, history, origins, usage } = after
+  fn rules(before: State, after: State, edit tx: Tx) {
+    State { names: _, senders: _, tables, history, origins: _, usage: _ } = after
 
-    only_own_name = names.all_changes(before.names, (member_id, _, _) => member_id == tx.user_id)
-    tx.guard_rule(
-      "only an admin can set someone else's name",
-      only_own_name or tx.role >= Role.admin.rank(),
-    )
-
-    is_sender_true = senders.all_changes(before.senders, (invitee_id, _, now) => match now {
-      some(sender_id) => sender_id == tx.user_id
-      none => tx.members.get(invitee_id)?.invited != true
-    })
-
-    tx.guard_rule("an open invitation is in the name of whoever last sent it", is_sender_true)
-
-    // A rule isn't told which accounts have changed, so this reads each open invitation.
-    are_senders_admins = senders.all().values().all(sender_id => {
-      tx.members.get(sender_id) is some(sender)
-        and sender.role >= Role.admin.rank()
-        and not sender.disabled
-    })
-
-    tx.guard_rule("an open invitation's sender is an active admin", are_senders_admins)
+    check_account_rules(before, after, edit tx)
 
     kept_author = tx.keeps_rule(
       "a table's author is whoever started it",
@@ -276,35 +239,7 @@ pub State is saved_state.Stored {
       tx.keeps_rule("a new entry says who changed its table, and how they left it", is_true)
     proved require kept_truth
 
-    is_origin_fixed = origins.all_changes(before.origins, (id, was, now) => {
-      if was is none { not before.tables.has(id) } else { now is none and not tables.has(id) }
-    })
-
-    kept_origin = tx.keeps_rule(
-      "a table's original is set when it's started, and only goes with it",
-      is_origin_fixed,
-    )
-    proved require kept_origin
-
-    is_copied = origins.all_changes(before.origins, (id, _, now) => {
-      original_id = now else return true
-      table_rules.is_true_copy(tables.get(id), before.tables.get(original_id), tx)
-    })
-
-    kept_copying = tx.keeps_rule(
-      "a copy starts with the purpose, ranges and rules of a table that its maker may see",
-      is_copied,
-    )
-    proved require kept_copying
-
-    // The rules above keep a table from being its own original, but a proof starts from any rows.
-    is_apart = tables.all_changes(before.tables, (id, _, _) => {
-      original_id = origins.get(id) else before.origins.get(id) else return true
-      original_id == id or tables.get(original_id) == before.tables.get(original_id)
-    })
-
-    kept_apart = tx.keeps_rule("no change touches both a copy and its original", is_apart)
-    proved require kept_apart
+    check_copy_rules(before, after, edit tx)
 
     kept_numbers = tx.keeps_rule(
       "a rule's or a test's number is never used again",
@@ -321,38 +256,7 @@ pub State is saved_state.Stored {
     )
     proved require kept_limits
 
-    has_room = tables.all_changes(before.tables, (_, was, now) => {
-      was is not none or (now is some(row) and tables.count_by(it => it.author, row.owner) <= 500)
-    })
-
-    kept_count = tx.keeps_rule("starting a table leaves its author with at most 500", has_room)
-    proved require kept_count
-
-    used_before = allowance.used_today(before.usage.get(tx.user_id), tx.now)
-    charged = allowance.used_today(usage.get(tx.user_id), tx.now) - used_before
-    is_charged = history.all_changes(before.history, (_, _, now) => {
-      entry = now else return true
-      charged >= allowance.size_of(inside(entry))
-    })
-
-    never_refunded = usage.all_changes(before.usage, (_, was, now) => {
-      allowance.used_today(now, tx.now) >= allowance.used_today(was, tx.now)
-    })
-
-    kept_usage = tx.keeps_rule(
-      "each entry counts toward its maker's allowance for the rest of the day",
-      is_charged and never_refunded,
-    )
-    proved require kept_usage
-
-    kept_allowance = tx.keeps_rule(
-      "nobody starts or edits a table after adding 20 MB in a day",
-      tables.all_changes(
-        before.tables,
-        (_, was, now) => table_rules.keeps_within_allowance(was, now, used_before),
-      ),
-    )
-    proved require kept_allowance
+    check_allowance_rules(before, after, edit tx)
 
     // No mutation gives two rules or two tests one number, or leaves an entry without its table.
     if not tx.skips_proof {

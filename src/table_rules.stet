@@ -124,13 +124,6 @@ pub fn keeps_within_limits(was: Row?, now: Row?) -> Bool {
   inside(next).content.rules.size <= 100 and inside(next).content.tests.size <= 200
 }
 
-// `used` is what the caller had already added today. It never stops an approval, a withdrawal or a
-// deletion.
-pub fn keeps_within_allowance(was: Row?, now: Row?, used: Int) -> Bool {
-  next = now else return true
-  used < 20_000_000 or (was is some(previous) and inside(previous).content == inside(next).content)
-}
-
 // Going back is the one way for a number to return, and it brings its own rule with it.
 pub fn reuses_no_number(id: Str, was: Row?, now: Row?, history: History) -> Bool {
   (some(previous), some(next)) = (was, now) else return true
@@ -178,20 +171,7 @@ pub fn describes(entry: Entry, saved: TaxTable, cancels_approval: Bool, tx: Tx) 
     and entry.cancelled_approval == cancels_approval
 }
 
-// Whether `now` may be started as a copy of `original`. The rules for any new table keep tests and
-// approvals out of it.
-pub fn is_true_copy(now: Row?, original: Row?, tx: Tx) -> Bool {
-  (some(next), some(source)) = (now, original) else return false
-  (copied, given) = (inside(next).content, inside(source).content)
-  (source.owner == tx.user_id or is_reviewer_of(source, tx))
-    and inside(next).revision == 1
-    and copied.purpose == given.purpose
-    and copied.scope == given.scope
-    and copied.rules == given.rules
-    and copied.rules_made == given.rules_made
-}
-
-fn is_reviewer_of(row: Row, tx: Tx) -> Bool {
+pub fn is_reviewer_of(row: Row, tx: Tx) -> Bool {
   tx.role >= Role.reviewer.rank() and tx.user_id != row.owner
 }
 
