@@ -90,7 +90,7 @@ NOTES.md has the rules.
 
 ## Where things are
 - share/ is the tax logic, which both sides run. Start at region.stet and finder.stet, and for what a household owes, at amounts.stet and cliffs.stet.
-- src/ is the server. state.stet has what's saved, table_rules.stet what every change has to respect, access.stet who may do what, and allowance.stet how much one person may save. redline.stet finds the approval that a redline starts from, and copies.stet copies a table and finds its original and its copies. privacy.stet is only a proof.
+- src/ is the server. state.stet and its parts in state/ have what's saved and what every change has to respect, access.stet who may do what, and allowance.stet how much one person may save. redline.stet finds the approval that a redline starts from, and copies.stet copies a table and finds its original and its copies. privacy.stet is only a proof.
 - site/src/ is the page. Start at table_screen.stet. marking.stet says what the redline marks, and typed.stet keeps typed text from turning the words around it. site/catalogs/en.json rewords one of Stet's messages for the same reason.
 - After changing a saved type, run `stet accept`.
 

@@ -4,8 +4,7 @@ import calls
 import server/backend { User }
 import server/private_rows { Private }
 import ./roles { Role }
-import ./state { State, TaxTable }
-import ./table_rules
+import ./state { State, TaxTable, inside }
 
 // Returns what's in a row, or none if the user may not see it.
 pub fn open<T>(user: User, row: Private<T>) -> read T? {
@@ -35,9 +34,7 @@ pub table refusal(action: Action, is_author: Bool) -> Str? {
 pub data Opened { id: Text, author_id: Text, saved: TaxTable }
 
 pub spec fn Opened.is_in(self, db: State) -> Bool {
-  db.tables.row(@id) is some(row)
-    and row.owner == @author_id
-    and identical(table_rules.inside(row), @saved)
+  db.tables.row(@id) is some(row) and row.owner == @author_id and identical(inside(row), @saved)
 }
 
 pub fn Opened.allows(self, user: User, action: Action) -> Bool {

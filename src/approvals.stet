@@ -4,8 +4,7 @@ import server/backend { Tx, User }
 import ./access
 import ./redline
 import ./revisions
-import ./state { Approval, State, TaxTable }
-import ./table_rules { inside }
+import ./state { Approval, State, TaxTable, inside }
 import ./tables { Standing }
 
 const edited_meanwhile =

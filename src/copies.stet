@@ -6,8 +6,7 @@ import ../share/rule
 import ./access { Opened }
 import ./account
 import ./revisions
-import ./state { State }
-import ./table_rules { inside }
+import ./state { State, inside }
 
 // Copies a table as it now stands, whatever the screen showed, and returns the copy's id.
 export mutation make(user: User, edit db: State, edit tx: Tx, id: Text, title: Title) -> Text {

@@ -7,8 +7,7 @@ import ../share/rule { Rule, Terms }
 import ./access
 import ./example
 import ./revisions
-import ./state { State }
-import ./table_rules { inside }
+import ./state { State, inside }
 import ./tables { Stamp, stamp_of }
 
 // Returns the new table's id.

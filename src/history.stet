@@ -5,8 +5,7 @@ import ../share/content { Content }
 import ./access
 import ./account
 import ./revisions
-import ./state { State }
-import ./table_rules { inside }
+import ./state { State, inside }
 import ./tables { Stamp, stamp_of }
 
 pub data Event {

@@ -3,8 +3,7 @@ import server/backend { User }
 import ../share/content { Content }
 import ./access { Opened }
 import ./account
-import ./state { Entry, State, TaxTable, Vetted }
-import ./table_rules { History }
+import ./state { Entry, History, State, TaxTable, Vetted }
 
 // `content` is none if an earlier build didn't keep what was approved.
 pub type Baseline =
@@ -33,8 +32,9 @@ pub fn baseline(user: User, db: State, opened: Opened) -> Baseline {
   claim result.is_right_for(db, opened.saved)
 
   if opened.saved.last_approved is none { return :never_approved }
-  vetted =
-    opened.saved.vetted() else last_cancelled(user, db.history, opened) else return :all_withdrawn
+  vetted = opened.saved.approval_in_force()
+    else last_cancelled(user, db.history, opened)
+    else return :all_withdrawn
   :approval(account.name_of(db, vetted.reviewer_id), vetted.revision, vetted.content)
 }
 

@@ -9,8 +9,7 @@ import ../share/problems { Tally }
 import ../share/wording
 import ./access { Opened }
 import ./allowance
-import ./state { Approval, Cancelled, Entry, State, TaxTable, Vetted }
-import ./table_rules { Row, inside }
+import ./state { Approval, Cancelled, Entry, Row, State, TaxTable, Vetted, inside }
 
 // `after` is `before` with one table saved, and one entry added to the end of its history. The
 // proofs of `State.rules` rest on this, and needn't read how a save is done.
@@ -44,7 +43,7 @@ spec fn is_one_entry(
     and before.history.row(key) is none
     and after.history.row(key) is some(entry)
     and entry.owner == row.owner
-    and table_rules.describes(inside(entry), inside(row), cancels_approval, tx)
+    and state.describes(inside(entry), inside(row), cancels_approval, tx)
     and after.usage.differs_only_at(before.usage, tx.user_id)
     and used_today(after, tx) == used_today(before, tx) + allowance.size_of(inside(entry))
 }
@@ -174,7 +173,7 @@ pub fn revise(edit db: State, tx: Tx, opened: Opened, content: Content, summary:
 }
 
 fn cancelled_by_edit(saved: TaxTable) -> Cancelled {
-  if saved.approval is none { saved.last_cancelled } else { :recorded(saved.vetted()) }
+  if saved.approval is none { saved.last_cancelled } else { :recorded(saved.approval_in_force()) }
 }
 
 // The redline goes back to `last_cancelled` if this approval is withdrawn.

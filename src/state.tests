@@ -129,7 +129,7 @@ fn edit_table(edit current: State, change: fn(edit TaxTable)) {
 
 fn retitle(edit current: State) {
   edit_table(edit current, it => {
-    if it.vetted() is some(cancelled) { it.last_cancelled = :recorded(cancelled) }
+    if it.approval_in_force() is some(cancelled) { it.last_cancelled = :recorded(cancelled) }
     it.content.title = "Duty"
     it.revision += 1
   })
@@ -232,7 +232,7 @@ test "an approved table has no gap, conflict or failing test" {
   var approved = State {}
   approved.tables.insert("1", table_by("ann"))
   approve_as(edit approved, "rita")
-  expect table_rules.approval_is_sound(approved.tables.get("1"))
+  expect approval_is_sound(approved.tables.get("1"))
 
   tax = Outcome.tax(Money { cents: 1 })
   household = Household { income: 5, age: 40, dependents: 0 }
@@ -249,7 +249,7 @@ test "an approved table has no gap, conflict or failing test" {
   })
 
   approve_as(edit approved, "rita")
-  expect not table_rules.approval_is_sound(approved.tables.get("1"))
+  expect not approval_is_sound(approved.tables.get("1"))
 }
 
 // An entry that's true of Ann's table as she started it.

@@ -6,8 +6,7 @@ import ./access { Opened }
 import ./account
 import ./copies { Relative }
 import ./redline { Baseline }
-import ./state { State, TaxTable }
-import ./table_rules { inside }
+import ./state { State, TaxTable, inside }
 
 pub type Status = draft | ready | approved
 
