@@ -1,5 +1,4 @@
 // Breaks each rule on approvals, with the helpers in src/state.tests.
-
 import ../../share/money { Money }
 import ../../share/region { Household, box }
 import ../../share/rule { Outcome }

@@ -1,5 +1,4 @@
 // Breaks each rule on copies, with the helpers in src/state.tests.
-
 import ../../share/region { box }
 
 const untrue_copy =
