@@ -3,9 +3,10 @@ import calls
 import widgets/dialog
 import widgets/relative_time { RelativeTime }
 import ../../src/history { Event }
-import ../../src/tables { Sheet, Stamp }
+import ../../src/tables { Sheet }
 import ./form_parts { approval_warning }
 import ./saved_sentence
+import ./stamp { stamp_of }
 import ./typed
 
 pub view HistoryList(sheet: Sheet) {
@@ -28,7 +29,7 @@ pub view HistoryList(sheet: Sheet) {
 }
 
 view EventRow(sheet: Sheet, shown: Event) {
-  live decision = calls.deciding_on(Stamp { id: sheet.id, revision: sheet.revision })
+  live decision = calls.deciding_on(stamp_of(sheet))
 
   <li>
     <div class="row">

@@ -9,8 +9,9 @@ import ../../share/region { Household }
 import ../../share/rule { Outcome, Rule }
 import ../../share/wording
 import ../../src/drafting
-import ../../src/tables { Sheet, Stamp }
+import ../../src/tables { Sheet }
 import ./outcome_badge { OutcomeBadge }
+import ./stamp { stamp_of }
 
 // `outcome` is the one that the household would be given.
 data Offer { key title: Text, effect: Text, outcome: Outcome, reshape: Reshape }
@@ -48,10 +49,8 @@ pub view Remedies(
   on.write: Limits,
   on.rewrite: Int,
 ) {
-  live stamp = Stamp { id: sheet.id, revision: sheet.revision }
-
   <div class="remedies">
-    for offer in offers(sheet, problem, household) { <OfferButton stamp={@stamp} offer={offer}/> }
+    for offer in offers(sheet, problem, household) { <OfferButton sheet={sheet} offer={offer}/> }
     if problem is :gap(uncovered) {
       <button on.click={on.write(Limits(uncovered))}>
         <Icon name={icons.plus}/>"Write a rule for this gap"
@@ -65,8 +64,8 @@ pub view Remedies(
   </div>
 }
 
-view OfferButton(stamp: Stamp, offer: Offer) {
-  live decision = calls.deciding_on(stamp)
+view OfferButton(sheet: Sheet, offer: Offer) {
+  live decision = calls.deciding_on(stamp_of(sheet))
 
   <button
     class="plain offer"

@@ -8,9 +8,10 @@ import ../../share/region { Axis }
 import ../../share/wording
 import ../../src/copies { Relative }
 import ../../src/drafting
-import ../../src/tables { Sheet, Stamp }
+import ../../src/tables { Sheet }
 import ./details_dialogs { CopyDialog, DetailsDialog }
 import ./rules_file
+import ./stamp { stamp_of }
 import ./typed
 
 pub view Heading(sheet: Sheet) {
@@ -95,7 +96,7 @@ fn download(sheet: Sheet) {
 }
 
 view DeleteButton(sheet: Sheet) {
-  live decision = calls.deciding_on(Stamp { id: sheet.id, revision: sheet.revision })
+  live decision = calls.deciding_on(stamp_of(sheet))
 
   <button
     class="ghost"
