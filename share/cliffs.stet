@@ -1,6 +1,7 @@
 // Finds where one more cent of income changes what a household owes by more than a cent.
 import ./amounts { due }
-import ./region { Axis, Cents, Household, Region, max_cents }
+import ./bands
+import ./region { Cents, Household, Region, max_cents }
 import ./rule { Outcome, Rule, has_only }
 
 // `household` has the lower of the two incomes. `below` is its outcome, and `above` is what it
@@ -146,26 +147,26 @@ fn find_at_income(scope: Region, rules: [Rule], income: Cents) -> List<Cliff> {
     invariant is_done_to(found, scope, rules, income, age, 0)
 
     // Within a band, whoever is at a cliff has a neighbor there who has already been met.
-    prove starts_band(scope, near, :age, age) or every cliff: Cliff {
+    prove bands.one_starts_at(scope, near, :age, age) or every cliff: Cliff {
       if cliff.is_real_in(scope, rules)
           and (cliff.household.income, cliff.household.age) == (income, age) {
         cliff.is_also_at(age - 1, cliff.household.dependents, scope, rules)
       }
     }
 
-    if not starts_band(scope, near, :age, age) { continue }
+    if not bands.one_starts_at(scope, near, :age, age) { continue }
     row = near.filter(it => it.region.age.has(age))
     for dependents in 0..=region.max_dependents {
       invariant is_done_to(found, scope, rules, income, age, dependents)
 
       household = Household { income, age, dependents }
-      prove starts_band(scope, row, :dependents, dependents) or every cliff: Cliff {
+      prove bands.one_starts_at(scope, row, :dependents, dependents) or every cliff: Cliff {
         if cliff.is_real_in(scope, rules) and cliff.household == household {
           cliff.is_also_at(age, dependents - 1, scope, rules)
         }
       }
 
-      if not starts_band(scope, row, :dependents, dependents) { continue }
+      if not bands.one_starts_at(scope, row, :dependents, dependents) { continue }
 
       // The rules that were filtered out have no say about this household.
       prove every cliff: Cliff {
@@ -209,12 +210,4 @@ spec fn is_done_to(
         is_listed(found, cliff)
       }
     }
-}
-
-// If it doesn't, a household with this value is treated just like one with a value one lower.
-fn starts_band(scope: Region, rules: [Rule], axis: Axis, value: Int) -> Bool {
-  value == scope.along(axis).low or rules.any(rule => {
-    span = rule.region.along(axis)
-    value == span.low or value == span.high + 1
-  })
 }

@@ -1,6 +1,7 @@
 // Finds the households that no rule covers, and those that two rules treat differently. It works on
 // whole regions and never samples, so it can't step over a gap of one cent.
-import ./region { Axis, Household, Region, Span, any_has, count_having }
+import ./bands
+import ./region { Axis, Household, Region, Span, any_has, contains, count_having }
 import ./rule { Rule, is_covered, is_disputed }
 
 // The lowest incomes come first. Each gap is as long as it can be in dependents, and is joined with
@@ -20,10 +21,6 @@ pub fn gaps(scope: Region, rules: [Rule]) -> List<Region> {
 
 spec fn is_left(part: Region, covered: [Region], household: Household) -> Bool {
   part.has(household) and not any_has(covered, household)
-}
-
-spec fn contains(outer: Span, inner: Span) -> Bool {
-  outer.low <= inner.low and inner.high <= outer.high
 }
 
 // They're in order of their fewest dependents, and have no number of them that `part` doesn't.
@@ -57,35 +54,13 @@ fn uncovered(part: Region, covered: [Region], axis: Axis) -> List<Region> {
         == Int(is_left(part, covered, household) and Region.only(household).along(axis).low < low)
     }
 
-    span = band_from(Span { low, high: whole.high }, covered, axis)
+    span = bands.first(Span { low, high: whole.high }, covered, axis)
     (band, here) = (part.replacing(axis, span), covered.filter(it => it.along(axis).has(low)))
     found.append(if axis is :income { uncovered(band, here, :age) } else { runs(band, here) })
     low = span.high + 1
   }
 
   region.join_along(found, axis)
-}
-
-// Returns the start of `rest`, as far as the first place where a region starts or stops.
-fn band_from(rest: Span, covered: [Region], axis: Axis) -> Span {
-  claim result.low == rest.low and result.high <= rest.high
-  claim every it in covered { is_all_or_none(it.along(axis), result) }
-
-  var band = rest
-  for done, it in covered {
-    invariant band.low == rest.low and band.high <= rest.high
-    invariant every earlier in covered[..done] { is_all_or_none(earlier.along(axis), band) }
-
-    Span { low, high } = it.along(axis)
-    if high < band.low { continue }
-    band = Span { ..band, high: min(band.high, if band.low < low { low - 1 } else { high }) }
-  }
-
-  band
-}
-
-spec fn is_all_or_none(span: Span, band: Span) -> Bool {
-  contains(span, band) or span.high < band.low or band.high < span.low
 }
 
 // What's left of `column`, all of whose incomes and ages are in each of `covered`.

@@ -1,25 +1,8 @@
 // Lays a table out as a grid, with a row for each band of income and a column for each band of age.
 // A band runs from one rule's boundary to the next, so a single cent gets a row like any other.
-import ./region { Axis, Dependents, Household, Region, Span }
+import ./bands
+import ./region { Dependents, Region, Span }
 import ./rule { Rule, Verdict }
-
-// Cuts `scope` along one axis, wherever a rule starts or stops within it.
-pub fn bands(scope: Region, rules: [Rule], axis: Axis) -> List<Span> {
-  whole = scope.along(axis)
-  var starts: List<Int> = [whole.low, whole.high + 1]
-  for rule in rules {
-    covered = rule.region.overlap(scope) else continue
-    starts.extend([covered.along(axis).low, covered.along(axis).high + 1])
-  }
-
-  starts.sort()
-  var found = List<Span>()
-  for i in 1..starts.size {
-    if starts[i - 1] < starts[i] { found.push(Span { low: starts[i - 1], high: starts[i] - 1 }) }
-  }
-
-  found
-}
 
 // Households that the same rules apply to. `width` is how many columns they fill.
 pub data Tile { region: Region, width: Int = 1, rule_numbers: List<Int>, verdict: Verdict }
@@ -32,7 +15,7 @@ const max_cells = 2_500
 // Returns the grid for one number of dependents, or none if it would be too large.
 pub fn lay_out(scope: Region, rules: [Rule], dependents: Dependents) -> Grid? {
   slice = Region { ..scope, dependents: Span { low: dependents, high: dependents } }
-  (incomes, ages) = (bands(slice, rules, :income), bands(slice, rules, :age))
+  (incomes, ages) = (bands.all(slice, rules, :income), bands.all(slice, rules, :age))
   if incomes.size * ages.size > max_cells { return none }
 
   rows =

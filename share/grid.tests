@@ -1,16 +1,6 @@
 import ./finder { TinyRule, numbered, tiny_rules }
-import ./region { TinyRegion, box, max_cents, tiny_households }
+import ./region { TinyRegion, box, tiny_households }
 import ./rule { Outcome }
-
-test "a missing cent gets a band of its own, and a rule outside the ranges cuts nothing" {
-  rules = numbered([
-    (box((0, 299)), :exempt),
-    (box((301, max_cents)), :exempt),
-    (box((50, 60), age: (0, 17)), :exempt),
-  ])
-  expect bands(box((0, max_cents), age: (18, 99)), rules, :income).map(it => (it.low, it.high))
-    == [(0, 299), (300, 300), (301, max_cents)]
-}
 
 test "a grid that's too large to read isn't laid out" {
   rules =

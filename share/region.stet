@@ -25,6 +25,10 @@ pub data Span { low: Cents, high: Cents } where low <= high
 
 pub fn Span.has(self, value: Int) -> Bool { @low <= value <= @high }
 
+pub spec fn contains(outer: Span, inner: Span) -> Bool {
+  outer.low <= inner.low and inner.high <= outer.high
+}
+
 pub fn Span.overlap(self, other: Span) -> Span? {
   (low, high) = (max(@low, other.low), min(@high, other.high))
   if low <= high { Span { low, high } } else { none }

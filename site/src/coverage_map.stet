@@ -1,5 +1,6 @@
 // A map of who gets what. It shows the number of dependents that the current household has.
 import page
+import ../../share/bands
 import ../../share/cliffs { Cliff }
 import ../../share/content { Content }
 import ../../share/grid { Grid, Tile }
@@ -22,7 +23,7 @@ pub view CoverageMap(
     content.scope.first()
   }
 
-  live slices = grid.bands(content.scope, content.rules, :dependents)
+  live slices = bands.all(content.scope, content.rules, :dependents)
 
   <figure class="card stack map">
     <figcaption class="row">
