@@ -60,7 +60,7 @@ fn uncovered(part: Region, covered: [Region], axis: Axis) -> List<Region> {
     low = span.high + 1
   }
 
-  region.join_along(found, axis)
+  join_along(found, axis)
 }
 
 // What's left of `column`, all of whose incomes and ages are in each of `covered`.
@@ -95,6 +95,51 @@ fn runs(column: Region, covered: [Region]) -> List<Region> {
   }
 
   found
+}
+
+// Joins the regions that line up along `axis`, so that one gap isn't reported as several. There's
+// nothing to join in dependents, where `runs` has already made each as long as it can be.
+fn join_along(regions: [Region], axis: Axis) -> List<Region> {
+  proved require axis is not :dependents
+
+  claim every household: Household {
+    count_having(result, household) == count_having(regions, household)
+  }
+
+  lined_up = regions.sorted_by(region => line_up_key(region, axis))
+  var found = List<Region>()
+  for done, region in lined_up {
+    invariant every household: Household {
+      count_having(found, household) == count_having(lined_up[..done], household)
+    }
+
+    if found.last() is some(last) and joined(last, region, axis) is some(both) {
+      found[found.size - 1] = both
+    } else {
+      found.push(region)
+    }
+  }
+
+  found
+}
+
+// Sorting by this puts a region just before the one that continues it in income, or else in age.
+fn line_up_key(region: Region, axis: Axis) -> (Int, Int, Int) {
+  (income, age, dependents) = region.order()
+  if axis is :income { (age, dependents, income) } else { (income, dependents, age) }
+}
+
+// Returns one region in place of two, if `next` starts just where `region` ends.
+fn joined(region: Region, next: Region, axis: Axis) -> Region? {
+  claim if result is some(both) {
+    every household: Household {
+      Int(both.has(household)) == Int(region.has(household)) + Int(next.has(household))
+    }
+  }
+
+  (first, second) = (region.along(axis), next.along(axis))
+  if first.high + 1 != second.low or region.replacing(axis, second) != next { return none }
+  region.replacing(axis, Span { low: first.low, high: second.high })
 }
 
 // Two rules, and the households that they give different outcomes to.

@@ -69,6 +69,11 @@ test "a gap that runs beside several rules is reported once" {
   expect gaps(box((0, 99)), rules) == [box((0, 99), age: (65, 150))]
 }
 
+test "neighbors are joined in any order, but not across a missing cent" {
+  pieces = [box((6, 9), age: (0, 64)), box((0, 5)), box((11, 20)), box((6, 9), age: (65, 150))]
+  expect join_along(join_along(pieces, :age), :income) == [box((0, 9)), box((11, 20))]
+}
+
 test "the finder agrees with asking each household" (within: TinyRegion, drawn: List<TinyRule>) {
   (scope, rules) = (within.region(), tiny_rules(drawn))
   (found_gaps, found_conflicts) = (gaps(scope, rules), conflicts(scope, rules))

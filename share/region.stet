@@ -139,50 +139,5 @@ fn Region.beside(self, hole: Region, axis: Axis) -> List<Region> {
   pieces
 }
 
-// Returns one region in place of two, if `next` starts just where this one ends.
-fn Region.joined(self, next: Region, axis: Axis) -> Region? {
-  claim if result is some(both) {
-    every household: Household {
-      Int(both.has(household)) == Int(@has(household)) + Int(next.has(household))
-    }
-  }
-
-  (first, second) = (@along(axis), next.along(axis))
-  if first.high + 1 != second.low or @replacing(axis, second) != next { return none }
-  @replacing(axis, Span { low: first.low, high: second.high })
-}
-
-// Joins the regions that line up along `axis`, so that one gap isn't reported as several.
-pub fn join_along(regions: [Region], axis: Axis) -> List<Region> {
-  claim every household: Household {
-    count_having(result, household) == count_having(regions, household)
-  }
-
-  lined_up = regions.sorted_by(region => region.line_up_key(axis))
-  var runs = List<Region>()
-  for done, region in lined_up {
-    invariant every household: Household {
-      count_having(runs, household) == count_having(lined_up[..done], household)
-    }
-
-    if runs.last()?.joined(region, axis) is some(both) {
-      runs[runs.size - 1] = both
-    } else {
-      runs.push(region)
-    }
-  }
-
-  runs
-}
-
-// Sorting by this puts a region just before the one that continues it along `axis`.
-fn Region.line_up_key(self, axis: Axis) -> (Int, Int, Int) {
-  match axis {
-    :income => (@age.low, @dependents.low, @income.low)
-    :age => (@income.low, @dependents.low, @age.low)
-    :dependents => (@income.low, @age.low, @dependents.low)
-  }
-}
-
 // A key for listing regions, from the lowest income up.
 pub fn Region.order(self) -> (Int, Int, Int) { (@income.low, @age.low, @dependents.low) }

@@ -47,8 +47,3 @@ test "cutting works at the very top and bottom of each range" {
   expect everyone.without(everyone).is_empty()
   expect everyone.without(box((1, max_cents - 1))) == [box((0, 0)), box((max_cents, max_cents))]
 }
-
-test "neighbors are joined in any order, but not across a missing cent" {
-  pieces = [box((6, 9), age: (0, 64)), box((0, 5)), box((11, 20)), box((6, 9), age: (65, max_age))]
-  expect join_along(join_along(pieces, :age), :income) == [box((0, 9)), box((11, 20))]
-}
