@@ -8,19 +8,13 @@ import ./roles { Role }
 import ./state { State }
 import ./tables { Listed, Sheet }
 
-pub type Query = list | sheet | history(cursor: Text)
+pub type Query = sheet | history(cursor: Text)
 
-type Reply =
-  | list(List<Listed>)
-  | sheet(Sheet)
-  | history(Events)
-  | refused(CallError)
-  | failed(error.Error)
+type Reply = sheet(Sheet) | history(Events) | refused(CallError) | failed(error.Error)
 
 fn ask(user: User, db: State, id: Str, query: Query) -> Reply {
   {
     match query {
-      :list => Reply.list(tables.list(user, db))
       :sheet => Reply.sheet(tables.one(user, db, id))
       :history(cursor) => Reply.history(history.page(user, db, id, cursor))
     }
@@ -34,6 +28,8 @@ fn ask(user: User, db: State, id: Str, query: Query) -> Reply {
 
 // Whatever table she asks about, the reply or the refusal is what it would be without the row
 // `hidden_id`. This doesn't call access.stet, or a mistake there would change the rule too.
+// The list of tables isn't here, since a proof can't compare two walks of different tables.
+// `tables.list` claims which ones it has.
 pub fn hidden_table_changes_no_reply(
   edit db: State,
   user: User,
@@ -42,9 +38,6 @@ pub fn hidden_table_changes_no_reply(
   hidden_id: Str,
 ) -> ProofOnly<Bool> fails nothing {
   claim result
-
-  // A proof can't compare two walks of the tables. `tables.list` claims which ones it has.
-  if query is :list { return proof_only(true) }
 
   hidden = db.tables.get(hidden_id) else return proof_only(true)
   if hidden.owner == user.id or user.role > Role.author.rank() { return proof_only(true) }
@@ -56,7 +49,7 @@ pub fn hidden_table_changes_no_reply(
 }
 
 // A copy's link to its original is in a table of its own, which the proof above leaves in place.
-// Her replies and her list are also what they would be without the link, unless the copy is hers.
+// Her replies are also what they would be without the link, unless the copy is hers.
 pub fn hidden_copy_changes_no_reply(
   edit db: State,
   user: User,
@@ -84,4 +77,20 @@ pub fn hidden_copy_changes_no_reply(
   }
 
   proof_only(identical(before, after))
+}
+
+// Her list of tables doesn't depend on any link, whoever made the copy.
+pub fn link_changes_no_list(edit db: State, user: User, copy_id: Str) -> ProofOnly<Bool>
+    fails nothing {
+  claim result
+
+  before = her_list(user, db)
+  db.origins.remove(copy_id)
+  after = her_list(user, db)
+  proof_only(identical(before, after))
+}
+
+// This is never none, since `tables.list` claims that it succeeds.
+fn her_list(user: User, db: State) -> List<Listed>? {
+  some(tables.list(user, db)) catch _ { none }
 }
