@@ -1,4 +1,4 @@
-// Amendments that settle a gap or a conflict in one step, and touch nobody else.
+// Amendments that cover a household in a gap, or settle a conflict, in one step.
 import ./content { Content }
 import ./region { Axis, Household, Region, Span, any_has }
 import ./rule { Outcome, Rule, gives, is_covered, is_disputed }
@@ -86,7 +86,8 @@ pub proof fn giving_way_settles_just_the_dispute(content: Content, loser: Rule, 
   }
 }
 
-// A rule beside a gap, and the region that it would have once it reached across.
+// A rule, and the region that it would have once its boundary on `axis` had moved across a gap. The
+// rule needn't touch the gap.
 pub data Stretch { rule: Rule, axis: Axis, region: Region }
 
 pub fn Stretch.reshape(self) -> Reshape { Reshape { number: @rule.number, regions: [@region] } }
@@ -193,8 +194,8 @@ fn stretch(content: Content, rule: Rule, gap: Region, shown: Household, axis: Ax
   Stretch { rule, axis, region: rule.region.replacing(axis, wider) }
 }
 
-// What pressing "Stretch …" does to the table.
-pub proof fn stretching_settles_just_the_gap(
+// What pressing "Stretch …" does to the table. It may leave others in the gap uncovered.
+pub proof fn stretching_settles_the_household_shown(
   content: Content,
   gap: Region,
   shown: Household,

@@ -13,7 +13,8 @@ import ./state { database }
 import ./tables
 import ./testing
 
-// To keep one user from filling the server, add `calls_per_tenant` (`stet doc OVERLOAD`).
+// allowance.stet limits how much one person may save, apart from approvals and withdrawals. To
+// limit how many calls she may make as well, add `calls_per_tenant` (`stet doc OVERLOAD`).
 pub fn config() -> http.Config {
   http.Config {
     logged_params: ["id"],  // The log shows each mutation's id, so it mustn't be a secret.

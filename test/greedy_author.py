@@ -1,5 +1,5 @@
 #!/usr/bin/env python3
-"""Has strangers save all that they can on a small server, and then has others do a hard day's work.
+"""Has greedy authors save all they can on a small server, and then has others do a hard day's work.
 
 Each edit keeps the table's rules in its history, so a call of 85 bytes can save 100,000.
 """
@@ -18,36 +18,36 @@ def full_table(author, label):
     return table
 
 
-def save_until_refused(stranger):
-    table = full_table(stranger, "\N{MONEY BAG}" * 80)
+def save_until_refused(glutton):
+    table = full_table(glutton, "\N{MONEY BAG}" * 80)
     for revision in range(101, 10_000):
         seen = {"id": table, "revision": revision}
         try:
-            stranger.call("history/restore", seen=seen, number=1 if revision % 2 else 101)
+            glutton.call("history/restore", seen=seen, number=1 if revision % 2 else 101)
         except Refused as refusal:
-            print(f"the stranger was stopped at revision {revision}: {refusal}")
+            print(f"the greedy author was stopped at revision {revision}: {refusal}")
             return refusal.status
-    raise SystemExit("the stranger was never stopped")
+    raise SystemExit("the greedy author was never stopped")
 
 
-def copy_until_refused(stranger):
-    table = full_table(stranger, "\N{MONEY BAG}" * 80)
+def copy_until_refused(glutton):
+    table = full_table(glutton, "\N{MONEY BAG}" * 80)
     for made in range(499):
         try:
-            stranger.call("copies/make", id=table, title="Levy")
+            glutton.call("copies/make", id=table, title="Levy")
         except Refused as refusal:
-            print(f"the stranger was stopped at {made} copies: {refusal}")
+            print(f"the greedy author was stopped at {made} copies: {refusal}")
             assert "after midnight UTC" in str(refusal)
             return
-    raise SystemExit("the stranger's copies didn't count toward his day")
+    raise SystemExit("the greedy author's copies didn't count toward his day")
 
 
-def start_tables_until_refused(stranger):
+def start_tables_until_refused(glutton):
     for started in range(2_000):
         try:
-            stranger.call("drafting/start_example")
+            glutton.call("drafting/start_example")
         except Refused as refusal:
-            print(f"the stranger was stopped at {started} tables: {refusal}")
+            print(f"the greedy author was stopped at {started} tables: {refusal}")
             return
     raise SystemExit("one account put 2,000 tables on every reviewer's list, and wasn't stopped")
 
@@ -70,9 +70,9 @@ def work_for_a_day(author, reviewer):
 
 
 with built_server.running(STET_MEMORY="256M"):
-    stranger, author = built_server.invited("mal"), built_server.invited("ann")
+    glutton, author = built_server.invited("mal"), built_server.invited("ann")
     start_tables_until_refused(built_server.invited("max"))
     copy_until_refused(built_server.invited("mo"))
-    status = save_until_refused(stranger)
+    status = save_until_refused(glutton)
     work_for_a_day(author, built_server.admin())
     assert status == 400, "it should be his own limit that stops him, and not the server's"
