@@ -33,8 +33,10 @@
 A visitor sees only the sign-in form, which tells a newcomer to ask an admin.
 
 ## Other rules
+Those that README.md gives aren't repeated here.
+
 **Ranges and outcomes**
-- Incomes are from $0.00 to $999,999,999,999.99, ages are whole years from 0 to 150, and a household has up to 99 dependents. Both ends of a range are included. An end that's left blank has no limit, and nor does one at the top of its axis.
+- Incomes are from $0.00 to $999,999,999,999.99, ages are whole years from 0 to 150, and a household has up to 99 dependents. An end of a range that's left blank has no limit, and nor does one at the top of its axis.
 - A fraction of a cent that's typed is refused, and never rounded.
 - An outcome is an exemption, a rate on the whole income, a fixed tax, a credit or a bracket. A rate, a fixed tax and a credit are above zero, so "nothing to pay" has one spelling.
 - A bracket is a base, plus a rate on any income over a threshold, and is always worded with all three figures. The base and the threshold may be zero or blank. With both at zero it's saved as the plain rate, in a rule or in a test.
@@ -42,25 +44,23 @@ A visitor sees only the sign-in form, which tells a newcomer to ask an admin.
 - No rule outranks another, so their order means nothing, and rules with the same outcome may overlap. What a rule says outside the table's declared ranges is ignored.
 
 **Findings**
-- A conflict is counted once for each pair of rules. A gap is a box of households. A box that has no other uncovered household next to it is one gap, and an irregular shape counts as several. How that's cut depends only on who has no rule, though the list of tables has an earlier build's count until the table's next edit.
+- A gap is a box of households. A box that has no other uncovered household next to it is one gap, and an irregular shape counts as several. How that's cut depends only on who has no rule, though the list of tables has an earlier build's count until the table's next edit.
 - A gap's card shows its first household, with the lowest income, age and dependents, unless one was typed in or picked on the map. Stretching a rule, or having it give way, never changes its outcome's figures.
 - The card of a household with one outcome says what it owes or receives, and a conflict's card says that for each rule. An exemption owes $0.00.
-- A cliff is counted once for each lower income, outcome below and outcome above. It's shown by its youngest household, and among those the one with the fewest dependents. The largest jump comes first, up or down, and ties go by the lowest income, then age, then dependents.
 - The card brings up cliffs after the gaps, conflicts and failing tests. It names the rules that apply on each side of a cliff, and the map marks that cliff.
 - A cliff doesn't make a table incomplete or stop an approval, and the list of tables doesn't count it. Before a reviewer approves, she's told how many there are and the size of the largest. Her entry in the history says how many, if there are any.
 - The map isn't drawn if it would have over 2,500 cells. A column that holds every age is headed "Any age".
 
 **Tests and approvals**
 - A test expects an outcome, or that the household owes from $0.00 to $1,999,999,999,999.98, which is the most that any rule can come to, or that it receives an amount above zero.
-- A test passes when its household is within the declared ranges, and has exactly one outcome, which is the one expected or comes to just that amount. So narrowing a table can't silence a test, and one by amount fails in a conflict even where the amounts agree.
+- A test of either kind fails if its household is in a gap, in a conflict or outside the declared ranges, so narrowing a table can't silence it.
 - Any reviewer but the table's author may change or remove any of its tests, since reviewers cover for each other and the history shows it.
 - A table with no test households may be approved, after a warning. An approval stands after its reviewer is demoted or disabled.
 
-**History, the redline and copies**
-- Going back to an earlier revision restores its ranges and rules as a new revision. The title, the purpose and the tests stay as they are.
+**The redline and copies**
 - The redline's tab names the revision and the reviewer that it starts from, or says that every approval was withdrawn, or that an earlier build didn't keep that revision's wording. Rules and tests are listed by number, and each is compared only with the one that had its number. One that's removed is struck out whole, a new one is inserted whole, a changed one marks the words that changed, and nothing is shown as moved. Who set a test isn't part of it, and a name of only spaces counts as none.
-- A copy is a new table at revision 1, with no tests, approval or redline. It has the original's purpose, declared ranges and rules as they stand when it's made, even if they changed while its form was open. Its rules are numbered on from where the original had got to, and its first test is T1. Its first entry names the original's title and revision as they were then.
-- A copy's heading links to its original, and an original's lists its direct copies, newest first, with their authors. Both show today's titles, and a list of over five shows the newest five until the reader asks for all. A deleted table drops out of those headings, just as one does that the reader may no longer open, and its copies stay.
+- A copy is of its original as that stands when it's made, even if it changed while the form was open. It has no redline, its first test is T1, and its first entry names the original's title and revision as they were then.
+- A copy's heading links to its original, and an original's to its direct copies. A list of over five shows the newest five until the reader asks for all. Deleting an original leaves its copies.
 
 **Forms, typed text and the download**
 - An open form stays open through any change from elsewhere, unless its table, rule or test is removed.
